@@ -1,0 +1,29 @@
+# Notes
+
+## Open questions about the spec
+- **What if a day's window has no quarter hour in it?** Many mosques gather five minutes after sunset, which is seldom on a quarter hour. The spec asks for quarter hours, so the app never makes an exception. It names the days, says how long a delay would do, and won't let the month be approved.
+- **May a long delay run past the end of a prayer's time?** The spec doesn't say. We took the safer reading: a window closes the minute before that day's next prayer begins, and Fajr's closes before sunrise if that has been typed in. Isha's is limited only by its longest delay.
+- **Are changes counted by the month?** Yes, for each prayer. The 1st keeps the time that the approved month before ended on, unless that would put one more change inside the month.
+- **Should a correction in mid-month leave the days that have passed alone?** It doesn't. The whole month is planned again, and the imam is shown which gatherings would move before he approves.
+
+## Rules that must always hold
+1. Every gathering is on a quarter hour, and inside that day's window: no sooner than the prayer's earliest time plus its shortest delay, and no later than that time plus its longest. Both ends count, to the minute.
+2. Nobody is called to a prayer before it has begun, or once the next has.
+3. No other timetable that keeps rules 1 and 2 has fewer changes in the month.
+4. Visitors see only the times that the imam approved. What staff type makes no difference to them until he approves it.
+5. Only the imam approves a month or withdraws it, and what's published is exactly what he saw.
+6. His approval is refused if staff changed the figures after he opened them, even if they changed them back.
+7. Only staff and admins change the figures, and nobody overwrites a colleague's figure without having seen it.
+8. A month that has ended can't be changed, approved or withdrawn.
+
+| Who | May see | May do |
+|-|-|-|
+| A visitor, with no account | Today's times, the next change, and each approved month | Nothing |
+| A member, who has an account but no duties | The same | Change their password |
+| Staff | Also every month's figures and charts, and who has an account | Type in times, set delays, write the month's notice, and invite or disable members |
+| The imam | The same as staff | Approve a month, send it back with a remark, or withdraw it. Invite members, and disable members or staff |
+| An admin | The same as staff | All that staff may. Also name the mosque, set its time zone, and give out roles |
+
+## Other rules
+- Nobody can join by themselves. People are invited by email.
+- "Today" is the date in the mosque's time zone, wherever the visitor is. That's UTC until an admin sets it.
