@@ -1,0 +1,40 @@
+// A month of figures that's simple enough to plan by hand, for the tests to share.
+import time { YearMonth }
+import ./figures { Day, Figures }
+import ./prayers
+
+pub const march = YearMonth { year: 2027, month: 3 }
+pub const april = YearMonth { year: 2027, month: 4 }
+
+pub const nothing_carried = prayers.ByPrayer<Int?> {
+  fajr: none,
+  dhuhr: none,
+  asr: none,
+  maghrib: none,
+  isha: none,
+}
+
+pub fn at(hour: Int, minute: Int) -> Int { hour * 60 + minute }
+
+// With the usual delays, the gatherings are as follows, by date.
+//
+//     Fajr     05:15 from 1, 04:45 from 17
+//     Dhuhr    12:30 all month
+//     Asr      16:00 from 1, 16:30 from 27
+//     Maghrib  18:00 from 1, 18:15 from 14, 18:30 from 29
+//     Isha     20:00 all month
+pub fn sample_day(day: Int) -> Day {
+  Day {
+    fajr: at(5, 0) - 2 * day,
+    sunrise: at(6, 45) - 2 * day,
+    dhuhr: at(12, 10),
+    asr: at(15, 20) + day,
+    maghrib: at(17, 45) + day,
+    isha: at(19, 10) + day,
+  }
+}
+
+pub fn sample(month: YearMonth = march) -> Figures {
+  empty = figures.blank(month, figures.usual_delays)
+  Figures { ..empty, days: List.filled_by(empty.days.size, sample_day) }
+}

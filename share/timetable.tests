@@ -1,0 +1,63 @@
+import ./prayers
+import ./samples { at, nothing_carried, sample }
+
+fn repeated(runs: [(Int, Int)]) -> List<Int> {
+  runs.flat_map(((days, time)) => List.filled(days, time))
+}
+
+fn planned() -> Timetable {
+  plan(sample(), nothing_carried) else panic("the sample is complete")
+}
+
+test "the sample month has the gatherings that were worked out by hand" {
+  gatherings = planned().gatherings
+  expect gatherings.fajr == repeated([(16, at(5, 15)), (15, at(4, 45))])
+  expect gatherings.dhuhr == repeated([(31, at(12, 30))])
+  expect gatherings.asr == repeated([(26, at(16, 0)), (5, at(16, 30))])
+  expect gatherings.maghrib == repeated([(13, at(18, 0)), (15, at(18, 15)), (3, at(18, 30))])
+  expect gatherings.isha == repeated([(31, at(20, 0))])
+}
+
+test "a month with a missing time has no timetable, but sunrise may be left out" {
+  mark = each(prayers.Mark.all)
+  var typed = sample()
+  typed.days[30].set(mark, none)
+  expect (plan(typed, nothing_carried) is not none) == (mark is :sunrise)
+}
+
+test "a window with no quarter hour in it isn't stretched" {
+  var typed = sample()
+  typed.delays.maghrib = Delay { shortest: 5, longest: 10 }
+  expect plan(typed, nothing_carried) is none
+}
+
+test "Fajr gathers before sunrise, however long its delay may be" {
+  var typed = sample()
+  typed.delays.fajr = Delay { shortest: 60, longest: 240 }
+  times = plan_prayer(typed, :fajr, at(7, 0)) else panic("there's room before sunrise")
+  for i, day in typed.days { expect times[i] < (day.sunrise else 0) }
+}
+
+test "a day whose prayers are out of order has no timetable" {
+  var typed = sample()
+  typed.days[4].asr = at(12, 5)
+  expect plan_prayer(typed, :dhuhr, none) is none
+}
+
+test "Isha can gather after midnight" {
+  var typed = sample()
+  for edit day in typed.days { day.isha = at(23, 55) }
+  expect plan_prayer(typed, :isha, none) == some(List.filled(31, at(24, 15)))
+}
+
+test "a timetable isn't sound with a time outside its window, or a needless change" {
+  expect planned().is_sound()
+  var altered = planned()
+  altered.gatherings.dhuhr = each(
+    List.filled(31, at(12, 15)),
+    List.filled(31, at(12, 31)),
+    List.filled(30, at(12, 30)),
+    repeated([(15, at(12, 30)), (16, at(12, 45))]),
+  )
+  expect not altered.is_sound()
+}
