@@ -52,7 +52,9 @@ pub fn Day.get(self, mark: Mark) -> Minute? {
 }
 
 pub fn Day.set(edit self, mark: Mark, minute: Minute?) {
-  claim every other: Mark { @get(other) == if other == mark { minute } else { (old self).get(other) } }
+  claim every other: Mark {
+    @get(other) == if other == mark { minute } else { (old self).get(other) }
+  }
 
   match mark {
     :fajr => @fajr = minute

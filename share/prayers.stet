@@ -1,22 +1,22 @@
 // The five prayers, and the times that mark out a day.
 
 pub table Prayer | title: Str | arabic: Str | start: Mark {
-  fajr    | "Fajr"    | "الفجر"  | :fajr
-  dhuhr   | "Dhuhr"   | "الظهر"  | :dhuhr
-  asr     | "Asr"     | "العصر"  | :asr
-  maghrib | "Maghrib" | "المغرب" | :maghrib
-  isha    | "Isha"    | "العشاء" | :isha
+  fajr           | "Fajr"     | "الفجر"     | :fajr
+  dhuhr          | "Dhuhr"    | "الظهر"     | :dhuhr
+  asr            | "Asr"      | "العصر"     | :asr
+  maghrib        | "Maghrib"  | "المغرب"    | :maghrib
+  isha           | "Isha"     | "العشاء"    | :isha
 }
 
 // The columns of a printed timetable. Each falls within twelve hours of its `first_hour`, so that
 // 2:15 needs no am or pm. Far from the equator, the last two can come after midnight.
 pub table Mark | title: Str | first_hour: Int {
-  fajr    | "Fajr"    | 0
-  sunrise | "Sunrise" | 0
-  dhuhr   | "Dhuhr"   | 9
-  asr     | "Asr"     | 12
-  maghrib | "Maghrib" | 13
-  isha    | "Isha"    | 15
+  fajr         | "Fajr"     | 0
+  sunrise      | "Sunrise"  | 0
+  dhuhr        | "Dhuhr"    | 9
+  asr          | "Asr"      | 12
+  maghrib      | "Maghrib"  | 13
+  isha         | "Isha"     | 15
 }
 
 pub data ByPrayer<T> { fajr: T, dhuhr: T, asr: T, maghrib: T, isha: T }

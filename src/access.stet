@@ -1,8 +1,13 @@
 // Who may see and do what. Queries and mutations ask these functions, and don't test the user
 // themselves.
 import calls
+import time { YearMonth }
 import server/backend { User }
+import server/private_rows { Private }
+import ../share/calendar
+import ../share/figures
 import ./roles { Role }
+import ./state { State, Worksheet }
 
 pub table Duty | refusal: Str {
   see_figures  | "Only the imam and staff can see a month's figures."
@@ -29,4 +34,39 @@ pub fn duties(user: User) -> List<Duty> {
 
 pub fn permit(user: User, duty: Duty) {
   if not may(roles.with_rank(user.role), duty) { fail calls.forbidden(duty.refusal) }
+}
+
+// The only way for a query or a mutation to look inside a private row.
+pub fn open<T: Copy + Owned>(user: User, row: Private<T>) -> T {
+  claim if succeeds { user.role >= Role.staff.rank() }
+
+  permit(user, :see_figures)
+  row.read(private_rows.read_as(state.office)) else panic("the office owns every private row")
+}
+
+// A month that nobody has begun has no times, and the delays of the latest month before it.
+pub fn worksheet(db: State, user: User, month: YearMonth) -> Worksheet {
+  permit(user, :see_figures)
+  if db.worksheets.get(month.first_day()) is some(row) { return open(user, row) }
+
+  earlier = db.worksheets.all().before(month.first_day()).reversed().limit(1).values()
+  delays = if earlier.first() is some(row) {
+    open(user, row).figures.delays
+  } else {
+    figures.usual_delays
+  }
+
+  Worksheet { figures: figures.blank(month, delays) }
+}
+
+pub fn worksheet_to_edit(db: State, user: User, month: YearMonth, now: Moment) -> Worksheet {
+  permit(user, :edit_figures)
+  check_not_ended(db, month, now)
+  worksheet(db, user, month)
+}
+
+fn check_not_ended(db: State, month: YearMonth, now: Moment) {
+  if db.mosque.has_ended(month, now) {
+    fail calls.invalid("{calendar.month_title(month)} has ended, so it can't be changed.")
+  }
 }

@@ -1,13 +1,15 @@
+import calls { Edit }
 import server/access_test { Customer }
-import server/scenarios { anonymous }
+import server/scenarios { TestClient, anonymous }
 import server/two_worlds
+import ../share/samples { march }
 import ./account { joined, signed_in }
 import ./main { play }
 import ./people { invited }
+import ./worksheets { change_delay, figures_of, fill }
 
 // This fails if a user can see or change what's another's, or use what's only for staff. It finds
-// each export by itself, so keep it when you replace the example. If the app is meant to share
-// something, list that here.
+// each export by itself. What's meant for everyone is listed here.
 test "each route keeps users apart" with scenarios {
   set_time_limit(5m)
   access_test.run(play, set_up_users, [
@@ -46,13 +48,29 @@ fn set_up_users(name: Str) -> Customer {
   expect signed_out.post("/_calls/sign_out", "").status() == 204
   ((clerk, _), (leaver, leaver_id)) =
     (invited("clerk-{name}", :staff), invited("left-{name}", :staff))
+  (imam, _) = invited("imam-{name}", :imam)
+  work_on_march(clerk, name)
   Customer {
     people: [user],
-    staff: [copy admin, copy clerk],  // They may see every user's data.
+    staff: [copy admin, copy clerk, copy imam],  // They may see every user's data.
     staff_only: [
-      "/_calls/people/*", "/_calls/mosque/details", "/_calls/mosque/zones", "/_calls/mosque/update",
+      "/_calls/months/*", "/_calls/people/*", "/_calls/worksheets/*", "/_calls/mosque/details",
+      "/_calls/mosque/zones", "/_calls/mosque/update",
     ],
-    refused: [(signed_out, "/_calls/account/my_name"), (clerk, only_for_admins)],
+    refused: [
+      (signed_out, "/_calls/account/my_name"),
+      (clerk, only_for_admins),
+      (imam, "/_calls/worksheets/*"),
+    ],
     leavers: [(leaver, admin.new_call(Server.people.set_disabled(leaver_id, true)))],
   }
+}
+
+// The test can't make up a month, so this shows it one request for each route that takes one.
+fn work_on_march(clerk: TestClient, name: Str) {
+  fill(clerk)
+  change_delay(clerk, :asr, 10, 50)
+  _ = clerk.send(
+    Server.worksheets.set_notice(march, Edit.of(figures_of(clerk).notice, "By {name}"))
+  )
 }

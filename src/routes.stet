@@ -3,7 +3,9 @@ import server/backend
 import server/http
 import ./account
 import ./account_mail
+import ./months
 import ./mosque
+import ./worksheets
 import ./people
 import ./reset
 import ./state { database }
@@ -18,9 +20,11 @@ pub fn config() -> http.Config {
 // A file's add_routes serves its queries and mutations.
 pub fn add(edit router: backend.Router) {
   account.add_routes(edit router)
+  months.add_routes(edit router)
   mosque.add_routes(edit router)
   people.add_routes(edit router)
   reset.add_routes(edit router)
+  worksheets.add_routes(edit router)
   backend.add_sign_out(edit router, database)
   router.background(() => account_mail.send_codes(database))
   router.background(() => account_mail.send_links(database))

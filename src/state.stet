@@ -1,8 +1,14 @@
 // What the server saves, and the rules that it follows. Rows are held in memory, and each change is
 // synced to a log on disk before the reply is sent.
+import time { Date, YearMonth }
+import tzdata
+import zone { Zone }
 import server/members
+import server/private_rows { Private }
 import server/saved_state
 import server/store
+import ../share/figures { Figures }
+import ./access
 import ./roles { Role }
 
 // A form shows the message that follows each `where`.
@@ -15,10 +21,30 @@ pub type MosqueName = Text
 // `zone` is a name from the tz database, such as Europe/London.
 pub data Mosque { name: MosqueName = "Our mosque", zone: Text = "UTC" }
 
+// A zone was tested when it was chosen, and the tz database never drops a name.
+pub fn Mosque.time_zone(self) -> Zone { tzdata.load(@zone) else panic("unknown time zone") }
+
+pub fn Mosque.today(self, now: Moment) -> Date { @time_zone().to_local(now).date }
+
+pub fn Mosque.has_ended(self, month: YearMonth, now: Moment) -> Bool {
+  month < @today(now).year_month()
+}
+
+// Who did something, and when.
+pub data Stamp { user_id: Text, at: Moment }
+
+// A month's figures as staff have them now. `revision` counts the changes to them.
+pub data Worksheet { figures: Figures, revision: Int = 0, changed: Stamp? = none }
+
+// The owner of every private row, since the imam and staff share them.
+pub const office = "office"
+
+// A month's rows are under its first day.
 pub type State {
   // By user id. Show these to others, and not email addresses.
   pub names: store.Table<Text, UserName> = store.Table(),
   pub mosque: Mosque = Mosque {},
+  pub worksheets: store.Table<Date, Private<Worksheet>> = store.Table(),
 }
 
 pub State is store.Tables
@@ -45,7 +71,9 @@ pub State is saved_state.Stored {
   // nothing is saved. state.tests breaks each one on purpose.
   fn rules(before: State, after: State, edit tx: saved_state.Tx) {
     // A new table won't compile until it's listed here. Give it a rule, or write `name: _`.
-    State { names, mosque } = after
+    State { names, mosque, worksheets } = after
+    role = roles.with_rank(tx.role)
+    reader = private_rows.read_as(office)
 
     only_own_name = names.all_changes(before.names, (member_id, _, _) => member_id == tx.user_id)
     tx.guard_rule(
@@ -53,7 +81,27 @@ pub State is saved_state.Stored {
       only_own_name or tx.role >= Role.staff.rank(),
     )
 
-    only_admins = mosque == before.mosque or tx.role >= Role.admin.rank()
+    only_admins = mosque == before.mosque or access.may(role, :set_up)
     tx.guard_rule("only an admin changes the mosque's name or time zone", only_admins)
+
+    only_staff =
+      worksheets.all_changes(before.worksheets, (_, _, _) => access.may(role, :edit_figures))
+    kept_only_staff = tx.keeps_rule("only staff change the figures", only_staff)
+    proved require kept_only_staff
+
+    // A revision is never used twice, so figures that are changed back still count as changed.
+    is_counted = worksheets.all_changes(before.worksheets, (_, old_row, new_row) => {
+      previous = old_row?.read(reader)?.revision else 0
+      new_row?.read(reader) is some(worksheet) and worksheet.revision > previous
+    })
+
+    kept_count = tx.keeps_rule("each change to the figures is a new revision", is_counted)
+    proved require kept_count
+
+    is_open = worksheets.all_changes(before.worksheets, (first_day, _, _) => {
+      not before.mosque.has_ended(first_day.year_month(), tx.now)
+    })
+
+    tx.guard_rule("a month that has ended isn't changed", is_open)
   }
 }

@@ -1,10 +1,30 @@
 // These tests break each rule in `State.rules` on purpose. The mutations never do, so nothing else
 // would notice if a rule were weakened or removed.
+import ../share/samples { march, sample }
 
-// Returns whether the rules let `user_id` make this edit.
-fn is_allowed(user_id: Str, role: Int = 0, make_edit: fn(edit State)) -> Bool {
-  before = State {}
-  var after = copy before, tx = saved_state.fake_tx(user_id, Moment.epoch(), role)
+const in_march = march.first_day().start_of_day()
+
+fn put_worksheet(edit current: State, revision: Int) {
+  changed = Figures { ..sample(), notice: "This has changed." }
+  current.worksheets.put(
+    march.first_day(),
+    Private(office, Worksheet { figures: changed, revision }),
+  )
+}
+
+// Returns whether the rules let `user_id` make this edit, when March is at its third revision.
+fn is_allowed(
+  user_id: Str,
+  role: Int = 0,
+  now: Moment = in_march,
+  make_edit: fn(edit State),
+) -> Bool {
+  var before = State {}
+  before.worksheets.put(
+    march.first_day(),
+    Private(office, Worksheet { figures: sample(), revision: 3 }),
+  )
+  var after = copy before, tx = saved_state.fake_tx(user_id, now, role)
   make_edit(edit after)
   saved_state.run_rules(before, after, edit tx)
   tx.broken_rule is none  // It's an Error, whose text() is the rule's message, or else its name.
@@ -20,4 +40,22 @@ test "only an admin changes the mosque's name or time zone" {
   role = each(Role.all)
   expect is_allowed("ann", role.rank(), current => current.mosque.zone = "Asia/Dhaka")
     == (role is :admin)
+}
+
+test "only staff change the figures" {
+  role = each(Role.all)
+  expect is_allowed("ann", role.rank(), current => put_worksheet(edit current, 4))
+    == (role is :staff | :admin)
+}
+
+test "each change to the figures is a new revision" {
+  staff = Role.staff.rank()
+  expect not is_allowed("ann", staff, current => put_worksheet(edit current, each(2, 3)))
+  expect not is_allowed("ann", staff, current => current.worksheets.remove(march.first_day()))
+}
+
+test "a month that has ended isn't changed" {
+  (staff, april_first) = (Role.staff.rank(), in_march + 24h * 31)
+  expect is_allowed("ann", staff, april_first - 1s, current => put_worksheet(edit current, 4))
+  expect not is_allowed("ann", staff, april_first, current => put_worksheet(edit current, 4))
 }

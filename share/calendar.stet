@@ -1,0 +1,21 @@
+// Dates in words. The server's refusals use these too, so they don't follow the reader's locale.
+import time { Date, YearMonth }
+
+const weekdays: [Str] = [
+  "Monday", "Tuesday", "Wednesday", "Thursday", "Friday", "Saturday", "Sunday",
+]
+
+// "March 2027"
+pub fn month_title(month: YearMonth) -> Text { "{time.month_names[month.month - 1]} {month.year}" }
+
+// "9 March"
+pub fn day_and_month(date: Date) -> Text { "{date.day} {time.month_names[date.month - 1]}" }
+
+// "Tuesday 9 March"
+pub fn long_day(date: Date) -> Text { "{weekdays[date.weekday() - 1]} {day_and_month(date)}" }
+
+// "Tue 9"
+pub fn short_day(date: Date) -> Text { "{weekdays[date.weekday() - 1][..3]} {date.day}" }
+
+expect long_day(Date { year: 2027, month: 3, day: 7 }) == "Sunday 7 March"
+expect short_day(Date { year: 2027, month: 3, day: 1 }) == "Mon 1"

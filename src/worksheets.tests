@@ -1,0 +1,138 @@
+import tasks
+import server/scenarios { TestClient, anonymous, kill, start, wait }
+import ../share/samples { april, at, march, sample }
+import ./account { signed_in }
+import ./main { play }
+import ./mosque
+import ./people { invited }
+import ./months
+
+with scenarios
+
+pub fn staff_member(name: Str = "maryam") -> TestClient { invited(name, :staff).0 }
+
+pub fn figures_of(viewer: TestClient, month: YearMonth = march) -> Figures {
+  copy viewer.send(Server.months.one(month)).figures
+}
+
+// Types in the whole of the sample month.
+pub fn fill(staff: TestClient, month: YearMonth = march) {
+  var edits = List<TimeEdit>()
+  for day, times in sample(month).days {
+    for mark in Mark.all {
+      edits.push(TimeEdit { day, mark, was: none, now: times.get(mark) })
+    }
+  }
+
+  staff.send(Server.worksheets.set_times(month, edits))
+}
+
+// Sets one time in March, whatever it was.
+pub fn set_time(staff: TestClient, date: Int, mark: Mark, now: Minute?) {
+  was = figures_of(staff).days[date - 1].get(mark)
+  staff.send(Server.worksheets.set_times(march, [TimeEdit { day: date - 1, mark, was, now }]))
+}
+
+pub fn change_delay(staff: TestClient, prayer: Prayer, shortest: Int, longest: Int) {
+  change = Edit.of(figures_of(staff).delays.get(prayer), Delay { shortest, longest })
+  _ = staff.send(Server.worksheets.set_delay(march, prayer, change))
+}
+
+fn first_fajr(now: Minute, day: Int = 0) -> TimeEdit {
+  TimeEdit { day, mark: :fajr, was: none, now }
+}
+
+test "what staff type is still there after a restart" {
+  play(() => {
+    maryam = staff_member()
+    fill(maryam)
+    kill()
+    start([])
+    expect figures_of(maryam) == sample()
+  })
+}
+
+test "a new month starts with the delays of the latest one before it" {
+  play(() => {
+    maryam = staff_member()
+    change_delay(maryam, :asr, 20, 35)
+    expect figures_of(maryam, april).delays.asr == Delay { shortest: 20, longest: 35 }
+    expect figures_of(maryam, YearMonth { year: 2027, month: 2 }).delays == figures.usual_delays
+  })
+}
+
+test "people typing at once keep all their cells, and only one gets a cell they share" {
+  play(() => {
+    simulate(only: [], () => {
+      staff = ["ali", "bilal", "hana"].map(name => staff_member(name))
+      replies = tasks.map_index(3, i => {
+        staff[i].send(Server.worksheets.set_times(march, [first_fajr(at(5, i), day: i + 1)]))
+        staff[i].post_call(Server.worksheets.set_times(march, [first_fajr(at(4, i))]))
+      })
+
+      winner = replies.find_where(reply => reply.status() == 200) else panic("nobody saved")
+      expect replies.count(reply => reply.contains("Someone else has just set Fajr on 1 March"))
+        == 2
+      expect figures_of(staff[0]).days[..4].map(day => day.fajr else 0)
+        == [at(4, winner), at(5, 0), at(5, 1), at(5, 2)]
+    })
+  })
+}
+
+test "a delay from a form that's out of date doesn't undo a colleague's" {
+  play(() => {
+    maryam = staff_member()
+    stale = Edit.of(figures_of(maryam).delays.isha, Delay { shortest: 0, longest: 30 })
+    change_delay(signed_in("admin"), :isha, 20, 40)
+    expect maryam.send(Server.worksheets.set_delay(march, :isha, stale)) fails _
+    expect figures_of(maryam).delays.isha == Delay { shortest: 20, longest: 40 }
+  })
+}
+
+test "one bad cell stops the whole of a save" {
+  play(() => {
+    maryam = staff_member()
+    (bad, reason) = each(
+      (first_fajr(at(5, 0), day: 30), "April 2027 has no such day."),
+      (first_fajr(at(5, 0), day: -1), "April 2027 has no such day."),
+      (first_fajr(at(17, 0), day: 1), "Fajr on 2 April can't be at 17:00."),
+    )
+    expect maryam.send(Server.worksheets.set_times(april, [first_fajr(at(5, 0)), bad])) fails e
+      and e.message == reason
+    expect figures_of(maryam, april).days[0].fajr is none
+  })
+}
+
+test "a month ends at midnight by the mosque's clock" {
+  play(() => {
+    admin = signed_in("admin")
+    was = admin.send(Server.mosque.details())
+    _ = admin.send(Server.mosque.update(Edit.of(was, mosque.Details { ..was, zone: "Asia/Dhaka" })))
+
+    // It's 15:00 on 1 March in Dhaka, so this is two minutes before April.
+    wait(24h * 30 + 8h + 58m)
+    maryam = staff_member()
+    set_time(maryam, 31, :isha, at(19, 30))
+    wait(2m)
+    expect set_time(maryam, 31, :isha, at(19, 31)) fails e
+      and e.message == "March 2027 has ended, so it can't be changed."
+  })
+}
+
+test "nobody but staff can change the figures, and outsiders can't see them" {
+  play(() => {
+    (imam, member) = (invited("yusuf", :imam).0, invited("omar").0)
+    delay = Edit.of(figures.usual_delays.asr, Delay { shortest: 0, longest: 20 })
+    for person in [imam, copy member, anonymous()] {
+      replies = [
+        person.post_call(Server.worksheets.set_times(march, [first_fajr(at(5, 0))])),
+        person.post_call(Server.worksheets.set_delay(march, :asr, delay)),
+        person.post_call(Server.worksheets.set_notice(march, Edit.of("", "Closed"))),
+      ]
+      expect replies.all(reply => reply.status() is 401 | 403)
+    }
+
+    expect figures_of(member) fails e and e.kind is :forbidden
+    expect figures_of(anonymous()) fails e and e.kind is :signed_out
+  })
+}
