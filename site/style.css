@@ -10,3 +10,5 @@
 .sign-in-again > .row { order: -1 }
 .sign-in-again::backdrop { background: var(--background) }
 fieldset[name=code] { display: contents }
+
+.times-grid { max-height: 72vh; font-variant-numeric: tabular-nums }

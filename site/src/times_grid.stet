@@ -1,0 +1,96 @@
+// The month's earliest times, in a grid that's typed in or pasted into as a spreadsheet is.
+import fields
+import extra/data_table
+import extra/data_table/grid
+import ../../share/calendar
+import ../../share/clock
+import ../../share/figures { Figures }
+import ../../share/prayers { Mark }
+import ../../src/worksheets { TimeEdit }
+
+fn suits(mark: Mark, typed: Str) -> Bool { typed.is_blank() or clock.read(mark, typed) is not none }
+
+type FajrText = Text where suits(:fajr, it), "Enter a morning time, such as 5:12."
+type SunriseText = Text where suits(:sunrise, it), "Enter a morning time, such as 6:45."
+type DhuhrText = Text where suits(:dhuhr, it), "Enter a time near midday, such as 12:10."
+type AsrText = Text where suits(:asr, it), "Enter an afternoon time, such as 3:20 or 15:20."
+type MaghribText = Text where suits(:maghrib, it), "Enter an evening time, such as 5:45 or 17:45."
+type IshaText = Text where suits(:isha, it), "Enter a time at night, such as 7:10 or 19:10."
+
+// The grid finds a field by its name, which for each time is its Mark's.
+data Row {
+  day: Int,
+  date: Text,
+  fajr: FajrText,
+  sunrise: SunriseText,
+  dhuhr: DhuhrText,
+  asr: AsrText,
+  maghrib: MaghribText,
+  isha: IshaText,
+}
+
+Row is fields.Fields
+
+table Row.text(self, mark: Mark) -> Text {
+  _ | :fajr    => @fajr
+  _ | :sunrise => @sunrise
+  _ | :dhuhr   => @dhuhr
+  _ | :asr     => @asr
+  _ | :maghrib => @maghrib
+  _ | :isha    => @isha
+}
+
+pub view TimesGrid(figures: Figures, may_edit: Bool) {
+  // What's typed shows at once, and goes back if the server refuses it.
+  live unsaved = Server.worksheets.set_times.pending
+    .filter(call => call.args.month == figures.month)
+    .flat_map(call => call.args.edits)
+  live rows = rows_of(with_edits(figures, @unsaved))
+  live columns = [data_table.column("date", "Date", sortable: false)]
+    + Mark.all.map(mark => data_table.column(mark.name, mark.title, sortable: false))
+  live table = data_table.table(@rows, row => "{row.day}", @columns, is_paged: false)
+  live cursor = grid.cursor(
+    @table,
+    can_edit: (_, field) => may_edit and field != "date",
+    on.edit: Server.worksheets.set_times(figures.month, value.flat_map(edits_in)),
+  )
+
+  if may_edit {
+    <p class="muted">
+      "Choose a cell and type, as in 512 or 5:12, with no need for am or pm. Enter moves down and Tab across, and each time is saved as you go. You can also paste a whole month from a spreadsheet. Sunrise is optional, and keeps Fajr's gathering before it."
+    </p>
+  }
+  <grid.Grid table={@table} cursor={@cursor} label="Earliest times" class="times-grid pin-first"/>
+}
+
+fn with_edits(take figures: Figures, edits: [TimeEdit]) -> Figures {
+  for change in edits { figures.days[change.day].set(change.mark, change.now) }
+  figures
+}
+
+fn rows_of(figures: Figures) -> List<Row> {
+  List.filled_by(figures.days.size, day => {
+    times = figures.days[day]
+    Row {
+      day,
+      date: calendar.short_day(figures.date_of(day)),
+      fajr: text_of(times.fajr),
+      sunrise: text_of(times.sunrise),
+      dhuhr: text_of(times.dhuhr),
+      asr: text_of(times.asr),
+      maghrib: text_of(times.maghrib),
+      isha: text_of(times.isha),
+    }
+  })
+}
+
+fn text_of(time: Int?) -> Text { time.map(clock.text) else "" }
+
+fn edits_in(change: grid.Edit<Row>) -> List<TimeEdit> {
+  Mark.all.filter(mark => change.fields.has(mark.name)).map(mark => TimeEdit {
+    day: change.before.day,
+    mark,
+    was: clock.read(mark, change.before.text(mark)),
+    now: clock.read(mark, change.after.text(mark)),
+  })
+}

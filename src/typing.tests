@@ -1,0 +1,103 @@
+// Scenes in which staff type a month's times into the grid.
+import test_tabs { BrowserTab, css }
+import server/scenarios { wait }
+import ../share/clock
+import ../share/prayers { Mark }
+import ../share/samples { at, march, sample }
+import ./account { signed_in }
+import ./main { play }
+import ./months
+import ./people { invited }
+import ./worksheets { figures_of, fill, set_time, staff_member }
+
+with scenarios, test_tabs
+
+const grid_address = "/months/2027-03"
+
+fn cell(date: Int, mark: Mark) -> Text {
+  css("[role=grid] tr[aria-rowindex='{date + 1}'] > :nth-child({Int(mark) + 2})")
+}
+
+fn press_keys(tab: BrowserTab, keys: Str) {
+  for key in keys.words() { tab.press(key) }
+}
+
+test "times are typed down a column and across a row, with no am or pm" {
+  play(() => {
+    maryam = staff_member()
+    tab = maryam.open_tab(grid_address)
+    tab.click(cell(1, :asr))
+    press_keys(tab, "3 2 0 enter 3 . 2 1 tab 5 4 6 enter")
+    expect tab.texts(css("tbody tr"))[..3] == ["Mon 1 15:20", "Tue 2 15:21 17:46", "Wed 3"]
+    expect figures_of(maryam).days[1].maghrib == at(17, 46)
+    expect tab.is_visible("Last changed by maryam on 1 March at 09:00")
+
+    tab.click(cell(1, :asr))
+    tab.press("delete")
+    expect figures_of(maryam).days[0].asr is none
+  })
+}
+
+test "a time that can't be right is explained, and isn't saved" {
+  play(() => {
+    maryam = staff_member()
+    tab = maryam.open_tab(grid_address)
+    tab.click(cell(1, :fajr))
+    press_keys(tab, "1 7 3 0 enter")
+    expect tab.has_text(css("main"), "Enter a morning time, such as 5:12.")
+    expect figures_of(maryam).days[0].fajr is none
+  })
+}
+
+test "a whole month is pasted from a spreadsheet, and saved once if the reply is lost" {
+  play(() => {
+    maryam = staff_member()
+    tab = maryam.open_tab(grid_address)
+    lines =
+      sample().days.map(day => Mark.all.map(mark => clock.text(day.get(mark) else 0)).join("\t"))
+    tab.click(cell(1, :fajr))
+    tab.set_network(:lost_reply(1))
+    tab.paste(css("[role=grid]"), lines.join("\n"))
+    wait(40s)
+    expect figures_of(maryam) == sample()
+    expect maryam.send(Server.months.one(march)).revision == 1
+  })
+}
+
+test "a cell that's corrected while it's still being saved ends up corrected" {
+  play(() => {
+    maryam = staff_member()
+    tab = maryam.open_tab(grid_address)
+    tab.click(cell(1, :fajr))
+    tab.set_network(:late_request(5s))
+    press_keys(tab, "5 1 0 enter up 5 0 1 enter")
+    expect tab.texts(cell(1, :fajr)) == ["05:01"]
+    wait(20s)
+    expect figures_of(maryam).days[0].fajr == at(5, 1)
+  })
+}
+
+test "someone whose cell a colleague has just filled is told, and shown the colleague's time" {
+  play(() => {
+    tab = staff_member().open_tab(grid_address)
+    admin = signed_in("admin")
+    tab.click(cell(2, :fajr))
+    tab.set_network(:late_request(5s))
+    press_keys(tab, "5 1 0 enter")
+    set_time(admin, 2, :fajr, at(4, 58))
+    message = "Someone else has just set Fajr on 2 March to 04:58, so your change wasn't saved."
+    wait(6s)
+    expect tab.has_text(css("body"), message)
+    expect tab.texts(cell(2, :fajr)) == ["04:58"]
+  })
+}
+
+test "the imam can read the times, but not type over them" {
+  play(() => {
+    fill(staff_member())
+    tab = invited("yusuf", :imam).0.open_tab(grid_address)
+    tab.click(cell(1, :fajr))
+    press_keys(tab, "4 3 0 delete")
+    expect tab.texts(css("tbody tr"))[0] == "Mon 1 05:00 06:45 12:10 15:20 17:45 19:10"
+  })
+}
