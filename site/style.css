@@ -12,3 +12,8 @@
 fieldset[name=code] { display: contents }
 
 .times-grid { max-height: 72vh; font-variant-numeric: tabular-nums }
+.doubtful { font-weight: 700; text-decoration: underline wavy var(--warning); text-underline-offset: 3px }
+
+/* A click gives the grid the focus. If that scrolled the page, another day would slide under the
+   pointer and be typed over. With this margin it fills the window already, so nothing scrolls. */
+.times-grid [role=grid] { scroll-margin-block: 100vh }

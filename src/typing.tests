@@ -101,3 +101,29 @@ test "the imam can read the times, but not type over them" {
     expect tab.texts(css("tbody tr"))[0] == "Mon 1 05:00 06:45 12:10 15:20 17:45 19:10"
   })
 }
+
+test "a likely slip is pointed out and marked, until it's mended" {
+  play(() => {
+    maryam = staff_member()
+    fill(maryam)
+    set_time(maryam, 9, :isha, at(19, 48))
+    tab = maryam.open_tab(grid_address)
+    expect tab.texts(css(".doubts li"))
+      == ["Isha on 9 March is 31 minutes later than the day before."]
+    expect tab.texts(css(".doubtful")) == ["19:48"]
+    tab.click(cell(9, :isha))
+    press_keys(tab, "7 1 8 enter")
+    expect tab.count(css(".doubts, .doubtful")) == 0
+  })
+}
+
+test "a click in a grid that's partly out of sight changes the day that was clicked" {
+  play(() => {
+    maryam = staff_member()
+    tab = maryam.open_tab(grid_address)
+    tab.resize(1280, 550)
+    tab.click(cell(3, :isha))
+    press_keys(tab, "7 1 2 enter")
+    expect figures_of(maryam).days.find_where(day => day.isha is not none) == 2
+  })
+}

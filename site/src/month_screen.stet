@@ -2,6 +2,7 @@
 import time { YearMonth }
 import ../../share/calendar
 import ../../src/months
+import ./findings { Findings }
 import ./layout { Shell }
 import ./month_links { MonthLinks }
 import ./times_grid { TimesGrid }
@@ -22,5 +23,6 @@ view MonthScreen(month: YearMonth) at "/months/{month}" in Shell {
   if @shown.has_ended {
     <p class="alert">"This month has ended, so it can't be changed."</p>
   }
+  <Findings figures={@shown.figures}/>
   <TimesGrid figures={@shown.figures} may_edit={@shown.may_edit}/>
 }

@@ -3,6 +3,7 @@ import fields
 import extra/data_table
 import extra/data_table/grid
 import ../../share/calendar
+import ../../share/checks
 import ../../share/clock
 import ../../share/figures { Figures }
 import ../../share/prayers { Mark }
@@ -45,7 +46,9 @@ pub view TimesGrid(figures: Figures, may_edit: Bool) {
   live unsaved = Server.worksheets.set_times.pending
     .filter(call => call.args.month == figures.month)
     .flat_map(call => call.args.edits)
-  live rows = rows_of(with_edits(figures, @unsaved))
+  live typed = with_edits(figures, @unsaved)
+  live rows = rows_of(@typed)
+  live doubts = checks.doubts(@typed)
   live columns = [data_table.column("date", "Date", sortable: false)]
     + Mark.all.map(mark => data_table.column(mark.name, mark.title, sortable: false))
   live table = data_table.table(@rows, row => "{row.day}", @columns, is_paged: false)
@@ -60,7 +63,14 @@ pub view TimesGrid(figures: Figures, may_edit: Bool) {
       "Choose a cell and type, as in 512 or 5:12, with no need for am or pm. Enter moves down and Tab across, and each time is saved as you go. You can also paste a whole month from a spreadsheet. Sunrise is optional, and keeps Fajr's gathering before it."
     </p>
   }
-  <grid.Grid table={@table} cursor={@cursor} label="Earliest times" class="times-grid pin-first"/>
+  <grid.Grid table={@table} cursor={@cursor} label="Earliest times" class="times-grid pin-first">
+    view cell(row, field) {
+      doubt = @doubts.first_where(it => it.day == row.day and it.mark.name == field)
+      <span class.doubtful={doubt is not none} data-tip={doubt?.reason}>
+        {@table.cell_text(row, field)}
+      </span>
+    }
+  </grid.Grid>
 }
 
 fn with_edits(take figures: Figures, edits: [TimeEdit]) -> Figures {

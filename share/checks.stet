@@ -1,0 +1,108 @@
+// Says what stands between a month's figures and a timetable, and which of them look mistyped.
+import ./calendar
+import ./clock
+import ./figures { Day, Figures }
+import ./prayers { Mark, Prayer }
+
+// How many days have no time for this prayer yet.
+pub fn missing_days(figures: Figures, prayer: Prayer) -> Int {
+  figures.days.count(day => day.get(prayer.start) is none)
+}
+
+pub fn missing_times(figures: Figures) -> Int {
+  Prayer.all.sum(prayer => missing_days(figures, prayer))
+}
+
+// Why some days' windows have no quarter hour in them, and what would mend that.
+pub fn obstacles(figures: Figures, prayer: Prayer) -> List<Text> {
+  var reasons = List<Text>(), narrow_days = List<Int>(), needed_delay = 0
+  for i, day in figures.days {
+    window = figures.window(prayer, i) else continue
+    begins = day.get(prayer.start) else continue
+    if window.has_quarter() { continue }
+
+    if day.end_of(prayer) is some((mark, ends)) and ends <= window.first_quarter() {
+      reasons.push(cut_off(figures, prayer, i, mark, ends))
+    } else {
+      narrow_days.push(i)
+      needed_delay = max(needed_delay, window.first_quarter() - begins)
+    }
+  }
+
+  if not narrow_days.is_empty() {
+    reasons.push(too_narrow(figures, prayer, narrow_days, needed_delay))
+  }
+
+  reasons
+}
+
+fn cut_off(figures: Figures, prayer: Prayer, day: Int, mark: Mark, ends: Int) -> Text {
+  date = calendar.day_and_month(figures.date_of(day))
+  "On {date}, {prayer.title} has no quarter hour before {mark.title} at {clock.text(ends)}. Check both times, or lower the shortest delay."
+}
+
+fn too_narrow(typed: Figures, prayer: Prayer, days: [Int], needed_delay: Int) -> Text {
+  first = calendar.day_and_month(typed.date_of(days[0]))
+  when = if days.size == 1 {
+    first
+  } else {
+    "{first} and {(days.size - 1).with_noun("other day", "other days")}"
+  }
+
+  cure: Text = if needed_delay <= figures.max_delay {
+    "A longest delay of {needed_delay} minutes would be enough."
+  } else {
+    "Lower the shortest delay."
+  }
+
+  "{prayer.title}'s window has no quarter hour in it on {when}. {cure}"
+}
+
+// A time that may be a slip of the finger. It doesn't stop the month from being approved.
+pub data Doubt { day: Int, mark: Mark, reason: Text }
+
+// Prayer times drift by a few minutes a day, even far from the equator.
+const usual_drift = 7
+
+pub fn doubts(figures: Figures) -> List<Doubt> {
+  var found = List<Doubt>()
+  for day in 1..figures.days.size {
+    for mark in Mark.all {
+      step = step_of(mark, figures.days[day - 1], figures.days[day]) else continue
+      if is_usual(step, figures.days[day - 1], figures.days[day]) { continue }
+
+      // After one wrong time, the jump back to the right ones is no news.
+      was_doubted = found.any(doubt => doubt.day == day - 1 and doubt.mark == mark)
+      if not was_doubted { found.push(doubt_about(figures, day, mark, step)) }
+    }
+  }
+
+  found
+}
+
+fn step_of(mark: Mark, earlier: Day, later: Day) -> Int? {
+  (try later.get(mark)) - (try earlier.get(mark))
+}
+
+// When the clocks change, all the times move by an hour together.
+fn is_usual(step: Int, earlier: Day, later: Day) -> Bool {
+  steps = Mark.all.filter_map(mark => step_of(mark, earlier, later))
+  shift = [60, -60].first_where(hour => {
+    moved = steps.count(other => (other - hour).abs() <= usual_drift)
+    moved >= 2 and moved * 2 > steps.size
+  })
+
+  (step - (shift else 0)).abs() <= usual_drift
+}
+
+fn doubt_about(figures: Figures, day: Int, mark: Mark, step: Int) -> Doubt {
+  date = calendar.day_and_month(figures.date_of(day))
+  direction = if step > 0 { "later" } else { "earlier" }
+  what: Text = if step.abs() <= usual_drift {
+    "hasn't moved with the clocks"
+  } else {
+    "is {step.abs()} minutes {direction} than the day before"
+  }
+
+  Doubt { day, mark, reason: "{mark.title} on {date} {what}." }
+}

@@ -1,0 +1,63 @@
+import ./figures { Delay }
+import ./samples { at, march, sample }
+import ./timetable
+
+test "missing times are counted, apart from sunrise" {
+  expect missing_times(figures.blank(march, figures.usual_delays)) == 155
+  var typed = sample()
+  typed.days[3] = Day { asr: at(15, 23) }
+  expect missing_times(typed) == 4
+}
+
+test "narrow windows are named, with the least delay that would do" {
+  var typed = sample()
+
+  // Maghrib is at 17:56 on the 12th and 18:11 on the 27th, and each needs 19 minutes.
+  typed.delays.maghrib = Delay { shortest: 5, longest: 18 }
+  expect obstacles(typed, :maghrib) == [
+    "Maghrib's window has no quarter hour in it on 12 March and 1 other day. A longest delay of 19 minutes would be enough.",
+  ]
+
+  typed.delays.maghrib = Delay { shortest: 5, longest: 19 }
+  expect obstacles(typed, :maghrib).is_empty()
+}
+
+test "a prayer that the next one leaves no room for is named" {
+  var typed = sample()
+  typed.days[4].asr = at(12, 30)
+  expect obstacles(typed, :dhuhr) == [
+    "On 5 March, Dhuhr has no quarter hour before Asr at 12:30. Check both times, or lower the shortest delay.",
+  ]
+}
+
+test "there's a reason whenever there's no plan" (prayer: Prayer, delay: Delay) {
+  var typed = sample()
+  typed.delays.get(prayer) = delay
+  expect obstacles(typed, prayer).is_empty()
+    == (timetable.plan_prayer(typed, prayer, none) is not none)
+}
+
+test "one mistyped time raises one doubt" {
+  var typed = sample()
+  expect doubts(typed).is_empty()
+  typed.days[8].fajr = at(5, 44)
+  expect doubts(typed) == [
+    Doubt {
+      day: 8,
+      mark: :fajr,
+      reason: "Fajr on 9 March is 58 minutes later than the day before.",
+    },
+  ]
+}
+
+test "a change of the clocks raises no doubt, unless a time was left behind" {
+  var typed = sample()
+  for edit day in typed.days[27..] {
+    for mark in Mark.all { day.set(mark, (day.get(mark) else 0) + 60) }
+  }
+
+  expect doubts(typed).is_empty()
+  typed.days[27].dhuhr = at(12, 10)
+  expect doubts(typed).map(doubt => doubt.reason)
+    == ["Dhuhr on 28 March hasn't moved with the clocks."]
+}

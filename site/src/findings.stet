@@ -1,0 +1,40 @@
+// What's wrong with a month's figures, and what may be.
+import ../../share/checks
+import ../../share/figures { Figures }
+import ../../share/prayers { Prayer }
+
+pub view Findings(figures: Figures) {
+  live obstacles = Prayer.all.flat_map(prayer => checks.obstacles(figures, prayer))
+  live doubts = checks.doubts(figures).map(doubt => doubt.reason)
+
+  if not @obstacles.is_empty() {
+    <div class="alert danger obstacles">
+      <Points title="This month can't be approved yet" points={@obstacles}/>
+    </div>
+  }
+  if not @doubts.is_empty() {
+    <div class="alert warning doubts"><Points title="Worth a second look" points={@doubts}/></div>
+  }
+}
+
+const shown_at_first = 4
+
+// A short list under a heading. The rest of a long one is folded away.
+pub view Points(title: Str, points: List<Text>) {
+  live split = min(points.size, shown_at_first)
+
+  <div class="points">
+    <strong>{title}</strong>
+    <ul>
+      for i, point in points[..@split] key i { <li>{point}</li> }
+    </ul>
+    if points.size > @split {
+      <details>
+        <summary>"{points.size - @split} more"</summary>
+        <ul>
+          for i, point in points[@split..] key i { <li>{point}</li> }
+        </ul>
+      </details>
+    }
+  </div>
+}
