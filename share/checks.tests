@@ -34,7 +34,7 @@ test "there's a reason whenever there's no plan" (prayer: Prayer, delay: Delay) 
   var typed = sample()
   typed.delays.get(prayer) = delay
   expect obstacles(typed, prayer).is_empty()
-    == (timetable.plan_prayer(typed, prayer, none) is not none)
+    == (timetable.plan_prayer(typed, prayer, timetable.Precedent {}) is not none)
 }
 
 test "one mistyped time raises one doubt" {

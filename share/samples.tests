@@ -2,17 +2,12 @@
 import time { YearMonth }
 import ./figures { Day, Figures }
 import ./prayers
+import ./timetable { Precedent }
 
 pub const march = YearMonth { year: 2027, month: 3 }
 pub const april = YearMonth { year: 2027, month: 4 }
 
-pub const nothing_carried = prayers.ByPrayer<Int?> {
-  fajr: none,
-  dhuhr: none,
-  asr: none,
-  maghrib: none,
-  isha: none,
-}
+pub const no_precedents = prayers.for_each(_ => Precedent {})
 
 pub fn at(hour: Int, minute: Int) -> Int { hour * 60 + minute }
 

@@ -6,8 +6,10 @@ import ./prayers { ByPrayer, Prayer }
 // Each prayer has a gathering time for each day.
 pub data Timetable { figures: Figures, gatherings: ByPrayer<List<Int>> }
 
-// Each prayer's gathering on the day before a month begins, if that's known.
-pub type Carried = ByPrayer<Int?>
+// What worshippers have already been told about one prayer. It only decides between plans that are
+// equally good. `carried` is the time on the day before the month, and `published` is the month's
+// own times, if it has been approved before.
+pub data Precedent { carried: Int? = none, published: List<Int>? = none }
 
 // The rules for one gathering, written without the code that works out the windows.
 spec fn is_allowed(time: Int, day: Day, prayer: Prayer, delay: Delay) -> Bool {
@@ -40,7 +42,7 @@ pub spec fn are_best(times: [Int], figures: Figures, prayer: Prayer) -> Bool {
 }
 
 // One prayer's gatherings. It's none only if no times could keep the rules.
-pub fn plan_prayer(figures: Figures, prayer: Prayer, carried: Int?) -> List<Int>? {
+pub fn plan_prayer(figures: Figures, prayer: Prayer, precedent: Precedent) -> List<Int>? {
   claim if result is some(times) {
     are_best(times, figures, prayer)
   } else {
@@ -52,7 +54,13 @@ pub fn plan_prayer(figures: Figures, prayer: Prayer, carried: Int?) -> List<Int>
     every i, day in figures.days { day.get(prayer.start) is some(begins) and begins <= times[i] }
   }
 
-  planner.plan(try usable_windows(figures, prayer), carried)
+  // A correction to the figures moves no gathering, if the published ones are still the best.
+  claim if precedent.published is some(times) and are_best(times, figures, prayer) {
+    result == times
+  }
+
+  if precedent.published is some(times) and is_sound_for(times, figures, prayer) { return times }
+  planner.plan(try usable_windows(figures, prayer), precedent.carried)
 }
 
 // It's none if a day has no time yet, or no quarter hour in its window.
@@ -75,7 +83,7 @@ fn usable_windows(figures: Figures, prayer: Prayer) -> List<Window>? {
   windows
 }
 
-pub fn plan(figures: Figures, carried: Carried) -> Timetable? {
+pub fn plan(figures: Figures, precedents: ByPrayer<Precedent>) -> Timetable? {
   claim if result is some(planned) {
     planned.figures == figures
       and every prayer: Prayer { are_best(planned.gatherings.get(prayer), figures, prayer) }
@@ -86,11 +94,11 @@ pub fn plan(figures: Figures, carried: Carried) -> Timetable? {
   }
 
   gatherings = ByPrayer {
-    fajr: try plan_prayer(figures, :fajr, carried.fajr),
-    dhuhr: try plan_prayer(figures, :dhuhr, carried.dhuhr),
-    asr: try plan_prayer(figures, :asr, carried.asr),
-    maghrib: try plan_prayer(figures, :maghrib, carried.maghrib),
-    isha: try plan_prayer(figures, :isha, carried.isha),
+    fajr: try plan_prayer(figures, :fajr, precedents.fajr),
+    dhuhr: try plan_prayer(figures, :dhuhr, precedents.dhuhr),
+    asr: try plan_prayer(figures, :asr, precedents.asr),
+    maghrib: try plan_prayer(figures, :maghrib, precedents.maghrib),
+    isha: try plan_prayer(figures, :isha, precedents.isha),
   }
 
   Timetable { figures, gatherings }

@@ -1,12 +1,12 @@
 import ./prayers
-import ./samples { at, nothing_carried, sample }
+import ./samples { at, no_precedents, sample }
 
 fn repeated(runs: [(Int, Int)]) -> List<Int> {
   runs.flat_map(((days, time)) => List.filled(days, time))
 }
 
 fn planned() -> Timetable {
-  plan(sample(), nothing_carried) else panic("the sample is complete")
+  plan(sample(), no_precedents) else panic("the sample is complete")
 }
 
 test "the sample month has the gatherings that were worked out by hand" {
@@ -22,32 +22,33 @@ test "a month with a missing time has no timetable, but sunrise may be left out"
   mark = each(prayers.Mark.all)
   var typed = sample()
   typed.days[30].set(mark, none)
-  expect (plan(typed, nothing_carried) is not none) == (mark is :sunrise)
+  expect (plan(typed, no_precedents) is not none) == (mark is :sunrise)
 }
 
 test "a window with no quarter hour in it isn't stretched" {
   var typed = sample()
   typed.delays.maghrib = Delay { shortest: 5, longest: 10 }
-  expect plan(typed, nothing_carried) is none
+  expect plan(typed, no_precedents) is none
 }
 
 test "Fajr gathers before sunrise, however long its delay may be" {
   var typed = sample()
   typed.delays.fajr = Delay { shortest: 60, longest: 240 }
-  times = plan_prayer(typed, :fajr, at(7, 0)) else panic("there's room before sunrise")
+  times = plan_prayer(typed, :fajr, Precedent { carried: at(7, 0) })
+    else panic("there's room before sunrise")
   for i, day in typed.days { expect times[i] < (day.sunrise else 0) }
 }
 
 test "a day whose prayers are out of order has no timetable" {
   var typed = sample()
   typed.days[4].asr = at(12, 5)
-  expect plan_prayer(typed, :dhuhr, none) is none
+  expect plan_prayer(typed, :dhuhr, Precedent {}) is none
 }
 
 test "Isha can gather after midnight" {
   var typed = sample()
   for edit day in typed.days { day.isha = at(23, 55) }
-  expect plan_prayer(typed, :isha, none) == some(List.filled(31, at(24, 15)))
+  expect plan_prayer(typed, :isha, Precedent {}) == some(List.filled(31, at(24, 15)))
 }
 
 test "a timetable isn't sound with a time outside its window, or a needless change" {

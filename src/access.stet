@@ -65,8 +65,19 @@ pub fn worksheet_to_edit(db: State, user: User, month: YearMonth, now: Moment) -
   worksheet(db, user, month)
 }
 
+pub fn worksheet_to_judge(db: State, user: User, month: YearMonth, now: Moment) -> Worksheet {
+  permit(user, :approve)
+  check_not_ended(db, month, now)
+  worksheet(db, user, month)
+}
+
 fn check_not_ended(db: State, month: YearMonth, now: Moment) {
   if db.mosque.has_ended(month, now) {
     fail calls.invalid("{calendar.month_title(month)} has ended, so it can't be changed.")
   }
+}
+
+// Lets a claim speak of a private row. It's never run.
+pub spec fn revision_in(row: Private<Worksheet>) -> Int? {
+  row.read(private_rows.read_as(state.office))?.revision
 }

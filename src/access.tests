@@ -4,6 +4,7 @@ import server/scenarios { TestClient, anonymous }
 import server/two_worlds
 import ../share/samples { march }
 import ./account { joined, signed_in }
+import ./approval { approve_as_it_is, withdraw_as_it_is }
 import ./main { play }
 import ./people { invited }
 import ./worksheets { change_delay, figures_of, fill }
@@ -49,17 +50,19 @@ fn set_up_users(name: Str) -> Customer {
   ((clerk, _), (leaver, leaver_id)) =
     (invited("clerk-{name}", :staff), invited("left-{name}", :staff))
   (imam, _) = invited("imam-{name}", :imam)
-  work_on_march(clerk, name)
+  work_on_march(clerk, imam, name)
   Customer {
     people: [user],
     staff: [copy admin, copy clerk, copy imam],  // They may see every user's data.
     staff_only: [
-      "/_calls/months/*", "/_calls/people/*", "/_calls/worksheets/*", "/_calls/mosque/details",
-      "/_calls/mosque/zones", "/_calls/mosque/update",
+      "/_calls/approval/*", "/_calls/months/*", "/_calls/people/*", "/_calls/worksheets/*",
+      "/_calls/mosque/details", "/_calls/mosque/zones", "/_calls/mosque/update",
     ],
     refused: [
       (signed_out, "/_calls/account/my_name"),
-      (clerk, only_for_admins),
+      (copy clerk, only_for_admins),
+      (clerk, "/_calls/approval/*"),
+      (copy admin, "/_calls/approval/*"),
       (imam, "/_calls/worksheets/*"),
     ],
     leavers: [(leaver, admin.new_call(Server.people.set_disabled(leaver_id, true)))],
@@ -67,10 +70,13 @@ fn set_up_users(name: Str) -> Customer {
 }
 
 // The test can't make up a month, so this shows it one request for each route that takes one.
-fn work_on_march(clerk: TestClient, name: Str) {
+fn work_on_march(clerk: TestClient, imam: TestClient, name: Str) {
   fill(clerk)
   change_delay(clerk, :asr, 10, 50)
   _ = clerk.send(
     Server.worksheets.set_notice(march, Edit.of(figures_of(clerk).notice, "By {name}"))
   )
+  approve_as_it_is(imam)
+  withdraw_as_it_is(imam)
+  approve_as_it_is(imam)
 }

@@ -2,30 +2,49 @@
 import time { YearMonth }
 import server/backend { Now, User }
 import ../share/figures { Figures }
+import ../share/prayers { ByPrayer }
+import ../share/timetable { Precedent, Timetable }
 import ./access
 import ./account
+import ./approval
 import ./state { Stamp, State }
 
 // Who did something, and when by the mosque's clock.
 pub data Byline { name: Text, when: Text }
 
+pub data Published { timetable: Timetable, revision: Int, approved: Byline }
+
 pub data Month {
   figures: Figures,
   revision: Int,
   changed: Byline?,
+  precedents: ByPrayer<Precedent>,
+  proposed: Timetable?,  // This is none until the figures allow one.
+  published: Published?,
   has_ended: Bool,
   may_edit: Bool,
+  may_approve: Bool,
 }
 
 export query one(user: User, db: State, now: Now, month: YearMonth) -> Month {
   worksheet = access.worksheet(db, user, month)
+  precedents = approval.precedents(db, month)
   has_ended = db.mosque.has_ended(month, now)
+  duties = access.duties(user)
   Month {
     figures: worksheet.figures,
     revision: worksheet.revision,
     changed: worksheet.changed.map(stamp => byline(db, stamp)),
+    precedents,
+    proposed: timetable.plan(worksheet.figures, precedents),
+    published: db.approvals.get(month.first_day()).map(row => Published {
+      timetable: row.timetable,
+      revision: row.revision,
+      approved: byline(db, row.approved),
+    }),
     has_ended,
-    may_edit: access.duties(user).has(:edit_figures) and not has_ended,
+    may_edit: duties.has(:edit_figures) and not has_ended,
+    may_approve: duties.has(:approve) and not has_ended,
   }
 }
 

@@ -3,6 +3,7 @@ import server/backend
 import server/http
 import ./account
 import ./account_mail
+import ./approval
 import ./months
 import ./mosque
 import ./worksheets
@@ -20,6 +21,7 @@ pub fn config() -> http.Config {
 // A file's add_routes serves its queries and mutations.
 pub fn add(edit router: backend.Router) {
   account.add_routes(edit router)
+  approval.add_routes(edit router)
   months.add_routes(edit router)
   mosque.add_routes(edit router)
   people.add_routes(edit router)

@@ -8,6 +8,7 @@ import server/private_rows { Private }
 import server/saved_state
 import server/store
 import ../share/figures { Figures }
+import ../share/timetable { Timetable }
 import ./access
 import ./roles { Role }
 
@@ -36,6 +37,9 @@ pub data Stamp { user_id: Text, at: Moment }
 // A month's figures as staff have them now. `revision` counts the changes to them.
 pub data Worksheet { figures: Figures, revision: Int = 0, changed: Stamp? = none }
 
+// A month as the imam approved it. This is all that visitors see.
+pub data Approval { timetable: Timetable, revision: Int, approved: Stamp }
+
 // The owner of every private row, since the imam and staff share them.
 pub const office = "office"
 
@@ -45,6 +49,7 @@ pub type State {
   pub names: store.Table<Text, UserName> = store.Table(),
   pub mosque: Mosque = Mosque {},
   pub worksheets: store.Table<Date, Private<Worksheet>> = store.Table(),
+  pub approvals: store.Table<Date, Approval> = store.Table(),
 }
 
 pub State is store.Tables
@@ -71,7 +76,7 @@ pub State is saved_state.Stored {
   // nothing is saved. state.tests breaks each one on purpose.
   fn rules(before: State, after: State, edit tx: saved_state.Tx) {
     // A new table won't compile until it's listed here. Give it a rule, or write `name: _`.
-    State { names, mosque, worksheets } = after
+    State { names, mosque, worksheets, approvals } = after
     role = roles.with_rank(tx.role)
     reader = private_rows.read_as(office)
 
@@ -98,10 +103,45 @@ pub State is saved_state.Stored {
     kept_count = tx.keeps_rule("each change to the figures is a new revision", is_counted)
     proved require kept_count
 
-    is_open = worksheets.all_changes(before.worksheets, (first_day, _, _) => {
-      not before.mosque.has_ended(first_day.year_month(), tx.now)
+    only_imam = approvals.all_changes(before.approvals, (_, _, _) => access.may(role, :approve))
+    kept_only_imam = tx.keeps_rule("only the imam approves or withdraws a month", only_imam)
+    proved require kept_only_imam
+
+    is_current = approvals.all_changes(before.approvals, (first_day, _, new_row) => {
+      approval = new_row else return true
+      before.worksheets.get(first_day) is some(row)
+        and row.read(reader) is some(worksheet)
+        and worksheet.revision == approval.revision
+        and worksheet.figures == approval.timetable.figures
     })
 
+    kept_current = tx.keeps_rule("only a month's current figures are approved", is_current)
+    proved require kept_current
+
+    is_open = worksheets.all_changes(before.worksheets, (day, _, _) => before.is_open(day, tx.now))
+      and approvals.all_changes(before.approvals, (day, _, _) => before.is_open(day, tx.now))
     tx.guard_rule("a month that has ended isn't changed", is_open)
   }
+
+  // This is also tested on the rows that a new release starts with.
+  fn invariants(before: State, after: State, edit checks: saved_state.Checks) {
+    is_sound = after.approvals.all_changes(before.approvals, (_, _, new_row) => {
+      approval = new_row else return true
+      approval.timetable.is_sound()
+    })
+
+    kept_sound = checks.keeps_rule(
+      "approved gatherings are in their windows, with the fewest changes",
+      is_sound,
+    )
+    proved require kept_sound
+  }
+}
+
+fn State.is_open(self, first_day: Date, now: Moment) -> Bool {
+  not @mosque.has_ended(first_day.year_month(), now)
+}
+
+pub fn State.published(self, month: YearMonth) -> Timetable? {
+  @approvals.get(month.first_day())?.timetable
 }

@@ -1,6 +1,6 @@
 // These tests break each rule in `State.rules` on purpose. The mutations never do, so nothing else
 // would notice if a rule were weakened or removed.
-import ../share/samples { march, sample }
+import ../share/samples { april, march, no_precedents, sample }
 
 const in_march = march.first_day().start_of_day()
 
@@ -12,7 +12,14 @@ fn put_worksheet(edit current: State, revision: Int) {
   )
 }
 
-// Returns whether the rules let `user_id` make this edit, when March is at its third revision.
+fn approve(edit current: State, figures: Figures, month: YearMonth = march) {
+  planned = timetable.plan(figures, no_precedents) else panic("the sample is complete")
+  approved = Stamp { user_id: "ann", at: in_march }
+  current.approvals.put(month.first_day(), Approval { timetable: planned, revision: 3, approved })
+}
+
+// Returns whether the rules let `user_id` make this edit, when March is at its third revision
+// and April is approved.
 fn is_allowed(
   user_id: Str,
   role: Int = 0,
@@ -24,6 +31,7 @@ fn is_allowed(
     march.first_day(),
     Private(office, Worksheet { figures: sample(), revision: 3 }),
   )
+  approve(edit before, sample(april), april)
   var after = copy before, tx = saved_state.fake_tx(user_id, now, role)
   make_edit(edit after)
   saved_state.run_rules(before, after, edit tx)
@@ -58,4 +66,37 @@ test "a month that has ended isn't changed" {
   (staff, april_first) = (Role.staff.rank(), in_march + 24h * 31)
   expect is_allowed("ann", staff, april_first - 1s, current => put_worksheet(edit current, 4))
   expect not is_allowed("ann", staff, april_first, current => put_worksheet(edit current, 4))
+}
+
+test "a month that has ended isn't approved" {
+  expect not is_allowed(
+    "ann",
+    Role.imam.rank(),
+    in_march + 24h * 31,
+    current => approve(edit current, sample()),
+  )
+}
+
+test "only the imam approves or withdraws a month" {
+  role = each(Role.all)
+  expect is_allowed("ann", role.rank(), current => approve(edit current, sample()))
+    == (role is :imam)
+  expect is_allowed("ann", role.rank(), current => current.approvals.remove(april.first_day()))
+    == (role is :imam)
+}
+
+test "only a month's current figures are approved" {
+  others = each(Figures { ..sample(), notice: "An older notice" }, sample(april))
+  expect not is_allowed("ann", Role.imam.rank(), current => approve(edit current, others))
+}
+
+test "approved gatherings are in their windows, with the fewest changes" {
+  // Dhuhr is at 12:30 all month. 12:15 is too soon, and 12:45 is a needless change.
+  minute = each(12 * 60 + 15, 12 * 60 + 45)
+  expect not is_allowed("ann", Role.imam.rank(), current => {
+    approve(edit current, sample())
+    _ = current.approvals.update(march.first_day(), row => {
+      row.timetable.gatherings.dhuhr[30] = minute
+    })
+  })
 }

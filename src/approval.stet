@@ -1,0 +1,72 @@
+// The imam's decisions, which are the only way that visitors' times change.
+import calls { Seen }
+import time { YearMonth }
+import server/backend { Now, User }
+import ../share/prayers { ByPrayer }
+import ../share/timetable { Precedent }
+import ./access
+import ./state { Approval, Stamp, State }
+
+// A month as the imam opened it. The revision stands for its figures. The gatherings are here too,
+// since approving the month before can move them.
+pub data Proposal { revision: Int, gatherings: ByPrayer<List<Int>> }
+
+pub fn precedents(db: State, month: YearMonth) -> ByPrayer<Precedent> {
+  previous = if month.plus_months(-1) is some(earlier) { db.published(earlier) } else { none }
+  current = db.published(month)
+  prayers.for_each(prayer => Precedent {
+    carried: if previous is some(it) { it.gatherings.get(prayer).last() } else { none },
+    published: current.map(it => copy it.gatherings.get(prayer)),
+  })
+}
+
+const changed_by_staff = "Staff changed the figures after you opened them, so nothing was saved. Please look at them again."
+
+// `opened` comes from the browser, so it's only compared. What's saved is planned afresh.
+export mutation approve(
+  user: User,
+  edit db: State,
+  now: Now,
+  month: YearMonth,
+  opened: Seen<Proposal>,
+) {
+  // It succeeds only if the figures are at the revision that he opened, and publishes what he saw.
+  claim if succeeds {
+    (old db).worksheets.row(month.first_day()) is some(row)
+      and access.revision_in(row) == opened.value.revision
+      and db.approvals.row(month.first_day())?.timetable.gatherings == opened.value.gatherings
+  }
+
+  worksheet = access.worksheet_to_judge(db, user, month, now)
+  if worksheet.revision != opened.value.revision { fail calls.invalid(changed_by_staff) }
+  planned = timetable.plan(worksheet.figures, precedents(db, month))
+    else fail calls.invalid("This month's figures don't allow a timetable yet.")
+  opened.check_unchanged(
+    Proposal { revision: worksheet.revision, gatherings: planned.gatherings },
+    message: "The gatherings have moved since you opened this month, so nothing was saved. Please look at them again.",
+  )
+
+  approved = Stamp { user_id: user.id, at: now }
+  db.approvals.put(month.first_day(), Approval {
+    timetable: planned,
+    revision: worksheet.revision,
+    approved,
+  })
+}
+
+// Takes a month away from visitors. Its figures stay, and can be approved again.
+export mutation withdraw(
+  user: User,
+  edit db: State,
+  now: Now,
+  month: YearMonth,
+  seen_revision: Seen<Int>,
+) {
+  _ = access.worksheet_to_judge(db, user, month, now)
+  approval = db.approvals.get(month.first_day()) else return
+  seen_revision.check_unchanged(
+    approval.revision,
+    message: "This month has been approved again since you opened it, so it wasn't withdrawn.",
+  )
+  db.approvals.remove(month.first_day())
+}

@@ -1,0 +1,190 @@
+import calls { Edit }
+import tasks
+import server/scenarios { TestClient, anonymous, wait }
+import ../share/samples { april, at, march }
+import ./account { signed_in }
+import ./main { play }
+import ./months
+import ./people { invited }
+import ./worksheets { TimeEdit, change_delay, fill, set_time, staff_member }
+
+with scenarios
+
+pub fn the_imam() -> TestClient { invited("yusuf", :imam).0 }
+
+// A member of staff who has typed in the sample for March, and the imam.
+pub fn march_ready() -> (TestClient, TestClient) {
+  maryam = staff_member()
+  fill(maryam)
+  (maryam, the_imam())
+}
+
+pub fn open_month(viewer: TestClient, month: YearMonth = march) -> Seen<Proposal> {
+  shown = viewer.send(Server.months.one(month))
+  Seen.of(Proposal {
+    revision: shown.revision,
+    gatherings: shown.proposed?.gatherings else panic("it isn't ready"),
+  })
+}
+
+pub fn published(viewer: TestClient, month: YearMonth = march) -> ByPrayer<List<Int>>? {
+  viewer.send(Server.months.one(month)).published?.timetable.gatherings
+}
+
+pub fn approve_as_it_is(imam: TestClient, month: YearMonth = march) {
+  imam.send(Server.approval.approve(month, open_month(imam, month)))
+}
+
+pub fn withdraw_as_it_is(imam: TestClient) {
+  revision =
+    imam.send(Server.months.one(march)).published?.revision else panic("it isn't published")
+  imam.send(Server.approval.withdraw(march, Seen.of(revision)))
+}
+
+test "what's published is what the imam opened, until he approves a change" {
+  play(() => {
+    (maryam, imam) = march_ready()
+    opened = open_month(imam)
+    imam.send(Server.approval.approve(march, opened))
+    change_delay(maryam, :dhuhr, 45, 60)
+    expect published(imam) == opened.value.gatherings
+    approve_as_it_is(imam)
+    expect published(imam)?.dhuhr == some(List.filled(31, at(13, 0)))
+  })
+}
+
+test "an approval is refused after any change to the figures, even one that's undone" {
+  play(() => {
+    (maryam, imam) = march_ready()
+    opened = open_month(imam)
+    match each(0..4) {
+      0 => set_time(maryam, 9, :dhuhr, at(12, 11))
+      1 => change_delay(maryam, :dhuhr, 15, 61)
+      2 => _ = maryam.send(Server.worksheets.set_notice(march, Edit.of("", "Jumu'ah is at 13:00")))
+      else => for minute in [11, 10] { set_time(maryam, 9, :dhuhr, at(12, minute)) }
+    }
+
+    expect imam.send(Server.approval.approve(march, opened)) fails e
+      and e.message == changed_by_staff
+    expect published(imam) is none
+  })
+}
+
+test "saving the same figures again, or working on another month, doesn't stop an approval" {
+  play(() => {
+    (maryam, imam) = march_ready()
+    opened = open_month(imam)
+    set_time(maryam, 9, :dhuhr, at(12, 10))
+    fill(maryam, april)
+    imam.send(Server.approval.approve(march, opened))
+  })
+}
+
+test "when an edit races an approval, the edit is never published unseen" {
+  play(() => {
+    (maryam, imam) = march_ready()
+    opened = open_month(imam)
+    change = TimeEdit { day: 0, mark: :dhuhr, was: at(12, 10), now: at(12, 20) }
+    replies = simulate(only: [], () => tasks.map_index(2, i => {
+      if i == 0 {
+        imam.post_call(Server.approval.approve(march, opened))
+      } else {
+        maryam.post_call(Server.worksheets.set_times(march, [change]))
+      }
+    }))
+
+    expect replies[1].status() == 200
+    expect published(imam)
+      == if replies[0].status() == 200 { some(opened.value.gatherings) } else { none }
+  })
+}
+
+test "an approval that's sent again is saved, even if the server crashes or its disk fails" {
+  play(() => {
+    (_, imam) = march_ready()
+    opened = open_month(imam)
+    same_call = imam.with_header("idempotency-key", "march")
+    _ = simulate(() => same_call.post_call(Server.approval.approve(march, opened)))
+    same_call.send(Server.approval.approve(march, opened))
+    expect published(imam) == opened.value.gatherings
+  })
+}
+
+test "times that a caller makes up aren't published, and nor is an unfinished month" {
+  play(() => {
+    (_, imam) = march_ready()
+    var forged = copy open_month(imam).value
+    forged.gatherings.dhuhr = List.filled(31, at(12, 45))
+    expect imam.send(Server.approval.approve(march, Seen.of(forged))) fails e
+      and e.code == "changed_elsewhere"
+    forged.revision = 0
+    expect imam.send(Server.approval.approve(april, Seen.of(forged))) fails e
+      and e.message == "This month's figures don't allow a timetable yet."
+  })
+}
+
+test "nobody but the imam approves or withdraws" {
+  play(() => {
+    (maryam, imam) = march_ready()
+    approve_as_it_is(imam)
+    opened = open_month(imam)
+    for person in [maryam, signed_in("admin"), invited("omar").0, anonymous()] {
+      expect person.post_call(Server.approval.approve(march, opened)).status() is 401 | 403
+      withdrawal = Server.approval.withdraw(march, Seen.of(opened.value.revision))
+      expect person.post_call(withdrawal).status() is 401 | 403
+    }
+  })
+}
+
+test "a withdrawal from a screen that's out of date doesn't take down a newer approval" {
+  play(() => {
+    (maryam, imam) = march_ready()
+    approve_as_it_is(imam)
+    stale = Seen.of(open_month(imam).value.revision)
+    change_delay(maryam, :dhuhr, 45, 60)
+    approve_as_it_is(imam)
+    expect imam.send(Server.approval.withdraw(march, stale)) fails e
+      and e.code == "changed_elsewhere"
+    withdraw_as_it_is(imam)
+    expect published(imam) is none
+  })
+}
+
+test "a month that has ended can't be approved or withdrawn" {
+  play(() => {
+    approve_as_it_is(march_ready().1)
+    wait(24h * 31)
+    imam = signed_in("yusuf")
+    ended = "March 2027 has ended, so it can't be changed."
+    expect approve_as_it_is(imam) fails e and e.message == ended
+    expect withdraw_as_it_is(imam) fails e and e.message == ended
+  })
+}
+
+// Gives March a Dhuhr of 13:00, though April's delays would allow 12:30 too.
+fn approve_late_dhuhr(staff: TestClient, imam: TestClient) {
+  change_delay(staff, :dhuhr, 45, 60)
+  approve_as_it_is(imam)
+}
+
+test "a month begins with the approved time that the last one ended on, and he's shown that first" {
+  play(() => {
+    (maryam, imam) = march_ready()
+    fill(maryam, april)
+    opened = open_month(imam, april)
+    expect opened.value.gatherings.dhuhr == List.filled(30, at(12, 30))
+    approve_late_dhuhr(maryam, imam)
+    expect imam.send(Server.approval.approve(april, opened)) fails e
+      and e.message.starts_with("The gatherings have moved")
+    expect open_month(imam, april).value.gatherings.dhuhr == List.filled(30, at(13, 0))
+  })
+}
+
+test "a correction keeps the published gatherings if they're still the best" {
+  play(() => {
+    (maryam, imam) = march_ready()
+    approve_late_dhuhr(maryam, imam)
+    change_delay(maryam, :dhuhr, 15, 60)
+    expect open_month(imam).value.gatherings.dhuhr == List.filled(31, at(13, 0))
+  })
+}
