@@ -1,8 +1,10 @@
 // Says what stands between a month's figures and a timetable, and which of them look mistyped.
 import ./calendar
 import ./clock
-import ./figures { Day, Figures }
+import ./figures { Day, Delay, Figures }
+import ./planner
 import ./prayers { Mark, Prayer }
+import ./timetable { Precedent }
 
 // How many days have no time for this prayer yet.
 pub fn missing_days(figures: Figures, prayer: Prayer) -> Int {
@@ -56,6 +58,28 @@ fn too_narrow(typed: Figures, prayer: Prayer, days: [Int], needed_delay: Int) ->
   }
 
   "{prayer.title}'s window has no quarter hour in it on {when}. {cure}"
+}
+
+// A slightly longer delay, and the fewer changes that it would lead to.
+pub data Saving { longest: Int, changes: Int }
+
+const most_extra_minutes = 10
+
+pub fn saving(typed: Figures, prayer: Prayer) -> Saving? {
+  delay = typed.delays.get(prayer)
+  changes_now = try changes_with(typed, prayer, delay)
+  for longest in delay.longest + 1..=min(delay.longest + most_extra_minutes, figures.max_delay) {
+    changes = try changes_with(typed, prayer, Delay { ..delay, longest })
+    if changes < changes_now { return Saving { longest, changes } }
+  }
+
+  none
+}
+
+fn changes_with(figures: Figures, prayer: Prayer, delay: Delay) -> Int? {
+  planner.changes(
+    try timetable.plan_prayer(figures.with_delay(prayer, delay), prayer, Precedent {})
+  )
 }
 
 // A time that may be a slip of the finger. It doesn't stop the month from being approved.

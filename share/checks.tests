@@ -1,6 +1,4 @@
-import ./figures { Delay }
 import ./samples { at, march, sample }
-import ./timetable
 
 test "missing times are counted, apart from sunrise" {
   expect missing_times(figures.blank(march, figures.usual_delays)) == 155
@@ -34,7 +32,7 @@ test "there's a reason whenever there's no plan" (prayer: Prayer, delay: Delay) 
   var typed = sample()
   typed.delays.get(prayer) = delay
   expect obstacles(typed, prayer).is_empty()
-    == (timetable.plan_prayer(typed, prayer, timetable.Precedent {}) is not none)
+    == (timetable.plan_prayer(typed, prayer, Precedent {}) is not none)
 }
 
 test "one mistyped time raises one doubt" {
@@ -60,4 +58,10 @@ test "a change of the clocks raises no doubt, unless a time was left behind" {
   typed.days[27].dhuhr = at(12, 10)
   expect doubts(typed).map(doubt => doubt.reason)
     == ["Dhuhr on 28 March hasn't moved with the clocks."]
+}
+
+test "the least extra delay that saves a change is offered" {
+  // Asr begins from 15:20 to 15:50, so 16:15 would suit every day if it could wait 55 minutes.
+  expect saving(sample(), :asr) == Saving { longest: 55, changes: 0 }
+  expect saving(sample(), each(Prayer.fajr, Prayer.dhuhr)) is none
 }

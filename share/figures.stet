@@ -93,3 +93,8 @@ pub fn Figures.date_of(self, day: Int) -> Date { @month.first_day().with_day(day
 pub fn Figures.window(self, prayer: Prayer, day: Int) -> Window? {
   @days[day].window(prayer, @delays.get(prayer))
 }
+
+pub fn Figures.with_delay(take self, prayer: Prayer, delay: Delay) -> Figures {
+  @delays.get(prayer) = delay
+  self
+}

@@ -17,3 +17,23 @@ fieldset[name=code] { display: contents }
 /* A click gives the grid the focus. If that scrolled the page, another day would slide under the
    pointer and be typed over. With this margin it fills the window already, so nothing scrolls. */
 .times-grid [role=grid] { scroll-margin-block: 100vh }
+
+/* A month's workspace. What's to be said about it is at the side, so it never moves the grid. */
+.workspace { display: grid; gap: 1.5rem; grid-template-columns: minmax(0, 1fr) }
+@media (width >= 62rem) {
+  .workspace { grid-template-columns: minmax(0, 1fr) 19rem; align-items: start }
+  .workspace > aside { order: 1 }
+}
+.hint { max-width: none }
+
+.workspace [role=tabpanel] { margin-top: 1rem }
+
+.prayer-card { --gap: .75rem }
+.prayer-card :is(h2, p, header) { max-width: none; margin-block: 0 }
+.prayer-card h2 { font-size: 1.25rem }
+.delays { display: flex; flex-wrap: wrap; align-items: center; gap: .5rem; width: auto; max-width: 27rem }
+.delays input { width: 4.25rem }
+.delays :is(.field-error, .form-error) { order: 1; width: 100% }
+.runs { display: flex; flex-wrap: wrap; gap: .4rem; margin: 0; padding: 0; list-style: none }
+.runs li { margin: 0; padding: .2rem .6rem; border-radius: var(--radius); background: var(--secondary); font-variant-numeric: tabular-nums }
+.runs span { margin-inline-end: .25rem; color: var(--muted-foreground) }

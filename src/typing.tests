@@ -12,7 +12,7 @@ import ./worksheets { figures_of, fill, set_time, staff_member }
 
 with scenarios, test_tabs
 
-const grid_address = "/months/2027-03"
+const grid_address = "/months/2027-03?tab=times"
 
 fn cell(date: Int, mark: Mark) -> Text {
   css("[role=grid] tr[aria-rowindex='{date + 1}'] > :nth-child({Int(mark) + 2})")

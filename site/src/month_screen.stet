@@ -1,14 +1,28 @@
 // One month, as the imam and staff work on it.
 import time { YearMonth }
+import widgets/tabs
 import ../../share/calendar
-import ../../src/months
+import ../../share/checks
+import ../../share/prayers { Prayer }
+import ../../src/months { Month }
+import ./chart { Legend }
 import ./findings { Findings }
 import ./layout { Shell }
 import ./month_links { MonthLinks }
+import ./prayer_card { PrayerCard }
 import ./times_grid { TimesGrid }
 
-view MonthScreen(month: YearMonth) at "/months/{month}" in Shell {
+table Tab | title: Str {
+  times   | "Earliest times"
+  runs    | "Delays and runs"
+}
+
+view MonthScreen(month: YearMonth, edit tab: Tab? = none) at "/months/{month}" in Shell {
   live shown = await Server.months.one(month)
+
+  // This is a var, so that the grid doesn't go away as its last time is typed.
+  var first_tab: Tab = if checks.missing_times(@shown.figures) > 0 { :times } else { :runs }
+  live selected = @tab else @first_tab
 
   <title>{calendar.month_title(month)}</title>
   <header>
@@ -20,9 +34,41 @@ view MonthScreen(month: YearMonth) at "/months/{month}" in Shell {
     </hgroup>
     <MonthLinks section="months" earlier={month.plus_months(-1)} later={month.plus_months(1)}/>
   </header>
-  if @shown.has_ended {
-    <p class="alert">"This month has ended, so it can't be changed."</p>
+  <div class="workspace">
+    <aside class="stack">
+      if @shown.has_ended {
+        <p class="alert">"This month has ended, so it can't be changed."</p>
+      }
+      <Findings figures={@shown.figures}/>
+    </aside>
+    <div>
+      <tabs.Tabs
+        id="month"
+        aria-label="Parts of the month"
+        items={Tab.all}
+        selected={@selected}
+        on.select={@tab = value}
+      >
+        view label(item) { {item.title} }
+      </tabs.Tabs>
+      <tabs.Panel id="month" class="stack">
+        match @selected {
+          :times => <TimesGrid figures={@shown.figures} may_edit={@shown.may_edit}/>
+          :runs => <PrayerCards month={@shown}/>
+        }
+      </tabs.Panel>
+    </div>
+  </div>
+}
+
+view PrayerCards(month: Month) {
+  <Legend/>
+  for prayer in Prayer.all {
+    <PrayerCard
+      figures={month.figures}
+      prayer={prayer}
+      precedent={month.precedents.get(prayer)}
+      may_edit={month.may_edit}
+    />
   }
-  <Findings figures={@shown.figures}/>
-  <TimesGrid figures={@shown.figures} may_edit={@shown.may_edit}/>
 }

@@ -59,8 +59,8 @@ pub view TimesGrid(figures: Figures, may_edit: Bool) {
   )
 
   if may_edit {
-    <p class="muted">
-      "Choose a cell and type, as in 512 or 5:12, with no need for am or pm. Enter moves down and Tab across, and each time is saved as you go. You can also paste a whole month from a spreadsheet. Sunrise is optional, and keeps Fajr's gathering before it."
+    <p class="muted hint">
+      "Choose a cell and type 512 or 5:12, with no am or pm, or paste a whole month from a spreadsheet. Each time is saved as you go. Sunrise is optional, and keeps Fajr's gathering before it."
     </p>
   }
   <grid.Grid table={@table} cursor={@cursor} label="Earliest times" class="times-grid pin-first">

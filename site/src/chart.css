@@ -1,0 +1,22 @@
+.chart { padding: .5rem 0 1.4rem 2.6rem }
+svg { display: block; width: 100%; height: 200px; overflow: visible; font-size: 11px; font-variant-numeric: tabular-nums }
+.rule { stroke: var(--border) }
+.time-label { fill: var(--muted-foreground); text-anchor: end; dominant-baseline: middle }
+.date-label { fill: var(--muted-foreground); text-anchor: middle }
+.window { fill: var(--chart-1); fill-opacity: .17 }
+.window.blocked { fill: var(--destructive); fill-opacity: .65 }
+g:hover .window { fill-opacity: .4 }
+.begins { fill: var(--warning-mark) }
+.run { stroke: var(--primary-text); stroke-width: 4; stroke-linecap: round; pointer-events: none }
+.run-label { fill: var(--foreground); font-size: 13px; font-weight: 700; text-anchor: middle; pointer-events: none }
+
+.legend { display: flex; flex-wrap: wrap; gap: .25rem 1.25rem; margin: 0; padding: 0; list-style: none; color: var(--muted-foreground) }
+.legend li { display: flex; align-items: center; gap: .4rem; margin: 0 }
+.key-run { width: 1.25rem; height: 4px; border-radius: 2px; background: var(--primary-text) }
+.key-window { width: .7rem; height: 1rem; border-radius: 2px; background: var(--chart-1); opacity: .25 }
+.key-begins { width: 5px; height: 5px; border-radius: 50%; background: var(--warning-mark) }
+
+@media (width < 45rem) {
+  .minor { display: none }
+  .run-label { font-size: 11px }
+}

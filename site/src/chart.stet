@@ -1,0 +1,107 @@
+// Draws one prayer's month: when it begins each day, each day's window, and the runs of gatherings.
+// Widths are percentages and heights are pixels, so the labels keep their size on a phone.
+import ../../share/calendar
+import ../../share/clock
+import ../../share/figures { Figures }
+import ../../share/planner { Window }
+import ../../share/prayers { Prayer }
+import ../../share/runs { Run }
+
+const height = 200.0
+
+// One day that has a time.
+data Column { key day: Int, begins: Int, window: Window }
+
+// The times at the chart's bottom and top, and the minutes between its lines.
+data Scale { low: Int, high: Int, step: Int, days: Int }
+
+fn Scale.y(self, time: Int) -> F64 { height * F64(@high - time) / F64(@high - @low) }
+fn Scale.x(self, day: Int, across: F64) -> F64 { 100.0 * (F64(day) + across) / F64(@days) }
+
+fn columns_of(figures: Figures, prayer: Prayer) -> List<Column> {
+  List.filled_by(figures.days.size, day => day).filter_map(day => some(Column {
+    day,
+    begins: try figures.days[day].get(prayer.start),
+    window: try figures.window(prayer, day),
+  }))
+}
+
+fn scale_for(columns: [Column], days: Int) -> Scale {
+  earliest = columns.map(column => column.begins).min() else 0
+  latest = columns.map(column => max(column.window.earliest, column.window.latest)).max() else 0
+  step = [15, 30, 60].first_where(minutes => latest - earliest <= minutes * 8) else 180
+  Scale { low: (earliest - 1).floor_div(step) * step, high: (latest / step + 1) * step, step, days }
+}
+
+pub view Chart(figures: Figures, prayer: Prayer, gatherings: List<Run>) {
+  live columns = columns_of(figures, prayer)
+  live scale = scale_for(@columns, figures.days.size)
+
+  <div class="chart">
+    <svg height={height} role="img" aria-label="{prayer.title}'s windows and gatherings">
+      <Axes scale={@scale}/>
+      for column in @columns {
+        <DayBar column={column} scale={@scale} tip={describe(figures, column)}/>
+      }
+      for run in gatherings key run.first_day { <RunLine run={run} scale={@scale}/> }
+    </svg>
+  </div>
+}
+
+view Axes(scale: Scale) {
+  for time in scale.low..=scale.high by scale.step {
+    <line class="rule" x1="0" x2="100%" y1={scale.y(time)} y2={scale.y(time)}/>
+    <text class="time-label" x="-6" y={scale.y(time)}>{clock.text(time)}</text>
+  }
+  for day in 0..scale.days {
+    <text class="date-label" class.minor={day % 5 != 0} x="{scale.x(day, 0.5)}%" y={height + 16.0}>
+      "{day + 1}"
+    </text>
+  }
+}
+
+view DayBar(column: Column, scale: Scale, tip: Text) {
+  live window = column.window
+  live top = scale.y(max(@window.earliest, @window.latest))
+
+  <g data-tip={tip}>
+    <rect
+      class="window"
+      class.blocked={not @window.has_quarter()}
+      x="{scale.x(column.day, 0.12)}%"
+      width="{scale.x(0, 0.76)}%"
+      y={@top}
+      height={max(scale.y(@window.earliest) - @top, 1.0)}
+      rx="2"
+    />
+    <circle class="begins" cx="{scale.x(column.day, 0.5)}%" cy={scale.y(column.begins)} r="2"/>
+  </g>
+}
+
+view RunLine(run: Run, scale: Scale) {
+  live y = scale.y(run.time)
+  live left = scale.x(run.first_day, 0.12)
+  live right = scale.x(run.last_day, 0.88)
+
+  <line class="run" x1="{@left}%" x2="{@right}%" y1={@y} y2={@y}/>
+  <text class="run-label" x="{(@left + @right) / 2.0}%" y={@y - 7.0}>{clock.text(run.time)}</text>
+}
+
+fn describe(figures: Figures, column: Column) -> Text {
+  window = column.window
+  allowed: Text = if window.earliest <= window.latest {
+    "may gather {clock.text(window.earliest)}–{clock.text(window.latest)}"
+  } else {
+    "has no time to gather"
+  }
+
+  "{calendar.short_day(figures.date_of(column.day))}: begins {clock.text(column.begins)}, {allowed}"
+}
+
+pub view Legend() {
+  <ul class="legend">
+    <li><span class="key-run"></span>"Gathering"</li>
+    <li><span class="key-window"></span>"Allowed window"</li>
+    <li><span class="key-begins"></span>"Earliest time"</li>
+  </ul>
+}

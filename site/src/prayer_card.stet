@@ -1,0 +1,95 @@
+// One prayer's delays, and the runs of gatherings that they lead to.
+import editing { Draft }
+import ../../share/checks
+import ../../share/clock
+import ../../share/figures { Delay, Figures }
+import ../../share/prayers { Prayer }
+import ../../share/runs { Run }
+import ../../share/timetable { Precedent }
+import ../../src/worksheets
+import ./chart { Chart }
+
+pub view PrayerCard(figures: Figures, prayer: Prayer, precedent: Precedent, may_edit: Bool) {
+  live saved = figures.delays.get(prayer)
+  var draft = Draft.of(@saved)
+
+  // The chart follows the delays as they're typed, so that staff can try them before they save.
+  live delay = if may_edit { @draft.value() else @saved } else { @saved }
+  live tried = figures.with_delay(prayer, @delay)
+  live gatherings = runs.of(timetable.plan_prayer(@tried, prayer, precedent) else [])
+
+  <article class="card stack prayer-card" id="prayer-{prayer.name}">
+    <header class="row">
+      <h2>{prayer.title}</h2>
+      if not @gatherings.is_empty() {
+        <span class="badge primary">{changes_text(@gatherings.size - 1)}</span>
+      }
+      if @delay != @saved { <span class="badge warning">"Not saved"</span> }
+      if may_edit {
+        <form
+          class="end delays"
+          edits={edit @draft}
+          key={prayer}
+          on.submit={await Server.worksheets.set_delay(figures.month, prayer, form)}
+        >
+          <DelayFields prayer={prayer} delay={edit @draft}/>
+          <button class.primary={@delay != @saved} aria-label="Save {prayer.title}'s delays">
+            "Save"
+          </button>
+        </form>
+      } else {
+        <p class="end muted">"{@saved.shortest} to {@saved.longest} minutes after it begins"</p>
+      }
+    </header>
+    <Outcome figures={@tried} prayer={prayer} gatherings={@gatherings}/>
+    if may_edit and checks.saving(@tried, prayer) is some(saving) {
+      <p class="muted saving">
+        "A longest delay of {saving.longest} minutes would mean {changes_text(saving.changes).lower_ascii()}."
+      </p>
+    }
+  </article>
+}
+
+view DelayFields(prayer: Prayer, edit delay: Draft<Delay>) {
+  <span>"Delay from"</span>
+  <input
+    type="number"
+    aria-label="{prayer.title}'s shortest delay"
+    value={edit @delay.shortest}
+    required
+  />
+  <span>"to"</span>
+  <input
+    type="number"
+    aria-label="{prayer.title}'s longest delay"
+    value={edit @delay.longest}
+    required
+  />
+  <span>"min"</span>
+}
+
+// The chart, and under it the runs, or else why there are none.
+view Outcome(figures: Figures, prayer: Prayer, gatherings: List<Run>) {
+  live missing = checks.missing_days(figures, prayer)
+
+  if @missing < figures.days.size {
+    <Chart figures={figures} prayer={prayer} gatherings={gatherings}/>
+  }
+  if @missing > 0 {
+    <p class="muted">"The runs will be found once every day has a time. {@missing} to go."</p>
+  }
+  if checks.obstacles(figures, prayer).first() is some(obstacle) {
+    <p class="danger">{obstacle}</p>
+  }
+  if not gatherings.is_empty() {
+    <ol class="runs">
+      for run in gatherings key run.first_day {
+        <li><span>"{run.dates()} "</span><strong>{clock.text(run.time)}</strong></li>
+      }
+    </ol>
+  }
+}
+
+pub fn changes_text(count: Int) -> Text {
+  if count == 0 { "No changes" } else { count.with_noun("change", "changes") }
+}

@@ -1,0 +1,109 @@
+// Scenes in which staff set the delays and read the runs. samples.tests has the answers.
+import test_tabs { BrowserTab, css }
+import server/scenarios
+import ../share/figures { Delay }
+import ./approval { march_ready }
+import ./main { play }
+import ./worksheets { change_delay, figures_of, set_time, staff_member }
+
+with scenarios, test_tabs
+
+const runs_address = "/months/2027-03?tab=runs"
+
+fn runs_of(tab: BrowserTab, prayer: Literal) -> List<Text> {
+  tab.texts(css("#prayer-{prayer} .runs li"))
+}
+
+fn number(tab: BrowserTab, target: Str, attribute: Str) -> F64 {
+  text = tab.attribute(target, attribute) else panic("it has no {attribute}")
+  text.replace("%", "").to_float() else panic("{text} isn't a number")
+}
+
+fn is_near(a: F64, b: F64) -> Bool { (a - b).abs() < 0.01 }
+
+test "each prayer lists its runs and counts its changes" {
+  play(() => {
+    tab = march_ready().0.open_tab("/months/2027-03")
+    expect runs_of(tab, "fajr") == ["1–16 05:15", "17–31 04:45"]
+    expect runs_of(tab, "dhuhr") == ["1–31 12:30"]
+    expect runs_of(tab, "asr") == ["1–26 16:00", "27–31 16:30"]
+    expect runs_of(tab, "maghrib") == ["1–13 18:00", "14–28 18:15", "29–31 18:30"]
+    expect runs_of(tab, "isha") == ["1–31 20:00"]
+    expect tab.texts(css(".prayer-card .badge"))
+      == ["1 change", "No changes", "1 change", "2 changes", "No changes"]
+  })
+}
+
+test "the chart draws a run and a window against the right times and dates" {
+  play(() => {
+    tab = march_ready().0.open_tab(runs_address)
+    at_0445 = number(tab, css("#prayer-fajr .time-label", text: "04:45"), "y")
+    minute = (number(tab, css("#prayer-fajr .time-label", text: "04:30"), "y") - at_0445) / 15.0
+    on_16th = number(tab, css("#prayer-fajr .date-label", text: "16"), "x")
+    on_17th = number(tab, css("#prayer-fajr .date-label", text: "17"), "x")
+
+    last_run = css("#prayer-fajr line.run:last-of-type")
+    expect is_near(number(tab, last_run, "y1"), at_0445)
+    expect on_16th < number(tab, last_run, "x1") < on_17th and number(tab, last_run, "x2") > 99.0
+
+    day = "#prayer-fajr g:nth-of-type(17)"
+    expect tab.attribute(css(day), "data-tip") == "Wed 17: begins 04:28, may gather 04:43–05:13"
+    expect is_near(number(tab, css("{day} rect"), "y"), at_0445 - 28.0 * minute)
+    expect is_near(number(tab, css("{day} rect"), "height"), 30.0 * minute)
+    expect is_near(number(tab, css("{day} circle"), "cy"), at_0445 + 17.0 * minute)
+    expect is_near(number(tab, css("{day} circle"), "cx"), on_17th)
+  })
+}
+
+test "a suggested delay can be tried before it's saved" {
+  play(() => {
+    (maryam, _) = march_ready()
+    tab = maryam.open_tab(runs_address)
+    expect tab.texts(css("#prayer-asr .saving"))
+      == ["A longest delay of 55 minutes would mean no changes."]
+    tab.type("Asr's longest delay", "55")
+    expect runs_of(tab, "asr") == ["1–31 16:15"] and tab.is_visible("Not saved")
+    expect figures_of(maryam).delays.asr.longest == 50
+
+    tab.click("Save Asr's delays")
+    expect figures_of(maryam).delays.asr == Delay { shortest: 15, longest: 55 }
+    expect not tab.is_visible("Not saved")
+  })
+}
+
+test "delays that make no sense are explained, and aren't saved" {
+  play(() => {
+    maryam = staff_member()
+    tab = maryam.open_tab(runs_address)
+    (typed, reason) = each(
+      ("60", "The shortest delay can't be more than the longest."),
+      ("-5", "Enter from 0 to 240 minutes."),
+    )
+    tab.type("Asr's shortest delay", typed)
+    tab.click("Save Asr's delays")
+    expect tab.has_text(css("#prayer-asr"), reason)
+    expect figures_of(maryam).delays.asr.shortest == 15
+  })
+}
+
+test "days with no quarter hour are marked, and a missing time is counted" {
+  play(() => {
+    (maryam, _) = march_ready()
+    change_delay(maryam, :maghrib, 5, 18)
+    set_time(maryam, 4, :fajr, none)
+    tab = maryam.open_tab(runs_address)
+    expect tab.count(css(".blocked")) == 2
+    expect tab.count(css("#prayer-maghrib g:is(:nth-of-type(12), :nth-of-type(27)) .blocked")) == 2
+    expect tab.has_text(css(".obstacles"), "A longest delay of 19 minutes would be enough.")
+    expect tab.has_text(css("#prayer-fajr"), "1 to go.")
+    expect runs_of(tab, "maghrib").is_empty() and runs_of(tab, "fajr").is_empty()
+  })
+}
+
+test "the imam sees the delays, and has no form for them" {
+  play(() => {
+    tab = march_ready().1.open_tab(runs_address)
+    expect tab.has_text(css("#prayer-isha"), "10 to 50 minutes after it begins")
+    expect tab.count(css(".prayer-card form")) == 0
+  })
+}
