@@ -2,12 +2,14 @@ import calls { Edit }
 import server/access_test { Customer }
 import server/scenarios { TestClient, anonymous }
 import server/two_worlds
-import ../share/samples { march }
+import ../share/samples { april, march }
 import ./account { joined, signed_in }
-import ./approval { approve_as_it_is, withdraw_as_it_is }
+import ./approval { approve_as_it_is, march_ready, withdraw_as_it_is }
 import ./main { play }
 import ./people { invited }
 import ./worksheets { change_delay, figures_of, fill }
+import ./visitors
+import ./months
 
 // This fails if a user can see or change what's another's, or use what's only for staff. It finds
 // each export by itself. What's meant for everyone is listed here.
@@ -17,12 +19,12 @@ test "each route keeps users apart" with scenarios {
     :shared("/_calls/account/join"),
     :shared("/_calls/reset/*"),
     :shared("/_calls/mosque/name"),
+    :shared("/_calls/visitors/*"),
   ])
 }
 
 // The test above lets a `:shared` route send anything. This one plays a scene twice, changing only
-// a secret, and fails if any route then sends an outsider something different. Copy it for each
-// thing that your app hides, such as a private title or a bid.
+// a secret, and fails if any route then sends an outsider something different.
 test "only staff can tell what a member's email address is" with scenarios {
   set_time_limit(5m)
   two_worlds.run(play, worlds => {
@@ -34,6 +36,34 @@ test "only staff can tell what a member's email address is" with scenarios {
       () => admin.post_call(Server.people.invite("Ann", "amy@example.com", :member)),
     )
   })
+}
+
+// two_worlds runs out of memory on a whole month of figures, so this compares the replies itself.
+test "outsiders can't tell what staff have typed since the imam's approval" with scenarios {
+  play(() => {
+    (maryam, imam) = march_ready()
+    approve_as_it_is(imam)
+    outsider = if each(true, false) { anonymous() } else { invited("omar").0 }
+    before = all_about_months(outsider)
+    expect before[0].contains("gathering")
+
+    fill(maryam, april)
+    change_delay(maryam, :dhuhr, 45, 60)
+    _ = maryam.send(Server.worksheets.set_notice(march, Edit.of("", "Not approved")))
+    expect all_about_months(outsider) == before
+  })
+}
+
+fn all_about_months(viewer: TestClient) -> List<Text> {
+  replies = [
+    viewer.post_call(Server.visitors.this_day()),
+    viewer.post_call(Server.visitors.month(march)),
+    viewer.post_call(Server.visitors.month(april)),
+    viewer.post_call(Server.months.one(march)),
+    viewer.post_call(Server.months.one(april)),
+  ]
+
+  replies.map(reply => copy reply.body)
 }
 
 // List what a lower role may use after `except`, so that a route that's added later is refused too.
@@ -79,4 +109,5 @@ fn work_on_march(clerk: TestClient, imam: TestClient, name: Str) {
   approve_as_it_is(imam)
   withdraw_as_it_is(imam)
   approve_as_it_is(imam)
+  _ = clerk.send(Server.visitors.month(march))
 }

@@ -10,7 +10,7 @@ pub data Details { name: MosqueName, zone: Text? }
 
 fn details_of(mosque: Mosque) -> Details { Details { name: mosque.name, zone: mosque.zone } }
 
-export query name(_user: User?, db: State) -> Text by anyone { db.mosque.name }
+export query name(db: State) -> Text by anyone { db.mosque.name }
 
 export query details(user: User, db: State) -> Details {
   access.permit(user, :set_up)

@@ -6,6 +6,7 @@ import ./account_mail
 import ./approval
 import ./months
 import ./mosque
+import ./visitors
 import ./worksheets
 import ./people
 import ./reset
@@ -26,6 +27,7 @@ pub fn add(edit router: backend.Router) {
   mosque.add_routes(edit router)
   people.add_routes(edit router)
   reset.add_routes(edit router)
+  visitors.add_routes(edit router)
   worksheets.add_routes(edit router)
   backend.add_sign_out(edit router, database)
   router.background(() => account_mail.send_codes(database))

@@ -40,6 +40,8 @@ pub data Worksheet { figures: Figures, revision: Int = 0, changed: Stamp? = none
 // A month as the imam approved it. This is all that visitors see.
 pub data Approval { timetable: Timetable, revision: Int, approved: Stamp }
 
+pub type Approvals = store.Table<Date, Approval>
+
 // The owner of every private row, since the imam and staff share them.
 pub const office = "office"
 
@@ -49,7 +51,7 @@ pub type State {
   pub names: store.Table<Text, UserName> = store.Table(),
   pub mosque: Mosque = Mosque {},
   pub worksheets: store.Table<Date, Private<Worksheet>> = store.Table(),
-  pub approvals: store.Table<Date, Approval> = store.Table(),
+  pub approvals: Approvals = store.Table(),
 }
 
 pub State is store.Tables

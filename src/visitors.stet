@@ -1,0 +1,75 @@
+// What anyone may see, with or without an account.
+import time { Date, YearMonth }
+import server/backend { Now }
+import server/private_rows { Private }
+import ../share/timetable { Timetable }
+import ./state { Approvals, State, Worksheet }
+import ./today { Schedule }
+
+// `minute` is the time by the mosque's clock. `coming` is the next month that's approved.
+pub data Today { date: Date, minute: Int, schedule: Schedule?, coming: YearMonth? }
+
+export query this_day(db: State, now: Now) -> Today by anyone {
+  zone = db.mosque.time_zone()
+  local = zone.to_local(now)
+  Today {
+    date: local.date,
+    minute: local.time.hour * 60 + local.time.minute,
+    schedule: today.schedule(db.approvals, zone, now),
+    coming: approved_after(db.approvals, local.date.year_month()),
+  }
+}
+
+// `earlier` and `later` are the nearest months that are approved.
+pub data PublicMonth {
+  month: YearMonth,
+  timetable: Timetable?,
+  today: Date,
+  earlier: YearMonth?,
+  later: YearMonth?,
+}
+
+// With no month, it gives the current one.
+export query month(db: State, now: Now, wanted: YearMonth?) -> PublicMonth by anyone {
+  date = db.mosque.today(now)
+  shown = wanted else date.year_month()
+  PublicMonth {
+    month: shown,
+    timetable: db.published(shown),
+    today: date,
+    earlier: approved_before(db.approvals, shown),
+    later: approved_after(db.approvals, shown),
+  }
+}
+
+fn approved_before(approvals: Approvals, limit: YearMonth) -> YearMonth? {
+  approvals.all().before(limit.first_day()).reversed().limit(1).keys().first()?.year_month()
+}
+
+fn approved_after(approvals: Approvals, limit: YearMonth) -> YearMonth? {
+  approvals.all().after(limit.first_day()).limit(1).keys().first()?.year_month()
+}
+
+// Nothing calls this. It's proved, and shows that whatever staff save makes no difference to either
+// of the visitors' queries.
+pub fn hides_worksheets(
+  edit db: State,
+  now: Now,
+  wanted: YearMonth?,
+  first_day: Date,
+  take row: Private<Worksheet>,
+) -> ProofOnly<Bool> fails nothing {
+  claim result
+
+  before = (outcome(() => this_day(db, now)), outcome(() => month(db, now, wanted)))
+  db.worksheets.put(first_day, row)
+  after = (outcome(() => this_day(db, now)), outcome(() => month(db, now, wanted)))
+  proof_only(identical(before, after))
+}
+
+// A refusal could give something away too, so it's compared as a reply is.
+type Outcome<T, E> = replied(T) | refused(E)
+
+fn outcome<T, E>(reply: fn() -> T fails E) -> Outcome<T, E> {
+  :replied(reply() catch failure { return :refused(failure) })
+}
