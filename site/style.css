@@ -37,3 +37,29 @@ fieldset[name=code] { display: contents }
 .runs { display: flex; flex-wrap: wrap; gap: .4rem; margin: 0; padding: 0; list-style: none }
 .runs li { margin: 0; padding: .2rem .6rem; border-radius: var(--radius); background: var(--secondary); font-variant-numeric: tabular-nums }
 .runs span { margin-inline-end: .25rem; color: var(--muted-foreground) }
+
+.notice { max-width: none; white-space: pre-line; overflow-wrap: anywhere }
+mark { padding: .1rem .25rem; border-radius: 4px; background: light-dark(#f9e3a1, #5c4810); color: inherit }
+
+.month-table { font-variant-numeric: tabular-nums }
+.month-table .times { display: inline-flex; align-items: baseline; gap: .35rem }
+.month-table .times > strong { padding: .1rem .25rem }
+.month-table .friday { color: var(--primary-text); font-weight: 700 }
+
+@media screen {
+  .month-table tr:has([aria-current]) { --row-background: var(--selected) }
+}
+
+@media screen and (width < 48rem) {
+  .month-table { font-size: .8rem }
+  .month-table :is(th, td) { padding-inline: .1rem }
+  .month-table .times { flex-direction: column; align-items: center; gap: 0 }
+}
+
+/* A month fits on one sheet of paper. */
+@media print {
+  .screen-only { display: none }
+  .month-table :is(th, td) { height: auto; padding-block: 0; line-height: 1.25 }
+  main.flow { padding-block: .5rem 0 }
+  mark { print-color-adjust: exact }
+}

@@ -12,10 +12,9 @@ import ./state { Approval, Stamp, State }
 pub data Proposal { revision: Int, gatherings: ByPrayer<List<Int>> }
 
 pub fn precedents(db: State, month: YearMonth) -> ByPrayer<Precedent> {
-  previous = if month.plus_months(-1) is some(earlier) { db.published(earlier) } else { none }
-  current = db.published(month)
+  (carried, current) = (db.carried_into(month), db.published(month))
   prayers.for_each(prayer => Precedent {
-    carried: if previous is some(it) { it.gatherings.get(prayer).last() } else { none },
+    carried: carried.get(prayer),
     published: current.map(it => copy it.gatherings.get(prayer)),
   })
 }

@@ -8,6 +8,7 @@ import server/private_rows { Private }
 import server/saved_state
 import server/store
 import ../share/figures { Figures }
+import ../share/prayers { ByPrayer }
 import ../share/timetable { Timetable }
 import ./access
 import ./roles { Role }
@@ -146,4 +147,10 @@ fn State.is_open(self, first_day: Date, now: Moment) -> Bool {
 
 pub fn State.published(self, month: YearMonth) -> Timetable? {
   @approvals.get(month.first_day())?.timetable
+}
+
+// Each prayer's gathering on the day before `month` begins, if that's approved.
+pub fn State.carried_into(self, month: YearMonth) -> ByPrayer<Int?> {
+  previous = if month.plus_months(-1) is some(earlier) { @published(earlier) } else { none }
+  prayers.for_each(prayer => previous?.gatherings.get(prayer).last())
 }

@@ -2,6 +2,7 @@
 import time { Date, YearMonth }
 import server/backend { Now }
 import server/private_rows { Private }
+import ../share/prayers { ByPrayer }
 import ../share/timetable { Timetable }
 import ./state { Approvals, State, Worksheet }
 import ./today { Schedule }
@@ -24,6 +25,7 @@ export query this_day(db: State, now: Now) -> Today by anyone {
 pub data PublicMonth {
   month: YearMonth,
   timetable: Timetable?,
+  carried: ByPrayer<Int?>,
   today: Date,
   earlier: YearMonth?,
   later: YearMonth?,
@@ -36,6 +38,7 @@ export query month(db: State, now: Now, wanted: YearMonth?) -> PublicMonth by an
   PublicMonth {
     month: shown,
     timetable: db.published(shown),
+    carried: db.carried_into(shown),
     today: date,
     earlier: approved_before(db.approvals, shown),
     later: approved_after(db.approvals, shown),

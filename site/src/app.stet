@@ -8,8 +8,9 @@ import ./month_screen
 import ./mosque_screen
 import ./people_screen
 import ./reset_screens
-import ./today_screen
 import ./sign_in { SignInForm }
+import ./timetable_screen
+import ./today_screen
 
 // The page's settings, which an ordinary app leaves as they are.
 const config = site.Config {}

@@ -33,19 +33,16 @@ pub view Shell(children: view()) in Layout {
     <header>
       <a class="brand" href="/"><Icon name={icons.moon_star}/>{@mosque_name}</a>
       <nav aria-label="Main">
-        <a href="/" aria-current={current_if("")}><Icon name={icons.sun}/>"Today"</a>
+        <NavLink to="/"><Icon name={icons.sun}/>"Today"</NavLink>
+        <NavLink to="/timetable"><Icon name={icons.calendar_days}/>"Timetable"</NavLink>
         if @duties.has(:see_figures) {
-          <a href="/people" aria-current={current_if("people")}>
-            <Icon name={icons.users}/>"People"
-          </a>
+          <NavLink to="/people"><Icon name={icons.users}/>"People"</NavLink>
         }
         if @duties.has(:set_up) {
-          <a href="/mosque" aria-current={current_if("mosque")}>
-            <Icon name={icons.settings}/>"Mosque"
-          </a>
+          <NavLink to="/mosque"><Icon name={icons.settings}/>"Mosque"</NavLink>
         }
       </nav>
-      <div class="row">
+      <div class="row screen-only">
         if @viewer is some(viewer) {
           <a href="/account" class="button ghost"><Icon name={icons.circle_user}/>{viewer.name}</a>
         } else {
@@ -57,8 +54,12 @@ pub view Shell(children: view()) in Layout {
   </div>
 }
 
-fn current_if(section: Str) -> Literal? {
-  if (router.segments().first() else "") == section { "page" } else { none }
+view NavLink(to: Href, children: view()) {
+  live is_current = to == "/{router.segments().first() else ""}"
+
+  <a href={to} aria-current={if @is_current { "page" }}>
+    children()
+  </a>
 }
 
 // An input and its label. If what's typed is refused, Stet puts the reason after the label, inside

@@ -1,6 +1,115 @@
-// The first screen, which is for visitors.
+// The first screen, which tells visitors today's times and the next change.
+import icons { Icon }
+import time { Date }
+import ../../share/calendar
+import ../../share/clock
+import ../../src/today { Change, Schedule, Slot, Upcoming }
+import ../../src/visitors
 import ./layout { Shell }
 
 view TodayScreen() at "/" in Shell {
-  <p class="empty">"Today's times haven't been published yet."</p>
+  live day = await Server.visitors.this_day()
+
+  <title>"Today's prayer times"</title>
+  <div class="hero">
+    <hgroup>
+      <h1>{calendar.long_day(@day.date)}</h1>
+      <p>
+        "It's {clock.text(@day.minute)} at the mosque"
+        if @day.schedule?.sunrise is some(sunrise) { " · Sunrise {clock.text(sunrise)}" }
+      </p>
+    </hgroup>
+    if @day.schedule?.upcoming is some(upcoming) {
+      <NextGathering upcoming={upcoming} today={@day.date}/>
+    }
+  </div>
+  if @day.schedule is some(schedule) {
+    <Gatherings schedule={schedule} today={@day.date}/>
+  } else {
+    <div class="empty">
+      <p>"Today's times haven't been published yet. Please ask at the mosque."</p>
+      if @day.coming is some(month) {
+        <a href="/timetable/{month}">"See the timetable for {calendar.month_title(month)}"</a>
+      }
+    </div>
+  }
+}
+
+view NextGathering(upcoming: Upcoming, today: Date) {
+  <p class="upcoming">
+    <span>
+      if upcoming.date > today { "Next gathering, tomorrow " } else { "Next gathering " }
+    </span>
+    <strong>"{upcoming.prayer.title} {clock.text(upcoming.gathering)} "</strong>
+    <span>{wait_text(upcoming.minutes_left)}</span>
+  </p>
+}
+
+fn wait_text(minutes: Int) -> Text {
+  if minutes == 0 { return "now" }
+  if minutes < 60 { return "in {minutes} min" }
+  if minutes % 60 == 0 { "in {minutes / 60} h" } else { "in {minutes / 60} h {minutes % 60} min" }
+}
+
+view Gatherings(schedule: Schedule, today: Date) {
+  <ol class="slots" aria-label="Today's gatherings">
+    for slot in schedule.slots {
+      is_next =
+        schedule.upcoming is some(next) and next.prayer == slot.prayer and next.date == today
+      <SlotCard slot={slot} is_next={is_next}/>
+    }
+  </ol>
+  <div class="notes">
+    <div class="card next-change">
+      <Icon name={icons.calendar_clock}/>
+      <div>
+        <NextChanges
+          changes={schedule.next_changes}
+          known_until={schedule.known_until}
+          today={today}
+        />
+      </div>
+    </div>
+    if not schedule.notice.is_blank() {
+      <div class="card">
+        <Icon name={icons.megaphone}/>
+        <div><h2>"Notice"</h2><p class="notice" dir="auto">{schedule.notice}</p></div>
+      </div>
+    }
+  </div>
+}
+
+view SlotCard(slot: Slot, is_next: Bool) {
+  <li class="card" aria-current={if is_next { "time" }}>
+    <h2>{slot.prayer.title}</h2>
+    <span class="arabic" lang="ar" aria-hidden="true">{slot.prayer.arabic}</span>
+    <strong class="gathering"><small>"Gathering "</small>{clock.text(slot.gathering)}</strong>
+    <span class="begins">"Begins {clock.text(slot.begins)}"</span>
+    <div class="outlook">
+      if slot.yesterday is some(was) {
+        <span class="badge warning">"New today, was {clock.text(was)}"</span>
+      }
+      if slot.next_change is some(change) {
+        <span>"{clock.text(change.to)} from {calendar.day_and_month(change.date)}"</span>
+      }
+    </div>
+  </li>
+}
+
+view NextChanges(changes: List<Change>, known_until: Date, today: Date) {
+  if changes.first() is some(first) {
+    days = time.days_between(today, first.date)
+    <h2>
+      "Next change: {calendar.long_day(first.date)}, {if days == 1 { "tomorrow" } else { "in {days} days" }}"
+    </h2>
+    for change in changes key change.prayer {
+      <p>
+        "{change.prayer.title} moves from {clock.text(change.from)} to "
+        <strong>{clock.text(change.to)}</strong>
+      </p>
+    }
+  } else {
+    <h2>"No more changes up to {calendar.day_and_month(known_until)}"</h2>
+    <p>"The times after that haven't been published yet."</p>
+  }
 }

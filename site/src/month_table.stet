@@ -1,0 +1,70 @@
+// A month's timetable, a day to a row, as it's pinned up in the mosque.
+import fields
+import time { Date }
+import extra/data_table { Query }
+import ../../share/calendar
+import ../../share/clock
+import ../../share/prayers { ByPrayer, Mark, Prayer }
+import ../../share/timetable { Timetable }
+
+data Row { day: Int, date: Text }
+
+Row is fields.Fields
+
+// `carried` has the gatherings on the day before the month, so that a change on the 1st is marked.
+pub view MonthTable(timetable: Timetable, carried: ByPrayer<Int?>, today: Date?) {
+  live figures = timetable.figures
+  live rows = List.filled_by(@figures.days.size, day => Row {
+    day,
+    date: calendar.short_day(@figures.date_of(day)),
+  })
+
+  live marks = Mark.all.filter(mark => @figures.days.any(day => day.get(mark) is not none))
+  live columns = [data_table.column("date", "Date", sortable: false)]
+    + @marks.map(mark => data_table.column(mark.name, mark.title, has_data: false))
+  live table = data_table.table(@rows, row => "{row.day}", @columns, Query { page_size: 31 })
+
+  <p class="muted hint table-key">
+    "Gatherings are in bold, after the time that each prayer begins. A "
+    <mark>"marked"</mark>
+    " time is a change from the day before."
+  </p>
+  <data_table.Table table={@table} label="Timetable" cards={false} class="month-table">
+    view cell(row, field) {
+      date = @figures.date_of(row.day)
+      if Prayer.from_name(field) is some(prayer) {
+        <PrayerCell
+          timetable={timetable}
+          prayer={prayer}
+          day={row.day}
+          carried={carried.get(prayer)}
+        />
+      } else if field == "sunrise" {
+        <span class="muted">{@figures.days[row.day].sunrise.map(clock.text) else ""}</span>
+      } else {
+        <span
+          class="date"
+          class.friday={date.weekday() == 5}
+          aria-current={if date == today { "date" }}
+        >
+          {row.date}
+        </span>
+      }
+    }
+  </data_table.Table>
+}
+
+view PrayerCell(timetable: Timetable, prayer: Prayer, day: Int, carried: Int?) {
+  live times = timetable.gatherings.get(prayer)
+  live begins = timetable.figures.days[day].get(prayer.start)
+  live day_before = if day == 0 { carried } else { some(@times[day - 1]) }
+
+  <span class="times">
+    <span class="muted">"{@begins.map(clock.text) else ""} "</span>
+    if @day_before is some(was) and was != @times[day] {
+      <mark><strong>{clock.text(@times[day])}</strong></mark>
+    } else {
+      <strong>{clock.text(@times[day])}</strong>
+    }
+  </span>
+}
