@@ -5,11 +5,13 @@ const weekdays: [Str] = [
   "Monday", "Tuesday", "Wednesday", "Thursday", "Friday", "Saturday", "Sunday",
 ]
 
+pub fn month_name(month: YearMonth) -> Text { time.month_names[month.month - 1] }
+
 // "March 2027"
-pub fn month_title(month: YearMonth) -> Text { "{time.month_names[month.month - 1]} {month.year}" }
+pub fn month_title(month: YearMonth) -> Text { "{month_name(month)} {month.year}" }
 
 // "9 March"
-pub fn day_and_month(date: Date) -> Text { "{date.day} {time.month_names[date.month - 1]}" }
+pub fn day_and_month(date: Date) -> Text { "{date.day} {month_name(date.year_month())}" }
 
 // "Tuesday 9 March"
 pub fn long_day(date: Date) -> Text { "{weekdays[date.weekday() - 1]} {day_and_month(date)}" }

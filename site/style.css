@@ -28,6 +28,13 @@ fieldset[name=code] { display: contents }
 
 .workspace [role=tabpanel] { margin-top: 1rem }
 
+.workspace aside :is(p, ul) { margin-block: 0 }
+.workspace aside .card { --gap: .75rem }
+.summary { font-size: 1.1rem; font-weight: 600 }
+.points { display: grid; gap: .3rem; overflow-wrap: anywhere }
+.notice-form { display: flex; flex-wrap: wrap; align-items: end; gap: .5rem; max-width: none }
+.notice-form label { flex: 1 1 20rem }
+
 .prayer-card { --gap: .75rem }
 .prayer-card :is(h2, p, header) { max-width: none; margin-block: 0 }
 .prayer-card h2 { font-size: 1.25rem }

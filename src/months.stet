@@ -7,14 +7,18 @@ import ../share/timetable { Precedent, Timetable }
 import ./access
 import ./account
 import ./approval
-import ./state { Stamp, State }
+import ./state { Stamp, State, Worksheet }
 
 // Who did something, and when by the mosque's clock.
 pub data Byline { name: Text, when: Text }
 
 pub data Published { timetable: Timetable, revision: Int, approved: Byline }
 
+// This is about the figures as they are now. An earlier version may be published meanwhile.
+pub type Status = not_started | unfinished | waiting | approved
+
 pub data Month {
+  status: Status,
   figures: Figures,
   revision: Int,
   changed: Byline?,
@@ -31,12 +35,14 @@ export query one(user: User, db: State, now: Now, month: YearMonth) -> Month {
   precedents = approval.precedents(db, month)
   has_ended = db.mosque.has_ended(month, now)
   duties = access.duties(user)
+  proposed = timetable.plan(worksheet.figures, precedents)
   Month {
+    status: status_of(worksheet, proposed, db.published(month)),
     figures: worksheet.figures,
     revision: worksheet.revision,
     changed: worksheet.changed.map(stamp => byline(db, stamp)),
     precedents,
-    proposed: timetable.plan(worksheet.figures, precedents),
+    proposed,
     published: db.approvals.get(month.first_day()).map(row => Published {
       timetable: row.timetable,
       revision: row.revision,
@@ -46,6 +52,12 @@ export query one(user: User, db: State, now: Now, month: YearMonth) -> Month {
     may_edit: duties.has(:edit_figures) and not has_ended,
     may_approve: duties.has(:approve) and not has_ended,
   }
+}
+
+fn status_of(worksheet: Worksheet, proposed: Timetable?, published: Timetable?) -> Status {
+  if worksheet.revision == 0 { return :not_started }
+  if proposed is none { return :unfinished }
+  if proposed == published { :approved } else { :waiting }
 }
 
 fn byline(db: State, stamp: Stamp) -> Byline {

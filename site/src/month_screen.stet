@@ -10,11 +10,14 @@ import ./findings { Findings }
 import ./layout { Shell }
 import ./month_links { MonthLinks }
 import ./prayer_card { PrayerCard }
+import ./preview { Preview }
+import ./standing { Standing }
 import ./times_grid { TimesGrid }
 
 table Tab | title: Str {
   times   | "Earliest times"
   runs    | "Delays and runs"
+  preview | "Timetable and notice"
 }
 
 view MonthScreen(month: YearMonth, edit tab: Tab? = none) at "/months/{month}" in Shell {
@@ -36,10 +39,14 @@ view MonthScreen(month: YearMonth, edit tab: Tab? = none) at "/months/{month}" i
   </header>
   <div class="workspace">
     <aside class="stack">
-      if @shown.has_ended {
-        <p class="alert">"This month has ended, so it can't be changed."</p>
-      }
+      <Standing month={@shown}/>
       <Findings figures={@shown.figures}/>
+      if not @shown.figures.notice.is_blank() {
+        <div class="card stack">
+          <strong>"Notice for visitors"</strong>
+          <p class="notice" dir="auto">{@shown.figures.notice}</p>
+        </div>
+      }
     </aside>
     <div>
       <tabs.Tabs
@@ -55,6 +62,7 @@ view MonthScreen(month: YearMonth, edit tab: Tab? = none) at "/months/{month}" i
         match @selected {
           :times => <TimesGrid figures={@shown.figures} may_edit={@shown.may_edit}/>
           :runs => <PrayerCards month={@shown}/>
+          :preview => <Preview month={@shown}/>
         }
       </tabs.Panel>
     </div>

@@ -1,0 +1,66 @@
+// Says in words how two versions of a month differ, so that the imam needn't hunt for it.
+import ./calendar
+import ./clock
+import ./figures { Delay, Figures }
+import ./prayers { Mark, Prayer }
+import ./runs { Run }
+import ./timetable { Timetable }
+
+// Both are for the same month.
+pub fn in_figures(was: Figures, now: Figures) -> List<Text> {
+  var lines = List<Text>()
+  for prayer in Prayer.all {
+    (old_delay, new_delay) = (was.delays.get(prayer), now.delays.get(prayer))
+    if old_delay != new_delay {
+      lines.push(
+        "{prayer.title}'s delay: {delay_text(old_delay)} → {delay_text(new_delay)} minutes"
+      )
+    }
+  }
+
+  if was.notice != now.notice {
+    lines.push(
+      if now.notice.is_blank() { "The notice is removed" } else { "Notice: “{now.notice}”" }
+    )
+  }
+
+  for day in 0..now.days.size {
+    date = calendar.day_and_month(now.date_of(day))
+    for mark in Mark.all {
+      (old_time, new_time) = (was.days[day].get(mark), now.days[day].get(mark))
+      if old_time != new_time {
+        lines.push("{mark.title} on {date}: {time_text(old_time)} → {time_text(new_time)}")
+      }
+    }
+  }
+
+  lines
+}
+
+fn delay_text(delay: Delay) -> Text { "{delay.shortest}–{delay.longest}" }
+fn time_text(time: Int?) -> Text { time.map(clock.text) else "blank" }
+
+// Days in a row whose gatherings move in the same way share a line.
+pub fn in_gatherings(was: Timetable, now: Timetable) -> List<Text> {
+  var lines = List<Text>()
+  month = calendar.month_name(now.figures.month)
+  for prayer in Prayer.all {
+    (old_times, new_times) = (was.gatherings.get(prayer), now.gatherings.get(prayer))
+    for run in runs.of(new_times) {
+      for part in runs.of(old_times[run.first_day..run.last_day + 1]) {
+        if part.time == run.time { continue }
+        days = Run {
+          ..part,
+          first_day: run.first_day + part.first_day,
+          last_day: run.first_day + part.last_day,
+        }
+
+        lines.push(
+          "{prayer.title}, {days.dates()} {month}: {clock.text(part.time)} → {clock.text(run.time)}"
+        )
+      }
+    }
+  }
+
+  lines
+}

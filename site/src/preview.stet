@@ -1,0 +1,39 @@
+// A month as visitors would see it, with its notice.
+import editing { Draft }
+import ../../share/figures { Figures }
+import ../../share/prayers
+import ../../src/months { Month }
+import ../../src/worksheets
+import ./month_table { MonthTable }
+
+pub view Preview(month: Month) {
+  live carried = prayers.for_each(prayer => month.precedents.get(prayer).carried)
+
+  if month.may_edit { <NoticeForm figures={month.figures}/> }
+  if month.proposed is some(planned) {
+    <MonthTable timetable={planned} carried={@carried} today={none}/>
+  } else {
+    <p class="empty">"The timetable will be here once every prayer has its runs."</p>
+  }
+}
+
+view NoticeForm(figures: Figures) {
+  var draft = Draft.of(figures.notice)
+
+  <form
+    class="notice-form"
+    edits={edit @draft}
+    key={figures.month}
+    on.submit={await Server.worksheets.set_notice(figures.month, form)}
+  >
+    <label>
+      "Notice for visitors"
+      <textarea
+        value={edit @draft}
+        dir="auto"
+        placeholder="Jumu'ah: the khutbah begins at 13:00."
+      ></textarea>
+    </label>
+    <button class.primary={@draft.text() != figures.notice}>"Save the notice"</button>
+  </form>
+}

@@ -1,0 +1,116 @@
+// Scenes in which the imam reviews a month through the page.
+import test_tabs { BrowserTab, css }
+import server/scenarios { becomes_true, wait }
+import ../share/samples { at }
+import ./account { signed_in }
+import ./approval { approve_as_it_is, march_ready, published }
+import ./main { play }
+import ./worksheets { change_delay, figures_of, set_time }
+
+with scenarios, test_tabs
+
+const march_address = "/months/2027-03"
+
+fn approve_by_page(tab: BrowserTab) {
+  tab.click("Approve March 2027")
+  tab.click("Approve and publish")
+}
+
+fn status_in(tab: BrowserTab) -> Text { tab.texts(css(".standing .badge")).join("") }
+
+test "the imam approves a month, though the reply is lost, and later withdraws it" {
+  play(() => {
+    (_, imam) = march_ready()
+    tab = imam.open_tab(march_address)
+    expect status_in(tab) == "Waiting for the imam"
+    expect tab.is_visible("4 changes in the month, the fewest that these delays allow.")
+    tab.set_network(:lost_reply(1))
+    approve_by_page(tab)
+    wait(10s)
+    expect status_in(tab) == "Approved" and not tab.is_visible("Approve March 2027")
+    expect tab.is_visible("Visitors see what yusuf approved on 1 March at 09:00.")
+
+    tab.click("Withdraw from visitors")
+    tab.click("Withdraw it")
+    expect published(imam) is none and tab.is_visible("Visitors can't see this month.")
+  })
+}
+
+test "a change while he's reading is listed, and he can't approve until he has seen it" {
+  play(() => {
+    (maryam, imam) = march_ready()
+    tab = imam.open_tab(march_address)
+    change_delay(maryam, :dhuhr, 45, 60)
+    wait(3s)
+    tab.click("Timetable and notice")
+    expect tab.is_disabled("Approve March 2027")
+    expect tab.texts(css(".stale li"))
+      == ["Dhuhr's delay: 15–60 → 45–60 minutes", "Dhuhr, 1–31 March: 12:30 → 13:00"]
+
+    tab.click("I've seen the changes")
+    approve_by_page(tab)
+    expect published(imam)?.dhuhr == some(List.filled(31, at(13, 0)))
+  })
+}
+
+test "a change while he's being asked to confirm has his approval refused" {
+  play(() => {
+    (maryam, imam) = march_ready()
+    tab = imam.open_tab(march_address)
+    tab.click("Approve March 2027")
+    set_time(maryam, 9, :dhuhr, at(12, 11))
+    wait(3s)
+    tab.click("Approve and publish")
+    expect tab.has_text(css("body"), "Staff changed the figures after you opened them")
+    expect tab.texts(css(".stale li")) == ["Dhuhr on 9 March: 12:10 → 12:11"]
+    expect published(imam) is none
+  })
+}
+
+test "after a correction, he's shown what differs from the published month" {
+  play(() => {
+    (maryam, imam) = march_ready()
+    approve_as_it_is(imam)
+    set_time(maryam, 9, :dhuhr, at(12, 11))
+    tab = imam.open_tab(march_address)
+    expect status_in(tab) == "Waiting for the imam" and tab.is_visible("No gathering would move.")
+
+    set_time(maryam, 9, :dhuhr, at(12, 16))
+    tab.reload()
+    expect tab.texts(css(".since-approval li"))
+      == ["Dhuhr on 9 March: 12:10 → 12:16", "Dhuhr, 1–31 March: 12:30 → 12:45"]
+
+    set_time(maryam, 9, :dhuhr, at(12, 10))
+    expect becomes_true(3s, () => status_in(tab) == "Approved")
+  })
+}
+
+test "staff write a notice and preview the timetable, but aren't offered the approval" {
+  play(() => {
+    (maryam, imam) = march_ready()
+    tab = maryam.open_tab("{march_address}?tab=preview")
+    tab.type("Notice for visitors", "Jumu'ah is at 13:00")
+    tab.click("Save the notice")
+    expect figures_of(maryam).notice == "Jumu'ah is at 13:00"
+    expect tab.texts(css("tbody mark")) == ["18:15", "04:45", "16:30", "18:30"]
+    expect tab.count(css(".standing button")) == 0
+    expect imam.open_tab(march_address).is_visible("Jumu'ah is at 13:00")
+  })
+}
+
+test "a month that's unfinished or has ended offers the imam nothing to press" {
+  play(() => {
+    (maryam, imam) = march_ready()
+    set_time(maryam, 9, :asr, none)
+    tab = imam.open_tab(march_address)
+    expect status_in(tab) == "In progress" and tab.is_visible("1 time still to be typed in.")
+    expect not tab.is_visible("Approve March 2027")
+    tab.close()
+
+    set_time(maryam, 9, :asr, at(15, 28))
+    wait(24h * 31)
+    later = signed_in("yusuf").open_tab(march_address)
+    expect later.is_visible("This month has ended, so it can't be changed.")
+    expect later.count(css(".standing button")) == 0
+  })
+}
