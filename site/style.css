@@ -30,6 +30,7 @@ fieldset[name=code] { display: contents }
 
 .workspace aside :is(p, ul) { margin-block: 0 }
 .workspace aside .card { --gap: .75rem }
+.request, .request blockquote { margin: 0 }
 .summary { font-size: 1.1rem; font-weight: 600 }
 .points { display: grid; gap: .3rem; overflow-wrap: anywhere }
 .notice-form { display: flex; flex-wrap: wrap; align-items: end; gap: .5rem; max-width: none }

@@ -7,7 +7,7 @@ import server/private_rows { Private }
 import ../share/calendar
 import ../share/figures
 import ./roles { Role }
-import ./state { State, Worksheet }
+import ./state { Remark, State, Worksheet }
 
 pub table Duty | refusal: Str {
   see_figures  | "Only the imam and staff can see a month's figures."
@@ -57,6 +57,11 @@ pub fn worksheet(db: State, user: User, month: YearMonth) -> Worksheet {
   }
 
   Worksheet { figures: figures.blank(month, delays) }
+}
+
+pub fn remark(db: State, user: User, month: YearMonth) -> Remark? {
+  permit(user, :see_figures)
+  open(user, try db.remarks.get(month.first_day()))
 }
 
 pub fn worksheet_to_edit(db: State, user: User, month: YearMonth, now: Moment) -> Worksheet {

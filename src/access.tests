@@ -1,10 +1,10 @@
-import calls { Edit }
+import calls { Edit, Seen }
 import server/access_test { Customer }
 import server/scenarios { TestClient, anonymous }
 import server/two_worlds
 import ../share/samples { april, march }
 import ./account { joined, signed_in }
-import ./approval { approve_as_it_is, march_ready, withdraw_as_it_is }
+import ./approval { approve_as_it_is, march_ready, open_month, withdraw_as_it_is }
 import ./main { play }
 import ./people { invited }
 import ./worksheets { change_delay, figures_of, fill }
@@ -105,6 +105,9 @@ fn work_on_march(clerk: TestClient, imam: TestClient, name: Str) {
   change_delay(clerk, :asr, 10, 50)
   _ = clerk.send(
     Server.worksheets.set_notice(march, Edit.of(figures_of(clerk).notice, "By {name}"))
+  )
+  imam.send(
+    Server.approval.send_back(march, Seen.of(open_month(imam).value.revision), "For {name}")
   )
   approve_as_it_is(imam)
   withdraw_as_it_is(imam)

@@ -2,10 +2,11 @@
 import calls { Seen }
 import time { YearMonth }
 import server/backend { Now, User }
+import server/private_rows { Private }
 import ../share/prayers { ByPrayer }
 import ../share/timetable { Precedent }
 import ./access
-import ./state { Approval, Stamp, State }
+import ./state { Approval, Remark, RemarkText, Stamp, State }
 
 // A month as the imam opened it. The revision stands for its figures. The gatherings are here too,
 // since approving the month before can move them.
@@ -45,12 +46,33 @@ export mutation approve(
     message: "The gatherings have moved since you opened this month, so nothing was saved. Please look at them again.",
   )
 
+  db.remarks.remove(month.first_day())
   approved = Stamp { user_id: user.id, at: now }
   db.approvals.put(month.first_day(), Approval {
     timetable: planned,
     revision: worksheet.revision,
     approved,
   })
+}
+
+// Asks staff for a change. Whatever is published stays so.
+export mutation send_back(
+  user: User,
+  edit db: State,
+  now: Now,
+  month: YearMonth,
+  opened_revision: Seen<Int>,
+  text: RemarkText,
+) {
+  worksheet = access.worksheet_to_judge(db, user, month, now)
+  opened_revision.check_unchanged(worksheet.revision, message: changed_by_staff)
+  remark = Remark {
+    text,
+    revision: worksheet.revision,
+    written: Stamp { user_id: user.id, at: now },
+  }
+
+  db.remarks.put(month.first_day(), Private(state.office, remark))
 }
 
 // Takes a month away from visitors. Its figures stay, and can be approved again.

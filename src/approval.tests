@@ -66,6 +66,8 @@ test "an approval is refused after any change to the figures, even one that's un
 
     expect imam.send(Server.approval.approve(march, opened)) fails e
       and e.message == changed_by_staff
+    expect imam.send(Server.approval.send_back(march, Seen.of(opened.value.revision), "No")) fails e
+      and e.message == changed_by_staff
     expect published(imam) is none
   })
 }
@@ -123,13 +125,15 @@ test "times that a caller makes up aren't published, and nor is an unfinished mo
   })
 }
 
-test "nobody but the imam approves or withdraws" {
+test "nobody but the imam approves, sends back or withdraws" {
   play(() => {
     (maryam, imam) = march_ready()
     approve_as_it_is(imam)
     opened = open_month(imam)
     for person in [maryam, signed_in("admin"), invited("omar").0, anonymous()] {
       expect person.post_call(Server.approval.approve(march, opened)).status() is 401 | 403
+      sending_back = Server.approval.send_back(march, Seen.of(opened.value.revision), "No")
+      expect person.post_call(sending_back).status() is 401 | 403
       withdrawal = Server.approval.withdraw(march, Seen.of(opened.value.revision))
       expect person.post_call(withdrawal).status() is 401 | 403
     }

@@ -114,3 +114,24 @@ test "a month that's unfinished or has ended offers the imam nothing to press" {
     expect later.count(css(".standing button")) == 0
   })
 }
+
+test "a month that's sent back shows staff why, and waits for him again once they've changed it" {
+  play(() => {
+    (maryam, imam) = march_ready()
+    (study, office) = (imam.open_tab(march_address), maryam.open_tab(march_address))
+    study.click("Send back to staff")
+    study.type("What should they change?", "Dhuhr at 13:00, please.")
+    study.click("Send it back")
+    expect becomes_true(3s, () => status_in(office) == "Sent back")
+    expect office.texts(css(".request"))
+      == ["Dhuhr at 13:00, please. Sent back by yusuf on 1 March at 09:00"]
+
+    change_delay(maryam, :dhuhr, 45, 60)
+    expect becomes_true(3s, () => status_in(office) == "Waiting for the imam")
+    expect office.is_visible("Dhuhr at 13:00, please.")
+    approve_as_it_is(imam)
+    change_delay(maryam, :dhuhr, 45, 61)
+    office.reload()
+    expect office.count(css(".request")) == 0
+  })
+}

@@ -38,6 +38,12 @@ pub data Stamp { user_id: Text, at: Moment }
 // A month's figures as staff have them now. `revision` counts the changes to them.
 pub data Worksheet { figures: Figures, revision: Int = 0, changed: Stamp? = none }
 
+pub type RemarkText = Text
+  where not it.is_blank() and it.char_count() <= 500, "Say what's needed, in up to 500 characters."
+
+// Why the imam sent a revision of the figures back. It stays until he approves the month.
+pub data Remark { text: RemarkText, revision: Int, written: Stamp }
+
 // A month as the imam approved it. This is all that visitors see.
 pub data Approval { timetable: Timetable, revision: Int, approved: Stamp }
 
@@ -52,6 +58,7 @@ pub type State {
   pub names: store.Table<Text, UserName> = store.Table(),
   pub mosque: Mosque = Mosque {},
   pub worksheets: store.Table<Date, Private<Worksheet>> = store.Table(),
+  pub remarks: store.Table<Date, Private<Remark>> = store.Table(),
   pub approvals: Approvals = store.Table(),
 }
 
@@ -79,7 +86,7 @@ pub State is saved_state.Stored {
   // nothing is saved. state.tests breaks each one on purpose.
   fn rules(before: State, after: State, edit tx: saved_state.Tx) {
     // A new table won't compile until it's listed here. Give it a rule, or write `name: _`.
-    State { names, mosque, worksheets, approvals } = after
+    State { names, mosque, worksheets, remarks, approvals } = after
     role = roles.with_rank(tx.role)
     reader = private_rows.read_as(office)
 
@@ -107,7 +114,9 @@ pub State is saved_state.Stored {
     proved require kept_count
 
     only_imam = approvals.all_changes(before.approvals, (_, _, _) => access.may(role, :approve))
-    kept_only_imam = tx.keeps_rule("only the imam approves or withdraws a month", only_imam)
+      and remarks.all_changes(before.remarks, (_, _, _) => access.may(role, :approve))
+    kept_only_imam =
+      tx.keeps_rule("only the imam approves a month, sends it back or withdraws it", only_imam)
     proved require kept_only_imam
 
     is_current = approvals.all_changes(before.approvals, (first_day, _, new_row) => {

@@ -77,8 +77,16 @@ test "a month that has ended isn't approved" {
   )
 }
 
-test "only the imam approves or withdraws a month" {
+test "only the imam approves a month, sends it back or withdraws it" {
   role = each(Role.all)
+  remark = Private(office, Remark {
+    text: "No",
+    revision: 3,
+    written: Stamp { user_id: "ann", at: in_march },
+  })
+
+  expect is_allowed("ann", role.rank(), current => current.remarks.put(march.first_day(), remark))
+    == (role is :imam)
   expect is_allowed("ann", role.rank(), current => approve(edit current, sample()))
     == (role is :imam)
   expect is_allowed("ann", role.rank(), current => current.approvals.remove(april.first_day()))

@@ -1,0 +1,95 @@
+// The imam's buttons, which approve a month, send it back or withdraw it.
+import calls { Seen }
+import widgets/dialog
+import widgets/toasts
+import ../../share/calendar
+import ../../share/differences
+import ../../src/approval { Proposal }
+import ../../src/months { Month }
+import ./findings { Points }
+
+// The screen follows the staff's changes, but an approval is always of the month as he opened it.
+// To approve anything newer, he has to say that he has seen what changed.
+pub view Decisions(month: Month) {
+  var opened = month
+  var is_sending_back = false
+  live is_stale = proposal_in(@opened) != proposal_in(month) or @opened.revision != month.revision
+  live title = calendar.month_title(month.figures.month)
+
+  action approve() {
+    skip if running
+
+    proposal = proposal_in(@opened) else return
+    detail = "Visitors will see its times at once."
+    if await dialog.confirm("Approve {@title}?", detail: detail, accept: "Approve and publish") {
+      await Server.approval.approve(month.figures.month, Seen.of(proposal))
+      toasts.show("{@title} is published.", kind: :success)
+    }
+  }
+
+  action withdraw(revision: Int) {
+    skip if running
+
+    detail = "Visitors will have no times for this month until you approve it again."
+    if await dialog.confirm(
+      "Withdraw {@title}?",
+      detail: detail,
+      accept: "Withdraw it",
+      is_destructive: true,
+    ) {
+      await Server.approval.withdraw(month.figures.month, Seen.of(revision))
+    }
+  }
+
+  if month.status is :waiting | :sent_back {
+    <button class="primary" disabled={@is_stale} on.click={approve()}>"Approve {@title}"</button>
+    <button disabled={@is_stale} on.click={@is_sending_back = true}>"Send back to staff"</button>
+  }
+  if @is_sending_back {
+    <SendBack opened={@opened} on.close={@is_sending_back = false}/>
+  }
+  if @is_stale {
+    <div class="alert warning stale" role="alert">
+      <div class="stack">
+        <Points title="This changed after you opened it" points={changes_between(@opened, month)}/>
+        <button on.click={@opened = month}>"I've seen the changes"</button>
+      </div>
+    </div>
+  }
+  if month.published is some(published) {
+    <button class="ghost" on.click={withdraw(published.revision)}>"Withdraw from visitors"</button>
+  }
+}
+
+view SendBack(opened: Month, on.close) {
+  <dialog.Dialog aria-label="Send back to staff" on.close={on.close()}>
+    <form
+      on.submit={
+        await Server.approval.send_back(opened.figures.month, Seen.of(opened.revision), form)
+        on.close()
+      }
+    >
+      <h2>"Send back to staff"</h2>
+      <label>
+        "What should they change?" <textarea name="text" dir="auto" required autofocus></textarea>
+      </label>
+      <footer>
+        <button class="primary">"Send it back"</button>
+        <button type="button" on.click={on.close()}>"Cancel"</button>
+      </footer>
+    </form>
+  </dialog.Dialog>
+}
+
+fn proposal_in(month: Month) -> Proposal? {
+  Proposal { revision: month.revision, gatherings: try month.proposed?.gatherings }
+}
+
+fn changes_between(was: Month, now: Month) -> List<Text> {
+  var lines = differences.in_figures(was.figures, now.figures)
+  if (was.proposed, now.proposed) is (some(old_plan), some(new_plan)) {
+    lines += differences.in_gatherings(old_plan, new_plan)
+  }
+
+  if lines.is_empty() { ["The figures were changed, and then changed back."] } else { lines }
+}
