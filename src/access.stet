@@ -59,6 +59,11 @@ pub fn worksheet(db: State, user: User, month: YearMonth) -> Worksheet {
   Worksheet { figures: figures.blank(month, delays) }
 }
 
+pub fn months_begun(db: State, user: User) -> List<YearMonth> {
+  permit(user, :see_figures)
+  db.worksheets.all().keys().map(first_day => first_day.year_month())
+}
+
 pub fn remark(db: State, user: User, month: YearMonth) -> Remark? {
   permit(user, :see_figures)
   open(user, try db.remarks.get(month.first_day()))

@@ -59,6 +59,7 @@ fn all_about_months(viewer: TestClient) -> List<Text> {
     viewer.post_call(Server.visitors.this_day()),
     viewer.post_call(Server.visitors.month(march)),
     viewer.post_call(Server.visitors.month(april)),
+    viewer.post_call(Server.months.overview()),
     viewer.post_call(Server.months.one(march)),
     viewer.post_call(Server.months.one(april)),
   ]

@@ -1,13 +1,15 @@
 // What the imam and staff see of each month.
-import time { YearMonth }
+import time { Date, YearMonth }
 import server/backend { Now, User }
+import ../share/checks
 import ../share/figures { Figures }
 import ../share/prayers { ByPrayer }
 import ../share/timetable { Precedent, Timetable }
 import ./access
 import ./account
 import ./approval
-import ./state { Remark, Stamp, State, Worksheet }
+import ./state { Mosque, Remark, Stamp, State, Worksheet }
+import ./today
 
 // Who did something, and when by the mosque's clock.
 pub data Byline { name: Text, when: Text }
@@ -57,6 +59,55 @@ export query one(user: User, db: State, now: Now, month: YearMonth) -> Month {
     has_ended,
     may_edit: duties.has(:edit_figures) and not has_ended,
     may_approve: duties.has(:approve) and not has_ended,
+  }
+}
+
+pub data Summary {
+  key month: YearMonth,
+  status: Status,
+  is_published: Bool,
+  missing_times: Int,
+  changes: Int?,
+}
+
+// `covered_until` is the last day of the approved months that follow on from today.
+pub data Overview {
+  coming: List<Summary>,
+  ended: List<Summary>,
+  today: Date,
+  covered_until: Date?,
+  needs_set_up: Bool,
+}
+
+const months_offered = 6
+const ended_months_listed = 12
+
+// Lists the next few months, any later ones that have been begun, and the latest that have ended.
+export query overview(user: User, db: State, now: Now) -> Overview {
+  date = db.mosque.today(now)
+  current = date.year_month()
+  begun = access.months_begun(db, user)
+  last_offered = current.plus_months(months_offered - 1) else current
+  coming = current.through(last_offered) + begun.filter(month => month > last_offered)
+  ended = begun.filter(month => month < current).reversed()
+  Overview {
+    coming: coming.map(month => summary(one(user, db, now, month))),
+    ended: ended[..min(ended.size, ended_months_listed)].map(
+      month => summary(one(user, db, now, month))
+    ),
+    today: date,
+    covered_until: today.schedule(db.approvals, db.mosque.time_zone(), now)?.known_until,
+    needs_set_up: db.mosque == Mosque {} and access.duties(user).has(:set_up),
+  }
+}
+
+fn summary(month: Month) -> Summary {
+  Summary {
+    month: month.figures.month,
+    status: month.status,
+    is_published: month.published is not none,
+    missing_times: checks.missing_times(month.figures),
+    changes: month.proposed?.change_count(),
   }
 }
 

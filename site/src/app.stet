@@ -6,6 +6,7 @@ import ./layout { Shell }
 import ./account_screen
 import ./month_screen
 import ./mosque_screen
+import ./overview_screen
 import ./people_screen
 import ./reset_screens
 import ./sign_in { SignInForm }

@@ -38,6 +38,7 @@ pub view Shell(children: view()) in Layout {
         <NavLink to="/"><Icon name={icons.sun}/>"Today"</NavLink>
         <NavLink to="/timetable"><Icon name={icons.calendar_days}/>"Timetable"</NavLink>
         if @duties.has(:see_figures) {
+          <NavLink to="/months"><Icon name={icons.clipboard_list}/>"Planning"</NavLink>
           <NavLink to="/people"><Icon name={icons.users}/>"People"</NavLink>
         }
         if @duties.has(:set_up) {
@@ -48,7 +49,7 @@ pub view Shell(children: view()) in Layout {
         if @viewer is some(viewer) {
           <a href="/account" class="button ghost"><Icon name={icons.circle_user}/>{viewer.name}</a>
         } else {
-          <a href="/account" class="button ghost">"Staff sign-in"</a>
+          <a href="/months" class="button ghost">"Staff sign-in"</a>
         }
       </div>
     </header>

@@ -9,7 +9,12 @@ view PeopleScreen() at "/people" in Shell {
   live is_admin = await Server.account.is_admin()
 
   <title>"People"</title>
-  <h1>"People"</h1>
+  <hgroup>
+    <h1>"People"</h1>
+    <p>
+      "Staff and admins type in the figures, and only an imam approves them. A member can do neither."
+    </p>
+  </hgroup>
   <ul class="list">
     for person in @everyone { <PersonRow person={person} is_admin={@is_admin}/> }
   </ul>
@@ -25,7 +30,7 @@ view PeopleScreen() at "/people" in Shell {
     <Field label="Their email" name="email" type="email" required autocomplete="off"/>
     <label>
       "Their role"
-      <select name="role">
+      <select name="role" value={if @is_admin { Role.staff } else { Role.member }}>
         for role in Role.all.filter(it => @is_admin or it is :member) key role {
           <option value={role}>{role.name}</option>
         }

@@ -1,0 +1,68 @@
+import test_tabs { css, open_tab }
+import server/scenarios { wait }
+import ../share/samples { april, at, march }
+import ./account { sign_in_by_form, signed_in }
+import ./approval { approve_as_it_is, march_ready }
+import ./main { play }
+import ./people { invited }
+import ./worksheets { TimeEdit, change_delay, fill }
+
+with scenarios, test_tabs
+
+test "a new mosque's admin signs in, and is told where to begin" {
+  play(() => {
+    tab = open_tab("/")
+    tab.click("Staff sign-in")
+    sign_in_by_form(tab, "admin", "a-password")
+    expect tab.is_visible("Visitors have no times for today.")
+    expect tab.count(css(".month-cards li"), showing: "Not started") == 6
+    tab.click("name the mosque and choose its time zone")
+    expect tab.address() == "/mosque"
+  })
+}
+
+test "the overview says where each month stands" {
+  play(() => {
+    (maryam, imam) = march_ready()
+    approve_as_it_is(imam)
+    fill(maryam, april)
+    change_delay(maryam, :asr, 15, 55)
+    one_time = TimeEdit { day: 0, mark: :fajr, was: none, now: at(6, 0) }
+    maryam.send(Server.worksheets.set_times(YearMonth { year: 2028, month: 2 }, [one_time]))
+
+    tab = imam.open_tab("/months")
+    expect tab.texts(css(".coverage")) == ["Visitors have times up to Wednesday 31 March."]
+    expect tab.texts(css(".month-cards li")) == [
+      "March 2027 Waiting for the imam 3 changes of gathering time An earlier version is published",
+      "April 2027 Waiting for the imam 4 changes of gathering time",
+      "May 2027 Not started No times yet",
+      "June 2027 Not started No times yet",
+      "July 2027 Not started No times yet",
+      "August 2027 Not started No times yet",
+      "February 2028 In progress 144 times to type in",
+    ]
+  })
+}
+
+test "the overview warns in the last week that's approved, and then lists that month as ended" {
+  play(() => {
+    approve_as_it_is(march_ready().1)
+    wait(24h * 24)
+    tab = signed_in("maryam").open_tab("/months")
+    expect tab.texts(css(".coverage")) == ["Visitors' times run out after Wednesday 31 March."]
+    tab.close()
+
+    wait(24h * 7)
+    shown = signed_in("maryam").send(Server.months.overview())
+    expect shown.covered_until is none and shown.coming[0].month == april
+    expect shown.ended.map(it => (it.month, it.status)) == [(march, :approved)]
+  })
+}
+
+test "a member isn't offered the planning screens, and is told why if they go there" {
+  play(() => {
+    tab = invited("omar").0.open_tab("/months")
+    expect tab.texts(css("nav a")) == ["Today", "Timetable"]
+    expect tab.is_visible("Only the imam and staff can see a month's figures.")
+  })
+}
