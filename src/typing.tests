@@ -2,6 +2,7 @@
 import test_tabs { BrowserTab, css }
 import server/scenarios { wait }
 import ../share/clock
+import ../share/figures { Day }
 import ../share/prayers { Mark }
 import ../share/samples { at, march, sample }
 import ./account { signed_in }
@@ -14,8 +15,10 @@ with scenarios, test_tabs
 
 const grid_address = "/months/2027-03?tab=times"
 
+// Sunrise's column may not be there, so those after it are counted from the end.
 fn cell(date: Int, mark: Mark) -> Text {
-  css("[role=grid] tr[aria-rowindex='{date + 1}'] > :nth-child({Int(mark) + 2})")
+  column: Text = if mark is :fajr { "nth-child(2)" } else { "nth-last-child({6 - Int(mark)})" }
+  css("[role=grid] tr[aria-rowindex='{date + 1}'] > :{column}")
 }
 
 fn press_keys(tab: BrowserTab, keys: Str) {
@@ -55,12 +58,25 @@ test "a whole month is pasted from a spreadsheet, and saved once if the reply is
     tab = maryam.open_tab(grid_address)
     lines =
       sample().days.map(day => Mark.all.map(mark => clock.text(day.get(mark) else 0)).join("\t"))
+    tab.click("Add sunrise, so that Fajr always gathers before it")
     tab.click(cell(1, :fajr))
     tab.set_network(:lost_reply(1))
     tab.paste(css("[role=grid]"), lines.join("\n"))
     wait(40s)
     expect figures_of(maryam) == sample()
     expect maryam.send(Server.months.one(march)).revision == 1
+  })
+}
+
+test "five pasted columns go to the five prayers, and six aren't squeezed into them" {
+  play(() => {
+    maryam = staff_member()
+    tab = maryam.open_tab(grid_address)
+    tab.click(cell(1, :fajr))
+    tab.paste(css("[role=grid]"), "5:00\t6:45\t12:10\t3:20\t5:45\t7:10")
+    expect figures_of(maryam).days[0] == Day {}
+    tab.paste(css("[role=grid]"), "5:00\t12:10\t3:20\t5:45\t7:10")
+    expect figures_of(maryam).days[0] == Day { ..sample().days[0], sunrise: none }
   })
 }
 

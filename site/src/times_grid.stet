@@ -49,8 +49,12 @@ pub view TimesGrid(figures: Figures, may_edit: Bool) {
   live typed = with_edits(figures, @unsaved)
   live rows = rows_of(@typed)
   live doubts = checks.doubts(@typed)
-  live columns = [data_table.column("date", "Date", sortable: false)]
-    + Mark.all.map(mark => data_table.column(mark.name, mark.title, sortable: false))
+
+  // Without this choice, five pasted columns would put Dhuhr under Sunrise.
+  var wants_sunrise = false
+  live has_sunrise = @typed.days.any(day => day.sunrise is not none)
+  live marks = Mark.all.filter(mark => mark is not :sunrise or @has_sunrise or @wants_sunrise)
+  live columns = [column("date", "Date")] + @marks.map(mark => column(mark.name, mark.title))
   live table = data_table.table(@rows, row => "{row.day}", @columns, is_paged: false)
   live cursor = grid.cursor(
     @table,
@@ -60,8 +64,12 @@ pub view TimesGrid(figures: Figures, may_edit: Bool) {
 
   if may_edit {
     <p class="muted hint">
-      "Choose a cell and type 512 or 5:12, with no am or pm, or paste a whole month from a spreadsheet. Each time is saved as you go. Sunrise is optional, and keeps Fajr's gathering before it."
+      "Choose a cell and type 512 or 5:12, with no am or pm, or double-tap it on a phone. To paste a month from a spreadsheet, choose Fajr's first cell. Each time is saved as you go."
     </p>
+    <label>
+      <input type="checkbox" role="switch" checked={@marks.has(:sunrise)} disabled={@has_sunrise} on.change={@wants_sunrise = checked}/>
+      "Add sunrise, so that Fajr always gathers before it"
+    </label>
   }
   <grid.Grid table={@table} cursor={@cursor} label="Earliest times" class="times-grid pin-first">
     view cell(row, field) {
@@ -71,6 +79,10 @@ pub view TimesGrid(figures: Figures, may_edit: Bool) {
       </span>
     }
   </grid.Grid>
+}
+
+fn column(field: Str, label: Str) -> data_table.Column {
+  data_table.column(field, label, sortable: false, width: 84)
 }
 
 fn with_edits(take figures: Figures, edits: [TimeEdit]) -> Figures {
