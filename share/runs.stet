@@ -31,6 +31,10 @@ pub fn Run.dates(self) -> Text {
   if @first_day == @last_day { "{@first_day + 1}" } else { "{@first_day + 1}–{@last_day + 1}" }
 }
 
+pub fn changes_text(count: Int) -> Text {
+  if count == 0 { "No changes" } else { count.with_noun("change", "changes") }
+}
+
 expect of([]) == []
 
 expect of([15, 15, 30, 15]).map(run => (run.dates(), run.time))

@@ -11,7 +11,12 @@
 .sign-in-again::backdrop { background: var(--background) }
 fieldset[name=code] { display: contents }
 
+main > .alert { max-width: none }
+
 .times-grid { max-height: 72vh; font-variant-numeric: tabular-nums }
+.times-grid :is(th, td) { padding-inline: .6rem }
+.times-grid tbody td:not(:first-child) { border-inline-end: 1px solid var(--border) }
+.times-grid :is(col, th) { width: auto !important }
 .doubtful { font-weight: 700; text-decoration: underline wavy var(--warning); text-underline-offset: 3px }
 
 /* A click gives the grid the focus. If that scrolled the page, another day would slide under the
@@ -30,18 +35,20 @@ fieldset[name=code] { display: contents }
 
 .workspace aside :is(p, ul) { margin-block: 0 }
 .workspace aside .card { --gap: .75rem }
-.request, .request blockquote { margin: 0 }
+.request { margin: 0; border-inline-start: 4px solid var(--destructive) }
+.request blockquote { margin: 0; padding: 0; border: 0; color: inherit; font-size: 1.05rem }
 .summary { font-size: 1.1rem; font-weight: 600 }
 .points { display: grid; gap: .3rem; overflow-wrap: anywhere }
-.notice-form { display: flex; flex-wrap: wrap; align-items: end; gap: .5rem; max-width: none }
-.notice-form label { flex: 1 1 20rem }
+.standing > button { width: 100% }
+.notice-form { gap: .5rem; max-width: none }
 
 .prayer-card { --gap: .75rem }
 .prayer-card :is(h2, p, header) { max-width: none; margin-block: 0 }
-.prayer-card h2 { font-size: 1.25rem }
+.prayer-card h2 { flex: none; margin-inline-end: .25rem; font-size: 1.25rem }
+.prayer-card header { justify-content: start }
 .delays { display: flex; flex-wrap: wrap; align-items: center; gap: .5rem; width: auto; max-width: 27rem }
-.delays input { width: 4.25rem }
-.delays :is(.field-error, .form-error) { order: 1; width: 100% }
+.delays input { width: 3.9rem; padding-inline: .45rem .2rem }
+.delays :is(.field-error, .form-error) { order: 1; width: 100%; color: var(--destructive) }
 .runs { display: flex; flex-wrap: wrap; gap: .4rem; margin: 0; padding: 0; list-style: none }
 .runs li { margin: 0; padding: .2rem .6rem; border-radius: var(--radius); background: var(--secondary); font-variant-numeric: tabular-nums }
 .runs span { margin-inline-end: .25rem; color: var(--muted-foreground) }

@@ -20,7 +20,7 @@ pub data Request { text: Text, written: Byline }
 pub data Published { timetable: Timetable, revision: Int, approved: Byline }
 
 // This is about the figures as they are now. An earlier version may be published meanwhile.
-pub type Status = not_started | unfinished | waiting | sent_back | approved
+pub type Status = not_started | unfinished | waiting | sent_back | approved | lapsed
 
 pub data Month {
   status: Status,
@@ -44,7 +44,7 @@ export query one(user: User, db: State, now: Now, month: YearMonth) -> Month {
   proposed = timetable.plan(worksheet.figures, precedents)
   remark = access.remark(db, user, month)
   Month {
-    status: status_of(worksheet, proposed, db.published(month), remark),
+    status: status_of(worksheet, proposed, db.published(month), remark, has_ended),
     figures: worksheet.figures,
     revision: worksheet.revision,
     changed: worksheet.changed.map(stamp => byline(db, stamp)),
@@ -116,10 +116,12 @@ fn status_of(
   proposed: Timetable?,
   published: Timetable?,
   remark: Remark?,
+  has_ended: Bool,
 ) -> Status {
   if worksheet.revision == 0 { return :not_started }
+  if published?.figures == worksheet.figures { return :approved }
+  if has_ended { return :lapsed }
   if proposed is none { return :unfinished }
-  if proposed == published { return :approved }
   if remark?.revision == worksheet.revision { :sent_back } else { :waiting }
 }
 

@@ -111,6 +111,7 @@ test "a month that's unfinished or has ended offers the imam nothing to press" {
     wait(24h * 31)
     later = signed_in("yusuf").open_tab(march_address)
     expect later.is_visible("This month has ended, so it can't be changed.")
+    expect status_in(later) == "Ended unapproved"
     expect later.count(css(".standing button")) == 0
   })
 }

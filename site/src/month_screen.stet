@@ -11,7 +11,7 @@ import ./layout { Shell }
 import ./month_links { MonthLinks }
 import ./prayer_card { PrayerCard }
 import ./preview { Preview }
-import ./standing { Standing }
+import ./standing { SinceApproval, Standing }
 import ./times_grid { TimesGrid }
 
 table Tab | title: Str {
@@ -33,6 +33,8 @@ view MonthScreen(month: YearMonth, edit tab: Tab? = none) at "/months/{month}" i
       <h1>{calendar.month_title(month)}</h1>
       if @shown.changed is some(changed) {
         <p>"Last changed by {changed.name} on {changed.when}"</p>
+      } else {
+        <p>"Nobody has begun this month."</p>
       }
     </hgroup>
     <MonthLinks section="months" earlier={month.plus_months(-1)} later={month.plus_months(1)}/>
@@ -41,6 +43,7 @@ view MonthScreen(month: YearMonth, edit tab: Tab? = none) at "/months/{month}" i
     <aside class="stack">
       <Standing month={@shown}/>
       <Findings figures={@shown.figures}/>
+      <SinceApproval month={@shown}/>
       if not @shown.figures.notice.is_blank() {
         <div class="card stack">
           <strong>"Notice for visitors"</strong>

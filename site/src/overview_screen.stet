@@ -1,9 +1,9 @@
 // The imam's and staff's first screen, which shows which months need whom.
 import time
 import ../../share/calendar
+import ../../share/runs { changes_text }
 import ../../src/months { Overview, Summary }
 import ./layout { Shell }
-import ./prayer_card { changes_text }
 import ./standing { StatusBadge }
 
 view OverviewScreen() at "/months" in Shell {

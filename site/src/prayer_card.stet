@@ -4,7 +4,7 @@ import ../../share/checks
 import ../../share/clock
 import ../../share/figures { Delay, Figures }
 import ../../share/prayers { Prayer }
-import ../../share/runs { Run }
+import ../../share/runs { Run, changes_text }
 import ../../share/timetable { Precedent }
 import ../../src/worksheets
 import ./chart { Chart }
@@ -51,7 +51,7 @@ pub view PrayerCard(figures: Figures, prayer: Prayer, precedent: Precedent, may_
 }
 
 view DelayFields(prayer: Prayer, edit delay: Draft<Delay>) {
-  <span>"Delay from"</span>
+  <span>"Delay"</span>
   <input
     type="number"
     aria-label="{prayer.title}'s shortest delay"
@@ -88,8 +88,4 @@ view Outcome(figures: Figures, prayer: Prayer, gatherings: List<Run>) {
       }
     </ol>
   }
-}
-
-pub fn changes_text(count: Int) -> Text {
-  if count == 0 { "No changes" } else { count.with_noun("change", "changes") }
 }

@@ -1,10 +1,10 @@
 // Where a month stands on its way to being published.
 import ../../share/checks
 import ../../share/differences
+import ../../share/runs { changes_text }
 import ../../src/months { Month, Status }
 import ./decisions { Decisions }
 import ./findings { Points }
-import ./prayer_card { changes_text }
 
 pub view Standing(month: Month) {
   <div class="card stack standing">
@@ -28,7 +28,6 @@ pub view Standing(month: Month) {
       </figcaption>
     </figure>
   }
-  <SinceApproval month={month}/>
 }
 
 table look_of(status: Status) -> (Str, Literal) {
@@ -36,6 +35,7 @@ table look_of(status: Status) -> (Str, Literal) {
   :unfinished  => ("In progress", "hue-1")
   :waiting     => ("Waiting for the imam", "warning")
   :sent_back   => ("Sent back", "danger")
+  :lapsed      => ("Ended unapproved", "")
   :approved    => ("Approved", "success")
 }
 
@@ -56,7 +56,7 @@ fn summary(month: Month) -> Text {
 }
 
 // What approving the month again would do.
-view SinceApproval(month: Month) {
+pub view SinceApproval(month: Month) {
   if month.published is some(published) and month.status is not :approved {
     <div class="card stack since-approval">
       <Points

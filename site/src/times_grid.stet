@@ -67,7 +67,13 @@ pub view TimesGrid(figures: Figures, may_edit: Bool) {
       "Choose a cell and type 512 or 5:12, with no am or pm, or double-tap it on a phone. To paste a month from a spreadsheet, choose Fajr's first cell. Each time is saved as you go."
     </p>
     <label>
-      <input type="checkbox" role="switch" checked={@marks.has(:sunrise)} disabled={@has_sunrise} on.change={@wants_sunrise = checked}/>
+      <input
+        type="checkbox"
+        role="switch"
+        checked={@marks.has(:sunrise)}
+        disabled={@has_sunrise}
+        on.change={@wants_sunrise = checked}
+      />
       "Add sunrise, so that Fajr always gathers before it"
     </label>
   }
