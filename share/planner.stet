@@ -97,8 +97,7 @@ fn longest_runs(windows: [Window]) -> List<Int> {
 
   // A prayer that's getting later ends on its latest choice, which lasts longest into next month.
   last = windows.size - 1
-  is_getting_later = windows[last].earliest > windows[max(last - 7, 0)].earliest
-  closing = if is_getting_later {
+  closing = if is_getting_later(windows) {
     shared[last].last_quarter()
   } else {
     shared[last].first_quarter()
@@ -112,6 +111,16 @@ fn longest_runs(windows: [Window]) -> List<Int> {
   }
 
   times
+}
+
+// Counts the last week's steps each way, so that one jump of the clocks doesn't decide it.
+fn is_getting_later(windows: [Window]) -> Bool {
+  var balance = 0
+  for day in max(windows.size - 7, 1)..windows.size {
+    balance += (windows[day].earliest - windows[day - 1].earliest).clamp(-1, 1)
+  }
+
+  balance > 0
 }
 
 // For each day, the times that suit it and all the earlier days of its run. A new run starts when

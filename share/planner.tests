@@ -22,6 +22,10 @@ test "a prayer that's getting later ends the month on its latest choice" {
   expect plan(windows_from([355, 356, 357], 30), none) == [375, 375, 375]
 }
 
+test "the clocks going forward don't make a prayer count as getting later" {
+  expect plan(windows_from([305, 303, 361, 359, 357], 40), none) == [315, 315, 375, 375, 375]
+}
+
 test "last month's time is kept, unless that takes an extra change" {
   expect plan(windows_from([357, 356, 355], 30), 375) == [375, 375, 375]
   expect plan(windows_from([355, 365, 372], 30), 360) == [375, 375, 375]
