@@ -28,6 +28,14 @@ pub table may(role: Role, duty: Duty) -> Bool {
 
 claim every role: Role { not (may(role, :edit_figures) and may(role, :approve)) }
 
+// The store's rules ask `may` too, so only this would notice a slip in it, or in reading a rank.
+pub proof fn ranks_have_their_duties(rank: Int) {
+  require Role.all.any(role => role.rank() == rank)
+  claim may(roles.with_rank(rank), :approve) == (rank == Role.imam.rank())
+  claim may(roles.with_rank(rank), :edit_figures)
+    == (rank == Role.staff.rank() or rank == Role.admin.rank())
+}
+
 pub fn duties(user: User) -> List<Duty> {
   Duty.all.filter(duty => may(roles.with_rank(user.role), duty))
 }
