@@ -14,6 +14,7 @@ pub view Decisions(month: Month) {
   var opened = month
   var is_sending_back = false
   live is_stale = proposal_in(@opened) != proposal_in(month) or @opened.revision != month.revision
+  live withdrawal = calls.deciding_on(month.published?.revision else 0)
   live title = calendar.month_title(month.figures.month)
 
   action approve() {
@@ -22,12 +23,13 @@ pub view Decisions(month: Month) {
     proposal = proposal_in(@opened) else return
     detail = "Visitors will see its times at once."
     if await dialog.confirm("Approve {@title}?", detail: detail, accept: "Approve and publish") {
+      // allow(unchecked-edit): `opened` is held as he read it, and no refresh changes it.
       await Server.approval.approve(month.figures.month, Seen.of(proposal))
       toasts.show("{@title} is published.", kind: :success)
     }
   }
 
-  action withdraw(revision: Int) {
+  action withdraw() {
     skip if running
 
     detail = "Visitors will have no times for this month until you approve it again."
@@ -37,7 +39,7 @@ pub view Decisions(month: Month) {
       accept: "Withdraw it",
       is_destructive: true,
     ) {
-      await Server.approval.withdraw(month.figures.month, Seen.of(revision))
+      await Server.approval.withdraw(month.figures.month, @withdrawal.seen)
     }
   }
 
@@ -56,8 +58,8 @@ pub view Decisions(month: Month) {
       </div>
     </div>
   }
-  if month.published is some(published) {
-    <button class="ghost" on.click={withdraw(published.revision)}>"Withdraw from visitors"</button>
+  if month.published is not none {
+    <button class="ghost" on.click={withdraw()}>"Withdraw from visitors"</button>
   }
 }
 
@@ -65,6 +67,7 @@ view SendBack(opened: Month, on.close) {
   <dialog.Dialog aria-label="Send back to staff" on.close={on.close()}>
     <form
       on.submit={
+        // allow(unchecked-edit): `opened` is held as he read it, and no refresh changes it.
         await Server.approval.send_back(opened.figures.month, Seen.of(opened.revision), form)
         on.close()
       }

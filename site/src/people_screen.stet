@@ -22,6 +22,7 @@ view PeopleScreen() at "/people" in Shell {
   <form
     class="card"
     on.submit={
+      // allow(unchecked-edit): the role is only a suggestion, and replaces nothing that's saved.
       await Server.people.invite(form)
       form.reset()
     }
