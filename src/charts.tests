@@ -46,6 +46,8 @@ test "the chart draws a run and a window against the right times and dates" {
     expect is_near(number(tab, last_run, "y1"), at_0445)
     expect on_16th < number(tab, last_run, "x1") < on_17th and number(tab, last_run, "x2") > 99.0
 
+    expect on_16th < number(tab, css("#prayer-fajr line.run:nth-last-of-type(2)"), "x2") < on_17th
+
     day = "#prayer-fajr g:nth-of-type(17)"
     expect tab.attribute(css(day), "data-tip") == "Wed 17: begins 04:28, may gather 04:43–05:13"
     expect is_near(number(tab, css("{day} rect"), "y"), at_0445 - 28.0 * minute)
@@ -105,5 +107,21 @@ test "the imam sees the delays, and has no form for them" {
     tab = march_ready().1.open_tab(runs_address)
     expect tab.has_text(css("#prayer-isha"), "10 to 50 minutes after it begins")
     expect tab.count(css(".prayer-card form")) == 0
+  })
+}
+
+test "times at the very ends of the day are charted, and explained" {
+  play(() => {
+    (maryam, _) = march_ready()
+    set_time(maryam, 1, :fajr, 0)
+    set_time(maryam, 2, :sunrise, 0)
+    set_time(maryam, 31, :isha, 26 * 60 + 59)
+    change_delay(maryam, :isha, 200, 240)
+    tab = maryam.open_tab(runs_address)
+    expect tab.count(css(".chart g")) == 155
+    expect tab.has_text(
+      css(".obstacles"),
+      "On 2 March, Fajr has no quarter hour before Sunrise at 00:00.",
+    )
   })
 }

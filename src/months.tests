@@ -66,3 +66,16 @@ test "a member isn't offered the planning screens, and is told why if they go th
     expect tab.is_visible("Only the imam and staff can see a month's figures.")
   })
 }
+
+test "the first and last months of the calendar can be opened" {
+  play(() => {
+    (address, title) = each(("0000-01", "January 0"), ("9999-12", "December 9999"))
+    admin = signed_in("admin")
+    for tab in [
+      admin.open_tab("/months/{address}?tab=preview"),
+      admin.open_tab("/timetable/{address}"),
+    ] {
+      expect tab.texts(css("h1")) == [title]
+    }
+  })
+}

@@ -79,6 +79,8 @@ test "after a correction, he's shown what differs from the published month" {
     tab.reload()
     expect tab.texts(css(".since-approval li"))
       == ["Dhuhr on 9 March: 12:10 → 12:16", "Dhuhr, 1–31 March: 12:30 → 12:45"]
+    tab.click("Timetable and notice")
+    expect tab.texts(css("tbody tr"))[8].contains("12:16 12:45")
 
     set_time(maryam, 9, :dhuhr, at(12, 10))
     expect becomes_true(3s, () => status_in(tab) == "Approved")
