@@ -27,3 +27,14 @@
 ## Other rules
 - Nobody can join by themselves. People are invited by email.
 - "Today" is the date in the mosque's time zone, wherever the visitor is. That's UTC until an admin sets it.
+- A month can be approved only when all five prayers have a time on every day. Sunrise is optional.
+- A delay is from 0 to 240 minutes. A new month starts with the delays of the latest month before it that has been begun.
+- Among plans with equally few changes, each run lasts as long as it can and takes its soonest time. The month's last run takes its latest time instead if the prayer is getting later, so that it lasts into the next month.
+- After a correction, a prayer keeps its published gatherings if they still keep rules 1 to 3.
+- Times are shown on a 24-hour clock, and can be typed without am or pm. A Maghrib or Isha after midnight belongs to the day before.
+- A time that's more than 7 minutes from the day before's is pointed out, unless the clocks changed. That doesn't stop an approval.
+- A month's notice, of up to 300 characters, is one of its figures, so visitors see it only once it's approved. Friday's prayer has no time of its own, and can be announced there.
+- There's no step for submitting a month. It waits for the imam as soon as its figures allow a timetable. A remark that he sends it back with stays until he approves it.
+- Approving or withdrawing the month before can move a month's proposed gatherings. His approval is then refused too, until he has seen them.
+- The next change is looked for in this month and the approved months that follow it without a gap.
+- The mosque's name isn't part of an approval. Visitors see a new one at once.
