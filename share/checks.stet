@@ -23,7 +23,7 @@ pub fn obstacles(figures: Figures, prayer: Prayer) -> List<Text> {
     begins = day.get(prayer.start) else continue
     if window.has_quarter() { continue }
 
-    if day.end_of(prayer) is some((mark, ends)) and ends <= window.first_quarter() {
+    if figures.end_of(prayer, i) is some((mark, ends)) and ends <= window.first_quarter() {
       reasons.push(cut_off(figures, prayer, i, mark, ends))
     } else {
       narrow_days.push(i)

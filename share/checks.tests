@@ -1,4 +1,4 @@
-import ./samples { at, march, sample }
+import ./samples { at, march, sample, short_nights }
 
 test "missing times are counted, apart from sunrise" {
   expect missing_times(figures.blank(march, figures.usual_delays)) == 155
@@ -28,8 +28,17 @@ test "a prayer that the next one leaves no room for is named" {
   ]
 }
 
+test "an Isha that the next morning's Fajr leaves no room for is named" {
+  var typed = short_nights()
+  typed.days[4].isha = at(25, 15)
+  typed.days[5].fajr = at(1, 28)
+  expect obstacles(typed, :isha) == [
+    "On 5 March, Isha has no quarter hour before Fajr at 01:28. Check both times, or lower the shortest delay.",
+  ]
+}
+
 test "there's a reason whenever there's no plan" (prayer: Prayer, delay: Delay) {
-  var typed = sample()
+  var typed = each(sample(), short_nights())
   typed.delays.get(prayer) = delay
   expect obstacles(typed, prayer).is_empty()
     == (timetable.plan_prayer(typed, prayer, Precedent {}) is not none)

@@ -1,7 +1,7 @@
 // Times of day, as people type and read them.
 import ./prayers { Mark }
 
-const minutes_a_day = 24 * 60
+pub const minutes_a_day = 24 * 60
 const half_day = 12 * 60
 
 // Minutes after the midnight that begins a day. A late Isha is over 24 hours after it.

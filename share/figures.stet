@@ -66,32 +66,32 @@ pub fn Day.set(edit self, mark: Mark, minute: Minute?) {
   }
 }
 
+// Days are counted from 0 throughout, so day 0 is the 1st.
+pub fn Figures.date_of(self, day: Int) -> Date { @month.first_day().with_day(day + 1) }
+
 // What ends a prayer's time, and when, as far as that has been typed in.
-pub fn Day.end_of(self, prayer: Prayer) -> (Mark, Int)? {
+pub fn Figures.end_of(self, prayer: Prayer, day: Int) -> (Mark, Int)? {
+  times = @days[day]
   mark: Mark = match prayer {
-    :fajr if @sunrise is some(sunrise) and sunrise <= (@dhuhr else sunrise) => :sunrise
+    :fajr if times.sunrise is some(sunrise) and sunrise <= (times.dhuhr else sunrise) => :sunrise
     :fajr => :dhuhr
     :dhuhr => :asr
     :asr => :maghrib
     :maghrib => :isha
-    :isha => return none
+    :isha => return (:fajr, (try @fajr_after(day)) + clock.minutes_a_day)
   }
 
-  (mark, try @get(mark))
+  (mark, try times.get(mark))
 }
 
-pub fn Day.window(self, prayer: Prayer, delay: Delay) -> Window? {
-  begins = try @get(prayer.start)
-  var latest = begins + delay.longest
-  if @end_of(prayer) is some((_, ends)) { latest = min(latest, ends - 1) }
-  Window { earliest: begins + delay.shortest, latest }
-}
-
-// Days are counted from 0 throughout, so day 0 is the 1st.
-pub fn Figures.date_of(self, day: Int) -> Date { @month.first_day().with_day(day + 1) }
+// The next month may not have been typed in, so the last day's own Fajr stands in for its first.
+fn Figures.fajr_after(self, day: Int) -> Minute? { @days[min(day + 1, @days.size - 1)].fajr }
 
 pub fn Figures.window(self, prayer: Prayer, day: Int) -> Window? {
-  @days[day].window(prayer, @delays.get(prayer))
+  (begins, delay) = (try @days[day].get(prayer.start), @delays.get(prayer))
+  var latest = begins + delay.longest
+  if @end_of(prayer, day) is some((_, ends)) { latest = min(latest, ends - 1) }
+  Window { earliest: begins + delay.shortest, latest }
 }
 
 pub fn Figures.with_delay(take self, prayer: Prayer, delay: Delay) -> Figures {

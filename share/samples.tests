@@ -33,3 +33,14 @@ pub fn sample(month: YearMonth = march) -> Figures {
   empty = figures.blank(month, figures.usual_delays)
   Figures { ..empty, days: List.filled_by(empty.days.size, sample_day) }
 }
+
+// A month in the far north, where Isha begins at 23:00 and Fajr at 01:30.
+pub fn short_nights(month: YearMonth = march) -> Figures {
+  var north = sample(month)
+  for edit day in north.days {
+    day.fajr = at(1, 30)
+    day.isha = at(23, 0)
+  }
+
+  north
+}

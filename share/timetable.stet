@@ -1,5 +1,5 @@
 // A month's gatherings, worked out from its figures.
-import ./figures { Day, Delay, Figures }
+import ./figures { Figures }
 import ./planner { Window, changes }
 import ./prayers { ByPrayer, Prayer }
 
@@ -12,14 +12,16 @@ pub data Timetable { figures: Figures, gatherings: ByPrayer<List<Int>> }
 pub data Precedent { carried: Int? = none, published: List<Int>? = none }
 
 // The rules for one gathering, written without the code that works out the windows.
-spec fn is_allowed(time: Int, day: Day, prayer: Prayer, delay: Delay) -> Bool {
+spec fn is_allowed(time: Int, figures: Figures, prayer: Prayer, i: Int) -> Bool {
+  (day, delay) = (figures.days[i], figures.delays.get(prayer))
+  next_day = if i + 1 < figures.days.size { figures.days[i + 1] } else { day }
   begins = day.get(prayer.start) else return false
   is_in_time = match prayer {
     :fajr => is_before(time, day.sunrise) and is_before(time, day.dhuhr)
     :dhuhr => is_before(time, day.asr)
     :asr => is_before(time, day.maghrib)
     :maghrib => is_before(time, day.isha)
-    :isha => true
+    :isha => is_before(time - 24 * 60, next_day.fajr)
   }
 
   time % 15 == 0 and begins + delay.shortest <= time <= begins + delay.longest and is_in_time
@@ -30,9 +32,8 @@ spec fn is_before(time: Int, limit: Int?) -> Bool {
 }
 
 spec fn are_allowed(times: [Int], figures: Figures, prayer: Prayer) -> Bool {
-  times.size == figures.days.size and every i, day in figures.days {
-    is_allowed(times[i], day, prayer, figures.delays.get(prayer))
-  }
+  times.size == figures.days.size
+    and every i in 0..figures.days.size { is_allowed(times[i], figures, prayer, i) }
 }
 
 pub spec fn are_best(times: [Int], figures: Figures, prayer: Prayer) -> Bool {
@@ -109,6 +110,21 @@ pub fn Timetable.is_sound(self) -> Bool {
   claim result == every prayer: Prayer { are_best(@gatherings.get(prayer), @figures, prayer) }
 
   Prayer.all.all(prayer => is_sound_for(@gatherings.get(prayer), @figures, prayer))
+}
+
+// The harm that the windows are there to prevent, said without them: once a prayer has begun,
+// nobody is called to any that came before it, on that day or an earlier one.
+pub proof fn nobody_is_called_late(
+  timetable: Timetable,
+  day: Int,
+  prayer: Prayer,
+  later_day: Int,
+  later_prayer: Prayer,
+) {
+  require timetable.is_sound() and 0 <= day <= later_day < timetable.figures.days.size
+  require day < later_day or Int(prayer) < Int(later_prayer)
+  claim timetable.figures.days[later_day].get(later_prayer.start) is some(begins)
+    and timetable.gatherings.get(prayer)[day] < (later_day - day) * 24 * 60 + begins
 }
 
 fn is_sound_for(times: [Int], figures: Figures, prayer: Prayer) -> Bool {

@@ -1,5 +1,6 @@
+import ./figures { Delay }
 import ./prayers
-import ./samples { at, no_precedents, sample }
+import ./samples { at, no_precedents, sample, short_nights }
 
 fn repeated(runs: [(Int, Int)]) -> List<Int> {
   runs.flat_map(((days, time)) => List.filled(days, time))
@@ -61,4 +62,27 @@ test "a timetable isn't sound with a time outside its window, or a needless chan
     repeated([(15, at(12, 30)), (16, at(12, 45))]),
   )
   expect not altered.is_sound()
+}
+
+test "Isha gathers before the next morning's Fajr, even if a later time would save a change" {
+  var typed = short_nights()
+  typed.delays.isha = Delay { shortest: 0, longest: 150 }
+  for edit day in typed.days[20..] { day.fajr = at(1, 40) }
+  for edit day in typed.days[25..] { day.isha = at(25, 20) }
+  expect plan_prayer(typed, :isha, Precedent {}) == repeated([(25, at(23, 0)), (6, at(25, 30))])
+}
+
+test "Isha may gather in the minute before Fajr, but not in the same one" {
+  var typed = short_nights()
+  typed.days[9].isha = at(25, 20)
+  expect plan_prayer(typed, :isha, Precedent {}) is none
+  typed.days[10].fajr = at(1, 31)
+  expect plan_prayer(typed, :isha, Precedent {}) is some(times) and times[9] == at(25, 30)
+}
+
+test "on the month's last night, that day's own Fajr stands in for the next" {
+  var typed = short_nights()
+  typed.delays.isha = Delay { shortest: 0, longest: 60 }
+  typed.days[30].isha = at(25, 5)
+  expect plan_prayer(typed, :isha, Precedent {}) == repeated([(30, at(23, 0)), (1, at(25, 15))])
 }
