@@ -133,6 +133,11 @@ pub State is saved_state.Stored {
     is_open = worksheets.all_changes(before.worksheets, (day, _, _) => before.is_open(day, tx.now))
       and approvals.all_changes(before.approvals, (day, _, _) => before.is_open(day, tx.now))
     tx.guard_rule("a month that has ended isn't changed", is_open)
+
+    // No route even tries to save a row under the wrong month.
+    if not tx.skips_proof {
+      proved require if before.is_valid() { after.is_valid() }
+    }
   }
 
   // This is also tested on the rows that a new release starts with.
@@ -147,8 +152,45 @@ pub State is saved_state.Stored {
       is_sound,
     )
     proved require kept_sound
+
+    reader = private_rows.read_as(office)
+    are_figures_filed = after.worksheets.all_changes(before.worksheets, (day, _, new_row) => {
+      row = new_row else return true
+      row.read(reader)?.figures.month.first_day() == day
+    })
+
+    kept_figures =
+      checks.keeps_rule("a month's figures are saved under that month", are_figures_filed)
+    proved require kept_figures
+
+    is_approval_filed = after.approvals.all_changes(before.approvals, (day, _, new_row) => {
+      approval = new_row else return true
+      approval.timetable.figures.month.first_day() == day
+    })
+
+    checks.guard_rule("a month's approval is saved under that month", is_approval_filed)
+
+    // These tests let in only a valid state, even at a start.
+    proved require if before.is_valid() and checks.have_passed() { after.is_valid() }
   }
 }
+
+// Every row is under its own month. The invariants keep this true, so a claim can start from it.
+pub spec fn State.is_valid(self) -> Bool {
+  are_filed(@approvals) and every day: Date {
+    if @worksheets.row(day) is some(row) {
+      row.read(private_rows.read_as(office))?.figures.month.first_day() == day
+    }
+  }
+}
+
+pub spec fn are_filed(approvals: Approvals) -> Bool {
+  every day: Date {
+    if approvals.row(day) is some(row) { row.timetable.figures.month.first_day() == day }
+  }
+}
+
+pub proof fn new_state_is_valid() { claim State {}.is_valid() }
 
 fn State.is_open(self, first_day: Date, now: Moment) -> Bool {
   not @mosque.has_ended(first_day.year_month(), now)

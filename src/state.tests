@@ -18,14 +18,18 @@ fn approve(edit current: State, figures: Figures, month: YearMonth = march) {
   current.approvals.put(month.first_day(), Approval { timetable: planned, revision: 3, approved })
 }
 
-// Returns whether the rules let `user_id` make this edit, when March is at its third revision
-// and April is approved.
 fn is_allowed(
   user_id: Str,
   role: Int = 0,
   now: Moment = in_march,
   make_edit: fn(edit State),
 ) -> Bool {
+  broken_by(user_id, role, now, make_edit) is none
+}
+
+// Names the rule that `user_id` breaks by this edit, when March is at its third revision and April
+// is approved.
+fn broken_by(user_id: Str, role: Int, now: Moment = in_march, make_edit: fn(edit State)) -> Text? {
   var before = State {}
   before.worksheets.put(
     march.first_day(),
@@ -35,7 +39,7 @@ fn is_allowed(
   var after = copy before, tx = saved_state.fake_tx(user_id, now, role)
   make_edit(edit after)
   saved_state.run_rules(before, after, edit tx)
-  tx.broken_rule is none  // It's an Error, whose text() is the rule's message, or else its name.
+  tx.broken_rule.map(rule => "{rule.text()}")
 }
 
 test "only staff can set someone else's name" {
@@ -107,4 +111,26 @@ test "approved gatherings are in their windows, with the fewest changes" {
       row.timetable.gatherings.dhuhr[30] = minute
     })
   })
+}
+
+test "a month's figures are saved under that month" {
+  may = YearMonth { year: 2027, month: 5 }
+  row = Private(office, Worksheet { figures: sample(may), revision: 4 })
+  day = each(may.first_day(), may.last_day(), march.first_day())
+  expect broken_by("ann", Role.staff.rank(), current => current.worksheets.put(day, row))
+    == if day == may.first_day() { none } else { "a month's figures are saved under that month" }
+}
+
+// The figures are misfiled too, or the approval would be refused for not being theirs.
+test "a month's approval is saved under that month" {
+  var before = State {}
+  before.worksheets.put(
+    april.first_day(),
+    Private(office, Worksheet { figures: sample(), revision: 3 }),
+  )
+  var after = copy before, tx = saved_state.fake_tx("ann", in_march, Role.imam.rank())
+  approve(edit after, sample(), april)
+  saved_state.run_rules(before, after, edit tx)
+  expect tx.broken_rule.map(rule => "{rule.text()}")
+    == "a month's approval is saved under that month"
 }
