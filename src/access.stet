@@ -34,6 +34,7 @@ pub proof fn ranks_have_their_duties(rank: Int) {
   claim may(roles.with_rank(rank), :approve) == (rank == Role.imam.rank())
   claim may(roles.with_rank(rank), :edit_figures)
     == (rank == Role.staff.rank() or rank == Role.admin.rank())
+  claim may(roles.with_rank(rank), :set_up) == (rank == Role.admin.rank())
 }
 
 pub fn duties(user: User) -> List<Duty> {

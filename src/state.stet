@@ -29,6 +29,8 @@ pub fn Mosque.time_zone(self) -> Zone { tzdata.load(@zone) else panic("unknown t
 pub fn Mosque.today(self, now: Moment) -> Date { @time_zone().to_local(now).date }
 
 pub fn Mosque.has_ended(self, month: YearMonth, now: Moment) -> Bool {
+  claim result == (month.last_day() < @today(now))
+
   month < @today(now).year_month()
 }
 
@@ -97,7 +99,9 @@ pub State is saved_state.Stored {
     )
 
     only_admins = mosque == before.mosque or access.may(role, :set_up)
-    tx.guard_rule("only an admin changes the mosque's name or time zone", only_admins)
+    kept_only_admins =
+      tx.keeps_rule("only an admin changes the mosque's name or time zone", only_admins)
+    proved require kept_only_admins
 
     only_staff =
       worksheets.all_changes(before.worksheets, (_, _, _) => access.may(role, :edit_figures))
@@ -132,10 +136,12 @@ pub State is saved_state.Stored {
 
     is_open = worksheets.all_changes(before.worksheets, (day, _, _) => before.is_open(day, tx.now))
       and approvals.all_changes(before.approvals, (day, _, _) => before.is_open(day, tx.now))
+      and remarks.all_changes(before.remarks, (day, _, _) => before.is_open(day, tx.now))
     tx.guard_rule("a month that has ended isn't changed", is_open)
 
-    // No route even tries to save a row under the wrong month.
+    // No route even tries to break that rule, or to save a row under the wrong month.
     if not tx.skips_proof {
+      proved require if before.is_valid() { is_open }
       proved require if before.is_valid() { after.is_valid() }
     }
   }

@@ -18,6 +18,14 @@ fn approve(edit current: State, figures: Figures, month: YearMonth = march) {
   current.approvals.put(month.first_day(), Approval { timetable: planned, revision: 3, approved })
 }
 
+fn remark() -> Private<Remark> {
+  Private(office, Remark {
+    text: "No",
+    revision: 3,
+    written: Stamp { user_id: "ann", at: in_march },
+  })
+}
+
 fn is_allowed(
   user_id: Str,
   role: Int = 0,
@@ -72,24 +80,21 @@ test "a month that has ended isn't changed" {
   expect not is_allowed("ann", staff, april_first, current => put_worksheet(edit current, 4))
 }
 
-test "a month that has ended isn't approved" {
-  expect not is_allowed(
-    "ann",
-    Role.imam.rank(),
-    in_march + 24h * 31,
-    current => approve(edit current, sample()),
-  )
+test "a month that has ended isn't approved, sent back or withdrawn" {
+  decision = each(0..3)
+  just_ended = in_march + 24h * if decision == 2 { 31 + 30 } else { 31 }
+  broken = broken_by("ann", Role.imam.rank(), just_ended, current => match decision {
+    0 => approve(edit current, sample())
+    1 => current.remarks.put(march.first_day(), remark())
+    else => current.approvals.remove(april.first_day())
+  })
+
+  expect broken == "a month that has ended isn't changed"
 }
 
 test "only the imam approves a month, sends it back or withdraws it" {
   role = each(Role.all)
-  remark = Private(office, Remark {
-    text: "No",
-    revision: 3,
-    written: Stamp { user_id: "ann", at: in_march },
-  })
-
-  expect is_allowed("ann", role.rank(), current => current.remarks.put(march.first_day(), remark))
+  expect is_allowed("ann", role.rank(), current => current.remarks.put(march.first_day(), remark()))
     == (role is :imam)
   expect is_allowed("ann", role.rank(), current => approve(edit current, sample()))
     == (role is :imam)
