@@ -3,10 +3,12 @@ import calls { Seen }
 import time { YearMonth }
 import server/backend { Now, User }
 import server/private_rows { Private }
+import ../share/calendar
+import ../share/clock
 import ../share/prayers { ByPrayer }
 import ../share/timetable { Precedent }
 import ./access
-import ./state { Approval, Remark, RemarkText, Stamp, State }
+import ./state { Approval, Overrun, Remark, RemarkText, Stamp, State }
 
 // A month as the imam opened it. The revision stands for its figures. The gatherings are here too,
 // since approving the month before can move them.
@@ -53,6 +55,17 @@ export mutation approve(
     revision: worksheet.revision,
     approved,
   })
+
+  // A refusal undoes the edits above.
+  if db.overrun_beside(month, now) is some(overrun) { fail calls.invalid(explain(overrun)) }
+}
+
+fn explain(overrun: Overrun) -> Text {
+  morning = overrun.month.first_day()
+  night = morning.plus_days(-1) else panic("the month before it is approved")
+  isha = "Isha on {calendar.day_and_month(night)} would gather at {clock.text(overrun.isha)}"
+  fajr = "Fajr on {calendar.day_and_month(morning)} begins at {clock.text(overrun.fajr)}"
+  "{isha}, but {fajr}, so nothing was saved. Have staff check that Fajr, or shorten Isha's delay in {calendar.month_name(night.year_month())}."
 }
 
 // Asks staff for a change. Whatever is published stays so.

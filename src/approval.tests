@@ -1,12 +1,12 @@
 import calls { Edit }
 import tasks
 import server/scenarios { TestClient, anonymous, wait }
-import ../share/samples { april, at, march }
+import ../share/samples { april, at, march, short_nights }
 import ./account { signed_in }
 import ./main { play }
 import ./months
 import ./people { invited }
-import ./worksheets { TimeEdit, change_delay, fill, set_time, staff_member }
+import ./worksheets { TimeEdit, change_delay, fill, set_time, staff_member, type_in }
 
 with scenarios
 
@@ -190,5 +190,50 @@ test "a correction keeps the published gatherings if they're still the best" {
     approve_late_dhuhr(maryam, imam)
     change_delay(maryam, :dhuhr, 15, 60)
     expect open_month(imam).value.gatherings.dhuhr == List.filled(31, at(13, 0))
+  })
+}
+
+// March's last Isha gathers at 01:15, and April's first Fajr begins at `fajr`.
+fn meet_at(fajr: Int) -> (TestClient, TestClient) {
+  var ending = short_nights(march), beginning = short_nights(april)
+  ending.days[30].isha = at(24, 40)
+  beginning.days[0].fajr = fajr
+  maryam = staff_member()
+  for typed in [ending, beginning] { type_in(maryam, typed) }
+  (maryam, the_imam())
+}
+
+const too_late = "Isha on 31 March would gather at 01:15, but Fajr on 1 April begins at 01:15, so nothing was saved. Have staff check that Fajr, or shorten Isha's delay in March."
+
+test "a month's last Isha can't run into the next one's first Fajr, whichever is approved first" {
+  play(() => {
+    (first, second) = each((march, april), (april, march))
+    (maryam, imam) = meet_at(at(1, 15))
+    approve_as_it_is(imam, first)
+    expect approve_as_it_is(imam, second) fails e and e.message == too_late
+    expect published(imam, second) is none
+
+    change_delay(maryam, :isha, 10, 30)
+    for month in [march, april] { approve_as_it_is(imam, month) }
+    expect published(imam)?.isha.last() == at(25, 0)
+  })
+}
+
+test "the last Isha may gather a minute before that Fajr" {
+  play(() => {
+    (_, imam) = meet_at(at(1, 16))
+    for month in each([march, april], [april, march]) { approve_as_it_is(imam, month) }
+    expect published(imam)?.isha.last() == at(25, 15)
+  })
+}
+
+test "once that gathering is over, it doesn't keep the new month from being approved" {
+  play(() => {
+    approve_as_it_is(meet_at(at(1, 15)).1)
+    wait(24h * 30 + 16h + 15m)
+    imam = signed_in("yusuf")
+    expect approve_as_it_is(imam, april) fails e and e.message == too_late
+    wait(1m)
+    approve_as_it_is(imam, april)
   })
 }

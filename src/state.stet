@@ -7,6 +7,7 @@ import server/members
 import server/private_rows { Private }
 import server/saved_state
 import server/store
+import ../share/clock { minutes_a_day }
 import ../share/figures { Figures }
 import ../share/prayers { ByPrayer }
 import ../share/timetable { Timetable }
@@ -27,6 +28,12 @@ pub data Mosque { name: MosqueName = "Our mosque", zone: Text = "UTC" }
 pub fn Mosque.time_zone(self) -> Zone { tzdata.load(@zone) else panic("unknown time zone") }
 
 pub fn Mosque.today(self, now: Moment) -> Date { @time_zone().to_local(now).date }
+
+// How far the mosque's clock is past the midnight that began `date`. Before that, it's negative.
+fn Mosque.minutes_since(self, date: Date, now: Moment) -> Int {
+  local = @time_zone().to_local(now)
+  time.days_between(date, local.date) * minutes_a_day + local.time.hour * 60 + local.time.minute
+}
 
 pub fn Mosque.has_ended(self, month: YearMonth, now: Moment) -> Bool {
   claim result == (month.last_day() < @today(now))
@@ -134,6 +141,14 @@ pub State is saved_state.Stored {
     kept_current = tx.keeps_rule("only a month's current figures are approved", is_current)
     proved require kept_current
 
+    // A timetable keeps Isha before Fajr on its own nights. These are the two that it shares.
+    are_nights_clear = approvals.all_changes(before.approvals, (first_day, _, new_row) => {
+      new_row is none or after.overrun_beside(first_day.year_month(), tx.now) is none
+    })
+
+    kept_nights = tx.keeps_rule("Isha doesn't run into the next month's Fajr", are_nights_clear)
+    proved require kept_nights
+
     is_open = worksheets.all_changes(before.worksheets, (day, _, _) => before.is_open(day, tx.now))
       and approvals.all_changes(before.approvals, (day, _, _) => before.is_open(day, tx.now))
       and remarks.all_changes(before.remarks, (day, _, _) => before.is_open(day, tx.now))
@@ -210,4 +225,35 @@ pub fn State.published(self, month: YearMonth) -> Timetable? {
 pub fn State.carried_into(self, month: YearMonth) -> ByPrayer<Int?> {
   previous = if month.plus_months(-1) is some(earlier) { @published(earlier) } else { none }
   prayers.for_each(prayer => previous?.gatherings.get(prayer).last())
+}
+
+// The last Isha before `month` gathers when that month's first Fajr has already begun.
+pub data Overrun { month: YearMonth, isha: Int, fajr: Int }
+
+// Looks at the night before `month` and at its last, where the month on the other side is approved.
+pub fn State.overrun_beside(self, month: YearMonth, now: Moment) -> Overrun? {
+  claim (result is none) == every earlier: YearMonth, later: YearMonth {
+    if earlier.months_until(later) == 1 and (month == earlier or month == later) {
+      not @calls_after_fajr(earlier, later, now)
+    }
+  }
+
+  @overrun_into(month, now) else @overrun_into(try month.plus_months(1), now)
+}
+
+spec fn State.calls_after_fajr(self, earlier: YearMonth, later: YearMonth, now: Moment) -> Bool {
+  @approvals.row(earlier.first_day())?.timetable.gatherings.isha.last() is some(isha)
+    and @approvals.row(later.first_day())?.timetable.figures.days[0].fajr is some(fajr)
+    and isha - 24 * 60 >= fajr
+    and isha - 24 * 60 >= @mosque.minutes_since(later.first_day(), now)
+}
+
+fn State.overrun_into(self, month: YearMonth, now: Moment) -> Overrun? {
+  isha = try @carried_into(month).isha
+  fajr = try @published(month)?.figures.days[0].fajr
+  if isha < fajr + minutes_a_day { return none }
+
+  // A gathering that's over can't be moved, and mustn't leave the new month with no times.
+  if isha < @mosque.minutes_since(month.first_day(), now) + minutes_a_day { return none }
+  Overrun { month, isha, fajr }
 }

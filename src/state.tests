@@ -1,6 +1,7 @@
 // These tests break each rule in `State.rules` on purpose. The mutations never do, so nothing else
 // would notice if a rule were weakened or removed.
-import ../share/samples { april, march, no_precedents, sample }
+import ../share/figures { Delay }
+import ../share/samples { april, march, at, no_precedents, sample }
 
 const in_march = march.first_day().start_of_day()
 
@@ -44,6 +45,16 @@ fn broken_by(user_id: Str, role: Int, now: Moment = in_march, make_edit: fn(edit
     Private(office, Worksheet { figures: sample(), revision: 3 }),
   )
   approve(edit before, sample(april), april)
+  broken_from(before, user_id, role, now, make_edit)
+}
+
+fn broken_from(
+  before: State,
+  user_id: Str,
+  role: Int,
+  now: Moment,
+  make_edit: fn(edit State),
+) -> Text? {
   var after = copy before, tx = saved_state.fake_tx(user_id, now, role)
   make_edit(edit after)
   saved_state.run_rules(before, after, edit tx)
@@ -133,9 +144,37 @@ test "a month's approval is saved under that month" {
     april.first_day(),
     Private(office, Worksheet { figures: sample(), revision: 3 }),
   )
-  var after = copy before, tx = saved_state.fake_tx("ann", in_march, Role.imam.rank())
-  approve(edit after, sample(), april)
-  saved_state.run_rules(before, after, edit tx)
-  expect tx.broken_rule.map(rule => "{rule.text()}")
-    == "a month's approval is saved under that month"
+  expect broken_from(
+    before,
+    "ann",
+    Role.imam.rank(),
+    in_march,
+    current => approve(edit current, sample(), april),
+  ) == "a month's approval is saved under that month"
+}
+
+test "Isha doesn't run into the next month's Fajr" {
+  // April is approved, and its first Fajr is at 05:00. This Isha gathers at 04:45 or at 05:00.
+  (delay, is_clear) = each((165, true), (180, false))
+  var late = sample()
+  late.delays.isha = Delay { shortest: delay, longest: delay }
+  for edit day in late.days {
+    day.fajr = at(5, 30)
+    day.sunrise = none
+    day.isha = at(26, 0)
+  }
+
+  var before = State {}
+  before.worksheets.put(
+    march.first_day(),
+    Private(office, Worksheet { figures: late, revision: 3 }),
+  )
+  approve(edit before, sample(april), april)
+  expect broken_from(
+    before,
+    "ann",
+    Role.imam.rank(),
+    in_march,
+    current => approve(edit current, late),
+  ) == if is_clear { none } else { "Isha doesn't run into the next month's Fajr" }
 }

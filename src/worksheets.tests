@@ -16,15 +16,18 @@ pub fn figures_of(viewer: TestClient, month: YearMonth = march) -> Figures {
 }
 
 // Types in the whole of the sample month.
-pub fn fill(staff: TestClient, month: YearMonth = march) {
+pub fn fill(staff: TestClient, month: YearMonth = march) { type_in(staff, sample(month)) }
+
+// Types the times into a month that's blank.
+pub fn type_in(staff: TestClient, typed: Figures) {
   var edits = List<TimeEdit>()
-  for day, times in sample(month).days {
+  for day, times in typed.days {
     for mark in Mark.all {
       edits.push(TimeEdit { day, mark, was: none, now: times.get(mark) })
     }
   }
 
-  staff.send(Server.worksheets.set_times(month, edits))
+  staff.send(Server.worksheets.set_times(typed.month, edits))
 }
 
 // Sets one time in March, whatever it was.
