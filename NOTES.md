@@ -4,7 +4,7 @@
 - **What if a day's window has no quarter hour in it?** Many mosques gather five minutes after sunset, which is seldom on a quarter hour. The spec asks for quarter hours, so the app never makes an exception. It names the days, says how long a delay would do, and won't let the month be approved.
 - **May a long delay run past the end of a prayer's time?** The spec doesn't say. We took the safer reading: a window closes the minute before the next prayer begins, which for Isha is the next morning's Fajr. Fajr's closes before sunrise if that has been typed in.
 - **What ends Isha on a month's last night?** The next month may not have been typed in, so the last day's own Fajr stands in for the next morning's. If Isha gathers within minutes of Fajr, that can cost a change, or leave that night with no quarter hour. The real Fajr counts too: of two months in a row, the second to be approved is refused if that Isha would be too late for it. Once that gathering is over it no longer counts, or the new month could never be approved.
-- **Are changes counted by the month?** Yes, for each prayer. The 1st keeps the time that the approved month before ended on, unless that would put one more change inside the month.
+- **Are changes counted by the month?** Yes, for each prayer. The 1st keeps the time that the approved month before ended on, unless that would put one more change inside the month. A month that's approved again keeps its own published gatherings first, if they're still the best.
 - **Should a correction in mid-month leave the days that have passed alone?** It doesn't. The whole month is planned again, and the imam is shown which gatherings would move before he approves.
 
 ## Rules that must always hold

@@ -42,10 +42,24 @@ pub spec fn are_best(times: [Int], figures: Figures, prayer: Prayer) -> Bool {
   }
 }
 
+// A correction to the figures moves no gathering, if the published ones are still the best.
+// Otherwise the month begins on the carried time, if any of the best plans does.
+pub spec fn follows(times: [Int], figures: Figures, prayer: Prayer, precedent: Precedent) -> Bool {
+  if precedent.published is some(published) and are_best(published, figures, prayer) {
+    return times == published
+  }
+
+  every other: List<Int> {
+    if are_best(other, figures, prayer) and other.first() == precedent.carried {
+      times.first() == precedent.carried
+    }
+  }
+}
+
 // One prayer's gatherings. It's none only if no times could keep the rules.
 pub fn plan_prayer(figures: Figures, prayer: Prayer, precedent: Precedent) -> List<Int>? {
   claim if result is some(times) {
-    are_best(times, figures, prayer)
+    are_best(times, figures, prayer) and follows(times, figures, prayer, precedent)
   } else {
     every other: List<Int> { not are_allowed(other, figures, prayer) }
   }
@@ -53,11 +67,6 @@ pub fn plan_prayer(figures: Figures, prayer: Prayer, precedent: Precedent) -> Li
   // Nobody is called to a prayer before it has begun.
   claim if result is some(times) {
     every i, day in figures.days { day.get(prayer.start) is some(begins) and begins <= times[i] }
-  }
-
-  // A correction to the figures moves no gathering, if the published ones are still the best.
-  claim if precedent.published is some(times) and are_best(times, figures, prayer) {
-    result == times
   }
 
   if precedent.published is some(times) and is_sound_for(times, figures, prayer) { return times }
@@ -91,6 +100,12 @@ pub fn plan(figures: Figures, precedents: ByPrayer<Precedent>) -> Timetable? {
   } else {
     any prayer: Prayer {
       every other: List<Int> { not are_allowed(other, figures, prayer) }
+    }
+  }
+
+  claim if result is some(planned) {
+    every prayer: Prayer {
+      follows(planned.gatherings.get(prayer), figures, prayer, precedents.get(prayer))
     }
   }
 

@@ -86,3 +86,16 @@ test "on the month's last night, that day's own Fajr stands in for the next" {
   typed.days[30].isha = at(25, 5)
   expect plan_prayer(typed, :isha, Precedent {}) == repeated([(30, at(23, 0)), (1, at(25, 15))])
 }
+
+test "each prayer carries over its own time, unless its published gatherings are still the best" {
+  // These two could be at any of three times all month, with no change.
+  var typed = sample(), precedents = no_precedents
+  typed.delays.isha = Delay { shortest: 10, longest: 80 }
+  precedents.dhuhr.carried = at(13, 0)
+  precedents.isha.carried = at(20, 15)
+  expect plan(typed, precedents) is some(it)
+    and (it.gatherings.dhuhr[0], it.gatherings.isha[0]) == (at(13, 0), at(20, 15))
+
+  precedents.dhuhr.published = List.filled(31, at(12, 45))
+  expect plan(typed, precedents)?.gatherings.dhuhr == precedents.dhuhr.published
+}

@@ -1,11 +1,11 @@
 // The imam's decisions, which are the only way that visitors' times change.
 import calls { Seen }
-import time { YearMonth }
+import time { Date, YearMonth }
 import server/backend { Now, User }
 import server/private_rows { Private }
 import ../share/calendar
 import ../share/clock
-import ../share/prayers { ByPrayer }
+import ../share/prayers { ByPrayer, Prayer }
 import ../share/timetable { Precedent }
 import ./access
 import ./state { Approval, Overrun, Remark, RemarkText, Stamp, State }
@@ -15,6 +15,12 @@ import ./state { Approval, Overrun, Remark, RemarkText, Stamp, State }
 pub data Proposal { revision: Int, gatherings: ByPrayer<List<Int>> }
 
 pub fn precedents(db: State, month: YearMonth) -> ByPrayer<Precedent> {
+  claim every prayer: Prayer {
+    result.get(prayer).carried == db.carried_into(month).get(prayer)
+      and result.get(prayer).published
+        == db.approvals.row(month.first_day())?.timetable.gatherings.get(prayer)
+  }
+
   (carried, current) = (db.carried_into(month), db.published(month))
   prayers.for_each(prayer => Precedent {
     carried: carried.get(prayer),
@@ -37,6 +43,22 @@ export mutation approve(
     (old db).worksheets.row(month.first_day()) is some(row)
       and access.revision_in(row) == opened.value.revision
       and db.approvals.row(month.first_day())?.timetable.gatherings == opened.value.gatherings
+  }
+
+  // Among the best plans, it publishes one that follows what worshippers have already been told.
+  claim if succeeds {
+    db.approvals.row(month.first_day())?.timetable is some(saved) and every prayer: Prayer {
+      timetable.follows(
+        saved.gatherings.get(prayer),
+        saved.figures,
+        prayer,
+        precedents(old db, month).get(prayer),
+      )
+    }
+  }
+
+  claim if succeeds {
+    db.approvals.differs_only_at((old db).approvals, month.first_day())
   }
 
   worksheet = access.worksheet_to_judge(db, user, month, now)
@@ -77,6 +99,8 @@ export mutation send_back(
   opened_revision: Seen<Int>,
   text: RemarkText,
 ) {
+  claim identical(db.approvals, (old db).approvals)
+
   worksheet = access.worksheet_to_judge(db, user, month, now)
   opened_revision.check_unchanged(worksheet.revision, message: changed_by_staff)
   remark = Remark {
@@ -96,6 +120,18 @@ export mutation withdraw(
   month: YearMonth,
   seen_revision: Seen<Int>,
 ) {
+  // It takes down that month alone, and only the approval that he saw.
+  claim if succeeds {
+    every day: Date {
+      db.approvals.row(day)
+        == if day == month.first_day() { none } else { (old db).approvals.row(day) }
+    }
+  }
+
+  claim if succeeds and (old db).approvals.row(month.first_day()) is some(row) {
+    row.revision == seen_revision.value
+  }
+
   _ = access.worksheet_to_judge(db, user, month, now)
   approval = db.approvals.get(month.first_day()) else return
   seen_revision.check_unchanged(

@@ -9,7 +9,7 @@ import server/saved_state
 import server/store
 import ../share/clock { minutes_a_day }
 import ../share/figures { Figures }
-import ../share/prayers { ByPrayer }
+import ../share/prayers { ByPrayer, Prayer }
 import ../share/timetable { Timetable }
 import ./access
 import ./roles { Role }
@@ -223,6 +223,13 @@ pub fn State.published(self, month: YearMonth) -> Timetable? {
 
 // Each prayer's gathering on the day before `month` begins, if that's approved.
 pub fn State.carried_into(self, month: YearMonth) -> ByPrayer<Int?> {
+  claim every earlier: YearMonth, prayer: Prayer {
+    if earlier.months_until(month) == 1 {
+      result.get(prayer)
+        == @approvals.row(earlier.first_day())?.timetable.gatherings.get(prayer).last()
+    }
+  }
+
   previous = if month.plus_months(-1) is some(earlier) { @published(earlier) } else { none }
   prayers.for_each(prayer => previous?.gatherings.get(prayer).last())
 }
