@@ -5,7 +5,7 @@ import time { YearMonth }
 import server/backend { User }
 import server/private_rows { Private }
 import ../share/calendar
-import ../share/figures
+import ../share/figures { Day, Figures }
 import ./roles { Role }
 import ./state { Remark, State, Worksheet }
 
@@ -55,6 +55,17 @@ pub fn open<T: Copy + Owned>(user: User, row: Private<T>) -> T {
 
 // A month that nobody has begun has no times, and the delays of the latest month before it.
 pub fn worksheet(db: State, user: User, month: YearMonth) -> Worksheet {
+  claim if succeeds {
+    if db.worksheets.row(month.first_day()) is some(row) {
+      row.read(private_rows.read_as(state.office)) is some(saved) and identical(saved, result)
+    } else {
+      result.revision == 0
+        and result.figures.month == month
+        and result.figures.notice == ""
+        and every day in result.figures.days { day == Day {} }
+    }
+  }
+
   permit(user, :see_figures)
   if db.worksheets.get(month.first_day()) is some(row) { return open(user, row) }
 
@@ -96,7 +107,11 @@ fn check_not_ended(db: State, month: YearMonth, now: Moment) {
   }
 }
 
-// Lets a claim speak of a private row. It's never run.
+// These let a claim speak of a private row. They're never run.
 pub spec fn revision_in(row: Private<Worksheet>) -> Int? {
   row.read(private_rows.read_as(state.office))?.revision
+}
+
+pub spec fn figures_in(row: Private<Worksheet>) -> Figures? {
+  row.read(private_rows.read_as(state.office))?.figures
 }

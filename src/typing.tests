@@ -143,3 +143,18 @@ test "a click in a grid that's partly out of sight changes the day that was clic
     expect figures_of(maryam).days.find_where(day => day.isha is not none) == 2
   })
 }
+
+test "a colleague's time that arrives while the cell is being typed in isn't overwritten" {
+  play(() => {
+    tab = staff_member().open_tab(grid_address)
+    admin = signed_in("admin")
+    tab.click(cell(2, :fajr))
+    press_keys(tab, "5 1")
+    set_time(admin, 2, :fajr, at(4, 58))
+    wait(5s)
+    press_keys(tab, "0 enter")
+    wait(5s)
+    expect tab.has_text(css("body"), "Someone else has just set Fajr on 2 March to 04:58")
+    expect figures_of(admin).days[1].fajr == at(4, 58)
+  })
+}

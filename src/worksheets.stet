@@ -1,6 +1,6 @@
 // How staff change a month's figures. None of this is seen by visitors.
 import calls { Edit }
-import time { YearMonth }
+import time { Date, YearMonth }
 import server/backend { Now, User }
 import server/private_rows { Private }
 import ../share/calendar
@@ -21,12 +21,58 @@ export mutation set_times(
   month: YearMonth,
   edits: List<TimeEdit>,
 ) {
+  claim if succeeds and (old db).is_valid() {
+    before = access.worksheet(old db, user, month).figures
+    are_applied(edits, before, saved_figures(db, month) else before)
+      and changes_only(month, old db, db)
+  }
+
   var figures = copy access.worksheet_to_edit(db, user, month, now).figures
-  for change in edits { apply(change, edit figures) }
+  apply_all(edits, edit figures)
   save(edit db, user, now, figures)
 }
 
+fn apply_all(edits: [TimeEdit], edit figures: Figures) {
+  claim if succeeds { are_applied(edits, old figures, figures) }
+
+  for done, change in edits {
+    invariant are_applied(edits[..done], old figures, figures)
+
+    apply(change, edit figures)
+  }
+}
+
+// Each cell has what its last edit says, and nothing else has changed. A time is only ever replaced
+// by someone who saw it.
+spec fn are_applied(edits: [TimeEdit], before: Figures, after: Figures) -> Bool {
+  if after.month != before.month or after.days.size != before.days.size { return false }
+  is_rest_kept = after.delays == before.delays and after.notice == before.notice
+  are_saved = every i, change in edits {
+    is_last = every later in i + 1..edits.size { not edits[later].names(change.day, change.mark) }
+    0 <= change.day < after.days.size
+      and (not is_last or after.days[change.day].get(change.mark) == change.now)
+  }
+
+  were_seen = every day in 0..before.days.size {
+    every mark: Mark {
+      was = before.days[day].get(mark)
+      after.days[day].get(mark) == was
+        or any change in edits { change.names(day, mark) and change.was == was }
+    }
+  }
+
+  is_rest_kept and are_saved and were_seen
+}
+
+spec fn TimeEdit.names(self, day: Int, mark: Mark) -> Bool { @day == day and @mark == mark }
+
 fn apply(change: TimeEdit, edit figures: Figures) {
+  // An edit that's possible is refused only if a colleague has put something else in its cell.
+  claim succeeds
+    == ((old figures).days.get(change.day) is some(times)
+      and (times.get(change.mark) == change.was or times.get(change.mark) == change.now)
+      and (change.now is none or clock.is_possible(change.mark, change.now else 0)))
+
   day = figures.days.get(change.day)
     else fail calls.invalid("{calendar.month_title(figures.month)} has no such day.")
   cell = "{change.mark.title} on {calendar.day_and_month(figures.date_of(change.day))}"
@@ -56,6 +102,18 @@ export mutation set_delay(
   prayer: Prayer,
   delay: Edit<Delay>,
 ) -> Delay {
+  claim if succeeds and (old db).is_valid() {
+    before = access.worksheet(old db, user, month).figures
+    after = saved_figures(db, month) else before
+    delay.over(before.delays.get(prayer)) == result
+      and after.days == before.days
+      and after.notice == before.notice
+      and changes_only(month, old db, db)
+      and every other: Prayer {
+        after.delays.get(other) == if other == prayer { result } else { before.delays.get(other) }
+      }
+  }
+
   var figures = copy access.worksheet_to_edit(db, user, month, now).figures
   typed = delay.over(figures.delays.get(prayer))
   figures.delays.get(prayer) = typed
@@ -70,6 +128,16 @@ export mutation set_notice(
   month: YearMonth,
   notice: Edit<Notice>,
 ) -> Notice {
+  claim if succeeds and (old db).is_valid() {
+    before = access.worksheet(old db, user, month).figures
+    after = saved_figures(db, month) else before
+    notice.over(before.notice) == result
+      and after.notice == result
+      and after.days == before.days
+      and after.delays == before.delays
+      and changes_only(month, old db, db)
+  }
+
   var figures = copy access.worksheet_to_edit(db, user, month, now).figures
   typed = notice.over(figures.notice)
   figures.notice = typed
@@ -79,6 +147,12 @@ export mutation set_notice(
 
 // Saving the figures as they were isn't a change, so it doesn't get in the way of an approval.
 fn save(edit db: State, user: User, now: Moment, take figures: Figures) {
+  claim if succeeds {
+    before = access.worksheet(old db, user, figures.month).figures
+    (saved_figures(db, figures.month) else before) == figures
+      and changes_only(figures.month, old db, db)
+  }
+
   month = figures.month
   previous = access.worksheet(db, user, month)
   if figures == previous.figures { return }
@@ -86,4 +160,28 @@ fn save(edit db: State, user: User, now: Moment, take figures: Figures) {
   changed = state.Stamp { user_id: user.id, at: now }
   worksheet = Worksheet { figures, revision: previous.revision + 1, changed }
   db.worksheets.put(month.first_day(), Private(state.office, worksheet))
+}
+
+// What the claims above get from `over`. A form saves what was typed, and only over what it showed.
+pub proof fn replaces_only_the_delay_shown(was: Delay, typed: Delay, stored: Delay) {
+  claim if Edit.of(was, typed).over(stored) returns saved {
+    saved == typed and (stored == was or stored == typed)
+  }
+}
+
+pub proof fn replaces_only_the_notice_shown(was: Notice, typed: Notice, stored: Notice) {
+  claim if Edit.of(was, typed).over(stored) returns saved {
+    saved == typed and (stored == was or stored == typed)
+  }
+}
+
+spec fn saved_figures(db: State, month: YearMonth) -> Figures? {
+  access.figures_in(try db.worksheets.row(month.first_day()))
+}
+
+// No other month's figures have changed, and nor has anything that visitors see.
+spec fn changes_only(month: YearMonth, before: State, after: State) -> Bool {
+  identical(after, State { ..before, worksheets: after.worksheets }) and every day: Date {
+    day == month.first_day() or after.worksheets.row(day) == before.worksheets.row(day)
+  }
 }

@@ -92,6 +92,17 @@ test "a delay from a form that's out of date doesn't undo a colleague's" {
   })
 }
 
+test "a notice from a form that's out of date doesn't undo a colleague's" {
+  play(() => {
+    maryam = staff_member()
+    _ = signed_in("admin")
+      .send(Server.worksheets.set_notice(march, Edit.of("", "Eid is on the 10th")))
+    expect maryam.send(Server.worksheets.set_notice(march, Edit.of("", "No parking"))) fails e
+      and e.code == "changed_elsewhere"
+    expect figures_of(maryam).notice == "Eid is on the 10th"
+  })
+}
+
 test "one bad cell stops the whole of a save" {
   play(() => {
     maryam = staff_member()
