@@ -73,3 +73,122 @@ test "the day is the mosque's, and a wait allows for the clocks going forward" {
 }
 
 expect schedule(approved([sample(april)]), Zone.new_utc(), march.last_day().start_of_day()) is none
+
+// The model is a wall calendar with a line for each day, from December 2027 to March 2028. That
+// takes in a new year and a leap day.
+data Line { date: Date, times: List<Int>, is_approved: Bool }
+
+const calendar_start = Date { year: 2027, month: 12, day: 1 }
+const calendar_days = 31 + 31 + 29 + 31
+
+type MonthIndex = Int where 0 <= it < 4
+
+// A prayer moves by a quarter hour, or moves back. A negative `day` counts from the end of the
+// month.
+data Move { prayer: Prayer, month: MonthIndex, day: Int } where -3 <= day <= 3
+
+fn wall_calendar(moves: [Move], unapproved: MonthIndex?) -> List<Line> {
+  var lines = List<Line>(), is_moved = [false; 5]
+  usual = [at(5, 0), at(13, 0), at(16, 0), at(18, 0), at(23, 45)]
+  for offset in 0..calendar_days {
+    date = calendar_start.plus_days(offset) else panic("it's in range")
+    (month, length) = (date.month % 12, date.year_month().last_day().day)
+    for move in moves {
+      if move.month == month and move.day.floor_mod(length) == date.day - 1 {
+        is_moved[Int(move.prayer)] = not is_moved[Int(move.prayer)]
+      }
+    }
+
+    times = List.filled_by(5, i => usual[i] + if is_moved[i] { 15 } else { 0 })
+    lines.push(Line { date, times, is_approved: unapproved != month })
+  }
+
+  lines
+}
+
+fn approvals_of(lines: [Line]) -> Approvals {
+  var approvals = state.State {}.approvals
+  for first in lines.filter(line => line.is_approved and line.date.day == 1) {
+    days = lines.filter(line => line.date.month == first.date.month)
+    gatherings = prayers.for_each(prayer => days.map(line => line.times[Int(prayer)]))
+    approvals.put(first.date, Approval {
+      timetable: Timetable { figures: sample(first.date.year_month()), gatherings },
+      revision: 1,
+      approved: Stamp { user_id: "yusuf", at: Moment.epoch() },
+    })
+  }
+
+  approvals
+}
+
+// `lines` begins with today's.
+fn changes_read_off(lines: [Line]) -> List<Change> {
+  for line in lines {
+    changes = Prayer.all.map(prayer => Change {
+      prayer,
+      date: line.date,
+      from: lines[0].times[Int(prayer)],
+      to: line.times[Int(prayer)],
+    })
+
+    if line.times != lines[0].times { return changes.filter(it => it.from != it.to) }
+  }
+
+  []
+}
+
+// `now` counts minutes from the calendar's start.
+fn upcoming_read_off(lines: [Line], now: Int) -> Upcoming? {
+  for offset, line in lines[..min(now / 1440 + 2, lines.size)] {
+    for i, gathering in line.times {
+      minutes_left = offset * 1440 + gathering - now
+      if line.is_approved and minutes_left >= 0 {
+        return Upcoming { prayer: Prayer.all[i], date: line.date, gathering, minutes_left }
+      }
+    }
+  }
+
+  none
+}
+
+test "on every day, visitors are told what a wall calendar would show" (
+  moves: List<Move>,
+  unapproved: MonthIndex?,
+  minute: u16,
+) {
+  lines = wall_calendar(moves, unapproved)
+  approvals = approvals_of(lines)
+  for offset, line in lines {
+    now = offset * 1440 + Int(minute) % 1440
+    told = schedule(approvals, Zone.new_utc(), calendar_start.start_of_day() + 1m * now)
+    expect (told is not none) == line.is_approved
+    shown = told else continue
+
+    rest = lines[offset..]
+    known = rest[..(rest.find_where(later => not later.is_approved) else rest.size)]
+    expect shown.slots.map(it => it.gathering) == line.times
+    expect shown.next_changes == changes_read_off(known)
+    expect shown.known_until == known.last()?.date
+    expect shown.upcoming == upcoming_read_off(lines, now)
+    for i, slot in shown.slots {
+      expect slot.next_change?.date == known.first_where(it => it.times[i] != line.times[i])?.date
+      was = if offset > 0 and lines[offset - 1].is_approved {
+        some(lines[offset - 1].times[i])
+      } else {
+        none
+      }
+
+      expect slot.yesterday == if was == line.times[i] { none } else { was }
+    }
+  }
+}
+
+test "the calendar's first and last days have no day beyond them" {
+  (utc, month) = each(
+    ("0000-01-01T00:00:00Z", YearMonth { year: 0, month: 1 }),
+    ("9999-12-31T12:00:00Z", YearMonth { year: 9999, month: 12 }),
+  )
+
+  now = time.parse(utc) else panic("not a time")
+  expect schedule(approved([sample(month)]), Zone.new_utc(), now)?.known_until == month.last_day()
+}
