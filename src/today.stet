@@ -1,10 +1,10 @@
 // Works out what visitors are told about one day. It's given only the approved months.
 import time { Date, YearMonth }
 import zone { LocalTime, Zone }
+import ../share/figures { Day }
 import ../share/prayers { Prayer }
-import ../share/runs
 import ../share/timetable { Timetable }
-import ./state { Approvals }
+import ./state { Approvals, are_filed }
 
 pub data Change { prayer: Prayer, date: Date, from: Int, to: Int }
 
@@ -31,36 +31,63 @@ pub data Schedule {
 
 // It's none if this month isn't approved.
 pub fn schedule(approvals: Approvals, zone: Zone, now: Moment) -> Schedule? {
+  spec today = zone.to_local(now).date
+  claim (result is none) == (approvals.row(today.year_month().first_day()) is none)
+  claim if are_filed(approvals) and result is some(told) {
+    told.has_approved_times(approvals, today) and told.has_first_changes(approvals, today)
+  }
+
   date = zone.to_local(now).date
   months = unbroken_from(approvals, date.year_month())
   current = try months.first()
   slots = Prayer.all.map(prayer => slot(approvals, months, date, prayer))
-  changes = slots.filter_map(it => it.next_change)
-  soonest = changes.map(change => change.date).min()
   Schedule {
     slots,
     sunrise: current.figures.days[date.day - 1].sunrise,
     notice: current.figures.notice,
     upcoming: upcoming(approvals, zone, now),
-    next_changes: changes.filter(change => change.date == soonest),
+    next_changes: soonest_changes(slots),
     known_until: (try months.last()).figures.month.last_day(),
   }
 }
 
 // Nothing can be said about changes beyond a month that isn't approved, so this stops at one.
 fn unbroken_from(approvals: Approvals, first: YearMonth) -> List<Timetable> {
+  claim if are_filed(approvals) { are_in_order(result, approvals, first) }
+  claim result.is_empty() == (approvals.row(first.first_day()) is none)
+  claim if are_filed(approvals) and result.last() is some(last) {
+    is_known_until(last.figures.month.last_day(), approvals, first)
+  }
+
   var months = List<Timetable>()
   while first.plus_months(months.size) is some(month)
       and approvals.get(month.first_day()) is some(row) {
+    invariant if are_filed(approvals) { are_in_order(months, approvals, first) }
+    invariant months.is_empty() or approvals.row(first.first_day()) is not none
+
     months.push(row.timetable)
   }
 
   months
 }
 
+spec fn are_in_order(months: [Timetable], approvals: Approvals, first: YearMonth) -> Bool {
+  (every i, timetable in months { first.months_until(timetable.figures.month) == i })
+    and every month: YearMonth {
+      i = first.months_until(month)
+      if 0 <= i < months.size { identical(approved_month(approvals, month), some(months[i])) }
+    }
+}
+
 fn slot(approvals: Approvals, months: [Timetable], date: Date, prayer: Prayer) -> Slot {
+  claim if are_in_order(months, approvals, date.year_month()) and months.last() is some(last) {
+    result.prayer == prayer
+      and result.has_approved_times(approvals, date)
+      and is_next(result.next_change, approvals, prayer, date, last.figures.month.last_day())
+  }
+
   day = date.day - 1
-  times = months.flat_map(month => copy month.gatherings.get(prayer))
+  gathering = months[0].gatherings.get(prayer)[day]
   yesterday = if date.plus_days(-1) is some(before) {
     gathering_on(approvals, before, prayer)
   } else {
@@ -71,17 +98,49 @@ fn slot(approvals: Approvals, months: [Timetable], date: Date, prayer: Prayer) -
     prayer,
     begins: months[0].figures.days[day].get(prayer.start)
       else panic("an approved day has every time"),
-    gathering: times[day],
-    yesterday: if yesterday == times[day] { none } else { yesterday },
-    next_change: change_after(date, prayer, times),
+    gathering,
+    yesterday: if yesterday == gathering { none } else { yesterday },
+    next_change: change_after(approvals, months, date, prayer),
   }
 }
 
-// `times` begins on the first of `date`'s month.
-fn change_after(date: Date, prayer: Prayer, times: [Int]) -> Change? {
-  day = date.day - 1
-  found = try runs.next_change(times, day)
-  Change { prayer, date: try date.plus_days(found - day), from: times[day], to: times[found] }
+// `months` begins with `date`'s. Only the claim reads `approvals`.
+fn change_after(approvals: Approvals, months: [Timetable], date: Date, prayer: Prayer) -> Change? {
+  spec is_ordered = are_in_order(months, approvals, date.year_month())
+  claim if is_ordered and months.last() is some(last) {
+    is_next(result, approvals, prayer, date, last.figures.month.last_day())
+  }
+
+  from = months[0].gatherings.get(prayer)[date.day - 1]
+  for i, month in months {
+    invariant if is_ordered {
+      every seen: Date {
+        if date <= seen and date.year_month().months_until(seen.year_month()) < i {
+          approved_time(approvals, seen, prayer) == from
+        }
+      }
+    }
+
+    first_day = if i == 0 { date.day } else { 0 }
+    for day in first_day..month.figures.days.size {
+      invariant every seen in first_day..day { month.gatherings.get(prayer).get(seen) == from }
+
+      to = month.gatherings.get(prayer)[day]
+      if to != from {
+        return Change { prayer, date: month.figures.date_of(day), from, to }
+      }
+    }
+  }
+
+  none
+}
+
+fn soonest_changes(slots: [Slot]) -> List<Change> {
+  claim are_soonest(result, slots)
+
+  changes = slots.filter_map(it => it.next_change)
+  soonest = changes.map(change => change.date).min()
+  changes.filter(change => change.date == soonest)
 }
 
 fn gathering_on(approvals: Approvals, date: Date, prayer: Prayer) -> Int? {
@@ -110,4 +169,116 @@ fn moment_of(zone: Zone, date: Date, minute: Int) -> Moment {
   match zone.to_moment(LocalTime { date: time.date(wall), time: time.time_of_day(wall) }) {
     :unique(at) | :ambiguous(at, _) | :skipped(_, at) => at
   }
+}
+
+// The rest says what the claims above mean, in terms of dates and the saved approvals alone.
+
+// The approved timetable whose own figures are for `month`.
+pub spec fn approved_month(approvals: Approvals, month: YearMonth) -> Timetable? {
+  timetable = (try approvals.row(month.first_day())).timetable
+  if timetable.figures.month == month { timetable } else { none }
+}
+
+spec fn approved_day(approvals: Approvals, date: Date) -> Day? {
+  (try approved_month(approvals, date.year_month())).figures.days.get(date.day - 1)
+}
+
+spec fn approved_time(approvals: Approvals, date: Date, prayer: Prayer) -> Int? {
+  (try approved_month(approvals, date.year_month())).gatherings.get(prayer).get(date.day - 1)
+}
+
+// Each prayer has its slot, and each time is the one that's approved for this date.
+pub spec fn Schedule.has_approved_times(self, approvals: Approvals, date: Date) -> Bool {
+  day = approved_day(approvals, date) else return false
+  are_slots_right = @slots.size == Prayer.all.size and every i, slot in @slots {
+    slot.prayer == Prayer.all[i] and slot.has_approved_times(approvals, date)
+  }
+
+  are_slots_right
+    and @sunrise == day.sunrise
+    and approved_month(approvals, date.year_month())?.figures.notice == @notice
+}
+
+spec fn Slot.has_approved_times(self, approvals: Approvals, date: Date) -> Bool {
+  approved_day(approvals, date)?.get(@prayer.start) == @begins
+    and approved_time(approvals, date, @prayer) == @gathering
+}
+
+// Every month from `first` to the one that ends on `last` is approved, and the next isn't.
+spec fn is_known_until(last: Date, approvals: Approvals, first: YearMonth) -> Bool {
+  first <= last.year_month() and last == last.year_month().last_day() and every month: YearMonth {
+    if first <= month <= last.year_month() {
+      approved_month(approvals, month) is not none
+    } else if last.year_month().months_until(month) == 1 {
+      approved_month(approvals, month) is none
+    }
+  }
+}
+
+// `change` is the first day after `date` on which the prayer has another time. It's none if
+// there's no such day up to `last`.
+spec fn is_next(
+  change: Change?,
+  approvals: Approvals,
+  prayer: Prayer,
+  date: Date,
+  last: Date,
+) -> Bool {
+  time = approved_time(approvals, date, prayer)
+  if change is some(found) {
+    found.prayer == prayer
+      and date < found.date <= last
+      and time == found.from
+      and found.to != found.from
+      and approved_time(approvals, found.date, prayer) == found.to
+      and every day: Date {
+        if date <= day < found.date { approved_time(approvals, day, prayer) == time }
+      }
+  } else {
+    every day: Date {
+      if date <= day <= last { approved_time(approvals, day, prayer) == time }
+    }
+  }
+}
+
+spec fn are_soonest(changes: [Change], slots: [Slot]) -> Bool {
+  has_no_others = every change in changes {
+    is_soonest(change, slots) and any slot in slots { slot.next_change == change }
+  }
+
+  has_no_others and every slot in slots {
+    if slot.next_change is some(change) {
+      changes.has(change) or any sooner in changes { sooner.date < change.date }
+    }
+  }
+}
+
+spec fn is_soonest(change: Change, slots: [Slot]) -> Bool {
+  every slot in slots {
+    if slot.next_change is some(other) { change.date <= other.date }
+  }
+}
+
+// Each prayer's next change is the first, and `next_changes` has just the soonest of those.
+pub spec fn Schedule.has_first_changes(self, approvals: Approvals, date: Date) -> Bool {
+  is_known_until(@known_until, approvals, date.year_month())
+    and are_soonest(@next_changes, @slots)
+    and every slot in @slots {
+      is_next(slot.next_change, approvals, slot.prayer, date, @known_until)
+    }
+}
+
+// The harm to avoid: someone reads the next change, comes at today's time on a day before it, and
+// finds that the gathering has moved.
+pub proof fn no_change_comes_unannounced(
+  told: Schedule,
+  approvals: Approvals,
+  today: Date,
+  day: Date,
+  prayer: Prayer,
+) {
+  require told.has_approved_times(approvals, today) and told.has_first_changes(approvals, today)
+  require today <= day <= told.known_until
+  require told.next_changes.all(change => day < change.date)
+  claim approved_time(approvals, day, prayer) == told.slots[Int(prayer)].gathering
 }

@@ -11,6 +11,16 @@ import ./today { Schedule }
 pub data Today { date: Date, minute: Int, schedule: Schedule?, coming: YearMonth? }
 
 export query this_day(db: State, now: Now) -> Today by anyone {
+  claim succeeds and result.date == db.mosque.today(now)
+  claim if succeeds and db.is_valid() {
+    if result.schedule is some(told) {
+      told.has_approved_times(db.approvals, result.date)
+        and told.has_first_changes(db.approvals, result.date)
+    } else {
+      today.approved_month(db.approvals, result.date.year_month()) is none
+    }
+  }
+
   zone = db.mosque.time_zone()
   local = zone.to_local(now)
   Today {
@@ -33,6 +43,11 @@ pub data PublicMonth {
 
 // With no month, it gives the current one.
 export query month(db: State, now: Now, wanted: YearMonth?) -> PublicMonth by anyone {
+  claim succeeds and result.month == (wanted else db.mosque.today(now).year_month())
+  claim if succeeds and db.is_valid() {
+    result.timetable == today.approved_month(db.approvals, result.month)
+  }
+
   date = db.mosque.today(now)
   shown = wanted else date.year_month()
   PublicMonth {
