@@ -34,7 +34,9 @@ pub fn schedule(approvals: Approvals, zone: Zone, now: Moment) -> Schedule? {
   spec today = zone.to_local(now).date
   claim (result is none) == (approvals.row(today.year_month().first_day()) is none)
   claim if are_filed(approvals) and result is some(told) {
-    told.has_approved_times(approvals, today) and told.has_first_changes(approvals, today)
+    told.has_approved_times(approvals, today)
+      and told.has_first_changes(approvals, today)
+      and is_upcoming(told.upcoming, approvals, zone, now)
   }
 
   date = zone.to_local(now).date
@@ -80,7 +82,8 @@ spec fn are_in_order(months: [Timetable], approvals: Approvals, first: YearMonth
 }
 
 fn slot(approvals: Approvals, months: [Timetable], date: Date, prayer: Prayer) -> Slot {
-  claim if are_in_order(months, approvals, date.year_month()) and months.last() is some(last) {
+  spec is_ordered = are_filed(approvals) and are_in_order(months, approvals, date.year_month())
+  claim if is_ordered and months.last() is some(last) {
     result.prayer == prayer
       and result.has_approved_times(approvals, date)
       and is_next(result.next_change, approvals, prayer, date, last.figures.month.last_day())
@@ -144,23 +147,31 @@ fn soonest_changes(slots: [Slot]) -> List<Change> {
 }
 
 fn gathering_on(approvals: Approvals, date: Date, prayer: Prayer) -> Int? {
+  claim if are_filed(approvals) { result == approved_time(approvals, date, prayer) }
+
   row = try approvals.get(date.year_month().first_day())
   row.timetable.gatherings.get(prayer)[date.day - 1]
 }
 
 // A gathering stays the next one until its own minute is over.
 fn upcoming(approvals: Approvals, zone: Zone, now: Moment) -> Upcoming? {
+  claim if are_filed(approvals) { is_upcoming(result, approvals, zone, now) }
+
   today = zone.to_local(now).date
   for offset in -1..=1 {
     date = today.plus_days(offset) else continue
     for prayer in Prayer.all {
       gathering = gathering_on(approvals, date, prayer) else continue
-      minutes_left = (moment_of(zone, date, gathering) - now).ms().ceil_div(60_000)
+      minutes_left = minutes_until(zone, now, date, gathering)
       if minutes_left >= 0 { return Upcoming { prayer, date, gathering, minutes_left } }
     }
   }
 
   none
+}
+
+fn minutes_until(zone: Zone, now: Moment, date: Date, minute: Int) -> Int {
+  (moment_of(zone, date, minute) - now).ms().ceil_div(60_000)
 }
 
 // The clocks may change overnight, so a wait can't be read off them.
@@ -200,7 +211,14 @@ pub spec fn Schedule.has_approved_times(self, approvals: Approvals, date: Date) 
 }
 
 spec fn Slot.has_approved_times(self, approvals: Approvals, date: Date) -> Bool {
+  before = if date.plus_days(-1) is some(day) {
+    approved_time(approvals, day, @prayer)
+  } else {
+    none
+  }
+
   approved_day(approvals, date)?.get(@prayer.start) == @begins
+    and @yesterday == (if before == @gathering { none } else { before })
     and approved_time(approvals, date, @prayer) == @gathering
 }
 
@@ -268,6 +286,28 @@ pub spec fn Schedule.has_first_changes(self, approvals: Approvals, date: Date) -
     }
 }
 
+// Of the approved gatherings from yesterday's to tomorrow's, `next` is the first that isn't over.
+pub spec fn is_upcoming(next: Upcoming?, approvals: Approvals, zone: Zone, now: Moment) -> Bool {
+  is_to_come = if next is some(found) {
+    approved_time(approvals, found.date, found.prayer) == found.gathering
+      and found.minutes_left == minutes_until(zone, now, found.date, found.gathering)
+      and found.minutes_left >= 0
+  } else {
+    true
+  }
+
+  is_to_come and every offset in -1..=1 {
+    every prayer: Prayer {
+      if zone.to_local(now).date.plus_days(offset) is some(date)
+          and approved_time(approvals, date, prayer) is some(time) {
+        minutes_until(zone, now, date, time) < 0
+          or (next is some(found)
+            and (found.date < date or (found.date == date and Int(found.prayer) <= Int(prayer))))
+      }
+    }
+  }
+}
+
 // The harm to avoid: someone reads the next change, comes at today's time on a day before it, and
 // finds that the gathering has moved.
 pub proof fn no_change_comes_unannounced(
@@ -281,4 +321,9 @@ pub proof fn no_change_comes_unannounced(
   require today <= day <= told.known_until
   require told.next_changes.all(change => day < change.date)
   claim approved_time(approvals, day, prayer) == told.slots[Int(prayer)].gathering
+
+  // This prayer's own next change is no sooner than the one that's announced.
+  own = told.slots[Int(prayer)]
+  prove own.prayer == prayer and approved_time(approvals, today, prayer) == own.gathering
+  prove if own.next_change is some(change) { day < change.date }
 }
