@@ -4,10 +4,10 @@ import server/scenarios { TestClient, anonymous }
 import server/two_worlds
 import ../share/samples { april, march }
 import ./account { joined, signed_in }
-import ./approval { approve_as_it_is, march_ready, open_month, withdraw_as_it_is }
+import ./approval { approve_as_it_is, march_ready, open_month, the_imam, withdraw_as_it_is }
 import ./main { play }
 import ./people { invited }
-import ./worksheets { change_delay, figures_of, fill }
+import ./worksheets { change_delay, figures_of, fill, staff_member }
 import ./visitors
 import ./months
 
@@ -35,6 +35,19 @@ test "only staff can tell what a member's email address is" with scenarios {
       () => admin.post_call(Server.people.invite("Ann", "ann@example.com", :member)),
       () => admin.post_call(Server.people.invite("Ann", "amy@example.com", :member)),
     )
+  })
+}
+
+// This finds each route by itself, so it covers those that are added later.
+test "no route tells an outsider that staff have begun a month, or that it was sent back"
+    with scenarios {
+  set_time_limit(5m)
+  two_worlds.run(play, worlds => {
+    (maryam, imam, (omar, _)) = (staff_member(), the_imam(), invited("omar"))
+    _ = worlds.secretly(owner: maryam, outsiders: [omar, anonymous()], () => {
+      _ = maryam.send(Server.worksheets.set_notice(march, Edit.of("", "Not approved")))
+      imam.post_call(Server.approval.send_back(march, Seen.of(1), "No"))
+    })
   })
 }
 

@@ -4,7 +4,7 @@ import server/backend { Now }
 import server/private_rows { Private }
 import ../share/prayers { ByPrayer }
 import ../share/timetable { Timetable }
-import ./state { Approvals, State, Worksheet }
+import ./state { Approvals, Remark, State, Worksheet }
 import ./today { Schedule }
 
 // `minute` is the time by the mosque's clock. `coming` is the next month that's approved.
@@ -69,19 +69,26 @@ fn approved_after(approvals: Approvals, limit: YearMonth) -> YearMonth? {
   approvals.all().after(limit.first_day()).limit(1).keys().first()?.year_month()
 }
 
-// Nothing calls this. It's proved, and shows that whatever staff save makes no difference to either
-// of the visitors' queries.
+pub type Unapproved = worksheet(Private<Worksheet>) | remark(Private<Remark>) | no_remark
+
+// Nothing calls this. It's proved, and shows that neither the staff's figures nor the imam's
+// remarks make any difference to the visitors' queries.
 pub fn hides_worksheets(
   edit db: State,
   now: Now,
   wanted: YearMonth?,
   first_day: Date,
-  take row: Private<Worksheet>,
+  take row: Unapproved,
 ) -> ProofOnly<Bool> fails nothing {
   claim result
 
   before = (outcome(() => this_day(db, now)), outcome(() => month(db, now, wanted)))
-  db.worksheets.put(first_day, row)
+  match take row {
+    :worksheet(worksheet) => db.worksheets.put(first_day, worksheet)
+    :remark(remark) => db.remarks.put(first_day, remark)
+    :no_remark => _ = db.remarks.remove(first_day)
+  }
+
   after = (outcome(() => this_day(db, now)), outcome(() => month(db, now, wanted)))
   proof_only(identical(before, after))
 }
