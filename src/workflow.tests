@@ -1,0 +1,97 @@
+// Plays generated turns against the server, and against a plain record of what people have done.
+import calls { Seen }
+import server/scenarios { TestClient, anonymous, kill, start, wait }
+import ../share/figures { Figures }
+import ../share/samples { april, at, march, sample }
+import ./account { signed_in }
+import ./approval { Proposal, march_ready, open_month }
+import ./main { play }
+import ./visitors
+import ./worksheets { TimeEdit, figures_of, fill }
+
+with scenarios
+
+// The turns are all about Dhuhr on the 9th. With so few times, people often guess each other's.
+type DhuhrTime = Int where 12 * 60 + 10 <= it <= 12 * 60 + 12
+type Action = type_in(was: DhuhrTime, now: DhuhrTime) | open | approve | withdraw
+type Turn = in_march(Action) | in_april(Action) | restart | end_march
+type Turns = List<Turn> where it.size <= 20
+
+// `opened` and `published` have the figures that the imam opened and approved.
+data Record {
+  typed: Figures,
+  opened: Figures,
+  on_his_screen: Seen<Proposal>,
+  has_changed_since: Bool = false,
+  published: Figures? = none,
+  published_revision: Int = 0,
+  has_ended: Bool = false,
+}
+
+fn Record.take_turn(edit self, action: Action, staff: TestClient, imam: TestClient) {
+  month = @typed.month
+  match action {
+    :type_in(was, now) => {
+      saved = @typed.days[8].dhuhr
+      change = TimeEdit { day: 8, mark: :dhuhr, was, now }
+      is_saved = staff.post_call(Server.worksheets.set_times(month, [change])).status() == 200
+      expect is_saved == (not @has_ended and (saved == was or saved == now))
+      if is_saved and saved != now {
+        @typed.days[8].dhuhr = now
+        @has_changed_since = true
+      }
+    }
+    :open => {
+      @opened = @typed
+      @on_his_screen = open_month(imam, month)
+      @has_changed_since = false
+    }
+    :approve => {
+      is_approved = imam.post_call(Server.approval.approve(month, @on_his_screen)).status() == 200
+      expect is_approved == not (@has_ended or @has_changed_since)
+      if is_approved {
+        @published = @opened
+        @published_revision = @on_his_screen.value.revision
+      }
+    }
+    :withdraw => {
+      withdrawal = Server.approval.withdraw(month, Seen.of(@published_revision))
+      expect (imam.post_call(withdrawal).status() == 200) == not @has_ended
+      if not @has_ended { @published = none }
+    }
+  }
+}
+
+fn record_of(imam: TestClient, figures: Figures) -> Record {
+  Record { typed: figures, opened: figures, on_his_screen: open_month(imam, figures.month) }
+}
+
+test "whatever people do, the server agrees with a plain record of it" (turns: Turns) {
+  set_time_limit(3m)
+  play(() => {
+    var (staff, imam) = march_ready()
+    fill(staff, april)
+    var records = [record_of(imam, sample(march)), record_of(imam, sample(april))]
+    for turn in turns {
+      match turn {
+        :in_march(action) => records[0].take_turn(action, staff, imam)
+        :in_april(action) => records[1].take_turn(action, staff, imam)
+        :restart => {
+          kill()
+          start([])
+        }
+        :end_march => if not records[0].has_ended {
+          wait(24h * 31)
+          (staff, imam) = (signed_in("maryam"), signed_in("yusuf"))
+          records[0].has_ended = true
+        }
+      }
+
+      for record in records {
+        month = record.typed.month
+        expect figures_of(staff, month) == record.typed
+        expect anonymous().send(Server.visitors.month(month)).timetable?.figures == record.published
+      }
+    }
+  })
+}
