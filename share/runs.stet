@@ -16,14 +16,28 @@ pub fn next_change(times: [Int], day: Int) -> Int? {
 }
 
 pub fn of(times: [Int]) -> List<Run> {
+  claim are_runs_up_to(times.size, result, times)
+
   var runs = List<Run>(), first_day = 0
   while first_day < times.size {
+    invariant 0 <= first_day <= times.size and are_runs_up_to(first_day, runs, times)
+
     end = next_change(times, first_day) else times.size
     runs.push(Run { first_day, last_day: end - 1, time: times[first_day] })
     first_day = end
   }
 
   runs
+}
+
+// The runs cover the days before `end` in order, and each lasts for just as long as its time does.
+spec fn are_runs_up_to(end: Int, runs: [Run], times: [Int]) -> Bool {
+  (runs.last()?.last_day else -1) == end - 1 and every i, run in runs {
+    run.first_day == (if i == 0 { 0 } else { runs[i - 1].last_day + 1 })
+      and 0 <= run.first_day <= run.last_day < times.size
+      and times.get(run.last_day + 1) != run.time
+      and every day in run.first_day..=run.last_day { times[day] == run.time }
+  }
 }
 
 // The dates that a run covers, as in "1–16".
