@@ -178,3 +178,10 @@ test "Isha doesn't run into the next month's Fajr" {
     current => approve(edit current, late),
   ) == if is_clear { none } else { "Isha doesn't run into the next month's Fajr" }
 }
+
+test "whether a night's gathering is over goes by the mosque's clock" {
+  // It's 01:15 on 1 April in Dhaka, and still 31 March in UTC.
+  now = time.parse("2027-03-31T19:15:00Z") else panic("not a time")
+  expect Mosque { zone: "Asia/Dhaka" }.minutes_since(april.first_day(), now) == 75
+  expect Mosque {}.minutes_since(april.first_day(), now) == -285
+}
