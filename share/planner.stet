@@ -46,6 +46,7 @@ pub fn changes(times: [Int]) -> Int {
 
   var count = 0
   for day in 1..times.size {
+    // The count so far is that of the days before this one.
     invariant count == changes_through(times, day - 1) and count < day
 
     if times[day] != times[day - 1] { count += 1 }
@@ -132,6 +133,7 @@ fn shared_windows(windows: [Window]) -> List<Window> {
 
   var shared = List<Window>()
   for day, window in windows {
+    // Each earlier day already has the window that its run shares.
     invariant shared.size == day
       and every earlier in 0..day { is_shared_on(earlier, shared, windows) }
 

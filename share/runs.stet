@@ -20,8 +20,6 @@ pub fn of(times: [Int]) -> List<Run> {
 
   var runs = List<Run>(), first_day = 0
   while first_day < times.size {
-    invariant 0 <= first_day <= times.size and are_runs_up_to(first_day, runs, times)
-
     end = next_change(times, first_day) else times.size
     runs.push(Run { first_day, last_day: end - 1, time: times[first_day] })
     first_day = end

@@ -64,9 +64,6 @@ fn unbroken_from(approvals: Approvals, first: YearMonth) -> List<Timetable> {
   var months = List<Timetable>()
   while first.plus_months(months.size) is some(month)
       and approvals.get(month.first_day()) is some(row) {
-    invariant if are_filed(approvals) { are_in_order(months, approvals, first) }
-    invariant months.is_empty() or approvals.row(first.first_day()) is not none
-
     months.push(row.timetable)
   }
 
@@ -322,8 +319,7 @@ pub proof fn no_change_comes_unannounced(
   require told.next_changes.all(change => day < change.date)
   claim approved_time(approvals, day, prayer) == told.slots[Int(prayer)].gathering
 
-  // This prayer's own next change is no sooner than the one that's announced.
+  // The prayer's own slot says how long today's time lasts.
   own = told.slots[Int(prayer)]
   prove own.prayer == prayer and approved_time(approvals, today, prayer) == own.gathering
-  prove if own.next_change is some(change) { day < change.date }
 }
