@@ -9,13 +9,15 @@
 
 ## Rules that must always hold
 1. Every gathering is on a quarter hour, and inside that day's window: no sooner than the prayer's earliest time plus its shortest delay, and no later than that time plus its longest. Both ends count, to the minute.
-2. Nobody is called to a prayer before it has begun, or once the next has.
+2. Nobody is called to a prayer before it has begun, or once the next has. After Isha, the next is the following morning's Fajr.
 3. No other timetable that keeps rules 1 and 2 has fewer changes in the month.
 4. Visitors see only the times that the imam approved. What staff type makes no difference to them until he approves it.
 5. Only the imam approves a month or withdraws it, and what's published is exactly what he saw.
 6. His approval is refused if staff changed the figures after he opened them, even if they changed them back.
-7. Only staff and admins change the figures, and nobody overwrites a colleague's figure without having seen it.
-8. A month that has ended can't be changed, approved or withdrawn.
+7. Only staff and admins change the figures, and nobody overwrites a colleague's figure without having seen it. An edit changes only the figures that it names.
+8. A month that has ended can't be changed, approved, sent back or withdrawn.
+9. A month's figures and its approval are saved under that same month.
+10. Each time that visitors are given is the approved one for its date, and the next change that they're told of is the first.
 
 | Who | May see | May do |
 |-|-|-|

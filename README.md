@@ -16,17 +16,37 @@ This needs Node 22.15 or later.
 With no settings the server still starts, and shows visitors that nothing is published, but nobody can sign in. An admin can't approve, but does choose who the imam is, and can demote or disable any other admin. NOTES.md has the rules, and the questions that the brief left open.
 
 ## What's proved
-`stet prove` shows these for every input, taking Stet's store and sign-in on trust.
+`stet prove` shows these for every input, taking Stet's store, sign-in and calendar on trust. They're about the server's answers and the shared code, so they stop short of the screens. They say nothing of a request that crashes.
 
-- Every approved gathering is on a quarter hour, within its day's delays to the minute, and before that day's next prayer. Fajr's is before sunrise, if that was typed in.
+**The timetable**
+- Every approved gathering is on a quarter hour, within its day's delays to the minute, and before the next prayer. Fajr's is before sunrise, if that was typed in, and Isha's is before the next morning's Fajr. On a month's last night, that day's own Fajr stands in for the next. These compare what the clock shows, even on a night when it changes.
 - No other times that keep those rules have fewer changes in the month. The planner gives up only if no such times exist.
-- Only the imam's role can approve a month, send it back or withdraw it, and only staff and admins can change its figures.
-- An approval succeeds only for the current revision of the figures, and publishes those figures with the gatherings that his page sent. Each change to the figures is a new revision. That his page sends what he opened, and that a good approval goes through, are only tested.
-- Saving a month's figures makes no difference to the two queries that give visitors their times. Only the imam, staff and admins can open the figures that staff are working on, or his remarks.
-- In a list of gatherings, the next change is the first later day with a different time. Joining the months and turning that day into a date are only tested.
+- No approval leaves a month's last Isha at or after the next approved month's first Fajr, unless that gathering is already over. The planner doesn't see to this, so it's checked on every approval, which is refused. Reading the mosque's clock for that is only tested.
+- An approved prayer keeps its published gatherings if they're still the best. Otherwise it begins on the time that the approved month before ended on, whenever that takes no extra change. The other ways of choosing between equally good plans are only tested.
+- The runs that a chart is given are exactly the planned gatherings.
 
-## What's only tested
-Every screen, including the charts. Reading typed times, the warnings and suggestions, which day it is at the mosque, and the next gathering. That colleagues don't overwrite each other, and what happens after a lost reply, a crash or a restart. That a month which has ended stays as it is, and that only an admin changes the mosque's details, are also checked on every save.
+**What visitors are told**
+- Today's times, sunrise and notice are the approved ones for that date, and there are none only if the month isn't approved. A time is marked as new just when yesterday's approved one differs. A month's page gets that month's approved timetable. Which date it is at the mosque is only tested.
+- Each prayer's next change is the first later day with another time, across the ends of months too, as far as the approved months go without a gap. The change that's announced is the soonest, and names every prayer that moves that day. So no gathering moves before it.
+- The next gathering is the first approved one, from yesterday's to tomorrow's, that isn't over. Counting the minutes until it, which also decides whether it's over, is only tested.
+- Saving a month's figures or a remark makes no difference to the two queries that give visitors their times. Only the imam, staff and admins can open the figures that staff are working on, or his remarks.
+
+**Changes**
+- Only the imam's role can approve a month, send it back or withdraw it. Only staff and admins can change its figures, and only an admin the mosque's details.
+- An approval succeeds only for the current revision of the figures, and publishes those figures with the gatherings that his page sent. Each change to the figures is a new revision. A withdrawal takes down only the revision that his page sent, and neither touches another month's approval.
+- A save by staff changes only the cells, the delay or the notice that it names, in that month, and gives them what was typed. It replaces a value only if the request says that this value was seen.
+- No route changes the figures, the approval or the remark of a month that has ended.
+- A month's figures and its approval are always saved under that same month.
+
+## What's only checked or tested
+The store checks on every save that only staff set someone else's name. It checks its proved rules again too, and a new release won't start on an approved timetable that breaks the first two rules above, or on figures or an approval under the wrong month.
+
+These are only tested:
+- Every screen, including the charts, and that a page sends what its user saw.
+- That good requests are accepted. Generated turns of typing, approving, withdrawing and restarting are compared with a plain record.
+- That no other route lets an outsider tell that a month has been begun or sent back.
+- Reading typed times, the warnings and suggestions, where each month stands, and the delays that a new month starts with.
+- What happens when people act at once, and after a lost reply, a crash or a restart.
 
 Nothing checks that the typed times are the right ones. The app only points out those that jump from the day before.
 
@@ -49,3 +69,5 @@ For a hosting service, run `stet release --verify --target x86_64-linux-gnu` and
 - DATA is the folder that it saves in, which has to be on a disk that lasts. After the first start, set DATA_THERE=1, so that it won't start empty if that disk is missing. Back it up with `out/backup --from FOLDER --to NEW_FOLDER`, and never with cp.
 - ADMIN_EMAIL and ADMIN_PASSWORD add an admin. Use an address that's yours, since its mail can reset the password. If no admin can sign in, a new address adds another.
 - SMTP is the mail relay's HOST:PORT, and SMTP_LOGIN is user:password@HOST if it needs a login. MAIL_FROM is the sender's address, and SITE_URL is where a mail's links lead.
+
+Earlier releases let Isha gather after the next morning's Fajr. If an approved month does, this one won't start, and its log names the month. Shorten Isha's delay and approve that month again before you upgrade. If it has ended, see `stet doc STORE-RULES.invariants`.
