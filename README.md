@@ -23,7 +23,7 @@ With no settings the server still starts, and shows visitors that nothing is pub
 - No other times that keep those rules have fewer changes in the month. The planner gives up only if no such times exist.
 - No approval leaves a month's last Isha at or after the next approved month's first Fajr, unless that gathering is already over. The planner doesn't see to this, so it's checked on every approval, which is refused. Reading the mosque's clock for that is only tested.
 - An approved prayer keeps its published gatherings if they're still the best. Otherwise it begins on the time that the approved month before ended on, whenever that takes no extra change. The other ways of choosing between equally good plans are only tested.
-- The runs that a chart is given are exactly the planned gatherings.
+- A list of gatherings is split into exactly its runs of days. Charting those is only tested.
 
 **What visitors are told**
 - Today's times, sunrise and notice are the approved ones for that date, and there are none only if the month isn't approved. A time is marked as new just when yesterday's approved one differs. A month's page gets that month's approved timetable. Which date it is at the mosque is only tested.
@@ -70,4 +70,4 @@ For a hosting service, run `stet release --verify --target x86_64-linux-gnu` and
 - ADMIN_EMAIL and ADMIN_PASSWORD add an admin. Use an address that's yours, since its mail can reset the password. If no admin can sign in, a new address adds another.
 - SMTP is the mail relay's HOST:PORT, and SMTP_LOGIN is user:password@HOST if it needs a login. MAIL_FROM is the sender's address, and SITE_URL is where a mail's links lead.
 
-Earlier releases let Isha gather after the next morning's Fajr. If an approved month does, this one won't start, and its log names the month. Shorten Isha's delay and approve that month again before you upgrade. If it has ended, see `stet doc STORE-RULES.invariants`.
+Earlier releases let Isha gather after the next morning's Fajr. If an approved month does, this one won't start, and its log names the rule and the row. Shorten Isha's delay and approve that month again before you upgrade. If it has ended, see `stet doc STORE-RULES.invariants`.
