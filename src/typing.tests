@@ -158,3 +158,15 @@ test "a colleague's time that arrives while the cell is being typed in isn't ove
     expect figures_of(admin).days[1].fajr == at(4, 58)
   })
 }
+
+test "sunrises that are cleared and typed again don't go over Dhuhr" {
+  play(() => {
+    maryam = staff_member()
+    set_time(maryam, 1, :sunrise, at(6, 40))
+    set_time(maryam, 1, :dhuhr, at(12, 10))
+    tab = maryam.open_tab(grid_address)
+    tab.click(cell(1, :sunrise))
+    press_keys(tab, "delete 6 4 5 enter")
+    expect figures_of(maryam).days[0] == Day { sunrise: at(6, 45), dhuhr: at(12, 10) }
+  })
+}
