@@ -9,7 +9,7 @@ import ./account { signed_in }
 import ./main { play }
 import ./months
 import ./people { invited }
-import ./worksheets { figures_of, fill, set_time, staff_member }
+import ./worksheets { figures_of, fill, set_time, staff_member, type_in }
 
 with scenarios, test_tabs
 
@@ -168,5 +168,35 @@ test "sunrises that are cleared and typed again don't go over Dhuhr" {
     tab.click(cell(1, :sunrise))
     press_keys(tab, "delete 6 4 5 enter")
     expect figures_of(maryam).days[0] == Day { sunrise: at(6, 45), dhuhr: at(12, 10) }
+  })
+}
+
+// What can change the grid's columns between choosing a cell and finishing with it.
+type Interruption = cell_cleared | sunrise_cleared | sunrise_added
+
+test "whatever happens meanwhile, a time goes into the cell that was chosen, and no other" {
+  set_time_limit(3m)
+  play(() => {
+    (mark, interruption) = (each(Mark.all), each(Interruption.all))
+    if mark is :sunrise and interruption is :sunrise_added { return }
+    (maryam, colleague) = (staff_member(), signed_in("admin"))
+    var month = sample()
+    for edit day in month.days { day.sunrise = none }
+    if interruption is not :sunrise_added { month.days[0].sunrise = at(6, 45) }
+    type_in(maryam, month)
+
+    tab = maryam.open_tab(grid_address)
+    tab.click(cell(1, mark))
+    match interruption {
+      :cell_cleared => tab.press("delete")
+      :sunrise_cleared => set_time(colleague, 1, :sunrise, none)
+      :sunrise_added => set_time(colleague, 1, :sunrise, at(6, 45))
+    }
+
+    wait(3s)
+    var expected = figures_of(maryam)
+    expected.days[0].set(mark, clock.read(mark, "1001"))
+    press_keys(tab, "1 0 0 1 enter")
+    expect figures_of(maryam) == expected
   })
 }
