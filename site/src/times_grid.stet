@@ -62,6 +62,13 @@ pub view TimesGrid(figures: Figures, may_edit: Bool) {
     on.edit: Server.worksheets.set_times(figures.month, value.flat_map(edits_in)),
   )
 
+  // The column stays when its last time is cleared, or the cursor would slip into Dhuhr's.
+  task keep_sunrise {
+    run while @has_sunrise
+
+    @wants_sunrise = true
+  }
+
   if may_edit {
     <p class="muted hint">
       "Choose a cell and type 512 or 5:12, with no am or pm, or double-tap it on a phone. To paste a month from a spreadsheet, choose Fajr's first cell. Each time is saved as you go."
