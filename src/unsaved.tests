@@ -1,7 +1,8 @@
 // Scenes in which someone is interrupted before they've saved what they typed.
-import test_tabs { BrowserTab, css }
+import test_tabs { css }
 import server/scenarios { wait }
 import ../share/samples { at }
+import ./account { signed_in }
 import ./approval { march_ready }
 import ./main { play }
 import ./worksheets { figures_of, set_time }
@@ -15,6 +16,44 @@ test "a notice that's half written is still there after a look at the runs" {
     tab.click("Delays and runs")
     tab.click("Timetable and notice")
     expect tab.value("Notice for visitors") == "Jumu'ah is at"
+  })
+}
+
+type Detour = other_tab | other_month | other_screen | reload | colleague_saves
+
+test "after any detour, what staff typed in a form is still there, and can be saved" {
+  play(() => {
+    (part, field, button) = each(
+      ("Timetable and notice", "Notice for visitors", "Save the notice"),
+      ("Delays and runs", "Asr's longest delay", "Save Asr's delays"),
+    )
+
+    (maryam, _) = march_ready()
+    tab = maryam.open_tab("/months/2027-03")
+    tab.click(part)
+    tab.type(field, "55")
+    match each(Detour.all) {
+      :other_tab => tab.click("Earliest times")
+      :other_month => {
+        tab.click("April")
+        tab.click(part)
+        expect tab.value(field) != "55"
+        tab.click("March")
+      }
+      :other_screen => {
+        tab.click("Planning")
+        tab.click(css(".month-cards strong", text: "March 2027"))
+      }
+      :reload => tab.reload()
+      :colleague_saves => set_time(signed_in("admin"), 9, :dhuhr, at(12, 11))
+    }
+
+    wait(3s)
+    tab.click(part)
+    expect tab.value(field) == "55"
+    tab.click(button)
+    saved = figures_of(maryam)
+    expect (saved.notice == "55") != (saved.delays.asr.longest == 55)
   })
 }
 
