@@ -37,6 +37,7 @@
 - Times are shown on a 24-hour clock, and can be typed without am or pm. A Maghrib or Isha after midnight belongs to the day before.
 - A time that's more than 7 minutes from the day before's is pointed out, unless the clocks changed. That doesn't stop an approval.
 - A month's notice, of up to 300 characters, is one of its figures, so visitors see it only once it's approved. Friday's prayer has no time of its own, and can be announced there.
+- A notice or a delay that's typed but not saved stays on that device, for that account, until it's saved or discarded.
 - There's no step for submitting a month. It waits for the imam as soon as its figures allow a timetable. A remark that he sends it back with stays until he approves it.
 - Approving or withdrawing the month before can move a month's proposed gatherings. His approval is then refused too, until he has seen them.
 - The next change is looked for in this month and the approved months that follow it without a gap.

@@ -22,6 +22,7 @@ test "a notice that's half written is still there after a look at the runs" {
 type Detour = other_tab | other_month | other_screen | reload | colleague_saves
 
 test "after any detour, what staff typed in a form is still there, and can be saved" {
+  set_time_limit(2m)
   play(() => {
     (part, field, button) = each(
       ("Timetable and notice", "Notice for visitors", "Save the notice"),

@@ -48,22 +48,28 @@ pub view Decisions(month: Month) {
     <button disabled={@is_stale} on.click={@is_sending_back = true}>"Send back to staff"</button>
   }
   if @is_sending_back {
-    <SendBack opened={@opened} on.close={@is_sending_back = false}/>
-  }
-  if @is_stale {
-    <div class="alert warning stale" role="alert">
-      <div class="stack">
-        <Points title="This changed after you opened it" points={changes_between(@opened, month)}/>
-        <button on.click={@opened = month}>"I've seen the changes"</button>
-      </div>
-    </div>
+    // The dialog has any changes, so that he needn't leave his remark to see them.
+    <SendBack opened={@opened} on.close={@is_sending_back = false}>
+      if @is_stale { <Changes opened={edit @opened} month={month}/> }
+    </SendBack>
+  } else if @is_stale {
+    <Changes opened={edit @opened} month={month}/>
   }
   if month.published is not none {
     <button class="ghost" on.click={withdraw()}>"Withdraw from visitors"</button>
   }
 }
 
-view SendBack(opened: Month, on.close) {
+view Changes(edit opened: Month, month: Month) {
+  <div class="alert warning stale" role="alert">
+    <div class="stack">
+      <Points title="This changed after you opened it" points={changes_between(@opened, month)}/>
+      <button type="button" on.click={@opened = month}>"I've seen the changes"</button>
+    </div>
+  </div>
+}
+
+view SendBack(opened: Month, children: view(), on.close) {
   <dialog.Dialog aria-label="Send back to staff" on.close={on.close()}>
     <form
       on.submit={
@@ -76,6 +82,7 @@ view SendBack(opened: Month, on.close) {
       <label>
         "What should they change?" <textarea name="text" dir="auto" required autofocus></textarea>
       </label>
+      children()
       <footer>
         <button class="primary">"Send it back"</button>
         <button type="button" on.click={on.close()}>"Cancel"</button>

@@ -1,4 +1,5 @@
 // One month, as the imam and staff work on it.
+import drafts
 import time { YearMonth }
 import widgets/tabs
 import ../../share/calendar
@@ -44,6 +45,7 @@ view MonthScreen(month: YearMonth, edit tab: Tab? = none) at "/months/{month}" i
       <Standing month={@shown}/>
       <Findings figures={@shown.figures}/>
       <SinceApproval month={@shown}/>
+      <drafts.UnsavedDrafts/>
       if not @shown.figures.notice.is_blank() {
         <div class="card stack">
           <strong>"Notice for visitors"</strong>

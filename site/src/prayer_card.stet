@@ -1,4 +1,5 @@
 // One prayer's delays, and the runs of gatherings that they lead to.
+import drafts
 import editing { Draft }
 import ../../share/checks
 import ../../share/clock
@@ -36,6 +37,7 @@ pub view PrayerCard(figures: Figures, prayer: Prayer, precedent: Precedent, may_
           <button class.primary={@delay != @saved} aria-label="Save {prayer.title}'s delays">
             "Save"
           </button>
+          <drafts.Autosave name="{prayer.name} delays"/>
         </form>
       } else {
         <p class="end muted">"{@saved.shortest} to {@saved.longest} minutes after it begins"</p>

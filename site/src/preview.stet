@@ -1,4 +1,5 @@
 // A month as visitors would see it, with its notice.
+import drafts
 import editing { Draft }
 import ../../share/figures { Figures }
 import ../../share/prayers
@@ -34,6 +35,7 @@ view NoticeForm(figures: Figures) {
         placeholder="Jumu'ah: the khutbah begins at 13:00."
       ></textarea>
     </label>
+    <drafts.Autosave name="notice"/>
     <button class.primary={@draft.text() != figures.notice}>"Save the notice"</button>
   </form>
 }
