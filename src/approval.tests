@@ -1,4 +1,4 @@
-import calls { Edit }
+import calls { Edit, ExportCall }
 import tasks
 import server/scenarios { TestClient, anonymous, wait }
 import ../share/samples { april, at, march, short_nights }
@@ -35,11 +35,13 @@ pub fn approve_as_it_is(imam: TestClient, month: YearMonth = march) {
   imam.send(Server.approval.approve(month, open_month(imam, month)))
 }
 
-pub fn withdraw_as_it_is(imam: TestClient) {
-  revision =
-    imam.send(Server.months.one(march)).published?.revision else panic("it isn't published")
-  imam.send(Server.approval.withdraw(march, Seen.of(revision)))
+// The call that Withdraw would make from a page that's opened now.
+pub fn withdrawal(viewer: TestClient, month: YearMonth = march) -> ExportCall<()> {
+  revision = viewer.send(Server.months.one(month)).published?.revision else 0
+  Server.approval.withdraw(month, Seen.of(revision))
 }
+
+pub fn withdraw_as_it_is(imam: TestClient) { imam.send(withdrawal(imam)) }
 
 test "what's published is what the imam opened, until he approves a change" {
   play(() => {
@@ -134,8 +136,7 @@ test "nobody but the imam approves, sends back or withdraws" {
       expect person.post_call(Server.approval.approve(march, opened)).status() is 401 | 403
       sending_back = Server.approval.send_back(march, Seen.of(opened.value.revision), "No")
       expect person.post_call(sending_back).status() is 401 | 403
-      withdrawal = Server.approval.withdraw(march, Seen.of(opened.value.revision))
-      expect person.post_call(withdrawal).status() is 401 | 403
+      expect person.post_call(withdrawal(imam)).status() is 401 | 403
     }
   })
 }
@@ -144,13 +145,34 @@ test "a withdrawal from a screen that's out of date doesn't take down a newer ap
   play(() => {
     (maryam, imam) = march_ready()
     approve_as_it_is(imam)
-    stale = Seen.of(open_month(imam).value.revision)
+    stale = withdrawal(imam)
     change_delay(maryam, :dhuhr, 45, 60)
     approve_as_it_is(imam)
-    expect imam.send(Server.approval.withdraw(march, stale)) fails e
-      and e.code == "changed_elsewhere"
+    expect imam.send(stale) fails e and e.code == "changed_elsewhere"
     withdraw_as_it_is(imam)
     expect published(imam) is none
+  })
+}
+
+test "a withdrawal that arrives late doesn't take down a new approval of the same figures" {
+  play(() => {
+    (_, imam) = march_ready()
+    approve_as_it_is(imam)
+    late = withdrawal(imam)
+    withdraw_as_it_is(imam)
+    approve_as_it_is(imam)
+    expect imam.send(late) fails e and e.code == "changed_elsewhere"
+    expect published(imam) is not none
+  })
+}
+
+test "a month isn't sent back once it has been approved, since nobody would see the remark" {
+  play(() => {
+    (_, imam) = march_ready()
+    opened = Seen.of(open_month(imam).value.revision)
+    approve_as_it_is(imam)
+    expect imam.send(Server.approval.send_back(march, opened, "No")) fails e
+      and e.message == "This month has been approved since you opened it, so it wasn't sent back."
   })
 }
 
