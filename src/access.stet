@@ -115,3 +115,7 @@ pub spec fn revision_in(row: Private<Worksheet>) -> Int? {
 pub spec fn figures_in(row: Private<Worksheet>) -> Figures? {
   row.read(private_rows.read_as(state.office))?.figures
 }
+
+pub spec fn text_in(row: Private<Remark>) -> Text? {
+  row.read(private_rows.read_as(state.office))?.text
+}

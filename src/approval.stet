@@ -101,6 +101,15 @@ export mutation send_back(
 ) {
   claim identical(db.approvals, (old db).approvals)
 
+  // The remark is saved, and is about the figures that he opened, which aren't the published ones.
+  claim if succeeds {
+    worksheet_now = access.worksheet(old db, user, month)
+    worksheet_now.revision == opened_revision.value
+      and db.approvals.row(month.first_day())?.timetable.figures != worksheet_now.figures
+      and db.remarks.row(month.first_day()) is some(row)
+      and access.text_in(row) == text
+  }
+
   worksheet = access.worksheet_to_judge(db, user, month, now)
   opened_revision.check_unchanged(worksheet.revision, message: changed_by_staff)
   remark = Remark {

@@ -1,11 +1,12 @@
 // Plays generated turns against the server, and against a plain record of what people have done.
-import calls { Seen }
+import calls { ExportCall, Seen }
 import server/scenarios { TestClient, anonymous, kill, start, wait }
 import ../share/figures { Figures }
 import ../share/samples { april, at, march, sample }
 import ./account { signed_in }
-import ./approval { Proposal, march_ready, open_month }
+import ./approval { Proposal, march_ready, open_month, withdrawal }
 import ./main { play }
+import ./months
 import ./visitors
 import ./worksheets { TimeEdit, figures_of, fill }
 
@@ -13,18 +14,28 @@ with scenarios
 
 // The turns are all about Dhuhr on the 9th. With so few times, people often guess each other's.
 type DhuhrTime = Int where 12 * 60 + 10 <= it <= 12 * 60 + 12
-type Action = type_in(was: DhuhrTime, now: DhuhrTime) | open | approve | withdraw
+
+type Action =
+  | type_in(was: DhuhrTime, now: DhuhrTime)
+  | open
+  | approve
+  | send_back
+  | withdraw
+  | withdraw_late
+
 type Turn = in_march(Action) | in_april(Action) | restart | end_march
 type Turns = List<Turn> where it.size <= 20
 
-// `opened` and `published` have the figures that the imam opened and approved.
+// `opened` and `published` have the figures that the imam opened and approved. `late_withdrawal` is
+// from a screen that has shown nothing since his first approval.
 data Record {
   typed: Figures,
   opened: Figures,
   on_his_screen: Seen<Proposal>,
   has_changed_since: Bool = false,
   published: Figures? = none,
-  published_revision: Int = 0,
+  approvals: Int = 0,
+  late_withdrawal: ExportCall<()>? = none,
   has_ended: Bool = false,
 }
 
@@ -51,13 +62,26 @@ fn Record.take_turn(edit self, action: Action, staff: TestClient, imam: TestClie
       expect is_approved == not (@has_ended or @has_changed_since)
       if is_approved {
         @published = @opened
-        @published_revision = @on_his_screen.value.revision
+        @approvals += 1
+        if @approvals == 1 { @late_withdrawal = withdrawal(imam, month) }
+      }
+    }
+    :send_back => {
+      sending = Server.approval.send_back(month, Seen.of(@on_his_screen.value.revision), "No")
+      is_sent = imam.post_call(sending).status() == 200
+      expect is_sent == not (@has_ended or @has_changed_since or @published == @typed)
+      if is_sent {
+        expect staff.send(Server.months.one(month)).status is :sent_back
       }
     }
     :withdraw => {
-      withdrawal = Server.approval.withdraw(month, Seen.of(@published_revision))
-      expect (imam.post_call(withdrawal).status() == 200) == not @has_ended
+      expect (imam.post_call(withdrawal(imam, month)).status() == 200) == not @has_ended
       if not @has_ended { @published = none }
+    }
+    :withdraw_late => {
+      is_withdrawn = imam.post_call(@late_withdrawal else return).status() == 200
+      expect is_withdrawn == (not @has_ended and (@approvals == 1 or @published is none))
+      if is_withdrawn { @published = none }
     }
   }
 }
