@@ -33,7 +33,8 @@ With no settings the server still starts, and shows visitors that nothing is pub
 
 **Changes**
 - Only the imam's role can approve a month, send it back or withdraw it. Only staff and admins can change its figures, and only an admin the mosque's details.
-- An approval succeeds only for the current revision of the figures, and publishes those figures with the gatherings that his page sent. Each change to the figures is a new revision. A withdrawal takes down only the revision that his page sent, and neither touches another month's approval.
+- An approval succeeds only for the current revision of the figures, and publishes those figures with the gatherings that his page sent. Each change to the figures is a new revision. A withdrawal takes down only the approval that his page named, by its revision and the moment it was given, and neither touches another month's approval.
+- Sending a month back saves his remark, and succeeds only for the current revision of figures that aren't the published ones.
 - A save by staff changes only the cells, the delay or the notice that it names, in that month, and gives them what was typed. It replaces a value only if the request says that this value was seen.
 - No route changes the figures, the approval or the remark of a month that has ended.
 - A month's figures and its approval are always saved under that same month.
@@ -43,7 +44,7 @@ The store checks on every save that only staff set someone else's name. It check
 
 These are only tested:
 - Every screen, including the charts, and that a page sends what its user saw.
-- That good requests are accepted. Generated turns of typing, approving, withdrawing and restarting are compared with a plain record.
+- That good requests are accepted. Generated turns of typing, approving, sending back, withdrawing and restarting are compared with a plain record.
 - That no other route lets an outsider tell that a month has been begun or sent back.
 - Reading typed times, the warnings and suggestions, where each month stands, and the delays that a new month starts with.
 - What happens when people act at once, and after a lost reply, a crash or a restart.

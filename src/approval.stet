@@ -14,6 +14,13 @@ import ./state { Approval, Overrun, Remark, RemarkText, Stamp, State }
 // since approving the month before can move them.
 pub data Proposal { revision: Int, gatherings: ByPrayer<List<Int>> }
 
+// Tells a month's approvals apart. The same revision can be withdrawn and approved again.
+pub data Edition { revision: Int = 0, approved_at: Moment = Moment.epoch() }
+
+pub fn edition_of(approval: Approval) -> Edition {
+  Edition { revision: approval.revision, approved_at: approval.approved.at }
+}
+
 pub fn precedents(db: State, month: YearMonth) -> ByPrayer<Precedent> {
   claim every prayer: Prayer {
     result.get(prayer).carried == db.carried_into(month).get(prayer)
@@ -112,6 +119,10 @@ export mutation send_back(
 
   worksheet = access.worksheet_to_judge(db, user, month, now)
   opened_revision.check_unchanged(worksheet.revision, message: changed_by_staff)
+  if db.published(month)?.figures == worksheet.figures {
+    fail calls.invalid("This month has been approved since you opened it, so it wasn't sent back.")
+  }
+
   remark = Remark {
     text,
     revision: worksheet.revision,
@@ -127,7 +138,7 @@ export mutation withdraw(
   edit db: State,
   now: Now,
   month: YearMonth,
-  seen_revision: Seen<Int>,
+  seen: Seen<Edition>,
 ) {
   // It takes down that month alone, and only the approval that he saw.
   claim if succeeds {
@@ -138,13 +149,13 @@ export mutation withdraw(
   }
 
   claim if succeeds and (old db).approvals.row(month.first_day()) is some(row) {
-    row.revision == seen_revision.value
+    row.revision == seen.value.revision and row.approved.at == seen.value.approved_at
   }
 
   _ = access.worksheet_to_judge(db, user, month, now)
   approval = db.approvals.get(month.first_day()) else return
-  seen_revision.check_unchanged(
-    approval.revision,
+  seen.check_unchanged(
+    edition_of(approval),
     message: "This month has been approved again since you opened it, so it wasn't withdrawn.",
   )
   db.approvals.remove(month.first_day())

@@ -37,8 +37,8 @@ pub fn approve_as_it_is(imam: TestClient, month: YearMonth = march) {
 
 // The call that Withdraw would make from a page that's opened now.
 pub fn withdrawal(viewer: TestClient, month: YearMonth = march) -> ExportCall<()> {
-  revision = viewer.send(Server.months.one(month)).published?.revision else 0
-  Server.approval.withdraw(month, Seen.of(revision))
+  edition = viewer.send(Server.months.one(month)).published?.edition else Edition {}
+  Server.approval.withdraw(month, Seen.of(edition))
 }
 
 pub fn withdraw_as_it_is(imam: TestClient) { imam.send(withdrawal(imam)) }

@@ -7,7 +7,7 @@ import ../share/prayers { ByPrayer }
 import ../share/timetable { Precedent, Timetable }
 import ./access
 import ./account
-import ./approval
+import ./approval { Edition }
 import ./state { Mosque, Remark, Stamp, State, Worksheet }
 import ./today
 
@@ -17,7 +17,7 @@ pub data Byline { name: Text, when: Text }
 // What the imam asked for when he sent the month back.
 pub data Request { text: Text, written: Byline }
 
-pub data Published { timetable: Timetable, revision: Int, approved: Byline }
+pub data Published { timetable: Timetable, edition: Edition, approved: Byline }
 
 // This is about the figures as they are now. An earlier version may be published meanwhile.
 pub type Status = not_started | unfinished | waiting | sent_back | approved | lapsed
@@ -52,7 +52,7 @@ export query one(user: User, db: State, now: Now, month: YearMonth) -> Month {
     proposed,
     published: db.approvals.get(month.first_day()).map(row => Published {
       timetable: row.timetable,
-      revision: row.revision,
+      edition: approval.edition_of(row),
       approved: byline(db, row.approved),
     }),
     request: remark.map(it => Request { text: it.text, written: byline(db, it.written) }),

@@ -4,7 +4,7 @@ import widgets/dialog
 import widgets/toasts
 import ../../share/calendar
 import ../../share/differences
-import ../../src/approval { Proposal }
+import ../../src/approval { Edition, Proposal }
 import ../../src/months { Month }
 import ./findings { Points }
 
@@ -14,7 +14,7 @@ pub view Decisions(month: Month) {
   var opened = month
   var is_sending_back = false
   live is_stale = proposal_in(@opened) != proposal_in(month) or @opened.revision != month.revision
-  live withdrawal = calls.deciding_on(month.published?.revision else 0)
+  live withdrawal = calls.deciding_on(month.published?.edition else Edition {})
   live title = calendar.month_title(month.figures.month)
 
   action approve() {
