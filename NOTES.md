@@ -28,7 +28,7 @@
 | An admin | The same as staff | All that staff may. Also name the mosque, set its time zone, and give out roles |
 
 ## Other rules
-- Nobody can join by themselves. People are invited by email.
+- Nobody can join by themselves. People are invited by email. Inviting them again sends a new link, which only an admin can do for anyone but a member.
 - "Today" is the date in the mosque's time zone, wherever the visitor is. That's UTC until an admin sets it.
 - A month can be approved only when all five prayers have a time on every day. Sunrise is optional.
 - A delay is from 0 to 240 minutes. A new month starts with the delays of the latest month before it that has been begun.

@@ -32,7 +32,7 @@ With no settings the server still starts, and shows visitors that nothing is pub
 - Saving a month's figures or a remark makes no difference to the two queries that give visitors their times. Only the imam, staff and admins can open the figures that staff are working on, or his remarks.
 
 **Changes**
-- Only the imam's role can approve a month, send it back or withdraw it. Only staff and admins can change its figures, and only an admin the mosque's details.
+- Only the imam's role can approve a month, send it back or withdraw it. Only staff and admins can change its figures, and only an admin the mosque's details or anyone's role.
 - An approval succeeds only for the current revision of the figures, and publishes those figures with the gatherings that his page sent. Each change to the figures is a new revision. A withdrawal takes down only the approval that his page named, by its revision and the moment it was given, and neither touches another month's approval.
 - Sending a month back saves his remark, and succeeds only for the current revision of figures that aren't the published ones.
 - A save by staff changes only the cells, the delay or the notice that it names, in that month, and gives them what was typed. It replaces a value only if the request says that this value was seen.
