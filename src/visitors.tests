@@ -2,10 +2,10 @@
 import calls { Edit }
 import test_tabs { css, open_tab }
 import server/scenarios { becomes_true, kill, start, wait }
-import ../share/samples { april, march }
-import ./approval { approve_as_it_is, march_ready, withdraw_as_it_is }
+import ../share/samples { april, at, march, sample }
+import ./approval { approve_as_it_is, march_ready, the_imam, withdraw_as_it_is }
 import ./main { play }
-import ./worksheets { change_delay, fill }
+import ./worksheets { change_delay, fill, staff_member, type_in }
 
 with scenarios, test_tabs
 
@@ -48,6 +48,19 @@ test "a screen that's left open moves on to the next day, and stops at the last 
     expect becomes_true(70s, () => tab.is_visible("Wednesday 31 March"))
     wait(24h)
     expect becomes_true(40s, () => tab.is_visible(unpublished))
+  })
+}
+
+test "a month's last Isha is still shown after midnight, though the new month isn't approved" {
+  play(() => {
+    var late = sample()
+    for edit day in late.days { day.isha = at(23, 55) }
+    type_in(staff_member(), late)
+    approve_as_it_is(the_imam())
+    wait(24h * 30 + 15h + 5m)
+    tab = open_tab("/")
+    expect tab.texts(css(".upcoming")) == ["Next gathering Isha 00:15 in 10 min"]
+    expect tab.is_visible("Thursday 1 April") and tab.is_visible(unpublished)
   })
 }
 
