@@ -284,18 +284,23 @@ pub spec fn Schedule.has_first_changes(self, approvals: Approvals, date: Date) -
 }
 
 // Of the approved gatherings from yesterday's to tomorrow's, `next` is the first that isn't over.
+// If today's aren't approved, they'd come before tomorrow's, so only yesterday's can be the next.
 pub spec fn is_upcoming(next: Upcoming?, approvals: Approvals, zone: Zone, now: Moment) -> Bool {
+  today = zone.to_local(now).date
+  is_today_known = approved_month(approvals, today.year_month()) is not none
   is_to_come = if next is some(found) {
     approved_time(approvals, found.date, found.prayer) == found.gathering
       and found.minutes_left == minutes_until(zone, now, found.date, found.gathering)
       and found.minutes_left >= 0
+      and (is_today_known or found.date < today)
   } else {
     true
   }
 
   is_to_come and every offset in -1..=1 {
     every prayer: Prayer {
-      if zone.to_local(now).date.plus_days(offset) is some(date)
+      if (is_today_known or offset < 0)
+          and today.plus_days(offset) is some(date)
           and approved_time(approvals, date, prayer) is some(time) {
         minutes_until(zone, now, date, time) < 0
           or (next is some(found)

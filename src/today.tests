@@ -140,6 +140,7 @@ fn changes_read_off(lines: [Line]) -> List<Change> {
 // `now` counts minutes from the calendar's start.
 fn upcoming_read_off(lines: [Line], now: Int) -> Upcoming? {
   for offset, line in lines[..min(now / 1440 + 2, lines.size)] {
+    if offset == now / 1440 and not line.is_approved { return none }
     for i, gathering in line.times {
       minutes_left = offset * 1440 + gathering - now
       if line.is_approved and minutes_left >= 0 {
@@ -162,6 +163,7 @@ test "on every day, visitors are told what a wall calendar would show" (
     now = offset * 1440 + Int(minute) % 1440
     told = schedule(approvals, Zone.new_utc(), calendar_start.start_of_day() + 1m * now)
     expect (told is not none) == line.is_approved
+    expect told?.upcoming == upcoming_read_off(lines, now)
     shown = told else continue
 
     rest = lines[offset..]
@@ -169,7 +171,6 @@ test "on every day, visitors are told what a wall calendar would show" (
     expect shown.slots.map(it => it.gathering) == line.times
     expect shown.next_changes == changes_read_off(known)
     expect shown.known_until == known.last()?.date
-    expect shown.upcoming == upcoming_read_off(lines, now)
     for i, slot in shown.slots {
       expect slot.next_change?.date == known.first_where(it => it.times[i] != line.times[i])?.date
       was = if offset > 0 and lines[offset - 1].is_approved {

@@ -16,10 +16,13 @@ export query this_day(db: State, now: Now) -> Today by anyone {
     if result.schedule is some(told) {
       told.has_approved_times(db.approvals, result.date)
         and told.has_first_changes(db.approvals, result.date)
-        and today.is_upcoming(told.upcoming, db.approvals, db.mosque.time_zone(), now)
     } else {
       today.approved_month(db.approvals, result.date.year_month()) is none
     }
+  }
+
+  claim if succeeds and db.is_valid() {
+    today.is_upcoming(result.schedule?.upcoming, db.approvals, db.mosque.time_zone(), now)
   }
 
   zone = db.mosque.time_zone()
