@@ -28,7 +28,7 @@ With no settings the server still starts, and shows visitors that nothing is pub
 **What visitors are told**
 - Today's times, sunrise and notice are the approved ones for that date, and there are none only if the month isn't approved. A time is marked as new just when yesterday's approved one differs. A month's page gets that month's approved timetable. Which date it is at the mosque is only tested.
 - Each prayer's next change is the first later day with another time, across the ends of months too, as far as the approved months go without a gap. The change that's announced is the soonest, and names every prayer that moves that day. So no gathering moves before it.
-- The next gathering is the first approved one, from yesterday's to tomorrow's, that isn't over. Counting the minutes until it, which also decides whether it's over, is only tested.
+- The next gathering is the first approved one, from yesterday's to tomorrow's, that isn't over. If today isn't approved, only last night's can be. Counting the minutes until it, which also decides whether it's over, is only tested.
 - Saving a month's figures or a remark makes no difference to the two queries that give visitors their times. Only the imam, staff and admins can open the figures that staff are working on, or his remarks.
 
 **Changes**

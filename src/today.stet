@@ -24,7 +24,6 @@ pub data Schedule {
   slots: List<Slot>,
   sunrise: Int?,
   notice: Text,
-  upcoming: Upcoming?,
   next_changes: List<Change>,  // These are all on the first day that has any.
   known_until: Date,
 }
@@ -34,9 +33,7 @@ pub fn schedule(approvals: Approvals, zone: Zone, now: Moment) -> Schedule? {
   spec today = zone.to_local(now).date
   claim (result is none) == (approvals.row(today.year_month().first_day()) is none)
   claim if are_filed(approvals) and result is some(told) {
-    told.has_approved_times(approvals, today)
-      and told.has_first_changes(approvals, today)
-      and is_upcoming(told.upcoming, approvals, zone, now)
+    told.has_approved_times(approvals, today) and told.has_first_changes(approvals, today)
   }
 
   date = zone.to_local(now).date
@@ -47,7 +44,6 @@ pub fn schedule(approvals: Approvals, zone: Zone, now: Moment) -> Schedule? {
     slots,
     sunrise: current.figures.days[date.day - 1].sunrise,
     notice: current.figures.notice,
-    upcoming: upcoming(approvals, zone, now),
     next_changes: soonest_changes(slots),
     known_until: (try months.last()).figures.month.last_day(),
   }
@@ -151,11 +147,12 @@ fn gathering_on(approvals: Approvals, date: Date, prayer: Prayer) -> Int? {
 }
 
 // A gathering stays the next one until its own minute is over.
-fn upcoming(approvals: Approvals, zone: Zone, now: Moment) -> Upcoming? {
+pub fn upcoming(approvals: Approvals, zone: Zone, now: Moment) -> Upcoming? {
   claim if are_filed(approvals) { is_upcoming(result, approvals, zone, now) }
 
   today = zone.to_local(now).date
   for offset in -1..=1 {
+    if offset == 0 and not approvals.has(today.year_month().first_day()) { return none }
     date = today.plus_days(offset) else continue
     for prayer in Prayer.all {
       gathering = gathering_on(approvals, date, prayer) else continue

@@ -18,17 +18,20 @@ fn approved(months: [Figures]) -> Approvals {
   approvals
 }
 
+fn zone_named(name: Str) -> Zone { tzdata.load(name) else panic("no such zone") }
+fn moment(utc: Str) -> Moment { time.parse("2027-{utc}Z") else panic("not a time") }
+
 fn schedule_at(utc: Str, months: [Figures] = [sample()], zone_name: Str = "UTC") -> Schedule {
-  zone = tzdata.load(zone_name) else panic("no such zone")
-  now = time.parse("2027-{utc}Z") else panic("not a time")
-  schedule(approved(months), zone, now) else panic("that month isn't approved")
+  schedule(approved(months), zone_named(zone_name), moment(utc)) else panic("it isn't approved")
+}
+
+fn upcoming_at(utc: Str, months: [Figures] = [sample()], zone_name: Str = "UTC") -> Upcoming? {
+  upcoming(approved(months), zone_named(zone_name), moment(utc))
 }
 
 fn on(month: Int, day: Int) -> Date { Date { year: 2027, month, day } }
 
-fn next_up(shown: Schedule) -> (Prayer, Int)? {
-  shown.upcoming.map(it => (it.prayer, it.minutes_left))
-}
+fn next_up(shown: Upcoming?) -> (Prayer, Int)? { shown.map(it => (it.prayer, it.minutes_left)) }
 
 test "the next change is the first after today, and today's own is shown as new" {
   expect schedule_at("03-13T23:59:00").next_changes
@@ -50,26 +53,30 @@ test "a change is found in the next month, but not beyond one that isn't approve
 }
 
 test "a gathering is the next one until its minute is over" {
-  expect next_up(schedule_at("03-01T12:28:30")) == (:dhuhr, 2)
-  expect next_up(schedule_at("03-01T12:30:59")) == (:dhuhr, 0)
-  expect next_up(schedule_at("03-01T12:31:00")) == (:asr, 209)
+  expect next_up(upcoming_at("03-01T12:28:30")) == (:dhuhr, 2)
+  expect next_up(upcoming_at("03-01T12:30:59")) == (:dhuhr, 0)
+  expect next_up(upcoming_at("03-01T12:31:00")) == (:asr, 209)
 }
 
 test "after Isha comes tomorrow's Fajr, if that's approved" {
-  expect schedule_at("03-16T21:00:00").upcoming
+  expect upcoming_at("03-16T21:00:00")
     == Upcoming { prayer: :fajr, date: on(3, 17), gathering: at(4, 45), minutes_left: 465 }
-  expect schedule_at("03-31T21:00:00").upcoming is none
+  expect upcoming_at("03-31T21:00:00") is none
+}
+
+test "tomorrow's Fajr isn't called the next gathering while today's are unknown" {
+  expect upcoming_at("03-31T09:00:00", [sample(april)]) is none
 }
 
 test "just after midnight, last night's late Isha is still to come" {
   var late = sample()
   for edit day in late.days { day.isha = at(23, 55) }
-  expect next_up(schedule_at("03-02T00:05:00", [late])) == (:isha, 10)
+  expect next_up(upcoming_at("03-02T00:05:00", [late])) == (:isha, 10)
 }
 
 test "the day is the mosque's, and a wait allows for the clocks going forward" {
   expect schedule_at("03-16T19:00:00", zone_name: "Asia/Dhaka").slots[0].gathering == at(4, 45)
-  expect next_up(schedule_at("03-27T23:00:00", zone_name: "Europe/London")) == (:fajr, 4 * 60 + 45)
+  expect next_up(upcoming_at("03-27T23:00:00", zone_name: "Europe/London")) == (:fajr, 4 * 60 + 45)
 }
 
 expect schedule(approved([sample(april)]), Zone.new_utc(), march.last_day().start_of_day()) is none
@@ -161,9 +168,10 @@ test "on every day, visitors are told what a wall calendar would show" (
   approvals = approvals_of(lines)
   for offset, line in lines {
     now = offset * 1440 + Int(minute) % 1440
-    told = schedule(approvals, Zone.new_utc(), calendar_start.start_of_day() + 1m * now)
+    instant = calendar_start.start_of_day() + 1m * now
+    told = schedule(approvals, Zone.new_utc(), instant)
     expect (told is not none) == line.is_approved
-    expect told?.upcoming == upcoming_read_off(lines, now)
+    expect upcoming(approvals, Zone.new_utc(), instant) == upcoming_read_off(lines, now)
     shown = told else continue
 
     rest = lines[offset..]

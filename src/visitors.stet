@@ -5,10 +5,16 @@ import server/private_rows { Private }
 import ../share/prayers { ByPrayer }
 import ../share/timetable { Timetable }
 import ./state { Approvals, Remark, State, Worksheet }
-import ./today { Schedule }
+import ./today { Schedule, Upcoming }
 
 // `minute` is the time by the mosque's clock. `coming` is the next month that's approved.
-pub data Today { date: Date, minute: Int, schedule: Schedule?, coming: YearMonth? }
+pub data Today {
+  date: Date,
+  minute: Int,
+  schedule: Schedule?,
+  upcoming: Upcoming?,
+  coming: YearMonth?,
+}
 
 export query this_day(db: State, now: Now) -> Today by anyone {
   claim succeeds and result.date == db.mosque.today(now)
@@ -22,7 +28,7 @@ export query this_day(db: State, now: Now) -> Today by anyone {
   }
 
   claim if succeeds and db.is_valid() {
-    today.is_upcoming(result.schedule?.upcoming, db.approvals, db.mosque.time_zone(), now)
+    today.is_upcoming(result.upcoming, db.approvals, db.mosque.time_zone(), now)
   }
 
   zone = db.mosque.time_zone()
@@ -31,6 +37,7 @@ export query this_day(db: State, now: Now) -> Today by anyone {
     date: local.date,
     minute: local.time.hour * 60 + local.time.minute,
     schedule: today.schedule(db.approvals, zone, now),
+    upcoming: today.upcoming(db.approvals, zone, now),
     coming: approved_after(db.approvals, local.date.year_month()),
   }
 }

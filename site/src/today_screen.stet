@@ -19,12 +19,12 @@ view TodayScreen() at "/" in Shell {
         if @day.schedule?.sunrise is some(sunrise) { " · Sunrise {clock.text(sunrise)}" }
       </p>
     </hgroup>
-    if @day.schedule?.upcoming is some(upcoming) {
+    if @day.upcoming is some(upcoming) {
       <NextGathering upcoming={upcoming} today={@day.date}/>
     }
   </div>
   if @day.schedule is some(schedule) {
-    <Gatherings schedule={schedule} today={@day.date}/>
+    <Gatherings schedule={schedule} upcoming={@day.upcoming} today={@day.date}/>
   } else {
     <div class="empty">
       <p>"Today's times haven't been published yet. Please ask at the mosque."</p>
@@ -51,11 +51,10 @@ fn wait_text(minutes: Int) -> Text {
   if minutes % 60 == 0 { "in {minutes / 60} h" } else { "in {minutes / 60} h {minutes % 60} min" }
 }
 
-view Gatherings(schedule: Schedule, today: Date) {
+view Gatherings(schedule: Schedule, upcoming: Upcoming?, today: Date) {
   <ol class="slots" aria-label="Today's gatherings">
     for slot in schedule.slots {
-      is_next =
-        schedule.upcoming is some(next) and next.prayer == slot.prayer and next.date == today
+      is_next = upcoming is some(next) and next.prayer == slot.prayer and next.date == today
       <SlotCard slot={slot} is_next={is_next}/>
     }
   </ol>
