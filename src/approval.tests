@@ -1,5 +1,6 @@
 import calls { Edit, ExportCall }
 import tasks
+import test_tabs { css }
 import server/scenarios { TestClient, anonymous, wait }
 import ../share/samples { april, at, march, short_nights }
 import ./account { signed_in }
@@ -257,5 +258,16 @@ test "once that gathering is over, it doesn't keep the new month from being appr
     expect approve_as_it_is(imam, april) fails e and e.message == too_late
     wait(1m)
     approve_as_it_is(imam, april)
+  })
+}
+
+test "staff are told why a month clashes with its neighbour, and it doesn't wait for the imam"
+    with test_tabs {
+  play(() => {
+    (maryam, imam) = meet_at(at(1, 15))
+    approve_as_it_is(imam, april)
+    tab = maryam.open_tab("/months/2027-03")
+    expect tab.texts(css(".standing .badge")) == ["In progress"]
+    expect tab.has_text(css(".obstacles"), "Isha on 31 March would gather at 01:15")
   })
 }
