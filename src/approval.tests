@@ -271,3 +271,35 @@ test "staff are told why a month clashes with its neighbour, and it doesn't wait
     expect tab.has_text(css(".obstacles"), "Isha on 31 March would gather at 01:15")
   })
 }
+
+type LastIsha = Int where 24 * 60 + 20 <= it <= 25 * 60
+type FirstFajr = Int where 50 <= it <= 90
+type ShortestDelay = Int where 0 <= it <= 50
+type MinutesIntoApril = Int where 0 <= it <= 90
+
+test "a month waits for the imam just when he can approve it" (
+  isha: LastIsha,
+  fajr: FirstFajr,
+  shortest: ShortestDelay,
+  is_march_first: Bool,
+  late: MinutesIntoApril?,
+) {
+  set_time_limit(2m)
+  play(() => {
+    var (maryam, imam) = meet_at(fajr)
+    set_time(maryam, 31, :isha, isha)
+    change_delay(maryam, :isha, shortest, 50)
+    for i, month in if is_march_first { [march, april] } else { [april, march] } {
+      if i == 1 and late is some(minutes) {
+        wait(24h * 30 + 15h + 1m * minutes)
+        imam = signed_in("yusuf")
+      }
+
+      shown = imam.send(Server.months.one(month))
+      gatherings = shown.proposed?.gatherings else prayers.for_each(_ => List<Int>())
+      opened = Seen.of(Proposal { revision: shown.revision, gatherings })
+      is_approved = imam.post_call(Server.approval.approve(month, opened)).status() == 200
+      expect is_approved == (shown.status is :waiting)
+    }
+  })
+}
