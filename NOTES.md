@@ -38,7 +38,7 @@
 - A time that's more than 7 minutes from the day before's is pointed out, unless the clocks changed. That doesn't stop an approval.
 - A month's notice, of up to 300 characters, is one of its figures, so visitors see it only once it's approved. Friday's prayer has no time of its own, and can be announced there.
 - A notice or a delay that's typed but not saved stays on that device, for that account, until it's saved or discarded.
-- There's no step for submitting a month. It waits for the imam as soon as its figures allow a timetable. A remark that he sends it back with stays until he approves it.
+- There's no step for submitting a month. It waits for the imam as soon as he could approve it, and until then staff are told what's in the way. A remark that he sends it back with stays until he approves it.
 - A withdrawal or a sending back is refused if the month has been approved since his page showed it.
 - Approving or withdrawing the month before can move a month's proposed gatherings. His approval is then refused too, until he has seen them.
 - The next change is looked for in this month and the approved months that follow it without a gap.

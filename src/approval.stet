@@ -6,9 +6,9 @@ import server/private_rows { Private }
 import ../share/calendar
 import ../share/clock
 import ../share/prayers { ByPrayer, Prayer }
-import ../share/timetable { Precedent }
+import ../share/timetable { Precedent, Timetable }
 import ./access
-import ./state { Approval, Overrun, Remark, RemarkText, Stamp, State }
+import ./state { Approval, Remark, RemarkText, Stamp, State }
 
 // A month as the imam opened it. The revision stands for its figures. The gatherings are here too,
 // since approving the month before can move them.
@@ -77,6 +77,8 @@ export mutation approve(
     message: "The gatherings have moved since you opened this month, so nothing was saved. Please look at them again.",
   )
 
+  if clash(db, month, planned, now) is some(reason) { fail calls.invalid(reason) }
+
   db.remarks.remove(month.first_day())
   approved = Stamp { user_id: user.id, at: now }
   db.approvals.put(month.first_day(), Approval {
@@ -84,17 +86,18 @@ export mutation approve(
     revision: worksheet.revision,
     approved,
   })
-
-  // A refusal undoes the edits above.
-  if db.overrun_beside(month, now) is some(overrun) { fail calls.invalid(explain(overrun)) }
 }
 
-fn explain(overrun: Overrun) -> Text {
+// Why this timetable can't be published beside the approved months on either side, if it can't.
+pub fn clash(db: State, month: YearMonth, planned: Timetable, now: Moment) -> Text? {
+  claim (result is none) == (db.overrun_beside(month, planned, now) is none)
+
+  overrun = try db.overrun_beside(month, planned, now)
   morning = overrun.month.first_day()
   night = morning.plus_days(-1) else panic("the month before it is approved")
   isha = "Isha on {calendar.day_and_month(night)} would gather at {clock.text(overrun.isha)}"
   fajr = "Fajr on {calendar.day_and_month(morning)} begins at {clock.text(overrun.fajr)}"
-  "{isha}, but {fajr}, so nothing was saved. Have staff check that Fajr, or shorten Isha's delay in {calendar.month_name(night.year_month())}."
+  "{isha}, but {fajr}. Check that Fajr, or shorten Isha's delay in {calendar.month_name(night.year_month())}."
 }
 
 // Asks staff for a change. Whatever is published stays so.

@@ -226,7 +226,7 @@ fn meet_at(fajr: Int) -> (TestClient, TestClient) {
   (maryam, the_imam())
 }
 
-const too_late = "Isha on 31 March would gather at 01:15, but Fajr on 1 April begins at 01:15, so nothing was saved. Have staff check that Fajr, or shorten Isha's delay in March."
+const too_late = "Isha on 31 March would gather at 01:15, but Fajr on 1 April begins at 01:15. Check that Fajr, or shorten Isha's delay in March."
 
 test "a month's last Isha can't run into the next one's first Fajr, whichever is approved first" {
   play(() => {

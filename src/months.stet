@@ -29,6 +29,7 @@ pub data Month {
   changed: Byline?,
   precedents: ByPrayer<Precedent>,
   proposed: Timetable?,  // This is none until the figures allow one.
+  clash: Text?,          // Why that can't be approved, given the months on either side.
   published: Published?,
   request: Request?,
   has_ended: Bool,
@@ -42,14 +43,17 @@ export query one(user: User, db: State, now: Now, month: YearMonth) -> Month {
   has_ended = db.mosque.has_ended(month, now)
   duties = access.duties(user)
   proposed = timetable.plan(worksheet.figures, precedents)
+  clash = if proposed is some(planned) { approval.clash(db, month, planned, now) } else { none }
+  is_ready = proposed is not none and clash is none
   remark = access.remark(db, user, month)
   Month {
-    status: status_of(worksheet, proposed, db.published(month), remark, has_ended),
+    status: status_of(worksheet, is_ready, db.published(month), remark, has_ended),
     figures: worksheet.figures,
     revision: worksheet.revision,
     changed: worksheet.changed.map(stamp => byline(db, stamp)),
     precedents,
     proposed,
+    clash,
     published: db.approvals.get(month.first_day()).map(row => Published {
       timetable: row.timetable,
       edition: approval.edition_of(row),
@@ -113,7 +117,7 @@ fn summary(month: Month) -> Summary {
 
 fn status_of(
   worksheet: Worksheet,
-  proposed: Timetable?,
+  is_ready: Bool,
   published: Timetable?,
   remark: Remark?,
   has_ended: Bool,
@@ -121,7 +125,7 @@ fn status_of(
   if worksheet.revision == 0 { return :not_started }
   if published?.figures == worksheet.figures { return :approved }
   if has_ended { return :lapsed }
-  if proposed is none { return :unfinished }
+  if not is_ready { return :unfinished }
   if remark?.revision == worksheet.revision { :sent_back } else { :waiting }
 }
 

@@ -143,7 +143,8 @@ pub State is saved_state.Stored {
 
     // A timetable keeps Isha before Fajr on its own nights. These are the two that it shares.
     are_nights_clear = approvals.all_changes(before.approvals, (first_day, _, new_row) => {
-      new_row is none or after.overrun_beside(first_day.year_month(), tx.now) is none
+      approval = new_row else return true
+      after.overrun_beside(first_day.year_month(), approval.timetable, tx.now) is none
     })
 
     kept_nights = tx.keeps_rule("Isha doesn't run into the next month's Fajr", are_nights_clear)
@@ -238,26 +239,49 @@ pub fn State.carried_into(self, month: YearMonth) -> ByPrayer<Int?> {
 pub data Overrun { month: YearMonth, isha: Int, fajr: Int }
 
 // Looks at the night before `month` and at its last, where the month on the other side is approved.
-pub fn State.overrun_beside(self, month: YearMonth, now: Moment) -> Overrun? {
-  claim (result is none) == every earlier: YearMonth, later: YearMonth {
-    if earlier.months_until(later) == 1 and (month == earlier or month == later) {
-      not @calls_after_fajr(earlier, later, now)
+// `timetable` is `month`'s, and needn't have been approved.
+pub fn State.overrun_beside(self, month: YearMonth, timetable: Timetable, now: Moment) -> Overrun? {
+  claim (result is none) == every other: YearMonth {
+    if @approvals.row(other.first_day())?.timetable is some(beside) {
+      not (other.months_until(month) == 1 and @calls_after_fajr(beside, timetable, month, now))
+        and not (month.months_until(other) == 1
+          and @calls_after_fajr(timetable, beside, other, now))
     }
   }
 
-  @overrun_into(month, now) else @overrun_into(try month.plus_months(1), now)
+  if month.plus_months(-1) is some(earlier)
+      and @published(earlier) is some(ending)
+      and @overrun_into(month, ending, timetable, now) is some(overrun) {
+    return overrun
+  }
+
+  later = try month.plus_months(1)
+  @overrun_into(later, timetable, try @published(later), now)
 }
 
-spec fn State.calls_after_fajr(self, earlier: YearMonth, later: YearMonth, now: Moment) -> Bool {
-  @approvals.row(earlier.first_day())?.timetable.gatherings.isha.last() is some(isha)
-    and @approvals.row(later.first_day())?.timetable.figures.days[0].fajr is some(fajr)
+spec fn State.calls_after_fajr(
+  self,
+  ending: Timetable,
+  beginning: Timetable,
+  later: YearMonth,
+  now: Moment,
+) -> Bool {
+  ending.gatherings.isha.last() is some(isha)
+    and beginning.figures.days[0].fajr is some(fajr)
     and isha - 24 * 60 >= fajr
     and isha - 24 * 60 >= @mosque.minutes_since(later.first_day(), now)
 }
 
-fn State.overrun_into(self, month: YearMonth, now: Moment) -> Overrun? {
-  isha = try @carried_into(month).isha
-  fajr = try @published(month)?.figures.days[0].fajr
+// `beginning` is `month`'s timetable, and `ending` is that of the month before.
+fn State.overrun_into(
+  self,
+  month: YearMonth,
+  ending: Timetable,
+  beginning: Timetable,
+  now: Moment,
+) -> Overrun? {
+  isha = try ending.gatherings.isha.last()
+  fajr = try beginning.figures.days[0].fajr
   if isha < fajr + minutes_a_day { return none }
 
   // A gathering that's over can't be moved, and mustn't leave the new month with no times.

@@ -3,8 +3,14 @@ import ../../share/checks
 import ../../share/figures { Figures }
 import ../../share/prayers { Prayer }
 
-pub view Findings(figures: Figures) {
-  live obstacles = Prayer.all.flat_map(prayer => checks.obstacles(figures, prayer))
+// There's only a clash with another month once the figures have no obstacles of their own.
+pub view Findings(figures: Figures, clash: Text?) {
+  live obstacles = if clash is some(reason) {
+    [reason]
+  } else {
+    Prayer.all.flat_map(prayer => checks.obstacles(figures, prayer))
+  }
+
   live doubts = checks.doubts(figures).map(doubt => doubt.reason)
 
   if not @obstacles.is_empty() {

@@ -43,7 +43,7 @@ view MonthScreen(month: YearMonth, edit tab: Tab? = none) at "/months/{month}" i
   <div class="workspace">
     <aside class="stack">
       <Standing month={@shown}/>
-      <Findings figures={@shown.figures}/>
+      <Findings figures={@shown.figures} clash={@shown.clash}/>
       <SinceApproval month={@shown}/>
       <drafts.UnsavedDrafts/>
       if not @shown.figures.notice.is_blank() {
