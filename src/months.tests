@@ -1,3 +1,4 @@
+import calls { Edit }
 import test_tabs { css, open_tab }
 import server/scenarios { wait }
 import ../share/samples { april, at, march }
@@ -5,7 +6,7 @@ import ./account { sign_in_by_form, signed_in }
 import ./approval { approve_as_it_is, march_ready }
 import ./main { play }
 import ./people { invited }
-import ./worksheets { TimeEdit, change_delay, fill }
+import ./worksheets { TimeEdit, change_delay, fill, staff_member }
 
 with scenarios, test_tabs
 
@@ -56,6 +57,24 @@ test "the overview warns in the last week that's approved, and then lists that m
     shown = signed_in("maryam").send(Server.months.overview())
     expect shown.covered_until is none and shown.coming[0].month == april
     expect shown.ended.map(it => (it.month, it.status)) == [(march, :approved)]
+  })
+}
+
+test "however many months have been begun, the overview lists just the nearest" {
+  play(() => {
+    maryam = staff_member()
+    begun = march.through(YearMonth { year: 2032, month: 2 })
+    for month in begun {
+      _ = maryam.send(Server.worksheets.set_notice(month, Edit.of("", "Hello")))
+    }
+
+    expect maryam.send(Server.months.overview()).coming.map(it => it.month) == begun[..30]
+
+    // It's now May 2028.
+    wait(24h * 440)
+    later = signed_in("maryam").send(Server.months.overview())
+    expect later.coming.map(it => it.month) == begun[14..44]
+    expect later.ended.map(it => it.month) == begun[2..14].reversed()
   })
 }
 
