@@ -88,6 +88,9 @@ const ended_months_listed = 12
 
 // Lists the next few months, any later ones that have been begun, and the latest that have ended.
 export query overview(user: User, db: State, now: Now) -> Overview {
+  // Each month that's listed has to be planned, so no saved data may make the lists long.
+  claim if succeeds { result.coming.size + result.ended.size <= 42 }
+
   date = db.mosque.today(now)
   current = date.year_month()
   begun = access.months_begun(db, user)
