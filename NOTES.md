@@ -41,5 +41,6 @@
 - There's no step for submitting a month. It waits for the imam as soon as he could approve it, and until then staff are told what's in the way. A remark that he sends it back with stays until he approves it.
 - A withdrawal or a sending back is refused if the month has been approved since his page showed it.
 - Approving or withdrawing the month before can move a month's proposed gatherings. His approval is then refused too, until he has seen them.
+- Planning lists the next 6 months, the nearest 24 after those that have been begun, and the latest 12 that have ended. Any other is reached by the arrows on a month's page.
 - The next change is looked for in this month and the approved months that follow it without a gap.
 - The mosque's name isn't part of an approval. Visitors see a new one at once.

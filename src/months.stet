@@ -84,9 +84,11 @@ pub data Overview {
 }
 
 const months_offered = 6
+const coming_months_listed = 30
 const ended_months_listed = 12
 
-// Lists the next few months, any later ones that have been begun, and the latest that have ended.
+// Lists the next few months, the nearest later ones that have been begun, and the latest that have
+// ended.
 export query overview(user: User, db: State, now: Now) -> Overview {
   // Each month that's listed has to be planned, so no saved data may make the lists long.
   claim if succeeds { result.coming.size + result.ended.size <= 42 }
@@ -98,7 +100,9 @@ export query overview(user: User, db: State, now: Now) -> Overview {
   coming = current.through(last_offered) + begun.filter(month => month > last_offered)
   ended = begun.filter(month => month < current).reversed()
   Overview {
-    coming: coming.map(month => summary(one(user, db, now, month))),
+    coming: coming[..min(coming.size, coming_months_listed)].map(
+      month => summary(one(user, db, now, month))
+    ),
     ended: ended[..min(ended.size, ended_months_listed)].map(
       month => summary(one(user, db, now, month))
     ),
