@@ -57,6 +57,13 @@ test "one mistyped time raises one doubt" {
   ]
 }
 
+test "a slip on the day after another is pointed out too" {
+  var typed = sample()
+  typed.days[29].isha = at(19, 9)
+  typed.days[30].isha = at(21, 40)
+  expect doubts(typed).map(doubt => doubt.day) == [29, 30]
+}
+
 test "a change of the clocks raises no doubt, unless a time was left behind" {
   var typed = sample()
   for edit day in typed.days[27..] {
