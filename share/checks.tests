@@ -64,6 +64,27 @@ test "a slip on the day after another is pointed out too" {
   expect doubts(typed).map(doubt => doubt.day) == [29, 30]
 }
 
+type SlipDay = Int where 1 <= it <= 26
+type SlipSize = Int where -3 <= it <= 3
+
+test "of a few days in a row, just those with a slip are pointed out" (
+  mark: Mark,
+  first: SlipDay,
+  sizes: (SlipSize, SlipSize, SlipSize, SlipSize),
+) {
+  var typed = sample(), wrong_days = List<Int>(), previous = 0
+  for i, size in [sizes.0, sizes.1, sizes.2, sizes.3] {
+    // Two days that are out by just as much look like a real shift.
+    if size != 0 and size == previous { return }
+    previous = size
+    if size == 0 { continue }
+    typed.days[first + i].set(mark, (typed.days[first + i].get(mark) else 0) + 45 * size)
+    wrong_days.push(first + i)
+  }
+
+  expect doubts(typed).map(doubt => (doubt.day, doubt.mark)) == wrong_days.map(day => (day, mark))
+}
+
 test "a change of the clocks raises no doubt, unless a time was left behind" {
   var typed = sample()
   for edit day in typed.days[27..] {
