@@ -35,7 +35,7 @@
 - Among plans with equally few changes, each run lasts as long as it can and takes its soonest time. The month's last run takes its latest time instead if the prayer is getting later, so that it lasts into the next month.
 - After a correction, a prayer keeps its published gatherings if they still keep rules 1 to 3.
 - Times are shown on a 24-hour clock, and can be typed without am or pm. A Maghrib or Isha after midnight belongs to the day before.
-- A time that's more than 7 minutes from the day before's is pointed out, unless the clocks changed. That doesn't stop an approval.
+- A time that's more than 7 minutes from the day before's is pointed out, unless most of that day's times moved by an hour, as when the clocks change, or it's a return to the times before a slip. The 1st isn't compared with the month before. None of this stops an approval.
 - A month's notice, of up to 300 characters, is one of its figures, so visitors see it only once it's approved. Friday's prayer has no time of its own, and can be announced there.
 - A notice or a delay that's typed but not saved stays on that device, for that account, until it's saved or discarded.
 - There's no step for submitting a month. It waits for the imam as soon as he could approve it, and until then staff are told what's in the way. A remark that he sends it back with stays until he approves it.

@@ -93,11 +93,14 @@ pub fn doubts(figures: Figures) -> List<Doubt> {
   for day in 1..figures.days.size {
     for mark in Mark.all {
       step = step_of(mark, figures.days[day - 1], figures.days[day]) else continue
-      if is_usual(step, figures.days[day - 1], figures.days[day]) { continue }
+      if is_usual(figures, mark, day - 1, day) { continue }
 
-      // After one wrong time, the jump back to the right ones is no news.
-      was_doubted = found.any(doubt => doubt.day == day - 1 and doubt.mark == mark)
-      if not was_doubted { found.push(doubt_about(figures, day, mark, step)) }
+      // After wrong times, the jump back to the right ones is no news.
+      var trusted = day - 1
+      while found.any(doubt => doubt.day == trusted and doubt.mark == mark) { trusted -= 1 }
+      if not is_usual(figures, mark, trusted, day) {
+        found.push(doubt_about(figures, day, mark, step))
+      }
     }
   }
 
@@ -109,14 +112,16 @@ fn step_of(mark: Mark, earlier: Day, later: Day) -> Int? {
 }
 
 // When the clocks change, all the times move by an hour together.
-fn is_usual(step: Int, earlier: Day, later: Day) -> Bool {
-  steps = Mark.all.filter_map(mark => step_of(mark, earlier, later))
+fn is_usual(figures: Figures, mark: Mark, from: Int, to: Int) -> Bool {
+  (earlier, later, drift) = (figures.days[from], figures.days[to], usual_drift * (to - from))
+  step = step_of(mark, earlier, later) else panic("both days have this time")
+  steps = Mark.all.filter_map(other => step_of(other, earlier, later))
   shift = [60, -60].first_where(hour => {
-    moved = steps.count(other => (other - hour).abs() <= usual_drift)
+    moved = steps.count(other => (other - hour).abs() <= drift)
     moved >= 2 and moved * 2 > steps.size
   })
 
-  (step - (shift else 0)).abs() <= usual_drift
+  (step - (shift else 0)).abs() <= drift
 }
 
 fn doubt_about(figures: Figures, day: Int, mark: Mark, step: Int) -> Doubt {

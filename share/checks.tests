@@ -102,3 +102,11 @@ test "the least extra delay that saves a change is offered" {
   expect saving(sample(), :asr) == Saving { longest: 55, changes: 0 }
   expect saving(sample(), each(Prayer.fajr, Prayer.dhuhr)) is none
 }
+
+test "any figures can be looked over, however they're mistyped or left blank" (
+  slips: List<(SlipDay, Mark, clock.Minute?)>,
+) {
+  var typed = sample()
+  for (day, mark, time) in slips { typed.days[day].set(mark, time) }
+  for doubt in doubts(typed) { expect typed.days[doubt.day].get(doubt.mark) is not none }
+}
