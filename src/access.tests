@@ -2,12 +2,13 @@ import calls { Edit, Seen }
 import server/access_test { Customer }
 import server/scenarios { TestClient, anonymous }
 import server/two_worlds
-import ../share/samples { april, march }
+import ../share/prayers { Prayer }
+import ../share/samples { april, at, march }
 import ./account { joined, signed_in }
 import ./approval { approve_as_it_is, march_ready, open_month, the_imam, withdraw_as_it_is }
 import ./main { play }
 import ./people { invited }
-import ./worksheets { change_delay, figures_of, fill, staff_member }
+import ./worksheets { change_delay, figures_of, fill, set_time, staff_member }
 import ./visitors
 import ./months
 
@@ -94,10 +95,13 @@ fn set_up_users(name: Str) -> Customer {
   ((clerk, _), (leaver, leaver_id)) =
     (invited("clerk-{name}", :staff), invited("left-{name}", :staff))
   (imam, _) = invited("imam-{name}", :imam)
-  work_on_march(clerk, imam, name)
+
+  // A request that works once is only tried as people whom the set-up has finished with.
+  ((typist, _), (judge, _)) = (invited("typist-{name}", :staff), invited("judge-{name}", :imam))
+  work_on_march(typist, judge, name)
   Customer {
     people: [user],
-    staff: [copy admin, copy clerk, copy imam],  // They may see every user's data.
+    staff: [copy admin, copy clerk, copy imam, typist, judge],  // They may see every user's data.
     staff_only: [
       "/_calls/approval/*", "/_calls/months/*", "/_calls/people/*", "/_calls/worksheets/*",
       "/_calls/mosque/details", "/_calls/mosque/zones", "/_calls/mosque/update",
@@ -116,7 +120,8 @@ fn set_up_users(name: Str) -> Customer {
 // The test can't make up a month, so this shows it one request for each route that takes one.
 fn work_on_march(clerk: TestClient, imam: TestClient, name: Str) {
   fill(clerk)
-  change_delay(clerk, :asr, 10, 50)
+  for prayer in Prayer.all { change_delay(clerk, prayer, 3, 50) }
+  for minute in [11, 10] { set_time(clerk, 9, :dhuhr, at(12, minute)) }
   _ = clerk.send(
     Server.worksheets.set_notice(march, Edit.of(figures_of(clerk).notice, "By {name}"))
   )

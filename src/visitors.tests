@@ -38,6 +38,7 @@ test "a visitor sees today's times, the next gathering and the next change" {
 }
 
 test "a screen that's left open moves on to the next day, and stops at the last approved one" {
+  set_time_limit(2m)
   play(() => {
     approve_as_it_is(march_ready().1)
     wait(24h * 29 + 14h + 59m)
