@@ -26,7 +26,7 @@ With no settings the server still starts, and shows visitors that nothing is pub
 - A list of gatherings is split into exactly its runs of days. Charting those is only tested.
 
 **What visitors are told**
-- Today's times, sunrise and notice are the approved ones for that date, and there are none only if the month isn't approved. A time is marked as new just when yesterday's approved one differs. A month's page gets that month's approved timetable. Which date it is at the mosque is only tested.
+- Today's times, sunrise and notice are the approved ones for that date, and there are none only if the month isn't approved. A time is marked as new just when yesterday's differs, in the timetable as it's approved now. A month's page gets that month's approved timetable. Which date it is at the mosque is only tested.
 - Each prayer's next change is the first later day with another time, across the ends of months too, as far as the approved months go without a gap. The change that's announced is the soonest, and names every prayer that moves that day. So no gathering moves before it.
 - The next gathering is the first approved one, from yesterday's to tomorrow's, that isn't over. If today isn't approved, only last night's can be. Counting the minutes until it, which also decides whether it's over, is only tested.
 - Saving a month's figures or a remark makes no difference to the two queries that give visitors their times. Only the imam, staff and admins can open the figures that staff are working on, or his remarks.
@@ -36,17 +36,18 @@ With no settings the server still starts, and shows visitors that nothing is pub
 - An approval succeeds only for the current revision of the figures, and publishes those figures with the gatherings that his page sent. Each change to the figures is a new revision. A withdrawal takes down only the approval that his page named, by its revision and the moment it was given, and neither touches another month's approval.
 - Sending a month back saves his remark, and succeeds only for the current revision of figures that aren't the published ones.
 - A save by staff changes only the cells, the delay or the notice that it names, in that month, and gives them what was typed. It replaces a value only if the request says that this value was seen.
-- No route changes the figures, the approval or the remark of a month that has ended.
+- No route changes the figures, the approval or the remark of a month that has ended, by the time zone that's set then.
 - A month's figures and its approval are always saved under that same month.
+- However many months have been begun, Planning lists at most 42. Which ones it lists is only tested.
 
 ## What's only checked or tested
 The store checks on every save that only staff set someone else's name. It checks its proved rules again too, and a new release won't start on an approved timetable that breaks the first two rules above, or on figures or an approval under the wrong month.
 
 These are only tested:
-- Every screen, including the charts, and that a page sends what its user saw.
+- Every screen, including the charts, that a page sends what its user saw, and that it keeps what's typed until that's saved.
 - That good requests are accepted. Generated turns of typing, approving, sending back, withdrawing and restarting are compared with a plain record.
 - That no other route lets an outsider tell that a month has been begun or sent back.
-- Reading typed times, the warnings and suggestions, where each month stands, and the delays that a new month starts with.
+- Reading typed times, the warnings and suggestions, where each month stands, that one waits for the imam just when he can approve it, and the delays that a new month starts with.
 - What happens when people act at once, and after a lost reply, a crash or a restart.
 
 Nothing checks that the typed times are the right ones. The app only points out those that jump from the day before.
@@ -59,7 +60,7 @@ Nothing checks that the typed times are the right ones. The app only points out 
 - src/ is the server. state.stet has what's saved and the rules for every save, and access.stet says who may do what. After changing a saved type, run `stet accept`.
 - site/src/ is the page, which starts in app.stet.
 
-The page uses Stet's look, its data table and grid, dialogs, tabs, toasts, tooltips, combobox and icons. The charts are drawn by hand, since Stet has no part for them. Delays are typed as numbers and not set with widgets/range_slider, since they have to be exact to the minute over a range of four hours.
+The page uses Stet's look, its data table and grid, dialogs, tabs, toasts, tooltips, combobox, drafts and icons. The charts are drawn by hand, since Stet has no part for them. Delays are typed as numbers and not set with widgets/range_slider, since they have to be exact to the minute over a range of four hours.
 
 ## Putting it online
 Stet's pages are experimental.
@@ -71,4 +72,4 @@ For a hosting service, run `stet release --verify --target x86_64-linux-gnu` and
 - ADMIN_EMAIL and ADMIN_PASSWORD add an admin. Use an address that's yours, since its mail can reset the password. If no admin can sign in, a new address adds another.
 - SMTP is the mail relay's HOST:PORT, and SMTP_LOGIN is user:password@HOST if it needs a login. MAIL_FROM is the sender's address, and SITE_URL is where a mail's links lead.
 
-Earlier releases let Isha gather after the next morning's Fajr. If an approved month does, this one won't start, and its log names the rule and the row. Shorten Isha's delay and approve that month again before you upgrade. If it has ended, see `stet doc STORE-RULES.invariants`.
+Earlier releases let Isha gather after the next morning's Fajr. If an approved month does, this one won't start, and its log names the rule and the row. Shorten Isha's delay and approve that month again before you upgrade. If it has ended, copy the log's `skip-invariants:` line into DATA/state.through, and the server starts with that month as it is (`stet doc STORE-RULES.invariants`).
