@@ -5,7 +5,7 @@ import ../share/samples { at }
 import ./account { signed_in }
 import ./approval { march_ready }
 import ./main { play }
-import ./worksheets { figures_of, set_time }
+import ./worksheets { change_delay, figures_of, set_time }
 
 with scenarios, test_tabs
 
@@ -55,6 +55,21 @@ test "after any detour, what staff typed in a form is still there, and can be sa
     tab.click(button)
     saved = figures_of(maryam)
     expect (saved.notice == "55") != (saved.delays.asr.longest == 55)
+  })
+}
+
+test "a delay that comes back after a detour doesn't replace a colleague's unseen" {
+  play(() => {
+    (maryam, _) = march_ready()
+    tab = maryam.open_tab("/months/2027-03")
+    tab.type("Asr's longest delay", "55")
+    tab.click("Timetable and notice")
+    change_delay(signed_in("admin"), :asr, 15, 70)
+    wait(3s)
+    tab.click("Delays and runs")
+    tab.click("Save Asr's delays")
+    expect figures_of(maryam).delays.asr.longest == 70
+    expect tab.has_text(css("#prayer-asr form"), "70")
   })
 }
 

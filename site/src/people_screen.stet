@@ -22,7 +22,7 @@ view PeopleScreen() at "/people" in Shell {
   <form
     class="card"
     on.submit={
-      // allow(unchecked-edit): the role is only a suggestion, and isn't read from anything that's saved.
+      // allow(unchecked-edit): the role is only a suggestion, and isn't a saved value.
       await Server.people.invite(form)
       form.reset()
     }
