@@ -13,7 +13,15 @@ This needs Node 22.15 or later.
 4. Under **Planning**, open a month of 31 days, choose Fajr's first cell, and paste samples/march.tsv. Those times are only for trying the app.
 5. Sign in as the imam, and approve the month.
 
-With no settings the server still starts, and shows visitors that nothing is published, but nobody can sign in. An admin can't approve, but does choose who the imam is, and can demote or disable any other admin. NOTES.md has the rules, and the questions that the brief left open.
+With no settings the server still starts, and shows visitors that nothing is published, but nobody can sign in. An admin can't approve, but does choose who the imam is, and can demote or disable any other admin. NOTES.md has the rules.
+
+## Limits
+- A month can't be approved if any day's window has no quarter hour in it. So a Maghrib that gathers five minutes after sunset isn't served.
+- A window closes before the next prayer begins, however long the delay.
+- On a month's last night, that day's own Fajr stands in for the next. If Isha gathers within minutes of Fajr, that can cost a change or leave the night with no quarter hour. Until the next month is approved, it can also publish an Isha that's a few minutes after the real Fajr.
+- Changes are counted by the month, so a change on the 1st isn't counted, and a year may have more than it needs.
+- Each column takes twelve hours, so an Arctic winter isn't served: an Asr of 11:45 is read as 23:45, and a Maghrib of 12:40 as 00:40. Nor can a Fajr before midnight be typed.
+- What has ended goes by the time zone that's set at the time. For about a day, an admin who moves the zone west can reopen a month.
 
 ## What's proved
 `stet prove` shows these for every input, taking Stet's store, sign-in and calendar on trust. They're about the server's answers and the shared code, so they stop short of the screens. They say nothing of a request that crashes.
