@@ -44,3 +44,17 @@ pub fn short_nights(month: YearMonth = march) -> Figures {
 
   north
 }
+
+// Every day is the same, so the usual delays give 06:15, 12:30, 15:15, 17:15 and 19:15 all month.
+pub fn steady(month: YearMonth = march) -> Figures {
+  empty = figures.blank(month, figures.usual_delays)
+  day = Day {
+    fajr: at(6, 0),
+    dhuhr: at(12, 10),
+    asr: at(15, 0),
+    maghrib: at(17, 10),
+    isha: at(19, 0),
+  }
+
+  Figures { ..empty, days: List.filled(empty.days.size, day) }
+}
