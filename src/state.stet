@@ -35,6 +35,14 @@ fn Mosque.minutes_since(self, date: Date, now: Moment) -> Int {
   time.days_between(date, local.date) * minutes_a_day + local.time.hour * 60 + local.time.minute
 }
 
+// The first minute of `month` that the mosque's clock has yet to go past. When the clocks go back,
+// the hour that they repeat has been passed already.
+pub fn Mosque.minute_reached(self, month: YearMonth, now: Moment) -> Int {
+  shown = @minutes_since(month.first_day(), now)
+  change = @time_zone().previous_change(now + 1ms) else return shown
+  max(shown, @minutes_since(month.first_day(), change - 1ms) + 1)
+}
+
 pub fn Mosque.has_ended(self, month: YearMonth, now: Moment) -> Bool {
   claim result == (month.last_day() < @today(now))
 
@@ -141,6 +149,18 @@ pub State is saved_state.Stored {
     kept_current = tx.keeps_rule("only a month's current figures are approved", is_current)
     proved require kept_current
 
+    is_past_left = approvals.all_changes(before.approvals, (first_day, old_row, new_row) => {
+      (some(was), some(approval)) = (old_row, new_row) else return true
+      reached = before.mosque.minute_reached(first_day.year_month(), tx.now)
+      Prayer.all.all(prayer => leaves_the_past(was.timetable, approval.timetable, prayer, reached))
+    })
+
+    kept_past = tx.keeps_rule(
+      "a correction changes no gathering that has been held, and moves none into the past",
+      is_past_left,
+    )
+    proved require kept_past
+
     // A timetable keeps Isha before Fajr on its own nights. These are the two that it shares.
     are_nights_clear = approvals.all_changes(before.approvals, (first_day, _, new_row) => {
       approval = new_row else return true
@@ -195,6 +215,25 @@ pub State is saved_state.Stored {
     // These tests let in only a valid state, even at a start.
     proved require if before.is_valid() and checks.have_passed() { after.is_valid() }
   }
+}
+
+// If a gathering is before the minute `reached` in either timetable, visitors are shown the same
+// for it in both.
+fn leaves_the_past(was: Timetable, now: Timetable, prayer: Prayer, reached: Int) -> Bool {
+  (old_times, new_times) = (was.gatherings.get(prayer), now.gatherings.get(prayer))
+  for day in 0..min(was.figures.days.size, now.figures.days.size) {
+    (some(old_time), some(new_time)) = (old_times.get(day), new_times.get(day)) else continue
+    if min(old_time, new_time) >= reached - day * minutes_a_day { continue }
+
+    (old_day, new_day) = (was.figures.days[day], now.figures.days[day])
+    if new_time != old_time or new_day.get(prayer.start) != old_day.get(prayer.start) {
+      return false
+    }
+
+    if prayer is :fajr and new_day.sunrise != old_day.sunrise { return false }
+  }
+
+  true
 }
 
 // Every row is under its own month. The invariants keep this true, so a claim can start from it.

@@ -179,6 +179,54 @@ test "Isha doesn't run into the next month's Fajr" {
   ) == if is_clear { none } else { "Isha doesn't run into the next month's Fajr" }
 }
 
+const rewrites_the_past =
+  "a correction changes no gathering that has been held, and moves none into the past"
+
+// March is published with Dhuhr at 12:45. On the 9th, it's planned whole from these figures.
+fn broken_by_replanning(typed: Figures, minute: Int) -> Text? {
+  var before = State {}
+  approve(edit before, sample().with_delay(:dhuhr, Delay { shortest: 30, longest: 60 }))
+  before.worksheets.put(
+    march.first_day(),
+    Private(office, Worksheet { figures: typed, revision: 3 }),
+  )
+  now = in_march + 24h * 8 + 1m * minute
+  broken_from(before, "ann", Role.imam.rank(), now, current => approve(edit current, typed))
+}
+
+test "a correction changes no gathering that has been held, or what's shown beside it" {
+  var typed = sample().with_delay(:dhuhr, Delay { shortest: 30, longest: 60 })
+  match each(0..3) {
+    0 => typed.delays.dhuhr.shortest = 40
+    1 => typed.days[8].dhuhr = at(12, 11)
+    else => typed.days[8].sunrise = none
+  }
+
+  expect broken_by_replanning(typed, at(12, 46)) == rewrites_the_past
+}
+
+test "a correction moves no gathering into the past" {
+  // Only the 9th's Dhuhr moves, to 12:15.
+  var typed = sample().with_delay(:dhuhr, Delay { shortest: 30, longest: 60 })
+  typed.days[8].dhuhr = at(11, 40)
+  expect broken_by_replanning(typed, at(12, 16)) == rewrites_the_past
+  expect broken_by_replanning(typed, at(12, 15)) != rewrites_the_past
+}
+
+test "a minute that the clock has passed stays so when the clocks go back" {
+  // In Helsinki on 31 October, 04:00 becomes 03:00 at 01:00 UTC.
+  (utc, reached) = each(
+    ("00:59:59", at(3, 59)),
+    ("01:00:00", at(4, 0)),
+    ("01:20:00", at(4, 0)),
+    ("02:01:00", at(4, 1)),
+  )
+
+  now = time.parse("2027-10-31T{utc}Z") else panic("not a time")
+  expect Mosque { zone: "Europe/Helsinki" }.minute_reached(YearMonth { year: 2027, month: 10 }, now)
+    == 30 * minutes_a_day + reached
+}
+
 test "whether a night's gathering is over goes by the mosque's clock" {
   // It's 01:15 on 1 April in Dhaka, and still 31 March in UTC.
   now = time.parse("2027-03-31T19:15:00Z") else panic("not a time")
