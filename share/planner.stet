@@ -23,7 +23,7 @@ pub fn Window.has_quarter(self) -> Bool {
   @allows(@first_quarter())
 }
 
-fn Window.overlap(self, other: Window) -> Window {
+pub fn Window.overlap(self, other: Window) -> Window {
   Window { earliest: max(@earliest, other.earliest), latest: min(@latest, other.latest) }
 }
 
@@ -68,8 +68,9 @@ pub spec fn has_fewest_changes(times: [Int], windows: [Window]) -> Bool {
 }
 
 // `carried` is the time on the day before the first, if that's known. The plan begins with it
-// unless that would take an extra change.
-pub fn plan(windows: [Window], carried: Int?) -> List<Int> {
+// unless that would take an extra change. The last run takes its latest choice if `ends_late`, and
+// every other run its soonest.
+pub fn plan(windows: [Window], carried: Int?, ends_late: Bool = false) -> List<Int> {
   require windows.all(window => window.has_quarter())
   claim fits(result, windows) and has_fewest_changes(result, windows)
   claim every other: List<Int> {
@@ -78,31 +79,26 @@ pub fn plan(windows: [Window], carried: Int?) -> List<Int> {
     }
   }
 
-  fresh = longest_runs(windows)
+  fresh = longest_runs(windows, ends_late)
   time = carried else return fresh
   if windows.is_empty() or not windows[0].allows(time) { return fresh }
 
   var pinned: List<Window> = windows
   pinned[0] = Window { earliest: time, latest: time }
-  continued = longest_runs(pinned)
+  continued = longest_runs(pinned, ends_late)
   if changes(continued) <= changes(fresh) { continued } else { fresh }
 }
 
 // Makes each run of days as long as it can be, and then gives it a time.
-fn longest_runs(windows: [Window]) -> List<Int> {
+fn longest_runs(windows: [Window], ends_late: Bool) -> List<Int> {
   require windows.all(window => window.has_quarter())
   claim fits(result, windows) and has_fewest_changes(result, windows)
 
   if windows.is_empty() { return [] }
   shared = shared_windows(windows)
 
-  // A prayer that's getting later ends on its latest choice, which lasts longest into next month.
   last = windows.size - 1
-  closing = if is_getting_later(windows) {
-    shared[last].last_quarter()
-  } else {
-    shared[last].first_quarter()
-  }
+  closing = if ends_late { shared[last].last_quarter() } else { shared[last].first_quarter() }
 
   times = times_back_from(closing, shared)
   prove every other: List<Int> {
@@ -114,11 +110,12 @@ fn longest_runs(windows: [Window]) -> List<Int> {
   times
 }
 
-// Counts the last week's steps each way, so that one jump of the clocks doesn't decide it.
-fn is_getting_later(windows: [Window]) -> Bool {
+// A prayer that's getting later should end on its latest choice, which lasts longest into next
+// month. This counts the last week's steps each way, so that one jump of the clocks doesn't decide.
+pub fn is_getting_later(begins: [Int]) -> Bool {
   var balance = 0
-  for day in max(windows.size - 7, 1)..windows.size {
-    balance += (windows[day].earliest - windows[day - 1].earliest).clamp(-1, 1)
+  for day in max(begins.size - 7, 1)..begins.size {
+    balance += (begins[day] - begins[day - 1]).clamp(-1, 1)
   }
 
   balance > 0

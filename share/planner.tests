@@ -2,6 +2,10 @@ fn windows_from(starts: [Int], width: Int) -> List<Window> {
   starts.map(start => Window { earliest: start, latest: start + width })
 }
 
+fn plan_by_drift(starts: [Int], width: Int) -> List<Int> {
+  plan(windows_from(starts, width), none, ends_late: is_getting_later(starts))
+}
+
 test "both ends of a window count, to the minute" {
   expect plan(windows_from([360, 350, 345], 15), none) == [360, 360, 360]
   expect plan(windows_from([360, 350, 344], 15), none) == [360, 360, 345]
@@ -14,16 +18,16 @@ test "a later time is chosen if it saves a change" {
 }
 
 test "of equally good times, the soonest is chosen" {
-  expect plan(windows_from([355, 355, 420], 30), none)[..2] == [360, 360]
-  expect plan(windows_from([357, 356, 355], 30), none) == [360, 360, 360]
+  expect plan_by_drift([355, 355, 420], 30)[..2] == [360, 360]
+  expect plan_by_drift([357, 356, 355], 30) == [360, 360, 360]
 }
 
 test "a prayer that's getting later ends the month on its latest choice" {
-  expect plan(windows_from([355, 356, 357], 30), none) == [375, 375, 375]
+  expect plan_by_drift([355, 356, 357], 30) == [375, 375, 375]
 }
 
 test "the clocks going forward don't make a prayer count as getting later" {
-  expect plan(windows_from([305, 303, 361, 359, 357], 40), none) == [315, 315, 375, 375, 375]
+  expect plan_by_drift([305, 303, 361, 359, 357], 40) == [315, 315, 375, 375, 375]
 }
 
 test "last month's time is kept, unless that takes an extra change" {
@@ -53,8 +57,12 @@ fn fewest_by_search(windows: [Window]) -> Int {
 type Start = Int where 0 <= it <= 90
 type Width = Int where 14 <= it <= 70
 
-test "no search finds fewer changes" (days: List<(Start, Width)>, carried: Start?) {
+test "no search finds fewer changes" (
+  days: List<(Start, Width)>,
+  carried: Start?,
+  ends_late: Bool,
+) {
   windows = days.map(((start, width)) => Window { earliest: start, latest: start + width })
-  times = plan(windows, carried.map(time => time / 15 * 15))
+  times = plan(windows, carried.map(time => time / 15 * 15), ends_late: ends_late)
   expect fits(times, windows) and changes(times) == fewest_by_search(windows)
 }

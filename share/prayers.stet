@@ -19,6 +19,15 @@ pub table Mark | title: Str | first_hour: Int {
   isha         | "Isha"     | 15
 }
 
+// The prayer that a column goes with.
+pub table Mark.prayer(self) -> Prayer {
+  :fajr or :sunrise => :fajr
+  :dhuhr            => :dhuhr
+  :asr              => :asr
+  :maghrib          => :maghrib
+  :isha             => :isha
+}
+
 pub data ByPrayer<T> { fajr: T, dhuhr: T, asr: T, maghrib: T, isha: T }
 
 pub fn ByPrayer.get(self, prayer: Prayer) -> edit T {

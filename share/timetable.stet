@@ -1,5 +1,7 @@
 // A month's gatherings, worked out from its figures.
+import ./clock { minutes_a_day }
 import ./figures { Figures }
+import ./past { Held, Past }
 import ./planner { Window, changes }
 import ./prayers { ByPrayer, Prayer }
 
@@ -11,11 +13,18 @@ pub data Timetable { figures: Figures, gatherings: ByPrayer<List<Int>> }
 // own times, if it has been approved before.
 pub data Precedent { carried: Int? = none, published: List<Int>? = none }
 
-// The rules for one gathering, written without the code that works out the windows.
-spec fn is_allowed(time: Int, figures: Figures, prayer: Prayer, i: Int) -> Bool {
+// The rules for one gathering, written without the code that works out the windows. One that has
+// been held stays in the window that it had, and one that's to come is at a time that hasn't
+// passed.
+spec fn is_allowed(time: Int, figures: Figures, past: Past, prayer: Prayer, i: Int) -> Bool {
   (day, delay) = (figures.days[i], figures.delays.get(prayer))
   next_day = if i + 1 < figures.days.size { figures.days[i + 1] } else { day }
   begins = day.get(prayer.start) else return false
+  has_passed = i * 24 * 60 + time < past.minute
+  if past.held_on(prayer, i) is some(held) {
+    return time == held.time and held.window.allows(time) and begins <= time and has_passed
+  }
+
   is_in_time = match prayer {
     :fajr => is_before(time, day.sunrise) and is_before(time, day.dhuhr)
     :dhuhr => is_before(time, day.asr)
@@ -24,44 +33,59 @@ spec fn is_allowed(time: Int, figures: Figures, prayer: Prayer, i: Int) -> Bool 
     :isha => is_before(time - 24 * 60, next_day.fajr)
   }
 
-  time % 15 == 0 and begins + delay.shortest <= time <= begins + delay.longest and is_in_time
+  time % 15 == 0
+    and begins + delay.shortest <= time <= begins + delay.longest
+    and is_in_time
+    and not has_passed
 }
 
 spec fn is_before(time: Int, limit: Int?) -> Bool {
   if limit is some(end) { time < end } else { true }
 }
 
-spec fn are_allowed(times: [Int], figures: Figures, prayer: Prayer) -> Bool {
+spec fn are_allowed(times: [Int], figures: Figures, past: Past, prayer: Prayer) -> Bool {
   times.size == figures.days.size
-    and every i in 0..figures.days.size { is_allowed(times[i], figures, prayer, i) }
+    and every i in 0..figures.days.size { is_allowed(times[i], figures, past, prayer, i) }
 }
 
-pub spec fn are_best(times: [Int], figures: Figures, prayer: Prayer) -> Bool {
-  are_allowed(times, figures, prayer) and every other: List<Int> {
-    if are_allowed(other, figures, prayer) { changes(times) <= changes(other) }
+pub spec fn are_best(times: [Int], figures: Figures, past: Past, prayer: Prayer) -> Bool {
+  are_allowed(times, figures, past, prayer) and every other: List<Int> {
+    if are_allowed(other, figures, past, prayer) { changes(times) <= changes(other) }
   }
 }
 
 // A correction to the figures moves no gathering, if the published ones are still the best.
 // Otherwise the month begins on the carried time, if any of the best plans does.
-pub spec fn follows(times: [Int], figures: Figures, prayer: Prayer, precedent: Precedent) -> Bool {
-  if precedent.published is some(published) and are_best(published, figures, prayer) {
+pub spec fn follows(
+  times: [Int],
+  figures: Figures,
+  past: Past,
+  prayer: Prayer,
+  precedent: Precedent,
+) -> Bool {
+  if precedent.published is some(published) and are_best(published, figures, past, prayer) {
     return times == published
   }
 
   every other: List<Int> {
-    if are_best(other, figures, prayer) and other.first() == precedent.carried {
+    if are_best(other, figures, past, prayer) and other.first() == precedent.carried {
       times.first() == precedent.carried
     }
   }
 }
 
-// One prayer's gatherings. It's none only if no times could keep the rules.
-pub fn plan_prayer(figures: Figures, prayer: Prayer, precedent: Precedent) -> List<Int>? {
+// One prayer's gatherings. It's none only if no times could keep the rules. For a correction,
+// `figures` are those in force.
+pub fn plan_prayer(
+  figures: Figures,
+  prayer: Prayer,
+  precedent: Precedent,
+  past: Past = Past {},
+) -> List<Int>? {
   claim if result is some(times) {
-    are_best(times, figures, prayer) and follows(times, figures, prayer, precedent)
+    are_best(times, figures, past, prayer) and follows(times, figures, past, prayer, precedent)
   } else {
-    every other: List<Int> { not are_allowed(other, figures, prayer) }
+    every other: List<Int> { not are_allowed(other, figures, past, prayer) }
   }
 
   // Nobody is called to a prayer before it has begun.
@@ -69,23 +93,28 @@ pub fn plan_prayer(figures: Figures, prayer: Prayer, precedent: Precedent) -> Li
     every i, day in figures.days { day.get(prayer.start) is some(begins) and begins <= times[i] }
   }
 
-  if precedent.published is some(times) and is_sound_for(times, figures, prayer) { return times }
-  planner.plan(try usable_windows(figures, prayer), precedent.carried)
+  if precedent.published is some(times) and is_sound_for(times, figures, past, prayer) {
+    return times
+  }
+
+  windows = try usable_windows(figures, past, prayer)
+  ends_late = planner.is_getting_later(figures.days.filter_map(day => day.get(prayer.start)))
+  planner.plan(windows, precedent.carried, ends_late: ends_late)
 }
 
 // It's none if a day has no time yet, or no quarter hour in its window.
-fn usable_windows(figures: Figures, prayer: Prayer) -> List<Window>? {
+fn usable_windows(figures: Figures, past: Past, prayer: Prayer) -> List<Window>? {
   claim if result is some(windows) {
     windows.all(window => window.has_quarter()) and every times: List<Int> {
-      planner.fits(times, windows) == are_allowed(times, figures, prayer)
+      planner.fits(times, windows) == are_allowed(times, figures, past, prayer)
     }
   } else {
-    every times: List<Int> { not are_allowed(times, figures, prayer) }
+    every times: List<Int> { not are_allowed(times, figures, past, prayer) }
   }
 
   var windows = List<Window>()
   for day in 0..figures.days.size {
-    window = try figures.window(prayer, day)
+    window = try choices_on(figures, past, prayer, day)
     if not window.has_quarter() { return none }
     windows.push(window)
   }
@@ -93,59 +122,99 @@ fn usable_windows(figures: Figures, prayer: Prayer) -> List<Window>? {
   windows
 }
 
-pub fn plan(figures: Figures, precedents: ByPrayer<Precedent>) -> Timetable? {
+// What's left of a day's window. A held gathering has only its own time left, so a change from it
+// counts like any other, and its run lasts as long as it can.
+fn choices_on(figures: Figures, past: Past, prayer: Prayer, day: Int) -> Window? {
+  (window, soonest) = (try past.window(figures, prayer, day), past.soonest_on(day))
+  held = past.held_on(prayer, day)
+    else return Window { ..window, earliest: max(window.earliest, soonest) }
+  begins = try figures.days[day].get(prayer.start)
+  if not (window.allows(held.time) and begins <= held.time < soonest) { return none }
+  Window { earliest: held.time, latest: held.time }
+}
+
+pub fn plan(figures: Figures, precedents: ByPrayer<Precedent>, past: Past = Past {}) -> Timetable? {
   claim if result is some(planned) {
-    planned.figures == figures
-      and every prayer: Prayer { are_best(planned.gatherings.get(prayer), figures, prayer) }
+    planned.figures == figures and every prayer: Prayer {
+      are_best(planned.gatherings.get(prayer), figures, past, prayer)
+    }
   } else {
     any prayer: Prayer {
-      every other: List<Int> { not are_allowed(other, figures, prayer) }
+      every other: List<Int> { not are_allowed(other, figures, past, prayer) }
     }
   }
 
   claim if result is some(planned) {
     every prayer: Prayer {
-      follows(planned.gatherings.get(prayer), figures, prayer, precedents.get(prayer))
+      follows(planned.gatherings.get(prayer), figures, past, prayer, precedents.get(prayer))
     }
   }
 
   gatherings = ByPrayer {
-    fajr: try plan_prayer(figures, :fajr, precedents.fajr),
-    dhuhr: try plan_prayer(figures, :dhuhr, precedents.dhuhr),
-    asr: try plan_prayer(figures, :asr, precedents.asr),
-    maghrib: try plan_prayer(figures, :maghrib, precedents.maghrib),
-    isha: try plan_prayer(figures, :isha, precedents.isha),
+    fajr: try plan_prayer(figures, :fajr, precedents.fajr, past: past),
+    dhuhr: try plan_prayer(figures, :dhuhr, precedents.dhuhr, past: past),
+    asr: try plan_prayer(figures, :asr, precedents.asr, past: past),
+    maghrib: try plan_prayer(figures, :maghrib, precedents.maghrib, past: past),
+    isha: try plan_prayer(figures, :isha, precedents.isha, past: past),
   }
 
   Timetable { figures, gatherings }
 }
 
-// Checks a timetable, however it was made.
-pub fn Timetable.is_sound(self) -> Bool {
-  claim result == every prayer: Prayer { are_best(@gatherings.get(prayer), @figures, prayer) }
+// What's over at `minute`, in a timetable that was approved with the past `earlier`.
+pub fn Timetable.past_at(self, minute: Int, earlier: Past) -> Past {
+  // Just the gatherings before that minute are held. Each keeps the window that it had.
+  claim result.minute == minute and every prayer: Prayer {
+    every day in 0..@figures.days.size {
+      result.held_on(prayer, day)
+        == if @gatherings.get(prayer).get(day) is some(time)
+            and day * 24 * 60 + time < minute
+            and earlier.window(@figures, prayer, day) is some(window) {
+              some(Held { time, window })
+            } else {
+              none
+            }
+    }
+  }
 
-  Prayer.all.all(prayer => is_sound_for(@gatherings.get(prayer), @figures, prayer))
+  held = prayers.for_each(prayer => List.filled_by(@figures.days.size, day => {
+    time = try @gatherings.get(prayer).get(day)
+    if time >= minute - day * minutes_a_day { return none }
+    some(Held { time, window: try earlier.window(@figures, prayer, day) })
+  }))
+
+  Past { minute, held }
+}
+
+// Checks a timetable, however it was made. `past` is what was over when it was approved.
+pub fn Timetable.is_sound(self, past: Past = Past {}) -> Bool {
+  claim result == every prayer: Prayer { are_best(@gatherings.get(prayer), @figures, past, prayer) }
+
+  Prayer.all.all(prayer => is_sound_for(@gatherings.get(prayer), @figures, past, prayer))
 }
 
 // The harm that the windows are there to prevent, said without them: once a prayer has begun,
-// nobody is called to any that came before it, on that day or an earlier one.
+// nobody is called to any that came before it, on that day or an earlier one. A held gathering was
+// judged by the figures of its time.
 pub proof fn nobody_is_called_late(
   timetable: Timetable,
+  past: Past,
   day: Int,
   prayer: Prayer,
   later_day: Int,
   later_prayer: Prayer,
 ) {
-  require timetable.is_sound() and 0 <= day <= later_day < timetable.figures.days.size
+  require timetable.is_sound(past: past) and 0 <= day <= later_day < timetable.figures.days.size
+  require past.held_on(prayer, day) is none
   require day < later_day or Int(prayer) < Int(later_prayer)
   claim timetable.figures.days[later_day].get(later_prayer.start) is some(begins)
     and timetable.gatherings.get(prayer)[day] < (later_day - day) * 24 * 60 + begins
 }
 
-fn is_sound_for(times: [Int], figures: Figures, prayer: Prayer) -> Bool {
-  claim result == are_best(times, figures, prayer)
+fn is_sound_for(times: [Int], figures: Figures, past: Past, prayer: Prayer) -> Bool {
+  claim result == are_best(times, figures, past, prayer)
 
-  windows = usable_windows(figures, prayer) else return false
+  windows = usable_windows(figures, past, prayer) else return false
   planner.fits(times, windows) and changes(times) <= changes(planner.plan(windows, none))
 }
 

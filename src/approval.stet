@@ -5,6 +5,7 @@ import server/backend { Now, User }
 import server/private_rows { Private }
 import ../share/calendar
 import ../share/clock
+import ../share/past { Past }
 import ../share/prayers { ByPrayer, Prayer }
 import ../share/timetable { Precedent, Timetable }
 import ./access
@@ -58,6 +59,7 @@ export mutation approve(
       timetable.follows(
         saved.gatherings.get(prayer),
         saved.figures,
+        Past {},
         prayer,
         precedents(old db, month).get(prayer),
       )

@@ -1,0 +1,57 @@
+// The part of a published month that's over, which a correction has to leave alone.
+import ./clock { minutes_a_day }
+import ./figures { Figures }
+import ./planner { Window }
+import ./prayers { ByPrayer, Mark, Prayer }
+
+// A gathering that has been held, and the window that it was approved under.
+pub data Held { time: Int, window: Window }
+
+// The mosque's clock has passed every minute of the month before `minute`. `held` goes by day, and
+// has none for a gathering that's to come. A month that isn't published has `Past {}`.
+pub data Past {
+  minute: Int = 0,
+  held: ByPrayer<List<Held?>> = ByPrayer { fajr: [], dhuhr: [], asr: [], maghrib: [], isha: [] },
+}
+
+// The first time on `day` that hasn't passed.
+pub fn Past.soonest_on(self, day: Int) -> Int { @minute - day * minutes_a_day }
+
+pub fn Past.held_on(self, prayer: Prayer, day: Int) -> Held? { try @held.get(prayer).get(day) }
+
+// Gatherings are held in order, so these are the month's first days.
+pub fn Past.held_times(self, prayer: Prayer) -> List<Int> {
+  @held.get(prayer).filter_map(held => held?.time)
+}
+
+pub fn Past.has_any(self) -> Bool { Prayer.all.any(prayer => not @held_times(prayer).is_empty()) }
+
+// Whether this cell of the figures belongs to a gathering that has been held.
+pub fn Past.fixes(self, mark: Mark, day: Int) -> Bool { @held_on(mark.prayer(), day) is not none }
+
+// The figures that a correction goes by. They're the typed ones, except that a held gathering
+// keeps the times that were published beside it.
+pub fn Past.in_force(self, typed: Figures, published: Figures) -> Figures {
+  claim result.month == typed.month and result.days.size == typed.days.size
+  claim result.delays == typed.delays and result.notice == typed.notice
+  claim every day in 0..typed.days.size {
+    every mark: Mark {
+      source = if @fixes(mark, day) and day < published.days.size { published } else { typed }
+      result.days[day].get(mark) == source.days[day].get(mark)
+    }
+  }
+
+  var kept = copy typed
+  for day in 0..min(typed.days.size, published.days.size) {
+    for mark in Mark.all {
+      if @fixes(mark, day) { kept.days[day].set(mark, published.days[day].get(mark)) }
+    }
+  }
+
+  kept
+}
+
+// The window that a gathering is judged by. A held one keeps its own.
+pub fn Past.window(self, figures: Figures, prayer: Prayer, day: Int) -> Window? {
+  if @held_on(prayer, day) is some(held) { held.window } else { figures.window(prayer, day) }
+}
