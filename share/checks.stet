@@ -2,6 +2,7 @@
 import ./calendar
 import ./clock
 import ./figures { Day, Delay, Figures }
+import ./past { Past }
 import ./planner
 import ./prayers { Mark, Prayer }
 import ./timetable { Precedent }
@@ -16,14 +17,16 @@ pub fn missing_times(figures: Figures) -> Int {
 }
 
 // Why some days' windows have no quarter hour in them, and what would mend that.
-pub fn obstacles(figures: Figures, prayer: Prayer) -> List<Text> {
+pub fn obstacles(figures: Figures, prayer: Prayer, past: Past = Past {}) -> List<Text> {
   var reasons = List<Text>(), narrow_days = List<Int>(), needed_delay = 0
   for i, day in figures.days {
     window = figures.window(prayer, i) else continue
     begins = day.get(prayer.start) else continue
-    if window.has_quarter() { continue }
+    if past.held_on(prayer, i) is not none or past.rest_of(window, i).has_quarter() { continue }
 
-    if figures.end_of(prayer, i) is some((mark, ends)) and ends <= window.first_quarter() {
+    if window.first_quarter() < past.soonest_on(i) {
+      reasons.push(too_late(figures, prayer, i))
+    } else if figures.end_of(prayer, i) is some((mark, ends)) and ends <= window.first_quarter() {
       reasons.push(cut_off(figures, prayer, i, mark, ends))
     } else {
       narrow_days.push(i)
@@ -41,6 +44,11 @@ pub fn obstacles(figures: Figures, prayer: Prayer) -> List<Text> {
 fn cut_off(figures: Figures, prayer: Prayer, day: Int, mark: Mark, ends: Int) -> Text {
   date = calendar.day_and_month(figures.date_of(day))
   "On {date}, {prayer.title} has no quarter hour before {mark.title} at {clock.text(ends)}. Check both times, or lower the shortest delay."
+}
+
+fn too_late(figures: Figures, prayer: Prayer, day: Int) -> Text {
+  date = calendar.day_and_month(figures.date_of(day))
+  "On {date}, {prayer.title}'s window has no quarter hour that hasn't already passed. Change the figures, or wait until that gathering has been held as it's published."
 }
 
 fn too_narrow(typed: Figures, prayer: Prayer, days: [Int], needed_delay: Int) -> Text {

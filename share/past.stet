@@ -17,6 +17,11 @@ pub data Past {
 // The first time on `day` that hasn't passed.
 pub fn Past.soonest_on(self, day: Int) -> Int { @minute - day * minutes_a_day }
 
+// The part of that day's window that hasn't passed.
+pub fn Past.rest_of(self, window: Window, day: Int) -> Window {
+  Window { ..window, earliest: max(window.earliest, @soonest_on(day)) }
+}
+
 pub fn Past.held_on(self, prayer: Prayer, day: Int) -> Held? { try @held.get(prayer).get(day) }
 
 // Gatherings are held in order, so these are the month's first days.

@@ -23,7 +23,7 @@ pub fn Window.has_quarter(self) -> Bool {
   @allows(@first_quarter())
 }
 
-pub fn Window.overlap(self, other: Window) -> Window {
+fn Window.overlap(self, other: Window) -> Window {
   Window { earliest: max(@earliest, other.earliest), latest: min(@latest, other.latest) }
 }
 

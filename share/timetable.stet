@@ -125,11 +125,12 @@ fn usable_windows(figures: Figures, past: Past, prayer: Prayer) -> List<Window>?
 // What's left of a day's window. A held gathering has only its own time left, so a change from it
 // counts like any other, and its run lasts as long as it can.
 fn choices_on(figures: Figures, past: Past, prayer: Prayer, day: Int) -> Window? {
-  (window, soonest) = (try past.window(figures, prayer, day), past.soonest_on(day))
-  held = past.held_on(prayer, day)
-    else return Window { ..window, earliest: max(window.earliest, soonest) }
+  held = past.held_on(prayer, day) else return past.rest_of(try figures.window(prayer, day), day)
   begins = try figures.days[day].get(prayer.start)
-  if not (window.allows(held.time) and begins <= held.time < soonest) { return none }
+  if not (held.window.allows(held.time) and begins <= held.time < past.soonest_on(day)) {
+    return none
+  }
+
   Window { earliest: held.time, latest: held.time }
 }
 

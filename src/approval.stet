@@ -4,16 +4,27 @@ import time { Date, YearMonth }
 import server/backend { Now, User }
 import server/private_rows { Private }
 import ../share/calendar
+import ../share/checks
 import ../share/clock
-import ../share/past { Past }
+import ../share/figures { Day }
 import ../share/prayers { ByPrayer, Prayer }
 import ../share/timetable { Precedent, Timetable }
 import ./access
-import ./state { Approval, Remark, RemarkText, Stamp, State }
+import ./state { Approval, Remark, RemarkText, Stamp, State, Worksheet }
 
-// A month as the imam opened it. The revision stands for its figures. The gatherings are here too,
-// since approving the month before can move them.
-pub data Proposal { revision: Int, gatherings: ByPrayer<List<Int>> }
+// A month as the imam opened it. The revision stands for the typed figures, and `kept_days` has any
+// day that would be published otherwise, since it has been held. Time passing can alter those and
+// the gatherings, which approving the month before can move too.
+pub data Proposal { revision: Int, gatherings: ByPrayer<List<Int>>, kept_days: List<Day?> }
+
+pub fn proposal_of(worksheet: Worksheet, planned: Timetable) -> Proposal {
+  kept_days = List.filled_by(planned.figures.days.size, i => {
+    day = planned.figures.days[i]
+    if worksheet.figures.days.get(i) == day { none } else { some(day) }
+  })
+
+  Proposal { revision: worksheet.revision, gatherings: planned.gatherings, kept_days }
+}
 
 // Tells a month's approvals apart. The same revision can be withdrawn and approved again.
 pub data Edition { revision: Int = 0, approved_at: Moment = Moment.epoch() }
@@ -53,13 +64,20 @@ export mutation approve(
       and db.approvals.row(month.first_day())?.timetable.gatherings == opened.value.gatherings
   }
 
+  claim if succeeds {
+    typed = access.worksheet(old db, user, month).figures
+    db.approvals.row(month.first_day())?.timetable.figures is some(saved)
+      and saved.notice == typed.notice
+      and every i, day in saved.days { day == (opened.value.kept_days[i] else typed.days[i]) }
+  }
+
   // Among the best plans, it publishes one that follows what worshippers have already been told.
   claim if succeeds {
     db.approvals.row(month.first_day())?.timetable is some(saved) and every prayer: Prayer {
       timetable.follows(
         saved.gatherings.get(prayer),
         saved.figures,
-        Past {},
+        (old db).past_of(month, now),
         prayer,
         precedents(old db, month).get(prayer),
       )
@@ -72,11 +90,16 @@ export mutation approve(
 
   worksheet = access.worksheet_to_judge(db, user, month, now)
   if worksheet.revision != opened.value.revision { fail calls.invalid(changed_by_staff) }
-  planned = timetable.plan(worksheet.figures, precedents(db, month))
-    else fail calls.invalid("This month's figures don't allow a timetable yet.")
+  past = db.past_of(month, now)
+  in_force = db.in_force(worksheet.figures, past)
+  planned = timetable.plan(in_force, precedents(db, month), past: past) else {
+    reasons = Prayer.all.flat_map(prayer => checks.obstacles(in_force, prayer, past: past))
+    fail calls.invalid(reasons.first() else "This month's figures don't allow a timetable yet.")
+  }
+
   opened.check_unchanged(
-    Proposal { revision: worksheet.revision, gatherings: planned.gatherings },
-    message: "The gatherings have moved since you opened this month, so nothing was saved. Please look at them again.",
+    proposal_of(worksheet, planned),
+    message: "The gatherings have moved since you opened this month, or one has been held, so nothing was saved. Please look at them again.",
   )
 
   if clash(db, month, planned, now) is some(reason) { fail calls.invalid(reason) }
@@ -87,6 +110,8 @@ export mutation approve(
     timetable: planned,
     revision: worksheet.revision,
     approved,
+    past,
+    typed: if in_force == worksheet.figures { none } else { some(worksheet.figures) },
   })
 }
 
@@ -113,18 +138,18 @@ export mutation send_back(
 ) {
   claim identical(db.approvals, (old db).approvals)
 
-  // The remark is saved, and is about the figures that he opened, which aren't the published ones.
+  // The remark is saved, and is about the figures that he opened, which aren't the approved ones.
   claim if succeeds {
     worksheet_now = access.worksheet(old db, user, month)
     worksheet_now.revision == opened_revision.value
-      and db.approvals.row(month.first_day())?.timetable.figures != worksheet_now.figures
+      and db.approvals.row(month.first_day())?.typed_figures() != worksheet_now.figures
       and db.remarks.row(month.first_day()) is some(row)
       and access.text_in(row) == text
   }
 
   worksheet = access.worksheet_to_judge(db, user, month, now)
   opened_revision.check_unchanged(worksheet.revision, message: changed_by_staff)
-  if db.published(month)?.figures == worksheet.figures {
+  if db.has_approved(month, worksheet.figures) {
     fail calls.invalid("This month has been approved since you opened it, so it wasn't sent back.")
   }
 

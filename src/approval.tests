@@ -21,11 +21,7 @@ pub fn march_ready() -> (TestClient, TestClient) {
 }
 
 pub fn open_month(viewer: TestClient, month: YearMonth = march) -> Seen<Proposal> {
-  shown = viewer.send(Server.months.one(month))
-  Seen.of(Proposal {
-    revision: shown.revision,
-    gatherings: shown.proposed?.gatherings else panic("it isn't ready"),
-  })
+  Seen.of(viewer.send(Server.months.one(month)).proposal else panic("it isn't ready"))
 }
 
 pub fn published(viewer: TestClient, month: YearMonth = march) -> ByPrayer<List<Int>>? {
@@ -296,8 +292,9 @@ test "a month waits for the imam just when he can approve it" (
       }
 
       shown = imam.send(Server.months.one(month))
-      gatherings = shown.proposed?.gatherings else prayers.for_each(_ => List<Int>())
-      opened = Seen.of(Proposal { revision: shown.revision, gatherings })
+      gatherings = prayers.for_each(_ => List<Int>())
+      opened = Seen.of(shown.proposal
+        else Proposal { revision: shown.revision, gatherings, kept_days: [] })
       is_approved = imam.post_call(Server.approval.approve(month, opened)).status() == 200
       expect is_approved == (shown.status is :waiting)
     }

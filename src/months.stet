@@ -3,11 +3,12 @@ import time { Date, YearMonth }
 import server/backend { Now, User }
 import ../share/checks
 import ../share/figures { Figures }
+import ../share/past { Past }
 import ../share/prayers { ByPrayer }
 import ../share/timetable { Precedent, Timetable }
 import ./access
 import ./account
-import ./approval { Edition }
+import ./approval { Edition, Proposal }
 import ./state { Mosque, Remark, Stamp, State, Worksheet }
 import ./today
 
@@ -25,10 +26,13 @@ pub type Status = not_started | unfinished | waiting | sent_back | approved | la
 pub data Month {
   status: Status,
   figures: Figures,
+  past: Past,
+  in_force: Figures,  // The figures, but for any that are typed over a held gathering.
   revision: Int,
   changed: Byline?,
   precedents: ByPrayer<Precedent>,
   proposed: Timetable?,  // This is none until the figures allow one.
+  proposal: Proposal?,   // What an approval of that has to send.
   clash: Text?,          // Why that can't be approved, given the months on either side.
   published: Published?,
   request: Request?,
@@ -42,17 +46,28 @@ export query one(user: User, db: State, now: Now, month: YearMonth) -> Month {
   precedents = approval.precedents(db, month)
   has_ended = db.mosque.has_ended(month, now)
   duties = access.duties(user)
-  proposed = timetable.plan(worksheet.figures, precedents)
+  past = db.past_of(month, now)
+  in_force = db.in_force(worksheet.figures, past)
+  proposed = timetable.plan(in_force, precedents, past: past)
   clash = if proposed is some(planned) { approval.clash(db, month, planned, now) } else { none }
   is_ready = proposed is not none and clash is none
   remark = access.remark(db, user, month)
   Month {
-    status: status_of(worksheet, is_ready, db.published(month), remark, has_ended),
+    status: status_of(
+      worksheet,
+      is_ready,
+      db.has_approved(month, worksheet.figures),
+      remark,
+      has_ended,
+    ),
     figures: worksheet.figures,
+    past,
+    in_force,
     revision: worksheet.revision,
     changed: worksheet.changed.map(stamp => byline(db, stamp)),
     precedents,
     proposed,
+    proposal: proposed.map(planned => approval.proposal_of(worksheet, planned)),
     clash,
     published: db.approvals.get(month.first_day()).map(row => Published {
       timetable: row.timetable,
@@ -117,7 +132,7 @@ fn summary(month: Month) -> Summary {
     month: month.figures.month,
     status: month.status,
     is_published: month.published is not none,
-    missing_times: checks.missing_times(month.figures),
+    missing_times: checks.missing_times(month.in_force),
     changes: month.proposed?.change_count(),
   }
 }
@@ -125,12 +140,12 @@ fn summary(month: Month) -> Summary {
 fn status_of(
   worksheet: Worksheet,
   is_ready: Bool,
-  published: Timetable?,
+  is_approved: Bool,
   remark: Remark?,
   has_ended: Bool,
 ) -> Status {
   if worksheet.revision == 0 { return :not_started }
-  if published?.figures == worksheet.figures { return :approved }
+  if is_approved { return :approved }
   if has_ended { return :lapsed }
   if not is_ready { return :unfinished }
   if remark?.revision == worksheet.revision { :sent_back } else { :waiting }

@@ -9,6 +9,7 @@ import server/saved_state
 import server/store
 import ../share/clock { minutes_a_day }
 import ../share/figures { Figures }
+import ../share/past { Past }
 import ../share/prayers { ByPrayer, Prayer }
 import ../share/timetable { Timetable }
 import ./access
@@ -61,8 +62,17 @@ pub type RemarkText = Text
 // Why the imam sent a revision of the figures back. It stays until he approves the month.
 pub data Remark { text: RemarkText, revision: Int, written: Stamp }
 
-// A month as the imam approved it. This is all that visitors see.
-pub data Approval { timetable: Timetable, revision: Int, approved: Stamp }
+// A month as the imam approved it. Its timetable is all that visitors see, and `past` is what was
+// over by then. `typed` has the staff's figures, if they had typed over any of that.
+pub data Approval {
+  timetable: Timetable,
+  revision: Int,
+  approved: Stamp,
+  past: Past = Past {},
+  typed: Figures? = none,
+}
+
+pub fn Approval.typed_figures(self) -> Figures { @typed else @timetable.figures }
 
 pub type Approvals = store.Table<Date, Approval>
 
@@ -138,17 +148,6 @@ pub State is saved_state.Stored {
       tx.keeps_rule("only the imam approves a month, sends it back or withdraws it", only_imam)
     proved require kept_only_imam
 
-    is_current = approvals.all_changes(before.approvals, (first_day, _, new_row) => {
-      approval = new_row else return true
-      before.worksheets.get(first_day) is some(row)
-        and row.read(reader) is some(worksheet)
-        and worksheet.revision == approval.revision
-        and worksheet.figures == approval.timetable.figures
-    })
-
-    kept_current = tx.keeps_rule("only a month's current figures are approved", is_current)
-    proved require kept_current
-
     is_past_left = approvals.all_changes(before.approvals, (first_day, old_row, new_row) => {
       (some(was), some(approval)) = (old_row, new_row) else return true
       reached = before.mosque.minute_reached(first_day.year_month(), tx.now)
@@ -160,6 +159,27 @@ pub State is saved_state.Stored {
       is_past_left,
     )
     proved require kept_past
+
+    // The invariants judge a timetable by the past that's saved with it, so that has to be true.
+    is_past_true = approvals.all_changes(before.approvals, (first_day, _, new_row) => {
+      approval = new_row else return true
+      approval.past == before.past_of(first_day.year_month(), tx.now)
+    })
+
+    kept_true = tx.keeps_rule("an approval records just what has been held", is_past_true)
+    proved require kept_true
+
+    is_current = approvals.all_changes(before.approvals, (first_day, _, new_row) => {
+      approval = new_row else return true
+      before.worksheets.get(first_day) is some(row)
+        and row.read(reader) is some(worksheet)
+        and worksheet.revision == approval.revision
+        and worksheet.figures == approval.typed_figures()
+        and approval.timetable.figures == before.in_force(worksheet.figures, approval.past)
+    })
+
+    kept_current = tx.keeps_rule("only a month's current figures are approved", is_current)
+    proved require kept_current
 
     // A timetable keeps Isha before Fajr on its own nights. These are the two that it shares.
     are_nights_clear = approvals.all_changes(before.approvals, (first_day, _, new_row) => {
@@ -186,7 +206,7 @@ pub State is saved_state.Stored {
   fn invariants(before: State, after: State, edit checks: saved_state.Checks) {
     is_sound = after.approvals.all_changes(before.approvals, (_, _, new_row) => {
       approval = new_row else return true
-      approval.timetable.is_sound()
+      approval.timetable.is_sound(past: approval.past)
     })
 
     kept_sound = checks.keeps_rule(
@@ -259,6 +279,26 @@ fn State.is_open(self, first_day: Date, now: Moment) -> Bool {
 
 pub fn State.published(self, month: YearMonth) -> Timetable? {
   @approvals.get(month.first_day())?.timetable
+}
+
+// Whether these are the figures that staff had when `month` was last approved.
+pub fn State.has_approved(self, month: YearMonth, typed: Figures) -> Bool {
+  @approvals.get(month.first_day())?.typed_figures() == typed
+}
+
+// What's over in `month`. If that isn't published, it's planned whole.
+pub fn State.past_of(self, month: YearMonth, now: Moment) -> Past {
+  approval = @approvals.get(month.first_day()) else return Past {}
+  approval.timetable.past_at(@mosque.minute_reached(month, now), approval.past)
+}
+
+// The figures that approving `typed` would publish.
+pub fn State.in_force(self, typed: Figures, past: Past) -> Figures {
+  if @published(typed.month) is some(current) {
+    past.in_force(typed, current.figures)
+  } else {
+    typed
+  }
 }
 
 // Each prayer's gathering on the day before `month` begins, if that's approved.

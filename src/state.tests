@@ -1,6 +1,8 @@
 // These tests break each rule in `State.rules` on purpose. The mutations never do, so nothing else
 // would notice if a rule were weakened or removed.
 import ../share/figures { Delay }
+import ../share/past { Held }
+import ../share/planner { Window }
 import ../share/samples { april, march, at, no_precedents, sample }
 
 const in_march = march.first_day().start_of_day()
@@ -211,6 +213,18 @@ test "a correction moves no gathering into the past" {
   typed.days[8].dhuhr = at(11, 40)
   expect broken_by_replanning(typed, at(12, 16)) == rewrites_the_past
   expect broken_by_replanning(typed, at(12, 15)) != rewrites_the_past
+}
+
+test "an approval records just what has been held" {
+  // Nothing in a month that isn't published has been held, though its first Fajr's time has passed.
+  held = Held { time: at(5, 15), window: Window { earliest: 0, latest: at(6, 0) } }
+  expect broken_by("ann", Role.imam.rank(), current => {
+    approve(edit current, sample())
+    _ = current.approvals.update(march.first_day(), row => {
+      row.past.minute = at(5, 16)
+      row.past.held.fajr = [held]
+    })
+  }) == "an approval records just what has been held"
 }
 
 test "a minute that the clock has passed stays so when the clocks go back" {

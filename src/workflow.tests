@@ -5,6 +5,7 @@ import ../share/figures { Figures }
 import ../share/samples { april, at, march, sample }
 import ./account { signed_in }
 import ./approval { Proposal, march_ready, open_month, withdrawal }
+import ./corrections { meet_on }
 import ./main { play }
 import ./months
 import ./visitors
@@ -23,20 +24,30 @@ type Action =
   | withdraw
   | withdraw_late
 
-type Turn = in_march(Action) | in_april(Action) | restart | end_march
+type Turn = in_march(Action) | in_april(Action) | restart | hold_the_ninth | end_march
 type Turns = List<Turn> where it.size <= 20
 
 // `opened` and `published` have the figures that the imam opened and approved. `late_withdrawal` is
-// from a screen that has shown nothing since his first approval.
+// from a screen that has shown nothing since his first approval. `is_over` is about the 9th's
+// Dhuhr.
 data Record {
   typed: Figures,
   opened: Figures,
   on_his_screen: Seen<Proposal>,
   has_changed_since: Bool = false,
   published: Figures? = none,
+  typed_when_approved: Figures? = none,
   approvals: Int = 0,
   late_withdrawal: ExportCall<()>? = none,
+  is_over: Bool = false,
   has_ended: Bool = false,
+}
+
+// Once it has been held, the 9th's Dhuhr keeps the earliest time that was published.
+fn Record.to_publish(self) -> Figures {
+  var shown = copy @typed
+  if @is_over and @published is some(current) { shown.days[8] = current.days[8] }
+  shown
 }
 
 fn Record.take_turn(edit self, action: Action, staff: TestClient, imam: TestClient) {
@@ -53,15 +64,16 @@ fn Record.take_turn(edit self, action: Action, staff: TestClient, imam: TestClie
       }
     }
     :open => {
-      @opened = @typed
+      @opened = @to_publish()
       @on_his_screen = open_month(imam, month)
       @has_changed_since = false
     }
     :approve => {
       is_approved = imam.post_call(Server.approval.approve(month, @on_his_screen)).status() == 200
-      expect is_approved == not (@has_ended or @has_changed_since)
+      expect is_approved == not (@has_ended or @has_changed_since or @opened != @to_publish())
       if is_approved {
         @published = @opened
+        @typed_when_approved = @typed
         @approvals += 1
         if @approvals == 1 { @late_withdrawal = withdrawal(imam, month) }
       }
@@ -69,7 +81,8 @@ fn Record.take_turn(edit self, action: Action, staff: TestClient, imam: TestClie
     :send_back => {
       sending = Server.approval.send_back(month, Seen.of(@on_his_screen.value.revision), "No")
       is_sent = imam.post_call(sending).status() == 200
-      expect is_sent == not (@has_ended or @has_changed_since or @published == @typed)
+      is_approved = @published is not none and @typed_when_approved == @typed
+      expect is_sent == not (@has_ended or @has_changed_since or is_approved)
       if is_sent {
         expect staff.send(Server.months.one(month)).status is :sent_back
       }
@@ -104,9 +117,14 @@ test "whatever people do, the server agrees with a plain record of it" (turns: T
           kill()
           start([])
         }
+        :hold_the_ninth => if not records[0].is_over {
+          (staff, imam) = meet_on(9, at(12, 31))
+          records[0].is_over = true
+        }
         :end_march => if not records[0].has_ended {
-          wait(24h * 31)
+          wait(april.first_day().start_of_day() + 9h - Clock.now())
           (staff, imam) = (signed_in("maryam"), signed_in("yusuf"))
+          records[0].is_over = true
           records[0].has_ended = true
         }
       }

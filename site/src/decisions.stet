@@ -4,7 +4,7 @@ import widgets/dialog
 import widgets/toasts
 import ../../share/calendar
 import ../../share/differences
-import ../../src/approval { Edition, Proposal }
+import ../../src/approval { Edition }
 import ../../src/months { Month }
 import ./findings { Points }
 
@@ -13,14 +13,14 @@ import ./findings { Points }
 pub view Decisions(month: Month) {
   var opened = month
   var is_sending_back = false
-  live is_stale = proposal_in(@opened) != proposal_in(month) or @opened.revision != month.revision
+  live is_stale = @opened.proposal != month.proposal or @opened.revision != month.revision
   live withdrawal = calls.deciding_on(month.published?.edition else Edition {})
   live title = calendar.month_title(month.figures.month)
 
   action approve() {
     skip if running
 
-    proposal = proposal_in(@opened) else return
+    proposal = @opened.proposal else return
     detail = "Visitors will see its times at once."
     if await dialog.confirm("Approve {@title}?", detail: detail, accept: "Approve and publish") {
       // allow(unchecked-edit): `opened` is held as he read it, and no refresh changes it.
@@ -89,10 +89,6 @@ view SendBack(opened: Month, children: view(), on.close) {
       </footer>
     </form>
   </dialog.Dialog>
-}
-
-fn proposal_in(month: Month) -> Proposal? {
-  Proposal { revision: month.revision, gatherings: try month.proposed?.gatherings }
 }
 
 fn changes_between(was: Month, now: Month) -> List<Text> {
