@@ -68,26 +68,26 @@ fn too_narrow(typed: Figures, prayer: Prayer, days: [Int], needed_delay: Int) ->
   "{prayer.title}'s window has no quarter hour in it on {when}. {cure}"
 }
 
-// A slightly longer delay, and the fewer changes that it would lead to.
+// A slightly longer delay, and the fewer changes that would then be still to come.
 pub data Saving { longest: Int, changes: Int }
 
 const most_extra_minutes = 10
 
-pub fn saving(typed: Figures, prayer: Prayer) -> Saving? {
+pub fn saving(typed: Figures, prayer: Prayer, past: Past = Past {}) -> Saving? {
   delay = typed.delays.get(prayer)
-  changes_now = try changes_with(typed, prayer, delay)
+  changes_now = try changes_with(typed, past, prayer, delay)
   for longest in delay.longest + 1..=min(delay.longest + most_extra_minutes, figures.max_delay) {
-    changes = try changes_with(typed, prayer, Delay { ..delay, longest })
+    changes = try changes_with(typed, past, prayer, Delay { ..delay, longest })
     if changes < changes_now { return Saving { longest, changes } }
   }
 
   none
 }
 
-fn changes_with(figures: Figures, prayer: Prayer, delay: Delay) -> Int? {
-  planner.changes(
-    try timetable.plan_prayer(figures.with_delay(prayer, delay), prayer, Precedent {})
-  )
+fn changes_with(figures: Figures, past: Past, prayer: Prayer, delay: Delay) -> Int? {
+  tried = figures.with_delay(prayer, delay)
+  times = try timetable.plan_prayer(tried, prayer, Precedent {}, past: past)
+  planner.changes(times) - planner.changes(past.held_times(prayer))
 }
 
 // A time that may be a slip of the finger. It doesn't stop the month from being approved.

@@ -1,3 +1,4 @@
+import ./past { approved }
 import ./samples { at, march, sample, short_nights }
 
 test "missing times are counted, apart from sunrise" {
@@ -42,6 +43,17 @@ test "there's a reason whenever there's no plan" (prayer: Prayer, delay: Delay) 
   typed.delays.get(prayer) = delay
   expect obstacles(typed, prayer).is_empty()
     == (timetable.plan_prayer(typed, prayer, Precedent {}) is not none)
+}
+
+test "in a correction too, there's a reason whenever there's no plan" (
+  prayer: Prayer,
+  delay: Delay,
+  minute: clock.Minute,
+) {
+  past = approved(sample()).past_on(9, minute)
+  typed = sample().with_delay(prayer, delay)
+  expect obstacles(typed, prayer, past: past).is_empty()
+    == (timetable.plan_prayer(typed, prayer, Precedent {}, past: past) is not none)
 }
 
 test "one mistyped time raises one doubt" {
@@ -101,6 +113,19 @@ test "the least extra delay that saves a change is offered" {
   // Asr begins from 15:20 to 15:50, so 16:15 would suit every day if it could wait 55 minutes.
   expect saving(sample(), :asr) == Saving { longest: 55, changes: 0 }
   expect saving(sample(), each(Prayer.fajr, Prayer.dhuhr)) is none
+}
+
+test "only a change that can still be saved is offered" {
+  // Once Asr has been held at 16:00, 16:15 can't suit every day, and one change is needed.
+  expect saving(sample(), :asr, past: approved(sample()).past_on(1, at(16, 0))) is not none
+  expect saving(sample(), :asr, past: approved(sample()).past_on(1, at(16, 1))) is none
+
+  // Maghrib has moved to 18:15 on the 14th. From the 25th, it would have to move twice more.
+  var typed = sample()
+  for edit day in typed.days[24..] { day.maghrib = at(18, 21) }
+  typed.days[30].maghrib = at(18, 30)
+  expect saving(typed, :maghrib, past: approved(sample()).past_on(25, at(9, 0)))
+    == Saving { longest: 24, changes: 1 }
 }
 
 test "any figures can be looked over, however they're mistyped or left blank" (

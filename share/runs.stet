@@ -38,6 +38,11 @@ spec fn are_runs_up_to(end: Int, runs: [Run], times: [Int]) -> Bool {
   }
 }
 
+// The part of a run that's on `day` or later, if any is.
+pub fn Run.from(self, day: Int) -> Run? {
+  if day <= @last_day { Run { ..self, first_day: max(@first_day, day) } } else { none }
+}
+
 // The dates that a run covers, as in "1–16".
 pub fn Run.dates(self) -> Text {
   if @first_day == @last_day { "{@first_day + 1}" } else { "{@first_day + 1}–{@last_day + 1}" }

@@ -2,7 +2,9 @@
 import test_tabs { BrowserTab, css }
 import server/scenarios
 import ../share/figures { Delay }
-import ./approval { march_ready }
+import ../share/samples { at }
+import ./approval { approve_as_it_is, march_ready }
+import ./corrections { meet_on, publish_march }
 import ./main { play }
 import ./worksheets { change_delay, figures_of, set_time, staff_member }
 
@@ -123,5 +125,58 @@ test "times at the very ends of the day are charted, and explained" {
       css(".obstacles"),
       "On 2 March, Fajr has no quarter hour before Sunrise at 00:00.",
     )
+  })
+}
+
+test "held gatherings are charted apart, in the windows that they were approved under" {
+  play(() => {
+    publish_march()
+    (earlier, imam) = meet_on(9, at(14, 0))
+    change_delay(earlier, :dhuhr, 40, 60)
+    approve_as_it_is(imam)
+    (maryam, _) = meet_on(20, at(9, 0))
+    set_time(maryam, 3, :dhuhr, at(12, 40))
+    tab = maryam.open_tab(runs_address)
+    tab.type("Dhuhr's shortest delay", "15")
+    tab.type("Dhuhr's longest delay", "25")
+    expect runs_of(tab, "dhuhr") == ["1–9 12:30", "10–19 13:00", "20–31 12:30"]
+    expect [3, 19, 20].map(
+      date => tab.attribute(css("#prayer-dhuhr g:nth-of-type({date})"), "data-tip") else ""
+    )
+      == [
+        "Wed 3: begins 12:10, held within 12:25–13:10",
+        "Fri 19: begins 12:10, held within 12:50–13:10",
+        "Sat 20: begins 12:10, may gather 12:25–12:35",
+      ]
+    expect tab.count(css("#prayer-dhuhr g.held")) == 19
+      and tab.count(css("#prayer-fajr g.held")) == 20
+    expect tab.texts(css("#prayer-dhuhr .run-label.held")) == ["12:30", "13:00"]
+    expect tab.is_visible("Already held")
+
+    // Fajr's one run is split where the held days end.
+    on_20th = number(tab, css("#prayer-fajr .date-label", text: "20"), "x")
+    on_21st = number(tab, css("#prayer-fajr .date-label", text: "21"), "x")
+    expect on_20th
+      < number(tab, css("#prayer-fajr line.run.held"), "x2")
+      < number(tab, css("#prayer-fajr line.run:not(.held)"), "x1")
+      < on_21st
+
+    tab.type("Dhuhr's longest delay", "16")
+    expect runs_of(tab, "dhuhr").is_empty() and tab.count(css("#prayer-dhuhr .blocked")) == 12
+    expect tab.texts(css("#prayer-dhuhr .run-label")) == ["12:30", "13:00"]
+  })
+}
+
+test "a suggested delay counts only the changes that are still to come" {
+  play(() => {
+    approve_as_it_is(march_ready().1)
+    (maryam, _) = meet_on(29, at(19, 0))
+    tab = maryam.open_tab(runs_address)
+    expect tab.count(css(".saving")) == 0
+
+    // Asr has been held at 16:30 since the 27th, and begins at 15:49 on the 30th.
+    tab.type("Asr's longest delay", "35")
+    expect tab.texts(css(".saving"))
+      == ["A longest delay of 41 minutes would mean no changes from now on."]
   })
 }

@@ -3,6 +3,7 @@
 import ../../share/calendar
 import ../../share/clock
 import ../../share/figures { Figures }
+import ../../share/past { Past }
 import ../../share/planner { Window }
 import ../../share/prayers { Prayer }
 import ../../share/runs { Run }
@@ -10,7 +11,7 @@ import ../../share/runs { Run }
 const height = 200.0
 
 // One day that has a time.
-data Column { key day: Int, begins: Int, window: Window }
+data Column { key day: Int, begins: Int, window: Window, is_held: Bool }
 
 // The times at the chart's bottom and top, and the minutes between its lines.
 data Scale { low: Int, high: Int, step: Int, days: Int }
@@ -18,11 +19,12 @@ data Scale { low: Int, high: Int, step: Int, days: Int }
 fn Scale.y(self, time: Int) -> F64 { height * F64(@high - time) / F64(@high - @low) }
 fn Scale.x(self, day: Int, across: F64) -> F64 { 100.0 * (F64(day) + across) / F64(@days) }
 
-fn columns_of(figures: Figures, prayer: Prayer) -> List<Column> {
+fn columns_of(figures: Figures, past: Past, prayer: Prayer) -> List<Column> {
   List.filled_by(figures.days.size, day => day).filter_map(day => some(Column {
     day,
     begins: try figures.days[day].get(prayer.start),
-    window: try figures.window(prayer, day),
+    window: try past.window(figures, prayer, day),
+    is_held: past.held_on(prayer, day) is not none,
   }))
 }
 
@@ -33,8 +35,11 @@ fn scale_for(columns: [Column], days: Int) -> Scale {
   Scale { low: (earliest - 1).floor_div(step) * step, high: (latest / step + 1) * step, step, days }
 }
 
-pub view Chart(figures: Figures, prayer: Prayer, gatherings: List<Run>) {
-  live columns = columns_of(figures, prayer)
+// What has been held is drawn even while the rest has no runs.
+pub view Chart(figures: Figures, past: Past, prayer: Prayer, gatherings: List<Run>) {
+  live columns = columns_of(figures, past, prayer)
+  live held = past.held_times(prayer)
+  live to_come = gatherings.filter_map(run => run.from(@held.size))
   live scale = scale_for(@columns, figures.days.size)
 
   <div class="chart">
@@ -43,7 +48,8 @@ pub view Chart(figures: Figures, prayer: Prayer, gatherings: List<Run>) {
       for column in @columns {
         <DayBar column={column} scale={@scale} tip={describe(figures, column)}/>
       }
-      for run in gatherings key run.first_day { <RunLine run={run} scale={@scale}/> }
+      for run in runs.of(@held) key run.first_day { <RunLine run={run} scale={@scale} is_held={true}/> }
+      for run in @to_come key run.first_day { <RunLine run={run} scale={@scale} is_held={false}/> }
     </svg>
   </div>
 }
@@ -64,7 +70,7 @@ view DayBar(column: Column, scale: Scale, tip: Text) {
   live window = column.window
   live top = scale.y(max(@window.earliest, @window.latest))
 
-  <g data-tip={tip}>
+  <g data-tip={tip} class.held={column.is_held}>
     <rect
       class="window"
       class.blocked={not @window.has_quarter()}
@@ -78,18 +84,20 @@ view DayBar(column: Column, scale: Scale, tip: Text) {
   </g>
 }
 
-view RunLine(run: Run, scale: Scale) {
+view RunLine(run: Run, scale: Scale, is_held: Bool) {
   live y = scale.y(run.time)
   live left = scale.x(run.first_day, 0.12)
   live right = scale.x(run.last_day, 0.88)
 
-  <line class="run" x1="{@left}%" x2="{@right}%" y1={@y} y2={@y}/>
-  <text class="run-label" x="{(@left + @right) / 2.0}%" y={@y - 7.0}>{clock.text(run.time)}</text>
+  <line class="run" class.held={is_held} x1="{@left}%" x2="{@right}%" y1={@y} y2={@y}/>
+  <text class="run-label" class.held={is_held} x="{(@left + @right) / 2.0}%" y={@y - 7.0}>{clock.text(run.time)}</text>
 }
 
 fn describe(figures: Figures, column: Column) -> Text {
   window = column.window
-  allowed: Text = if window.earliest <= window.latest {
+  allowed: Text = if column.is_held {
+    "held within {clock.text(window.earliest)}–{clock.text(window.latest)}"
+  } else if window.earliest <= window.latest {
     "may gather {clock.text(window.earliest)}–{clock.text(window.latest)}"
   } else {
     "has no time to gather"
@@ -98,9 +106,10 @@ fn describe(figures: Figures, column: Column) -> Text {
   "{calendar.short_day(figures.date_of(column.day))}: begins {clock.text(column.begins)}, {allowed}"
 }
 
-pub view Legend() {
+pub view Legend(has_held: Bool) {
   <ul class="legend">
     <li><span class="key-run"></span>"Gathering"</li>
+    if has_held { <li><span class="key-run held"></span>"Already held"</li> }
     <li><span class="key-window"></span>"Allowed window"</li>
     <li><span class="key-begins"></span>"Earliest time"</li>
   </ul>

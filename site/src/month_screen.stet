@@ -75,10 +75,11 @@ view MonthScreen(month: YearMonth, edit tab: Tab? = none) at "/months/{month}" i
 }
 
 view PrayerCards(month: Month) {
-  <Legend/>
+  <Legend has_held={month.past.has_any()}/>
   for prayer in Prayer.all {
     <PrayerCard
-      figures={month.figures}
+      figures={month.in_force}
+      past={month.past}
       prayer={prayer}
       precedent={month.precedents.get(prayer)}
       may_edit={month.may_edit}

@@ -4,20 +4,22 @@ import editing { Draft }
 import ../../share/checks
 import ../../share/clock
 import ../../share/figures { Delay, Figures }
+import ../../share/past { Past }
 import ../../share/prayers { Prayer }
 import ../../share/runs { Run, changes_text }
 import ../../share/timetable { Precedent }
 import ../../src/worksheets
 import ./chart { Chart }
 
-pub view PrayerCard(figures: Figures, prayer: Prayer, precedent: Precedent, may_edit: Bool) {
+// `figures` are those in force.
+pub view PrayerCard(figures: Figures, past: Past, prayer: Prayer, precedent: Precedent, may_edit: Bool) {
   live saved = figures.delays.get(prayer)
   var draft = Draft.of(@saved)
 
   // The chart follows the delays as they're typed, so that staff can try them before they save.
   live delay = if may_edit { @draft.value() else @saved } else { @saved }
   live tried = figures.with_delay(prayer, @delay)
-  live gatherings = runs.of(timetable.plan_prayer(@tried, prayer, precedent) else [])
+  live gatherings = runs.of(timetable.plan_prayer(@tried, prayer, precedent, past: past) else [])
 
   <article class="card stack prayer-card" id="prayer-{prayer.name}">
     <header class="row">
@@ -43,10 +45,11 @@ pub view PrayerCard(figures: Figures, prayer: Prayer, precedent: Precedent, may_
         <p class="end muted">"{@saved.shortest} to {@saved.longest} minutes after it begins"</p>
       }
     </header>
-    <Outcome figures={@tried} prayer={prayer} gatherings={@gatherings}/>
-    if may_edit and checks.saving(@tried, prayer) is some(saving) {
+    <Outcome figures={@tried} past={past} prayer={prayer} gatherings={@gatherings}/>
+    if may_edit and checks.saving(@tried, prayer, past: past) is some(saving) {
+      when = if past.held_times(prayer).is_empty() { "" } else { " from now on" }
       <p class="muted saving">
-        "A longest delay of {saving.longest} minutes would mean {changes_text(saving.changes).lower_ascii()}."
+        "A longest delay of {saving.longest} minutes would mean {changes_text(saving.changes).lower_ascii()}{when}."
       </p>
     }
   </article>
@@ -71,16 +74,16 @@ view DelayFields(prayer: Prayer, edit delay: Draft<Delay>) {
 }
 
 // The chart, and under it the runs, or else why there are none.
-view Outcome(figures: Figures, prayer: Prayer, gatherings: List<Run>) {
+view Outcome(figures: Figures, past: Past, prayer: Prayer, gatherings: List<Run>) {
   live missing = checks.missing_days(figures, prayer)
 
   if @missing < figures.days.size {
-    <Chart figures={figures} prayer={prayer} gatherings={gatherings}/>
+    <Chart figures={figures} past={past} prayer={prayer} gatherings={gatherings}/>
   }
   if @missing > 0 {
     <p class="muted">"The runs will be found once every day has a time. {@missing} to go."</p>
   }
-  if checks.obstacles(figures, prayer).first() is some(obstacle) {
+  if checks.obstacles(figures, prayer, past: past).first() is some(obstacle) {
     <p class="danger">{obstacle}</p>
   }
   if not gatherings.is_empty() {
