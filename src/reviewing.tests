@@ -4,6 +4,7 @@ import server/scenarios { becomes_true, wait }
 import ../share/samples { at }
 import ./account { signed_in }
 import ./approval { approve_as_it_is, march_ready, published }
+import ./corrections { dhuhr_runs, meet_on, publish_march, too_late, wait_until }
 import ./main { play }
 import ./worksheets { change_delay, figures_of, set_time }
 
@@ -136,5 +137,62 @@ test "a month that's sent back shows staff why, and waits for him again once the
     change_delay(maryam, :dhuhr, 45, 61)
     office.reload()
     expect office.count(css(".request")) == 0
+  })
+}
+
+test "if a gathering is held while he's being asked to confirm, he has to look again" {
+  play(() => {
+    publish_march()
+    (maryam, imam) = meet_on(9, at(12, 29))
+    change_delay(maryam, :dhuhr, 40, 60)
+    set_time(maryam, 9, :dhuhr, at(12, 12))
+    tab = imam.open_tab(march_address)
+    expect tab.has_text(css(".since-approval"), "Dhuhr, 9–31 March: 12:30 → 13:00")
+    tab.click("Approve March 2027")
+    wait_until(9, at(12, 31))
+    wait(3s)
+    tab.click("Approve and publish")
+    expect tab.has_text(css("body"), "or one has been held, so nothing was saved")
+    expect tab.texts(css(".stale li")) == [
+      "Dhuhr on 9 March: 12:12 → 12:10",
+      "Dhuhr, 9 March: 13:00 → 12:30",
+      "Time has passed. A gathering can't be moved once it's held, or into the past.",
+    ]
+
+    tab.click("I've seen the changes")
+    approve_by_page(tab)
+    expect dhuhr_runs() == ["1–9 12:30", "10–31 13:00"]
+    expect tab.is_visible(
+      "1 change in the month, the fewest that these delays and the gatherings already held allow."
+    )
+    expect status_in(tab) == "Approved" and tab.count(css(".stale")) == 0
+  })
+}
+
+test "staff and the imam are told when a gathering has no quarter hour left, until it's held" {
+  play(() => {
+    publish_march(shortest_dhuhr_delay: 40)
+    (maryam, imam) = meet_on(9, at(13, 0))
+    change_delay(maryam, :dhuhr, 15, 25)
+    (office, study) = (maryam.open_tab(march_address), imam.open_tab(march_address))
+    for tab in [copy office, copy study] {
+      expect status_in(tab) == "In progress" and tab.texts(css(".obstacles li")) == [too_late]
+    }
+
+    expect becomes_true(70s, () => status_in(study) == "Waiting for the imam")
+    expect study.count(css(".obstacles")) == 0 and study.has_text(css(".stale"), "Time has passed.")
+  })
+}
+
+test "a withdrawal shows him what planning the whole month would move" {
+  play(() => {
+    publish_march()
+    (maryam, imam) = meet_on(9, at(9, 0))
+    change_delay(maryam, :dhuhr, 40, 60)
+    tab = imam.open_tab(march_address)
+    tab.click("Withdraw from visitors")
+    tab.click("Withdraw it")
+    expect tab.texts(css(".stale li"))
+      == ["Dhuhr, 1–8 March: 12:30 → 13:00", "The month has been withdrawn."]
   })
 }

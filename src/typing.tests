@@ -6,6 +6,7 @@ import ../share/figures { Day }
 import ../share/prayers { Mark }
 import ../share/samples { at, march, sample }
 import ./account { signed_in }
+import ./corrections { meet_on, publish_march }
 import ./main { play }
 import ./months
 import ./people { invited }
@@ -105,6 +106,27 @@ test "someone whose cell a colleague has just filled is told, and shown the coll
     wait(6s)
     expect tab.has_text(css("body"), message)
     expect tab.texts(cell(2, :fajr)) == ["04:58"]
+  })
+}
+
+test "staff are told that typing over a held gathering changes nothing, and it's saved" {
+  play(() => {
+    publish_march()
+    (maryam, _) = meet_on(2, at(12, 31))
+    tab = maryam.open_tab(grid_address)
+    expect tab.has_text(css(".held-hint"), "changes nothing for visitors")
+    expect tab.texts(css("[role=grid] .held"))
+      == ["06:00", "12:10", "15:00", "17:10", "19:00", "06:00", "12:10"]
+
+    tab.click(cell(1, :maghrib))
+    press_keys(tab, "6 5 8 enter")
+    tab.click(cell(1, :asr))
+    tab.press("delete")
+    expect figures_of(maryam).days[0].maghrib == at(18, 58)
+    expect tab.texts(css(".standing .badge")) == ["Waiting for the imam"]
+    expect tab.count(css(".obstacles")) == 0 and tab.is_visible("No gathering would move.")
+    expect tab.texts(css(".since-approval li"))
+      == ["Only the times of gatherings that have been held, which stay as they were published."]
   })
 }
 

@@ -92,10 +92,19 @@ view SendBack(opened: Month, children: view(), on.close) {
 }
 
 fn changes_between(was: Month, now: Month) -> List<Text> {
-  var lines = differences.in_figures(was.figures, now.figures)
+  var lines = differences.in_figures(was.in_force, now.in_force)
   if (was.proposed, now.proposed) is (some(old_plan), some(new_plan)) {
     lines += differences.in_gatherings(old_plan, new_plan)
   }
 
-  if lines.is_empty() { ["The figures were changed, and then changed back."] } else { lines }
+  if was.revision == now.revision {
+    if (was.published is none) != (now.published is none) {
+      lines.push("The month has been {if now.published is none { "withdrawn" } else { "approved" }}.")
+    } else if max(was.past.minute, 0) < now.past.minute {
+      lines.push("Time has passed. A gathering can't be moved once it's held, or into the past.")
+    }
+  }
+
+  if not lines.is_empty() { return lines }
+  if was.figures == now.figures { ["The figures were changed, and then changed back."] } else { [differences.only_held] }
 }

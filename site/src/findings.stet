@@ -1,17 +1,17 @@
 // What's wrong with a month's figures, and what may be.
 import ../../share/checks
-import ../../share/figures { Figures }
 import ../../share/prayers { Prayer }
+import ../../src/months { Month }
 
 // There's only a clash with another month once the figures have no obstacles of their own.
-pub view Findings(figures: Figures, clash: Text?) {
-  live obstacles = if clash is some(reason) {
+pub view Findings(month: Month) {
+  live obstacles = if month.clash is some(reason) {
     [reason]
   } else {
-    Prayer.all.flat_map(prayer => checks.obstacles(figures, prayer))
+    Prayer.all.flat_map(prayer => checks.obstacles(month.in_force, prayer, past: month.past))
   }
 
-  live doubts = checks.doubts(figures).map(doubt => doubt.reason)
+  live doubts = checks.doubts(month.figures).map(doubt => doubt.reason)
 
   if not @obstacles.is_empty() {
     <div class="alert danger obstacles">

@@ -25,7 +25,7 @@ view MonthScreen(month: YearMonth, edit tab: Tab? = none) at "/months/{month}" i
   live shown = await Server.months.one(month)
 
   // This is a var, so that the grid doesn't go away as its last time is typed.
-  var first_tab: Tab = if checks.missing_times(@shown.figures) > 0 { :times } else { :runs }
+  var first_tab: Tab = if checks.missing_times(@shown.in_force) > 0 { :times } else { :runs }
   live selected = @tab else @first_tab
 
   <title>{calendar.month_title(month)}</title>
@@ -43,7 +43,7 @@ view MonthScreen(month: YearMonth, edit tab: Tab? = none) at "/months/{month}" i
   <div class="workspace">
     <aside class="stack">
       <Standing month={@shown}/>
-      <Findings figures={@shown.figures} clash={@shown.clash}/>
+      <Findings month={@shown}/>
       <SinceApproval month={@shown}/>
       <drafts.UnsavedDrafts/>
       if not @shown.figures.notice.is_blank() {
@@ -65,7 +65,7 @@ view MonthScreen(month: YearMonth, edit tab: Tab? = none) at "/months/{month}" i
       </tabs.Tabs>
       <tabs.Panel id="month" class="stack">
         match @selected {
-          :times => <TimesGrid figures={@shown.figures} may_edit={@shown.may_edit}/>
+          :times => <TimesGrid figures={@shown.figures} past={@shown.past} may_edit={@shown.may_edit}/>
           :runs => <PrayerCards month={@shown}/>
           :preview => <Preview month={@shown}/>
         }

@@ -47,10 +47,11 @@ pub view StatusBadge(status: Status) {
 
 fn summary(month: Month) -> Text {
   if month.proposed is some(planned) {
-    return "{changes_text(planned.change_count())} in the month, the fewest that these delays allow."
+    limits = if month.past.has_any() { "these delays and the gatherings already held" } else { "these delays" }
+    return "{changes_text(planned.change_count())} in the month, the fewest that {limits} allow."
   }
 
-  missing = checks.missing_times(month.figures)
+  missing = checks.missing_times(month.in_force)
   if missing == 0 { return "Some days have no time to gather." }
   "{missing.with_noun("time", "times")} still to be typed in."
 }
@@ -59,9 +60,10 @@ fn summary(month: Month) -> Text {
 pub view SinceApproval(month: Month) {
   if month.published is some(published) and month.status is not :approved {
     <div class="card stack since-approval">
+      lines = differences.in_figures(published.timetable.figures, month.in_force)
       <Points
         title="Changed since the approval"
-        points={differences.in_figures(published.timetable.figures, month.figures)}
+        points={if lines.is_empty() { [differences.only_held] } else { lines }}
       />
       if month.proposed is some(planned) {
         moves = differences.in_gatherings(published.timetable, planned)

@@ -6,6 +6,7 @@ import ../../share/calendar
 import ../../share/checks
 import ../../share/clock
 import ../../share/figures { Figures }
+import ../../share/past { Past }
 import ../../share/prayers { Mark }
 import ../../src/worksheets { TimeEdit }
 
@@ -41,7 +42,9 @@ table Row.text(self, mark: Mark) -> Text {
   _ | :isha    => @isha
 }
 
-pub view TimesGrid(figures: Figures, may_edit: Bool) {
+const held_tip: Text = "This gathering has been held, so visitors see it as it was published."
+
+pub view TimesGrid(figures: Figures, past: Past, may_edit: Bool) {
   // What's typed shows at once, and goes back if the server refuses it.
   live unsaved = Server.worksheets.set_times.pending
     .filter(call => call.args.month == figures.month)
@@ -73,6 +76,11 @@ pub view TimesGrid(figures: Figures, may_edit: Bool) {
     <p class="muted hint">
       "Choose a cell and type 512 or 5:12, with no am or pm, or double-tap it on a phone. To paste a month from a spreadsheet, choose Fajr's first cell. Each time is saved as you go."
     </p>
+    if past.has_any() {
+      <p class="muted hint held-hint">
+        "Times in italics belong to gatherings that have been held. You can type or paste over them, but that changes nothing for visitors, moves no gathering and won't hold up an approval."
+      </p>
+    }
     <label>
       <input
         type="checkbox"
@@ -87,7 +95,8 @@ pub view TimesGrid(figures: Figures, may_edit: Bool) {
   <grid.Grid table={@table} cursor={@cursor} label="Earliest times" class="times-grid pin-first">
     view cell(row, field) {
       doubt = @doubts.first_where(it => it.day == row.day and it.mark.name == field)
-      <span class.doubtful={doubt is not none} data-tip={doubt?.reason}>
+      is_held = Mark.from_name(field) is some(mark) and past.fixes(mark, row.day)
+      <span class.doubtful={doubt is not none} class.held={is_held} data-tip={if is_held { some(held_tip) } else { doubt?.reason }}>
         {@table.cell_text(row, field)}
       </span>
     }
