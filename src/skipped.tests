@@ -1,8 +1,14 @@
 // Scenes on the night when the clocks go forward.
 import calls { Edit }
 import test_tabs { css }
+import time
+import tzdata
 import server/scenarios { TestClient }
+import ../share/clock
+import ../share/figures { Delay }
+import ../share/prayers { Prayer }
 import ../share/samples { at, march, steady }
+import ../share/timetable { Precedent }
 import ./account { signed_in }
 import ./approval { approve_as_it_is, published, the_imam }
 import ./main { play }
@@ -42,5 +48,55 @@ test "a gathering that the clocks skip is pointed out, and doesn't stop an appro
 
     approve_as_it_is(imam)
     expect published(imam)?.fajr == some(List.filled(31, at(3, 15)))
+  })
+}
+
+// Watches the clock from before March until after it, and notes each quarter hour that it shows, as
+// minutes from the month's start.
+fn shown_in(zone_name: Str) -> Set<Int> {
+  zone = tzdata.load(zone_name) else panic("no such zone")
+  Set.of(List.filled_by(35 * 96, quarter => {
+    local = zone.to_local(march.first_day().start_of_day() - 24h + 15m * quarter)
+    time.days_between(march.first_day(), local.date) * 1440 + at(local.time.hour, local.time.minute)
+  }))
+}
+
+test "just the gatherings that no clock shows are pointed out, even while the month is unfinished" {
+  set_time_limit(2m)
+
+  // Their clocks go forward at 23:00, 00:00, 01:00, 02:00 and 03:00, and Dhaka's never do.
+  zone = each(
+    "America/Nuuk",
+    "America/Havana",
+    "Europe/London",
+    "America/New_York",
+    "Europe/Helsinki",
+    "Asia/Dhaka",
+  )
+  hour = each(0..=4)
+  play(() => {
+    set_zone(zone)
+    var typed = steady().with_delay(:fajr, Delay { shortest: 0, longest: 0 })
+    typed.delays.isha = Delay { shortest: 15, longest: 15 }
+    for edit day in typed.days {
+      day.fajr = at(hour, 0)
+      day.isha = at(23 + min(hour, 3), 30)
+    }
+
+    if hour % 2 == 1 { typed.days[4].asr = none }
+    shown = shown_in(zone)
+    var expected = List<Text>()
+    for prayer in Prayer.all {
+      for day, minute in timetable.plan_prayer(typed, prayer, Precedent {}) else [] {
+        if shown.has(day * 1440 + minute) { continue }
+        expected.push(
+          "{prayer.title} on {day + 1} March gathers at {clock.text(minute)}, which the mosque's clocks skip."
+        )
+      }
+    }
+
+    maryam = staff_member()
+    type_in(maryam, typed)
+    expect warnings_for(maryam) == expected
   })
 }
