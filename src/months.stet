@@ -1,10 +1,12 @@
 // What the imam and staff see of each month.
 import time { Date, YearMonth }
 import server/backend { Now, User }
+import ../share/calendar
 import ../share/checks
+import ../share/clock
 import ../share/figures { Figures }
 import ../share/past { Past }
-import ../share/prayers { ByPrayer }
+import ../share/prayers { ByPrayer, Prayer }
 import ../share/timetable { Precedent, Timetable }
 import ./access
 import ./account
@@ -34,6 +36,7 @@ pub data Month {
   proposed: Timetable?,  // This is none until the figures allow one.
   proposal: Proposal?,   // What an approval of that has to send.
   clash: Text?,          // Why that can't be approved, given the months on either side.
+  skipped: List<Text>,   // The gatherings at a time that the clocks skip.
   published: Published?,
   request: Request?,
   has_ended: Bool,
@@ -69,6 +72,7 @@ export query one(user: User, db: State, now: Now, month: YearMonth) -> Month {
     proposed,
     proposal: proposed.map(planned => approval.proposal_of(worksheet, planned)),
     clash,
+    skipped: skipped_gatherings(db.mosque, in_force, past, precedents),
     published: db.approvals.get(month.first_day()).map(row => Published {
       timetable: row.timetable,
       edition: approval.edition_of(row),
@@ -79,6 +83,29 @@ export query one(user: User, db: State, now: Now, month: YearMonth) -> Month {
     may_edit: duties.has(:edit_figures) and not has_ended,
     may_approve: duties.has(:approve) and not has_ended,
   }
+}
+
+// Each prayer is planned by itself, as on its chart, so this needn't wait for the others.
+fn skipped_gatherings(
+  mosque: Mosque,
+  figures: Figures,
+  past: Past,
+  precedents: ByPrayer<Precedent>,
+) -> List<Text> {
+  zone = mosque.time_zone()
+  var lines = List<Text>()
+  for prayer in Prayer.all {
+    times = timetable.plan_prayer(figures, prayer, precedents.get(prayer), past: past) else continue
+    for day, minute in times {
+      date = figures.date_of(day)
+      if today.when_shown(zone, date, minute) is not :skipped(_, _) { continue }
+      lines.push(
+        "{prayer.title} on {calendar.day_and_month(date)} gathers at {clock.text(minute)}, which the mosque's clocks skip."
+      )
+    }
+  }
+
+  lines
 }
 
 pub data Summary {

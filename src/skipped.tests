@@ -13,7 +13,7 @@ import ./account { signed_in }
 import ./approval { approve_as_it_is, published, the_imam }
 import ./main { play }
 import ./mosque
-import ./worksheets { staff_member, type_in }
+import ./worksheets { change_delay, staff_member, type_in }
 
 with scenarios, test_tabs
 
@@ -97,6 +97,8 @@ test "just the gatherings that no clock shows are pointed out, even while the mo
 
     maryam = staff_member()
     type_in(maryam, typed)
+    change_delay(maryam, :fajr, 0, 0)
+    change_delay(maryam, :isha, 15, 15)
     expect warnings_for(maryam) == expected
   })
 }

@@ -1,6 +1,6 @@
 // Works out what visitors are told about one day. It's given only the approved months.
 import time { Date, YearMonth }
-import zone { LocalTime, Zone }
+import zone { LocalResult, LocalTime, Zone }
 import ../share/figures { Day }
 import ../share/prayers { Prayer }
 import ../share/timetable { Timetable }
@@ -170,10 +170,15 @@ fn minutes_until(zone: Zone, now: Moment, date: Date, minute: Int) -> Int {
 
 // The clocks may change overnight, so a wait can't be read off them.
 fn moment_of(zone: Zone, date: Date, minute: Int) -> Moment {
-  wall = date.start_of_day() + 1m * minute
-  match zone.to_moment(LocalTime { date: time.date(wall), time: time.time_of_day(wall) }) {
+  match when_shown(zone, date, minute) {
     :unique(at) | :ambiguous(at, _) | :skipped(_, at) => at
   }
+}
+
+// When the clocks show that time, which may be after `date`'s midnight.
+pub fn when_shown(zone: Zone, date: Date, minute: Int) -> LocalResult {
+  wall = date.start_of_day() + 1m * minute
+  zone.to_moment(LocalTime { date: time.date(wall), time: time.time_of_day(wall) })
 }
 
 // The rest says what the claims above mean, in terms of dates and the saved approvals alone.

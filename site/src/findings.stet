@@ -11,7 +11,7 @@ pub view Findings(month: Month) {
     Prayer.all.flat_map(prayer => checks.obstacles(month.in_force, prayer, past: month.past))
   }
 
-  live doubts = checks.doubts(month.figures).map(doubt => doubt.reason)
+  live doubts = month.skipped + checks.doubts(month.figures).map(doubt => doubt.reason)
 
   if not @obstacles.is_empty() {
     <div class="alert danger obstacles">
