@@ -7,7 +7,8 @@ import ./runs { Run }
 import ./timetable { Timetable }
 
 // For when the typed figures differ, and those in force don't.
-pub const only_held = "Only the times of gatherings that have been held, which stay as they were published."
+pub const only_held =
+  "Only the times of gatherings that have been held, which stay as they were published."
 
 // Both are for the same month.
 pub fn in_figures(was: Figures, now: Figures) -> List<Text> {

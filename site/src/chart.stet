@@ -48,7 +48,9 @@ pub view Chart(figures: Figures, past: Past, prayer: Prayer, gatherings: List<Ru
       for column in @columns {
         <DayBar column={column} scale={@scale} tip={describe(figures, column)}/>
       }
-      for run in runs.of(@held) key run.first_day { <RunLine run={run} scale={@scale} is_held={true}/> }
+      for run in runs.of(@held) key run.first_day {
+        <RunLine run={run} scale={@scale} is_held={true}/>
+      }
       for run in @to_come key run.first_day { <RunLine run={run} scale={@scale} is_held={false}/> }
     </svg>
   </div>
@@ -90,7 +92,9 @@ view RunLine(run: Run, scale: Scale, is_held: Bool) {
   live right = scale.x(run.last_day, 0.88)
 
   <line class="run" class.held={is_held} x1="{@left}%" x2="{@right}%" y1={@y} y2={@y}/>
-  <text class="run-label" class.held={is_held} x="{(@left + @right) / 2.0}%" y={@y - 7.0}>{clock.text(run.time)}</text>
+  <text class="run-label" class.held={is_held} x="{(@left + @right) / 2.0}%" y={@y - 7.0}>
+    {clock.text(run.time)}
+  </text>
 }
 
 fn describe(figures: Figures, column: Column) -> Text {

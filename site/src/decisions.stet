@@ -99,12 +99,18 @@ fn changes_between(was: Month, now: Month) -> List<Text> {
 
   if was.revision == now.revision {
     if (was.published is none) != (now.published is none) {
-      lines.push("The month has been {if now.published is none { "withdrawn" } else { "approved" }}.")
+      lines.push(
+        "The month has been {if now.published is none { "withdrawn" } else { "approved" }}."
+      )
     } else if max(was.past.minute, 0) < now.past.minute {
       lines.push("Time has passed. A gathering can't be moved once it's held, or into the past.")
     }
   }
 
   if not lines.is_empty() { return lines }
-  if was.figures == now.figures { ["The figures were changed, and then changed back."] } else { [differences.only_held] }
+  if was.figures == now.figures {
+    ["The figures were changed, and then changed back."]
+  } else {
+    [differences.only_held]
+  }
 }

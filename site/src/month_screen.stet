@@ -65,7 +65,11 @@ view MonthScreen(month: YearMonth, edit tab: Tab? = none) at "/months/{month}" i
       </tabs.Tabs>
       <tabs.Panel id="month" class="stack">
         match @selected {
-          :times => <TimesGrid figures={@shown.figures} past={@shown.past} may_edit={@shown.may_edit}/>
+          :times => <TimesGrid
+            figures={@shown.figures}
+            past={@shown.past}
+            may_edit={@shown.may_edit}
+          />
           :runs => <PrayerCards month={@shown}/>
           :preview => <Preview month={@shown}/>
         }

@@ -12,7 +12,13 @@ import ../../src/worksheets
 import ./chart { Chart }
 
 // `figures` are those in force.
-pub view PrayerCard(figures: Figures, past: Past, prayer: Prayer, precedent: Precedent, may_edit: Bool) {
+pub view PrayerCard(
+  figures: Figures,
+  past: Past,
+  prayer: Prayer,
+  precedent: Precedent,
+  may_edit: Bool,
+) {
   live saved = figures.delays.get(prayer)
   var draft = Draft.of(@saved)
 

@@ -47,7 +47,12 @@ pub view StatusBadge(status: Status) {
 
 fn summary(month: Month) -> Text {
   if month.proposed is some(planned) {
-    limits = if month.past.has_any() { "these delays and the gatherings already held" } else { "these delays" }
+    limits = if month.past.has_any() {
+      "these delays and the gatherings already held"
+    } else {
+      "these delays"
+    }
+
     return "{changes_text(planned.change_count())} in the month, the fewest that {limits} allow."
   }
 

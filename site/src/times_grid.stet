@@ -96,7 +96,11 @@ pub view TimesGrid(figures: Figures, past: Past, may_edit: Bool) {
     view cell(row, field) {
       doubt = @doubts.first_where(it => it.day == row.day and it.mark.name == field)
       is_held = Mark.from_name(field) is some(mark) and past.fixes(mark, row.day)
-      <span class.doubtful={doubt is not none} class.held={is_held} data-tip={if is_held { some(held_tip) } else { doubt?.reason }}>
+      <span
+        class.doubtful={doubt is not none}
+        class.held={is_held}
+        data-tip={if is_held { some(held_tip) } else { doubt?.reason }}
+      >
         {@table.cell_text(row, field)}
       </span>
     }
