@@ -46,14 +46,25 @@ pub fn Past.in_force(self, typed: Figures, published: Figures) -> Figures {
     }
   }
 
-  var kept = copy typed
-  for day in 0..min(typed.days.size, published.days.size) {
+  days = List.filled_by(typed.days.size, day => {
+    var times = typed.days[day]
+    shown = published.days.get(day) else return times
     for mark in Mark.all {
-      if @fixes(mark, day) { kept.days[day].set(mark, published.days[day].get(mark)) }
+      if @fixes(mark, day) { times.set(mark, shown.get(mark)) }
+    }
+
+    times
+  })
+
+  Figures { ..typed, days }
+}
+
+pub spec fn Past.keeps_figures(self, was: Figures, now: Figures) -> Bool {
+  every day in 0..min(was.days.size, now.days.size) {
+    every mark: Mark {
+      if @fixes(mark, day) { now.days[day].get(mark) == was.days[day].get(mark) }
     }
   }
-
-  kept
 }
 
 // The window that a gathering is judged by. A held one keeps its own.

@@ -164,27 +164,38 @@ pub fn plan(figures: Figures, precedents: ByPrayer<Precedent>, past: Past = Past
 
 // What's over at `minute`, in a timetable that was approved with the past `earlier`.
 pub fn Timetable.past_at(self, minute: Int, earlier: Past) -> Past {
-  // Just the gatherings before that minute are held. Each keeps the window that it had.
-  claim result.minute == minute and every prayer: Prayer {
+  claim @has_past(result, minute)
+
+  // Each held gathering keeps the window that it had.
+  claim every prayer: Prayer {
     every day in 0..@figures.days.size {
-      result.held_on(prayer, day)
-        == if @gatherings.get(prayer).get(day) is some(time)
-            and day * 24 * 60 + time < minute
-            and earlier.window(@figures, prayer, day) is some(window) {
-              some(Held { time, window })
-            } else {
-              none
-            }
+      if result.held_on(prayer, day) is some(held) {
+        held.window == earlier.window(@figures, prayer, day)
+      }
     }
   }
 
   held = prayers.for_each(prayer => List.filled_by(@figures.days.size, day => {
     time = try @gatherings.get(prayer).get(day)
     if time >= minute - day * minutes_a_day { return none }
-    some(Held { time, window: try earlier.window(@figures, prayer, day) })
+    window = earlier.window(@figures, prayer, day) else panic("an approved day has every time")
+    some(Held { time, window })
   }))
 
   Past { minute, held }
+}
+
+// Just the gatherings before `minute` are held, at their published times.
+pub spec fn Timetable.has_past(self, past: Past, minute: Int) -> Bool {
+  past.minute == minute and every prayer: Prayer {
+    every day in 0..@figures.days.size {
+      if @gatherings.get(prayer).get(day) is some(time) and day * 24 * 60 + time < minute {
+        past.held_on(prayer, day)?.time == time
+      } else {
+        past.held_on(prayer, day) is none
+      }
+    }
+  }
 }
 
 // Checks a timetable, however it was made. `past` is what was over when it was approved.

@@ -48,6 +48,7 @@ pub fn precedents(db: State, month: YearMonth) -> ByPrayer<Precedent> {
 }
 
 const changed_by_staff = "Staff changed the figures after you opened them, so nothing was saved. Please look at them again."
+const not_ready = "This month's figures don't allow a timetable yet."
 
 // `opened` comes from the browser, so it's only compared. What's saved is planned afresh.
 export mutation approve(
@@ -90,11 +91,13 @@ export mutation approve(
 
   worksheet = access.worksheet_to_judge(db, user, month, now)
   if worksheet.revision != opened.value.revision { fail calls.invalid(changed_by_staff) }
+  if worksheet.revision == 0 { fail calls.invalid(not_ready) }
+
   past = db.past_of(month, now)
-  in_force = db.in_force(worksheet.figures, past)
+  in_force = db.in_force(month, worksheet.figures, past)
   planned = timetable.plan(in_force, precedents(db, month), past: past) else {
     reasons = Prayer.all.flat_map(prayer => checks.obstacles(in_force, prayer, past: past))
-    fail calls.invalid(reasons.first() else "This month's figures don't allow a timetable yet.")
+    fail calls.invalid(reasons.first() else not_ready)
   }
 
   opened.check_unchanged(
@@ -103,6 +106,15 @@ export mutation approve(
   )
 
   if clash(db, month, planned, now) is some(reason) { fail calls.invalid(reason) }
+
+  proof if db.approvals.row(month.first_day()) is some(row) {
+    state.sound_corrections_leave_the_past(
+      row.timetable,
+      db.mosque.minute_reached(month, now),
+      past,
+      planned,
+    )
+  }
 
   db.remarks.remove(month.first_day())
   approved = Stamp { user_id: user.id, at: now }

@@ -50,7 +50,7 @@ export query one(user: User, db: State, now: Now, month: YearMonth) -> Month {
   has_ended = db.mosque.has_ended(month, now)
   duties = access.duties(user)
   past = db.past_of(month, now)
-  in_force = db.in_force(worksheet.figures, past)
+  in_force = db.in_force(month, worksheet.figures, past)
   proposed = timetable.plan(in_force, precedents, past: past)
   clash = if proposed is some(planned) { approval.clash(db, month, planned, now) } else { none }
   is_ready = proposed is not none and clash is none

@@ -151,7 +151,7 @@ pub State is saved_state.Stored {
     is_past_left = approvals.all_changes(before.approvals, (first_day, old_row, new_row) => {
       (some(was), some(approval)) = (old_row, new_row) else return true
       reached = before.mosque.minute_reached(first_day.year_month(), tx.now)
-      Prayer.all.all(prayer => leaves_the_past(was.timetable, approval.timetable, prayer, reached))
+      leaves_the_past(was.timetable, approval.timetable, reached)
     })
 
     kept_past = tx.keeps_rule(
@@ -175,7 +175,8 @@ pub State is saved_state.Stored {
         and row.read(reader) is some(worksheet)
         and worksheet.revision == approval.revision
         and worksheet.figures == approval.typed_figures()
-        and approval.timetable.figures == before.in_force(worksheet.figures, approval.past)
+        and approval.timetable.figures
+          == before.in_force(first_day.year_month(), worksheet.figures, approval.past)
     })
 
     kept_current = tx.keeps_rule("only a month's current figures are approved", is_current)
@@ -237,23 +238,49 @@ pub State is saved_state.Stored {
   }
 }
 
-// If a gathering is before the minute `reached` in either timetable, visitors are shown the same
-// for it in both.
-fn leaves_the_past(was: Timetable, now: Timetable, prayer: Prayer, reached: Int) -> Bool {
-  (old_times, new_times) = (was.gatherings.get(prayer), now.gatherings.get(prayer))
-  for day in 0..min(was.figures.days.size, now.figures.days.size) {
-    (some(old_time), some(new_time)) = (old_times.get(day), new_times.get(day)) else continue
-    if min(old_time, new_time) >= reached - day * minutes_a_day { continue }
+fn leaves_the_past(was: Timetable, now: Timetable, reached: Int) -> Bool {
+  claim result == every prayer: Prayer {
+    every day in 0..now.figures.days.size { is_left_alone(was, now, prayer, day, reached) }
+  }
 
-    (old_day, new_day) = (was.figures.days[day], now.figures.days[day])
-    if new_time != old_time or new_day.get(prayer.start) != old_day.get(prayer.start) {
-      return false
-    }
-
-    if prayer is :fajr and new_day.sunrise != old_day.sunrise { return false }
+  for day in 0..now.figures.days.size {
+    if not Prayer.all.all(prayer => is_left_alone(was, now, prayer, day, reached)) { return false }
   }
 
   true
+}
+
+// If a gathering is before the minute `reached` in either timetable, visitors are shown the same
+// for it in both.
+fn is_left_alone(was: Timetable, now: Timetable, prayer: Prayer, day: Int, reached: Int) -> Bool {
+  (some(old_time), some(new_time)) =
+    (was.gatherings.get(prayer).get(day), now.gatherings.get(prayer).get(day)) else return true
+  (some(old_day), some(new_day)) =
+    (was.figures.days.get(day), now.figures.days.get(day)) else return true
+  if min(old_time, new_time) >= reached - day * minutes_a_day { return true }
+
+  new_time == old_time
+    and new_day.get(prayer.start) == old_day.get(prayer.start)
+    and (prayer is not :fajr or new_day.sunrise == old_day.sunrise)
+}
+
+// Any timetable that's sound, given what has been held, keeps the rule above.
+pub proof fn sound_corrections_leave_the_past(
+  was: Timetable,
+  reached: Int,
+  past: Past,
+  now: Timetable,
+) {
+  require was.has_past(past, reached) and past.keeps_figures(was.figures, now.figures)
+  require every prayer: Prayer {
+    timetable.are_best(now.gatherings.get(prayer), now.figures, past, prayer)
+  }
+
+  claim leaves_the_past(was, now, reached)
+
+  prove every prayer: Prayer {
+    every day in 0..now.figures.days.size { is_left_alone(was, now, prayer, day, reached) }
+  }
 }
 
 // Every row is under its own month. The invariants keep this true, so a claim can start from it.
@@ -292,13 +319,9 @@ pub fn State.past_of(self, month: YearMonth, now: Moment) -> Past {
   approval.timetable.past_at(@mosque.minute_reached(month, now), approval.past)
 }
 
-// The figures that approving `typed` would publish.
-pub fn State.in_force(self, typed: Figures, past: Past) -> Figures {
-  if @published(typed.month) is some(current) {
-    past.in_force(typed, current.figures)
-  } else {
-    typed
-  }
+// The figures that approving `typed` for `month` would publish.
+pub fn State.in_force(self, month: YearMonth, typed: Figures, past: Past) -> Figures {
+  if @published(month) is some(current) { past.in_force(typed, current.figures) } else { typed }
 }
 
 // Each prayer's gathering on the day before `month` begins, if that's approved.
