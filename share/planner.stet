@@ -67,12 +67,28 @@ pub spec fn has_fewest_changes(times: [Int], windows: [Window]) -> Bool {
   }
 }
 
+// If the day `first` has just one time to choose from, whether every day up to `last` allows it.
+pub spec fn can_last(windows: [Window], first: Int, last: Int) -> Bool {
+  0 <= first <= last < windows.size
+    and windows[first].earliest == windows[first].latest
+    and every day in first..=last { windows[day].allows(windows[first].earliest) }
+}
+
+spec fn keeps_fixed_times(times: [Int], windows: [Window]) -> Bool {
+  every first: Int {
+    every last: Int {
+      if can_last(windows, first, last) { times[last] == windows[first].earliest }
+    }
+  }
+}
+
 // `carried` is the time on the day before the first, if that's known. The plan begins with it
 // unless that would take an extra change. The last run takes its latest choice if `ends_late`, and
 // every other run its soonest.
 pub fn plan(windows: [Window], carried: Int?, ends_late: Bool = false) -> List<Int> {
   require windows.all(window => window.has_quarter())
   claim fits(result, windows) and has_fewest_changes(result, windows)
+  claim keeps_fixed_times(result, windows)
   claim every other: List<Int> {
     if fits(other, windows) and changes(other) <= changes(result) and other.first() == carried {
       result.first() == carried
@@ -93,6 +109,7 @@ pub fn plan(windows: [Window], carried: Int?, ends_late: Bool = false) -> List<I
 fn longest_runs(windows: [Window], ends_late: Bool) -> List<Int> {
   require windows.all(window => window.has_quarter())
   claim fits(result, windows) and has_fewest_changes(result, windows)
+  claim keeps_fixed_times(result, windows)
 
   if windows.is_empty() { return [] }
   shared = shared_windows(windows)
@@ -105,6 +122,14 @@ fn longest_runs(windows: [Window], ends_late: Bool) -> List<Int> {
     if fits(other, windows) { changes(times) <= changes(other) }
   } by {
     if fits(other, windows) { stays_ahead(windows, shared, times, other, last) }
+  }
+
+  prove every first: Int {
+    every day: Int {
+      if can_last(windows, first, day) { times[day] == windows[first].earliest }
+    }
+  } by {
+    if can_last(windows, first, day) { stays_fixed(windows, shared, first, day) }
   }
 
   times
@@ -184,4 +209,13 @@ proof fn stays_ahead(windows: [Window], shared: [Window], times: [Int], other: [
   claim changes_through(times, day) < changes_through(other, day) or shared[day].allows(other[day])
 
   if day > 0 { stays_ahead(windows, shared, times, other, day - 1) }
+}
+
+// A run that has only one time to share goes on for as long as the days allow that time.
+proof fn stays_fixed(windows: [Window], shared: [Window], first: Int, day: Int) {
+  require can_last(windows, first, day) and shared.size == windows.size
+  require every i in 0..shared.size { is_shared_on(i, shared, windows) }
+  claim shared[day] == windows[first]
+
+  if day > first { stays_fixed(windows, shared, first, day - 1) }
 }

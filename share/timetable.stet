@@ -55,7 +55,8 @@ pub spec fn are_best(times: [Int], figures: Figures, past: Past, prayer: Prayer)
 }
 
 // A correction to the figures moves no gathering, if the published ones are still the best.
-// Otherwise the month begins on the carried time, if any of the best plans does.
+// Otherwise a held time lasts as long as it can, and the month begins on the carried time, if any
+// of the best plans does.
 pub spec fn follows(
   times: [Int],
   figures: Figures,
@@ -67,9 +68,20 @@ pub spec fn follows(
     return times == published
   }
 
-  every other: List<Int> {
+  makes_held_times_last(times, figures, past, prayer) and every other: List<Int> {
     if are_best(other, figures, past, prayer) and other.first() == precedent.carried {
       times.first() == precedent.carried
+    }
+  }
+}
+
+spec fn makes_held_times_last(times: [Int], figures: Figures, past: Past, prayer: Prayer) -> Bool {
+  every first in 0..figures.days.size {
+    every last in first..figures.days.size {
+      if past.held_on(prayer, first) is some(held)
+          and (every day in first..=last { is_allowed(held.time, figures, past, prayer, day) }) {
+        times[last] == held.time
+      }
     }
   }
 }
@@ -110,6 +122,14 @@ fn usable_windows(figures: Figures, past: Past, prayer: Prayer) -> List<Window>?
     }
   } else {
     every times: List<Int> { not are_allowed(times, figures, past, prayer) }
+  }
+
+  claim if result is some(windows) {
+    windows.size == figures.days.size and every day, window in windows {
+      (past.held_on(prayer, day) is none or window.earliest == window.latest) and every time: Int {
+        window.allows(time) == is_allowed(time, figures, past, prayer, day)
+      }
+    }
   }
 
   var windows = List<Window>()

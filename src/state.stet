@@ -315,6 +315,12 @@ pub fn State.has_approved(self, month: YearMonth, typed: Figures) -> Bool {
 
 // What's over in `month`. If that isn't published, it's planned whole.
 pub fn State.past_of(self, month: YearMonth, now: Moment) -> Past {
+  claim if @approvals.row(month.first_day()) is some(row) {
+    row.timetable.has_past(result, @mosque.minute_reached(month, now))
+  } else {
+    result == Past {}
+  }
+
   approval = @approvals.get(month.first_day()) else return Past {}
   approval.timetable.past_at(@mosque.minute_reached(month, now), approval.past)
 }
