@@ -277,10 +277,6 @@ pub proof fn sound_corrections_leave_the_past(
   }
 
   claim leaves_the_past(was, now, reached)
-
-  prove every prayer: Prayer {
-    every day in 0..now.figures.days.size { is_left_alone(was, now, prayer, day, reached) }
-  }
 }
 
 // Every row is under its own month. The invariants keep this true, so a claim can start from it.
