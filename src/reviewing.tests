@@ -177,6 +177,7 @@ test "staff and the imam are told when a gathering has no quarter hour left, unt
     (office, study) = (maryam.open_tab(march_address), imam.open_tab(march_address))
     for tab in [copy office, copy study] {
       expect status_in(tab) == "In progress" and tab.texts(css(".obstacles li")) == [too_late]
+      expect tab.count(css(".blocked")) == 1
     }
 
     expect becomes_true(70s, () => status_in(study) == "Waiting for the imam")

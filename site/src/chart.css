@@ -16,7 +16,7 @@ g:hover .window { fill-opacity: .4 }
 .legend { display: flex; flex-wrap: wrap; gap: .25rem 1.25rem; margin: 0; padding: 0; list-style: none; color: var(--muted-foreground) }
 .legend li { display: flex; align-items: center; gap: .4rem; margin: 0 }
 .key-run { width: 1.25rem; height: 4px; border-radius: 2px; background: var(--primary-text) }
-.key-run.held { height: 0; border-top: 4px dotted var(--muted-foreground); background: none }
+.key-run.held { height: 0; border-radius: 0; border-top: 4px dotted var(--muted-foreground); background: none }
 .key-window { width: .7rem; height: 1rem; border-radius: 2px; background: var(--chart-1); opacity: .25 }
 .key-begins { width: 5px; height: 5px; border-radius: 50%; background: var(--warning-mark) }
 

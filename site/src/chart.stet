@@ -11,7 +11,7 @@ import ../../share/runs { Run }
 const height = 200.0
 
 // One day that has a time.
-data Column { key day: Int, begins: Int, window: Window, is_held: Bool }
+data Column { key day: Int, begins: Int, window: Window, is_held: Bool, is_blocked: Bool }
 
 // The times at the chart's bottom and top, and the minutes between its lines.
 data Scale { low: Int, high: Int, step: Int, days: Int }
@@ -20,12 +20,18 @@ fn Scale.y(self, time: Int) -> F64 { height * F64(@high - time) / F64(@high - @l
 fn Scale.x(self, day: Int, across: F64) -> F64 { 100.0 * (F64(day) + across) / F64(@days) }
 
 fn columns_of(figures: Figures, past: Past, prayer: Prayer) -> List<Column> {
-  List.filled_by(figures.days.size, day => day).filter_map(day => some(Column {
-    day,
-    begins: try figures.days[day].get(prayer.start),
-    window: try past.window(figures, prayer, day),
-    is_held: past.held_on(prayer, day) is not none,
-  }))
+  List.filled_by(figures.days.size, day => day).filter_map(day => {
+    (window, is_held) =
+      (try past.window(figures, prayer, day), past.held_on(prayer, day) is not none)
+    is_blocked = not is_held and not past.rest_of(window, day).has_quarter()
+    some(Column {
+      day,
+      begins: try figures.days[day].get(prayer.start),
+      window,
+      is_held,
+      is_blocked,
+    })
+  })
 }
 
 fn scale_for(columns: [Column], days: Int) -> Scale {
@@ -75,7 +81,7 @@ view DayBar(column: Column, scale: Scale, tip: Text) {
   <g data-tip={tip} class.held={column.is_held}>
     <rect
       class="window"
-      class.blocked={not @window.has_quarter()}
+      class.blocked={column.is_blocked}
       x="{scale.x(column.day, 0.12)}%"
       width="{scale.x(0, 0.76)}%"
       y={@top}
