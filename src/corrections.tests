@@ -190,3 +190,16 @@ test "what has been held goes by the time zone that's set at the time" {
     expect dhuhr_runs() == ["1–9 12:30", "10–31 13:00"]
   })
 }
+
+test "typing over a held day after he has opened the month still has him look again" {
+  play(() => {
+    publish_march()
+    (maryam, imam) = meet_on(9, at(9, 0))
+    change_delay(maryam, :dhuhr, 40, 60)
+    opened = open_month(imam)
+    set_time(maryam, 3, :dhuhr, at(12, 40))
+    expect imam.send(Server.approval.approve(march, opened)) fails e
+      and e.message.starts_with("Staff changed the figures")
+    approve_as_it_is(imam)
+  })
+}
