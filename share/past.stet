@@ -59,6 +59,7 @@ pub fn Past.in_force(self, typed: Figures, published: Figures) -> Figures {
   Figures { ..typed, days }
 }
 
+// Each cell that belongs to a held gathering is the same in both.
 pub spec fn Past.keeps_figures(self, was: Figures, now: Figures) -> Bool {
   every day in 0..min(was.days.size, now.days.size) {
     every mark: Mark {

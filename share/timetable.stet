@@ -184,16 +184,7 @@ pub fn plan(figures: Figures, precedents: ByPrayer<Precedent>, past: Past = Past
 
 // What's over at `minute`, in a timetable that was approved with the past `earlier`.
 pub fn Timetable.past_at(self, minute: Int, earlier: Past) -> Past {
-  claim @has_past(result, minute)
-
-  // Each held gathering keeps the window that it had.
-  claim every prayer: Prayer {
-    every day in 0..@figures.days.size {
-      if result.held_on(prayer, day) is some(held) {
-        held.window == earlier.window(@figures, prayer, day)
-      }
-    }
-  }
+  claim @has_past(result, minute) and @keeps_windows(result, earlier)
 
   held = prayers.for_each(prayer => List.filled_by(@figures.days.size, day => {
     time = try @gatherings.get(prayer).get(day)
@@ -213,6 +204,17 @@ pub spec fn Timetable.has_past(self, past: Past, minute: Int) -> Bool {
         past.held_on(prayer, day)?.time == time
       } else {
         past.held_on(prayer, day) is none
+      }
+    }
+  }
+}
+
+// Each held gathering has the window that it had when this timetable was approved.
+pub spec fn Timetable.keeps_windows(self, past: Past, earlier: Past) -> Bool {
+  every prayer: Prayer {
+    every day in 0..@figures.days.size {
+      if past.held_on(prayer, day) is some(held) {
+        held.window == (earlier.held_on(prayer, day)?.window else @figures.window(prayer, day))
       }
     }
   }

@@ -313,6 +313,7 @@ pub fn State.has_approved(self, month: YearMonth, typed: Figures) -> Bool {
 pub fn State.past_of(self, month: YearMonth, now: Moment) -> Past {
   claim if @approvals.row(month.first_day()) is some(row) {
     row.timetable.has_past(result, @mosque.minute_reached(month, now))
+      and row.timetable.keeps_windows(result, row.past)
   } else {
     result == Past {}
   }
