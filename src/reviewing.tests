@@ -1,12 +1,12 @@
 // Scenes in which the imam reviews a month through the page.
 import test_tabs { BrowserTab, css }
 import server/scenarios { becomes_true, wait }
-import ../share/samples { at }
+import ../share/samples { april, at }
 import ./account { signed_in }
 import ./approval { approve_as_it_is, march_ready, published }
 import ./corrections { dhuhr_runs, meet_on, publish_march, too_late, wait_until }
 import ./main { play }
-import ./worksheets { change_delay, figures_of, set_time }
+import ./worksheets { change_delay, figures_of, fill, set_time }
 
 with scenarios, test_tabs
 
@@ -195,5 +195,26 @@ test "a withdrawal shows him what planning the whole month would move" {
     tab.click("Withdraw it")
     expect tab.texts(css(".stale li"))
       == ["Dhuhr, 1–8 March: 12:30 → 13:00", "The month has been withdrawn."]
+  })
+}
+
+test "once a gathering has been held, he's warned that a withdrawn month is planned whole" {
+  play(() => {
+    publish_march()
+    tab = signed_in("yusuf").open_tab(march_address)
+    tab.click("Withdraw from visitors")
+    expect tab.has_text(css("dialog"), "It would then be planned whole")
+  })
+}
+
+test "he isn't warned of that before the month's first gathering" {
+  play(() => {
+    (maryam, imam) = march_ready()
+    fill(maryam, april)
+    approve_as_it_is(imam, april)
+    tab = imam.open_tab("/months/2027-04")
+    tab.click("Withdraw from visitors")
+    expect tab.has_text(css("dialog"), "Visitors will have no times for this month")
+    expect not tab.has_text(css("dialog"), "planned whole")
   })
 }

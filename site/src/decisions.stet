@@ -32,7 +32,11 @@ pub view Decisions(month: Month) {
   action withdraw() {
     skip if running
 
-    detail = "Visitors will have no times for this month until you approve it again."
+    var detail: Text = "Visitors will have no times for this month until you approve it again."
+    if month.past.has_any() {
+      detail += " It would then be planned whole, so gatherings that have been held may be shown at other times."
+    }
+
     if await dialog.confirm(
       "Withdraw {@title}?",
       detail: detail,
