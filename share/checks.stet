@@ -22,7 +22,7 @@ pub fn obstacles(figures: Figures, prayer: Prayer, past: Past = Past {}) -> List
   for i, day in figures.days {
     window = figures.window(prayer, i) else continue
     begins = day.get(prayer.start) else continue
-    if past.held_on(prayer, i) is not none or past.rest_of(window, i).has_quarter() { continue }
+    if past.held_on(prayer, i) is not none or past.rest_of(window, i).has_choice() { continue }
 
     if window.first_quarter() < past.soonest_on(i) {
       reasons.push(too_late(figures, prayer, i))
@@ -86,8 +86,8 @@ pub fn saving(typed: Figures, prayer: Prayer, past: Past = Past {}) -> Saving? {
 
 fn changes_with(figures: Figures, past: Past, prayer: Prayer, delay: Delay) -> Int? {
   tried = figures.with_delay(prayer, delay)
-  times = try timetable.plan_prayer(tried, prayer, Precedent {}, past: past)
-  planner.changes(times) - planner.changes(past.held_times(prayer))
+  planned = try timetable.plan_prayer(tried, prayer, Precedent {}, past: past)
+  planner.changes(planned) - planner.changes(past.held_gatherings(prayer))
 }
 
 // A time that may be a slip of the finger. It doesn't stop the month from being approved.

@@ -49,10 +49,10 @@ pub fn in_gatherings(was: Timetable, now: Timetable) -> List<Text> {
   var lines = List<Text>()
   month = calendar.month_name(now.figures.month)
   for prayer in Prayer.all {
-    (old_times, new_times) = (was.gatherings.get(prayer), now.gatherings.get(prayer))
-    for run in runs.of(new_times) {
-      for part in runs.of(old_times[run.first_day..run.last_day + 1]) {
-        if part.time == run.time { continue }
+    (old_ones, new_ones) = (was.gatherings.get(prayer), now.gatherings.get(prayer))
+    for run in runs.of(new_ones) {
+      for part in runs.of(old_ones[run.first_day..run.last_day + 1]) {
+        if part.gathering == run.gathering { continue }
         days = Run {
           ..part,
           first_day: run.first_day + part.first_day,
@@ -60,7 +60,7 @@ pub fn in_gatherings(was: Timetable, now: Timetable) -> List<Text> {
         }
 
         lines.push(
-          "{prayer.title}, {days.dates()} {month}: {clock.text(part.time)} → {clock.text(run.time)}"
+          "{prayer.title}, {days.dates()} {month}: {part.gathering.text()} → {run.gathering.text()}"
         )
       }
     }

@@ -1,4 +1,4 @@
-import ./samples { at, no_precedents, sample }
+import ./samples { at, no_precedents, sample, sharing }
 
 test "each figure that differs gets a line" {
   var changed = sample().with_delay(:asr, Delay { shortest: 15, longest: 55 })
@@ -18,8 +18,8 @@ test "each figure that differs gets a line" {
 test "gatherings that move are grouped by their dates" {
   was = timetable.plan(sample(), no_precedents) else panic("the sample is complete")
   var now = copy was
-  now.gatherings.fajr[15] = at(4, 45)
-  now.gatherings.asr = List.filled(31, at(16, 15))
+  now.gatherings.fajr[15] = :shared(at(4, 45))
+  now.gatherings.asr = sharing(31, at(16, 15))
   expect in_gatherings(was, now) == [
     "Fajr, 16 March: 05:15 → 04:45",
     "Asr, 1–26 March: 16:00 → 16:15",

@@ -1,6 +1,7 @@
 // What staff type in for a month, and the windows that follow from it.
 import time { Date, YearMonth }
 import ./clock { Minute }
+import ./gathering { Gathering }
 import ./planner { Window }
 import ./prayers { ByPrayer, Mark, Prayer }
 
@@ -92,6 +93,14 @@ pub fn Figures.window(self, prayer: Prayer, day: Int) -> Window? {
   var latest = begins + delay.longest
   if @end_of(prayer, day) is some((_, ends)) { latest = min(latest, ends - 1) }
   Window { earliest: begins + delay.shortest, latest }
+}
+
+// The clock time of a gathering on that day.
+pub fn Figures.time_of(self, gathering: Gathering, prayer: Prayer, day: Int) -> Int? {
+  match gathering {
+    :shared(time) => time
+    :following(minutes) => (try (try @days.get(day)).get(prayer.start)) + minutes
+  }
 }
 
 pub fn Figures.with_delay(take self, prayer: Prayer, delay: Delay) -> Figures {

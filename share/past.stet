@@ -1,11 +1,14 @@
 // The part of a published month that's over, which a correction has to leave alone.
 import ./clock { minutes_a_day }
 import ./figures { Figures }
+import ./gathering { Gathering }
 import ./planner { Window }
 import ./prayers { ByPrayer, Mark, Prayer }
 
 // A gathering that has been held, and the window that it was approved under.
 pub data Held { time: Int, window: Window }
+
+pub fn Held.gathering(self) -> Gathering { @window.gathering_at(@time) }
 
 // The mosque's clock has passed every minute of the month before `minute`. `held` goes by day, and
 // has none for a gathering that's to come. A month that isn't published has `Past {}`.
@@ -25,11 +28,13 @@ pub fn Past.rest_of(self, window: Window, day: Int) -> Window {
 pub fn Past.held_on(self, prayer: Prayer, day: Int) -> Held? { try @held.get(prayer).get(day) }
 
 // Gatherings are held in order, so these are the month's first days.
-pub fn Past.held_times(self, prayer: Prayer) -> List<Int> {
-  @held.get(prayer).filter_map(held => held?.time)
+pub fn Past.held_gatherings(self, prayer: Prayer) -> List<Gathering> {
+  @held.get(prayer).filter_map(held => held?.gathering())
 }
 
-pub fn Past.has_any(self) -> Bool { Prayer.all.any(prayer => not @held_times(prayer).is_empty()) }
+pub fn Past.has_any(self) -> Bool {
+  Prayer.all.any(prayer => not @held_gatherings(prayer).is_empty())
+}
 
 // Whether this cell of the figures belongs to a gathering that has been held.
 pub fn Past.fixes(self, mark: Mark, day: Int) -> Bool { @held_on(mark.prayer(), day) is not none }

@@ -25,7 +25,7 @@ pub fn Approved.corrected(self, typed: Figures, date: Int, minute: Int) -> Appro
 
 fn runs_of(month: Approved?, prayer: Prayer) -> List<Text> {
   runs.of(month?.timetable.gatherings.get(prayer) else [])
-    .map(run => "{run.dates()} {clock.text(run.time)}")
+    .map(run => "{run.dates()} {run.gathering.text()}")
 }
 
 pub fn with_dhuhr_delay(shortest: Int, longest: Int) -> Figures {
@@ -33,15 +33,15 @@ pub fn with_dhuhr_delay(shortest: Int, longest: Int) -> Figures {
 }
 
 test "a gathering is held once the clock is past its minute" {
-  expect approved(steady()).past_on(9, at(12, 30)).held_times(:dhuhr).size == 8
-  expect approved(steady()).past_on(9, at(12, 31)).held_times(:dhuhr).size == 9
+  expect approved(steady()).past_on(9, at(12, 30)).held_gatherings(:dhuhr).size == 8
+  expect approved(steady()).past_on(9, at(12, 31)).held_gatherings(:dhuhr).size == 9
 }
 
 test "an Isha after midnight isn't held until then, though its day is over" {
   var late = steady()
   for edit day in late.days { day.isha = at(23, 55) }
-  expect approved(late).past_on(10, at(0, 15)).held_times(:isha).size == 8
-  expect approved(late).past_on(10, at(0, 16)).held_times(:isha).size == 9
+  expect approved(late).past_on(10, at(0, 15)).held_gatherings(:isha).size == 8
+  expect approved(late).past_on(10, at(0, 16)).held_gatherings(:isha).size == 9
 }
 
 test "the last held time lasts as long as it can" {
@@ -118,6 +118,10 @@ fn fewest_by_search(windows: [Window], first: Int, before: Int?, now: Int) -> In
   costs.filter(cost => cost < impossible).min()
 }
 
+fn dhuhr_times(month: Timetable) -> List<Int> {
+  List.filled_by(31, day => month.time_of(:dhuhr, day) else panic("it's planned"))
+}
+
 test "through any corrections, what's held stays, and the rest has the fewest changes" (
   corrections: List<Correction>,
 ) {
@@ -132,33 +136,36 @@ test "through any corrections, what's held stays, and the rest has the fewest ch
     })
 
     (was, now) = (copy published.timetable, (it.date - 1) * 1440 + at(12, 10) + it.near)
-    old_times = was.gatherings.dhuhr
+    old_times = dhuhr_times(was)
     held = if old_times[it.date - 1] < now % 1440 { it.date } else { it.date - 1 }
     fewest = fewest_by_search(windows, held, old_times[..held].last(), now)
     outcome = published.corrected(typed, it.date, now % 1440)
     expect (outcome is none) == (fewest is none)
     published = outcome else continue
 
-    times = published.timetable.gatherings.dhuhr
+    (times, gatherings) = (dhuhr_times(published.timetable), published.timetable.gatherings.dhuhr)
     expect times[..held] == old_times[..held]
-    expect planner.changes(times[max(held - 1, 0)..]) == fewest
+    expect planner.changes(gatherings[max(held - 1, 0)..]) == fewest
     for day, time in times {
       if day >= held { approved_under[day] = windows[day] }
       shown = if day < held { was.figures } else { typed }
       expect published.timetable.figures.days[day] == shown.days[day]
       expect published.past.window(published.timetable.figures, :dhuhr, day) == approved_under[day]
-      expect approved_under[day].allows(time) and (day < held or day * 1440 + time >= now)
+      expect approved_under[day].allows(gatherings[day])
+        and (day < held or day * 1440 + time >= now)
     }
 
-    is_old_open = List.filled_by(31, day => day < held or windows[day].allows(old_times[day]))
-    if not is_old_open.has(false) and planner.changes(old_times) == planner.changes(times) {
+    is_old_open =
+      List.filled_by(31, day => day < held or windows[day].allows(was.gatherings.dhuhr[day]))
+    if not is_old_open.has(false)
+        and planner.changes(was.gatherings.dhuhr) == planner.changes(gatherings) {
       expect times == old_times
     } else {
       for day in max(held, 1)..31 {
         if held > 0
             and times[day - 1] == times[held - 1]
             and times[held..day].all(time => time == times[held - 1]) {
-          can_last = windows[day].allows(times[day - 1]) and day * 1440 + times[day - 1] >= now
+          can_last = windows[day].allows(gatherings[day - 1]) and day * 1440 + times[day - 1] >= now
           expect (times[day] == times[day - 1]) == can_last
         }
       }

@@ -1,40 +1,47 @@
-// The runs of days that share a gathering time.
+// The runs of days that have the same gathering.
+import ./gathering { Gathering }
 
-pub data Run { first_day: Int, last_day: Int, time: Int }
+pub data Run { first_day: Int, last_day: Int, gathering: Gathering }
 
-// The first day after `day` whose time is different, if there is one.
-pub fn next_change(times: [Int], day: Int) -> Int? {
-  require 0 <= day < times.size
-  claim if result is some(found) { day < found < times.size and times[found] != times[day] }
-  claim every between in day..(result else times.size) { times[between] == times[day] }
+// The first day after `day` whose gathering is different, if there is one.
+pub fn next_change(gatherings: [Gathering], day: Int) -> Int? {
+  require 0 <= day < gatherings.size
+  claim if result is some(found) {
+    day < found < gatherings.size and gatherings[found] != gatherings[day]
+  }
 
-  for later in day + 1..times.size {
-    if times[later] != times[day] { return later }
+  claim every between in day..(result else gatherings.size) {
+    gatherings[between] == gatherings[day]
+  }
+
+  for later in day + 1..gatherings.size {
+    if gatherings[later] != gatherings[day] { return later }
   }
 
   none
 }
 
-pub fn of(times: [Int]) -> List<Run> {
-  claim are_runs_up_to(times.size, result, times)
+pub fn of(gatherings: [Gathering]) -> List<Run> {
+  claim are_runs_up_to(gatherings.size, result, gatherings)
 
   var runs = List<Run>(), first_day = 0
-  while first_day < times.size {
-    end = next_change(times, first_day) else times.size
-    runs.push(Run { first_day, last_day: end - 1, time: times[first_day] })
+  while first_day < gatherings.size {
+    end = next_change(gatherings, first_day) else gatherings.size
+    runs.push(Run { first_day, last_day: end - 1, gathering: gatherings[first_day] })
     first_day = end
   }
 
   runs
 }
 
-// The runs cover the days before `end` in order, and each lasts for just as long as its time does.
-spec fn are_runs_up_to(end: Int, runs: [Run], times: [Int]) -> Bool {
+// The runs cover the days before `end` in order, and each lasts for just as long as its gathering
+// does.
+spec fn are_runs_up_to(end: Int, runs: [Run], gatherings: [Gathering]) -> Bool {
   (runs.last()?.last_day else -1) == end - 1 and every i, run in runs {
     run.first_day == (if i == 0 { 0 } else { runs[i - 1].last_day + 1 })
-      and 0 <= run.first_day <= run.last_day < times.size
-      and times.get(run.last_day + 1) != run.time
-      and every day in run.first_day..=run.last_day { times[day] == run.time }
+      and 0 <= run.first_day <= run.last_day < gatherings.size
+      and gatherings.get(run.last_day + 1) != run.gathering
+      and every day in run.first_day..=run.last_day { gatherings[day] == run.gathering }
   }
 }
 
@@ -54,5 +61,6 @@ pub fn changes_text(count: Int) -> Text {
 
 expect of([]) == []
 
-expect of([15, 15, 30, 15]).map(run => (run.dates(), run.time))
-  == [("1–2", 15), ("3", 30), ("4", 15)]
+expect of([:shared(15), :shared(15), :following(15), :shared(15)])
+    .map(run => "{run.dates()} {run.gathering.text()}")
+  == ["1–2 00:15", "3 15 minutes after it begins", "4 00:15"]

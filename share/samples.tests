@@ -1,6 +1,7 @@
 // A month of figures that's simple enough to plan by hand, for the tests to share.
 import time { YearMonth }
 import ./figures { Day, Figures }
+import ./gathering { Gathering }
 import ./prayers
 import ./timetable { Precedent }
 
@@ -10,6 +11,11 @@ pub const april = YearMonth { year: 2027, month: 4 }
 pub const no_precedents = prayers.for_each(_ => Precedent {})
 
 pub fn at(hour: Int, minute: Int) -> Int { hour * 60 + minute }
+
+// So many days in a row that share this time.
+pub fn sharing(days: Int, time: Int) -> List<Gathering> {
+  List.filled(days, Gathering.shared(time))
+}
 
 // With the usual delays, the gatherings are as follows, by date.
 //

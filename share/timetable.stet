@@ -1,28 +1,64 @@
 // A month's gatherings, worked out from its figures.
+import bytes { Bytes }
 import ./clock { minutes_a_day }
 import ./figures { Figures }
+import ./gathering { Gathering }
 import ./past { Held, Past }
 import ./planner { Window, changes }
 import ./prayers { ByPrayer, Prayer }
 
-// Each prayer has a gathering time for each day.
-pub data Timetable { figures: Figures, gatherings: ByPrayer<List<Int>> }
+// Each prayer has a gathering for each day.
+pub data Timetable { figures: Figures, gatherings: ByPrayer<List<Gathering>> }
+
+pub Timetable is Bytes<bytes.InStore> {
+  version = 2
+
+  fn upgrade(take old: TimetableV1) -> Timetable {
+    gatherings =
+      prayers.for_each(prayer => old.gatherings.get(prayer).map(time => Gathering.shared(time)))
+    Timetable { figures: old.figures, gatherings }
+  }
+}
+
+// As it was saved when every gathering was shared.
+data TimetableV1 { figures: Figures, gatherings: ByPrayer<List<Int>> }
+
+pub TimetableV1 is Bytes<bytes.InStore>
+
+pub fn Timetable.time_of(self, prayer: Prayer, day: Int) -> Int? {
+  @figures.time_of(try @gatherings.get(prayer).get(day), prayer, day)
+}
 
 // What worshippers have already been told about one prayer. It only decides between plans that are
-// equally good. `carried` is the time on the day before the month, and `published` is the month's
-// own times, if it has been approved before.
-pub data Precedent { carried: Int? = none, published: List<Int>? = none }
+// equally good. `carried` is the gathering on the day before the month, and `published` has the
+// month's own, if it has been approved before.
+pub data Precedent { carried: Gathering? = none, published: List<Gathering>? = none }
 
 // The rules for one gathering, written without the code that works out the windows. One that has
 // been held stays in the window that it had, and one that's to come is at a time that hasn't
 // passed.
-spec fn is_allowed(time: Int, figures: Figures, past: Past, prayer: Prayer, i: Int) -> Bool {
+spec fn is_allowed(
+  gathering: Gathering,
+  figures: Figures,
+  past: Past,
+  prayer: Prayer,
+  i: Int,
+) -> Bool {
   (day, delay) = (figures.days[i], figures.delays.get(prayer))
   next_day = if i + 1 < figures.days.size { figures.days[i + 1] } else { day }
   begins = day.get(prayer.start) else return false
+  time = match gathering {
+    :shared(shared_time) => shared_time
+    :following(minutes) => begins + minutes
+  }
+
   has_passed = i * 24 * 60 + time < past.minute
   if past.held_on(prayer, i) is some(held) {
-    return time == held.time and held.window.allows(time) and begins <= time and has_passed
+    return time == held.time
+      and held.window.allows(gathering)
+      and held.window.earliest <= time <= held.window.latest
+      and begins <= time
+      and has_passed
   }
 
   is_in_time = match prayer {
@@ -33,7 +69,8 @@ spec fn is_allowed(time: Int, figures: Figures, past: Past, prayer: Prayer, i: I
     :isha => is_before(time - 24 * 60, next_day.fajr)
   }
 
-  time % 15 == 0
+  gathering is :shared(_)
+    and time % 15 == 0
     and begins + delay.shortest <= time <= begins + delay.longest
     and is_in_time
     and not has_passed
@@ -43,70 +80,82 @@ spec fn is_before(time: Int, limit: Int?) -> Bool {
   if limit is some(end) { time < end } else { true }
 }
 
-spec fn are_allowed(times: [Int], figures: Figures, past: Past, prayer: Prayer) -> Bool {
-  times.size == figures.days.size
-    and every i in 0..figures.days.size { is_allowed(times[i], figures, past, prayer, i) }
+spec fn are_allowed(chosen: [Gathering], figures: Figures, past: Past, prayer: Prayer) -> Bool {
+  chosen.size == figures.days.size
+    and every i in 0..figures.days.size { is_allowed(chosen[i], figures, past, prayer, i) }
 }
 
-pub spec fn are_best(times: [Int], figures: Figures, past: Past, prayer: Prayer) -> Bool {
-  are_allowed(times, figures, past, prayer) and every other: List<Int> {
-    if are_allowed(other, figures, past, prayer) { changes(times) <= changes(other) }
+pub spec fn are_best(chosen: [Gathering], figures: Figures, past: Past, prayer: Prayer) -> Bool {
+  are_allowed(chosen, figures, past, prayer) and every other: List<Gathering> {
+    if are_allowed(other, figures, past, prayer) { changes(chosen) <= changes(other) }
   }
 }
 
 // A correction to the figures moves no gathering, if the published ones are still the best.
 // Otherwise a held time lasts as long as it can, and the month begins on the carried time, if any
 // of the best plans does.
-pub spec fn follows(
-  times: [Int],
+pub spec fn keeps_precedent(
+  chosen: [Gathering],
   figures: Figures,
   past: Past,
   prayer: Prayer,
   precedent: Precedent,
 ) -> Bool {
   if precedent.published is some(published) and are_best(published, figures, past, prayer) {
-    return times == published
+    return chosen == published
   }
 
-  makes_held_times_last(times, figures, past, prayer) and every other: List<Int> {
+  makes_held_times_last(chosen, figures, past, prayer) and every other: List<Gathering> {
     if are_best(other, figures, past, prayer) and other.first() == precedent.carried {
-      times.first() == precedent.carried
+      chosen.first() == precedent.carried
     }
   }
 }
 
-spec fn makes_held_times_last(times: [Int], figures: Figures, past: Past, prayer: Prayer) -> Bool {
+spec fn makes_held_times_last(
+  chosen: [Gathering],
+  figures: Figures,
+  past: Past,
+  prayer: Prayer,
+) -> Bool {
   every first in 0..figures.days.size {
     every last in first..figures.days.size {
       if past.held_on(prayer, first) is some(held)
-          and (every day in first..=last { is_allowed(held.time, figures, past, prayer, day) }) {
-        times[last] == held.time
+          and (every day in first..=last {
+            is_allowed(:shared(held.time), figures, past, prayer, day)
+          }) {
+        chosen[last] == :shared(held.time)
       }
     }
   }
 }
 
-// One prayer's gatherings. It's none only if no times could keep the rules. For a correction,
+// One prayer's gatherings. It's none only if none could keep the rules. For a correction,
 // `figures` are those in force.
 pub fn plan_prayer(
   figures: Figures,
   prayer: Prayer,
   precedent: Precedent,
   past: Past = Past {},
-) -> List<Int>? {
-  claim if result is some(times) {
-    are_best(times, figures, past, prayer) and follows(times, figures, past, prayer, precedent)
+) -> List<Gathering>? {
+  claim if result is some(chosen) {
+    are_best(chosen, figures, past, prayer)
+      and keeps_precedent(chosen, figures, past, prayer, precedent)
   } else {
-    every other: List<Int> { not are_allowed(other, figures, past, prayer) }
+    every other: List<Gathering> { not are_allowed(other, figures, past, prayer) }
   }
 
   // Nobody is called to a prayer before it has begun.
-  claim if result is some(times) {
-    every i, day in figures.days { day.get(prayer.start) is some(begins) and begins <= times[i] }
+  claim if result is some(chosen) {
+    every i, day in figures.days {
+      day.get(prayer.start) is some(begins)
+        and figures.time_of(chosen[i], prayer, i) is some(time)
+        and begins <= time
+    }
   }
 
-  if precedent.published is some(times) and is_sound_for(times, figures, past, prayer) {
-    return times
+  if precedent.published is some(chosen) and is_sound_for(chosen, figures, past, prayer) {
+    return chosen
   }
 
   windows = try usable_windows(figures, past, prayer)
@@ -114,28 +163,29 @@ pub fn plan_prayer(
   planner.plan(windows, precedent.carried, ends_late: ends_late)
 }
 
-// It's none if a day has no time yet, or no quarter hour in its window.
+// It's none if a day has no time yet, or its window allows nothing.
 fn usable_windows(figures: Figures, past: Past, prayer: Prayer) -> List<Window>? {
   claim if result is some(windows) {
-    windows.all(window => window.has_quarter()) and every times: List<Int> {
-      planner.fits(times, windows) == are_allowed(times, figures, past, prayer)
+    windows.all(window => window.has_choice()) and every chosen: List<Gathering> {
+      planner.fits(chosen, windows) == are_allowed(chosen, figures, past, prayer)
     }
   } else {
-    every times: List<Int> { not are_allowed(times, figures, past, prayer) }
+    every chosen: List<Gathering> { not are_allowed(chosen, figures, past, prayer) }
   }
 
   claim if result is some(windows) {
     windows.size == figures.days.size and every day, window in windows {
-      (past.held_on(prayer, day) is none or window.earliest == window.latest) and every time: Int {
-        window.allows(time) == is_allowed(time, figures, past, prayer, day)
-      }
+      (past.held_on(prayer, day) is none or window.earliest == window.latest)
+        and every gathering: Gathering {
+          window.allows(gathering) == is_allowed(gathering, figures, past, prayer, day)
+        }
     }
   }
 
   var windows = List<Window>()
   for day in 0..figures.days.size {
     window = try choices_on(figures, past, prayer, day)
-    if not window.has_quarter() { return none }
+    if not window.has_choice() { return none }
     windows.push(window)
   }
 
@@ -147,11 +197,12 @@ fn usable_windows(figures: Figures, past: Past, prayer: Prayer) -> List<Window>?
 fn choices_on(figures: Figures, past: Past, prayer: Prayer, day: Int) -> Window? {
   held = past.held_on(prayer, day) else return past.rest_of(try figures.window(prayer, day), day)
   begins = try figures.days[day].get(prayer.start)
-  if not (held.window.allows(held.time) and begins <= held.time < past.soonest_on(day)) {
-    return none
-  }
+  is_as_approved = held.window.allows(held.gathering())
+    and held.window.earliest <= held.time <= held.window.latest
+    and figures.time_of(held.gathering(), prayer, day) == held.time
+  if not (is_as_approved and begins <= held.time < past.soonest_on(day)) { return none }
 
-  Window { earliest: held.time, latest: held.time }
+  Window { ..held.window, earliest: held.time, latest: held.time }
 }
 
 pub fn plan(figures: Figures, precedents: ByPrayer<Precedent>, past: Past = Past {}) -> Timetable? {
@@ -161,13 +212,13 @@ pub fn plan(figures: Figures, precedents: ByPrayer<Precedent>, past: Past = Past
     }
   } else {
     any prayer: Prayer {
-      every other: List<Int> { not are_allowed(other, figures, past, prayer) }
+      every other: List<Gathering> { not are_allowed(other, figures, past, prayer) }
     }
   }
 
   claim if result is some(planned) {
     every prayer: Prayer {
-      follows(planned.gatherings.get(prayer), figures, past, prayer, precedents.get(prayer))
+      keeps_precedent(planned.gatherings.get(prayer), figures, past, prayer, precedents.get(prayer))
     }
   }
 
@@ -187,7 +238,7 @@ pub fn Timetable.past_at(self, minute: Int, earlier: Past) -> Past {
   claim @has_past(result, minute) and @keeps_windows(result, earlier)
 
   held = prayers.for_each(prayer => List.filled_by(@figures.days.size, day => {
-    time = try @gatherings.get(prayer).get(day)
+    time = try @time_of(prayer, day)
     if time >= minute - day * minutes_a_day { return none }
     window = earlier.window(@figures, prayer, day) else panic("an approved day has every time")
     some(Held { time, window })
@@ -200,7 +251,7 @@ pub fn Timetable.past_at(self, minute: Int, earlier: Past) -> Past {
 pub spec fn Timetable.has_past(self, past: Past, minute: Int) -> Bool {
   past.minute == minute and every prayer: Prayer {
     every day in 0..@figures.days.size {
-      if @gatherings.get(prayer).get(day) is some(time) and day * 24 * 60 + time < minute {
+      if @time_of(prayer, day) is some(time) and day * 24 * 60 + time < minute {
         past.held_on(prayer, day)?.time == time
       } else {
         past.held_on(prayer, day) is none
@@ -242,14 +293,15 @@ pub proof fn nobody_is_called_late(
   require past.held_on(prayer, day) is none
   require day < later_day or Int(prayer) < Int(later_prayer)
   claim timetable.figures.days[later_day].get(later_prayer.start) is some(begins)
-    and timetable.gatherings.get(prayer)[day] < (later_day - day) * 24 * 60 + begins
+    and timetable.time_of(prayer, day) is some(time)
+    and time < (later_day - day) * 24 * 60 + begins
 }
 
-fn is_sound_for(times: [Int], figures: Figures, past: Past, prayer: Prayer) -> Bool {
-  claim result == are_best(times, figures, past, prayer)
+fn is_sound_for(chosen: [Gathering], figures: Figures, past: Past, prayer: Prayer) -> Bool {
+  claim result == are_best(chosen, figures, past, prayer)
 
   windows = usable_windows(figures, past, prayer) else return false
-  planner.fits(times, windows) and changes(times) <= changes(planner.plan(windows, none))
+  planner.fits(chosen, windows) and changes(chosen) <= changes(planner.plan(windows, none))
 }
 
 pub fn Timetable.change_count(self) -> Int {

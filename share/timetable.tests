@@ -1,9 +1,9 @@
 import ./figures { Delay }
 import ./prayers
-import ./samples { at, no_precedents, sample, short_nights }
+import ./samples { at, no_precedents, sample, short_nights, sharing }
 
-fn repeated(runs: [(Int, Int)]) -> List<Int> {
-  runs.flat_map(((days, time)) => List.filled(days, time))
+fn repeated(runs: [(Int, Int)]) -> List<Gathering> {
+  runs.flat_map(((days, time)) => sharing(days, time))
 }
 
 fn planned() -> Timetable {
@@ -35,9 +35,11 @@ test "a window with no quarter hour in it isn't stretched" {
 test "Fajr gathers before sunrise, however long its delay may be" {
   var typed = sample()
   typed.delays.fajr = Delay { shortest: 60, longest: 240 }
-  times = plan_prayer(typed, :fajr, Precedent { carried: at(7, 0) })
+  times = plan_prayer(typed, :fajr, Precedent { carried: :shared(at(7, 0)) })
     else panic("there's room before sunrise")
-  for i, day in typed.days { expect times[i] < (day.sunrise else 0) }
+  for i, day in typed.days {
+    expect times[i] is :shared(time) and time < (day.sunrise else 0)
+  }
 }
 
 test "a day whose prayers are out of order has no timetable" {
@@ -49,16 +51,16 @@ test "a day whose prayers are out of order has no timetable" {
 test "Isha can gather after midnight" {
   var typed = sample()
   for edit day in typed.days { day.isha = at(23, 55) }
-  expect plan_prayer(typed, :isha, Precedent {}) == some(List.filled(31, at(24, 15)))
+  expect plan_prayer(typed, :isha, Precedent {}) == sharing(31, at(24, 15))
 }
 
 test "a timetable isn't sound with a time outside its window, or a needless change" {
   expect planned().is_sound()
   var altered = planned()
   altered.gatherings.dhuhr = each(
-    List.filled(31, at(12, 15)),
-    List.filled(31, at(12, 31)),
-    List.filled(30, at(12, 30)),
+    sharing(31, at(12, 15)),
+    sharing(31, at(12, 31)),
+    sharing(30, at(12, 30)),
     repeated([(15, at(12, 30)), (16, at(12, 45))]),
   )
   expect not altered.is_sound()
@@ -77,7 +79,7 @@ test "Isha may gather in the minute before Fajr, but not in the same one" {
   typed.days[9].isha = at(25, 20)
   expect plan_prayer(typed, :isha, Precedent {}) is none
   typed.days[10].fajr = at(1, 31)
-  expect plan_prayer(typed, :isha, Precedent {}) is some(times) and times[9] == at(25, 30)
+  expect plan_prayer(typed, :isha, Precedent {}) is some(times) and times[9] == :shared(at(25, 30))
 }
 
 test "on the month's last night, that day's own Fajr stands in for the next" {
@@ -91,11 +93,19 @@ test "each prayer carries over its own time, unless its published gatherings are
   // These two could be at any of three times all month, with no change.
   var typed = sample(), precedents = no_precedents
   typed.delays.isha = Delay { shortest: 10, longest: 80 }
-  precedents.dhuhr.carried = at(13, 0)
-  precedents.isha.carried = at(20, 15)
+  precedents.dhuhr.carried = :shared(at(13, 0))
+  precedents.isha.carried = :shared(at(20, 15))
   expect plan(typed, precedents) is some(it)
-    and (it.gatherings.dhuhr[0], it.gatherings.isha[0]) == (at(13, 0), at(20, 15))
+    and (it.gatherings.dhuhr[0], it.gatherings.isha[0]) == (:shared(at(13, 0)), :shared(at(20, 15)))
 
-  precedents.dhuhr.published = List.filled(31, at(12, 45))
+  precedents.dhuhr.published = sharing(31, at(12, 45))
   expect plan(typed, precedents)?.gatherings.dhuhr == precedents.dhuhr.published
+}
+
+test "a timetable that was saved as clock times loads with the same gatherings" {
+  month = planned()
+  times = prayers.for_each(prayer => List.filled_by(31, day => month.time_of(prayer, day) else 0))
+  var saved = List<u8>()
+  bytes.write_row(TimetableV1 { figures: sample(), gatherings: times }, edit saved)
+  expect bytes.read_row<Timetable>(saved) == month
 }

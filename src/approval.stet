@@ -7,6 +7,7 @@ import ../share/calendar
 import ../share/checks
 import ../share/clock
 import ../share/figures { Day }
+import ../share/gathering { Gathering }
 import ../share/prayers { ByPrayer, Prayer }
 import ../share/timetable { Precedent, Timetable }
 import ./access
@@ -15,7 +16,7 @@ import ./state { Approval, Remark, RemarkText, Stamp, State, Worksheet }
 // A month as the imam opened it. The revision stands for the typed figures, and `kept_days` has any
 // day that would be published otherwise, since it has been held. Time passing can alter those and
 // the gatherings, which approving the month before can move too.
-pub data Proposal { revision: Int, gatherings: ByPrayer<List<Int>>, kept_days: List<Day?> }
+pub data Proposal { revision: Int, gatherings: ByPrayer<List<Gathering>>, kept_days: List<Day?> }
 
 pub fn proposal_of(worksheet: Worksheet, planned: Timetable) -> Proposal {
   kept_days = List.filled_by(planned.figures.days.size, i => {
@@ -72,10 +73,10 @@ export mutation approve(
       and every i, day in saved.days { day == (opened.value.kept_days[i] else typed.days[i]) }
   }
 
-  // Among the best plans, it publishes one that follows what worshippers have already been told.
+  // Among the best plans, it publishes one that keeps to what worshippers have already been told.
   claim if succeeds {
     db.approvals.row(month.first_day())?.timetable is some(saved) and every prayer: Prayer {
-      timetable.follows(
+      timetable.keeps_precedent(
         saved.gatherings.get(prayer),
         saved.figures,
         (old db).past_of(month, now),

@@ -2,7 +2,7 @@ import calls { Edit, ExportCall }
 import tasks
 import test_tabs { css }
 import server/scenarios { TestClient, anonymous, wait }
-import ../share/samples { april, at, march, short_nights }
+import ../share/samples { april, at, march, short_nights, sharing }
 import ./account { signed_in }
 import ./main { play }
 import ./months
@@ -24,7 +24,7 @@ pub fn open_month(viewer: TestClient, month: YearMonth = march) -> Seen<Proposal
   Seen.of(viewer.send(Server.months.one(month)).proposal else panic("it isn't ready"))
 }
 
-pub fn published(viewer: TestClient, month: YearMonth = march) -> ByPrayer<List<Int>>? {
+pub fn published(viewer: TestClient, month: YearMonth = march) -> ByPrayer<List<Gathering>>? {
   viewer.send(Server.months.one(month)).published?.timetable.gatherings
 }
 
@@ -48,7 +48,7 @@ test "what's published is what the imam opened, until he approves a change" {
     change_delay(maryam, :dhuhr, 45, 60)
     expect published(imam) == opened.value.gatherings
     approve_as_it_is(imam)
-    expect published(imam)?.dhuhr == some(List.filled(31, at(13, 0)))
+    expect published(imam)?.dhuhr == sharing(31, at(13, 0))
   })
 }
 
@@ -115,7 +115,7 @@ test "times that a caller makes up aren't published, and nor is an unfinished mo
   play(() => {
     (_, imam) = march_ready()
     var forged = copy open_month(imam).value
-    forged.gatherings.dhuhr = List.filled(31, at(12, 45))
+    forged.gatherings.dhuhr = sharing(31, at(12, 45))
     expect imam.send(Server.approval.approve(march, Seen.of(forged))) fails e
       and e.code == "changed_elsewhere"
     forged.revision = 0
@@ -195,11 +195,11 @@ test "a month begins with the approved time that the last one ended on, and he's
     (maryam, imam) = march_ready()
     fill(maryam, april)
     opened = open_month(imam, april)
-    expect opened.value.gatherings.dhuhr == List.filled(30, at(12, 30))
+    expect opened.value.gatherings.dhuhr == sharing(30, at(12, 30))
     approve_late_dhuhr(maryam, imam)
     expect imam.send(Server.approval.approve(april, opened)) fails e
       and e.message.starts_with("The gatherings have moved")
-    expect open_month(imam, april).value.gatherings.dhuhr == List.filled(30, at(13, 0))
+    expect open_month(imam, april).value.gatherings.dhuhr == sharing(30, at(13, 0))
   })
 }
 
@@ -208,7 +208,7 @@ test "a correction keeps the published gatherings if they're still the best" {
     (maryam, imam) = march_ready()
     approve_late_dhuhr(maryam, imam)
     change_delay(maryam, :dhuhr, 15, 60)
-    expect open_month(imam).value.gatherings.dhuhr == List.filled(31, at(13, 0))
+    expect open_month(imam).value.gatherings.dhuhr == sharing(31, at(13, 0))
   })
 }
 
@@ -234,7 +234,7 @@ test "a month's last Isha can't run into the next one's first Fajr, whichever is
 
     change_delay(maryam, :isha, 10, 30)
     for month in [march, april] { approve_as_it_is(imam, month) }
-    expect published(imam)?.isha.last() == at(25, 0)
+    expect published(imam)?.isha.last() == some(:shared(at(25, 0)))
   })
 }
 
@@ -242,7 +242,7 @@ test "the last Isha may gather a minute before that Fajr" {
   play(() => {
     (_, imam) = meet_at(at(1, 16))
     for month in each([march, april], [april, march]) { approve_as_it_is(imam, month) }
-    expect published(imam)?.isha.last() == at(25, 15)
+    expect published(imam)?.isha.last() == some(:shared(at(25, 15)))
   })
 }
 
@@ -292,7 +292,7 @@ test "a month waits for the imam just when he can approve it" (
       }
 
       shown = imam.send(Server.months.one(month))
-      gatherings = prayers.for_each(_ => List<Int>())
+      gatherings = prayers.for_each(_ => List<Gathering>())
       opened = Seen.of(shown.proposal
         else Proposal { revision: shown.revision, gatherings, kept_days: [] })
       is_approved = imam.post_call(Server.approval.approve(month, opened)).status() == 200

@@ -2,7 +2,6 @@
 import calls { Edit }
 import test_tabs { css, open_tab }
 import server/scenarios { TestClient, anonymous, kill, start, wait }
-import ../share/clock
 import ../share/figures { Figures }
 import ../share/runs
 import ../share/samples { at, march, steady }
@@ -40,7 +39,7 @@ fn visitors_march() -> Timetable {
 }
 
 pub fn dhuhr_runs() -> List<Text> {
-  runs.of(visitors_march().gatherings.dhuhr).map(run => "{run.dates()} {clock.text(run.time)}")
+  runs.of(visitors_march().gatherings.dhuhr).map(run => "{run.dates()} {run.gathering.text()}")
 }
 
 test "a correction in the morning starts that day, and visitors are told that it's new" {

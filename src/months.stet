@@ -95,9 +95,11 @@ fn skipped_gatherings(
   zone = mosque.time_zone()
   var lines = List<Text>()
   for prayer in Prayer.all {
-    times = timetable.plan_prayer(figures, prayer, precedents.get(prayer), past: past) else continue
-    for day, minute in times {
+    planned =
+      timetable.plan_prayer(figures, prayer, precedents.get(prayer), past: past) else continue
+    for day, gathering in planned {
       date = figures.date_of(day)
+      minute = figures.time_of(gathering, prayer, day) else panic("a planned day has its time")
       if today.when_shown(zone, date, minute) is not :skipped(_, _) { continue }
       lines.push(
         "{prayer.title} on {calendar.day_and_month(date)} gathers at {clock.text(minute)}, which the mosque's clocks skip."

@@ -1,7 +1,7 @@
 // Scenes in which the imam reviews a month through the page.
 import test_tabs { BrowserTab, css }
 import server/scenarios { becomes_true, wait }
-import ../share/samples { april, at }
+import ../share/samples { april, at, sharing }
 import ./account { signed_in }
 import ./approval { approve_as_it_is, march_ready, published }
 import ./corrections { dhuhr_runs, meet_on, publish_march, too_late, wait_until }
@@ -50,7 +50,7 @@ test "a change while he's reading is listed, and he can't approve until he has s
 
     tab.click("I've seen the changes")
     approve_by_page(tab)
-    expect published(imam)?.dhuhr == some(List.filled(31, at(13, 0)))
+    expect published(imam)?.dhuhr == sharing(31, at(13, 0))
   })
 }
 

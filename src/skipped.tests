@@ -7,7 +7,7 @@ import server/scenarios { TestClient }
 import ../share/clock
 import ../share/figures { Delay }
 import ../share/prayers { Prayer }
-import ../share/samples { at, march, steady }
+import ../share/samples { at, march, steady, sharing }
 import ../share/timetable { Precedent }
 import ./account { signed_in }
 import ./approval { approve_as_it_is, published, the_imam }
@@ -47,7 +47,7 @@ test "a gathering that the clocks skip is pointed out, and doesn't stop an appro
     }
 
     approve_as_it_is(imam)
-    expect published(imam)?.fajr == some(List.filled(31, at(3, 15)))
+    expect published(imam)?.fajr == sharing(31, at(3, 15))
   })
 }
 
@@ -87,7 +87,8 @@ test "just the gatherings that no clock shows are pointed out, even while the mo
     shown = shown_in(zone)
     var expected = List<Text>()
     for prayer in Prayer.all {
-      for day, minute in timetable.plan_prayer(typed, prayer, Precedent {}) else [] {
+      for day, gathering in timetable.plan_prayer(typed, prayer, Precedent {}) else [] {
+        minute = typed.time_of(gathering, prayer, day) else panic("it's planned")
         if shown.has(day * 1440 + minute) { continue }
         expected.push(
           "{prayer.title} on {day + 1} March gathers at {clock.text(minute)}, which the mosque's clocks skip."

@@ -9,6 +9,7 @@ import server/saved_state
 import server/store
 import ../share/clock { minutes_a_day }
 import ../share/figures { Figures }
+import ../share/gathering { Gathering }
 import ../share/past { Past }
 import ../share/prayers { ByPrayer, Prayer }
 import ../share/timetable { Timetable }
@@ -254,12 +255,13 @@ fn leaves_the_past(was: Timetable, now: Timetable, reached: Int) -> Bool {
 // for it in both.
 fn is_left_alone(was: Timetable, now: Timetable, prayer: Prayer, day: Int, reached: Int) -> Bool {
   (some(old_time), some(new_time)) =
-    (was.gatherings.get(prayer).get(day), now.gatherings.get(prayer).get(day)) else return true
+    (was.time_of(prayer, day), now.time_of(prayer, day)) else return true
   (some(old_day), some(new_day)) =
     (was.figures.days.get(day), now.figures.days.get(day)) else return true
   if min(old_time, new_time) >= reached - day * minutes_a_day { return true }
 
   new_time == old_time
+    and now.gatherings.get(prayer)[day] == was.gatherings.get(prayer)[day]
     and new_day.get(prayer.start) == old_day.get(prayer.start)
     and (prayer is not :fajr or new_day.sunrise == old_day.sunrise)
 }
@@ -328,7 +330,7 @@ pub fn State.in_force(self, month: YearMonth, typed: Figures, past: Past) -> Fig
 }
 
 // Each prayer's gathering on the day before `month` begins, if that's approved.
-pub fn State.carried_into(self, month: YearMonth) -> ByPrayer<Int?> {
+pub fn State.carried_into(self, month: YearMonth) -> ByPrayer<Gathering?> {
   claim every earlier: YearMonth, prayer: Prayer {
     if earlier.months_until(month) == 1 {
       result.get(prayer)
@@ -371,7 +373,7 @@ spec fn State.calls_after_fajr(
   later: YearMonth,
   now: Moment,
 ) -> Bool {
-  ending.gatherings.isha.last() is some(isha)
+  ending.time_of(:isha, ending.gatherings.isha.size - 1) is some(isha)
     and beginning.figures.days[0].fajr is some(fajr)
     and isha - 24 * 60 >= fajr
     and isha - 24 * 60 >= @mosque.minutes_since(later.first_day(), now)
@@ -385,7 +387,7 @@ fn State.overrun_into(
   beginning: Timetable,
   now: Moment,
 ) -> Overrun? {
-  isha = try ending.gatherings.isha.last()
+  isha = try ending.time_of(:isha, ending.gatherings.isha.size - 1)
   fajr = try beginning.figures.days[0].fajr
   if isha < fajr + minutes_a_day { return none }
 

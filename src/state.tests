@@ -126,7 +126,7 @@ test "approved gatherings are in their windows, with the fewest changes" {
   expect not is_allowed("ann", Role.imam.rank(), current => {
     approve(edit current, sample())
     _ = current.approvals.update(march.first_day(), row => {
-      row.timetable.gatherings.dhuhr[30] = minute
+      row.timetable.gatherings.dhuhr[30] = :shared(minute)
     })
   })
 }

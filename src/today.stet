@@ -2,23 +2,26 @@
 import time { Date, YearMonth }
 import zone { LocalResult, LocalTime, Zone }
 import ../share/figures { Day }
+import ../share/gathering { Gathering }
 import ../share/prayers { Prayer }
 import ../share/timetable { Timetable }
 import ./state { Approvals, are_filed }
 
-pub data Change { prayer: Prayer, date: Date, from: Int, to: Int }
+// `time` is what the clock shows for the gathering on that date.
+pub data Change { prayer: Prayer, date: Date, from: Gathering, to: Gathering, time: Int }
 
 // One of today's prayers. `yesterday` is none unless the gathering has just changed.
 pub data Slot {
   key prayer: Prayer,
   begins: Int,
-  gathering: Int,
-  yesterday: Int?,
+  gathering: Gathering,
+  time: Int,
+  yesterday: Gathering?,
   next_change: Change?,
 }
 
 // `date` is that of the timetable's row, which for an Isha after midnight is the day before.
-pub data Upcoming { prayer: Prayer, date: Date, gathering: Int, minutes_left: Int }
+pub data Upcoming { prayer: Prayer, date: Date, time: Int, minutes_left: Int }
 
 pub data Schedule {
   slots: List<Slot>,
@@ -95,6 +98,7 @@ fn slot(approvals: Approvals, months: [Timetable], date: Date, prayer: Prayer) -
     begins: months[0].figures.days[day].get(prayer.start)
       else panic("an approved day has every time"),
     gathering,
+    time: months[0].time_of(prayer, day) else panic("an approved day has every time"),
     yesterday: if yesterday == gathering { none } else { yesterday },
     next_change: change_after(approvals, months, date, prayer),
   }
@@ -112,7 +116,7 @@ fn change_after(approvals: Approvals, months: [Timetable], date: Date, prayer: P
     invariant if is_ordered {
       every seen: Date {
         if date <= seen and date.year_month().months_until(seen.year_month()) < i {
-          approved_time(approvals, seen, prayer) == from
+          approved_gathering(approvals, seen, prayer) == from
         }
       }
     }
@@ -123,7 +127,8 @@ fn change_after(approvals: Approvals, months: [Timetable], date: Date, prayer: P
 
       to = month.gatherings.get(prayer)[day]
       if to != from {
-        return Change { prayer, date: month.figures.date_of(day), from, to }
+        time = month.time_of(prayer, day) else panic("an approved day has every time")
+        return Change { prayer, date: month.figures.date_of(day), from, to, time }
       }
     }
   }
@@ -139,11 +144,18 @@ fn soonest_changes(slots: [Slot]) -> List<Change> {
   changes.filter(change => change.date == soonest)
 }
 
-fn gathering_on(approvals: Approvals, date: Date, prayer: Prayer) -> Int? {
-  claim if are_filed(approvals) { result == approved_time(approvals, date, prayer) }
+fn gathering_on(approvals: Approvals, date: Date, prayer: Prayer) -> Gathering? {
+  claim if are_filed(approvals) { result == approved_gathering(approvals, date, prayer) }
 
   row = try approvals.get(date.year_month().first_day())
   row.timetable.gatherings.get(prayer)[date.day - 1]
+}
+
+fn time_on(approvals: Approvals, date: Date, prayer: Prayer) -> Int? {
+  claim if are_filed(approvals) { result == approved_time(approvals, date, prayer) }
+
+  row = try approvals.get(date.year_month().first_day())
+  row.timetable.time_of(prayer, date.day - 1)
 }
 
 // A gathering stays the next one until its own minute is over.
@@ -155,9 +167,9 @@ pub fn upcoming(approvals: Approvals, zone: Zone, now: Moment) -> Upcoming? {
     if offset == 0 and not approvals.has(today.year_month().first_day()) { return none }
     date = today.plus_days(offset) else continue
     for prayer in Prayer.all {
-      gathering = gathering_on(approvals, date, prayer) else continue
-      minutes_left = minutes_until(zone, now, date, gathering)
-      if minutes_left >= 0 { return Upcoming { prayer, date, gathering, minutes_left } }
+      time = time_on(approvals, date, prayer) else continue
+      minutes_left = minutes_until(zone, now, date, time)
+      if minutes_left >= 0 { return Upcoming { prayer, date, time, minutes_left } }
     }
   }
 
@@ -193,8 +205,15 @@ spec fn approved_day(approvals: Approvals, date: Date) -> Day? {
   (try approved_month(approvals, date.year_month())).figures.days.get(date.day - 1)
 }
 
-spec fn approved_time(approvals: Approvals, date: Date, prayer: Prayer) -> Int? {
+spec fn approved_gathering(approvals: Approvals, date: Date, prayer: Prayer) -> Gathering? {
   (try approved_month(approvals, date.year_month())).gatherings.get(prayer).get(date.day - 1)
+}
+
+spec fn approved_time(approvals: Approvals, date: Date, prayer: Prayer) -> Int? {
+  match try approved_gathering(approvals, date, prayer) {
+    :shared(time) => time
+    :following(minutes) => (try approved_day(approvals, date)?.get(prayer.start)) + minutes
+  }
 }
 
 // Each prayer has its slot, and each time is the one that's approved for this date.
@@ -211,14 +230,15 @@ pub spec fn Schedule.has_approved_times(self, approvals: Approvals, date: Date) 
 
 spec fn Slot.has_approved_times(self, approvals: Approvals, date: Date) -> Bool {
   before = if date.plus_days(-1) is some(day) {
-    approved_time(approvals, day, @prayer)
+    approved_gathering(approvals, day, @prayer)
   } else {
     none
   }
 
   approved_day(approvals, date)?.get(@prayer.start) == @begins
     and @yesterday == (if before == @gathering { none } else { before })
-    and approved_time(approvals, date, @prayer) == @gathering
+    and approved_gathering(approvals, date, @prayer) == @gathering
+    and approved_time(approvals, date, @prayer) == @time
 }
 
 // Every month from `first` to the one that ends on `last` is approved, and the next isn't.
@@ -232,7 +252,7 @@ spec fn is_known_until(last: Date, approvals: Approvals, first: YearMonth) -> Bo
   }
 }
 
-// `change` is the first day after `date` on which the prayer has another time. It's none if
+// `change` is the first day after `date` on which the prayer has another gathering. It's none if
 // there's no such day up to `last`.
 spec fn is_next(
   change: Change?,
@@ -241,19 +261,20 @@ spec fn is_next(
   date: Date,
   last: Date,
 ) -> Bool {
-  time = approved_time(approvals, date, prayer)
+  gathering = approved_gathering(approvals, date, prayer)
   if change is some(found) {
     found.prayer == prayer
       and date < found.date <= last
-      and time == found.from
+      and gathering == found.from
       and found.to != found.from
-      and approved_time(approvals, found.date, prayer) == found.to
+      and approved_gathering(approvals, found.date, prayer) == found.to
+      and approved_time(approvals, found.date, prayer) == found.time
       and every day: Date {
-        if date <= day < found.date { approved_time(approvals, day, prayer) == time }
+        if date <= day < found.date { approved_gathering(approvals, day, prayer) == gathering }
       }
   } else {
     every day: Date {
-      if date <= day <= last { approved_time(approvals, day, prayer) == time }
+      if date <= day <= last { approved_gathering(approvals, day, prayer) == gathering }
     }
   }
 }
@@ -291,8 +312,8 @@ pub spec fn is_upcoming(next: Upcoming?, approvals: Approvals, zone: Zone, now: 
   today = zone.to_local(now).date
   is_today_known = approved_month(approvals, today.year_month()) is not none
   is_to_come = if next is some(found) {
-    approved_time(approvals, found.date, found.prayer) == found.gathering
-      and found.minutes_left == minutes_until(zone, now, found.date, found.gathering)
+    approved_time(approvals, found.date, found.prayer) == found.time
+      and found.minutes_left == minutes_until(zone, now, found.date, found.time)
       and found.minutes_left >= 0
       and (is_today_known or found.date < today)
   } else {
@@ -312,8 +333,8 @@ pub spec fn is_upcoming(next: Upcoming?, approvals: Approvals, zone: Zone, now: 
   }
 }
 
-// The harm to avoid: someone reads the next change, comes at today's time on a day before it, and
-// finds that the gathering has moved.
+// The harm to avoid: someone reads the next change, and on a day before it comes at today's time,
+// or as long after the prayer's start as today. They find that the gathering has moved.
 pub proof fn no_change_comes_unannounced(
   told: Schedule,
   approvals: Approvals,
@@ -324,9 +345,12 @@ pub proof fn no_change_comes_unannounced(
   require told.has_approved_times(approvals, today) and told.has_first_changes(approvals, today)
   require today <= day <= told.known_until
   require told.next_changes.all(change => day < change.date)
-  claim approved_time(approvals, day, prayer) == told.slots[Int(prayer)].gathering
+  claim approved_gathering(approvals, day, prayer) == told.slots[Int(prayer)].gathering
+  claim if told.slots[Int(prayer)].gathering is :shared(_) {
+    approved_time(approvals, day, prayer) == told.slots[Int(prayer)].time
+  }
 
-  // The prayer's own slot says how long today's time lasts.
+  // The prayer's own slot says how long today's gathering lasts.
   own = told.slots[Int(prayer)]
-  prove own.prayer == prayer and approved_time(approvals, today, prayer) == own.gathering
+  prove own.prayer == prayer and approved_gathering(approvals, today, prayer) == own.gathering
 }

@@ -34,12 +34,26 @@ fn on(month: Int, day: Int) -> Date { Date { year: 2027, month, day } }
 fn next_up(shown: Upcoming?) -> (Prayer, Int)? { shown.map(it => (it.prayer, it.minutes_left)) }
 
 test "the next change is the first after today, and today's own is shown as new" {
-  expect schedule_at("03-13T23:59:00").next_changes
-    == [Change { prayer: :maghrib, date: on(3, 14), from: at(18, 0), to: at(18, 15) }]
+  expect schedule_at("03-13T23:59:00").next_changes == [
+    Change {
+      prayer: :maghrib,
+      date: on(3, 14),
+      from: :shared(at(18, 0)),
+      to: :shared(at(18, 15)),
+      time: at(18, 15),
+    },
+  ]
   on_14th = schedule_at("03-14T00:00:00")
-  expect on_14th.next_changes
-    == [Change { prayer: :fajr, date: on(3, 17), from: at(5, 15), to: at(4, 45) }]
-  expect on_14th.slots.map(it => it.yesterday) == [none, none, none, at(18, 0), none]
+  expect on_14th.next_changes == [
+    Change {
+      prayer: :fajr,
+      date: on(3, 17),
+      from: :shared(at(5, 15)),
+      to: :shared(at(4, 45)),
+      time: at(4, 45),
+    },
+  ]
+  expect on_14th.slots.map(it => it.yesterday) == [none, none, none, some(:shared(at(18, 0))), none]
 }
 
 test "a change is found in the next month, but not beyond one that isn't approved" {
@@ -60,7 +74,7 @@ test "a gathering is the next one until its minute is over" {
 
 test "after Isha comes tomorrow's Fajr, if that's approved" {
   expect upcoming_at("03-16T21:00:00")
-    == Upcoming { prayer: :fajr, date: on(3, 17), gathering: at(4, 45), minutes_left: 465 }
+    == Upcoming { prayer: :fajr, date: on(3, 17), time: at(4, 45), minutes_left: 465 }
   expect upcoming_at("03-31T21:00:00") is none
 }
 
@@ -75,7 +89,7 @@ test "just after midnight, last night's late Isha is still to come" {
 }
 
 test "the day is the mosque's, and a wait allows for the clocks going forward" {
-  expect schedule_at("03-16T19:00:00", zone_name: "Asia/Dhaka").slots[0].gathering == at(4, 45)
+  expect schedule_at("03-16T19:00:00", zone_name: "Asia/Dhaka").slots[0].time == at(4, 45)
   expect next_up(upcoming_at("03-27T23:00:00", zone_name: "Europe/London")) == (:fajr, 4 * 60 + 45)
 }
 
@@ -83,31 +97,39 @@ expect schedule(approved([sample(april)]), Zone.new_utc(), march.last_day().star
 
 // The model is a wall calendar with a line for each day, from December 2027 to March 2028. That
 // takes in a new year and a leap day.
-data Line { date: Date, times: List<Int>, is_approved: Bool }
+data Line { date: Date, gatherings: List<Gathering>, times: List<Int>, is_approved: Bool }
 
 const calendar_start = Date { year: 2027, month: 12, day: 1 }
 const calendar_days = 31 + 31 + 29 + 31
 
 type MonthIndex = Int where 0 <= it < 4
 
-// A prayer moves by a quarter hour, or moves back. A negative `day` counts from the end of the
-// month.
-data Move { prayer: Prayer, month: MonthIndex, day: Int } where -3 <= day <= 3
+// A prayer moves by a quarter hour or moves back, or else it begins or ceases to follow. A
+// following one moves by 15 minutes too. A negative `day` counts from the end of the month.
+data Move { prayer: Prayer, month: MonthIndex, day: Int, is_switch: Bool } where -3 <= day <= 3
 
 fn wall_calendar(moves: [Move], unapproved: MonthIndex?) -> List<Line> {
-  var lines = List<Line>(), is_moved = [false; 5]
+  var lines = List<Line>(), is_moved = [false; 5], follows = [false; 5]
   usual = [at(5, 0), at(13, 0), at(16, 0), at(18, 0), at(23, 45)]
   for offset in 0..calendar_days {
     date = calendar_start.plus_days(offset) else panic("it's in range")
     (month, length) = (date.month % 12, date.year_month().last_day().day)
     for move in moves {
       if move.month == month and move.day.floor_mod(length) == date.day - 1 {
-        is_moved[Int(move.prayer)] = not is_moved[Int(move.prayer)]
+        edit flags = if move.is_switch { follows } else { is_moved }
+        flags[Int(move.prayer)] = not flags[Int(move.prayer)]
       }
     }
 
-    times = List.filled_by(5, i => usual[i] + if is_moved[i] { 15 } else { 0 })
-    lines.push(Line { date, times, is_approved: unapproved != month })
+    var line = Line { date, gatherings: [], times: [], is_approved: unapproved != month }
+    for i, prayer in Prayer.all {
+      extra = if is_moved[i] { 15 } else { 0 }
+      begins = samples.sample_day(date.day - 1).get(prayer.start) else panic("it has every time")
+      line.gatherings.push(if follows[i] { :following(extra) } else { :shared(usual[i] + extra) })
+      line.times.push(extra + if follows[i] { begins } else { usual[i] })
+    }
+
+    lines.push(line)
   }
 
   lines
@@ -117,7 +139,7 @@ fn approvals_of(lines: [Line]) -> Approvals {
   var approvals = state.State {}.approvals
   for first in lines.filter(line => line.is_approved and line.date.day == 1) {
     days = lines.filter(line => line.date.month == first.date.month)
-    gatherings = prayers.for_each(prayer => days.map(line => line.times[Int(prayer)]))
+    gatherings = prayers.for_each(prayer => days.map(line => line.gatherings[Int(prayer)]))
     approvals.put(first.date, Approval {
       timetable: Timetable { figures: sample(first.date.year_month()), gatherings },
       revision: 1,
@@ -134,11 +156,12 @@ fn changes_read_off(lines: [Line]) -> List<Change> {
     changes = Prayer.all.map(prayer => Change {
       prayer,
       date: line.date,
-      from: lines[0].times[Int(prayer)],
-      to: line.times[Int(prayer)],
+      from: lines[0].gatherings[Int(prayer)],
+      to: line.gatherings[Int(prayer)],
+      time: line.times[Int(prayer)],
     })
 
-    if line.times != lines[0].times { return changes.filter(it => it.from != it.to) }
+    if line.gatherings != lines[0].gatherings { return changes.filter(it => it.from != it.to) }
   }
 
   []
@@ -148,10 +171,10 @@ fn changes_read_off(lines: [Line]) -> List<Change> {
 fn upcoming_read_off(lines: [Line], now: Int) -> Upcoming? {
   for offset, line in lines[..min(now / 1440 + 2, lines.size)] {
     if offset == now / 1440 and not line.is_approved { return none }
-    for i, gathering in line.times {
-      minutes_left = offset * 1440 + gathering - now
+    for i, time in line.times {
+      minutes_left = offset * 1440 + time - now
       if line.is_approved and minutes_left >= 0 {
-        return Upcoming { prayer: Prayer.all[i], date: line.date, gathering, minutes_left }
+        return Upcoming { prayer: Prayer.all[i], date: line.date, time, minutes_left }
       }
     }
   }
@@ -176,18 +199,20 @@ test "on every day, visitors are told what a wall calendar would show" (
 
     rest = lines[offset..]
     known = rest[..(rest.find_where(later => not later.is_approved) else rest.size)]
-    expect shown.slots.map(it => it.gathering) == line.times
+    expect shown.slots.map(it => it.gathering) == line.gatherings
+    expect shown.slots.map(it => it.time) == line.times
     expect shown.next_changes == changes_read_off(known)
     expect shown.known_until == known.last()?.date
     for i, slot in shown.slots {
-      expect slot.next_change?.date == known.first_where(it => it.times[i] != line.times[i])?.date
+      expect slot.next_change?.date
+        == known.first_where(it => it.gatherings[i] != line.gatherings[i])?.date
       was = if offset > 0 and lines[offset - 1].is_approved {
-        some(lines[offset - 1].times[i])
+        some(lines[offset - 1].gatherings[i])
       } else {
         none
       }
 
-      expect slot.yesterday == if was == line.times[i] { none } else { was }
+      expect slot.yesterday == if was == line.gatherings[i] { none } else { was }
     }
   }
 }

@@ -2,6 +2,7 @@
 import time { Date, YearMonth }
 import server/backend { Now }
 import server/private_rows { Private }
+import ../share/gathering { Gathering }
 import ../share/prayers { ByPrayer }
 import ../share/timetable { Timetable }
 import ./state { Approvals, Remark, State, Worksheet }
@@ -46,7 +47,7 @@ export query this_day(db: State, now: Now) -> Today by anyone {
 pub data PublicMonth {
   month: YearMonth,
   timetable: Timetable?,
-  carried: ByPrayer<Int?>,
+  carried: ByPrayer<Gathering?>,
   today: Date,
   earlier: YearMonth?,
   later: YearMonth?,

@@ -23,7 +23,7 @@ fn columns_of(figures: Figures, past: Past, prayer: Prayer) -> List<Column> {
   List.filled_by(figures.days.size, day => day).filter_map(day => {
     (window, is_held) =
       (try past.window(figures, prayer, day), past.held_on(prayer, day) is not none)
-    is_blocked = not is_held and not past.rest_of(window, day).has_quarter()
+    is_blocked = not is_held and not past.rest_of(window, day).has_choice()
     some(Column {
       day,
       begins: try figures.days[day].get(prayer.start),
@@ -44,7 +44,7 @@ fn scale_for(columns: [Column], days: Int) -> Scale {
 // What has been held is drawn even while the rest has no runs.
 pub view Chart(figures: Figures, past: Past, prayer: Prayer, gatherings: List<Run>) {
   live columns = columns_of(figures, past, prayer)
-  live held = past.held_times(prayer)
+  live held = past.held_gatherings(prayer)
   live to_come = gatherings.filter_map(run => run.from(@held.size))
   live scale = scale_for(@columns, figures.days.size)
 
@@ -55,9 +55,15 @@ pub view Chart(figures: Figures, past: Past, prayer: Prayer, gatherings: List<Ru
         <DayBar column={column} scale={@scale} tip={describe(figures, column)}/>
       }
       for run in runs.of(@held) key run.first_day {
-        <RunLine run={run} scale={@scale} is_held={true}/>
+        if run.gathering is :shared(time) {
+          <RunLine run={run} time={time} scale={@scale} is_held={true}/>
+        }
       }
-      for run in @to_come key run.first_day { <RunLine run={run} scale={@scale} is_held={false}/> }
+      for run in @to_come key run.first_day {
+        if run.gathering is :shared(time) {
+          <RunLine run={run} time={time} scale={@scale} is_held={false}/>
+        }
+      }
     </svg>
   </div>
 }
@@ -92,14 +98,14 @@ view DayBar(column: Column, scale: Scale, tip: Text) {
   </g>
 }
 
-view RunLine(run: Run, scale: Scale, is_held: Bool) {
-  live y = scale.y(run.time)
+view RunLine(run: Run, time: Int, scale: Scale, is_held: Bool) {
+  live y = scale.y(time)
   live left = scale.x(run.first_day, 0.12)
   live right = scale.x(run.last_day, 0.88)
 
   <line class="run" class.held={is_held} x1="{@left}%" x2="{@right}%" y1={@y} y2={@y}/>
   <text class="run-label" class.held={is_held} x="{(@left + @right) / 2.0}%" y={@y - 7.0}>
-    {clock.text(run.time)}
+    {clock.text(time)}
   </text>
 }
 

@@ -4,6 +4,7 @@ import time { Date }
 import extra/data_table { Query }
 import ../../share/calendar
 import ../../share/clock
+import ../../share/gathering { Gathering }
 import ../../share/prayers { ByPrayer, Mark, Prayer }
 import ../../share/timetable { Timetable }
 
@@ -12,7 +13,7 @@ data Row { day: Int, date: Text }
 Row is fields.Fields
 
 // `carried` has the gatherings on the day before the month, so that a change on the 1st is marked.
-pub view MonthTable(timetable: Timetable, carried: ByPrayer<Int?>, today: Date?) {
+pub view MonthTable(timetable: Timetable, carried: ByPrayer<Gathering?>, today: Date?) {
   live figures = timetable.figures
   live rows = List.filled_by(@figures.days.size, day => Row {
     day,
@@ -54,17 +55,18 @@ pub view MonthTable(timetable: Timetable, carried: ByPrayer<Int?>, today: Date?)
   </data_table.Table>
 }
 
-view PrayerCell(timetable: Timetable, prayer: Prayer, day: Int, carried: Int?) {
-  live times = timetable.gatherings.get(prayer)
+view PrayerCell(timetable: Timetable, prayer: Prayer, day: Int, carried: Gathering?) {
+  live gatherings = timetable.gatherings.get(prayer)
   live begins = timetable.figures.days[day].get(prayer.start)
-  live day_before = if day == 0 { carried } else { some(@times[day - 1]) }
+  live time = timetable.time_of(prayer, day).map(clock.text) else ""
+  live day_before = if day == 0 { carried } else { some(@gatherings[day - 1]) }
 
   <span class="times">
     <span class="muted">"{@begins.map(clock.text) else ""} "</span>
-    if @day_before is some(was) and was != @times[day] {
-      <mark><strong>{clock.text(@times[day])}</strong></mark>
+    if @day_before is some(was) and was != @gatherings[day] {
+      <mark><strong>{@time}</strong></mark>
     } else {
-      <strong>{clock.text(@times[day])}</strong>
+      <strong>{@time}</strong>
     }
   </span>
 }

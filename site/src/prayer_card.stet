@@ -2,7 +2,6 @@
 import drafts
 import editing { Draft }
 import ../../share/checks
-import ../../share/clock
 import ../../share/figures { Delay, Figures }
 import ../../share/past { Past }
 import ../../share/prayers { Prayer }
@@ -53,7 +52,7 @@ pub view PrayerCard(
     </header>
     <Outcome figures={@tried} past={past} prayer={prayer} gatherings={@gatherings}/>
     if may_edit and checks.saving(@tried, prayer, past: past) is some(saving) {
-      when = if past.held_times(prayer).is_empty() { "" } else { " from now on" }
+      when = if past.held_gatherings(prayer).is_empty() { "" } else { " from now on" }
       <p class="muted saving">
         "A longest delay of {saving.longest} minutes would mean {changes_text(saving.changes).lower_ascii()}{when}."
       </p>
@@ -95,7 +94,7 @@ view Outcome(figures: Figures, past: Past, prayer: Prayer, gatherings: List<Run>
   if not gatherings.is_empty() {
     <ol class="runs">
       for run in gatherings key run.first_day {
-        <li><span>"{run.dates()} "</span><strong>{clock.text(run.time)}</strong></li>
+        <li><span>"{run.dates()} "</span><strong>{run.gathering.text()}</strong></li>
       }
     </ol>
   }

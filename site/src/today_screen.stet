@@ -40,7 +40,7 @@ view NextGathering(upcoming: Upcoming, today: Date) {
     <span>
       if upcoming.date > today { "Next gathering, tomorrow " } else { "Next gathering " }
     </span>
-    <strong>"{upcoming.prayer.title} {clock.text(upcoming.gathering)} "</strong>
+    <strong>"{upcoming.prayer.title} {clock.text(upcoming.time)} "</strong>
     <span>{wait_text(upcoming.minutes_left)}</span>
   </p>
 }
@@ -82,14 +82,14 @@ view SlotCard(slot: Slot, is_next: Bool) {
   <li class="card" aria-current={if is_next { "time" }}>
     <h2>{slot.prayer.title}</h2>
     <span class="arabic" lang="ar" aria-hidden="true">{slot.prayer.arabic}</span>
-    <strong class="gathering"><small>"Gathering "</small>{clock.text(slot.gathering)}</strong>
+    <strong class="gathering"><small>"Gathering "</small>{clock.text(slot.time)}</strong>
     <span class="begins">"Begins {clock.text(slot.begins)}"</span>
     <div class="outlook">
       if slot.yesterday is some(was) {
-        <span class="badge warning">"New today, was {clock.text(was)}"</span>
+        <span class="badge warning">"New today, was {was.text()}"</span>
       }
       if slot.next_change is some(change) {
-        <span>"{clock.text(change.to)} from {calendar.day_and_month(change.date)}"</span>
+        <span>"{clock.text(change.time)} from {calendar.day_and_month(change.date)}"</span>
       }
     </div>
   </li>
@@ -103,8 +103,8 @@ view NextChanges(changes: List<Change>, known_until: Date, today: Date) {
     </h2>
     for change in changes key change.prayer {
       <p>
-        "{change.prayer.title} moves from {clock.text(change.from)} to "
-        <strong>{clock.text(change.to)}</strong>
+        "{change.prayer.title} moves from {change.from.text()} to "
+        <strong>{change.to.text()}</strong>
       </p>
     }
   } else {
