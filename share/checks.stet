@@ -16,7 +16,7 @@ pub fn missing_times(figures: Figures) -> Int {
   Prayer.all.sum(prayer => missing_days(figures, prayer))
 }
 
-// Why some days' windows have no quarter hour in them, and what would mend that.
+// Why some days' windows leave no time to gather, and what would mend that.
 pub fn obstacles(figures: Figures, prayer: Prayer, past: Past = Past {}) -> List<Text> {
   var reasons = List<Text>(), narrow_days = List<Int>(), needed_delay = 0
   for i, day in figures.days {
@@ -24,7 +24,9 @@ pub fn obstacles(figures: Figures, prayer: Prayer, past: Past = Past {}) -> List
     begins = day.get(prayer.start) else continue
     if past.held_on(prayer, i) is not none or past.rest_of(window, i).has_choice() { continue }
 
-    if window.first_quarter() < past.soonest_on(i) {
+    if window.follows_by is not none {
+      reasons.push(cannot_follow(figures, prayer, i, window.earliest))
+    } else if window.first_quarter() < past.soonest_on(i) {
       reasons.push(too_late(figures, prayer, i))
     } else if figures.end_of(prayer, i) is some((mark, ends)) and ends <= window.first_quarter() {
       reasons.push(cut_off(figures, prayer, i, mark, ends))
@@ -41,6 +43,20 @@ pub fn obstacles(figures: Figures, prayer: Prayer, past: Past = Past {}) -> List
   reasons
 }
 
+// A following gathering is never shifted. If the next prayer isn't in its way, the clock is.
+fn cannot_follow(figures: Figures, prayer: Prayer, day: Int, time: Int) -> Text {
+  date = calendar.day_and_month(figures.date_of(day))
+  would = "On {date}, {prayer.title} would gather at {clock.text(time)}"
+  if figures.end_of(prayer, day) is some((mark, ends)) and ends <= time {
+    "{would}, which isn't before {mark.title} at {clock.text(ends)}. Check both times, or follow by fewer minutes."
+  } else {
+    "{would}, which has already passed. {change_or_wait}"
+  }
+}
+
+const change_or_wait =
+  "Change the figures, or wait until that gathering has been held as it's published."
+
 fn cut_off(figures: Figures, prayer: Prayer, day: Int, mark: Mark, ends: Int) -> Text {
   date = calendar.day_and_month(figures.date_of(day))
   "On {date}, {prayer.title} has no quarter hour before {mark.title} at {clock.text(ends)}. Check both times, or lower the shortest delay."
@@ -48,7 +64,7 @@ fn cut_off(figures: Figures, prayer: Prayer, day: Int, mark: Mark, ends: Int) ->
 
 fn too_late(figures: Figures, prayer: Prayer, day: Int) -> Text {
   date = calendar.day_and_month(figures.date_of(day))
-  "On {date}, {prayer.title}'s window has no quarter hour that hasn't already passed. Change the figures, or wait until that gathering has been held as it's published."
+  "On {date}, {prayer.title}'s window has no quarter hour that hasn't already passed. {change_or_wait}"
 }
 
 fn too_narrow(typed: Figures, prayer: Prayer, days: [Int], needed_delay: Int) -> Text {
@@ -74,7 +90,7 @@ pub data Saving { longest: Int, changes: Int }
 const most_extra_minutes = 10
 
 pub fn saving(typed: Figures, prayer: Prayer, past: Past = Past {}) -> Saving? {
-  delay = typed.delays.get(prayer)
+  :shares(delay) = typed.rules.get(prayer) else return none
   changes_now = try changes_with(typed, past, prayer, delay)
   for longest in delay.longest + 1..=min(delay.longest + most_extra_minutes, figures.max_delay) {
     changes = try changes_with(typed, past, prayer, Delay { ..delay, longest })
@@ -85,7 +101,7 @@ pub fn saving(typed: Figures, prayer: Prayer, past: Past = Past {}) -> Saving? {
 }
 
 fn changes_with(figures: Figures, past: Past, prayer: Prayer, delay: Delay) -> Int? {
-  tried = figures.with_delay(prayer, delay)
+  tried = figures.with_rule(prayer, :shares(delay))
   planned = try timetable.plan_prayer(tried, prayer, Precedent {}, past: past)
   planner.changes(planned) - planner.changes(past.held_gatherings(prayer))
 }

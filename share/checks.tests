@@ -1,8 +1,8 @@
 import ./past { approved }
-import ./samples { at, march, sample, short_nights }
+import ./samples { at, delays, march, sample, short_nights }
 
 test "missing times are counted, apart from sunrise" {
-  expect missing_times(figures.blank(march, figures.usual_delays)) == 155
+  expect missing_times(figures.blank(march, figures.usual_rules)) == 155
   var typed = sample()
   typed.days[3] = Day { asr: at(15, 23) }
   expect missing_times(typed) == 4
@@ -12,12 +12,12 @@ test "narrow windows are named, with the least delay that would do" {
   var typed = sample()
 
   // Maghrib is at 17:56 on the 12th and 18:11 on the 27th, and each needs 19 minutes.
-  typed.delays.maghrib = Delay { shortest: 5, longest: 18 }
+  typed.rules.maghrib = delays(5, 18)
   expect obstacles(typed, :maghrib) == [
     "Maghrib's window has no quarter hour in it on 12 March and 1 other day. A longest delay of 19 minutes would be enough.",
   ]
 
-  typed.delays.maghrib = Delay { shortest: 5, longest: 19 }
+  typed.rules.maghrib = delays(5, 19)
   expect obstacles(typed, :maghrib).is_empty()
 }
 
@@ -38,20 +38,37 @@ test "an Isha that the next morning's Fajr leaves no room for is named" {
   ]
 }
 
-test "there's a reason whenever there's no plan" (prayer: Prayer, delay: Delay) {
+test "each day is named on which a following gathering isn't before what ends its time" {
+  // Sunrise is 105 minutes after Fajr begins, but for these two days.
+  var typed = sample().with_rule(:fajr, :follows(104))
+  expect obstacles(typed, :fajr).is_empty()
+  typed.days[1].sunrise = at(6, 42)
+  typed.days[3].sunrise = at(6, 30)
+  expect obstacles(typed, :fajr) == [
+    "On 2 March, Fajr would gather at 06:42, which isn't before Sunrise at 06:42. Check both times, or follow by fewer minutes.",
+    "On 4 March, Fajr would gather at 06:38, which isn't before Sunrise at 06:30. Check both times, or follow by fewer minutes.",
+  ]
+}
+
+test "a following Isha has to be before the next morning's Fajr" {
+  expect obstacles(short_nights().with_rule(:isha, :follows(149)), :isha).is_empty()
+  expect obstacles(short_nights().with_rule(:isha, :follows(150)), :isha).size == 31
+}
+
+test "there's a reason whenever there's no plan" (prayer: Prayer, rule: figures.Rule) {
   var typed = each(sample(), short_nights())
-  typed.delays.get(prayer) = delay
+  typed.rules.get(prayer) = rule
   expect obstacles(typed, prayer).is_empty()
     == (timetable.plan_prayer(typed, prayer, Precedent {}) is not none)
 }
 
 test "in a correction too, there's a reason whenever there's no plan" (
   prayer: Prayer,
-  delay: Delay,
+  rule: figures.Rule,
   minute: clock.Minute,
 ) {
   past = approved(sample()).past_on(9, minute)
-  typed = sample().with_delay(prayer, delay)
+  typed = sample().with_rule(prayer, rule)
   expect obstacles(typed, prayer, past: past).is_empty()
     == (timetable.plan_prayer(typed, prayer, Precedent {}, past: past) is not none)
 }

@@ -14,12 +14,13 @@ pub const only_held =
 pub fn in_figures(was: Figures, now: Figures) -> List<Text> {
   var lines = List<Text>()
   for prayer in Prayer.all {
-    (old_delay, new_delay) = (was.delays.get(prayer), now.delays.get(prayer))
-    if old_delay != new_delay {
-      lines.push(
+    (old_rule, new_rule) = (was.rules.get(prayer), now.rules.get(prayer))
+    if old_rule == new_rule { continue }
+    lines.push(match (old_rule, new_rule) {
+      (:shares(old_delay), :shares(new_delay)) =>
         "{prayer.title}'s delay: {delay_text(old_delay)} → {delay_text(new_delay)} minutes"
-      )
-    }
+      else => "{prayer.title}'s rule: {old_rule.text()} → {new_rule.text()}"
+    })
   }
 
   if was.notice != now.notice {
@@ -52,18 +53,34 @@ pub fn in_gatherings(was: Timetable, now: Timetable) -> List<Text> {
     (old_ones, new_ones) = (was.gatherings.get(prayer), now.gatherings.get(prayer))
     for run in runs.of(new_ones) {
       for part in runs.of(old_ones[run.first_day..run.last_day + 1]) {
-        if part.gathering == run.gathering { continue }
         days = Run {
           ..part,
           first_day: run.first_day + part.first_day,
           last_day: run.first_day + part.last_day,
         }
 
-        lines.push(
-          "{prayer.title}, {days.dates()} {month}: {part.gathering.text()} → {run.gathering.text()}"
-        )
+        if part.gathering == run.gathering {
+          lines += moved_with_start(was, now, prayer, days)
+        } else {
+          lines.push(
+            "{prayer.title}, {days.dates()} {month}: {part.gathering.text()} → {run.gathering.text()}"
+          )
+        }
       }
     }
+  }
+
+  lines
+}
+
+// A gathering that follows by the same minutes still moves if its earliest time is corrected.
+fn moved_with_start(was: Timetable, now: Timetable, prayer: Prayer, days: Run) -> List<Text> {
+  var lines = List<Text>()
+  for day in days.first_day..=days.last_day {
+    (old_time, new_time) = (was.time_of(prayer, day), now.time_of(prayer, day))
+    if old_time == new_time { continue }
+    date = calendar.day_and_month(now.figures.date_of(day))
+    lines.push("{prayer.title}, {date}: {time_text(old_time)} → {time_text(new_time)}")
   }
 
   lines

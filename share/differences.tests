@@ -1,7 +1,7 @@
-import ./samples { at, no_precedents, sample, sharing }
+import ./samples { at, delays, no_precedents, sample, sharing }
 
 test "each figure that differs gets a line" {
-  var changed = sample().with_delay(:asr, Delay { shortest: 15, longest: 55 })
+  var changed = sample().with_rule(:asr, delays(15, 55))
   changed.notice = "Eid prayer is at 08:00"
   changed.days[8].fajr = at(4, 43)
   changed.days[30].sunrise = none
@@ -15,8 +15,33 @@ test "each figure that differs gets a line" {
   expect in_figures(changed, sample())[1] == "The notice is removed"
 }
 
+test "a rule that follows, or used to, is put in words" {
+  following = sample().with_rule(:maghrib, :follows(5))
+  expect in_figures(sample(), following) == [
+    "Maghrib's rule: shares quarter hours, 3 to 20 minutes after it begins → follows its start by 5 minutes",
+  ]
+  expect in_figures(following, sample().with_rule(:maghrib, :follows(1)))
+    == ["Maghrib's rule: follows its start by 5 minutes → follows its start by 1 minute"]
+}
+
+fn planned(typed: Figures) -> Timetable {
+  timetable.plan(typed, no_precedents) else panic("the sample is complete")
+}
+
+test "a gathering that begins to follow is listed, even at the same clock time" {
+  expect in_gatherings(planned(sample()), planned(sample().with_rule(:dhuhr, :follows(20))))
+    == ["Dhuhr, 1–31 March: 12:30 → 20 minutes after it begins"]
+}
+
+test "a following gathering moves with a corrected earliest time" {
+  was = sample().with_rule(:maghrib, :follows(5))
+  var now = copy was
+  now.days[8].maghrib = at(17, 55)
+  expect in_gatherings(planned(was), planned(now)) == ["Maghrib, 9 March: 17:58 → 18:00"]
+}
+
 test "gatherings that move are grouped by their dates" {
-  was = timetable.plan(sample(), no_precedents) else panic("the sample is complete")
+  was = planned(sample())
   var now = copy was
   now.gatherings.fajr[15] = :shared(at(4, 45))
   now.gatherings.asr = sharing(31, at(16, 15))

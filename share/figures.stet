@@ -1,4 +1,5 @@
 // What staff type in for a month, and the windows that follow from it.
+import bytes { Bytes }
 import time { Date, YearMonth }
 import ./clock { Minute }
 import ./gathering { Gathering }
@@ -23,22 +24,49 @@ pub type DelayMinutes = Int where 0 <= it <= max_delay, "Enter from 0 to 240 min
 pub data Delay { shortest: DelayMinutes, longest: DelayMinutes }
   where shortest <= longest, "The shortest delay can't be more than the longest."
 
-pub type Notice = Text where it.char_count() <= 300, "Keep the notice to 300 characters."
+// A prayer shares quarter hours within its delays, or follows each day's earliest time by so many
+// minutes.
+pub type Rule = shares(Delay) | follows(DelayMinutes)
 
-pub data Figures { month: YearMonth, days: List<Day>, delays: ByPrayer<Delay>, notice: Notice = "" }
-  where days.size == time.days_in_month(month.year, month.month)
-
-// These are only a starting point, for a mosque's first month.
-pub const usual_delays = ByPrayer {
-  fajr: Delay { shortest: 15, longest: 45 },
-  dhuhr: Delay { shortest: 15, longest: 60 },
-  asr: Delay { shortest: 15, longest: 50 },
-  maghrib: Delay { shortest: 3, longest: 20 },
-  isha: Delay { shortest: 10, longest: 50 },
+pub fn Rule.text(self) -> Text {
+  match self {
+    :shares(delay) =>
+      "shares quarter hours, {delay.shortest} to {delay.longest} minutes after it begins"
+    :follows(minutes) => "follows its start by {minutes.with_noun("minute", "minutes")}"
+  }
 }
 
-pub fn blank(month: YearMonth, delays: ByPrayer<Delay>) -> Figures {
-  Figures { month, days: List.filled(time.days_in_month(month.year, month.month), Day {}), delays }
+pub type Notice = Text where it.char_count() <= 300, "Keep the notice to 300 characters."
+
+pub data Figures { month: YearMonth, days: List<Day>, rules: ByPrayer<Rule>, notice: Notice = "" }
+  where days.size == time.days_in_month(month.year, month.month)
+
+pub Figures is Bytes<bytes.InStore> {
+  version = 2
+
+  fn upgrade(take old: FiguresV1) -> Figures {
+    rules = prayers.for_each(prayer => Rule.shares(old.delays.get(prayer)))
+    Figures { month: old.month, days: old.days, rules, notice: old.notice }
+  }
+}
+
+// As they were saved when every prayer shared.
+data FiguresV1 { month: YearMonth, days: List<Day>, delays: ByPrayer<Delay>, notice: Notice = "" }
+  where days.size == time.days_in_month(month.year, month.month)
+
+pub FiguresV1 is Bytes<bytes.InStore>
+
+// These are only a starting point, for a mosque's first month.
+pub const usual_rules = ByPrayer {
+  fajr: Rule.shares(Delay { shortest: 15, longest: 45 }),
+  dhuhr: Rule.shares(Delay { shortest: 15, longest: 60 }),
+  asr: Rule.shares(Delay { shortest: 15, longest: 50 }),
+  maghrib: Rule.shares(Delay { shortest: 3, longest: 20 }),
+  isha: Rule.shares(Delay { shortest: 10, longest: 50 }),
+}
+
+pub fn blank(month: YearMonth, rules: ByPrayer<Rule>) -> Figures {
+  Figures { month, days: List.filled(time.days_in_month(month.year, month.month), Day {}), rules }
 }
 
 pub fn Day.get(self, mark: Mark) -> Minute? {
@@ -89,10 +117,18 @@ pub fn Figures.end_of(self, prayer: Prayer, day: Int) -> (Mark, Int)? {
 fn Figures.fajr_after(self, day: Int) -> Minute? { @days[min(day + 1, @days.size - 1)].fajr }
 
 pub fn Figures.window(self, prayer: Prayer, day: Int) -> Window? {
-  (begins, delay) = (try @days[day].get(prayer.start), @delays.get(prayer))
-  var latest = begins + delay.longest
-  if @end_of(prayer, day) is some((_, ends)) { latest = min(latest, ends - 1) }
-  Window { earliest: begins + delay.shortest, latest }
+  begins = try @days[day].get(prayer.start)
+  var window = match @rules.get(prayer) {
+    :shares(delay) => Window { earliest: begins + delay.shortest, latest: begins + delay.longest }
+    :follows(minutes) => Window {
+      earliest: begins + minutes,
+      latest: begins + minutes,
+      follows_by: minutes,
+    }
+  }
+
+  if @end_of(prayer, day) is some((_, ends)) { window.latest = min(window.latest, ends - 1) }
+  window
 }
 
 // The clock time of a gathering on that day.
@@ -103,7 +139,7 @@ pub fn Figures.time_of(self, gathering: Gathering, prayer: Prayer, day: Int) -> 
   }
 }
 
-pub fn Figures.with_delay(take self, prayer: Prayer, delay: Delay) -> Figures {
-  @delays.get(prayer) = delay
+pub fn Figures.with_rule(take self, prayer: Prayer, rule: Rule) -> Figures {
+  @rules.get(prayer) = rule
   self
 }

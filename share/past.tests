@@ -1,7 +1,6 @@
-import ./figures { Delay }
 import ./prayers
 import ./runs
-import ./samples { at, no_precedents, sample, short_nights, steady }
+import ./samples { at, delays, no_precedents, sample, short_nights, steady }
 import ./timetable { Precedent, Timetable }
 
 // A timetable as it's published, and what was over when it was approved.
@@ -29,7 +28,7 @@ fn runs_of(month: Approved?, prayer: Prayer) -> List<Text> {
 }
 
 pub fn with_dhuhr_delay(shortest: Int, longest: Int) -> Figures {
-  steady().with_delay(:dhuhr, Delay { shortest, longest })
+  steady().with_rule(:dhuhr, delays(shortest, longest))
 }
 
 test "a gathering is held once the clock is past its minute" {
@@ -67,7 +66,7 @@ test "the month's first gathering isn't moved into the past either" {
 
 test "a prayer that's getting later still ends on its latest choice, in the month's last days" {
   // Asr begins at 15:50 on the 31st, so 16:45 and 17:00 would both do.
-  typed = sample().with_delay(:asr, Delay { shortest: 45, longest: 80 })
+  typed = sample().with_rule(:asr, delays(45, 80))
   var flat = copy typed
   for edit day in flat.days[24..] { day.asr = at(15, 50) }
   expect runs_of(approved(sample()).corrected(each(typed, flat), 31, at(9, 0)), :asr).last()
@@ -129,7 +128,7 @@ test "through any corrections, what's held stays, and the rest has the fewest ch
   var approved_under = List.filled(31, Window { earliest: at(12, 25), latest: at(13, 10) })
   for it in corrections.sorted_by(it => (it.date, it.near)) {
     for edit day in typed.days[it.from - 1..] { day.dhuhr = at(12, 10) + it.shift }
-    typed.delays.dhuhr = Delay { shortest: it.shortest, longest: it.shortest + it.width }
+    typed.rules.dhuhr = delays(it.shortest, it.shortest + it.width)
     windows = typed.days.map(day => {
       earliest = (day.dhuhr else 0) + it.shortest
       Window { earliest, latest: earliest + it.width }

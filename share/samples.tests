@@ -1,6 +1,6 @@
 // A month of figures that's simple enough to plan by hand, for the tests to share.
 import time { YearMonth }
-import ./figures { Day, Figures }
+import ./figures { Day, Delay, Figures, Rule }
 import ./gathering { Gathering }
 import ./prayers
 import ./timetable { Precedent }
@@ -11,6 +11,8 @@ pub const april = YearMonth { year: 2027, month: 4 }
 pub const no_precedents = prayers.for_each(_ => Precedent {})
 
 pub fn at(hour: Int, minute: Int) -> Int { hour * 60 + minute }
+
+pub fn delays(shortest: Int, longest: Int) -> Rule { :shares(Delay { shortest, longest }) }
 
 // So many days in a row that share this time.
 pub fn sharing(days: Int, time: Int) -> List<Gathering> {
@@ -36,7 +38,7 @@ pub fn sample_day(day: Int) -> Day {
 }
 
 pub fn sample(month: YearMonth = march) -> Figures {
-  empty = figures.blank(month, figures.usual_delays)
+  empty = figures.blank(month, figures.usual_rules)
   Figures { ..empty, days: List.filled_by(empty.days.size, sample_day) }
 }
 
@@ -53,7 +55,7 @@ pub fn short_nights(month: YearMonth = march) -> Figures {
 
 // Every day is the same, so the usual delays give 06:15, 12:30, 15:15, 17:15 and 19:15 all month.
 pub fn steady(month: YearMonth = march) -> Figures {
-  empty = figures.blank(month, figures.usual_delays)
+  empty = figures.blank(month, figures.usual_rules)
   day = Day {
     fajr: at(6, 0),
     dhuhr: at(12, 10),

@@ -1,7 +1,7 @@
 // A month's gatherings, worked out from its figures.
 import bytes { Bytes }
 import ./clock { minutes_a_day }
-import ./figures { Figures }
+import ./figures { Figures, Rule }
 import ./gathering { Gathering }
 import ./past { Held, Past }
 import ./planner { Window, changes }
@@ -44,7 +44,7 @@ spec fn is_allowed(
   prayer: Prayer,
   i: Int,
 ) -> Bool {
-  (day, delay) = (figures.days[i], figures.delays.get(prayer))
+  day = figures.days[i]
   next_day = if i + 1 < figures.days.size { figures.days[i + 1] } else { day }
   begins = day.get(prayer.start) else return false
   time = match gathering {
@@ -69,11 +69,16 @@ spec fn is_allowed(
     :isha => is_before(time - 24 * 60, next_day.fajr)
   }
 
-  gathering is :shared(_)
-    and time % 15 == 0
-    and begins + delay.shortest <= time <= begins + delay.longest
-    and is_in_time
-    and not has_passed
+  keeps(figures.rules.get(prayer), gathering, begins) and is_in_time and not has_passed
+}
+
+spec fn keeps(rule: Rule, gathering: Gathering, begins: Int) -> Bool {
+  match rule {
+    :follows(minutes) => gathering == :following(minutes)
+    :shares(delay) => gathering is :shared(time)
+      and time % 15 == 0
+      and begins + delay.shortest <= time <= begins + delay.longest
+  }
 }
 
 spec fn is_before(time: Int, limit: Int?) -> Bool {

@@ -1,6 +1,5 @@
-import ./figures { Delay }
 import ./prayers
-import ./samples { at, no_precedents, sample, short_nights, sharing }
+import ./samples { at, delays, no_precedents, sample, sharing, short_nights }
 
 fn repeated(runs: [(Int, Int)]) -> List<Gathering> {
   runs.flat_map(((days, time)) => sharing(days, time))
@@ -28,13 +27,13 @@ test "a month with a missing time has no timetable, but sunrise may be left out"
 
 test "a window with no quarter hour in it isn't stretched" {
   var typed = sample()
-  typed.delays.maghrib = Delay { shortest: 5, longest: 10 }
+  typed.rules.maghrib = delays(5, 10)
   expect plan(typed, no_precedents) is none
 }
 
 test "Fajr gathers before sunrise, however long its delay may be" {
   var typed = sample()
-  typed.delays.fajr = Delay { shortest: 60, longest: 240 }
+  typed.rules.fajr = delays(60, 240)
   times = plan_prayer(typed, :fajr, Precedent { carried: :shared(at(7, 0)) })
     else panic("there's room before sunrise")
   for i, day in typed.days {
@@ -68,7 +67,7 @@ test "a timetable isn't sound with a time outside its window, or a needless chan
 
 test "Isha gathers before the next morning's Fajr, even if a later time would save a change" {
   var typed = short_nights()
-  typed.delays.isha = Delay { shortest: 0, longest: 150 }
+  typed.rules.isha = delays(0, 150)
   for edit day in typed.days[20..] { day.fajr = at(1, 40) }
   for edit day in typed.days[25..] { day.isha = at(25, 20) }
   expect plan_prayer(typed, :isha, Precedent {}) == repeated([(25, at(23, 0)), (6, at(25, 30))])
@@ -84,7 +83,7 @@ test "Isha may gather in the minute before Fajr, but not in the same one" {
 
 test "on the month's last night, that day's own Fajr stands in for the next" {
   var typed = short_nights()
-  typed.delays.isha = Delay { shortest: 0, longest: 60 }
+  typed.rules.isha = delays(0, 60)
   typed.days[30].isha = at(25, 5)
   expect plan_prayer(typed, :isha, Precedent {}) == repeated([(30, at(23, 0)), (1, at(25, 15))])
 }
@@ -92,7 +91,7 @@ test "on the month's last night, that day's own Fajr stands in for the next" {
 test "each prayer carries over its own time, unless its published gatherings are still the best" {
   // These two could be at any of three times all month, with no change.
   var typed = sample(), precedents = no_precedents
-  typed.delays.isha = Delay { shortest: 10, longest: 80 }
+  typed.rules.isha = delays(10, 80)
   precedents.dhuhr.carried = :shared(at(13, 0))
   precedents.isha.carried = :shared(at(20, 15))
   expect plan(typed, precedents) is some(it)

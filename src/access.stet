@@ -53,7 +53,7 @@ pub fn open<T: Copy + Owned>(user: User, row: Private<T>) -> T {
   row.read(private_rows.read_as(state.office)) else panic("the office owns every private row")
 }
 
-// A month that nobody has begun has no times, and the delays of the latest month before it.
+// A month that nobody has begun has no times, and the rules of the latest month before it.
 pub fn worksheet(db: State, user: User, month: YearMonth) -> Worksheet {
   claim if succeeds {
     if db.worksheets.row(month.first_day()) is some(row) {
@@ -70,13 +70,13 @@ pub fn worksheet(db: State, user: User, month: YearMonth) -> Worksheet {
   if db.worksheets.get(month.first_day()) is some(row) { return open(user, row) }
 
   earlier = db.worksheets.all().before(month.first_day()).reversed().limit(1).values()
-  delays = if earlier.first() is some(row) {
-    open(user, row).figures.delays
+  rules = if earlier.first() is some(row) {
+    open(user, row).figures.rules
   } else {
-    figures.usual_delays
+    figures.usual_rules
   }
 
-  Worksheet { figures: figures.blank(month, delays) }
+  Worksheet { figures: figures.blank(month, rules) }
 }
 
 pub fn months_begun(db: State, user: User) -> List<YearMonth> {

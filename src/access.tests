@@ -3,7 +3,7 @@ import server/access_test { Customer }
 import server/scenarios { TestClient, anonymous }
 import server/two_worlds
 import ../share/prayers { Prayer }
-import ../share/samples { april, at, march }
+import ../share/samples { april, at, delays, march }
 import ./account { joined, signed_in }
 import ./approval { approve_as_it_is, march_ready, open_month, the_imam, withdraw_as_it_is }
 import ./main { play }
@@ -36,6 +36,7 @@ test "only staff can tell what a member's email address is" with scenarios {
       () => admin.post_call(Server.people.invite("Ann", "ann@example.com", :member)),
       () => admin.post_call(Server.people.invite("Ann", "amy@example.com", :member)),
     )
+    for outsider in [bo, anonymous()] { try_rules(outsider) }
   })
 }
 
@@ -49,7 +50,16 @@ test "no route tells an outsider that staff have begun a month, or that it was s
       _ = maryam.send(Server.worksheets.set_notice(march, Edit.of("", "Not approved")))
       imam.post_call(Server.approval.send_back(march, Seen.of(1), "No"))
     })
+
+    for outsider in [omar, anonymous()] { try_rules(outsider) }
   })
+}
+
+// two_worlds can't make up a rule, so it's shown the requests that take one.
+fn try_rules(outsider: TestClient) {
+  _ = outsider.post_call(
+    Server.worksheets.set_rule(march, :asr, Edit.of(delays(15, 50), :follows(5)))
+  )
 }
 
 // two_worlds runs out of memory on a whole month of figures, so this compares the replies itself.

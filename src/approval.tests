@@ -2,12 +2,12 @@ import calls { Edit, ExportCall }
 import tasks
 import test_tabs { css }
 import server/scenarios { TestClient, anonymous, wait }
-import ../share/samples { april, at, march, short_nights, sharing }
+import ../share/samples { april, at, march, sharing, short_nights }
 import ./account { signed_in }
 import ./main { play }
 import ./months
 import ./people { invited }
-import ./worksheets { TimeEdit, change_delay, fill, set_time, staff_member, type_in }
+import ./worksheets { TimeEdit, change_delay, change_rule, fill, set_time, staff_member, type_in }
 
 with scenarios
 
@@ -235,6 +235,17 @@ test "a month's last Isha can't run into the next one's first Fajr, whichever is
     change_delay(maryam, :isha, 10, 30)
     for month in [march, april] { approve_as_it_is(imam, month) }
     expect published(imam)?.isha.last() == some(:shared(at(25, 0)))
+  })
+}
+
+test "nor can an Isha that follows" {
+  play(() => {
+    (maryam, imam) = meet_at(at(1, 15))
+    approve_as_it_is(imam, april)
+    change_rule(maryam, :isha, :follows(35))
+    expect approve_as_it_is(imam) fails e and e.message == too_late
+    change_rule(maryam, :isha, :follows(34))
+    approve_as_it_is(imam)
   })
 }
 

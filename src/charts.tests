@@ -1,8 +1,7 @@
 // Scenes in which staff set the delays and read the runs. samples.tests has the answers.
 import test_tabs { BrowserTab, css }
 import server/scenarios
-import ../share/figures { Delay }
-import ../share/samples { at }
+import ../share/samples { at, delays }
 import ./approval { approve_as_it_is, march_ready }
 import ./corrections { meet_on, publish_march }
 import ./main { play }
@@ -67,10 +66,10 @@ test "a suggested delay can be tried before it's saved" {
       == ["A longest delay of 55 minutes would mean no changes."]
     tab.type("Asr's longest delay", "55")
     expect runs_of(tab, "asr") == ["1–31 16:15"] and tab.is_visible("Not saved")
-    expect figures_of(maryam).delays.asr.longest == 50
+    expect figures_of(maryam).rules.asr == delays(15, 50)
 
-    tab.click("Save Asr's delays")
-    expect figures_of(maryam).delays.asr == Delay { shortest: 15, longest: 55 }
+    tab.click("Save Asr's rule")
+    expect figures_of(maryam).rules.asr == delays(15, 55)
     expect not tab.is_visible("Not saved")
   })
 }
@@ -84,9 +83,9 @@ test "delays that make no sense are explained, and aren't saved" {
       ("-5", "Enter from 0 to 240 minutes."),
     )
     tab.type("Asr's shortest delay", typed)
-    tab.click("Save Asr's delays")
+    tab.click("Save Asr's rule")
     expect tab.has_text(css("#prayer-asr"), reason)
-    expect figures_of(maryam).delays.asr.shortest == 15
+    expect figures_of(maryam).rules.asr == delays(15, 50)
   })
 }
 

@@ -3,6 +3,7 @@ import calls { Edit }
 import test_tabs { css, open_tab }
 import server/scenarios { TestClient, anonymous, kill, start, wait }
 import ../share/figures { Figures }
+import ../share/prayers { Prayer }
 import ../share/runs
 import ../share/samples { at, march, steady }
 import ../share/timetable { Timetable }
@@ -34,13 +35,16 @@ pub fn meet_on(date: Int, minute: Int) -> (TestClient, TestClient) {
   (signed_in("maryam"), signed_in("yusuf"))
 }
 
-fn visitors_march() -> Timetable {
+pub fn visitors_march() -> Timetable {
   anonymous().send(Server.visitors.month(march)).timetable else panic("it isn't published")
 }
 
-pub fn dhuhr_runs() -> List<Text> {
-  runs.of(visitors_march().gatherings.dhuhr).map(run => "{run.dates()} {run.gathering.text()}")
+pub fn published_runs(prayer: Prayer) -> List<Text> {
+  runs.of(visitors_march().gatherings.get(prayer))
+    .map(run => "{run.dates()} {run.gathering.text()}")
 }
+
+pub fn dhuhr_runs() -> List<Text> { published_runs(:dhuhr) }
 
 test "a correction in the morning starts that day, and visitors are told that it's new" {
   play(() => {

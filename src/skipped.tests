@@ -5,15 +5,15 @@ import time
 import tzdata
 import server/scenarios { TestClient }
 import ../share/clock
-import ../share/figures { Delay }
 import ../share/prayers { Prayer }
-import ../share/samples { at, march, steady, sharing }
+import ../share/samples { at, delays, march, sharing, steady }
 import ../share/timetable { Precedent }
 import ./account { signed_in }
 import ./approval { approve_as_it_is, published, the_imam }
 import ./main { play }
+import ./months
 import ./mosque
-import ./worksheets { change_delay, staff_member, type_in }
+import ./worksheets { change_delay, change_rule, staff_member, type_in }
 
 with scenarios, test_tabs
 
@@ -51,6 +51,23 @@ test "a gathering that the clocks skip is pointed out, and doesn't stop an appro
   })
 }
 
+test "a following gathering is pointed out too, and the clocks make no change of it" {
+  play(() => {
+    set_zone("Europe/Helsinki")
+    var typed = steady()
+    for i, edit day in typed.days {
+      day.fajr = if i < 28 { at(2, 55) } else { at(3, 55) }
+    }
+
+    maryam = staff_member()
+    type_in(maryam, typed)
+    change_rule(maryam, :fajr, :follows(7))
+    expect warnings_for(maryam)
+      .has("Fajr on 28 March gathers at 03:02, which the mosque's clocks skip.")
+    expect maryam.send(Server.months.one(march)).proposed?.change_count() == 0
+  })
+}
+
 // Watches the clock from before March until after it, and notes each quarter hour that it shows, as
 // minutes from the month's start.
 fn shown_in(zone_name: Str) -> Set<Int> {
@@ -76,8 +93,8 @@ test "just the gatherings that no clock shows are pointed out, even while the mo
   hour = each(0..=4)
   play(() => {
     set_zone(zone)
-    var typed = steady().with_delay(:fajr, Delay { shortest: 0, longest: 0 })
-    typed.delays.isha = Delay { shortest: 15, longest: 15 }
+    var typed = steady().with_rule(:fajr, delays(0, 0))
+    typed.rules.isha = delays(15, 15)
     for edit day in typed.days {
       day.fajr = at(hour, 0)
       day.isha = at(23 + min(hour, 3), 30)

@@ -1,9 +1,8 @@
 // These tests break each rule in `State.rules` on purpose. The mutations never do, so nothing else
 // would notice if a rule were weakened or removed.
-import ../share/figures { Delay }
 import ../share/past { Held }
 import ../share/planner { Window }
-import ../share/samples { april, march, at, no_precedents, sample }
+import ../share/samples { april, at, delays, march, no_precedents, sample }
 
 const in_march = march.first_day().start_of_day()
 
@@ -159,7 +158,7 @@ test "Isha doesn't run into the next month's Fajr" {
   // April is approved, and its first Fajr is at 05:00. This Isha gathers at 04:45 or at 05:00.
   (delay, is_clear) = each((165, true), (180, false))
   var late = sample()
-  late.delays.isha = Delay { shortest: delay, longest: delay }
+  late.rules.isha = delays(delay, delay)
   for edit day in late.days {
     day.fajr = at(5, 30)
     day.sunrise = none
@@ -187,7 +186,7 @@ const rewrites_the_past =
 // March is published with Dhuhr at 12:45. On the 9th, it's planned whole from these figures.
 fn broken_by_replanning(typed: Figures, minute: Int) -> Text? {
   var before = State {}
-  approve(edit before, sample().with_delay(:dhuhr, Delay { shortest: 30, longest: 60 }))
+  approve(edit before, sample().with_rule(:dhuhr, delays(30, 60)))
   before.worksheets.put(
     march.first_day(),
     Private(office, Worksheet { figures: typed, revision: 3 }),
@@ -197,9 +196,9 @@ fn broken_by_replanning(typed: Figures, minute: Int) -> Text? {
 }
 
 test "a correction changes no gathering that has been held, or what's shown beside it" {
-  var typed = sample().with_delay(:dhuhr, Delay { shortest: 30, longest: 60 })
+  var typed = sample().with_rule(:dhuhr, delays(30, 60))
   match each(0..3) {
-    0 => typed.delays.dhuhr.shortest = 40
+    0 => typed.rules.dhuhr = delays(40, 60)
     1 => typed.days[8].dhuhr = at(12, 11)
     else => typed.days[8].sunrise = none
   }
@@ -207,9 +206,14 @@ test "a correction changes no gathering that has been held, or what's shown besi
   expect broken_by_replanning(typed, at(12, 46)) == rewrites_the_past
 }
 
+test "a held gathering isn't said to have followed, even at the same clock time" {
+  typed = sample().with_rule(:dhuhr, :follows(35))
+  expect broken_by_replanning(typed, at(9, 0)) == rewrites_the_past
+}
+
 test "a correction moves no gathering into the past" {
   // Only the 9th's Dhuhr moves, to 12:15.
-  var typed = sample().with_delay(:dhuhr, Delay { shortest: 30, longest: 60 })
+  var typed = sample().with_rule(:dhuhr, delays(30, 60))
   typed.days[8].dhuhr = at(11, 40)
   expect broken_by_replanning(typed, at(12, 16)) == rewrites_the_past
   expect broken_by_replanning(typed, at(12, 15)) != rewrites_the_past

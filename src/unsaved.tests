@@ -1,7 +1,7 @@
 // Scenes in which someone is interrupted before they've saved what they typed.
 import test_tabs { css }
 import server/scenarios { wait }
-import ../share/samples { at }
+import ../share/samples { at, delays }
 import ./account { signed_in }
 import ./approval { march_ready }
 import ./main { play }
@@ -26,7 +26,7 @@ test "after any detour, what staff typed in a form is still there, and can be sa
   play(() => {
     (part, field, button) = each(
       ("Timetable and notice", "Notice for visitors", "Save the notice"),
-      ("Delays and runs", "Asr's longest delay", "Save Asr's delays"),
+      ("Delays and runs", "Asr's longest delay", "Save Asr's rule"),
     )
 
     (maryam, _) = march_ready()
@@ -54,7 +54,7 @@ test "after any detour, what staff typed in a form is still there, and can be sa
     expect tab.value(field) == "55"
     tab.click(button)
     saved = figures_of(maryam)
-    expect (saved.notice == "55") != (saved.delays.asr.longest == 55)
+    expect (saved.notice == "55") != (saved.rules.asr == delays(15, 55))
   })
 }
 
@@ -67,8 +67,8 @@ test "a delay that comes back after a detour doesn't replace a colleague's unsee
     change_delay(signed_in("admin"), :asr, 15, 70)
     wait(3s)
     tab.click("Delays and runs")
-    tab.click("Save Asr's delays")
-    expect figures_of(maryam).delays.asr.longest == 70
+    tab.click("Save Asr's rule")
+    expect figures_of(maryam).rules.asr == delays(15, 70)
     expect tab.has_text(css("#prayer-asr form"), "70")
   })
 }

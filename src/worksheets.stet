@@ -5,7 +5,7 @@ import server/backend { Now, User }
 import server/private_rows { Private }
 import ../share/calendar
 import ../share/clock { Minute }
-import ../share/figures { Delay, Figures, Notice }
+import ../share/figures { Figures, Notice, Rule }
 import ../share/prayers { Mark, Prayer }
 import ./access
 import ./state { State, Worksheet }
@@ -46,7 +46,7 @@ fn apply_all(edits: [TimeEdit], edit figures: Figures) {
 // by someone who saw it.
 spec fn are_applied(edits: [TimeEdit], before: Figures, after: Figures) -> Bool {
   if after.month != before.month or after.days.size != before.days.size { return false }
-  is_rest_kept = after.delays == before.delays and after.notice == before.notice
+  is_rest_kept = after.rules == before.rules and after.notice == before.notice
   are_saved = every i, change in edits {
     is_last = every later in i + 1..edits.size { not edits[later].names(change.day, change.mark) }
     0 <= change.day < after.days.size
@@ -94,29 +94,29 @@ fn apply(change: TimeEdit, edit figures: Figures) {
   figures.days[change.day].set(change.mark, change.now)
 }
 
-export mutation set_delay(
+export mutation set_rule(
   user: User,
   edit db: State,
   now: Now,
   month: YearMonth,
   prayer: Prayer,
-  delay: Edit<Delay>,
-) -> Delay {
+  rule: Edit<Rule>,
+) -> Rule {
   claim if succeeds and (old db).is_valid() {
     before = access.worksheet(old db, user, month).figures
     after = saved_figures(db, month) else before
-    delay.over(before.delays.get(prayer)) == result
+    rule.over(before.rules.get(prayer)) == result
       and after.days == before.days
       and after.notice == before.notice
       and changes_only(month, old db, db)
       and every other: Prayer {
-        after.delays.get(other) == if other == prayer { result } else { before.delays.get(other) }
+        after.rules.get(other) == if other == prayer { result } else { before.rules.get(other) }
       }
   }
 
   var figures = copy access.worksheet_to_edit(db, user, month, now).figures
-  typed = delay.over(figures.delays.get(prayer))
-  figures.delays.get(prayer) = typed
+  typed = rule.over(figures.rules.get(prayer))
+  figures.rules.get(prayer) = typed
   save(edit db, user, now, figures)
   typed
 }
@@ -134,7 +134,7 @@ export mutation set_notice(
     notice.over(before.notice) == result
       and after.notice == result
       and after.days == before.days
-      and after.delays == before.delays
+      and after.rules == before.rules
       and changes_only(month, old db, db)
   }
 
@@ -163,7 +163,7 @@ fn save(edit db: State, user: User, now: Moment, take figures: Figures) {
 }
 
 // What the claims above get from `over`. A form saves what was typed, and only over what it showed.
-pub proof fn replaces_only_the_delay_shown(was: Delay, typed: Delay, stored: Delay) {
+pub proof fn replaces_only_the_rule_shown(was: Rule, typed: Rule, stored: Rule) {
   claim if Edit.of(was, typed).over(stored) returns saved {
     saved == typed and (stored == was or stored == typed)
   }

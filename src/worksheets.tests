@@ -1,6 +1,6 @@
 import tasks
 import server/scenarios { TestClient, anonymous, kill, start, wait }
-import ../share/samples { april, at, march, sample }
+import ../share/samples { april, at, delays, march, sample }
 import ./account { signed_in }
 import ./main { play }
 import ./mosque
@@ -37,8 +37,12 @@ pub fn set_time(staff: TestClient, date: Int, mark: Mark, now: Minute?) {
 }
 
 pub fn change_delay(staff: TestClient, prayer: Prayer, shortest: Int, longest: Int) {
-  change = Edit.of(figures_of(staff).delays.get(prayer), Delay { shortest, longest })
-  _ = staff.send(Server.worksheets.set_delay(march, prayer, change))
+  change_rule(staff, prayer, delays(shortest, longest))
+}
+
+pub fn change_rule(staff: TestClient, prayer: Prayer, rule: Rule) {
+  change = Edit.of(figures_of(staff).rules.get(prayer), rule)
+  _ = staff.send(Server.worksheets.set_rule(march, prayer, change))
 }
 
 fn first_fajr(now: Minute, day: Int = 0) -> TimeEdit {
@@ -59,8 +63,8 @@ test "a new month starts with the delays of the latest one before it" {
   play(() => {
     maryam = staff_member()
     change_delay(maryam, :asr, 20, 35)
-    expect figures_of(maryam, april).delays.asr == Delay { shortest: 20, longest: 35 }
-    expect figures_of(maryam, YearMonth { year: 2027, month: 2 }).delays == figures.usual_delays
+    expect figures_of(maryam, april).rules.asr == delays(20, 35)
+    expect figures_of(maryam, YearMonth { year: 2027, month: 2 }).rules == figures.usual_rules
   })
 }
 
@@ -85,10 +89,10 @@ test "people typing at once keep all their cells, and only one gets a cell they 
 test "a delay from a form that's out of date doesn't undo a colleague's" {
   play(() => {
     maryam = staff_member()
-    stale = Edit.of(figures_of(maryam).delays.isha, Delay { shortest: 0, longest: 30 })
+    stale = Edit.of(figures_of(maryam).rules.isha, delays(0, 30))
     change_delay(signed_in("admin"), :isha, 20, 40)
-    expect maryam.send(Server.worksheets.set_delay(march, :isha, stale)) fails _
-    expect figures_of(maryam).delays.isha == Delay { shortest: 20, longest: 40 }
+    expect maryam.send(Server.worksheets.set_rule(march, :isha, stale)) fails _
+    expect figures_of(maryam).rules.isha == delays(20, 40)
   })
 }
 
@@ -136,11 +140,11 @@ test "a month ends at midnight by the mosque's clock" {
 test "nobody but staff can change the figures, and outsiders can't see them" {
   play(() => {
     (imam, member) = (invited("yusuf", :imam).0, invited("omar").0)
-    delay = Edit.of(figures.usual_delays.asr, Delay { shortest: 0, longest: 20 })
+    delay = Edit.of(figures.usual_rules.asr, delays(0, 20))
     for person in [imam, copy member, anonymous()] {
       replies = [
         person.post_call(Server.worksheets.set_times(march, [first_fajr(at(5, 0))])),
-        person.post_call(Server.worksheets.set_delay(march, :asr, delay)),
+        person.post_call(Server.worksheets.set_rule(march, :asr, delay)),
         person.post_call(Server.worksheets.set_notice(march, Edit.of("", "Closed"))),
       ]
       expect replies.all(reply => reply.status() is 401 | 403)

@@ -1,14 +1,15 @@
-// One prayer's delays, and the runs of gatherings that they lead to.
+// One prayer's rule, and the runs of gatherings that it leads to.
 import drafts
 import editing { Draft }
 import ../../share/checks
-import ../../share/figures { Delay, Figures }
+import ../../share/figures { Figures }
 import ../../share/past { Past }
 import ../../share/prayers { Prayer }
 import ../../share/runs { Run, changes_text }
 import ../../share/timetable { Precedent }
 import ../../src/worksheets
 import ./chart { Chart }
+import ./rule_fields { RuleFields }
 
 // `figures` are those in force.
 pub view PrayerCard(
@@ -18,12 +19,12 @@ pub view PrayerCard(
   precedent: Precedent,
   may_edit: Bool,
 ) {
-  live saved = figures.delays.get(prayer)
+  live saved = figures.rules.get(prayer)
   var draft = Draft.of(@saved)
 
-  // The chart follows the delays as they're typed, so that staff can try them before they save.
-  live delay = if may_edit { @draft.value() else @saved } else { @saved }
-  live tried = figures.with_delay(prayer, @delay)
+  // The chart follows the rule as it's typed, so that staff can try it before they save.
+  live rule = if may_edit { @draft.value() else @saved } else { @saved }
+  live tried = figures.with_rule(prayer, @rule)
   live gatherings = runs.of(timetable.plan_prayer(@tried, prayer, precedent, past: past) else [])
 
   <article class="card stack prayer-card" id="prayer-{prayer.name}">
@@ -32,22 +33,22 @@ pub view PrayerCard(
       if not @gatherings.is_empty() {
         <span class="badge primary">{changes_text(@gatherings.size - 1)}</span>
       }
-      if @delay != @saved { <span class="badge warning">"Not saved"</span> }
+      if @rule != @saved { <span class="badge warning">"Not saved"</span> }
       if may_edit {
         <form
-          class="end delays"
+          class="end rule-form"
           edits={edit @draft}
           key={prayer}
-          on.submit={await Server.worksheets.set_delay(figures.month, prayer, form)}
+          on.submit={await Server.worksheets.set_rule(figures.month, prayer, form)}
         >
-          <DelayFields prayer={prayer} delay={edit @draft}/>
-          <button class.primary={@delay != @saved} aria-label="Save {prayer.title}'s delays">
+          <RuleFields owner="{prayer.title}'s" rule={edit @draft}/>
+          <button class.primary={@rule != @saved} aria-label="Save {prayer.title}'s rule">
             "Save"
           </button>
-          <drafts.Autosave name="{prayer.name} delays"/>
+          <drafts.Autosave name="{prayer.name} rule"/>
         </form>
       } else {
-        <p class="end muted">"{@saved.shortest} to {@saved.longest} minutes after it begins"</p>
+        <p class="end muted">"It {@saved.text()}"</p>
       }
     </header>
     <Outcome figures={@tried} past={past} prayer={prayer} gatherings={@gatherings}/>
@@ -58,24 +59,6 @@ pub view PrayerCard(
       </p>
     }
   </article>
-}
-
-view DelayFields(prayer: Prayer, edit delay: Draft<Delay>) {
-  <span>"Delay"</span>
-  <input
-    type="number"
-    aria-label="{prayer.title}'s shortest delay"
-    value={edit @delay.shortest}
-    required
-  />
-  <span>"to"</span>
-  <input
-    type="number"
-    aria-label="{prayer.title}'s longest delay"
-    value={edit @delay.longest}
-    required
-  />
-  <span>"min"</span>
 }
 
 // The chart, and under it the runs, or else why there are none.

@@ -1,0 +1,117 @@
+// Scenes in which a prayer follows its start for the whole month. samples.tests has the figures.
+import test_tabs { css, open_tab }
+import server/scenarios { kill, start }
+import ../share/clock
+import ../share/prayers { Prayer }
+import ../share/samples { april, at, march }
+import ./approval { approve_as_it_is, march_ready, open_month }
+import ./corrections { meet_on, publish_march, published_runs, visitors_march, wait_until }
+import ./main { play }
+import ./worksheets { change_delay, change_rule, figures_of, set_time }
+
+with scenarios, test_tabs
+
+// What visitors' timetable gives on those dates in March.
+pub fn published_times(prayer: Prayer, dates: [Int]) -> List<Text> {
+  month = visitors_march()
+  dates.map(date => clock.text(month.time_of(prayer, date - 1) else panic("no such day")))
+}
+
+// The days on which the timetable's page marks that prayer.
+pub fn marked_days(prayer: Prayer) -> List<Text> {
+  open_tab("/timetable/2027-03")
+    .texts(css("tr:has(> :nth-last-child({6 - Int(prayer.start)}) mark) .date"))
+}
+
+test "staff make Maghrib follow by 5, which has no changes, and the next month inherits that" {
+  play(() => {
+    (maryam, imam) = march_ready()
+    tab = maryam.open_tab("/months/2027-03")
+    tab.type("Maghrib's kind of rule", "follows")
+    tab.type("Maghrib's minutes to follow by", "5")
+    expect tab.texts(css("#prayer-maghrib .badge")) == ["No changes", "Not saved"]
+    expect tab.texts(css("#prayer-maghrib .runs li")) == ["1–31 5 minutes after it begins"]
+    tab.click("Save Maghrib's rule")
+    expect tab.is_visible("2 changes in the month, the fewest that these delays allow.")
+    expect imam.open_tab("/months/2027-03").is_visible("It follows its start by 5 minutes")
+
+    approve_as_it_is(imam)
+    expect published_times(:maghrib, [1, 31]) == ["17:50", "18:20"]
+    expect marked_days(:maghrib).is_empty() and marked_days(:fajr) == ["Wed 17"]
+    expect figures_of(maryam, april).rules.maghrib == :follows(5)
+  })
+}
+
+test "a prayer follows by 0 to 240 minutes" {
+  play(() => {
+    (maryam, _) = march_ready()
+    (typed, is_saved) = each((-1, false), (0, true), (240, true), (241, false))
+    tab = maryam.open_tab("/months/2027-03")
+    tab.type("Isha's kind of rule", "follows")
+    tab.type("Isha's minutes to follow by", "{typed}")
+    tab.click("Save Isha's rule")
+    expect (figures_of(maryam).rules.isha is :follows(minutes) and minutes == typed) == is_saved
+    expect tab.has_text(css("#prayer-isha"), "Enter from 0 to 240 minutes.") != is_saved
+  })
+}
+
+test "a correction can't follow into the past, and held gatherings keep the rule that they had" {
+  play(() => {
+    approve_as_it_is(march_ready().1)
+    var (maryam, imam) = meet_on(12, at(17, 59))
+    change_rule(maryam, :maghrib, :follows(2))
+    for minute in [at(17, 59), at(18, 0)] {
+      if minute > at(17, 59) { wait_until(12, minute) }
+      tab = imam.open_tab("/months/2027-03")
+      expect tab.texts(css(".standing .badge")) == ["In progress"]
+      expect tab.texts(css(".obstacles li")) == [
+        "On 12 March, Maghrib would gather at 17:58, which has already passed. Change the figures, or wait until that gathering has been held as it's published.",
+      ]
+      tab.close()
+    }
+
+    wait_until(12, at(18, 1))
+    approve_as_it_is(imam)
+    expect published_runs(:maghrib) == ["1–12 18:00", "13–31 2 minutes after it begins"]
+    expect published_times(:maghrib, [12, 13]) == ["18:00", "17:59"]
+
+    (maryam, imam) = meet_on(20, at(9, 0))
+    change_delay(maryam, :maghrib, 3, 20)
+    approve_as_it_is(imam)
+    if each(false, true) {
+      kill()
+      start([])
+    }
+
+    expect published_runs(:maghrib)
+      == ["1–12 18:00", "13–19 2 minutes after it begins", "20–28 18:15", "29–31 18:30"]
+    expect published_times(:maghrib, [19]) == ["18:05"]
+    expect marked_days(:maghrib) == ["Sat 13", "Sat 20", "Mon 29"]
+  })
+}
+
+test "an approval is refused if a gathering that he saw following has been held as a shared one" {
+  play(() => {
+    publish_march()
+    (maryam, imam) = meet_on(9, at(12, 29))
+    change_rule(maryam, :dhuhr, :follows(20))  // That's still 12:30.
+    opened = open_month(imam)
+    wait_until(9, at(12, 31))
+    expect imam.send(Server.approval.approve(march, opened)) fails e
+      and e.code == "changed_elsewhere"
+    approve_as_it_is(imam)
+    expect published_runs(:dhuhr) == ["1–9 12:30", "10–31 20 minutes after it begins"]
+  })
+}
+
+test "typing over a following gathering's earliest time moves it only if it hasn't been held" {
+  play(() => {
+    (earlier, judge) = march_ready()
+    change_rule(earlier, :maghrib, :follows(5))
+    approve_as_it_is(judge)
+    (maryam, imam) = meet_on(9, at(17, 59))
+    for date in [9, 10] { set_time(maryam, date, :maghrib, at(17, 57)) }
+    approve_as_it_is(imam)
+    expect published_times(:maghrib, [9, 10]) == ["17:58", "18:02"]
+  })
+}
