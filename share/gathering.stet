@@ -9,10 +9,8 @@ pub type Gathering = shared(Int) | following(Int)
 pub fn Gathering.text(self) -> Text {
   match self {
     :shared(time) => clock.text(time)
-    :following(0) => "as soon as it begins"
     :following(minutes) => "{minutes.with_noun("minute", "minutes")} after it begins"
   }
 }
 
-expect Gathering.following(0).text() == "as soon as it begins"
 expect Gathering.following(1).text() == "1 minute after it begins"

@@ -17,10 +17,20 @@ pub fn published_times(prayer: Prayer, dates: [Int]) -> List<Text> {
   dates.map(date => clock.text(month.time_of(prayer, date - 1) else panic("no such day")))
 }
 
+// The tab is closed, or it would keep refreshing through the days that a scene waits.
+fn on_timetable(target: Str) -> List<Text> {
+  tab = open_tab("/timetable/2027-03")
+  texts = tab.texts(target)
+  tab.close()
+  texts
+}
+
+// What the timetable's page says of the prayers that follow.
+pub fn following_key() -> List<Text> { on_timetable(css(".following-key span:not(.muted)")) }
+
 // The days on which the timetable's page marks that prayer.
 pub fn marked_days(prayer: Prayer) -> List<Text> {
-  open_tab("/timetable/2027-03")
-    .texts(css("tr:has(> :nth-last-child({6 - Int(prayer.start)}) mark) .date"))
+  on_timetable(css("tr:has(> :nth-last-child({6 - Int(prayer.start)}) mark) .date"))
 }
 
 test "staff make Maghrib follow by 5, which has no changes, and the next month inherits that" {
@@ -39,6 +49,46 @@ test "staff make Maghrib follow by 5, which has no changes, and the next month i
     expect published_times(:maghrib, [1, 31]) == ["17:50", "18:20"]
     expect marked_days(:maghrib).is_empty() and marked_days(:fajr) == ["Wed 17"]
     expect figures_of(maryam, april).rules.maghrib == :follows(5)
+  })
+}
+
+test "visitors are given a following gathering's exact time, and its drift isn't news" {
+  play(() => {
+    (maryam, imam) = march_ready()
+    change_rule(maryam, :maghrib, :follows(5))
+    approve_as_it_is(imam)
+    wait_until(12, at(17, 58))
+    tab = open_tab("/")
+    expect tab.texts(css(".upcoming")) == ["Next gathering Maghrib 18:01 in 3 min"]
+    expect tab.texts(css(".slots [aria-current] :is(.gathering, .begins, .follows)"))
+      == ["Gathering 18:01", "Begins 17:56", "Gathers 5 minutes after it begins"]
+    expect tab.count(css(".follows")) == 1
+    expect tab.texts(css(".outlook span")) == ["04:45 from 17 March", "16:30 from 27 March"]
+    expect tab.texts(css(".next-change"))
+      == ["Next change: Wednesday 17 March, in 5 days Fajr moves from 05:15 to 04:45"]
+
+    tab.click("Timetable")
+    expect tab.texts(css("tbody tr"))[11].contains("17:56 18:01")
+    expect following_key() == ["Maghrib gathers 5 minutes after it begins on 1–31 March."]
+  })
+}
+
+test "a change to following is put in words, with the new clock time" {
+  play(() => {
+    approve_as_it_is(march_ready().1)
+    expect following_key().is_empty()
+    (maryam, imam) = meet_on(12, at(18, 1))
+    change_rule(maryam, :maghrib, :follows(2))
+    approve_as_it_is(imam)
+    tab = open_tab("/")
+    expect tab.texts(css(".next-change p"))
+      == ["Maghrib moves from 18:00 to 2 minutes after it begins, which that day is 17:59"]
+    expect tab.is_visible("From 13 March, 2 minutes after it begins (17:59 that day)")
+    tab.close()
+
+    wait_until(13, at(17, 0))
+    expect open_tab("/").texts(css(".slots [aria-current] :is(.gathering, .follows, .badge)"))
+      == ["Gathering 17:59", "Gathers 2 minutes after it begins", "New today, was 18:00"]
   })
 }
 
@@ -87,6 +137,7 @@ test "a correction can't follow into the past, and held gatherings keep the rule
       == ["1–12 18:00", "13–19 2 minutes after it begins", "20–28 18:15", "29–31 18:30"]
     expect published_times(:maghrib, [19]) == ["18:05"]
     expect marked_days(:maghrib) == ["Sat 13", "Sat 20", "Mon 29"]
+    expect following_key() == ["Maghrib gathers 2 minutes after it begins on 13–19 March."]
   })
 }
 

@@ -6,6 +6,7 @@ import ../../share/calendar
 import ../../share/clock
 import ../../share/gathering { Gathering }
 import ../../share/prayers { ByPrayer, Mark, Prayer }
+import ../../share/runs
 import ../../share/timetable { Timetable }
 
 data Row { day: Int, date: Text }
@@ -30,6 +31,7 @@ pub view MonthTable(timetable: Timetable, carried: ByPrayer<Gathering?>, today: 
     <mark>"marked"</mark>
     " time is a change from the day before."
   </p>
+  <Following timetable={timetable}/>
   <data_table.Table table={@table} label="Timetable" cards={false} class="month-table">
     view cell(row, field) {
       date = @figures.date_of(row.day)
@@ -53,6 +55,26 @@ pub view MonthTable(timetable: Timetable, carried: ByPrayer<Gathering?>, today: 
       }
     }
   </data_table.Table>
+}
+
+// This goes by the gatherings and not the rules, since held ones may have had another.
+view Following(timetable: Timetable) {
+  live lines = Prayer.all.filter_map(prayer => following_text(timetable, prayer))
+
+  if not @lines.is_empty() {
+    <p class="hint following-key">
+      for line in @lines { <span>"{line} "</span> }
+      <span class="muted">"Those times drift from day to day, which isn't a change."</span>
+    </p>
+  }
+}
+
+fn following_text(timetable: Timetable, prayer: Prayer) -> Text? {
+  month = calendar.month_name(timetable.figures.month)
+  parts = runs.of(timetable.gatherings.get(prayer))
+    .filter(run => run.gathering is :following(_))
+    .map(run => "{run.gathering.text()} on {run.dates()} {month}")
+  if parts.is_empty() { none } else { "{prayer.title} gathers {parts.join(", and ")}." }
 }
 
 view PrayerCell(timetable: Timetable, prayer: Prayer, day: Int, carried: Gathering?) {

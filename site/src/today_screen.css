@@ -15,8 +15,9 @@
 .arabic { color: var(--primary-text); font-size: 1.15rem }
 .gathering { font-size: clamp(2rem, 4vw, 3rem); letter-spacing: -.02em; line-height: 1.25 }
 .gathering small { display: block; margin-top: .5rem; color: var(--muted-foreground); font-size: .85rem; font-weight: 400; letter-spacing: 0 }
-.begins, .outlook { color: var(--muted-foreground) }
+.begins, .follows, .outlook { color: var(--muted-foreground) }
 .outlook { display: grid; justify-items: center; gap: .3rem; margin-top: .6rem }
+.outlook .badge { height: auto; white-space: normal }
 .outlook:empty { display: none }
 
 .notes { display: flex; flex-wrap: wrap; gap: .75rem; margin-top: .75rem }
@@ -33,4 +34,6 @@
   .gathering small { display: inline }
   .begins { grid-area: 2 / 1 / auto / 3; align-self: start }
   .outlook { grid-area: 2 / 3; justify-items: end; margin: 0 }
+  .follows { grid-area: 3 / 1 / auto / -1 }
+  .outlook.wordy { grid-area: 4 / 1 / auto / -1; justify-items: start; margin-top: .3rem }
 }

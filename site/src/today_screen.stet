@@ -79,20 +79,33 @@ view Gatherings(schedule: Schedule, upcoming: Upcoming?, today: Date) {
 }
 
 view SlotCard(slot: Slot, is_next: Bool) {
+  // On a phone, words about following need a row to themselves.
+  live is_wordy = slot.yesterday is some(:following(_)) or slot.next_change?.to is some(:following(_))
+
   <li class="card" aria-current={if is_next { "time" }}>
     <h2>{slot.prayer.title}</h2>
     <span class="arabic" lang="ar" aria-hidden="true">{slot.prayer.arabic}</span>
     <strong class="gathering"><small>"Gathering "</small>{clock.text(slot.time)}</strong>
     <span class="begins">"Begins {clock.text(slot.begins)}"</span>
-    <div class="outlook">
+    if slot.gathering is :following(_) { <span class="follows">"Gathers {slot.gathering.text()}"</span> }
+    <div class="outlook" class.wordy={@is_wordy}>
       if slot.yesterday is some(was) {
         <span class="badge warning">"New today, was {was.text()}"</span>
       }
       if slot.next_change is some(change) {
-        <span>"{clock.text(change.time)} from {calendar.day_and_month(change.date)}"</span>
+        <span>{outlook_text(change)}</span>
       }
     </div>
   </li>
+}
+
+fn outlook_text(change: Change) -> Text {
+  when = "{clock.text(change.time)} from {calendar.day_and_month(change.date)}"
+  match (change.from, change.to) {
+    (:shared(_), :shared(_)) => when
+    (:following(_), :shared(_)) => "Fixed at {when}"
+    (_, :following(_)) => "From {calendar.day_and_month(change.date)}, {change.to.text()} ({clock.text(change.time)} that day)"
+  }
 }
 
 view NextChanges(changes: List<Change>, known_until: Date, today: Date) {
@@ -104,7 +117,8 @@ view NextChanges(changes: List<Change>, known_until: Date, today: Date) {
     for change in changes key change.prayer {
       <p>
         "{change.prayer.title} moves from {change.from.text()} to "
-        <strong>{change.to.text()}</strong>
+        if change.to is :following(_) { "{change.to.text()}, which that day is " }
+        <strong>{clock.text(change.time)}</strong>
       </p>
     }
   } else {
