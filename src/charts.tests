@@ -5,7 +5,7 @@ import ../share/samples { at, delays }
 import ./approval { approve_as_it_is, march_ready }
 import ./corrections { meet_on, publish_march }
 import ./main { play }
-import ./worksheets { change_delay, figures_of, set_time, staff_member }
+import ./worksheets { change_delay, change_rule, figures_of, set_time, staff_member }
 
 with scenarios, test_tabs
 
@@ -177,5 +177,41 @@ test "a suggested delay counts only the changes that are still to come" {
     tab.type("Asr's longest delay", "35")
     expect tab.texts(css(".saving"))
       == ["A longest delay of 41 minutes would mean no changes from now on."]
+  })
+}
+
+test "following days are beads at their own minutes, and a held one keeps the minutes that it had" {
+  play(() => {
+    (earlier, imam) = march_ready()
+    change_rule(earlier, :maghrib, :follows(5))
+    approve_as_it_is(imam)
+    (maryam, _) = meet_on(12, at(9, 0))
+    tab = maryam.open_tab(runs_address)
+    tab.type("Maghrib's minutes to follow by", "15")
+    expect tab.count(css("#prayer-maghrib .bead")) == 31 and tab.count(css(".bead")) == 31
+    expect tab.count(css("#prayer-maghrib :is(.window, .run)")) == 0
+    expect tab.texts(css("#prayer-maghrib .run-label")) == ["+5 min", "+15 min"]
+    expect tab.texts(css("#prayer-maghrib .run-label.held")) == ["+5 min"]
+
+    // It's 18:00 on the 11th, and 18:15 on the 16th.
+    for (date, time) in [(11, "18:00"), (16, "18:15")] {
+      bead = css("#prayer-maghrib g:nth-of-type({date}) .bead")
+      expect is_near(
+        number(tab, bead, "cy"),
+        number(tab, css("#prayer-maghrib .time-label", text: time), "y"),
+      )
+      expect is_near(
+        number(tab, bead, "cx"),
+        number(tab, css("#prayer-maghrib .date-label", text: "{date}"), "x"),
+      )
+    }
+
+    expect tab.attribute(css("#prayer-maghrib g:nth-of-type(11)"), "data-tip")
+      == "Thu 11: begins 17:55, held 5 minutes later, at 18:00"
+    expect tab.attribute(css("#prayer-maghrib g:nth-of-type(12)"), "data-tip")
+      == "Fri 12: begins 17:56, gathers 15 minutes later, at 18:11"
+
+    tab.type("Maghrib's minutes to follow by", "85")
+    expect tab.count(css(".bead.blocked")) == 20
   })
 }

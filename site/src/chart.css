@@ -9,6 +9,9 @@ g:hover .window { fill-opacity: .4 }
 .begins { fill: var(--warning-mark) }
 .run { stroke: var(--primary-text); stroke-width: 4; stroke-linecap: round; pointer-events: none }
 .run-label { fill: var(--foreground); font-size: 13px; font-weight: 700; text-anchor: middle; pointer-events: none }
+.bead { fill: var(--chart-3) }
+.bead.blocked { fill: var(--destructive) }
+.held .bead { fill: none; stroke: var(--muted-foreground); stroke-width: 1.5 }
 .held .window { fill: var(--muted-foreground) }
 .run.held { stroke: var(--muted-foreground); stroke-dasharray: 0 7 }
 .run-label.held { fill: var(--muted-foreground); font-weight: 400 }
@@ -17,6 +20,7 @@ g:hover .window { fill-opacity: .4 }
 .legend li { display: flex; align-items: center; gap: .4rem; margin: 0 }
 .key-run { width: 1.25rem; height: 4px; border-radius: 2px; background: var(--primary-text) }
 .key-run.held { height: 0; border-radius: 0; border-top: 4px dotted var(--muted-foreground); background: none }
+.key-bead { width: 8px; height: 8px; border-radius: 50%; background: var(--chart-3) }
 .key-window { width: .7rem; height: 1rem; border-radius: 2px; background: var(--chart-1); opacity: .25 }
 .key-begins { width: 5px; height: 5px; border-radius: 50%; background: var(--warning-mark) }
 

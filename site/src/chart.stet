@@ -55,14 +55,10 @@ pub view Chart(figures: Figures, past: Past, prayer: Prayer, gatherings: List<Ru
         <DayBar column={column} scale={@scale} tip={describe(figures, column)}/>
       }
       for run in runs.of(@held) key run.first_day {
-        if run.gathering is :shared(time) {
-          <RunLine run={run} time={time} scale={@scale} is_held={true}/>
-        }
+        <RunMark run={run} columns={@columns} scale={@scale} is_held={true}/>
       }
       for run in @to_come key run.first_day {
-        if run.gathering is :shared(time) {
-          <RunLine run={run} time={time} scale={@scale} is_held={false}/>
-        }
+        <RunMark run={run} columns={@columns} scale={@scale} is_held={false}/>
       }
     </svg>
   </div>
@@ -80,22 +76,47 @@ view Axes(scale: Scale) {
   }
 }
 
+// A following gathering has no window to choose from, so its day has a bead at that minute.
 view DayBar(column: Column, scale: Scale, tip: Text) {
   live window = column.window
   live top = scale.y(max(@window.earliest, @window.latest))
 
   <g data-tip={tip} class.held={column.is_held}>
-    <rect
-      class="window"
-      class.blocked={column.is_blocked}
-      x="{scale.x(column.day, 0.12)}%"
-      width="{scale.x(0, 0.76)}%"
-      y={@top}
-      height={max(scale.y(@window.earliest) - @top, 1.0)}
-      rx="2"
-    />
+    if @window.follows_by is none {
+      <rect
+        class="window"
+        class.blocked={column.is_blocked}
+        x="{scale.x(column.day, 0.12)}%"
+        width="{scale.x(0, 0.76)}%"
+        y={@top}
+        height={max(scale.y(@window.earliest) - @top, 1.0)}
+        rx="2"
+      />
+    } else {
+      <circle class="bead" class.blocked={column.is_blocked} cx="{scale.x(column.day, 0.5)}%" cy={@top} r="4"/>
+    }
     <circle class="begins" cx="{scale.x(column.day, 0.5)}%" cy={scale.y(column.begins)} r="2"/>
   </g>
+}
+
+// A shared run is a line. Following days have their beads already, and only need a label.
+view RunMark(run: Run, columns: List<Column>, scale: Scale, is_held: Bool) {
+  match run.gathering {
+    :shared(time) => <RunLine run={run} time={time} scale={scale} is_held={is_held}/>
+    :following(minutes) => {
+      middle = (run.first_day + run.last_day) / 2
+      nearby = columns.filter(it => max(run.first_day, middle - 2) <= it.day <= min(run.last_day, middle + 3))
+      highest = nearby.map(it => it.window.earliest).max() else return
+      <text
+        class="run-label following"
+        class.held={is_held}
+        x="{(scale.x(run.first_day, 0.0) + scale.x(run.last_day, 1.0)) / 2.0}%"
+        y={scale.y(highest) - 9.0}
+      >
+        "+{minutes} min"
+      </text>
+    }
+  }
 }
 
 view RunLine(run: Run, time: Int, scale: Scale, is_held: Bool) {
@@ -111,7 +132,10 @@ view RunLine(run: Run, time: Int, scale: Scale, is_held: Bool) {
 
 fn describe(figures: Figures, column: Column) -> Text {
   window = column.window
-  allowed: Text = if column.is_held {
+  allowed: Text = if window.follows_by is some(minutes) {
+    verb = if column.is_held { "held" } else if column.is_blocked { "can't gather" } else { "gathers" }
+    "{verb} {minutes.with_noun("minute", "minutes")} later, at {clock.text(window.earliest)}"
+  } else if column.is_held {
     "held within {clock.text(window.earliest)}–{clock.text(window.latest)}"
   } else if window.earliest <= window.latest {
     "may gather {clock.text(window.earliest)}–{clock.text(window.latest)}"
@@ -124,7 +148,8 @@ fn describe(figures: Figures, column: Column) -> Text {
 
 pub view Legend(has_held: Bool) {
   <ul class="legend">
-    <li><span class="key-run"></span>"Gathering"</li>
+    <li><span class="key-run"></span>"Shared gathering"</li>
+    <li><span class="key-bead"></span>"Following gathering"</li>
     if has_held { <li><span class="key-run held"></span>"Already held"</li> }
     <li><span class="key-window"></span>"Allowed window"</li>
     <li><span class="key-begins"></span>"Earliest time"</li>
