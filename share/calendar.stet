@@ -16,6 +16,11 @@ pub fn day_and_month(date: Date) -> Text { "{date.day} {month_name(date.year_mon
 // "Tuesday 9 March"
 pub fn long_day(date: Date) -> Text { "{weekdays[date.weekday() - 1]} {day_and_month(date)}" }
 
+// "1–16", for days that count from 0.
+pub fn dates(first_day: Int, last_day: Int) -> Text {
+  if first_day == last_day { "{first_day + 1}" } else { "{first_day + 1}–{last_day + 1}" }
+}
+
 // "Tue 9"
 pub fn short_day(date: Date) -> Text { "{weekdays[date.weekday() - 1][..3]} {date.day}" }
 

@@ -1,7 +1,7 @@
 // Says in words how two versions of a month differ, so that the imam needn't hunt for it.
 import ./calendar
 import ./clock
-import ./figures { Delay, Figures }
+import ./figures { Delay, Figures, Period }
 import ./prayers { Mark, Prayer }
 import ./runs { Run }
 import ./timetable { Timetable }
@@ -23,6 +23,8 @@ pub fn in_figures(was: Figures, now: Figures) -> List<Text> {
     })
   }
 
+  for prayer in Prayer.all { lines += in_periods(was, now, prayer) }
+
   if was.notice != now.notice {
     lines.push(
       if now.notice.is_blank() { "The notice is removed" } else { "Notice: “{now.notice}”" }
@@ -40,6 +42,33 @@ pub fn in_figures(was: Figures, now: Figures) -> List<Text> {
   }
 
   lines
+}
+
+// A period whose dates have changed is listed as one removed and another added.
+fn in_periods(was: Figures, now: Figures, prayer: Prayer) -> List<Text> {
+  (old_periods, new_periods) = (was.periods.get(prayer), now.periods.get(prayer))
+  var lines = List<Text>()
+  for period in old_periods {
+    name = "{prayer.title}'s period on {was.dates_of(period)}"
+    if new_periods.first_where(it => has_same_dates(it, period)) is some(kept) {
+      if kept != period {
+        lines.push("{name}: {period.rule.text()} → {kept.rule.text()}")
+      }
+    } else {
+      lines.push("{name} is removed")
+    }
+  }
+
+  for period in new_periods {
+    if old_periods.any(it => has_same_dates(it, period)) { continue }
+    lines.push("{prayer.title}'s period on {now.dates_of(period)} is added: {period.rule.text()}")
+  }
+
+  lines
+}
+
+fn has_same_dates(a: Period, b: Period) -> Bool {
+  a.first_day == b.first_day and a.last_day == b.last_day
 }
 
 fn delay_text(delay: Delay) -> Text { "{delay.shortest}–{delay.longest}" }

@@ -1,4 +1,4 @@
-import ./samples { at, delays, no_precedents, sample, sharing }
+import ./samples { at, delays, no_precedents, period, sample, sharing }
 
 test "each figure that differs gets a line" {
   var changed = sample().with_rule(:asr, delays(15, 55))
@@ -22,6 +22,22 @@ test "a rule that follows, or used to, is put in words" {
   ]
   expect in_figures(following, sample().with_rule(:maghrib, :follows(1)))
     == ["Maghrib's rule: follows its start by 5 minutes → follows its start by 1 minute"]
+}
+
+test "periods that are added, altered and removed are listed" {
+  was = sample()
+    .with_period(:fajr, period(1, 9, :follows(10)))
+    .with_period(:fajr, period(12, 12, :follows(5)))
+    .with_period(:isha, period(1, 9, :follows(5)))
+  now = sample()
+    .with_period(:fajr, period(1, 9, delays(10, 30)))
+    .with_period(:fajr, period(12, 13, :follows(5)))
+    .with_period(:isha, period(1, 9, :follows(5)))
+  expect in_figures(was, now) == [
+    "Fajr's period on 1–9 March: follows its start by 10 minutes → shares quarter hours, 10 to 30 minutes after it begins",
+    "Fajr's period on 12 March is removed",
+    "Fajr's period on 12–13 March is added: follows its start by 5 minutes",
+  ]
 }
 
 fn planned(typed: Figures) -> Timetable {

@@ -1,6 +1,7 @@
 // What staff type in for a month, and the windows that follow from it.
 import bytes { Bytes }
 import time { Date, YearMonth }
+import ./calendar
 import ./clock { Minute }
 import ./gathering { Gathering }
 import ./planner { Window }
@@ -36,10 +37,46 @@ pub fn Rule.text(self) -> Text {
   }
 }
 
+// Some days on which a prayer has its own rule in place of the month's. Both ends are included.
+pub data Period { first_day: Int, last_day: Int, rule: Rule }
+  where first_day <= last_day, "A period can't end before it begins."
+
+pub fn Period.covers(self, day: Int) -> Bool { @first_day <= day <= @last_day }
+
 pub type Notice = Text where it.char_count() <= 300, "Keep the notice to 300 characters."
 
-pub data Figures { month: YearMonth, days: List<Day>, rules: ByPrayer<Rule>, notice: Notice = "" }
+pub data Figures {
+  month: YearMonth,
+  days: List<Day>,
+  rules: ByPrayer<Rule>,
+  periods: ByPrayer<List<Period>> = ByPrayer {
+    fajr: [],
+    dhuhr: [],
+    asr: [],
+    maghrib: [],
+    isha: [],
+  },
+  notice: Notice = "",
+}
   where days.size == time.days_in_month(month.year, month.month)
+    and Prayer.all.all(prayer => are_in_order(periods.get(prayer), days.size))
+
+// Each period is inside the month, and ends before any later one begins.
+fn are_in_order(periods: [Period], days: Int) -> Bool {
+  claim result == every i, period in periods {
+    0 <= period.first_day
+      and period.last_day < days
+      and every later in i + 1..periods.size { period.last_day < periods[later].first_day }
+  }
+
+  var free_from = 0
+  for period in periods {
+    if period.first_day < free_from or period.last_day >= days { return false }
+    free_from = period.last_day + 1
+  }
+
+  true
+}
 
 pub Figures is Bytes<bytes.InStore> {
   version = 2
@@ -116,9 +153,17 @@ pub fn Figures.end_of(self, prayer: Prayer, day: Int) -> (Mark, Int)? {
 // The next month may not have been typed in, so the last day's own Fajr stands in for its first.
 fn Figures.fajr_after(self, day: Int) -> Minute? { @days[min(day + 1, @days.size - 1)].fajr }
 
+pub fn Figures.period_on(self, prayer: Prayer, day: Int) -> Period? {
+  @periods.get(prayer).first_where(period => period.covers(day))
+}
+
+fn Figures.rule_on(self, prayer: Prayer, day: Int) -> Rule {
+  @period_on(prayer, day)?.rule else @rules.get(prayer)
+}
+
 pub fn Figures.window(self, prayer: Prayer, day: Int) -> Window? {
   begins = try @days[day].get(prayer.start)
-  var window = match @rules.get(prayer) {
+  var window = match @rule_on(prayer, day) {
     :shares(delay) => Window { earliest: begins + delay.shortest, latest: begins + delay.longest }
     :follows(minutes) => Window {
       earliest: begins + minutes,
@@ -142,4 +187,42 @@ pub fn Figures.time_of(self, gathering: Gathering, prayer: Prayer, day: Int) -> 
 pub fn Figures.with_rule(take self, prayer: Prayer, rule: Rule) -> Figures {
   @rules.get(prayer) = rule
   self
+}
+
+// "1–9 March"
+pub fn Figures.dates_of(self, period: Period) -> Text {
+  "{calendar.dates(period.first_day, period.last_day)} {calendar.month_name(@month)}"
+}
+
+// Why this period can't be added to the prayer's, if it can't.
+pub fn Figures.refusal_of(self, prayer: Prayer, period: Period) -> Text? {
+  claim (result is none)
+    == (0 <= period.first_day
+      and period.last_day < @days.size
+      and every other in @periods.get(prayer) {
+        every day: Int { not (period.covers(day) and other.covers(day)) }
+      })
+
+  if period.first_day < 0 or period.last_day >= @days.size {
+    return "A period has to begin and end in {calendar.month_title(@month)}."
+  }
+
+  other = try @periods.get(prayer)
+    .first_where(it => it.first_day <= period.last_day and period.first_day <= it.last_day)
+  "{prayer.title} already has a period on {@dates_of(other)}, and its periods can't overlap."
+}
+
+pub fn Figures.with_period(self, prayer: Prayer, period: Period) -> Figures {
+  require @refusal_of(prayer, period) is none
+
+  var periods = copy @periods
+  edit own = periods.get(prayer)
+  own.insert(own.find_where(it => it.first_day > period.last_day) else own.size, period)
+  Figures { ..self, periods }
+}
+
+pub fn Figures.without_period(self, prayer: Prayer, period: Period) -> Figures {
+  var periods = copy @periods
+  periods.get(prayer).retain(it => it != period)
+  Figures { ..self, periods }
 }

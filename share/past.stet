@@ -43,7 +43,9 @@ pub fn Past.fixes(self, mark: Mark, day: Int) -> Bool { @held_on(mark.prayer(), 
 // keeps the times that were published beside it.
 pub fn Past.in_force(self, typed: Figures, published: Figures) -> Figures {
   claim result.month == typed.month and result.days.size == typed.days.size
-  claim result.rules == typed.rules and result.notice == typed.notice
+  claim result.rules == typed.rules
+    and result.periods == typed.periods
+    and result.notice == typed.notice
   claim every day in 0..typed.days.size {
     every mark: Mark {
       source = if @fixes(mark, day) and day < published.days.size { published } else { typed }

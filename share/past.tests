@@ -1,6 +1,6 @@
 import ./prayers
 import ./runs
-import ./samples { at, delays, no_precedents, sample, short_nights, steady }
+import ./samples { at, delays, no_precedents, period, sample, short_nights, steady }
 import ./timetable { Precedent, Timetable }
 
 // A timetable as it's published, and what was over when it was approved.
@@ -171,6 +171,101 @@ test "through any corrections, what's held stays, and the rest has the fewest ch
     }
 
     // With nothing new typed, no later moment moves anything.
+    expect published.corrected(typed, min(it.date + it.from, 31), at(23, 0))?.timetable
+      == published.timetable
+  }
+}
+
+// Dhuhr begins near 12:10, and Asr at 15:00, so following by 165 minutes may be too late.
+type FollowsBy = Int where 0 <= it <= 3
+type Length = Int where 0 <= it <= 12
+type Wish = share(Shortest, Width) | follow(FollowsBy)
+
+fn Wish.rule(self) -> figures.Rule {
+  match self {
+    :share(shortest, width) => delays(shortest, shortest + width)
+    :follow(choice) => :follows([0, 20, 35, 165][choice])
+  }
+}
+
+// Staff replace Dhuhr's rule and periods, and move its earliest time from a date on.
+data Revision {
+  date: Date,
+  near: Near,
+  from: Date,
+  shift: Shift,
+  wish: Wish,
+  periods: List<(Date, Length, Wish)>,
+}
+
+// Every gathering that the rule allows on that day, found by trying each minute.
+fn open_to(rule: figures.Rule, begins: Int, soonest: Int) -> List<Gathering> {
+  List
+    .filled_by(at(15, 0), time => time)
+    .filter(time => time >= max(begins, soonest))
+    .filter_map(time => match rule {
+      :follows(minutes) if time - begins == minutes => some(Gathering.following(minutes))
+      :shares(delay) if time % 15 == 0 and delay.shortest <= time - begins <= delay.longest =>
+        some(Gathering.shared(time))
+      else => none
+    })
+}
+
+// It's none if some day has no choice.
+fn fewest_among(choices: [List<Gathering>]) -> Int? {
+  var costs = choices[0].map(gathering => (gathering, 0))
+  for today in choices[1..] {
+    if costs.is_empty() { return none }
+    costs = today.map(gathering => {
+      (
+        gathering,
+        costs.map(((before, cost)) => if before == gathering { cost } else { cost + 1 }).min()
+          else 0,
+      )
+    })
+  }
+
+  costs.map(it => it.1).min()
+}
+
+test "whatever happens to rules and periods, what's held stays, and the rest has the fewest changes" (
+  revisions: List<Revision>,
+) {
+  set_time_limit(2m)
+  var published = approved(steady()), begins = List.filled(31, at(12, 10))
+  for it in revisions.sorted_by(it => (it.date, it.near)) {
+    for edit time in begins[it.from - 1..] { time = at(12, 10) + it.shift }
+    var typed = steady().with_rule(:dhuhr, it.wish.rule()), rules = List.filled(31, it.wish.rule())
+    for i, edit day in typed.days { day.dhuhr = begins[i] }
+    for (first, length, wish) in it.periods {
+      added = period(first, min(first + length, 31), wish.rule())
+      if typed.refusal_of(:dhuhr, added) is not none { continue }
+      typed = typed.with_period(:dhuhr, added)
+      for day in added.first_day..=added.last_day { rules[day] = added.rule }
+    }
+
+    (was, now) = (copy published.timetable, (it.date - 1) * 1440 + at(12, 10) + it.near)
+    old_times = dhuhr_times(was)
+    choices = List.filled_by(31, day => {
+      if day * 1440 + old_times[day] < now { return [was.gatherings.dhuhr[day]] }
+      open_to(rules[day], begins[day], now - day * 1440)
+    })
+
+    outcome = published.corrected(typed, it.date, now % 1440)
+    expect outcome.map(month => planner.changes(month.timetable.gatherings.dhuhr))
+      == fewest_among(choices)
+    published = outcome else continue
+
+    times = dhuhr_times(published.timetable)
+    for day, gathering in published.timetable.gatherings.dhuhr {
+      expect choices[day].has(gathering)
+      if day * 1440 + old_times[day] < now {
+        expect times[day] == old_times[day]
+      } else if rules[day] is :follows(minutes) {
+        expect times[day] == begins[day] + minutes
+      }
+    }
+
     expect published.corrected(typed, min(it.date + it.from, 31), at(23, 0))?.timetable
       == published.timetable
   }

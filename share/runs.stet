@@ -1,4 +1,5 @@
 // The runs of days that have the same gathering.
+import ./calendar
 import ./gathering { Gathering }
 
 pub data Run { first_day: Int, last_day: Int, gathering: Gathering }
@@ -51,9 +52,7 @@ pub fn Run.from(self, day: Int) -> Run? {
 }
 
 // The dates that a run covers, as in "1–16".
-pub fn Run.dates(self) -> Text {
-  if @first_day == @last_day { "{@first_day + 1}" } else { "{@first_day + 1}–{@last_day + 1}" }
-}
+pub fn Run.dates(self) -> Text { calendar.dates(@first_day, @last_day) }
 
 pub fn changes_text(count: Int) -> Text {
   if count == 0 { "No changes" } else { count.with_noun("change", "changes") }

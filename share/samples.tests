@@ -1,6 +1,6 @@
 // A month of figures that's simple enough to plan by hand, for the tests to share.
 import time { YearMonth }
-import ./figures { Day, Delay, Figures, Rule }
+import ./figures { Day, Delay, Figures, Period, Rule }
 import ./gathering { Gathering }
 import ./prayers
 import ./timetable { Precedent }
@@ -13,6 +13,11 @@ pub const no_precedents = prayers.for_each(_ => Precedent {})
 pub fn at(hour: Int, minute: Int) -> Int { hour * 60 + minute }
 
 pub fn delays(shortest: Int, longest: Int) -> Rule { :shares(Delay { shortest, longest }) }
+
+// These are dates, which count from 1.
+pub fn period(first: Int, last: Int, rule: Rule) -> Period {
+  Period { first_day: first - 1, last_day: last - 1, rule }
+}
 
 // So many days in a row that share this time.
 pub fn sharing(days: Int, time: Int) -> List<Gathering> {

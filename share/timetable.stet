@@ -69,7 +69,16 @@ spec fn is_allowed(
     :isha => is_before(time - 24 * 60, next_day.fajr)
   }
 
-  keeps(figures.rules.get(prayer), gathering, begins) and is_in_time and not has_passed
+  periods = figures.periods.get(prayer)
+  keeps_rule = if any period in periods { period.first_day <= i <= period.last_day } {
+    every period in periods {
+      if period.first_day <= i <= period.last_day { keeps(period.rule, gathering, begins) }
+    }
+  } else {
+    keeps(figures.rules.get(prayer), gathering, begins)
+  }
+
+  keeps_rule and is_in_time and not has_passed
 }
 
 spec fn keeps(rule: Rule, gathering: Gathering, begins: Int) -> Bool {

@@ -1,8 +1,9 @@
 import ./prayers
-import ./samples { at, delays, no_precedents, sample, sharing, short_nights }
+import ./runs
+import ./samples { at, delays, no_precedents, period, sample, sharing, short_nights }
 
-fn repeated(runs: [(Int, Int)]) -> List<Gathering> {
-  runs.flat_map(((days, time)) => sharing(days, time))
+fn repeated(parts: [(Int, Int)]) -> List<Gathering> {
+  parts.flat_map(((days, time)) => sharing(days, time))
 }
 
 fn planned() -> Timetable {
@@ -107,4 +108,52 @@ test "a timetable that was saved as clock times loads with the same gatherings" 
   var saved = List<u8>()
   bytes.write_row(TimetableV1 { figures: sample(), gatherings: times }, edit saved)
   expect bytes.read_row<Timetable>(saved) == month
+}
+
+fn runs_with(
+  prayer: Prayer,
+  added: figures.Period,
+  precedent: Precedent = Precedent {},
+) -> List<Text> {
+  chosen = plan_prayer(sample().with_period(prayer, added), prayer, precedent) else []
+  runs.of(chosen).map(run => "{run.dates()} {run.gathering.text()}")
+}
+
+test "a period's edge is a change only if no quarter hour suits both sides" {
+  expect runs_with(:isha, period(1, 9, delays(45, 75))) == ["1–9 20:15", "10–31 20:00"]
+  expect runs_with(:isha, period(1, 9, delays(30, 75))) == ["1–31 20:00"]
+}
+
+test "following is a change from sharing, even at the same clock time" {
+  expect runs_with(:dhuhr, period(10, 12, :follows(20)))
+    == ["1–9 12:30", "10–12 20 minutes after it begins", "13–31 12:30"]
+}
+
+test "a run that ends before a following period takes its soonest time" {
+  // Asr is getting later, and 16:00 would also do.
+  expect runs_with(:asr, period(6, 31, :follows(15)))
+    == ["1–5 15:45", "6–31 15 minutes after it begins"]
+}
+
+test "last month's time isn't carried past a following period" {
+  expect runs_with(:dhuhr, period(1, 2, :follows(50)), precedent: Precedent {
+    carried: :shared(at(13, 0)),
+  }) == ["1–2 50 minutes after it begins", "3–31 12:30"]
+}
+
+test "correcting a following day's earliest time moves no published run" {
+  var typed = sample().with_period(:dhuhr, period(1, 2, :follows(5)))
+  published = List.filled(2, Gathering.following(5)) + sharing(29, at(13, 0))
+  typed.days[1].dhuhr = at(12, 11)
+  expect plan_prayer(typed, :dhuhr, Precedent { published }) == published
+}
+
+test "a timetable isn't sound if it follows by other minutes, or on other days" {
+  var month = plan(sample().with_period(:dhuhr, period(10, 12, :follows(20))), no_precedents)
+    else panic("the sample is complete")
+  expect month.is_sound()
+  (day, gathering) =
+    each((9, Gathering.following(21)), (9, :shared(at(12, 30))), (8, :following(20)))
+  month.gatherings.dhuhr[day] = gathering
+  expect not month.is_sound()
 }
