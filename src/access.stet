@@ -6,6 +6,7 @@ import server/backend { User }
 import server/private_rows { Private }
 import ../share/calendar
 import ../share/figures { Day, Figures }
+import ../share/prayers { Prayer }
 import ./roles { Role }
 import ./state { Remark, State, Worksheet }
 
@@ -53,7 +54,8 @@ pub fn open<T: Copy + Owned>(user: User, row: Private<T>) -> T {
   row.read(private_rows.read_as(state.office)) else panic("the office owns every private row")
 }
 
-// A month that nobody has begun has no times, and the rules of the latest month before it.
+// A month that nobody has begun has no times or periods, and the rules of the latest month before
+// it.
 pub fn worksheet(db: State, user: User, month: YearMonth) -> Worksheet {
   claim if succeeds {
     if db.worksheets.row(month.first_day()) is some(row) {
@@ -62,6 +64,7 @@ pub fn worksheet(db: State, user: User, month: YearMonth) -> Worksheet {
       result.revision == 0
         and result.figures.month == month
         and result.figures.notice == ""
+        and (every prayer: Prayer { result.figures.periods.get(prayer).is_empty() })
         and every day in result.figures.days { day == Day {} }
     }
   }

@@ -3,12 +3,12 @@ import server/access_test { Customer }
 import server/scenarios { TestClient, anonymous }
 import server/two_worlds
 import ../share/prayers { Prayer }
-import ../share/samples { april, at, delays, march }
+import ../share/samples { april, at, delays, march, period }
 import ./account { joined, signed_in }
 import ./approval { approve_as_it_is, march_ready, open_month, the_imam, withdraw_as_it_is }
 import ./main { play }
 import ./people { invited }
-import ./worksheets { change_delay, figures_of, fill, set_time, staff_member }
+import ./worksheets { change_delay, figures_of, fill, put_period, set_time, staff_member }
 import ./visitors
 import ./months
 
@@ -57,6 +57,10 @@ test "no route tells an outsider that staff have begun a month, or that it was s
 
 // two_worlds can't make up a rule, so it's shown the requests that take one.
 fn try_rules(outsider: TestClient) {
+  (short, long) = (period(1, 8, :follows(10)), period(1, 9, :follows(10)))
+  _ = outsider.post_call(Server.worksheets.add_period(march, :fajr, short))
+  _ = outsider.post_call(Server.worksheets.alter_period(march, :fajr, 0, Edit.of(short, long)))
+  _ = outsider.post_call(Server.worksheets.remove_period(march, :fajr, Seen.of(long)))
   _ = outsider.post_call(
     Server.worksheets.set_rule(march, :asr, Edit.of(delays(15, 50), :follows(5)))
   )
@@ -73,6 +77,7 @@ test "outsiders can't tell what staff have typed since the imam's approval" with
 
     fill(maryam, april)
     change_delay(maryam, :dhuhr, 45, 60)
+    put_period(maryam, :isha, period(1, 9, :follows(10)))
     _ = maryam.send(Server.worksheets.set_notice(march, Edit.of("", "Not approved")))
     expect all_about_months(outsider) == before
   })
@@ -131,6 +136,10 @@ fn set_up_users(name: Str) -> Customer {
 fn work_on_march(clerk: TestClient, imam: TestClient, name: Str) {
   fill(clerk)
   for prayer in Prayer.all { change_delay(clerk, prayer, 3, 50) }
+  (short, long) = (period(1, 8, :follows(10)), period(1, 9, :follows(10)))
+  put_period(clerk, :fajr, short)
+  _ = clerk.send(Server.worksheets.alter_period(march, :fajr, 0, Edit.of(short, long)))
+  clerk.send(Server.worksheets.remove_period(march, :fajr, Seen.of(long)))
   for minute in [11, 10] { set_time(clerk, 9, :dhuhr, at(12, minute)) }
   _ = clerk.send(
     Server.worksheets.set_notice(march, Edit.of(figures_of(clerk).notice, "By {name}"))

@@ -1,11 +1,11 @@
 // How staff change a month's figures. None of this is seen by visitors.
-import calls { Edit }
+import calls { Edit, Seen }
 import time { Date, YearMonth }
 import server/backend { Now, User }
 import server/private_rows { Private }
 import ../share/calendar
 import ../share/clock { Minute }
-import ../share/figures { Figures, Notice, Rule }
+import ../share/figures { Figures, Notice, Period, Rule }
 import ../share/prayers { Mark, Prayer }
 import ./access
 import ./state { State, Worksheet }
@@ -46,7 +46,9 @@ fn apply_all(edits: [TimeEdit], edit figures: Figures) {
 // by someone who saw it.
 spec fn are_applied(edits: [TimeEdit], before: Figures, after: Figures) -> Bool {
   if after.month != before.month or after.days.size != before.days.size { return false }
-  is_rest_kept = after.rules == before.rules and after.notice == before.notice
+  is_rest_kept = after.rules == before.rules
+    and after.periods == before.periods
+    and after.notice == before.notice
   are_saved = every i, change in edits {
     is_last = every later in i + 1..edits.size { not edits[later].names(change.day, change.mark) }
     0 <= change.day < after.days.size
@@ -107,6 +109,7 @@ export mutation set_rule(
     after = saved_figures(db, month) else before
     rule.over(before.rules.get(prayer)) == result
       and after.days == before.days
+      and after.periods == before.periods
       and after.notice == before.notice
       and changes_only(month, old db, db)
       and every other: Prayer {
@@ -119,6 +122,105 @@ export mutation set_rule(
   figures.rules.get(prayer) = typed
   save(edit db, user, now, figures)
   typed
+}
+
+// A period is checked against those that are saved now, whatever the sender's page shows.
+export mutation add_period(
+  user: User,
+  edit db: State,
+  now: Now,
+  month: YearMonth,
+  prayer: Prayer,
+  period: Period,
+) {
+  claim if succeeds and (old db).is_valid() {
+    before = access.worksheet(old db, user, month).figures
+    swaps_period(before, saved_figures(db, month) else before, prayer, none, period)
+      and changes_only(month, old db, db)
+  }
+
+  figures = access.worksheet_to_edit(db, user, month, now).figures
+  save(edit db, user, now, adding(figures, prayer, period))
+}
+
+// `first_day` says which period it is, as it was shown.
+export mutation alter_period(
+  user: User,
+  edit db: State,
+  now: Now,
+  month: YearMonth,
+  prayer: Prayer,
+  first_day: Int,
+  period: Edit<Period>,
+) -> Period {
+  claim if succeeds and (old db).is_valid() {
+    before = access.worksheet(old db, user, month).figures
+    changes_only(month, old db, db) and any was in before.periods.get(prayer) {
+      was.first_day == first_day
+        and period.over(was) == result
+        and swaps_period(before, saved_figures(db, month) else before, prayer, was, result)
+    }
+  }
+
+  figures = access.worksheet_to_edit(db, user, month, now).figures
+  saved = period_from(figures, prayer, first_day)
+  typed = period.over(saved)
+  save(edit db, user, now, adding(figures.without_period(prayer, saved), prayer, typed))
+  typed
+}
+
+export mutation remove_period(
+  user: User,
+  edit db: State,
+  now: Now,
+  month: YearMonth,
+  prayer: Prayer,
+  seen: Seen<Period>,
+) {
+  claim if succeeds and (old db).is_valid() {
+    before = access.worksheet(old db, user, month).figures
+    before.periods.get(prayer).has(seen.value)
+      and swaps_period(before, saved_figures(db, month) else before, prayer, seen.value, none)
+      and changes_only(month, old db, db)
+  }
+
+  figures = access.worksheet_to_edit(db, user, month, now).figures
+  saved = period_from(figures, prayer, seen.value.first_day)
+  seen.check_unchanged(saved, message: period_has_changed)
+  save(edit db, user, now, figures.without_period(prayer, saved))
+}
+
+const period_has_changed =
+  "Someone else has just altered or removed that period, so your change wasn't saved."
+
+fn period_from(figures: Figures, prayer: Prayer, first_day: Int) -> Period {
+  figures.periods.get(prayer).first_where(period => period.first_day == first_day)
+    else fail calls.invalid(period_has_changed)
+}
+
+fn adding(figures: Figures, prayer: Prayer, period: Period) -> Figures {
+  if figures.refusal_of(prayer, period) is some(reason) { fail calls.invalid(reason) }
+  figures.with_period(prayer, period)
+}
+
+// The prayer has lost one period and gained another, and nothing else has changed.
+spec fn swaps_period(
+  before: Figures,
+  after: Figures,
+  prayer: Prayer,
+  lost: Period?,
+  gained: Period?,
+) -> Bool {
+  is_rest_kept =
+    after.days == before.days and after.rules == before.rules and after.notice == before.notice
+  are_others_kept = every other: Prayer {
+    other == prayer or after.periods.get(other) == before.periods.get(other)
+  }
+
+  is_rest_kept and are_others_kept and every period: Period {
+    after.periods.get(prayer).has(period)
+      == (period == gained or (period != lost and before.periods.get(prayer).has(period)))
+  }
 }
 
 export mutation set_notice(
@@ -135,6 +237,7 @@ export mutation set_notice(
       and after.notice == result
       and after.days == before.days
       and after.rules == before.rules
+      and after.periods == before.periods
       and changes_only(month, old db, db)
   }
 
@@ -164,6 +267,12 @@ fn save(edit db: State, user: User, now: Moment, take figures: Figures) {
 
 // What the claims above get from `over`. A form saves what was typed, and only over what it showed.
 pub proof fn replaces_only_the_rule_shown(was: Rule, typed: Rule, stored: Rule) {
+  claim if Edit.of(was, typed).over(stored) returns saved {
+    saved == typed and (stored == was or stored == typed)
+  }
+}
+
+pub proof fn replaces_only_the_period_shown(was: Period, typed: Period, stored: Period) {
   claim if Edit.of(was, typed).over(stored) returns saved {
     saved == typed and (stored == was or stored == typed)
   }

@@ -1,6 +1,6 @@
 import tasks
 import server/scenarios { TestClient, anonymous, kill, start, wait }
-import ../share/samples { april, at, delays, march, sample }
+import ../share/samples { april, at, delays, march, period, sample }
 import ./account { signed_in }
 import ./main { play }
 import ./mosque
@@ -43,6 +43,10 @@ pub fn change_delay(staff: TestClient, prayer: Prayer, shortest: Int, longest: I
 pub fn change_rule(staff: TestClient, prayer: Prayer, rule: Rule) {
   change = Edit.of(figures_of(staff).rules.get(prayer), rule)
   _ = staff.send(Server.worksheets.set_rule(march, prayer, change))
+}
+
+pub fn put_period(staff: TestClient, prayer: Prayer, added: Period, month: YearMonth = march) {
+  staff.send(Server.worksheets.add_period(month, prayer, added))
 }
 
 fn first_fajr(now: Minute, day: Int = 0) -> TimeEdit {
@@ -141,11 +145,23 @@ test "nobody but staff can change the figures, and outsiders can't see them" {
   play(() => {
     (imam, member) = (invited("yusuf", :imam).0, invited("omar").0)
     delay = Edit.of(figures.usual_rules.asr, delays(0, 20))
+    ramadan = period(1, 9, :follows(10))
+    put_period(staff_member(), :fajr, ramadan)
     for person in [imam, copy member, anonymous()] {
       replies = [
         person.post_call(Server.worksheets.set_times(march, [first_fajr(at(5, 0))])),
         person.post_call(Server.worksheets.set_rule(march, :asr, delay)),
         person.post_call(Server.worksheets.set_notice(march, Edit.of("", "Closed"))),
+        person.post_call(Server.worksheets.add_period(march, :isha, ramadan)),
+        person.post_call(
+          Server.worksheets.alter_period(
+            march,
+            :fajr,
+            0,
+            Edit.of(ramadan, period(1, 8, :follows(5))),
+          )
+        ),
+        person.post_call(Server.worksheets.remove_period(march, :fajr, Seen.of(ramadan))),
       ]
       expect replies.all(reply => reply.status() is 401 | 403)
     }

@@ -93,7 +93,13 @@ view DayBar(column: Column, scale: Scale, tip: Text) {
         rx="2"
       />
     } else {
-      <circle class="bead" class.blocked={column.is_blocked} cx="{scale.x(column.day, 0.5)}%" cy={@top} r="4"/>
+      <circle
+        class="bead"
+        class.blocked={column.is_blocked}
+        cx="{scale.x(column.day, 0.5)}%"
+        cy={@top}
+        r="4"
+      />
     }
     <circle class="begins" cx="{scale.x(column.day, 0.5)}%" cy={scale.y(column.begins)} r="2"/>
   </g>
@@ -105,7 +111,9 @@ view RunMark(run: Run, columns: List<Column>, scale: Scale, is_held: Bool) {
     :shared(time) => <RunLine run={run} time={time} scale={scale} is_held={is_held}/>
     :following(minutes) => {
       middle = (run.first_day + run.last_day) / 2
-      nearby = columns.filter(it => max(run.first_day, middle - 2) <= it.day <= min(run.last_day, middle + 3))
+      nearby = columns.filter(
+        it => max(run.first_day, middle - 2) <= it.day <= min(run.last_day, middle + 3)
+      )
       highest = nearby.map(it => it.window.earliest).max() else return
       <text
         class="run-label following"
@@ -133,7 +141,14 @@ view RunLine(run: Run, time: Int, scale: Scale, is_held: Bool) {
 fn describe(figures: Figures, column: Column) -> Text {
   window = column.window
   allowed: Text = if window.follows_by is some(minutes) {
-    verb = if column.is_held { "held" } else if column.is_blocked { "can't gather" } else { "gathers" }
+    verb = if column.is_held {
+      "held"
+    } else if column.is_blocked {
+      "can't gather"
+    } else {
+      "gathers"
+    }
+
     "{verb} {minutes.with_noun("minute", "minutes")} later, at {clock.text(window.earliest)}"
   } else if column.is_held {
     "held within {clock.text(window.earliest)}–{clock.text(window.latest)}"

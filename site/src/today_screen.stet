@@ -80,14 +80,17 @@ view Gatherings(schedule: Schedule, upcoming: Upcoming?, today: Date) {
 
 view SlotCard(slot: Slot, is_next: Bool) {
   // On a phone, words about following need a row to themselves.
-  live is_wordy = slot.yesterday is some(:following(_)) or slot.next_change?.to is some(:following(_))
+  live is_wordy =
+    slot.yesterday is some(:following(_)) or slot.next_change?.to is some(:following(_))
 
   <li class="card" aria-current={if is_next { "time" }}>
     <h2>{slot.prayer.title}</h2>
     <span class="arabic" lang="ar" aria-hidden="true">{slot.prayer.arabic}</span>
     <strong class="gathering"><small>"Gathering "</small>{clock.text(slot.time)}</strong>
     <span class="begins">"Begins {clock.text(slot.begins)}"</span>
-    if slot.gathering is :following(_) { <span class="follows">"Gathers {slot.gathering.text()}"</span> }
+    if slot.gathering is :following(_) {
+      <span class="follows">"Gathers {slot.gathering.text()}"</span>
+    }
     <div class="outlook" class.wordy={@is_wordy}>
       if slot.yesterday is some(was) {
         <span class="badge warning">"New today, was {was.text()}"</span>
