@@ -48,10 +48,13 @@ main > .alert { max-width: none }
 .prayer-card h2 { flex: none; margin-inline-end: .25rem; font-size: 1.25rem }
 .prayer-card header { justify-content: start }
 .rule-form { display: flex; flex-wrap: wrap; align-items: center; gap: .5rem; width: auto; max-width: none }
-.rule-form .minutes { display: flex; flex-wrap: wrap; align-items: center; gap: .5rem }
+.rule-form .together { display: flex; flex-wrap: wrap; align-items: center; gap: .5rem }
 .rule-form select { width: auto }
 .rule-form input { width: 3.9rem; padding-inline: .45rem .2rem }
 .rule-form :is(.field-error, .form-error) { order: 1; width: 100%; color: var(--destructive) }
+.periods { display: grid; gap: .5rem; max-width: none; margin: 0; padding: 0; list-style: none }
+.periods li { display: flex; flex-wrap: wrap; align-items: center; gap: .25rem .75rem; margin: 0; padding-top: .5rem; border-top: 1px solid var(--border) }
+.period-form { width: 100%; padding: .6rem; border-radius: var(--radius); background: var(--secondary) }
 .runs { display: flex; flex-wrap: wrap; gap: .4rem; margin: 0; padding: 0; list-style: none }
 .runs li { margin: 0; padding: .2rem .6rem; border-radius: var(--radius); background: var(--secondary); font-variant-numeric: tabular-nums }
 .runs span { margin-inline-end: .25rem; color: var(--muted-foreground) }

@@ -1,11 +1,11 @@
 // Scenes in which staff set the delays and read the runs. samples.tests has the answers.
 import test_tabs { BrowserTab, css }
 import server/scenarios
-import ../share/samples { at, delays }
+import ../share/samples { at, delays, period }
 import ./approval { approve_as_it_is, march_ready }
 import ./corrections { meet_on, publish_march }
 import ./main { play }
-import ./worksheets { change_delay, change_rule, figures_of, set_time, staff_member }
+import ./worksheets { change_delay, change_rule, figures_of, put_period, set_time, staff_member }
 
 with scenarios, test_tabs
 
@@ -213,5 +213,37 @@ test "following days are beads at their own minutes, and a held one keeps the mi
 
     tab.type("Maghrib's minutes to follow by", "85")
     expect tab.count(css(".bead.blocked")) == 20
+  })
+}
+
+test "a period is a band over just its own days, which the imam sees too" {
+  play(() => {
+    (maryam, imam) = march_ready()
+    put_period(maryam, :isha, period(6, 9, delays(45, 75)))
+    tab = imam.open_tab(runs_address)
+    band = css("#prayer-isha .period")
+    (left, width) = (number(tab, band, "x"), number(tab, band, "width"))
+    on = [5, 6, 9, 10].map(
+      date => number(tab, css("#prayer-isha .date-label", text: "{date}"), "x")
+    )
+    expect on[0] < left < on[1] and on[2] < left + width < on[3]
+    expect tab.count(css(".chart .period")) == 1
+    expect tab.attribute(css("#prayer-isha g:nth-of-type(6)"), "data-tip")
+      == "Sat 6: begins 19:15, may gather 20:00–20:30"
+    expect tab.texts(css(".periods li"))
+      == ["6–9 March: shares quarter hours, 45 to 75 minutes after it begins"]
+    expect tab.count(css(".prayer-card button")) == 0
+  })
+}
+
+test "the page tells following by no minutes from sharing, as the server does" {
+  play(() => {
+    (maryam, _) = march_ready()
+    change_delay(maryam, :dhuhr, 0, 30)
+    put_period(maryam, :dhuhr, period(3, 4, :follows(0)))
+    tab = maryam.open_tab(runs_address)
+    expect runs_of(tab, "dhuhr") == ["1–2 12:15", "3–4 0 minutes after it begins", "5–31 12:15"]
+    expect tab.count(css(".bead")) == 2
+    expect tab.is_visible("6 changes in the month, the fewest that these delays allow.")
   })
 }

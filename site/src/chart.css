@@ -1,6 +1,7 @@
 .chart { padding: .5rem 0 1.4rem 2.6rem }
 svg { display: block; width: 100%; height: 200px; overflow: visible; font-size: 11px; font-variant-numeric: tabular-nums }
 .rule { stroke: var(--border) }
+.period { fill: var(--warning-mark); fill-opacity: .1; stroke: var(--warning-mark); stroke-opacity: .6; stroke-dasharray: 3 3 }
 .time-label { fill: var(--muted-foreground); text-anchor: end; dominant-baseline: middle }
 .date-label { fill: var(--muted-foreground); text-anchor: middle }
 .window { fill: var(--chart-1); fill-opacity: .17 }
@@ -22,6 +23,7 @@ g:hover .window { fill-opacity: .4 }
 .key-run.held { height: 0; border-radius: 0; border-top: 4px dotted var(--muted-foreground); background: none }
 .key-bead { width: 8px; height: 8px; border-radius: 50%; background: var(--chart-3) }
 .key-window { width: .7rem; height: 1rem; border-radius: 2px; background: var(--chart-1); opacity: .25 }
+.key-period { width: 1rem; height: 1rem; border: 1px dashed var(--warning-mark); background: color-mix(in srgb, var(--warning-mark) 10%, transparent) }
 .key-begins { width: 5px; height: 5px; border-radius: 50%; background: var(--warning-mark) }
 
 @media (width < 45rem) {

@@ -2,7 +2,7 @@
 // Widths are percentages and heights are pixels, so the labels keep their size on a phone.
 import ../../share/calendar
 import ../../share/clock
-import ../../share/figures { Figures }
+import ../../share/figures { Figures, Period }
 import ../../share/past { Past }
 import ../../share/planner { Window }
 import ../../share/prayers { Prayer }
@@ -50,6 +50,13 @@ pub view Chart(figures: Figures, past: Past, prayer: Prayer, gatherings: List<Ru
 
   <div class="chart">
     <svg height={height} role="img" aria-label="{prayer.title}'s windows and gatherings">
+      for period in figures.periods.get(prayer) key period.first_day {
+        <Band
+          period={period}
+          scale={@scale}
+          tip="{figures.dates_of(period)}: {period.rule.text()}"
+        />
+      }
       <Axes scale={@scale}/>
       for column in @columns {
         <DayBar column={column} scale={@scale} tip={describe(figures, column)}/>
@@ -62,6 +69,17 @@ pub view Chart(figures: Figures, past: Past, prayer: Prayer, gatherings: List<Ru
       }
     </svg>
   </div>
+}
+
+view Band(period: Period, scale: Scale, tip: Text) {
+  <rect
+    class="period"
+    data-tip={tip}
+    x="{scale.x(period.first_day, 0.0)}%"
+    width="{scale.x(period.last_day - period.first_day, 1.0)}%"
+    y="0"
+    height={height}
+  />
 }
 
 view Axes(scale: Scale) {
@@ -167,6 +185,7 @@ pub view Legend(has_held: Bool) {
     <li><span class="key-bead"></span>"Following gathering"</li>
     if has_held { <li><span class="key-run held"></span>"Already held"</li> }
     <li><span class="key-window"></span>"Allowed window"</li>
+    <li><span class="key-period"></span>"Period"</li>
     <li><span class="key-begins"></span>"Earliest time"</li>
   </ul>
 }

@@ -1,4 +1,4 @@
-// One prayer's rule, and the runs of gatherings that it leads to.
+// One prayer's rule and periods, and the runs of gatherings that they lead to.
 import drafts
 import editing { Draft }
 import ../../share/checks
@@ -9,6 +9,7 @@ import ../../share/runs { Run, changes_text }
 import ../../share/timetable { Precedent }
 import ../../src/worksheets
 import ./chart { Chart }
+import ./periods { Periods, Trial, with_trial }
 import ./rule_fields { RuleFields }
 
 // `figures` are those in force.
@@ -21,10 +22,11 @@ pub view PrayerCard(
 ) {
   live saved = figures.rules.get(prayer)
   var draft = Draft.of(@saved)
+  var trial: Trial? = none
 
-  // The chart follows the rule as it's typed, so that staff can try it before they save.
+  // The chart follows a rule or a period as it's typed, so that staff can try it before they save.
   live rule = if may_edit { @draft.value() else @saved } else { @saved }
-  live tried = figures.with_rule(prayer, @rule)
+  live tried = with_trial(figures.with_rule(prayer, @rule), prayer, @trial)
   live gatherings = runs.of(timetable.plan_prayer(@tried, prayer, precedent, past: past) else [])
 
   <article class="card stack prayer-card" id="prayer-{prayer.name}">
@@ -33,7 +35,7 @@ pub view PrayerCard(
       if not @gatherings.is_empty() {
         <span class="badge primary">{changes_text(@gatherings.size - 1)}</span>
       }
-      if @rule != @saved { <span class="badge warning">"Not saved"</span> }
+      if @tried != figures { <span class="badge warning">"Not saved"</span> }
       if may_edit {
         <form
           class="end rule-form"
@@ -48,7 +50,8 @@ pub view PrayerCard(
           <drafts.Autosave name="{prayer.name} rule"/>
         </form>
       } else {
-        <p class="end muted">"It {@saved.text()}"</p>
+        but = if figures.periods.get(prayer).is_empty() { "" } else { ", except in its periods" }
+        <p class="end muted">"It {@saved.text()}{but}"</p>
       }
     </header>
     <Outcome figures={@tried} past={past} prayer={prayer} gatherings={@gatherings}/>
@@ -58,6 +61,7 @@ pub view PrayerCard(
         "A longest delay of {saving.longest} minutes would mean {changes_text(saving.changes).lower_ascii()}{when}."
       </p>
     }
+    <Periods figures={figures} prayer={prayer} may_edit={may_edit} trial={edit @trial}/>
   </article>
 }
 

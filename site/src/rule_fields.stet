@@ -8,7 +8,7 @@ pub view RuleFields(owner: Str, edit rule: Draft<Rule>) {
     <option value="shares">"Shares quarter hours"</option>
     <option value="follows">"Follows its start"</option>
   </select>
-  <span class="minutes">
+  <span class="together">
     if @rule.follows.is_on() {
       <span>"by"</span>
       <input

@@ -1,0 +1,120 @@
+// Scenes in which staff add, alter and remove periods through the page.
+import calls { Edit, Seen }
+import test_tabs { BrowserTab, css }
+import server/scenarios { wait }
+import ../share/samples { delays, march, period }
+import ./account { signed_in }
+import ./approval { march_ready }
+import ./main { play }
+import ./worksheets { figures_of, put_period }
+
+with scenarios, test_tabs
+
+const runs_address = "/months/2027-03?tab=runs"
+const ramadan = period(1, 9, :follows(10))
+
+fn fajr_runs(tab: BrowserTab) -> List<Text> { tab.texts(css("#prayer-fajr .runs li")) }
+
+// Types a period in which Fajr follows by 10, and doesn't save it.
+fn begin_period(tab: BrowserTab, first: Str, last: Str) {
+  tab.click("Add a period for Fajr")
+  tab.type("Fajr period's first date", first)
+  tab.type("Fajr period's last date", last)
+  tab.type("Fajr period's kind of rule", "follows")
+  tab.type("Fajr period's minutes to follow by", "10")
+}
+
+test "a period is tried on the chart, saved once though the reply is lost, altered and removed" {
+  play(() => {
+    (maryam, _) = march_ready()
+    tab = maryam.open_tab(runs_address)
+    begin_period(tab, "Mon 1", "Tue 9")
+    expect fajr_runs(tab) == ["1–9 10 minutes after it begins", "10–23 05:00", "24–31 04:30"]
+    expect tab.is_visible("Not saved") and figures_of(maryam).periods.fajr.is_empty()
+    tab.set_network(:lost_reply(1))
+    tab.click("Save Fajr's period")
+    wait(10s)
+    expect figures_of(maryam).periods.fajr == [ramadan]
+    expect tab.texts(css(".periods li > span")) == ["1–9 March: follows its start by 10 minutes"]
+    expect not tab.is_visible("Not saved") and tab.count(css(".period-form")) == 0
+
+    tab.click("Alter Fajr's period on 1–9 March")
+    tab.type("Fajr period's first date", "Tue 2")
+    tab.type("Fajr period's kind of rule", "shares")
+    tab.type("Fajr period's shortest delay", "0")
+    tab.type("Fajr period's longest delay", "16")
+    expect fajr_runs(tab) == ["1 05:15", "2–23 05:00", "24–31 04:30"]
+    tab.click("Save Fajr's period")
+    expect figures_of(maryam).periods.fajr == [period(2, 9, delays(0, 16))]
+    expect not tab.is_visible("Not saved") and tab.count(css(".period-form")) == 0
+
+    tab.click("Remove Fajr's period on 2–9 March")
+    tab.click("Remove it")
+    expect figures_of(maryam).periods.fajr.is_empty()
+    expect fajr_runs(tab) == ["1–16 05:15", "17–31 04:45"]
+  })
+}
+
+test "a period that runs backwards is explained, and so is one that overlaps a colleague's unseen" {
+  play(() => {
+    (maryam, _) = march_ready()
+    (admin, tab) = (signed_in("admin"), maryam.open_tab(runs_address))
+    (first, last, reason) = each(
+      ("Fri 12", "Wed 10", "A period can't end before it begins."),
+      ("Tue 9", "Fri 12", "Fajr already has a period on 1–9 March, and its periods can't overlap."),
+    )
+    begin_period(tab, first, last)
+    tab.set_network(:late_request(5s), optional: true)  // A backwards one is never sent.
+    tab.click("Save Fajr's period")
+    put_period(admin, :fajr, ramadan)
+    wait(15s)
+    expect tab.has_text(css(".period-form"), reason)
+    expect figures_of(maryam).periods.fajr == [ramadan]
+  })
+}
+
+test "a period that's half typed is still there after a detour, until it's canceled" {
+  play(() => {
+    (maryam, _) = march_ready()
+    is_new = each(true, false)
+    if not is_new { put_period(maryam, :fajr, period(1, 9, :follows(5))) }
+    tab = maryam.open_tab(runs_address)
+    saved_runs = fajr_runs(tab)
+    if is_new {
+      begin_period(tab, "Mon 1", "Tue 9")
+    } else {
+      tab.click("Alter Fajr's period on 1–9 March")
+      tab.type("Fajr period's minutes to follow by", "10")
+    }
+
+    if each(true, false) { tab.reload() } else { tab.click("Timetable and notice") }
+    wait(3s)
+    tab.click("Delays and runs")
+    expect tab.value("Fajr period's minutes to follow by") == "10"
+    expect fajr_runs(tab)[0] == "1–9 10 minutes after it begins"
+
+    tab.click("Cancel Fajr's period")
+    expect fajr_runs(tab) == saved_runs and not tab.is_visible("Not saved")
+    tab.reload()
+    expect tab.count(css(".period-form")) == 0
+  })
+}
+
+test "a colleague's change to the period that's being altered isn't undone unseen" {
+  play(() => {
+    (maryam, _) = march_ready()
+    put_period(maryam, :fajr, ramadan)
+    (admin, tab) = (signed_in("admin"), maryam.open_tab(runs_address))
+    tab.click("Alter Fajr's period on 1–9 March")
+    tab.type("Fajr period's minutes to follow by", "12")
+    theirs = period(1, 9, :follows(17))
+    _ = admin.send(Server.worksheets.alter_period(march, :fajr, 0, Edit.of(ramadan, theirs)))
+    wait(3s)
+    tab.click("Save Fajr's period")
+    expect figures_of(maryam).periods.fajr == [theirs] and tab.has_text(css(".period-form"), "17")
+
+    admin.send(Server.worksheets.remove_period(march, :fajr, Seen.of(theirs)))
+    wait(3s)
+    expect fajr_runs(tab) == ["1–16 05:15", "17–31 04:45"] and tab.count(css(".period-form")) == 0
+  })
+}
