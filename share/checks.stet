@@ -1,7 +1,7 @@
 // Says what stands between a month's figures and a timetable, and which of them look mistyped.
 import ./calendar
 import ./clock
-import ./figures { Day, Delay, Figures }
+import ./figures { Day, Delay, Figures, Period }
 import ./past { Past }
 import ./planner
 import ./prayers { Mark, Prayer }
@@ -18,7 +18,7 @@ pub fn missing_times(figures: Figures) -> Int {
 
 // Why some days' windows leave no time to gather, and what would mend that.
 pub fn obstacles(figures: Figures, prayer: Prayer, past: Past = Past {}) -> List<Text> {
-  var reasons = List<Text>(), narrow_days = List<Int>(), needed_delay = 0
+  var reasons = List<Text>(), narrow_days = List<NarrowDay>()
   for i, day in figures.days {
     window = figures.window(prayer, i) else continue
     begins = day.get(prayer.start) else continue
@@ -31,16 +31,33 @@ pub fn obstacles(figures: Figures, prayer: Prayer, past: Past = Past {}) -> List
     } else if figures.end_of(prayer, i) is some((mark, ends)) and ends <= window.first_quarter() {
       reasons.push(cut_off(figures, prayer, i, mark, ends))
     } else {
-      narrow_days.push(i)
-      needed_delay = max(needed_delay, window.first_quarter() - begins)
+      narrow_days.push(NarrowDay { day: i, needed_delay: window.first_quarter() - begins })
     }
   }
 
-  if not narrow_days.is_empty() {
-    reasons.push(too_narrow(figures, prayer, narrow_days, needed_delay))
+  for scope in scopes(figures, prayer) {
+    days = narrow_days.filter(it => figures.period_on(prayer, it.day) == scope)
+    if not days.is_empty() { reasons.push(too_narrow(figures, prayer, scope, days)) }
   }
 
   reasons
+}
+
+data NarrowDay { day: Int, needed_delay: Int }
+
+// What a delay can be suggested for. That's the month's rule, which is none here, and each period.
+fn scopes(figures: Figures, prayer: Prayer) -> List<Period?> {
+  var all: List<Period?> = [none]
+  for period in figures.periods.get(prayer) { all.push(period) }
+  all
+}
+
+pub fn scope_name(figures: Figures, scope: Period?) -> Text {
+  if scope is some(period) {
+    "the period on {figures.dates_of(period)}"
+  } else {
+    "the month's rule"
+  }
 }
 
 // A following gathering is never shifted. If the next prayer isn't in its way, the clock is.
@@ -67,42 +84,53 @@ fn too_late(figures: Figures, prayer: Prayer, day: Int) -> Text {
   "On {date}, {prayer.title}'s window has no quarter hour that hasn't already passed. {change_or_wait}"
 }
 
-fn too_narrow(typed: Figures, prayer: Prayer, days: [Int], needed_delay: Int) -> Text {
-  first = calendar.day_and_month(typed.date_of(days[0]))
+fn too_narrow(typed: Figures, prayer: Prayer, scope: Period?, days: [NarrowDay]) -> Text {
+  first = calendar.day_and_month(typed.date_of(days[0].day))
   when = if days.size == 1 {
     first
   } else {
     "{first} and {(days.size - 1).with_noun("other day", "other days")}"
   }
 
+  needed_delay = days.map(it => it.needed_delay).max() else panic("there's a day")
   cure: Text = if needed_delay <= figures.max_delay {
-    "A longest delay of {needed_delay} minutes would be enough."
+    "a longest delay of {needed_delay} minutes would be enough."
   } else {
-    "Lower the shortest delay."
+    "lower the shortest delay."
   }
 
-  "{prayer.title}'s window has no quarter hour in it on {when}. {cure}"
+  "{prayer.title}'s window has no quarter hour in it on {when}. For {scope_name(typed, scope)}, {cure}"
 }
 
-// A slightly longer delay, and the fewer changes that would then be still to come.
-pub data Saving { longest: Int, changes: Int }
+// A slightly longer delay, and the fewer changes that would then be still to come. It's for the
+// period `scope`, or else for the month's rule.
+pub data Saving { scope: Period? = none, longest: Int, changes: Int }
 
 const most_extra_minutes = 10
 
-pub fn saving(typed: Figures, prayer: Prayer, past: Past = Past {}) -> Saving? {
-  :shares(delay) = typed.rules.get(prayer) else return none
-  changes_now = try changes_with(typed, past, prayer, delay)
-  for longest in delay.longest + 1..=min(delay.longest + most_extra_minutes, figures.max_delay) {
-    changes = try changes_with(typed, past, prayer, Delay { ..delay, longest })
-    if changes < changes_now { return Saving { longest, changes } }
-  }
+// Each is worked out with the prayer's other delays left as they are.
+pub fn savings(typed: Figures, prayer: Prayer, past: Past = Past {}) -> List<Saving> {
+  changes_now = changes_to_come(typed, past, prayer) else return []
+  scopes(typed, prayer).filter_map(scope => {
+    :shares(delay) = (scope?.rule else typed.rules.get(prayer)) else return none
+    for longest in delay.longest + 1..=min(delay.longest + most_extra_minutes, figures.max_delay) {
+      tried = with_delay(typed, prayer, scope, Delay { ..delay, longest })
+      changes = try changes_to_come(tried, past, prayer)
+      if changes < changes_now { return some(Saving { scope, longest, changes }) }
+    }
 
-  none
+    none
+  })
 }
 
-fn changes_with(figures: Figures, past: Past, prayer: Prayer, delay: Delay) -> Int? {
-  tried = figures.with_rule(prayer, :shares(delay))
-  planned = try timetable.plan_prayer(tried, prayer, Precedent {}, past: past)
+fn with_delay(figures: Figures, prayer: Prayer, scope: Period?, delay: Delay) -> Figures {
+  period = scope else return figures.with_rule(prayer, :shares(delay))
+  figures.without_period(prayer, period)
+    .with_period(prayer, Period { ..period, rule: :shares(delay) })
+}
+
+fn changes_to_come(figures: Figures, past: Past, prayer: Prayer) -> Int? {
+  planned = try timetable.plan_prayer(figures, prayer, Precedent {}, past: past)
   planner.changes(planned) - planner.changes(past.held_gatherings(prayer))
 }
 

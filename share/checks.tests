@@ -1,5 +1,5 @@
 import ./past { approved }
-import ./samples { at, delays, march, sample, short_nights }
+import ./samples { at, delays, march, period, sample, short_nights }
 
 test "missing times are counted, apart from sunrise" {
   expect missing_times(figures.blank(march, figures.usual_rules)) == 155
@@ -14,11 +14,21 @@ test "narrow windows are named, with the least delay that would do" {
   // Maghrib is at 17:56 on the 12th and 18:11 on the 27th, and each needs 19 minutes.
   typed.rules.maghrib = delays(5, 18)
   expect obstacles(typed, :maghrib) == [
-    "Maghrib's window has no quarter hour in it on 12 March and 1 other day. A longest delay of 19 minutes would be enough.",
+    "Maghrib's window has no quarter hour in it on 12 March and 1 other day. For the month's rule, a longest delay of 19 minutes would be enough.",
   ]
 
   typed.rules.maghrib = delays(5, 19)
   expect obstacles(typed, :maghrib).is_empty()
+}
+
+test "each rule's narrow days are named apart, with the delay that would do for it" {
+  // The period has the 27th, which needs 19 minutes, and the 26th, which needs 20.
+  typed =
+    sample().with_rule(:maghrib, delays(5, 18)).with_period(:maghrib, period(26, 27, delays(6, 10)))
+  expect obstacles(typed, :maghrib) == [
+    "Maghrib's window has no quarter hour in it on 12 March. For the month's rule, a longest delay of 19 minutes would be enough.",
+    "Maghrib's window has no quarter hour in it on 26 March and 1 other day. For the period on 26–27 March, a longest delay of 20 minutes would be enough.",
+  ]
 }
 
 test "a prayer that the next one leaves no room for is named" {
@@ -128,21 +138,74 @@ test "a change of the clocks raises no doubt, unless a time was left behind" {
 
 test "the least extra delay that saves a change is offered" {
   // Asr begins from 15:20 to 15:50, so 16:15 would suit every day if it could wait 55 minutes.
-  expect saving(sample(), :asr) == Saving { longest: 55, changes: 0 }
-  expect saving(sample(), each(Prayer.fajr, Prayer.dhuhr)) is none
+  expect savings(sample(), :asr) == [Saving { longest: 55, changes: 0 }]
+  expect savings(sample(), each(Prayer.fajr, Prayer.dhuhr)).is_empty()
 }
 
 test "only a change that can still be saved is offered" {
   // Once Asr has been held at 16:00, 16:15 can't suit every day, and one change is needed.
-  expect saving(sample(), :asr, past: approved(sample()).past_on(1, at(16, 0))) is not none
-  expect saving(sample(), :asr, past: approved(sample()).past_on(1, at(16, 1))) is none
+  expect savings(sample(), :asr, past: approved(sample()).past_on(1, at(16, 0))).size == 1
+  expect savings(sample(), :asr, past: approved(sample()).past_on(1, at(16, 1))).is_empty()
 
   // Maghrib has moved to 18:15 on the 14th. From the 25th, it would have to move twice more.
   var typed = sample()
   for edit day in typed.days[24..] { day.maghrib = at(18, 21) }
   typed.days[30].maghrib = at(18, 30)
-  expect saving(typed, :maghrib, past: approved(sample()).past_on(25, at(9, 0)))
-    == Saving { longest: 24, changes: 1 }
+  expect savings(typed, :maghrib, past: approved(sample()).past_on(25, at(9, 0)))
+    == [Saving { longest: 24, changes: 1 }]
+}
+
+test "a delay is offered for the rule or the period that it would help" {
+  // Asr can share 16:15 once its first five days may wait 55 minutes.
+  early = period(1, 9, delays(15, 50))
+  expect savings(sample().with_period(:asr, early), :asr)
+    == [Saving { scope: early, longest: 55, changes: 0 }]
+  expect savings(sample().with_period(:asr, period(20, 25, delays(15, 50))), :asr)
+    == [Saving { longest: 55, changes: 0 }]
+  expect savings(sample().with_rule(:asr, :follows(15)), :asr).is_empty()
+}
+
+type Shortest = Int where 0 <= it <= 40
+type Width = Int where 12 <= it <= 40
+type Length = Int where 0 <= it <= 5
+
+test "whatever the periods, taking a suggestion saves what it says, and no less a delay would" (
+  prayer: Prayer,
+  wanted: List<(SlipDay, Length, Shortest, Width?)>,
+  date: SlipDay?,
+) {
+  past = date.map(it => approved(sample()).past_on(it, at(14, 0))) else Past {}
+  var typed = sample()
+  for (first, length, shortest, width) in wanted {
+    rule = width.map(it => delays(shortest, shortest + it)) else :follows(shortest)
+    added = period(first, first + length, rule)
+    if typed.refusal_of(prayer, added) is none { typed = typed.with_period(prayer, added) }
+  }
+
+  before = changes_after_held(typed, prayer, past)
+  expect obstacles(typed, prayer, past: past).is_empty() == (before is not none)
+  for saving in savings(typed, prayer, past: past) {
+    for longest in [saving.longest - 1, saving.longest] {
+      var taken = copy typed
+      edit rule = if taken.periods.get(prayer).find_where(it => it == saving.scope) is some(i) {
+        taken.periods.get(prayer)[i].rule
+      } else {
+        taken.rules.get(prayer)
+      }
+
+      :shares(delay) = copy rule else panic("only a delay can be longer")
+      rule = delays(delay.shortest, longest)
+      expect changes_after_held(taken, prayer, past)
+        == if longest == saving.longest { some(saving.changes) } else { before }
+    }
+
+    expect before is some(count) and saving.changes < count
+  }
+}
+
+fn changes_after_held(typed: Figures, prayer: Prayer, past: Past) -> Int? {
+  planned = try timetable.plan_prayer(typed, prayer, Precedent {}, past: past)
+  planner.changes(planned[max(past.held_gatherings(prayer).size - 1, 0)..])
 }
 
 test "any figures can be looked over, however they're mistyped or left blank" (

@@ -63,7 +63,7 @@ test "a suggested delay can be tried before it's saved" {
     (maryam, _) = march_ready()
     tab = maryam.open_tab(runs_address)
     expect tab.texts(css("#prayer-asr .saving"))
-      == ["A longest delay of 55 minutes would mean no changes."]
+      == ["For the month's rule, a longest delay of 55 minutes would mean no changes."]
     tab.type("Asr's longest delay", "55")
     expect runs_of(tab, "asr") == ["1–31 16:15"] and tab.is_visible("Not saved")
     expect figures_of(maryam).rules.asr == delays(15, 50)
@@ -97,7 +97,10 @@ test "days with no quarter hour are marked, and a missing time is counted" {
     tab = maryam.open_tab(runs_address)
     expect tab.count(css(".blocked")) == 2
     expect tab.count(css("#prayer-maghrib g:is(:nth-of-type(12), :nth-of-type(27)) .blocked")) == 2
-    expect tab.has_text(css(".obstacles"), "A longest delay of 19 minutes would be enough.")
+    expect tab.has_text(
+      css(".obstacles"),
+      "For the month's rule, a longest delay of 19 minutes would be enough.",
+    )
     expect tab.has_text(css("#prayer-fajr"), "1 to go.")
     expect runs_of(tab, "maghrib").is_empty() and runs_of(tab, "fajr").is_empty()
   })
@@ -176,7 +179,7 @@ test "a suggested delay counts only the changes that are still to come" {
     // Asr has been held at 16:30 since the 27th, and begins at 15:49 on the 30th.
     tab.type("Asr's longest delay", "35")
     expect tab.texts(css(".saving"))
-      == ["A longest delay of 41 minutes would mean no changes from now on."]
+      == ["For the month's rule, a longest delay of 41 minutes would mean no changes from now on."]
   })
 }
 

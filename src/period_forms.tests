@@ -118,3 +118,19 @@ test "a colleague's change to the period that's being altered isn't undone unsee
     expect fajr_runs(tab) == ["1–16 05:15", "17–31 04:45"] and tab.count(css(".period-form")) == 0
   })
 }
+
+test "a delay that's suggested for a period is tried and saved there" {
+  play(() => {
+    (maryam, _) = march_ready()
+    put_period(maryam, :asr, period(1, 9, delays(15, 50)))
+    tab = maryam.open_tab(runs_address)
+    expect tab.texts(css("#prayer-asr .saving"))
+      == ["For the period on 1–9 March, a longest delay of 55 minutes would mean no changes."]
+    tab.click("Alter Asr's period on 1–9 March")
+    tab.type("Asr period's longest delay", "55")
+    expect tab.texts(css("#prayer-asr .badge")) == ["No changes", "Not saved"]
+    tab.click("Save Asr's period")
+    expect tab.texts(css("#prayer-asr .runs li")) == ["1–31 16:15"]
+    expect figures_of(maryam).periods.asr == [period(1, 9, delays(15, 55))]
+  })
+}

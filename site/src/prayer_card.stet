@@ -28,6 +28,7 @@ pub view PrayerCard(
   live rule = if may_edit { @draft.value() else @saved } else { @saved }
   live tried = with_trial(figures.with_rule(prayer, @rule), prayer, @trial)
   live gatherings = runs.of(timetable.plan_prayer(@tried, prayer, precedent, past: past) else [])
+  live savings = if may_edit { checks.savings(@tried, prayer, past: past) } else { [] }
 
   <article class="card stack prayer-card" id="prayer-{prayer.name}">
     <header class="row">
@@ -55,10 +56,10 @@ pub view PrayerCard(
       }
     </header>
     <Outcome figures={@tried} past={past} prayer={prayer} gatherings={@gatherings}/>
-    if may_edit and checks.saving(@tried, prayer, past: past) is some(saving) {
+    for i, saving in @savings key i {
       when = if past.held_gatherings(prayer).is_empty() { "" } else { " from now on" }
       <p class="muted saving">
-        "A longest delay of {saving.longest} minutes would mean {changes_text(saving.changes).lower_ascii()}{when}."
+        "For {checks.scope_name(@tried, saving.scope)}, a longest delay of {saving.longest} minutes would mean {changes_text(saving.changes).lower_ascii()}{when}."
       </p>
     }
     <Periods figures={figures} prayer={prayer} may_edit={may_edit} trial={edit @trial}/>
