@@ -54,7 +54,8 @@ main > .alert { max-width: none }
 .rule-form :is(.field-error, .form-error) { order: 1; width: 100%; color: var(--destructive) }
 .periods { display: grid; gap: .5rem; max-width: none; margin: 0; padding: 0; list-style: none }
 .periods li { display: flex; flex-wrap: wrap; align-items: center; gap: .25rem .75rem; margin: 0; padding-top: .5rem; border-top: 1px solid var(--border) }
-.period-form { width: 100%; padding: .6rem; border-radius: var(--radius); background: var(--secondary) }
+.period-form { width: 100%; padding: .6rem; border: 1px solid var(--border); border-radius: var(--radius) }
+.period-form footer { margin: 0; padding: 0; border: 0 }
 .runs { display: flex; flex-wrap: wrap; gap: .4rem; margin: 0; padding: 0; list-style: none }
 .runs li { margin: 0; padding: .2rem .6rem; border-radius: var(--radius); background: var(--secondary); font-variant-numeric: tabular-nums }
 .runs span { margin-inline-end: .25rem; color: var(--muted-foreground) }
@@ -68,6 +69,7 @@ mark { padding: .1rem .25rem; border-radius: 4px; background: light-dark(#f9e3a1
 .month-table .friday { color: var(--primary-text); font-weight: 700 }
 
 @media screen {
+  .following-key span { display: block }
   .month-table tr:has([aria-current]) { --row-background: var(--selected) }
 }
 

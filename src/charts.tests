@@ -106,6 +106,18 @@ test "days with no quarter hour are marked, and a missing time is counted" {
   })
 }
 
+test "narrow days are named with the rule or the period that they're under" {
+  play(() => {
+    (maryam, _) = march_ready()
+    change_delay(maryam, :maghrib, 5, 18)
+    put_period(maryam, :maghrib, period(26, 27, delays(6, 10)))
+    expect maryam.open_tab(runs_address).texts(css(".obstacles li")) == [
+      "Maghrib's window has no quarter hour in it on 12 March. For the month's rule, a longest delay of 19 minutes would be enough.",
+      "Maghrib's window has no quarter hour in it on 26 March and 1 other day. For the period on 26–27 March, a longest delay of 20 minutes would be enough.",
+    ]
+  })
+}
+
 test "the imam sees the delays, and has no form for them" {
   play(() => {
     tab = march_ready().1.open_tab(runs_address)

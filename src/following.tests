@@ -88,7 +88,7 @@ test "a change to following is put in words, with the new clock time" {
 
     wait_until(13, at(17, 0))
     expect open_tab("/").texts(css(".slots [aria-current] :is(.gathering, .follows, .badge)"))
-      == ["Gathering 17:59", "Gathers 2 minutes after it begins", "New today, was 18:00"]
+      == ["Gathering 17:59", "Gathers 2 minutes after it begins", "New today, was fixed at 18:00"]
   })
 }
 

@@ -4,7 +4,7 @@ import test_tabs { BrowserTab, css }
 import server/scenarios { wait }
 import ../share/samples { delays, march, period }
 import ./account { signed_in }
-import ./approval { march_ready }
+import ./approval { approve_as_it_is, march_ready }
 import ./main { play }
 import ./worksheets { figures_of, put_period }
 
@@ -132,5 +132,27 @@ test "a delay that's suggested for a period is tried and saved there" {
     tab.click("Save Asr's period")
     expect tab.texts(css("#prayer-asr .runs li")) == ["1–31 16:15"]
     expect figures_of(maryam).periods.asr == [period(1, 9, delays(15, 55))]
+  })
+}
+
+test "rules, periods and what visitors are told of them fit a phone" {
+  set_time_limit(2m)
+  play(() => {
+    (maryam, imam) = march_ready()
+    put_period(maryam, :maghrib, period(1, 1, :follows(10)))
+    put_period(maryam, :maghrib, period(2, 9, :follows(30)))
+    put_period(maryam, :isha, period(1, 1, :follows(240)))
+    put_period(maryam, :asr, period(1, 9, delays(15, 50)))
+    approve_as_it_is(imam)
+    wait(24h)
+    tab = signed_in("maryam").open_tab(runs_address)
+    tab.resize(360, 800)
+    tab.click("Alter Asr's period on 1–9 March")
+    expect tab.bounding_boxes(css(".prayer-card :is(select, input, button, li)"))
+      .all(box => box.x + box.width <= 360.0)
+    for address in [runs_address, "/", "/timetable"] {
+      tab.visit(address)
+      expect not tab.overflows_horizontally(css("html"))
+    }
   })
 }

@@ -10,7 +10,7 @@ g:hover .window { fill-opacity: .4 }
 .begins { fill: var(--warning-mark) }
 .run { stroke: var(--primary-text); stroke-width: 4; stroke-linecap: round; pointer-events: none }
 .run-label { fill: var(--foreground); font-size: 13px; font-weight: 700; text-anchor: middle; pointer-events: none }
-.bead { fill: var(--chart-3) }
+.bead { fill: var(--chart-2) }
 .bead.blocked { fill: var(--destructive) }
 .held .bead { fill: none; stroke: var(--muted-foreground); stroke-width: 1.5 }
 .held .window { fill: var(--muted-foreground) }
@@ -21,7 +21,7 @@ g:hover .window { fill-opacity: .4 }
 .legend li { display: flex; align-items: center; gap: .4rem; margin: 0 }
 .key-run { width: 1.25rem; height: 4px; border-radius: 2px; background: var(--primary-text) }
 .key-run.held { height: 0; border-radius: 0; border-top: 4px dotted var(--muted-foreground); background: none }
-.key-bead { width: 8px; height: 8px; border-radius: 50%; background: var(--chart-3) }
+.key-bead { width: 8px; height: 8px; border-radius: 50%; background: var(--chart-2) }
 .key-window { width: .7rem; height: 1rem; border-radius: 2px; background: var(--chart-1); opacity: .25 }
 .key-period { width: 1rem; height: 1rem; border: 1px dashed var(--warning-mark); background: color-mix(in srgb, var(--warning-mark) 10%, transparent) }
 .key-begins { width: 5px; height: 5px; border-radius: 50%; background: var(--warning-mark) }

@@ -126,16 +126,19 @@ view AddForm(figures: Figures, prayer: Prayer, edit trial: Trial?, on.close) {
       period={edit @draft}
       trial={edit @trial}
     />
-    <button
-      type="button"
-      aria-label="Cancel {prayer.title}'s period"
-      on.click={
-        form.reset()
-        on.close()
-      }
-    >
-      "Cancel"
-    </button>
+    <footer>
+      <button class="primary" aria-label="Save {prayer.title}'s period">"Save"</button>
+      <button
+        type="button"
+        aria-label="Cancel {prayer.title}'s period"
+        on.click={
+          form.reset()
+          on.close()
+        }
+      >
+        "Cancel"
+      </button>
+    </footer>
     <drafts.Autosave name={Form.adding.draft_name(prayer)}/>
   </form>
 }
@@ -159,16 +162,19 @@ view AlterForm(figures: Figures, prayer: Prayer, period: Period, edit trial: Tri
       period={edit @draft}
       trial={edit @trial}
     />
-    <button
-      type="button"
-      aria-label="Cancel {prayer.title}'s period"
-      on.click={
-        form.reset()
-        on.close()
-      }
-    >
-      "Cancel"
-    </button>
+    <footer>
+      <button class="primary" aria-label="Save {prayer.title}'s period">"Save"</button>
+      <button
+        type="button"
+        aria-label="Cancel {prayer.title}'s period"
+        on.click={
+          form.reset()
+          on.close()
+        }
+      >
+        "Cancel"
+      </button>
+    </footer>
     <drafts.Autosave name={Form.altering(period.first_day).draft_name(prayer)}/>
   </form>
 }
@@ -200,7 +206,6 @@ view PeriodFields(
     </select>
   </span>
   <RuleFields owner={@owner} rule={edit @period.rule}/>
-  <button class="primary" aria-label="Save {prayer.title}'s period">"Save"</button>
 }
 
 view DayOptions(figures: Figures) {

@@ -80,8 +80,9 @@ view Gatherings(schedule: Schedule, upcoming: Upcoming?, today: Date) {
 
 view SlotCard(slot: Slot, is_next: Bool) {
   // On a phone, words about following need a row to themselves.
-  live is_wordy =
-    slot.yesterday is some(:following(_)) or slot.next_change?.to is some(:following(_))
+  live is_wordy = slot.gathering is :following(_)
+    or slot.yesterday is some(:following(_))
+    or slot.next_change?.to is some(:following(_))
 
   <li class="card" aria-current={if is_next { "time" }}>
     <h2>{slot.prayer.title}</h2>
@@ -93,7 +94,8 @@ view SlotCard(slot: Slot, is_next: Bool) {
     }
     <div class="outlook" class.wordy={@is_wordy}>
       if slot.yesterday is some(was) {
-        <span class="badge warning">"New today, was {was.text()}"</span>
+        fixed = if was is :shared(_) and slot.gathering is :following(_) { "fixed at " } else { "" }
+        <span class="badge warning">"New today, was {fixed}{was.text()}"</span>
       }
       if slot.next_change is some(change) {
         <span>{outlook_text(change)}</span>
