@@ -70,7 +70,16 @@ fn are_in_order(periods: [Period], days: Int) -> Bool {
   }
 
   var free_from = 0
-  for period in periods {
+  for i, period in periods {
+    // The periods so far are in order, and the last of them ends just before `free_from`.
+    invariant free_from == (if i == 0 { 0 } else { periods[i - 1].last_day + 1 })
+      and 0 <= free_from
+      and every earlier in 0..i {
+        0 <= periods[earlier].first_day
+          and periods[earlier].last_day < min(free_from, days)
+          and every later in earlier + 1..i { periods[earlier].last_day < periods[later].first_day }
+      }
+
     if period.first_day < free_from or period.last_day >= days { return false }
     free_from = period.last_day + 1
   }
@@ -157,7 +166,7 @@ pub fn Figures.period_on(self, prayer: Prayer, day: Int) -> Period? {
   @periods.get(prayer).first_where(period => period.covers(day))
 }
 
-fn Figures.rule_on(self, prayer: Prayer, day: Int) -> Rule {
+pub fn Figures.rule_on(self, prayer: Prayer, day: Int) -> Rule {
   @period_on(prayer, day)?.rule else @rules.get(prayer)
 }
 

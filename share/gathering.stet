@@ -1,9 +1,14 @@
 // A gathering, as worshippers remember it.
 import ./clock
+import ./figures { DelayMinutes }
 
 // It's at a shared quarter hour, or so many minutes after its prayer's earliest time. A day is a
 // change just when this differs from the day before's, whatever the clock times are.
-pub type Gathering = shared(Int) | following(Int)
+pub type Gathering = shared(Int) | following(DelayMinutes)
+
+pub fn Gathering.follows_by(self) -> DelayMinutes? {
+  if self is :following(minutes) { minutes } else { none }
+}
 
 // "05:15", or "10 minutes after it begins"
 pub fn Gathering.text(self) -> Text {

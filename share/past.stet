@@ -1,14 +1,16 @@
 // The part of a published month that's over, which a correction has to leave alone.
 import ./clock { minutes_a_day }
-import ./figures { Figures }
+import ./figures { DelayMinutes, Figures }
 import ./gathering { Gathering }
 import ./planner { Window }
 import ./prayers { ByPrayer, Mark, Prayer }
 
 // A gathering that has been held, and the window that it was approved under.
-pub data Held { time: Int, window: Window }
+pub data Held { time: Int, window: Window, follows_by: DelayMinutes? = none }
 
-pub fn Held.gathering(self) -> Gathering { @window.gathering_at(@time) }
+pub fn Held.gathering(self) -> Gathering {
+  if @follows_by is some(minutes) { :following(minutes) } else { :shared(@time) }
+}
 
 // The mosque's clock has passed every minute of the month before `minute`. `held` goes by day, and
 // has none for a gathering that's to come. A month that isn't published has `Past {}`.

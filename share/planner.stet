@@ -1,5 +1,6 @@
 // Finds one prayer's gatherings for a run of days, changing them as seldom as possible.
 // Times are minutes after midnight.
+import ./figures { DelayMinutes }
 import ./gathering { Gathering }
 
 pub const quarter_hour = 15
@@ -7,7 +8,7 @@ pub const quarter_hour = 15
 // The times that a gathering may have on one day, including both ends.
 // One that closes before it opens allows nothing.
 // If the gathering follows its prayer's start, the window is just that minute, and is never shared.
-pub data Window { earliest: Int, latest: Int, follows_by: Int? = none } where 0 <= earliest
+pub data Window { earliest: Int, latest: Int, follows_by: DelayMinutes? = none } where 0 <= earliest
 
 pub fn Window.allows(self, gathering: Gathering) -> Bool {
   match gathering {
@@ -23,8 +24,7 @@ pub fn Window.first_quarter(self) -> Int {
 
 fn Window.last_quarter(self) -> Int { @latest / quarter_hour * quarter_hour }
 
-// The gathering that's at `time` in this window.
-pub fn Window.gathering_at(self, time: Int) -> Gathering {
+fn Window.gathering_at(self, time: Int) -> Gathering {
   if @follows_by is some(minutes) { :following(minutes) } else { :shared(time) }
 }
 
@@ -32,9 +32,13 @@ fn Window.first_choice(self) -> Gathering { @gathering_at(@first_quarter()) }
 fn Window.last_choice(self) -> Gathering { @gathering_at(@last_quarter()) }
 
 pub fn Window.has_choice(self) -> Bool {
-  claim result or every gathering: Gathering { not @allows(gathering) }
+  claim if result {
+    @allows(@last_choice())
+  } else {
+    every gathering: Gathering { not @allows(gathering) }
+  }
 
-  @allows(@first_choice())
+  @earliest <= @latest and (@follows_by is not none or @earliest <= @last_quarter())
 }
 
 // What's left to a run that has this window, if it can go on through a day that has `next`.

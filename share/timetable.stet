@@ -55,6 +55,7 @@ spec fn is_allowed(
   has_passed = i * 24 * 60 + time < past.minute
   if past.held_on(prayer, i) is some(held) {
     return time == held.time
+      and gathering == held.gathering()
       and held.window.allows(gathering)
       and held.window.earliest <= time <= held.window.latest
       and begins <= time
@@ -255,18 +256,20 @@ pub fn Timetable.past_at(self, minute: Int, earlier: Past) -> Past {
     time = try @time_of(prayer, day)
     if time >= minute - day * minutes_a_day { return none }
     window = earlier.window(@figures, prayer, day) else panic("an approved day has every time")
-    some(Held { time, window })
+    some(Held { time, window, follows_by: @gatherings.get(prayer)[day].follows_by() })
   }))
 
   Past { minute, held }
 }
 
-// Just the gatherings before `minute` are held, at their published times.
+// Just the gatherings before `minute` are held, as they were published.
 pub spec fn Timetable.has_past(self, past: Past, minute: Int) -> Bool {
   past.minute == minute and every prayer: Prayer {
     every day in 0..@figures.days.size {
       if @time_of(prayer, day) is some(time) and day * 24 * 60 + time < minute {
-        past.held_on(prayer, day)?.time == time
+        past.held_on(prayer, day) is some(held)
+          and held.time == time
+          and held.gathering() == @gatherings.get(prayer)[day]
       } else {
         past.held_on(prayer, day) is none
       }
@@ -292,6 +295,23 @@ pub fn Timetable.is_sound(self, past: Past = Past {}) -> Bool {
   Prayer.all.all(prayer => is_sound_for(@gatherings.get(prayer), @figures, past, prayer))
 }
 
+// The same rules, said of the clock time that people are shown.
+pub proof fn clock_times_keep_their_rule(
+  timetable: Timetable,
+  past: Past,
+  day: Int,
+  prayer: Prayer,
+) {
+  require timetable.is_sound(past: past) and 0 <= day < timetable.figures.days.size
+  require past.held_on(prayer, day) is none
+  claim timetable.figures.days[day].get(prayer.start) is some(begins)
+    and timetable.time_of(prayer, day) is some(time)
+    and match timetable.figures.rule_on(prayer, day) {
+      :follows(minutes) => time == begins + minutes
+      :shares(delay) => time % 15 == 0 and delay.shortest <= time - begins <= delay.longest
+    }
+}
+
 // The harm that the windows are there to prevent, said without them: once a prayer has begun,
 // nobody is called to any that came before it, on that day or an earlier one. A held gathering was
 // judged by the figures of its time.
@@ -309,6 +329,10 @@ pub proof fn nobody_is_called_late(
   claim timetable.figures.days[later_day].get(later_prayer.start) is some(begins)
     and timetable.time_of(prayer, day) is some(time)
     and time < (later_day - day) * 24 * 60 + begins
+
+  prove every other: Prayer {
+    is_allowed(timetable.gatherings.get(other)[day], timetable.figures, past, other, day)
+  }
 }
 
 fn is_sound_for(chosen: [Gathering], figures: Figures, past: Past, prayer: Prayer) -> Bool {

@@ -354,3 +354,19 @@ pub proof fn no_change_comes_unannounced(
   own = told.slots[Int(prayer)]
   prove own.prayer == prayer and approved_gathering(approvals, today, prayer) == own.gathering
 }
+
+// The opposite harm: someone is told of a change, and the prayer only drifts with its start.
+pub proof fn drift_is_never_announced(
+  told: Schedule,
+  approvals: Approvals,
+  today: Date,
+  change: Change,
+) {
+  require told.has_first_changes(approvals, today) and told.next_changes.has(change)
+  claim every eve: Date {
+    if today <= eve < change.date
+        and approved_gathering(approvals, eve, change.prayer) is some(:following(minutes)) {
+      approved_gathering(approvals, change.date, change.prayer) != some(:following(minutes))
+    }
+  }
+}

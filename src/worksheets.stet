@@ -165,7 +165,9 @@ export mutation alter_period(
   figures = access.worksheet_to_edit(db, user, month, now).figures
   saved = period_from(figures, prayer, first_day)
   typed = period.over(saved)
-  save(edit db, user, now, adding(figures.without_period(prayer, saved), prayer, typed))
+  altered = adding(figures.without_period(prayer, saved), prayer, typed)
+  prove swaps_period(figures, altered, prayer, saved, typed)
+  save(edit db, user, now, altered)
   typed
 }
 
