@@ -31,7 +31,7 @@ With no settings the server still starts, and shows visitors that nothing is pub
 
 **The timetable**
 - Every approved gathering keeps its day's rule, which is its period's or else the month's, by the figures that it was approved under. One that follows is exactly its minutes after the earliest time. Any other is on a quarter hour, within its day's delays to the minute. Either kind is before the next prayer. Fajr's is before sunrise, if that was typed in, and Isha's is before the next morning's Fajr. On a month's last night, that day's own Fajr stands in for the next. These compare what the clock shows, even on a night when it changes.
-- Approving a published month again never changes a gathering that has been held, whether it followed or by how much, the earliest time beside it or its Fajr's sunrise, and never moves one into the past. A held gathering keeps its window through any number of corrections. Reading the mosque's clock for that is only tested.
+- Approving a published month again never changes a held gathering's time, its kind or the minutes that it followed by, the earliest time beside it or its Fajr's sunrise, and never moves one into the past. A held gathering keeps its window through any number of corrections. Reading the mosque's clock for that is only tested.
 - No other choice of the gatherings still to come keeps those rules with fewer changes, counting a change from the last held one. A change is another quarter hour, other minutes to follow by, or a switch between the two kinds. The planner gives up only if no such times exist.
 - No approval leaves a month's last Isha at or after the next approved month's first Fajr, unless that gathering is already over. The planner doesn't see to this, so it's checked on every approval, which is refused. Reading the mosque's clock for that is only tested.
 - An approved prayer keeps its published gatherings if they're still the best, where a following one is kept if it follows by the same minutes. Otherwise its last held shared time lasts as long as it can. If none has been held, it begins on the shared time that the approved month before ended on, whenever that takes no extra change. The other ways of choosing between equally good plans are only tested.
