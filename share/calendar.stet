@@ -5,6 +5,8 @@ const weekdays: [Str] = [
   "Monday", "Tuesday", "Wednesday", "Thursday", "Friday", "Saturday", "Sunday",
 ]
 
+pub fn is_friday(date: Date) -> Bool { date.weekday() == 5 }
+
 pub fn month_name(month: YearMonth) -> Text { time.month_names[month.month - 1] }
 
 // "March 2027"

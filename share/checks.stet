@@ -4,7 +4,7 @@ import ./clock
 import ./figures { Day, Delay, Figures, Period }
 import ./past { Past }
 import ./planner
-import ./prayers { Mark, Prayer }
+import ./prayers { Mark, Prayer, daily_marks }
 import ./timetable { Precedent }
 
 // How many days have no time for this prayer yet.
@@ -143,7 +143,7 @@ const usual_drift = 7
 pub fn doubts(figures: Figures) -> List<Doubt> {
   var found = List<Doubt>()
   for day in 1..figures.days.size {
-    for mark in Mark.all {
+    for mark in daily_marks {
       step = step_of(mark, figures.days[day - 1], figures.days[day]) else continue
       if is_usual(figures, mark, day - 1, day) { continue }
 
@@ -167,7 +167,7 @@ fn step_of(mark: Mark, earlier: Day, later: Day) -> Int? {
 fn is_usual(figures: Figures, mark: Mark, from: Int, to: Int) -> Bool {
   (earlier, later, drift) = (figures.days[from], figures.days[to], usual_drift * (to - from))
   step = step_of(mark, earlier, later) else panic("both days have this time")
-  steps = Mark.all.filter_map(other => step_of(other, earlier, later))
+  steps = daily_marks.filter_map(other => step_of(other, earlier, later))
   shift = [60, -60].first_where(hour => {
     moved = steps.count(other => (other - hour).abs() <= drift)
     moved >= 2 and moved * 2 > steps.size

@@ -1,5 +1,5 @@
 import ./past { approved }
-import ./samples { at, delays, march, period, sample, short_nights }
+import ./samples { at, delays, march, period, sample, short_nights, with_jumuah }
 
 test "missing times are counted, apart from sunrise" {
   expect missing_times(figures.blank(march, figures.usual_rules)) == 155
@@ -103,14 +103,20 @@ test "a slip on the day after another is pointed out too" {
   expect doubts(typed).map(doubt => doubt.day) == [29, 30]
 }
 
+test "Jumu'ah raises no doubt, though its time isn't last week's" {
+  var typed = with_jumuah([5, 19], at(13, 20))
+  typed.days[11].jumuah = at(14, 45)
+  expect doubts(typed).is_empty()
+}
+
 type SlipDay = Int where 1 <= it <= 26
 type SlipSize = Int where -3 <= it <= 3
 
 test "of a few days in a row, just those with a slip are pointed out" (
-  mark: Mark,
   first: SlipDay,
   sizes: (SlipSize, SlipSize, SlipSize, SlipSize),
 ) {
+  mark = each(daily_marks)
   var typed = sample(), wrong_days = List<Int>(), previous = 0
   for i, size in [sizes.0, sizes.1, sizes.2, sizes.3] {
     // Two days that are out by just as much look like a real shift.
@@ -127,7 +133,7 @@ test "of a few days in a row, just those with a slip are pointed out" (
 test "a change of the clocks raises no doubt, unless a time was left behind" {
   var typed = sample()
   for edit day in typed.days[27..] {
-    for mark in Mark.all { day.set(mark, (day.get(mark) else 0) + 60) }
+    for mark in daily_marks { day.set(mark, (day.get(mark) else 0) + 60) }
   }
 
   expect doubts(typed).is_empty()

@@ -8,6 +8,8 @@ test "the column decides between morning and afternoon" {
   expect read(:dhuhr, "11:58") == 11 * 60 + 58
   expect read(:dhuhr, "12:10") == 12 * 60 + 10
   expect read(:dhuhr, "1:10") == 13 * 60 + 10
+  expect read(:jumuah, "11:58") == 11 * 60 + 58
+  expect read(:jumuah, "1:20") == 13 * 60 + 20
   expect read(:isha, "11:50") == 23 * 60 + 50
 }
 

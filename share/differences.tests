@@ -1,4 +1,4 @@
-import ./samples { at, delays, no_precedents, period, sample, sharing }
+import ./samples { at, delays, no_precedents, period, sample, sharing, with_jumuah }
 
 test "each figure that differs gets a line" {
   var changed = sample().with_rule(:asr, delays(15, 55))
@@ -37,6 +37,14 @@ test "periods that are added, altered and removed are listed" {
     "Fajr's period on 1–9 March: follows its start by 10 minutes → shares quarter hours, 10 to 30 minutes after it begins",
     "Fajr's period on 12 March is removed",
     "Fajr's period on 12–13 March is added: follows its start by 5 minutes",
+  ]
+}
+
+test "Jumu'ah times that are added, moved and cleared are listed" {
+  expect in_figures(with_jumuah([12, 19], at(13, 20)), with_jumuah([5, 12], at(13, 30))) == [
+    "Jumu'ah on 5 March: blank → 13:30",
+    "Jumu'ah on 12 March: 13:20 → 13:30",
+    "Jumu'ah on 19 March: 13:20 → blank",
   ]
 }
 

@@ -7,7 +7,8 @@ import ./gathering { Gathering }
 import ./planner { Window }
 import ./prayers { ByPrayer, Mark, Prayer }
 
-// One day's earliest times. Each is none until it has been typed in, and sunrise can stay so.
+// One day's earliest times. Each is none until it has been typed in, and sunrise can stay so. A
+// Friday may also have the time at which Jumu'ah gathers, in Dhuhr's place.
 pub data Day {
   fajr: Minute? = none,
   sunrise: Minute? = none,
@@ -15,6 +16,7 @@ pub data Day {
   asr: Minute? = none,
   maghrib: Minute? = none,
   isha: Minute? = none,
+  jumuah: Minute? = none,
 }
 
 pub const max_delay = 240
@@ -123,6 +125,7 @@ pub fn Day.get(self, mark: Mark) -> Minute? {
     :asr => @asr
     :maghrib => @maghrib
     :isha => @isha
+    :jumuah => @jumuah
   }
 }
 
@@ -138,11 +141,14 @@ pub fn Day.set(edit self, mark: Mark, minute: Minute?) {
     :asr => @asr = minute
     :maghrib => @maghrib = minute
     :isha => @isha = minute
+    :jumuah => @jumuah = minute
   }
 }
 
 // Days are counted from 0 throughout, so day 0 is the 1st.
 pub fn Figures.date_of(self, day: Int) -> Date { @month.first_day().with_day(day + 1) }
+
+pub fn Figures.is_friday(self, day: Int) -> Bool { calendar.is_friday(@date_of(day)) }
 
 // What ends a prayer's time, and when, as far as that has been typed in.
 pub fn Figures.end_of(self, prayer: Prayer, day: Int) -> (Mark, Int)? {

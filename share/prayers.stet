@@ -8,8 +8,8 @@ pub table Prayer | title: Str | arabic: Str | start: Mark {
   isha           | "Isha"     | "العشاء"    | :isha
 }
 
-// The columns of a printed timetable. Each falls within twelve hours of its `first_hour`, so that
-// 2:15 needs no am or pm. Far from the equator, the last two can come after midnight.
+// The times that staff type for a day. Each falls within twelve hours of its `first_hour`, so that
+// 2:15 needs no am or pm. Far from the equator, Maghrib and Isha can come after midnight.
 pub table Mark | title: Str | first_hour: Int {
   fajr         | "Fajr"     | 0
   sunrise      | "Sunrise"  | 0
@@ -17,12 +17,17 @@ pub table Mark | title: Str | first_hour: Int {
   asr          | "Asr"      | 12
   maghrib      | "Maghrib"  | 13
   isha         | "Isha"     | 15
+  jumuah       | "Jumu'ah"  | 9
 }
+
+// The columns of a printed timetable, which every day has. Jumu'ah is a gathering, and only
+// Friday's.
+pub const daily_marks: List<Mark> = Mark.all.filter(mark => mark is not :jumuah)
 
 // The prayer that a column goes with.
 pub table Mark.prayer(self) -> Prayer {
   :fajr or :sunrise => :fajr
-  :dhuhr            => :dhuhr
+  :dhuhr or :jumuah => :dhuhr
   :asr              => :asr
   :maghrib          => :maghrib
   :isha             => :isha

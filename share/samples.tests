@@ -1,5 +1,6 @@
 // A month of figures that's simple enough to plan by hand, for the tests to share.
 import time { YearMonth }
+import ./clock { Minute }
 import ./figures { Day, Delay, Figures, Period, Rule }
 import ./gathering { Gathering }
 import ./prayers
@@ -45,6 +46,15 @@ pub fn sample_day(day: Int) -> Day {
 pub fn sample(month: YearMonth = march) -> Figures {
   empty = figures.blank(month, figures.usual_rules)
   Figures { ..empty, days: List.filled_by(empty.days.size, sample_day) }
+}
+
+pub const march_fridays: List<Int> = [5, 12, 19, 26]
+
+// The sample for March, with Jumu'ah on these dates.
+pub fn with_jumuah(dates: [Int], time: Minute) -> Figures {
+  var typed = sample()
+  for date in dates { typed.days[date - 1].jumuah = time }
+  typed
 }
 
 // A month in the far north, where Isha begins at 23:00 and Fajr at 01:30.

@@ -19,11 +19,11 @@ test "the sample month has the gatherings that were worked out by hand" {
   expect gatherings.isha == repeated([(31, at(20, 0))])
 }
 
-test "a month with a missing time has no timetable, but sunrise may be left out" {
+test "a month with a missing time has no timetable, but sunrise and Jumu'ah may be left out" {
   mark = each(prayers.Mark.all)
   var typed = sample()
   typed.days[30].set(mark, none)
-  expect (plan(typed, no_precedents) is not none) == (mark is :sunrise)
+  expect (plan(typed, no_precedents) is not none) == (mark is :sunrise | :jumuah)
 }
 
 test "a window with no quarter hour in it isn't stretched" {

@@ -78,6 +78,7 @@ test "outsiders can't tell what staff have typed since the imam's approval" with
     fill(maryam, april)
     change_delay(maryam, :dhuhr, 45, 60)
     put_period(maryam, :isha, period(1, 9, :follows(10)))
+    set_time(maryam, 5, :jumuah, at(13, 20))
     _ = maryam.send(Server.worksheets.set_notice(march, Edit.of("", "Not approved")))
     expect all_about_months(outsider) == before
   })
@@ -141,6 +142,7 @@ fn work_on_march(clerk: TestClient, imam: TestClient, name: Str) {
   _ = clerk.send(Server.worksheets.alter_period(march, :fajr, 0, Edit.of(short, long)))
   clerk.send(Server.worksheets.remove_period(march, :fajr, Seen.of(long)))
   for minute in [11, 10] { set_time(clerk, 9, :dhuhr, at(12, minute)) }
+  for time in [some(at(13, 20)), none] { set_time(clerk, 5, :jumuah, time) }
   _ = clerk.send(
     Server.worksheets.set_notice(march, Edit.of(figures_of(clerk).notice, "By {name}"))
   )

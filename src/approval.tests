@@ -56,10 +56,11 @@ test "an approval is refused after any change to the figures, even one that's un
   play(() => {
     (maryam, imam) = march_ready()
     opened = open_month(imam)
-    match each(0..4) {
+    match each(0..5) {
       0 => set_time(maryam, 9, :dhuhr, at(12, 11))
       1 => change_delay(maryam, :dhuhr, 15, 61)
       2 => _ = maryam.send(Server.worksheets.set_notice(march, Edit.of("", "Jumu'ah is at 13:00")))
+      3 => for time in [some(at(13, 20)), none] { set_time(maryam, 5, :jumuah, time) }
       else => for minute in [11, 10] { set_time(maryam, 9, :dhuhr, at(12, minute)) }
     }
 

@@ -3,7 +3,7 @@ import test_tabs { BrowserTab, css }
 import server/scenarios { wait }
 import ../share/clock
 import ../share/figures { Day }
-import ../share/prayers { Mark }
+import ../share/prayers { Mark, daily_marks }
 import ../share/samples { at, march, sample }
 import ./account { signed_in }
 import ./corrections { meet_on, publish_march }
@@ -58,7 +58,7 @@ test "a whole month is pasted from a spreadsheet, and saved once if the reply is
     maryam = staff_member()
     tab = maryam.open_tab(grid_address)
     lines =
-      sample().days.map(day => Mark.all.map(mark => clock.text(day.get(mark) else 0)).join("\t"))
+      sample().days.map(day => daily_marks.map(mark => clock.text(day.get(mark) else 0)).join("\t"))
     tab.click("Add sunrise, so that Fajr always gathers before it")
     tab.click(cell(1, :fajr))
     tab.set_network(:lost_reply(1))
@@ -199,7 +199,7 @@ type Interruption = cell_cleared | sunrise_cleared | sunrise_added
 test "whatever happens meanwhile, a time goes into the cell that was chosen, and no other" {
   set_time_limit(3m)
   play(() => {
-    (mark, interruption) = (each(Mark.all), each(Interruption.all))
+    (mark, interruption) = (each(daily_marks), each(Interruption.all))
     if mark is :sunrise and interruption is :sunrise_added { return }
     (maryam, colleague) = (staff_member(), signed_in("admin"))
     var month = sample()

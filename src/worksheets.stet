@@ -73,11 +73,16 @@ fn apply(change: TimeEdit, edit figures: Figures) {
   claim succeeds
     == ((old figures).days.get(change.day) is some(times)
       and (times.get(change.mark) == change.was or times.get(change.mark) == change.now)
-      and (change.now is none or clock.is_possible(change.mark, change.now else 0)))
+      and (change.now is none or clock.is_possible(change.mark, change.now else 0))
+      and (change.mark is not :jumuah or (old figures).is_friday(change.day)))
 
   day = figures.days.get(change.day)
     else fail calls.invalid("{calendar.month_title(figures.month)} has no such day.")
   cell = "{change.mark.title} on {calendar.day_and_month(figures.date_of(change.day))}"
+  if change.mark is :jumuah and not figures.is_friday(change.day) {
+    fail calls.invalid("There's no {cell}, which isn't a Friday.")
+  }
+
   if change.now is some(minute) and not clock.is_possible(change.mark, minute) {
     fail calls.invalid("{cell} can't be at {clock.text(minute)}.")
   }

@@ -1,5 +1,6 @@
 import tasks
 import server/scenarios { TestClient, anonymous, kill, start, wait }
+import ../share/prayers { daily_marks }
 import ../share/samples { april, at, delays, march, period, sample }
 import ./account { signed_in }
 import ./main { play }
@@ -18,11 +19,11 @@ pub fn figures_of(viewer: TestClient, month: YearMonth = march) -> Figures {
 // Types in the whole of the sample month.
 pub fn fill(staff: TestClient, month: YearMonth = march) { type_in(staff, sample(month)) }
 
-// Types the times into a month that's blank.
+// Types the earliest times into a month that's blank.
 pub fn type_in(staff: TestClient, typed: Figures) {
   var edits = List<TimeEdit>()
   for day, times in typed.days {
-    for mark in Mark.all {
+    for mark in daily_marks {
       edits.push(TimeEdit { day, mark, was: none, now: times.get(mark) })
     }
   }
@@ -34,6 +35,11 @@ pub fn type_in(staff: TestClient, typed: Figures) {
 pub fn set_time(staff: TestClient, date: Int, mark: Mark, now: Minute?) {
   was = figures_of(staff).days[date - 1].get(mark)
   staff.send(Server.worksheets.set_times(march, [TimeEdit { day: date - 1, mark, was, now }]))
+}
+
+// Gives those Fridays in March this Jumu'ah time, or clears theirs.
+pub fn set_jumuah(staff: TestClient, dates: [Int], time: Minute?) {
+  for date in dates { set_time(staff, date, :jumuah, time) }
 }
 
 pub fn change_delay(staff: TestClient, prayer: Prayer, shortest: Int, longest: Int) {
@@ -86,6 +92,47 @@ test "people typing at once keep all their cells, and only one gets a cell they 
         == 2
       expect figures_of(staff[0]).days[..4].map(day => day.fajr else 0)
         == [at(4, winner), at(5, 0), at(5, 1), at(5, 2)]
+    })
+  })
+}
+
+test "a Friday is given a Jumu'ah time to the minute, which lasts through a restart until it's cleared" {
+  play(() => {
+    maryam = staff_member()
+    fill(maryam)
+    set_jumuah(maryam, [12], at(13, 22))
+    kill()
+    start([])
+    expect figures_of(maryam) == samples.with_jumuah([12], at(13, 22))
+    set_jumuah(maryam, [12], none)
+    expect figures_of(maryam) == sample()
+  })
+}
+
+test "only a Friday has Jumu'ah, and only in the hours that Dhuhr's column takes" {
+  play(() => {
+    maryam = staff_member()
+    (date, time, reason) = each(
+      (4, at(13, 20), "There's no Jumu'ah on 4 March, which isn't a Friday."),
+      (6, at(13, 20), "There's no Jumu'ah on 6 March, which isn't a Friday."),
+      (5, at(1, 20), "Jumu'ah on 5 March can't be at 01:20."),
+    )
+    expect set_jumuah(maryam, [date], time) fails e and e.message == reason
+  })
+}
+
+test "of people who give one Friday a time at once, only one is saved" {
+  play(() => {
+    simulate(only: [], () => {
+      staff = ["ali", "bilal", "hana"].map(name => staff_member(name))
+      replies = tasks.map_index(3, i => {
+        change = TimeEdit { day: 4, mark: :jumuah, was: none, now: at(13, i) }
+        staff[i].post_call(Server.worksheets.set_times(march, [change]))
+      })
+
+      winner = replies.find_where(reply => reply.status() == 200) else panic("nobody saved")
+      expect replies.count(reply => reply.contains("Someone else has just set Jumu")) == 2
+      expect figures_of(staff[0]).days[4].jumuah == at(13, winner)
     })
   })
 }

@@ -5,7 +5,7 @@ import extra/data_table { Query }
 import ../../share/calendar
 import ../../share/clock
 import ../../share/gathering { Gathering }
-import ../../share/prayers { ByPrayer, Mark, Prayer }
+import ../../share/prayers { ByPrayer, Prayer, daily_marks }
 import ../../share/runs
 import ../../share/timetable { Timetable }
 
@@ -21,7 +21,7 @@ pub view MonthTable(timetable: Timetable, carried: ByPrayer<Gathering?>, today: 
     date: calendar.short_day(@figures.date_of(day)),
   })
 
-  live marks = Mark.all.filter(mark => @figures.days.any(day => day.get(mark) is not none))
+  live marks = daily_marks.filter(mark => @figures.days.any(day => day.get(mark) is not none))
   live columns = [data_table.column("date", "Date", sortable: false)]
     + @marks.map(mark => data_table.column(mark.name, mark.title, has_data: false))
   live table = data_table.table(@rows, row => "{row.day}", @columns, Query { page_size: 31 })
@@ -47,7 +47,7 @@ pub view MonthTable(timetable: Timetable, carried: ByPrayer<Gathering?>, today: 
       } else {
         <span
           class="date"
-          class.friday={date.weekday() == 5}
+          class.friday={calendar.is_friday(date)}
           aria-current={if date == today { "date" }}
         >
           {row.date}

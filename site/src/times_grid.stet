@@ -7,7 +7,7 @@ import ../../share/checks
 import ../../share/clock
 import ../../share/figures { Figures }
 import ../../share/past { Past }
-import ../../share/prayers { Mark }
+import ../../share/prayers { Mark, daily_marks }
 import ../../src/worksheets { TimeEdit }
 
 fn suits(mark: Mark, typed: Str) -> Bool { typed.is_blank() or clock.read(mark, typed) is not none }
@@ -18,6 +18,7 @@ type DhuhrText = Text where suits(:dhuhr, it), "Enter a time near midday, such a
 type AsrText = Text where suits(:asr, it), "Enter an afternoon time, such as 3:20 or 15:20."
 type MaghribText = Text where suits(:maghrib, it), "Enter an evening time, such as 5:45 or 17:45."
 type IshaText = Text where suits(:isha, it), "Enter a time at night, such as 7:10 or 19:10."
+type JumuahText = Text where suits(:jumuah, it), "Enter a time near midday, such as 1:20 or 13:20."
 
 // The grid finds a field by its name, which for each time is its Mark's.
 data Row {
@@ -29,6 +30,7 @@ data Row {
   asr: AsrText,
   maghrib: MaghribText,
   isha: IshaText,
+  jumuah: JumuahText,
 }
 
 Row is fields.Fields
@@ -40,6 +42,7 @@ table Row.text(self, mark: Mark) -> Text {
   _ | :asr     => @asr
   _ | :maghrib => @maghrib
   _ | :isha    => @isha
+  _ | :jumuah  => @jumuah
 }
 
 const held_tip: Text = "This gathering has been held, so visitors see it as it was published."
@@ -56,7 +59,7 @@ pub view TimesGrid(figures: Figures, past: Past, may_edit: Bool) {
   // Without this choice, five pasted columns would put Dhuhr under Sunrise.
   var wants_sunrise = false
   live has_sunrise = @typed.days.any(day => day.sunrise is not none)
-  live marks = Mark.all.filter(mark => mark is not :sunrise or @has_sunrise or @wants_sunrise)
+  live marks = daily_marks.filter(mark => mark is not :sunrise or @has_sunrise or @wants_sunrise)
   live columns = [column("date", "Date")] + @marks.map(mark => column(mark.name, mark.title))
   live table = data_table.table(@rows, row => "{row.day}", @columns, is_paged: false)
   live cursor = grid.cursor(
@@ -128,6 +131,7 @@ fn rows_of(figures: Figures) -> List<Row> {
       asr: text_of(times.asr),
       maghrib: text_of(times.maghrib),
       isha: text_of(times.isha),
+      jumuah: text_of(times.jumuah),
     }
   })
 }
