@@ -117,6 +117,30 @@ pub fn blank(month: YearMonth, rules: ByPrayer<Rule>) -> Figures {
   Figures { month, days: List.filled(time.days_in_month(month.year, month.month), Day {}), rules }
 }
 
+// A month that takes its rules from `earlier`. Each of its Fridays has what the last one there has.
+pub fn blank_after(earlier: Figures, month: YearMonth) -> Figures {
+  claim result.month == month and result.notice == "" and result.rules == earlier.rules
+  claim every prayer: Prayer { result.periods.get(prayer).is_empty() }
+  claim every i, day in result.days {
+    day == Day { jumuah: if result.is_friday(i) { earlier.last_jumuah() } else { none } }
+  }
+
+  (empty, time) = (blank(month, earlier.rules), earlier.last_jumuah())
+  days = List.filled_by(empty.days.size, day => Day {
+    jumuah: if empty.is_friday(day) { time } else { none },
+  })
+
+  Figures { ..empty, days }
+}
+
+fn Figures.last_jumuah(self) -> Minute? {
+  for day in reverse 0..@days.size {
+    if @is_friday(day) { return @days[day].jumuah }
+  }
+
+  panic("every month has a Friday")
+}
+
 pub fn Day.get(self, mark: Mark) -> Minute? {
   match mark {
     :fajr => @fajr

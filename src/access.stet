@@ -54,8 +54,8 @@ pub fn open<T: Copy + Owned>(user: User, row: Private<T>) -> T {
   row.read(private_rows.read_as(state.office)) else panic("the office owns every private row")
 }
 
-// A month that nobody has begun has no times or periods, and the rules of the latest month before
-// it.
+// A month that nobody has begun has no earliest times or periods. Its rules and Jumu'ah's times
+// come from the latest month before it.
 pub fn worksheet(db: State, user: User, month: YearMonth) -> Worksheet {
   claim if succeeds {
     if db.worksheets.row(month.first_day()) is some(row) {
@@ -65,7 +65,7 @@ pub fn worksheet(db: State, user: User, month: YearMonth) -> Worksheet {
         and result.figures.month == month
         and result.figures.notice == ""
         and (every prayer: Prayer { result.figures.periods.get(prayer).is_empty() })
-        and every day in result.figures.days { day == Day {} }
+        and every day in result.figures.days { day == Day { jumuah: day.jumuah } }
     }
   }
 
@@ -73,13 +73,8 @@ pub fn worksheet(db: State, user: User, month: YearMonth) -> Worksheet {
   if db.worksheets.get(month.first_day()) is some(row) { return open(user, row) }
 
   earlier = db.worksheets.all().before(month.first_day()).reversed().limit(1).values()
-  rules = if earlier.first() is some(row) {
-    open(user, row).figures.rules
-  } else {
-    figures.usual_rules
-  }
-
-  Worksheet { figures: figures.blank(month, rules) }
+  row = earlier.first() else return Worksheet { figures: figures.blank(month, figures.usual_rules) }
+  Worksheet { figures: figures.blank_after(open(user, row).figures, month) }
 }
 
 pub fn months_begun(db: State, user: User) -> List<YearMonth> {

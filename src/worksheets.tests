@@ -78,6 +78,34 @@ test "a new month starts with the delays of the latest one before it" {
   })
 }
 
+// The dates that have Jumu'ah, with their times.
+fn jumuahs_in(viewer: TestClient, month: YearMonth) -> List<(Int, Int)> {
+  days = figures_of(viewer, month).days
+  List
+    .filled_by(days.size, day => days[day].jumuah.map(time => (day + 1, Int(time))))
+    .filter_map(it => it)
+}
+
+test "each of a new month's Fridays starts with what the last Friday has in the month before" {
+  play(() => {
+    maryam = staff_member()
+    june = YearMonth { year: 2027, month: 6 }
+    set_jumuah(maryam, [19], at(13, 20))
+    expect jumuahs_in(maryam, april).is_empty()
+    set_jumuah(maryam, [26], at(13, 45))
+    expect jumuahs_in(maryam, june) == [4, 11, 18, 25].map(date => (date, at(13, 45)))
+    expect jumuahs_in(maryam, YearMonth { year: 2027, month: 2 }).is_empty()
+
+    // Once April is begun, it keeps its own, and June goes by its last day.
+    fill(maryam, april)
+    set_jumuah(maryam, [26], at(14, 0))
+    expect jumuahs_in(maryam, april) == [2, 9, 16, 23, 30].map(date => (date, at(13, 45)))
+    cleared = TimeEdit { day: 29, mark: :jumuah, was: at(13, 45), now: none }
+    maryam.send(Server.worksheets.set_times(april, [cleared]))
+    expect jumuahs_in(maryam, june).is_empty()
+  })
+}
+
 test "people typing at once keep all their cells, and only one gets a cell they share" {
   play(() => {
     simulate(only: [], () => {
