@@ -2,6 +2,7 @@
 import ./calendar
 import ./clock
 import ./figures { Day, Delay, Figures, Period }
+import ./jumuah
 import ./past { Past }
 import ./planner
 import ./prayers { Mark, Prayer, daily_marks }
@@ -14,6 +15,11 @@ pub fn missing_days(figures: Figures, prayer: Prayer) -> Int {
 
 pub fn missing_times(figures: Figures) -> Int {
   Prayer.all.sum(prayer => missing_days(figures, prayer))
+}
+
+// Each prayer's obstacles, and then Jumu'ah's.
+pub fn all_obstacles(figures: Figures, past: Past) -> List<Text> {
+  Prayer.all.flat_map(prayer => obstacles(figures, prayer, past: past)) + jumuah.obstacles(figures)
 }
 
 // Why some days' windows leave no time to gather, and what would mend that.

@@ -3,11 +3,12 @@ import bytes { Bytes }
 import ./clock { minutes_a_day }
 import ./figures { Figures, Rule }
 import ./gathering { Gathering }
+import ./jumuah
 import ./past { Held, Past }
 import ./planner { Window, changes }
 import ./prayers { ByPrayer, Prayer }
 
-// Each prayer has a gathering for each day.
+// Each prayer has a gathering for each day. Dhuhr has one even where Jumu'ah takes its place.
 pub data Timetable { figures: Figures, gatherings: ByPrayer<List<Gathering>> }
 
 pub Timetable is Bytes<bytes.InStore> {
@@ -222,11 +223,11 @@ fn choices_on(figures: Figures, past: Past, prayer: Prayer, day: Int) -> Window?
 
 pub fn plan(figures: Figures, precedents: ByPrayer<Precedent>, past: Past = Past {}) -> Timetable? {
   claim if result is some(planned) {
-    planned.figures == figures and every prayer: Prayer {
+    planned.figures == figures and jumuah.are_allowed(figures) and every prayer: Prayer {
       are_best(planned.gatherings.get(prayer), figures, past, prayer)
     }
   } else {
-    any prayer: Prayer {
+    not jumuah.are_allowed(figures) or any prayer: Prayer {
       every other: List<Gathering> { not are_allowed(other, figures, past, prayer) }
     }
   }
@@ -237,6 +238,7 @@ pub fn plan(figures: Figures, precedents: ByPrayer<Precedent>, past: Past = Past
     }
   }
 
+  if not jumuah.are_sound(figures) { return none }
   gatherings = ByPrayer {
     fajr: try plan_prayer(figures, :fajr, precedents.fajr, past: past),
     dhuhr: try plan_prayer(figures, :dhuhr, precedents.dhuhr, past: past),
@@ -290,9 +292,12 @@ pub spec fn Timetable.keeps_windows(self, past: Past, earlier: Past) -> Bool {
 
 // Checks a timetable, however it was made. `past` is what was over when it was approved.
 pub fn Timetable.is_sound(self, past: Past = Past {}) -> Bool {
-  claim result == every prayer: Prayer { are_best(@gatherings.get(prayer), @figures, past, prayer) }
+  claim result
+    == (jumuah.are_allowed(@figures)
+      and every prayer: Prayer { are_best(@gatherings.get(prayer), @figures, past, prayer) })
 
-  Prayer.all.all(prayer => is_sound_for(@gatherings.get(prayer), @figures, past, prayer))
+  jumuah.are_sound(@figures)
+    and Prayer.all.all(prayer => is_sound_for(@gatherings.get(prayer), @figures, past, prayer))
 }
 
 // The same rules, said of the clock time that people are shown.

@@ -96,10 +96,8 @@ export mutation approve(
 
   past = db.past_of(month, now)
   in_force = db.in_force(month, worksheet.figures, past)
-  planned = timetable.plan(in_force, precedents(db, month), past: past) else {
-    reasons = Prayer.all.flat_map(prayer => checks.obstacles(in_force, prayer, past: past))
-    fail calls.invalid(reasons.first() else not_ready)
-  }
+  planned = timetable.plan(in_force, precedents(db, month), past: past)
+    else fail calls.invalid(checks.all_obstacles(in_force, past).first() else not_ready)
 
   opened.check_unchanged(
     proposal_of(worksheet, planned),

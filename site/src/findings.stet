@@ -1,6 +1,5 @@
 // What's wrong with a month's figures, and what may be.
 import ../../share/checks
-import ../../share/prayers { Prayer }
 import ../../src/months { Month }
 
 // There's only a clash with another month once the figures have no obstacles of their own.
@@ -8,7 +7,7 @@ pub view Findings(month: Month) {
   live obstacles = if month.clash is some(reason) {
     [reason]
   } else {
-    Prayer.all.flat_map(prayer => checks.obstacles(month.in_force, prayer, past: month.past))
+    checks.all_obstacles(month.in_force, month.past)
   }
 
   live doubts = month.skipped + checks.doubts(month.figures).map(doubt => doubt.reason)

@@ -2,6 +2,7 @@
 import drafts
 import editing { Draft }
 import ../../share/figures { Figures }
+import ../../share/jumuah
 import ../../share/prayers
 import ../../src/months { Month }
 import ../../src/worksheets
@@ -13,6 +14,8 @@ pub view Preview(month: Month) {
   if month.may_edit { <NoticeForm figures={month.figures}/> }
   if month.proposed is some(planned) {
     <MonthTable timetable={planned} carried={@carried} today={none}/>
+  } else if not jumuah.are_sound(month.in_force) {
+    <p class="empty">"The timetable will be here once Jumu'ah's times have been mended."</p>
   } else {
     <p class="empty">"The timetable will be here once every prayer has its runs."</p>
   }
