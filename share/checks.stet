@@ -19,7 +19,7 @@ pub fn missing_times(figures: Figures) -> Int {
 
 // Each prayer's obstacles, and then Jumu'ah's.
 pub fn all_obstacles(figures: Figures, past: Past) -> List<Text> {
-  Prayer.all.flat_map(prayer => obstacles(figures, prayer, past: past)) + jumuah.obstacles(figures)
+  Prayer.all.flat_map(prayer => obstacles(figures, prayer, past: past)) + jumuah.obstacles(figures, past)
 }
 
 // Why some days' windows leave no time to gather, and what would mend that.
@@ -77,7 +77,7 @@ fn cannot_follow(figures: Figures, prayer: Prayer, day: Int, time: Int) -> Text 
   }
 }
 
-const change_or_wait =
+pub const change_or_wait =
   "Change the figures, or wait until that gathering has been held as it's published."
 
 fn cut_off(figures: Figures, prayer: Prayer, day: Int, mark: Mark, ends: Int) -> Text {

@@ -174,6 +174,11 @@ pub fn Figures.date_of(self, day: Int) -> Date { @month.first_day().with_day(day
 
 pub fn Figures.is_friday(self, day: Int) -> Bool { calendar.is_friday(@date_of(day)) }
 
+// Jumu'ah's time, if it takes this prayer's place on that day.
+pub fn Figures.jumuah_for(self, prayer: Prayer, day: Int) -> Minute? {
+  if prayer is :dhuhr { @days.get(day)?.jumuah } else { none }
+}
+
 // What ends a prayer's time, and when, as far as that has been typed in.
 pub fn Figures.end_of(self, prayer: Prayer, day: Int) -> (Mark, Int)? {
   times = @days[day]

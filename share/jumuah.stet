@@ -1,47 +1,62 @@
 // Which times Jumu'ah may have. Staff choose it, so it's only checked, and never planned.
 import ./calendar
+import ./checks { change_or_wait }
 import ./clock
 import ./figures { Figures }
+import ./past { Past }
 
-// The rule for one day. A missing earliest time is left to the planner, which refuses it.
-pub spec fn is_allowed(figures: Figures, i: Int) -> Bool {
+// The rule for one day. What has been held was judged by the figures of its time, and a missing
+// earliest time is left to the planner, which refuses it.
+pub spec fn is_allowed(figures: Figures, past: Past, i: Int) -> Bool {
   day = figures.days[i]
-  time = day.jumuah else return true
-  figures.date_of(i).weekday() == 5
+  if day.jumuah is not none and figures.date_of(i).weekday() != 5 { return false }
+  if past.has_held_midday(i) { return true }
+
+  time = day.jumuah else return past.held_on(:dhuhr, i) is none
+  i * 24 * 60 + time >= past.minute
     and (if day.dhuhr is some(begins) { begins <= time } else { true })
     and (if day.asr is some(ends) { time < ends } else { true })
 }
 
-pub spec fn are_allowed(figures: Figures) -> Bool {
-  every day in 0..figures.days.size { is_allowed(figures, day) }
+pub spec fn are_allowed(figures: Figures, past: Past) -> Bool {
+  every day in 0..figures.days.size { is_allowed(figures, past, day) }
 }
 
-type Fault = not_friday | too_soon(time: Int, begins: Int) | too_late(time: Int, ends: Int)
+type Fault =
+  | not_friday
+  | too_soon(time: Int, begins: Int)
+  | too_late(time: Int, ends: Int)
+  | has_passed(time: Int)
+  | dhuhr_has_passed(time: Int)
 
-fn fault_on(figures: Figures, day: Int) -> Fault? {
+fn fault_on(figures: Figures, past: Past, day: Int) -> Fault? {
   times = figures.days[day]
-  time = try times.jumuah
-  if not figures.is_friday(day) { return :not_friday }
+  if times.jumuah is not none and not figures.is_friday(day) { return :not_friday }
+  if past.has_held_midday(day) { return none }
+
+  // Clearing Jumu'ah calls people to the Dhuhr that's planned behind it.
+  time = times.jumuah else return :dhuhr_has_passed((try past.held_on(:dhuhr, day)).time)
   if times.dhuhr is some(begins) and time < begins { return :too_soon(time, begins) }
   if times.asr is some(ends) and ends <= time { return :too_late(time, ends) }
+  if time < past.soonest_on(day) { return :has_passed(time) }
   none
 }
 
-pub fn are_sound(figures: Figures) -> Bool {
-  claim result == are_allowed(figures)
+pub fn are_sound(figures: Figures, past: Past) -> Bool {
+  claim result == are_allowed(figures, past)
 
   for day in 0..figures.days.size {
-    if fault_on(figures, day) is not none { return false }
+    if fault_on(figures, past, day) is not none { return false }
   }
 
   true
 }
 
 // Names each day that stands in the way of an approval, and what would mend it.
-pub fn obstacles(figures: Figures) -> List<Text> {
+pub fn obstacles(figures: Figures, past: Past) -> List<Text> {
   var reasons = List<Text>()
   for day in 0..figures.days.size {
-    fault = fault_on(figures, day) else continue
+    fault = fault_on(figures, past, day) else continue
     reasons.push("On {calendar.day_and_month(figures.date_of(day))}, {fault.text()}")
   }
 
@@ -53,5 +68,8 @@ fn Fault.text(self) -> Text {
     :not_friday => "there's no Jumu'ah, since it isn't a Friday."
     :too_soon(time, begins) => "Jumu'ah would gather at {clock.text(time)}, before Dhuhr begins at {clock.text(begins)}. Check both times."
     :too_late(time, ends) => "Jumu'ah would gather at {clock.text(time)}, which isn't before Asr at {clock.text(ends)}. Check both times."
+    :has_passed(time) =>
+      "Jumu'ah would gather at {clock.text(time)}, which has already passed. {change_or_wait}"
+    :dhuhr_has_passed(time) => "Dhuhr would gather in Jumu'ah's place at {clock.text(time)}, which has already passed. {change_or_wait}"
   }
 }

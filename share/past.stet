@@ -1,5 +1,5 @@
 // The part of a published month that's over, which a correction has to leave alone.
-import ./clock { minutes_a_day }
+import ./clock { Minute, minutes_a_day }
 import ./figures { DelayMinutes, Figures }
 import ./gathering { Gathering }
 import ./planner { Window }
@@ -13,10 +13,13 @@ pub fn Held.gathering(self) -> Gathering {
 }
 
 // The mosque's clock has passed every minute of the month before `minute`. `held` goes by day, and
-// has none for a gathering that's to come. A month that isn't published has `Past {}`.
+// has none for a gathering that's to come. It has Dhuhr as that's planned, even behind Jumu'ah.
+// `jumuahs` has each day's published time, whether or not that has passed. A month that isn't
+// published has `Past {}`.
 pub data Past {
   minute: Int = 0,
   held: ByPrayer<List<Held?>> = ByPrayer { fajr: [], dhuhr: [], asr: [], maghrib: [], isha: [] },
+  jumuahs: List<Minute?> = [],
 }
 
 // The first time on `day` that hasn't passed.
@@ -38,8 +41,23 @@ pub fn Past.has_any(self) -> Bool {
   Prayer.all.any(prayer => not @held_gatherings(prayer).is_empty())
 }
 
-// Whether this cell of the figures belongs to a gathering that has been held.
-pub fn Past.fixes(self, mark: Mark, day: Int) -> Bool { @held_on(mark.prayer(), day) is not none }
+pub fn Past.jumuah_on(self, day: Int) -> Minute? { try @jumuahs.get(day) }
+
+// Whether people have gathered at midday, for whichever of Jumu'ah and Dhuhr was published.
+pub fn Past.has_held_midday(self, day: Int) -> Bool {
+  time = @jumuah_on(day) else return @held_on(:dhuhr, day) is not none
+  time < @soonest_on(day)
+}
+
+// Whether this cell of the figures belongs to a gathering that has been held. Dhuhr's earliest time
+// belongs to Jumu'ah too, as its start.
+pub fn Past.fixes(self, mark: Mark, day: Int) -> Bool {
+  match mark {
+    :jumuah => @has_held_midday(day)
+    :dhuhr => @has_held_midday(day) or @held_on(:dhuhr, day) is not none
+    else => @held_on(mark.prayer(), day) is not none
+  }
+}
 
 // The figures that a correction goes by. They're the typed ones, except that a held gathering
 // keeps the times that were published beside it.

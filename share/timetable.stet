@@ -30,6 +30,12 @@ pub fn Timetable.time_of(self, prayer: Prayer, day: Int) -> Int? {
   @figures.time_of(try @gatherings.get(prayer).get(day), prayer, day)
 }
 
+// The time that people are called at, which is Jumu'ah's where that takes the prayer's place.
+pub fn Timetable.called_at(self, prayer: Prayer, day: Int) -> Int? {
+  if @figures.jumuah_for(prayer, day) is some(time) { return Int(time) }
+  @time_of(prayer, day)
+}
+
 // What worshippers have already been told about one prayer. It only decides between plans that are
 // equally good. `carried` is the gathering on the day before the month, and `published` has the
 // month's own, if it has been approved before.
@@ -223,11 +229,11 @@ fn choices_on(figures: Figures, past: Past, prayer: Prayer, day: Int) -> Window?
 
 pub fn plan(figures: Figures, precedents: ByPrayer<Precedent>, past: Past = Past {}) -> Timetable? {
   claim if result is some(planned) {
-    planned.figures == figures and jumuah.are_allowed(figures) and every prayer: Prayer {
+    planned.figures == figures and jumuah.are_allowed(figures, past) and every prayer: Prayer {
       are_best(planned.gatherings.get(prayer), figures, past, prayer)
     }
   } else {
-    not jumuah.are_allowed(figures) or any prayer: Prayer {
+    not jumuah.are_allowed(figures, past) or any prayer: Prayer {
       every other: List<Gathering> { not are_allowed(other, figures, past, prayer) }
     }
   }
@@ -238,7 +244,7 @@ pub fn plan(figures: Figures, precedents: ByPrayer<Precedent>, past: Past = Past
     }
   }
 
-  if not jumuah.are_sound(figures) { return none }
+  if not jumuah.are_sound(figures, past) { return none }
   gatherings = ByPrayer {
     fajr: try plan_prayer(figures, :fajr, precedents.fajr, past: past),
     dhuhr: try plan_prayer(figures, :dhuhr, precedents.dhuhr, past: past),
@@ -261,12 +267,13 @@ pub fn Timetable.past_at(self, minute: Int, earlier: Past) -> Past {
     some(Held { time, window, follows_by: @gatherings.get(prayer)[day].follows_by() })
   }))
 
-  Past { minute, held }
+  Past { minute, held, jumuahs: @figures.days.map(day => day.jumuah) }
 }
 
 // Just the gatherings before `minute` are held, as they were published.
 pub spec fn Timetable.has_past(self, past: Past, minute: Int) -> Bool {
-  past.minute == minute and every prayer: Prayer {
+  has_jumuahs = every i, day in @figures.days { past.jumuah_on(i) == day.jumuah }
+  past.minute == minute and has_jumuahs and every prayer: Prayer {
     every day in 0..@figures.days.size {
       if @time_of(prayer, day) is some(time) and day * 24 * 60 + time < minute {
         past.held_on(prayer, day) is some(held)
@@ -293,10 +300,10 @@ pub spec fn Timetable.keeps_windows(self, past: Past, earlier: Past) -> Bool {
 // Checks a timetable, however it was made. `past` is what was over when it was approved.
 pub fn Timetable.is_sound(self, past: Past = Past {}) -> Bool {
   claim result
-    == (jumuah.are_allowed(@figures)
+    == (jumuah.are_allowed(@figures, past)
       and every prayer: Prayer { are_best(@gatherings.get(prayer), @figures, past, prayer) })
 
-  jumuah.are_sound(@figures)
+  jumuah.are_sound(@figures, past)
     and Prayer.all.all(prayer => is_sound_for(@gatherings.get(prayer), @figures, past, prayer))
 }
 

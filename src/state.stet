@@ -10,6 +10,7 @@ import server/store
 import ../share/clock { minutes_a_day }
 import ../share/figures { Figures }
 import ../share/gathering { Gathering }
+import ../share/jumuah
 import ../share/past { Past }
 import ../share/prayers { ByPrayer, Prayer }
 import ../share/timetable { Timetable }
@@ -241,11 +242,14 @@ pub State is saved_state.Stored {
 
 fn leaves_the_past(was: Timetable, now: Timetable, reached: Int) -> Bool {
   claim result == every prayer: Prayer {
-    every day in 0..now.figures.days.size { is_left_alone(was, now, prayer, day, reached) }
+    every day in 0..now.figures.days.size {
+      is_left_alone(was, now, prayer, day, reached) and is_midday_left_alone(was, now, day, reached)
+    }
   }
 
   for day in 0..now.figures.days.size {
     if not Prayer.all.all(prayer => is_left_alone(was, now, prayer, day, reached)) { return false }
+    if not is_midday_left_alone(was, now, day, reached) { return false }
   }
 
   true
@@ -266,6 +270,17 @@ fn is_left_alone(was: Timetable, now: Timetable, prayer: Prayer, day: Int, reach
     and (prayer is not :fajr or new_day.sunrise == old_day.sunrise)
 }
 
+// The same, for whichever of Jumu'ah and Dhuhr people are called to.
+fn is_midday_left_alone(was: Timetable, now: Timetable, day: Int, reached: Int) -> Bool {
+  (some(old_time), some(new_time)) =
+    (was.called_at(:dhuhr, day), now.called_at(:dhuhr, day)) else return true
+  (some(old_day), some(new_day)) =
+    (was.figures.days.get(day), now.figures.days.get(day)) else return true
+  if min(old_time, new_time) >= reached - day * minutes_a_day { return true }
+
+  new_time == old_time and new_day.jumuah == old_day.jumuah and new_day.dhuhr == old_day.dhuhr
+}
+
 // Any timetable that's sound, given what has been held, keeps the rule above.
 pub proof fn sound_corrections_leave_the_past(
   was: Timetable,
@@ -278,6 +293,7 @@ pub proof fn sound_corrections_leave_the_past(
     timetable.are_best(now.gatherings.get(prayer), now.figures, past, prayer)
   }
 
+  require jumuah.are_allowed(now.figures, past)
   claim leaves_the_past(was, now, reached)
 }
 

@@ -219,6 +219,30 @@ test "a correction moves no gathering into the past" {
   expect broken_by_replanning(typed, at(12, 15)) != rewrites_the_past
 }
 
+test "a correction doesn't add, move or clear a Jumu'ah once it's held, or into the past" {
+  // Dhuhr is planned for 12:30.
+  (published, typed, minute) = each(
+    (samples.with_jumuah([5], at(12, 15)), samples.with_jumuah([5], at(13, 20)), at(12, 15)),
+    (samples.with_jumuah([5], at(12, 15)), sample(), at(12, 15)),
+    (sample(), samples.with_jumuah([5], at(13, 20)), at(12, 30)),
+    (sample(), samples.with_jumuah([5], at(12, 30)), at(12, 30)),
+    (sample(), samples.with_jumuah([5], at(12, 15)), at(12, 15)),
+    (samples.with_jumuah([5], at(13, 20)), sample(), at(12, 30)),
+  )
+
+  var before = State {}
+  approve(edit before, published)
+  before.worksheets.put(
+    march.first_day(),
+    Private(office, Worksheet { figures: typed, revision: 3 }),
+  )
+  late = each(0, 1)
+  now = in_march + 24h * 4 + 1m * (minute + late)
+  broken =
+    broken_from(before, "ann", Role.imam.rank(), now, current => approve(edit current, typed))
+  expect (broken == rewrites_the_past) == (late == 1)
+}
+
 test "an approval records just what has been held" {
   // Nothing in a month that isn't published has been held, though its first Fajr's time has passed.
   held = Held { time: at(5, 15), window: Window { earliest: 0, latest: at(6, 0) } }

@@ -14,7 +14,7 @@ pub view Preview(month: Month) {
   if month.may_edit { <NoticeForm figures={month.figures}/> }
   if month.proposed is some(planned) {
     <MonthTable timetable={planned} carried={@carried} today={none}/>
-  } else if not jumuah.are_sound(month.in_force) {
+  } else if not jumuah.are_sound(month.in_force, month.past) {
     <p class="empty">"The timetable will be here once Jumu'ah's times have been mended."</p>
   } else {
     <p class="empty">"The timetable will be here once every prayer has its runs."</p>
