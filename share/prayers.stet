@@ -33,6 +33,11 @@ pub table Mark.prayer(self) -> Prayer {
   :isha             => :isha
 }
 
+// On a Friday, Jumu'ah may take Dhuhr's place.
+pub fn Prayer.title_if(self, is_jumuah: Bool) -> Text { if is_jumuah { Mark.jumuah.title } else { @title } }
+
+pub const jumuah_arabic = "الجمعة"
+
 pub data ByPrayer<T> { fajr: T, dhuhr: T, asr: T, maghrib: T, isha: T }
 
 pub fn ByPrayer.get(self, prayer: Prayer) -> edit T {

@@ -36,6 +36,12 @@ pub fn Timetable.called_at(self, prayer: Prayer, day: Int) -> Int? {
   @time_of(prayer, day)
 }
 
+// The gathering that visitors are told of. It's none where Jumu'ah takes its place.
+pub fn Timetable.told_gathering(self, prayer: Prayer, day: Int) -> Gathering? {
+  if @figures.jumuah_for(prayer, day) is not none { return none }
+  @gatherings.get(prayer)[day]
+}
+
 // What worshippers have already been told about one prayer. It only decides between plans that are
 // equally good. `carried` is the gathering on the day before the month, and `published` has the
 // month's own, if it has been approved before.

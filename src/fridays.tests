@@ -1,12 +1,12 @@
 // Scenes in which Fridays have Jumu'ah. samples.tests has the figures.
-import test_tabs { css }
+import test_tabs { css, open_tab }
 import server/scenarios { TestClient, kill, start }
 import ../share/clock
-import ../share/samples { at, march, march_fridays }
+import ../share/samples { at, delays, march, march_fridays, period }
 import ./approval { approve_as_it_is, march_ready, open_month }
 import ./corrections { meet_on, visitors_march, wait_until }
 import ./main { play }
-import ./worksheets { set_jumuah }
+import ./worksheets { put_period, set_jumuah }
 import ./months
 
 with scenarios, test_tabs
@@ -19,9 +19,58 @@ fn publish_fridays() -> (TestClient, TestClient) {
   (maryam, imam)
 }
 
+// What today's page has at that time in March. It's closed, or it would keep refreshing.
+fn today_at(date: Int, minute: Int, selector: Str) -> List<Text> {
+  wait_until(date, minute)
+  tab = open_tab("/")
+  texts = tab.texts(css(selector))
+  tab.close()
+  texts
+}
+
+const midday_card = ".slots li:nth-child(2) :is(h2, .gathering, .begins, .follows, .outlook span)"
+
 fn published_jumuahs() -> List<Text> {
   days = visitors_march().figures.days
   march_fridays.map(date => days[date - 1].jumuah.map(clock.text) else "none")
+}
+
+test "on Friday, Jumu'ah is in Dhuhr's place and is next in its turn, and nothing is new" {
+  play(() => {
+    _ = publish_fridays()
+    expect today_at(5, at(9, 0), ".upcoming, .slots [aria-current] h2")
+      == ["Next gathering Jumu'ah 13:20 in 4 h 20 min", "Jumu'ah"]
+    expect today_at(5, at(9, 1), midday_card) == ["Jumu'ah", "Gathering 13:20", "Begins 12:10"]
+    expect today_at(5, at(12, 45), ".upcoming") == ["Next gathering Jumu'ah 13:20 in 35 min"]
+    expect today_at(5, at(13, 21), ".upcoming, .badge, .next-change") == [
+      "Next gathering Asr 16:00 in 2 h 39 min",
+      "Next change: Sunday 14 March, in 9 days Maghrib moves from 18:00 to 18:15",
+    ]
+    expect today_at(6, at(9, 0), midday_card) == ["Dhuhr", "Gathering 12:30", "Begins 12:10"]
+  })
+}
+
+test "a change that's planned for a Friday with Jumu'ah is announced for Saturday" {
+  play(() => {
+    (maryam, imam) = march_ready()
+    set_jumuah(maryam, march_fridays, at(13, 20))
+    put_period(maryam, :dhuhr, period(12, 31, delays(65, 90)))
+    tab = maryam.open_tab("/months/2027-03")
+    expect tab.texts(css("#prayer-dhuhr .runs li")) == ["1–11 12:30", "12–31 13:15"]
+    expect tab.is_visible("5 changes in the month, the fewest that these delays allow.")
+    tab.close()
+    approve_as_it_is(imam)
+
+    moves = "Dhuhr moves from 12:30 to 13:15"
+    expect today_at(10, at(9, 0), ".next-change")
+      == ["Next change: Saturday 13 March, in 3 days {moves}"]
+    expect today_at(12, at(9, 0), ".next-change")
+      == ["Next change: Saturday 13 March, tomorrow {moves}"]
+    expect today_at(12, at(9, 1), midday_card)
+      == ["Jumu'ah", "Gathering 13:20", "Begins 12:10", "Dhuhr: 13:15 from 13 March"]
+    expect today_at(13, at(9, 0), midday_card)
+      == ["Dhuhr", "Gathering 13:15", "Begins 12:10", "New today, was 12:30"]
+  })
 }
 
 test "a Jumu'ah before Dhuhr begins keeps the month from the imam, until it's mended" {

@@ -1,6 +1,7 @@
 // Works out what visitors are told about one day. It's given only the approved months.
 import time { Date, YearMonth }
 import zone { LocalResult, LocalTime, Zone }
+import ../share/clock { Minute }
 import ../share/figures { Day }
 import ../share/gathering { Gathering }
 import ../share/prayers { Prayer }
@@ -10,18 +11,25 @@ import ./state { Approvals, are_filed }
 // `time` is what the clock shows for the gathering on that date.
 pub data Change { prayer: Prayer, date: Date, from: Gathering, to: Gathering, time: Int }
 
-// One of today's prayers. `yesterday` is none unless the gathering has just changed.
+// One of today's prayers. `gathering` is none when Jumu'ah takes Dhuhr's place, and `time` is then
+// Jumu'ah's. `yesterday` is none unless the gathering has just changed, and passes over a Jumu'ah.
 pub data Slot {
   key prayer: Prayer,
   begins: Int,
-  gathering: Gathering,
+  gathering: Gathering?,
   time: Int,
   yesterday: Gathering?,
   next_change: Change?,
 }
 
 // `date` is that of the timetable's row, which for an Isha after midnight is the day before.
-pub data Upcoming { prayer: Prayer, date: Date, time: Int, minutes_left: Int }
+pub data Upcoming {
+  prayer: Prayer,
+  date: Date,
+  time: Int,
+  minutes_left: Int,
+  is_jumuah: Bool = false,
+}
 
 pub data Schedule {
   slots: List<Slot>,
@@ -86,46 +94,46 @@ fn slot(approvals: Approvals, months: [Timetable], date: Date, prayer: Prayer) -
   }
 
   day = date.day - 1
-  gathering = months[0].gatherings.get(prayer)[day]
-  yesterday = if date.plus_days(-1) is some(before) {
-    gathering_on(approvals, before, prayer)
-  } else {
-    none
-  }
-
+  gathering = months[0].told_gathering(prayer, day)
+  yesterday = gathering_before(approvals, date, prayer)
   Slot {
     prayer,
     begins: months[0].figures.days[day].get(prayer.start)
       else panic("an approved day has every time"),
     gathering,
-    time: months[0].time_of(prayer, day) else panic("an approved day has every time"),
-    yesterday: if yesterday == gathering { none } else { yesterday },
+    time: months[0].called_at(prayer, day) else panic("an approved day has every time"),
+    yesterday: if gathering is none or yesterday == gathering { none } else { yesterday },
     next_change: change_after(approvals, months, date, prayer),
   }
 }
 
-// `months` begins with `date`'s. Only the claim reads `approvals`.
+// `months` begins with `date`'s.
 fn change_after(approvals: Approvals, months: [Timetable], date: Date, prayer: Prayer) -> Change? {
-  spec is_ordered = are_in_order(months, approvals, date.year_month())
+  spec is_ordered = are_filed(approvals) and are_in_order(months, approvals, date.year_month())
   claim if is_ordered and months.last() is some(last) {
     is_next(result, approvals, prayer, date, last.figures.month.last_day())
   }
 
-  from = months[0].gatherings.get(prayer)[date.day - 1]
+  from = months[0].told_gathering(prayer, date.day - 1)
+    else gathering_beside(approvals, date, prayer)
+    else panic("only a Friday has Jumu'ah")
   for i, month in months {
     invariant if is_ordered {
       every seen: Date {
         if date <= seen and date.year_month().months_until(seen.year_month()) < i {
-          approved_gathering(approvals, seen, prayer) == from
+          is_unchanged(from, approvals, seen, prayer)
         }
       }
     }
 
     first_day = if i == 0 { date.day } else { 0 }
     for day in first_day..month.figures.days.size {
-      invariant every seen in first_day..day { month.gatherings.get(prayer).get(seen) == from }
+      invariant every seen in first_day..day {
+        month.figures.jumuah_for(prayer, seen) is not none
+          or month.gatherings.get(prayer).get(seen) == from
+      }
 
-      to = month.gatherings.get(prayer)[day]
+      to = month.told_gathering(prayer, day) else continue
       if to != from {
         time = month.time_of(prayer, day) else panic("an approved day has every time")
         return Change { prayer, date: month.figures.date_of(day), from, to, time }
@@ -148,14 +156,37 @@ fn gathering_on(approvals: Approvals, date: Date, prayer: Prayer) -> Gathering? 
   claim if are_filed(approvals) { result == approved_gathering(approvals, date, prayer) }
 
   row = try approvals.get(date.year_month().first_day())
-  row.timetable.gatherings.get(prayer)[date.day - 1]
+  row.timetable.told_gathering(prayer, date.day - 1)
+}
+
+fn gathering_before(approvals: Approvals, date: Date, prayer: Prayer) -> Gathering? {
+  claim if are_filed(approvals) { result == approved_before(approvals, date, prayer) }
+
+  eve = try date.plus_days(-1)
+  if gathering_on(approvals, eve, prayer) is some(gathering) { return gathering }
+  if jumuah_on(approvals, eve, prayer) is none { return none }
+  gathering_on(approvals, try eve.plus_days(-1), prayer)
+}
+
+// Thursday's gathering, for a Friday that has Jumu'ah. On the 1st that may not be approved, and
+// then the first change that can be told of is from Saturday's.
+fn gathering_beside(approvals: Approvals, friday: Date, prayer: Prayer) -> Gathering? {
+  gathering_before(approvals, friday, prayer)
+    else gathering_on(approvals, try friday.plus_days(1), prayer)
+}
+
+fn jumuah_on(approvals: Approvals, date: Date, prayer: Prayer) -> Minute? {
+  claim if are_filed(approvals) { result == approved_jumuah(approvals, date, prayer) }
+
+  row = try approvals.get(date.year_month().first_day())
+  row.timetable.figures.jumuah_for(prayer, date.day - 1)
 }
 
 fn time_on(approvals: Approvals, date: Date, prayer: Prayer) -> Int? {
   claim if are_filed(approvals) { result == approved_time(approvals, date, prayer) }
 
   row = try approvals.get(date.year_month().first_day())
-  row.timetable.time_of(prayer, date.day - 1)
+  row.timetable.called_at(prayer, date.day - 1)
 }
 
 // A gathering stays the next one until its own minute is over.
@@ -169,7 +200,9 @@ pub fn upcoming(approvals: Approvals, zone: Zone, now: Moment) -> Upcoming? {
     for prayer in Prayer.all {
       time = time_on(approvals, date, prayer) else continue
       minutes_left = minutes_until(zone, now, date, time)
-      if minutes_left >= 0 { return Upcoming { prayer, date, time, minutes_left } }
+      if minutes_left < 0 { continue }
+      is_jumuah = jumuah_on(approvals, date, prayer) is not none
+      return Upcoming { prayer, date, time, minutes_left, is_jumuah }
     }
   }
 
@@ -205,11 +238,47 @@ spec fn approved_day(approvals: Approvals, date: Date) -> Day? {
   (try approved_month(approvals, date.year_month())).figures.days.get(date.day - 1)
 }
 
+spec fn approved_jumuah(approvals: Approvals, date: Date, prayer: Prayer) -> Minute? {
+  if prayer is :dhuhr { approved_day(approvals, date)?.jumuah } else { none }
+}
+
+// Dhuhr has none on a day that has Jumu'ah.
 spec fn approved_gathering(approvals: Approvals, date: Date, prayer: Prayer) -> Gathering? {
+  if approved_jumuah(approvals, date, prayer) is not none { return none }
   (try approved_month(approvals, date.year_month())).gatherings.get(prayer).get(date.day - 1)
 }
 
+// The gathering that `date`'s is compared with. After a Jumu'ah, Saturday's Dhuhr goes by
+// Thursday's.
+spec fn approved_before(approvals: Approvals, date: Date, prayer: Prayer) -> Gathering? {
+  eve = try date.plus_days(-1)
+  compared = if approved_jumuah(approvals, eve, prayer) is none {
+    eve
+  } else {
+    try eve.plus_days(-1)
+  }
+
+  approved_gathering(approvals, compared, prayer)
+}
+
+// The gathering that the next change is from. That's the day's own, unless it has Jumu'ah.
+spec fn usual_gathering(approvals: Approvals, date: Date, prayer: Prayer) -> Gathering? {
+  if approved_jumuah(approvals, date, prayer) is none {
+    return approved_gathering(approvals, date, prayer)
+  }
+
+  approved_before(approvals, date, prayer)
+    else approved_gathering(approvals, try date.plus_days(1), prayer)
+}
+
+// The day has that gathering, or else is passed over.
+spec fn is_unchanged(usual: Gathering?, approvals: Approvals, date: Date, prayer: Prayer) -> Bool {
+  approved_jumuah(approvals, date, prayer) is not none
+    or approved_gathering(approvals, date, prayer) == usual
+}
+
 spec fn approved_time(approvals: Approvals, date: Date, prayer: Prayer) -> Int? {
+  if approved_jumuah(approvals, date, prayer) is some(time) { return Int(time) }
   match try approved_gathering(approvals, date, prayer) {
     :shared(time) => time
     :following(minutes) => (try approved_day(approvals, date)?.get(prayer.start)) + minutes
@@ -229,14 +298,9 @@ pub spec fn Schedule.has_approved_times(self, approvals: Approvals, date: Date) 
 }
 
 spec fn Slot.has_approved_times(self, approvals: Approvals, date: Date) -> Bool {
-  before = if date.plus_days(-1) is some(day) {
-    approved_gathering(approvals, day, @prayer)
-  } else {
-    none
-  }
-
+  before = approved_before(approvals, date, @prayer)
   approved_day(approvals, date)?.get(@prayer.start) == @begins
-    and @yesterday == (if before == @gathering { none } else { before })
+    and @yesterday == (if @gathering is none or before == @gathering { none } else { before })
     and approved_gathering(approvals, date, @prayer) == @gathering
     and approved_time(approvals, date, @prayer) == @time
 }
@@ -261,7 +325,7 @@ spec fn is_next(
   date: Date,
   last: Date,
 ) -> Bool {
-  gathering = approved_gathering(approvals, date, prayer)
+  gathering = usual_gathering(approvals, date, prayer)
   if change is some(found) {
     found.prayer == prayer
       and date < found.date <= last
@@ -270,11 +334,11 @@ spec fn is_next(
       and approved_gathering(approvals, found.date, prayer) == found.to
       and approved_time(approvals, found.date, prayer) == found.time
       and every day: Date {
-        if date <= day < found.date { approved_gathering(approvals, day, prayer) == gathering }
+        if date <= day < found.date { is_unchanged(gathering, approvals, day, prayer) }
       }
   } else {
     every day: Date {
-      if date <= day <= last { approved_gathering(approvals, day, prayer) == gathering }
+      if date <= day <= last { is_unchanged(gathering, approvals, day, prayer) }
     }
   }
 }
@@ -313,6 +377,7 @@ pub spec fn is_upcoming(next: Upcoming?, approvals: Approvals, zone: Zone, now: 
   is_today_known = approved_month(approvals, today.year_month()) is not none
   is_to_come = if next is some(found) {
     approved_time(approvals, found.date, found.prayer) == found.time
+      and found.is_jumuah == (approved_jumuah(approvals, found.date, found.prayer) is not none)
       and found.minutes_left == minutes_until(zone, now, found.date, found.time)
       and found.minutes_left >= 0
       and (is_today_known or found.date < today)
@@ -334,7 +399,8 @@ pub spec fn is_upcoming(next: Upcoming?, approvals: Approvals, zone: Zone, now: 
 }
 
 // The harm to avoid: someone reads the next change, and on a day before it comes at today's time,
-// or as long after the prayer's start as today. They find that the gathering has moved.
+// or as long after the prayer's start as today. They find that the gathering has moved. A day
+// with Jumu'ah has its own time, and someone who reads it that day remembers Thursday's Dhuhr.
 pub proof fn no_change_comes_unannounced(
   told: Schedule,
   approvals: Approvals,
@@ -345,8 +411,10 @@ pub proof fn no_change_comes_unannounced(
   require told.has_approved_times(approvals, today) and told.has_first_changes(approvals, today)
   require today <= day <= told.known_until
   require told.next_changes.all(change => day < change.date)
-  claim approved_gathering(approvals, day, prayer) == told.slots[Int(prayer)].gathering
-  claim if told.slots[Int(prayer)].gathering is :shared(_) {
+  require approved_jumuah(approvals, day, prayer) is none
+  claim approved_gathering(approvals, day, prayer)
+    == (told.slots[Int(prayer)].gathering else usual_gathering(approvals, today, prayer))
+  claim if told.slots[Int(prayer)].gathering is some(:shared(_)) {
     approved_time(approvals, day, prayer) == told.slots[Int(prayer)].time
   }
 
@@ -367,6 +435,38 @@ pub proof fn drift_is_never_announced(
     if today <= eve < change.date
         and approved_gathering(approvals, eve, change.prayer) is some(:following(minutes)) {
       approved_gathering(approvals, change.date, change.prayer) != some(:following(minutes))
+    }
+  }
+}
+
+// The harm that Jumu'ah's time is there to prevent: Friday's congregation is told to come at
+// Dhuhr's, or that Jumu'ah is a change.
+pub proof fn friday_is_given_its_own_time(
+  told: Schedule,
+  next: Upcoming,
+  approvals: Approvals,
+  zone: Zone,
+  now: Moment,
+) {
+  spec today = zone.to_local(now).date
+
+  require told.has_approved_times(approvals, today) and is_upcoming(next, approvals, zone, now)
+
+  claim if approved_day(approvals, today)?.jumuah is some(time) {
+    midday = told.slots[Int(Prayer.dhuhr)]
+    midday.time == time and midday.gathering is none and midday.yesterday is none
+  }
+
+  claim if next.prayer is :dhuhr and approved_day(approvals, next.date)?.jumuah is some(time) {
+    next.time == time and next.is_jumuah
+  }
+}
+
+pub proof fn jumuah_is_never_announced(told: Schedule, approvals: Approvals, today: Date) {
+  require told.has_first_changes(approvals, today)
+  claim every slot in told.slots {
+    if slot.next_change is some(change) and change.prayer is :dhuhr {
+      approved_day(approvals, change.date)?.jumuah is none
     }
   }
 }

@@ -96,8 +96,22 @@ test "the day is the mosque's, and a wait allows for the clocks going forward" {
 expect schedule(approved([sample(april)]), Zone.new_utc(), march.last_day().start_of_day()) is none
 
 // The model is a wall calendar with a line for each day, from December 2027 to March 2028. That
-// takes in a new year and a leap day.
-data Line { date: Date, gatherings: List<Gathering>, times: List<Int>, is_approved: Bool }
+// takes in a new year, a leap day and two months that end on a Friday. `gatherings` has Dhuhr as
+// it's planned, and `times` has Jumu'ah's in its place.
+data Line {
+  date: Date,
+  gatherings: List<Gathering>,
+  times: List<Int>,
+  is_approved: Bool,
+  is_jumuah: Bool = false,
+}
+
+// The gathering that's written on the line for the prayer at `i`.
+fn Line.written(self, i: Int) -> Gathering? {
+  if @is_jumuah and i == 1 { none } else { @gatherings[i] }
+}
+
+fn Line.all_written(self) -> List<Gathering?> { List.filled_by(5, i => @written(i)) }
 
 const calendar_start = Date { year: 2027, month: 12, day: 1 }
 const calendar_days = 31 + 31 + 29 + 31
@@ -108,7 +122,8 @@ type MonthIndex = Int where 0 <= it < 4
 // following one moves by 15 minutes too. A negative `day` counts from the end of the month.
 data Move { prayer: Prayer, month: MonthIndex, day: Int, is_switch: Bool } where -3 <= day <= 3
 
-fn wall_calendar(moves: [Move], unapproved: MonthIndex?) -> List<Line> {
+// `jumuahs` says in turn whether each Friday has one, and then starts over.
+fn wall_calendar(moves: [Move], unapproved: MonthIndex?, jumuahs: [Bool]) -> List<Line> {
   var lines = List<Line>(), is_moved = [false; 5], follows = [false; 5]
   usual = [at(5, 0), at(13, 0), at(16, 0), at(18, 0), at(23, 45)]
   for offset in 0..calendar_days {
@@ -129,6 +144,11 @@ fn wall_calendar(moves: [Move], unapproved: MonthIndex?) -> List<Line> {
       line.times.push(extra + if follows[i] { begins } else { usual[i] })
     }
 
+    if offset % 7 == 2 and not jumuahs.is_empty() and jumuahs[offset / 7 % jumuahs.size] {
+      line.is_jumuah = true
+      line.times[1] = at(13, 20) + offset / 7
+    }
+
     lines.push(line)
   }
 
@@ -140,8 +160,13 @@ fn approvals_of(lines: [Line]) -> Approvals {
   for first in lines.filter(line => line.is_approved and line.date.day == 1) {
     days = lines.filter(line => line.date.month == first.date.month)
     gatherings = prayers.for_each(prayer => days.map(line => line.gatherings[Int(prayer)]))
+    var figures = sample(first.date.year_month())
+    for i, line in days {
+      if line.is_jumuah { figures.days[i].jumuah = line.times[1] }
+    }
+
     approvals.put(first.date, Approval {
-      timetable: Timetable { figures: sample(first.date.year_month()), gatherings },
+      timetable: Timetable { figures, gatherings },
       revision: 1,
       approved: Stamp { user_id: "yusuf", at: Moment.epoch() },
     })
@@ -150,21 +175,13 @@ fn approvals_of(lines: [Line]) -> Approvals {
   approvals
 }
 
-// `lines` begins with today's.
-fn changes_read_off(lines: [Line]) -> List<Change> {
-  for line in lines {
-    changes = Prayer.all.map(prayer => Change {
-      prayer,
-      date: line.date,
-      from: lines[0].gatherings[Int(prayer)],
-      to: line.gatherings[Int(prayer)],
-      time: line.times[Int(prayer)],
-    })
-
-    if line.gatherings != lines[0].gatherings { return changes.filter(it => it.from != it.to) }
-  }
-
-  []
+// How the prayer's gathering on that line differs from the last one that's written above it.
+fn change_read_off(lines: [Line], offset: Int, i: Int) -> Change? {
+  line = lines[offset]
+  above = try lines[..offset].last_where(it => not it.is_approved or it.written(i) is not none)
+  (from, to) = (try above.written(i), try line.written(i))
+  if not above.is_approved or from == to { return none }
+  Change { prayer: Prayer.all[i], date: line.date, from, to, time: line.times[i] }
 }
 
 // `now` counts minutes from the calendar's start.
@@ -174,7 +191,8 @@ fn upcoming_read_off(lines: [Line], now: Int) -> Upcoming? {
     for i, time in line.times {
       minutes_left = offset * 1440 + time - now
       if line.is_approved and minutes_left >= 0 {
-        return Upcoming { prayer: Prayer.all[i], date: line.date, time, minutes_left }
+        is_jumuah = line.written(i) is none
+        return Upcoming { prayer: Prayer.all[i], date: line.date, time, minutes_left, is_jumuah }
       }
     }
   }
@@ -186,8 +204,11 @@ test "on every day, visitors are told what a wall calendar would show" (
   moves: List<Move>,
   unapproved: MonthIndex?,
   minute: u16,
+  jumuahs: List<Bool>,
 ) {
-  lines = wall_calendar(moves, unapproved)
+  lines = wall_calendar(moves, unapproved, jumuahs)
+  changes =
+    List.filled_by(lines.size, offset => List.filled_by(5, i => change_read_off(lines, offset, i)))
   approvals = approvals_of(lines)
   for offset, line in lines {
     now = offset * 1440 + Int(minute) % 1440
@@ -199,22 +220,36 @@ test "on every day, visitors are told what a wall calendar would show" (
 
     rest = lines[offset..]
     known = rest[..(rest.find_where(later => not later.is_approved) else rest.size)]
-    expect shown.slots.map(it => it.gathering) == line.gatherings
+    expect shown.slots.map(it => it.gathering) == line.all_written()
     expect shown.slots.map(it => it.time) == line.times
-    expect shown.next_changes == changes_read_off(known)
+    to_come = changes[offset + 1..offset + known.size].map(day => day.filter_map(it => it))
+    expect shown.next_changes == (to_come.first_where(day => not day.is_empty()) else [])
     expect shown.known_until == known.last()?.date
     for i, slot in shown.slots {
-      expect slot.next_change?.date
-        == known.first_where(it => it.gatherings[i] != line.gatherings[i])?.date
-      was = if offset > 0 and lines[offset - 1].is_approved {
-        some(lines[offset - 1].gatherings[i])
-      } else {
-        none
-      }
-
-      expect slot.yesterday == if was == line.gatherings[i] { none } else { was }
+      expect slot.next_change
+        == changes[offset + 1..offset + known.size].filter_map(day => day[i]).first()
+      expect slot.yesterday == changes[offset][i]?.from
     }
   }
+}
+
+test "when a month begins with Jumu'ah, Saturday goes by the last one's Thursday, if that's approved" {
+  // Dhuhr is 12:30 in September. In October it's 12:45 on Friday the 1st, then 13:00, and 13:15.
+  var october = sample(YearMonth { year: 2027, month: 10 })
+    .with_rule(:dhuhr, samples.delays(65, 65))
+    .with_period(:dhuhr, samples.period(1, 1, samples.delays(35, 35)))
+    .with_period(:dhuhr, samples.period(2, 9, samples.delays(50, 50)))
+  october.days[0].jumuah = at(13, 20)
+  both = [sample(YearMonth { year: 2027, month: 9 }), copy october]
+  for day in ["09-30", "10-01"] {
+    expect schedule_at("{day}T09:00:00", both).slots[1].next_change.map(it => (it.date, it.from))
+      == (on(10, 2), :shared(at(12, 30)))
+  }
+
+  expect schedule_at("10-02T09:00:00", both).slots[1].yesterday == some(:shared(at(12, 30)))
+  expect schedule_at("10-02T09:00:00", [copy october]).slots[1].yesterday is none
+  expect schedule_at("10-01T09:00:00", [october]).slots[1].next_change.map(it => (it.date, it.from))
+    == (on(10, 10), :shared(at(13, 0)))
 }
 
 test "the calendar's first and last days have no day beyond them" {

@@ -3,6 +3,7 @@ import icons { Icon }
 import time { Date }
 import ../../share/calendar
 import ../../share/clock
+import ../../share/prayers { jumuah_arabic }
 import ../../src/today { Change, Schedule, Slot, Upcoming }
 import ../../src/visitors
 import ./layout { Shell }
@@ -40,7 +41,7 @@ view NextGathering(upcoming: Upcoming, today: Date) {
     <span>
       if upcoming.date > today { "Next gathering, tomorrow " } else { "Next gathering " }
     </span>
-    <strong>"{upcoming.prayer.title} {clock.text(upcoming.time)} "</strong>
+    <strong>"{upcoming.prayer.title_if(upcoming.is_jumuah)} {clock.text(upcoming.time)} "</strong>
     <span>{wait_text(upcoming.minutes_left)}</span>
   </p>
 }
@@ -79,26 +80,30 @@ view Gatherings(schedule: Schedule, upcoming: Upcoming?, today: Date) {
 }
 
 view SlotCard(slot: Slot, is_next: Bool) {
+  live is_jumuah = slot.gathering is none
+
   // On a phone, words about following need a row to themselves.
-  live is_wordy = slot.gathering is :following(_)
+  live is_wordy = slot.gathering is some(:following(_))
     or slot.yesterday is some(:following(_))
     or slot.next_change?.to is some(:following(_))
 
   <li class="card" aria-current={if is_next { "time" }}>
-    <h2>{slot.prayer.title}</h2>
-    <span class="arabic" lang="ar" aria-hidden="true">{slot.prayer.arabic}</span>
+    <h2>{slot.prayer.title_if(@is_jumuah)}</h2>
+    <span class="arabic" lang="ar" aria-hidden="true">{if @is_jumuah { jumuah_arabic } else { slot.prayer.arabic }}</span>
     <strong class="gathering"><small>"Gathering "</small>{clock.text(slot.time)}</strong>
     <span class="begins">"Begins {clock.text(slot.begins)}"</span>
-    if slot.gathering is :following(_) {
-      <span class="follows">"Gathers {slot.gathering.text()}"</span>
+    if slot.gathering is some(gathering) and gathering is :following(_) {
+      <span class="follows">"Gathers {gathering.text()}"</span>
     }
     <div class="outlook" class.wordy={@is_wordy}>
       if slot.yesterday is some(was) {
-        fixed = if was is :shared(_) and slot.gathering is :following(_) { "fixed at " } else { "" }
+        fixed = if was is :shared(_) and slot.gathering is some(:following(_)) { "fixed at " } else { "" }
         <span class="badge warning">"New today, was {fixed}{was.text()}"</span>
       }
       if slot.next_change is some(change) {
-        <span>{outlook_text(change)}</span>
+        // Without Dhuhr's name, it would read as a change to Jumu'ah.
+        whose = if @is_jumuah { "Dhuhr: " } else { "" }
+        <span>"{whose}{outlook_text(change)}"</span>
       }
     </div>
   </li>
