@@ -2,11 +2,11 @@
 import test_tabs { css, open_tab }
 import server/scenarios { TestClient, kill, start }
 import ../share/clock
-import ../share/samples { at, delays, march, march_fridays, period }
+import ../share/samples { april, at, delays, march, march_fridays, period }
 import ./approval { approve_as_it_is, march_ready, open_month }
 import ./corrections { meet_on, visitors_march, wait_until }
 import ./main { play }
-import ./worksheets { put_period, set_jumuah }
+import ./worksheets { fill, put_period, set_jumuah }
 import ./months
 
 with scenarios, test_tabs
@@ -70,6 +70,36 @@ test "a change that's planned for a Friday with Jumu'ah is announced for Saturda
       == ["Jumu'ah", "Gathering 13:20", "Begins 12:10", "Dhuhr: 13:15 from 13 March"]
     expect today_at(13, at(9, 0), midday_card)
       == ["Dhuhr", "Gathering 13:15", "Begins 12:10", "New today, was 12:30"]
+  })
+}
+
+// March has Jumu'ah at 13:20 on the 5th and 12th, none on the 19th, and 13:45 on the 26th.
+fn publish_three_fridays() {
+  (maryam, imam) = march_ready()
+  set_jumuah(maryam, [5, 12], at(13, 20))
+  set_jumuah(maryam, [26], at(13, 45))
+  approve_as_it_is(imam)
+}
+
+test "on the other six days, today's page gives the coming Friday's Jumu'ah, if it has one" {
+  play(() => {
+    publish_three_fridays()
+    coming =
+      [6, 11, 12, 13, 19, 20].map(date => today_at(date, at(9, 0), ".coming-jumuah").join(""))
+    (twelfth, last) = ("Jumu'ah Friday 12 March at 13:20", "Jumu'ah Friday 26 March at 13:45")
+    expect coming == [twelfth, twelfth, "", "", "", last]
+  })
+}
+
+test "next month's first Jumu'ah is given once that month is approved, even if this one isn't" {
+  play(() => {
+    (maryam, imam) = march_ready()
+    set_jumuah(maryam, [26], at(13, 45))
+    if each(true, false) { approve_as_it_is(imam) }
+    fill(maryam, april)
+    expect today_at(29, at(9, 0), ".coming-jumuah").is_empty()
+    approve_as_it_is(meet_on(29, at(9, 1)).1, april)
+    expect today_at(29, at(9, 2), ".coming-jumuah") == ["Jumu'ah Friday 2 April at 13:45"]
   })
 }
 

@@ -1,6 +1,7 @@
 // Works out what visitors are told about one day. It's given only the approved months.
 import time { Date, YearMonth }
 import zone { LocalResult, LocalTime, Zone }
+import ../share/calendar
 import ../share/clock { Minute }
 import ../share/figures { Day }
 import ../share/gathering { Gathering }
@@ -30,6 +31,8 @@ pub data Upcoming {
   minutes_left: Int,
   is_jumuah: Bool = false,
 }
+
+pub data Jumuah { date: Date, time: Int }
 
 pub data Schedule {
   slots: List<Slot>,
@@ -187,6 +190,20 @@ fn time_on(approvals: Approvals, date: Date, prayer: Prayer) -> Int? {
 
   row = try approvals.get(date.year_month().first_day())
   row.timetable.called_at(prayer, date.day - 1)
+}
+
+// It's none on a Friday, whose own is among the day's gatherings.
+pub fn coming_jumuah(approvals: Approvals, today: Date) -> Jumuah? {
+  claim if are_filed(approvals) { is_coming(result, approvals, today) }
+
+  for offset in 1..=6 {
+    date = today.plus_days(offset) else continue
+    if calendar.is_friday(date) and jumuah_on(approvals, date, :dhuhr) is some(time) {
+      return Jumuah { date, time }
+    }
+  }
+
+  none
 }
 
 // A gathering stays the next one until its own minute is over.
@@ -393,6 +410,21 @@ pub spec fn is_upcoming(next: Upcoming?, approvals: Approvals, zone: Zone, now: 
         minutes_until(zone, now, date, time) < 0
           or (next is some(found)
             and (found.date < date or (found.date == date and Int(found.prayer) <= Int(prayer))))
+      }
+    }
+  }
+}
+
+// It's the approved Jumu'ah of a Friday in the next six days, and is none only if there isn't one.
+pub spec fn is_coming(jumuah: Jumuah?, approvals: Approvals, today: Date) -> Bool {
+  if jumuah is some(found) {
+    1 <= time.days_between(today, found.date) <= 6
+      and found.date.weekday() == 5
+      and approved_day(approvals, found.date)?.jumuah == found.time
+  } else {
+    every offset in 1..=6 {
+      if today.plus_days(offset) is some(date) and date.weekday() == 5 {
+        approved_day(approvals, date)?.jumuah is none
       }
     }
   }

@@ -216,6 +216,11 @@ test "on every day, visitors are told what a wall calendar would show" (
     told = schedule(approvals, Zone.new_utc(), instant)
     expect (told is not none) == line.is_approved
     expect upcoming(approvals, Zone.new_utc(), instant) == upcoming_read_off(lines, now)
+    friday = lines[offset + 1..min(offset + 7, lines.size)].first_where(
+      it => it.is_jumuah and it.is_approved
+    )
+    expect coming_jumuah(approvals, line.date)
+      == friday.map(it => Jumuah { date: it.date, time: it.times[1] })
     shown = told else continue
 
     rest = lines[offset..]

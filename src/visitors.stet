@@ -6,7 +6,7 @@ import ../share/gathering { Gathering }
 import ../share/prayers { ByPrayer }
 import ../share/timetable { Timetable }
 import ./state { Approvals, Remark, State, Worksheet }
-import ./today { Schedule, Upcoming }
+import ./today { Jumuah, Schedule, Upcoming }
 
 // `minute` is the time by the mosque's clock. `coming` is the next month that's approved.
 pub data Today {
@@ -14,6 +14,7 @@ pub data Today {
   minute: Int,
   schedule: Schedule?,
   upcoming: Upcoming?,
+  coming_jumuah: Jumuah?,
   coming: YearMonth?,
 }
 
@@ -30,6 +31,7 @@ export query this_day(db: State, now: Now) -> Today by anyone {
 
   claim if succeeds and db.is_valid() {
     today.is_upcoming(result.upcoming, db.approvals, db.mosque.time_zone(), now)
+      and today.is_coming(result.coming_jumuah, db.approvals, result.date)
   }
 
   zone = db.mosque.time_zone()
@@ -39,6 +41,7 @@ export query this_day(db: State, now: Now) -> Today by anyone {
     minute: local.time.hour * 60 + local.time.minute,
     schedule: today.schedule(db.approvals, zone, now),
     upcoming: today.upcoming(db.approvals, zone, now),
+    coming_jumuah: today.coming_jumuah(db.approvals, local.date),
     coming: approved_after(db.approvals, local.date.year_month()),
   }
 }

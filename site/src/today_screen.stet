@@ -4,7 +4,7 @@ import time { Date }
 import ../../share/calendar
 import ../../share/clock
 import ../../share/prayers { jumuah_arabic }
-import ../../src/today { Change, Schedule, Slot, Upcoming }
+import ../../src/today { Change, Jumuah, Schedule, Slot, Upcoming }
 import ../../src/visitors
 import ./layout { Shell }
 
@@ -25,13 +25,33 @@ view TodayScreen() at "/" in Shell {
     }
   </div>
   if @day.schedule is some(schedule) {
-    <Gatherings schedule={schedule} upcoming={@day.upcoming} today={@day.date}/>
+    <Gatherings
+      schedule={schedule}
+      upcoming={@day.upcoming}
+      jumuah={@day.coming_jumuah}
+      today={@day.date}
+    />
   } else {
     <div class="empty">
       <p>"Today's times haven't been published yet. Please ask at the mosque."</p>
       if @day.coming is some(month) {
         <a href="/timetable/{month}">"See the timetable for {calendar.month_title(month)}"</a>
       }
+    </div>
+    if @day.coming_jumuah is not none {
+      <div class="notes"><ComingJumuah jumuah={@day.coming_jumuah}/></div>
+    }
+  }
+}
+
+view ComingJumuah(jumuah: Jumuah?) {
+  if jumuah is some(coming) {
+    <div class="card coming-jumuah">
+      <Icon name={icons.users}/>
+      <div>
+        <h2>"Jumu'ah"</h2>
+        <p>"{calendar.long_day(coming.date)} at "<strong>{clock.text(coming.time)}</strong></p>
+      </div>
     </div>
   }
 }
@@ -52,7 +72,7 @@ fn wait_text(minutes: Int) -> Text {
   if minutes % 60 == 0 { "in {minutes / 60} h" } else { "in {minutes / 60} h {minutes % 60} min" }
 }
 
-view Gatherings(schedule: Schedule, upcoming: Upcoming?, today: Date) {
+view Gatherings(schedule: Schedule, upcoming: Upcoming?, jumuah: Jumuah?, today: Date) {
   <ol class="slots" aria-label="Today's gatherings">
     for slot in schedule.slots {
       is_next = upcoming is some(next) and next.prayer == slot.prayer and next.date == today
@@ -70,6 +90,7 @@ view Gatherings(schedule: Schedule, upcoming: Upcoming?, today: Date) {
         />
       </div>
     </div>
+    <ComingJumuah jumuah={jumuah}/>
     if not schedule.notice.is_blank() {
       <div class="card">
         <Icon name={icons.megaphone}/>
@@ -89,7 +110,9 @@ view SlotCard(slot: Slot, is_next: Bool) {
 
   <li class="card" aria-current={if is_next { "time" }}>
     <h2>{slot.prayer.title_if(@is_jumuah)}</h2>
-    <span class="arabic" lang="ar" aria-hidden="true">{if @is_jumuah { jumuah_arabic } else { slot.prayer.arabic }}</span>
+    <span class="arabic" lang="ar" aria-hidden="true">
+      {if @is_jumuah { jumuah_arabic } else { slot.prayer.arabic }}
+    </span>
     <strong class="gathering"><small>"Gathering "</small>{clock.text(slot.time)}</strong>
     <span class="begins">"Begins {clock.text(slot.begins)}"</span>
     if slot.gathering is some(gathering) and gathering is :following(_) {
@@ -97,7 +120,11 @@ view SlotCard(slot: Slot, is_next: Bool) {
     }
     <div class="outlook" class.wordy={@is_wordy}>
       if slot.yesterday is some(was) {
-        fixed = if was is :shared(_) and slot.gathering is some(:following(_)) { "fixed at " } else { "" }
+        fixed = if was is :shared(_) and slot.gathering is some(:following(_)) {
+          "fixed at "
+        } else {
+          ""
+        }
         <span class="badge warning">"New today, was {fixed}{was.text()}"</span>
       }
       if slot.next_change is some(change) {
