@@ -42,6 +42,21 @@ pub fn Timetable.told_gathering(self, prayer: Prayer, day: Int) -> Gathering? {
   @gatherings.get(prayer)[day]
 }
 
+// The last gathering before `day` that visitors are told of, if this month has one.
+pub fn Timetable.told_before(self, prayer: Prayer, day: Int) -> Gathering? {
+  for earlier in reverse 0..day {
+    if @told_gathering(prayer, earlier) is some(gathering) { return gathering }
+  }
+
+  none
+}
+
+// Whether the timetable marks that day. `last_told` is from the month before, if that's approved.
+pub fn Timetable.is_marked(self, prayer: Prayer, day: Int, last_told: Gathering?) -> Bool {
+  gathering = @told_gathering(prayer, day) else return false
+  (@told_before(prayer, day) else last_told) is some(was) and was != gathering
+}
+
 // What worshippers have already been told about one prayer. It only decides between plans that are
 // equally good. `carried` is the gathering on the day before the month, and `published` has the
 // month's own, if it has been approved before.

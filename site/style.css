@@ -66,6 +66,7 @@ mark { padding: .1rem .25rem; border-radius: 4px; background: light-dark(#f9e3a1
 .month-table { font-variant-numeric: tabular-nums }
 .month-table .times { display: inline-flex; align-items: baseline; gap: .35rem }
 .month-table .times > strong { padding: .1rem .25rem }
+.month-table .jumuah { color: var(--primary-text); font-size: .85em; font-weight: 600 }
 .month-table .friday { color: var(--primary-text); font-weight: 700 }
 
 @media screen {

@@ -1,12 +1,14 @@
 // Scenes in which Fridays have Jumu'ah. samples.tests has the figures.
 import test_tabs { css, open_tab }
+import time { YearMonth }
 import server/scenarios { TestClient, kill, start }
 import ../share/clock
 import ../share/samples { april, at, delays, march, march_fridays, period }
 import ./approval { approve_as_it_is, march_ready, open_month }
 import ./corrections { meet_on, visitors_march, wait_until }
+import ./following { following_key, marked_days }
 import ./main { play }
-import ./worksheets { fill, put_period, set_jumuah }
+import ./worksheets { change_rule, fill, put_period, set_jumuah }
 import ./months
 
 with scenarios, test_tabs
@@ -61,6 +63,7 @@ test "a change that's planned for a Friday with Jumu'ah is announced for Saturda
     tab.close()
     approve_as_it_is(imam)
 
+    expect marked_days(:dhuhr) == ["Sat 13"]
     moves = "Dhuhr moves from 12:30 to 13:15"
     expect today_at(10, at(9, 0), ".next-change")
       == ["Next change: Saturday 13 March, in 3 days {moves}"]
@@ -79,6 +82,58 @@ fn publish_three_fridays() {
   set_jumuah(maryam, [5, 12], at(13, 20))
   set_jumuah(maryam, [26], at(13, 45))
   approve_as_it_is(imam)
+}
+
+const dhuhr_column = "tbody tr > :nth-last-child(4)"
+
+test "the timetable gives Jumu'ah in Dhuhr's column, and never marks it" {
+  play(() => {
+    publish_three_fridays()
+    column = open_tab("/timetable/2027-03").texts(css(dhuhr_column))
+    expect column == List<Text>.filled_by(31, day => match day + 1 {
+      5 | 12 => "12:10 13:20 Jumu'ah"
+      26 => "12:10 13:45 Jumu'ah"
+      else => "12:10 12:30"
+    })
+
+    expect marked_days(:dhuhr).is_empty() and visitors_march().change_count() == 4
+  })
+}
+
+test "when a month ends with Jumu'ah, the next is planned from Friday's Dhuhr but marked from Thursday's" {
+  play(() => {
+    (maryam, imam) = march_ready()
+    may = YearMonth { year: 2027, month: 5 }
+    set_jumuah(maryam, [26], at(13, 45))
+    for month in [april, may] { fill(maryam, month) }
+    put_period(maryam, :dhuhr, period(1, 29, delays(20, 20)), april)
+    put_period(maryam, :dhuhr, period(30, 30, delays(50, 50)), april)
+    for month in [april, may] { approve_as_it_is(imam, month) }
+    for tab in [open_tab("/timetable/2027-05"), maryam.open_tab("/months/2027-05?tab=preview")] {
+      expect tab.texts(css("{dhuhr_column} mark")) == ["13:00"]
+      expect tab.texts(css(dhuhr_column))[0] == "12:10 13:00"
+    }
+  })
+}
+
+test "the timetable doesn't say that Dhuhr follows its start on a day that has Jumu'ah" {
+  play(() => {
+    (maryam, imam) = march_ready()
+    set_jumuah(maryam, [5, 12], at(13, 20))
+    for (first, last) in [(5, 5), (10, 14), (18, 20)] {
+      put_period(maryam, :dhuhr, period(first, last, :follows(25)))
+    }
+
+    change_rule(maryam, :maghrib, :follows(5))
+    approve_as_it_is(imam)
+    expect following_key() == [
+      "Dhuhr gathers 25 minutes after it begins on 10–14 March, except where Jumu'ah takes its place, and 25 minutes after it begins on 18–20 March.",
+      "Maghrib gathers 5 minutes after it begins on 1–31 March.",
+    ]
+    expect marked_days(:dhuhr) == ["Wed 10", "Mon 15", "Thu 18", "Sun 21"]
+    expect today_at(12, at(9, 0), midday_card)
+      == ["Jumu'ah", "Gathering 13:20", "Begins 12:10", "Dhuhr: Fixed at 12:30 from 15 March"]
+  })
 }
 
 test "on the other six days, today's page gives the coming Friday's Jumu'ah, if it has one" {

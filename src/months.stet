@@ -5,6 +5,7 @@ import ../share/calendar
 import ../share/checks
 import ../share/clock
 import ../share/figures { Figures }
+import ../share/gathering { Gathering }
 import ../share/past { Past }
 import ../share/prayers { ByPrayer, Prayer }
 import ../share/timetable { Precedent, Timetable }
@@ -33,6 +34,7 @@ pub data Month {
   revision: Int,
   changed: Byline?,
   precedents: ByPrayer<Precedent>,
+  last_told: ByPrayer<Gathering?>,
   proposed: Timetable?,  // This is none until the figures allow one.
   proposal: Proposal?,   // What an approval of that has to send.
   clash: Text?,          // Why that can't be approved, given the months on either side.
@@ -69,6 +71,7 @@ export query one(user: User, db: State, now: Now, month: YearMonth) -> Month {
     revision: worksheet.revision,
     changed: worksheet.changed.map(stamp => byline(db, stamp)),
     precedents,
+    last_told: db.last_told_before(month),
     proposed,
     proposal: proposed.map(planned => approval.proposal_of(worksheet, planned)),
     clash,

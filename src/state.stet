@@ -358,6 +358,16 @@ pub fn State.carried_into(self, month: YearMonth) -> ByPrayer<Gathering?> {
   prayers.for_each(prayer => previous?.gatherings.get(prayer).last())
 }
 
+// The last of each prayer's gatherings that visitors are told of before `month`. It's the one that's
+// carried, unless the month before ends with Jumu'ah.
+pub fn State.last_told_before(self, month: YearMonth) -> ByPrayer<Gathering?> {
+  previous = if month.plus_months(-1) is some(earlier) { @published(earlier) } else { none }
+  prayers.for_each(prayer => {
+    ending = try previous
+    ending.told_before(prayer, ending.figures.days.size)
+  })
+}
+
 // The last Isha before `month` gathers when that month's first Fajr has already begun.
 pub data Overrun { month: YearMonth, isha: Int, fajr: Int }
 

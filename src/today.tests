@@ -238,6 +238,25 @@ test "on every day, visitors are told what a wall calendar would show" (
   }
 }
 
+test "each month's timetable has the times and marks that a wall calendar would show" (
+  moves: List<Move>,
+  unapproved: MonthIndex?,
+  jumuahs: List<Bool>,
+) {
+  lines = wall_calendar(moves, unapproved, jumuahs)
+  var db = state.State {}
+  db.approvals = approvals_of(lines)
+  for offset, line in lines {
+    shown = db.published(line.date.year_month()) else continue
+    last_told = db.last_told_before(line.date.year_month())
+    for i, prayer in Prayer.all {
+      expect shown.called_at(prayer, line.date.day - 1) == line.times[i]
+      expect shown.is_marked(prayer, line.date.day - 1, last_told.get(prayer))
+        == (change_read_off(lines, offset, i) is not none)
+    }
+  }
+}
+
 test "when a month begins with Jumu'ah, Saturday goes by the last one's Thursday, if that's approved" {
   // Dhuhr is 12:30 in September. In October it's 12:45 on Friday the 1st, then 13:00, and 13:15.
   var october = sample(YearMonth { year: 2027, month: 10 })

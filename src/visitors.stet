@@ -50,7 +50,7 @@ export query this_day(db: State, now: Now) -> Today by anyone {
 pub data PublicMonth {
   month: YearMonth,
   timetable: Timetable?,
-  carried: ByPrayer<Gathering?>,
+  last_told: ByPrayer<Gathering?>,
   today: Date,
   earlier: YearMonth?,
   later: YearMonth?,
@@ -68,7 +68,7 @@ export query month(db: State, now: Now, wanted: YearMonth?) -> PublicMonth by an
   PublicMonth {
     month: shown,
     timetable: db.published(shown),
-    carried: db.carried_into(shown),
+    last_told: db.last_told_before(shown),
     today: date,
     earlier: approved_before(db.approvals, shown),
     later: approved_after(db.approvals, shown),

@@ -6,15 +6,15 @@ import ../../share/calendar
 import ../../share/clock
 import ../../share/gathering { Gathering }
 import ../../share/prayers { ByPrayer, Prayer, daily_marks }
-import ../../share/runs
+import ../../share/runs { Run }
 import ../../share/timetable { Timetable }
 
 data Row { day: Int, date: Text }
 
 Row is fields.Fields
 
-// `carried` has the gatherings on the day before the month, so that a change on the 1st is marked.
-pub view MonthTable(timetable: Timetable, carried: ByPrayer<Gathering?>, today: Date?) {
+// `last_told` has the gatherings that came before the month, so that a change on the 1st is marked.
+pub view MonthTable(timetable: Timetable, last_told: ByPrayer<Gathering?>, today: Date?) {
   live figures = timetable.figures
   live rows = List.filled_by(@figures.days.size, day => Row {
     day,
@@ -30,6 +30,9 @@ pub view MonthTable(timetable: Timetable, carried: ByPrayer<Gathering?>, today: 
     "Gatherings are in bold, after the time that each prayer begins. A "
     <mark>"marked"</mark>
     " time is a change from the day before."
+    if @figures.days.any(day => day.jumuah is not none) {
+      " Jumu'ah is never marked, and Dhuhr after it is compared with Thursday's."
+    }
   </p>
   <Following timetable={timetable}/>
   <data_table.Table table={@table} label="Timetable" cards={false} class="month-table">
@@ -40,7 +43,7 @@ pub view MonthTable(timetable: Timetable, carried: ByPrayer<Gathering?>, today: 
           timetable={timetable}
           prayer={prayer}
           day={row.day}
-          carried={carried.get(prayer)}
+          last_told={last_told.get(prayer)}
         />
       } else if field == "sunrise" {
         <span class="muted">{@figures.days[row.day].sunrise.map(clock.text) else ""}</span>
@@ -70,25 +73,36 @@ view Following(timetable: Timetable) {
 }
 
 fn following_text(timetable: Timetable, prayer: Prayer) -> Text? {
-  month = calendar.month_name(timetable.figures.month)
   parts = runs.of(timetable.gatherings.get(prayer))
     .filter(run => run.gathering is :following(_))
-    .map(run => "{run.gathering.text()} on {run.dates()} {month}")
+    .filter_map(run => run_text(timetable, prayer, run))
   if parts.is_empty() { none } else { "{prayer.title} gathers {parts.join(", and ")}." }
 }
 
-view PrayerCell(timetable: Timetable, prayer: Prayer, day: Int, carried: Gathering?) {
-  live gatherings = timetable.gatherings.get(prayer)
+// Nobody is told of Dhuhr's gathering on a day that has Jumu'ah.
+fn run_text(timetable: Timetable, prayer: Prayer, run: Run) -> Text? {
+  days = timetable.figures.days[run.first_day..run.last_day + 1]
+  jumuahs = if prayer is :dhuhr { days.count(day => day.jumuah is not none) } else { 0 }
+  if jumuahs == days.size { return none }
+
+  month = calendar.month_name(timetable.figures.month)
+  but = if jumuahs > 0 { ", except where Jumu'ah takes its place" } else { "" }
+  "{run.gathering.text()} on {run.dates()} {month}{but}"
+}
+
+view PrayerCell(timetable: Timetable, prayer: Prayer, day: Int, last_told: Gathering?) {
   live begins = timetable.figures.days[day].get(prayer.start)
-  live time = timetable.time_of(prayer, day).map(clock.text) else ""
-  live day_before = if day == 0 { carried } else { some(@gatherings[day - 1]) }
+  live time = timetable.called_at(prayer, day).map(clock.text) else ""
 
   <span class="times">
     <span class="muted">"{@begins.map(clock.text) else ""} "</span>
-    if @day_before is some(was) and was != @gatherings[day] {
+    if timetable.is_marked(prayer, day, last_told) {
       <mark><strong>{@time}</strong></mark>
     } else {
       <strong>{@time}</strong>
+    }
+    if timetable.figures.jumuah_for(prayer, day) is not none {
+      <span class="jumuah">" Jumu'ah"</span>
     }
   </span>
 }

@@ -3,17 +3,14 @@ import drafts
 import editing { Draft }
 import ../../share/figures { Figures }
 import ../../share/jumuah
-import ../../share/prayers
 import ../../src/months { Month }
 import ../../src/worksheets
 import ./month_table { MonthTable }
 
 pub view Preview(month: Month) {
-  live carried = prayers.for_each(prayer => month.precedents.get(prayer).carried)
-
   if month.may_edit { <NoticeForm figures={month.figures}/> }
   if month.proposed is some(planned) {
-    <MonthTable timetable={planned} carried={@carried} today={none}/>
+    <MonthTable timetable={planned} last_told={month.last_told} today={none}/>
   } else if not jumuah.are_sound(month.in_force, month.past) {
     <p class="empty">"The timetable will be here once Jumu'ah's times have been mended."</p>
   } else {

@@ -36,7 +36,7 @@ view Sheet(shown: PublicMonth) {
     if not timetable.figures.notice.is_blank() {
       <p class="alert primary notice" dir="auto">{timetable.figures.notice}</p>
     }
-    <MonthTable timetable={timetable} carried={shown.carried} today={shown.today}/>
+    <MonthTable timetable={timetable} last_told={shown.last_told} today={shown.today}/>
   } else {
     <p class="empty">"The timetable for {@title} hasn't been published."</p>
   }
