@@ -18,6 +18,7 @@ main > .alert { max-width: none }
 .times-grid tbody td:not(:first-child) { border-inline-end: 1px solid var(--border) }
 .times-grid :is(col, th) { width: auto !important }
 .times-grid .held { color: var(--muted-foreground); font-style: italic }
+.jumuah-grid { max-width: 20rem }
 .doubtful { font-weight: 700; text-decoration: underline wavy var(--warning); text-underline-offset: 3px }
 
 /* A click gives the grid the focus. If that scrolled the page, another day would slide under the

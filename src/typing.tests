@@ -4,13 +4,13 @@ import server/scenarios { wait }
 import ../share/clock
 import ../share/figures { Day }
 import ../share/prayers { Mark, daily_marks }
-import ../share/samples { at, march, sample }
+import ../share/samples { at, march, march_fridays, sample, with_jumuah }
 import ./account { signed_in }
 import ./corrections { meet_on, publish_march }
 import ./main { play }
 import ./months
 import ./people { invited }
-import ./worksheets { figures_of, fill, set_time, staff_member, type_in }
+import ./worksheets { figures_of, fill, set_jumuah, set_time, staff_member, type_in }
 
 with scenarios, test_tabs
 
@@ -220,5 +220,60 @@ test "whatever happens meanwhile, a time goes into the cell that was chosen, and
     expected.days[0].set(mark, clock.read(mark, "1001"))
     press_keys(tab, "1 0 0 1 enter")
     expect figures_of(maryam) == expected
+  })
+}
+
+const jumuah_address = "/months/2027-03?tab=jumuah"
+
+// `friday` counts the month's Fridays from 1.
+fn jumuah_cell(friday: Int) -> Text {
+  css("[role=grid] tr[aria-rowindex='{friday + 1}'] > :last-child")
+}
+
+test "each Friday's Jumu'ah is typed as Dhuhr's times are, and can be cleared" {
+  play(() => {
+    maryam = staff_member()
+    fill(maryam)
+    tab = maryam.open_tab(grid_address)
+    tab.click("Jumu'ah")
+    tab.click(jumuah_cell(1))
+    press_keys(tab, "1 : 2 0 enter 1 2 0 enter 1 . 2 0 enter 1 3 2 0 enter")
+    expect figures_of(maryam) == with_jumuah(march_fridays, at(13, 20))
+
+    tab.click(jumuah_cell(3))
+    tab.press("delete")
+    expect tab.texts(css("tbody tr")) == ["Fri 5 13:20", "Fri 12 13:20", "Fri 19", "Fri 26 13:20"]
+    press_keys(tab, "2 3 0 0 enter")
+    expect tab.has_text(css("main"), "Enter a time near midday, such as 1:20 or 13:20.")
+    expect figures_of(maryam) == with_jumuah([5, 12, 26], at(13, 20))
+  })
+}
+
+test "a Jumu'ah time shows while it's being saved, and doesn't go over a colleague's" {
+  play(() => {
+    tab = staff_member().open_tab(jumuah_address)
+    admin = signed_in("admin")
+    tab.click(jumuah_cell(2))
+    tab.set_network(:late_request(5s))
+    press_keys(tab, "1 2 0 enter")
+    expect tab.texts(jumuah_cell(2)) == ["13:20"]
+    set_jumuah(admin, [12], at(13, 30))
+    wait(6s)
+    expect tab.has_text(css("body"), "Someone else has just set Jumu'ah on 12 March to 13:30")
+    expect tab.texts(jumuah_cell(2)) == ["13:30"]
+  })
+}
+
+test "staff are told which Fridays have been held, and the imam can't type Jumu'ah's times" {
+  play(() => {
+    publish_march()
+    (maryam, imam) = meet_on(12, at(12, 31))
+    expect maryam.open_tab(jumuah_address)
+      .has_text(css(".held-hint"), "The Fridays up to 12 March have been held.")
+
+    tab = imam.open_tab(jumuah_address)
+    tab.click(jumuah_cell(3))
+    press_keys(tab, "1 2 0 enter")
+    expect tab.texts(css("tbody tr")) == ["Fri 5", "Fri 12", "Fri 19", "Fri 26"]
   })
 }

@@ -13,10 +13,11 @@ import ./month_links { MonthLinks }
 import ./prayer_card { PrayerCard }
 import ./preview { Preview }
 import ./standing { SinceApproval, Standing }
-import ./times_grid { TimesGrid }
+import ./times_grid { JumuahGrid, TimesGrid }
 
 table Tab | title: Str {
   times   | "Earliest times"
+  jumuah  | "Jumu'ah"
   runs    | "Delays and runs"
   preview | "Timetable and notice"
 }
@@ -66,6 +67,11 @@ view MonthScreen(month: YearMonth, edit tab: Tab? = none) at "/months/{month}" i
       <tabs.Panel id="month" class="stack">
         match @selected {
           :times => <TimesGrid
+            figures={@shown.figures}
+            past={@shown.past}
+            may_edit={@shown.may_edit}
+          />
+          :jumuah => <JumuahGrid
             figures={@shown.figures}
             past={@shown.past}
             may_edit={@shown.may_edit}

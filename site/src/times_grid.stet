@@ -1,4 +1,5 @@
-// The month's earliest times, in a grid that's typed in or pasted into as a spreadsheet is.
+// The month's earliest times and Jumu'ah's, in grids that are typed in or pasted into as a
+// spreadsheet is.
 import fields
 import extra/data_table
 import extra/data_table/grid
@@ -48,25 +49,12 @@ table Row.text(self, mark: Mark) -> Text {
 const held_tip: Text = "This gathering has been held, so visitors see it as it was published."
 
 pub view TimesGrid(figures: Figures, past: Past, may_edit: Bool) {
-  // What's typed shows at once, and goes back if the server refuses it.
-  live unsaved = Server.worksheets.set_times.pending
-    .filter(call => call.args.month == figures.month)
-    .flat_map(call => call.args.edits)
-  live typed = with_edits(figures, @unsaved)
-  live rows = rows_of(@typed)
-  live doubts = checks.doubts(@typed)
+  live typed = as_typed(figures)
 
   // Without this choice, five pasted columns would put Dhuhr under Sunrise.
   var wants_sunrise = false
   live has_sunrise = @typed.days.any(day => day.sunrise is not none)
   live marks = daily_marks.filter(mark => mark is not :sunrise or @has_sunrise or @wants_sunrise)
-  live columns = [column("date", "Date")] + @marks.map(mark => column(mark.name, mark.title))
-  live table = data_table.table(@rows, row => "{row.day}", @columns, is_paged: false)
-  live cursor = grid.cursor(
-    @table,
-    can_edit: (_, field) => may_edit and field != "date",
-    on.edit: Server.worksheets.set_times(figures.month, value.flat_map(edits_in)),
-  )
 
   // The column stays when its last time is cleared, or the cursor would slip into Dhuhr's.
   task keep_sunrise {
@@ -95,7 +83,64 @@ pub view TimesGrid(figures: Figures, past: Past, may_edit: Bool) {
       "Add sunrise, so that Fajr always gathers before it"
     </label>
   }
-  <grid.Grid table={@table} cursor={@cursor} label="Earliest times" class="times-grid pin-first">
+  <Cells
+    label="Earliest times"
+    typed={@typed}
+    rows={rows_of(@typed)}
+    marks={@marks}
+    past={past}
+    may_edit={may_edit}
+  />
+}
+
+// As a column among the earliest times, Jumu'ah would take the last of six that were pasted by
+// mistake.
+pub view JumuahGrid(figures: Figures, past: Past, may_edit: Bool) {
+  live typed = as_typed(figures)
+  live fridays = rows_of(@typed).filter(row => figures.is_friday(row.day))
+  live last_held = @fridays.last_where(row => past.fixes(:jumuah, row.day))
+
+  <p class="muted hint">
+    "On a Friday that has a time here, Jumu'ah gathers then in Dhuhr's place. Any other has Dhuhr."
+    if may_edit {
+      " Choose a cell and type 120 or 1:20, or double-tap it on a phone. Empty it to clear the time. Each is saved as you go."
+    }
+  </p>
+  if may_edit and @last_held is some(row) {
+    <p class="muted hint held-hint">
+      "The Fridays up to {calendar.day_and_month(figures.date_of(row.day))} have been held. You can type over their times, but that changes nothing for visitors."
+    </p>
+  }
+  <div class="jumuah-grid">
+    <Cells
+      label="Jumu'ah times"
+      typed={@typed}
+      rows={@fridays}
+      marks={[:jumuah]}
+      past={past}
+      may_edit={may_edit}
+    />
+  </div>
+}
+
+view Cells(
+  label: Str,
+  typed: Figures,
+  rows: List<Row>,
+  marks: List<Mark>,
+  past: Past,
+  may_edit: Bool,
+) {
+  live doubts = checks.doubts(typed)
+  live columns = [column("date", "Date")] + marks.map(mark => column(mark.name, mark.title))
+  live table = data_table.table(rows, row => "{row.day}", @columns, is_paged: false)
+  live cursor = grid.cursor(
+    @table,
+    can_edit: (_, field) => may_edit and field != "date",
+    on.edit: Server.worksheets.set_times(typed.month, value.flat_map(edits_in)),
+  )
+
+  <grid.Grid table={@table} cursor={@cursor} label={label} class="times-grid pin-first">
     view cell(row, field) {
       doubt = @doubts.first_where(it => it.day == row.day and it.mark.name == field)
       is_held = Mark.from_name(field) is some(mark) and past.fixes(mark, row.day)
@@ -114,8 +159,12 @@ fn column(field: Str, label: Str) -> data_table.Column {
   data_table.column(field, label, sortable: false, width: 84)
 }
 
-fn with_edits(take figures: Figures, edits: [TimeEdit]) -> Figures {
-  for change in edits { figures.days[change.day].set(change.mark, change.now) }
+// What's typed shows at once, and goes back if the server refuses it.
+fn as_typed(take figures: Figures) -> Figures {
+  unsaved = Server.worksheets.set_times.pending
+    .filter(call => call.args.month == figures.month)
+    .flat_map(call => call.args.edits)
+  for change in unsaved { figures.days[change.day].set(change.mark, change.now) }
   figures
 }
 
