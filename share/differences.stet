@@ -99,7 +99,23 @@ pub fn in_gatherings(was: Timetable, now: Timetable) -> List<Text> {
     }
   }
 
+  lines + in_jumuahs(was, now)
+}
+
+fn in_jumuahs(was: Timetable, now: Timetable) -> List<Text> {
+  var lines = List<Text>()
+  for day in 0..now.figures.days.size {
+    if was.figures.days[day].jumuah == now.figures.days[day].jumuah { continue }
+    date = calendar.long_day(now.figures.date_of(day))
+    lines.push("{date}: {midday_text(was, day)} → {midday_text(now, day)}")
+  }
+
   lines
+}
+
+fn midday_text(month: Timetable, day: Int) -> Text {
+  title = Prayer.dhuhr.title_if(month.figures.days[day].jumuah is not none)
+  "{title} at {time_text(month.called_at(:dhuhr, day))}"
 }
 
 // A gathering that follows by the same minutes still moves if its earliest time is corrected.

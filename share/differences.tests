@@ -75,3 +75,12 @@ test "gatherings that move are grouped by their dates" {
     "Asr, 27–31 March: 16:30 → 16:15",
   ]
 }
+
+test "a Jumu'ah that's added, moved or cleared moves that Friday's gathering" {
+  (was, now) = (with_jumuah([12, 19], at(13, 20)), with_jumuah([5, 12], at(12, 30)))
+  expect in_gatherings(planned(was), planned(now)) == [
+    "Friday 5 March: Dhuhr at 12:30 → Jumu'ah at 12:30",
+    "Friday 12 March: Jumu'ah at 13:20 → Jumu'ah at 12:30",
+    "Friday 19 March: Jumu'ah at 13:20 → Dhuhr at 12:30",
+  ]
+}

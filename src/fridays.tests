@@ -158,6 +158,32 @@ test "next month's first Jumu'ah is given once that month is approved, even if t
   })
 }
 
+test "times that staff change are listed, and visitors see them only once they're approved" {
+  play(() => {
+    (maryam, imam) = publish_fridays()
+    set_jumuah(maryam, [12], at(13, 30))
+    set_jumuah(maryam, [19], none)
+    tab = imam.open_tab("/months/2027-03")
+    expect tab.texts(css(".since-approval li")) == [
+      "Jumu'ah on 12 March: 13:20 → 13:30",
+      "Jumu'ah on 19 March: 13:20 → blank",
+      "Friday 12 March: Jumu'ah at 13:20 → Jumu'ah at 13:30",
+      "Friday 19 March: Jumu'ah at 13:20 → Dhuhr at 12:30",
+    ]
+    tab.close()
+    expect published_jumuahs() == ["13:20", "13:20", "13:20", "13:20"]
+
+    approve_as_it_is(imam)
+    if each(false, true) {
+      kill()
+      start([])
+    }
+
+    expect today_at(12, at(9, 0), midday_card) == ["Jumu'ah", "Gathering 13:30", "Begins 12:10"]
+    expect today_at(19, at(9, 0), midday_card) == ["Dhuhr", "Gathering 12:30", "Begins 12:10"]
+  })
+}
+
 test "a Jumu'ah before Dhuhr begins keeps the month from the imam, until it's mended" {
   play(() => {
     (maryam, imam) = march_ready()

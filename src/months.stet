@@ -102,10 +102,12 @@ fn skipped_gatherings(
       timetable.plan_prayer(figures, prayer, precedents.get(prayer), past: past) else continue
     for day, gathering in planned {
       date = figures.date_of(day)
-      minute = figures.time_of(gathering, prayer, day) else panic("a planned day has its time")
+      jumuah = figures.jumuah_for(prayer, day)
+      minute =
+        jumuah else figures.time_of(gathering, prayer, day) else panic("a planned day has its time")
       if today.when_shown(zone, date, minute) is not :skipped(_, _) { continue }
       lines.push(
-        "{prayer.title} on {calendar.day_and_month(date)} gathers at {clock.text(minute)}, which the mosque's clocks skip."
+        "{prayer.title_if(jumuah is not none)} on {calendar.day_and_month(date)} gathers at {clock.text(minute)}, which the mosque's clocks skip."
       )
     }
   }
