@@ -33,6 +33,7 @@ main > .alert { max-width: none }
 }
 .hint { max-width: none }
 
+.workspace [role=tablist] { flex-wrap: wrap; row-gap: 0 }
 .workspace [role=tabpanel] { margin-top: 1rem }
 
 .workspace aside :is(p, ul) { margin-block: 0 }
@@ -67,6 +68,7 @@ mark { padding: .1rem .25rem; border-radius: 4px; background: light-dark(#f9e3a1
 .month-table { font-variant-numeric: tabular-nums }
 .month-table .times { display: inline-flex; align-items: baseline; gap: .35rem }
 .month-table .times > strong { padding: .1rem .25rem }
+.month-table .times:has(.jumuah) { flex-wrap: wrap; row-gap: 0 }
 .month-table .jumuah { color: var(--primary-text); font-size: .85em; font-weight: 600 }
 .month-table .friday { color: var(--primary-text); font-weight: 700 }
 
@@ -85,6 +87,7 @@ mark { padding: .1rem .25rem; border-radius: 4px; background: light-dark(#f9e3a1
 @media print {
   .screen-only { display: none }
   .month-table :is(th, td) { height: auto; padding-block: 0; line-height: 1.25 }
+  .month-table .date { white-space: nowrap }
   main.flow { padding-block: .5rem 0 }
   mark { print-color-adjust: exact }
 }

@@ -243,3 +243,23 @@ test "clearing Jumu'ah is refused, with the reason, once Dhuhr's time has passed
       and e.message.starts_with("On 12 March, Dhuhr would gather in Jumu'ah's place at 12:30")
   })
 }
+
+test "Jumu'ah is shown on a phone and on paper, and fits both" {
+  set_time_limit(2m)
+  play(() => {
+    tab = publish_fridays().0.open_tab("/months/2027-03?tab=jumuah")
+    tab.resize(360, 800)
+    expect tab.bounding_boxes(css("[role=tab]")).all(box => box.x + box.width <= 360.0)
+    for address in ["/months/2027-03?tab=jumuah", "/", "/timetable"] {
+      tab.visit(address)
+      expect not tab.overflows_horizontally(css("html"))
+    }
+
+    for (width, is_printing) in [(360, false), (680, true)] {
+      tab.resize(width, 1000)
+      tab.set_printing(is_printing)
+      expect tab.texts(css(dhuhr_column))[4] == "12:10 13:20 Jumu'ah"
+      expect tab.bounding_boxes(css("td strong")).all(box => box.x + box.width <= F64(width))
+    }
+  })
+}

@@ -103,8 +103,9 @@ view Gatherings(schedule: Schedule, upcoming: Upcoming?, jumuah: Jumuah?, today:
 view SlotCard(slot: Slot, is_next: Bool) {
   live is_jumuah = slot.gathering is none
 
-  // On a phone, words about following need a row to themselves.
-  live is_wordy = slot.gathering is some(:following(_))
+  // On a phone, words about following, or about Dhuhr under Jumu'ah, need a row to themselves.
+  live is_wordy = @is_jumuah
+    or slot.gathering is some(:following(_))
     or slot.yesterday is some(:following(_))
     or slot.next_change?.to is some(:following(_))
 
