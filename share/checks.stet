@@ -19,7 +19,8 @@ pub fn missing_times(figures: Figures) -> Int {
 
 // Each prayer's obstacles, and then Jumu'ah's.
 pub fn all_obstacles(figures: Figures, past: Past) -> List<Text> {
-  Prayer.all.flat_map(prayer => obstacles(figures, prayer, past: past)) + jumuah.obstacles(figures, past)
+  Prayer.all.flat_map(prayer => obstacles(figures, prayer, past: past))
+    + jumuah.obstacles(figures, past)
 }
 
 // Why some days' windows leave no time to gather, and what would mend that.

@@ -34,7 +34,9 @@ pub table Mark.prayer(self) -> Prayer {
 }
 
 // On a Friday, Jumu'ah may take Dhuhr's place.
-pub fn Prayer.title_if(self, is_jumuah: Bool) -> Text { if is_jumuah { Mark.jumuah.title } else { @title } }
+pub fn Prayer.title_if(self, is_jumuah: Bool) -> Text {
+  if is_jumuah { Mark.jumuah.title } else { @title }
+}
 
 pub const jumuah_arabic = "الجمعة"
 

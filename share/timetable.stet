@@ -368,6 +368,23 @@ pub proof fn nobody_is_called_late(
   }
 }
 
+// The same harm for Jumu'ah, in a first approval or while `was` has that day's gathering to come.
+// It's also before Asr's gathering, so visitors are told of it in its turn.
+pub proof fn jumuah_is_in_its_hours(timetable: Timetable, past: Past, was: Timetable, day: Int) {
+  require timetable.is_sound(past: past) and 0 <= day < timetable.figures.days.size
+  require past == Past {}
+    or (was.has_past(past, past.minute)
+      and day < was.figures.days.size
+      and was.called_at(:dhuhr, day) is some(time)
+      and day * 24 * 60 + time >= past.minute)
+  claim if timetable.figures.days[day].jumuah is some(time) {
+    timetable.figures.days[day].dhuhr is some(begins)
+      and timetable.figures.days[day].asr is some(ends)
+      and timetable.time_of(:asr, day) is some(asr)
+      and begins <= time < ends <= asr
+  }
+}
+
 fn is_sound_for(chosen: [Gathering], figures: Figures, past: Past, prayer: Prayer) -> Bool {
   claim result == are_best(chosen, figures, past, prayer)
 

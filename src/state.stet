@@ -358,8 +358,8 @@ pub fn State.carried_into(self, month: YearMonth) -> ByPrayer<Gathering?> {
   prayers.for_each(prayer => previous?.gatherings.get(prayer).last())
 }
 
-// The last of each prayer's gatherings that visitors are told of before `month`. It's the one that's
-// carried, unless the month before ends with Jumu'ah.
+// The last of each prayer's gatherings that visitors are told of before `month`. It's the one
+// that's carried, unless the month before ends with Jumu'ah.
 pub fn State.last_told_before(self, month: YearMonth) -> ByPrayer<Gathering?> {
   previous = if month.plus_months(-1) is some(earlier) { @published(earlier) } else { none }
   prayers.for_each(prayer => {
