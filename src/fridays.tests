@@ -3,12 +3,13 @@ import test_tabs { css, open_tab }
 import time { YearMonth }
 import server/scenarios { TestClient, kill, start }
 import ../share/clock
-import ../share/samples { april, at, delays, march, march_fridays, period }
+import ../share/figures { Figures }
+import ../share/samples { april, at, delays, march, march_fridays, period, sample, sample_day }
 import ./approval { approve_as_it_is, march_ready, open_month }
 import ./corrections { meet_on, visitors_march, wait_until }
 import ./following { following_key, marked_days }
 import ./main { play }
-import ./worksheets { change_rule, fill, put_period, set_jumuah }
+import ./worksheets { change_rule, fill, put_period, set_jumuah, type_in }
 import ./months
 
 with scenarios, test_tabs
@@ -151,7 +152,11 @@ test "next month's first Jumu'ah is given once that month is approved, even if t
     (maryam, imam) = march_ready()
     set_jumuah(maryam, [26], at(13, 45))
     if each(true, false) { approve_as_it_is(imam) }
-    fill(maryam, april)
+    type_in(maryam, Figures {
+      ..sample(april),
+      days: List.filled_by(30, day => sample_day(31 + day)),
+    })
+
     expect today_at(29, at(9, 0), ".coming-jumuah").is_empty()
     approve_as_it_is(meet_on(29, at(9, 1)).1, april)
     expect today_at(29, at(9, 2), ".coming-jumuah") == ["Jumu'ah Friday 2 April at 13:45"]
