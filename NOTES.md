@@ -17,7 +17,7 @@
 11. Approving a published month again never changes a gathering that has been held, the rule that it was approved under or the earliest time beside it, and never moves one into the past. A gathering is held once the mosque's clock is past its published minute, and a day's sunrise goes with its Fajr. A Friday's midday gathering is whichever of Jumu'ah and Dhuhr was published, so once that's held, Jumu'ah isn't added, moved or cleared.
 12. Each period is inside its month and runs forwards, and no two of a prayer's overlap.
 13. On a Friday with an approved Jumu'ah time, visitors are given that time and never Dhuhr's gathering. No other day has one.
-14. A month with no Jumu'ah times gives the same answers as it did before there were any.
+14. A month with no Jumu'ah times gives the same answers as it did before there were any, apart from telling of a neighbouring month's Jumu'ah, or passing over it.
 
 | Who | May see | May do |
 |-|-|-|
@@ -46,12 +46,13 @@
 - Staff may type or paste over held gatherings, and the grid tells them that it changes nothing. It isn't shown to visitors, and is no obstacle. The month counts as approved for as long as the typed figures are those that it was last approved with.
 - If every quarter hour in a gathering's new window has passed, or the minute that it would follow at has, the month can't be approved until that gathering is held or the figures change. Staff and the imam are told why.
 - Jumu'ah is at any minute from Dhuhr's earliest time to the one before Asr's. Any other time blocks the approval, and each such Friday is named. So does a correction that gives Jumu'ah a time that has passed, or clears it once that day's Dhuhr has.
+- Jumu'ah's times are typed on a tab of their own, so a month that's pasted never goes over them. They aren't compared from week to week for slips.
 - Until Jumu'ah has been held it can be moved, even after the Dhuhr that's planned behind it. That Friday's earliest time for Dhuhr stays as it's published once either has passed.
 - Dhuhr's marks, "New today" and next change pass over a Friday that has Jumu'ah, so Saturday is compared with Thursday, across a month's end too. If that Thursday isn't approved, Saturday isn't a change. On the Friday, Jumu'ah's card gives Dhuhr's next change under Dhuhr's name.
 - From Saturday to Thursday, today's page gives the coming Friday's approved Jumu'ah, even if today's own month isn't approved.
 - Charts set held gatherings apart, in the windows that they were approved under. They show the periods, and tell following days from shared runs.
 - A longer delay is suggested only if it saves a change that's still to come, and it counts just those. Each suggestion names the rule or period that it's for, and counts the prayer's changes if that one alone is taken.
-- Today's page says how long after the start a following gathering is, and puts a change to or from following in words, with the new clock time. The timetable says which prayers follow, by how much and on which dates, going by the gatherings and so including held ones.
+- Today's page says how long after the start a following gathering is, and puts a change to or from following in words, with the new clock time. The timetable says which prayers follow, by how much and on which dates, going by the gatherings and so including held ones, but not the days that have Jumu'ah.
 - Once a gathering has been held, the Withdraw dialog warns that the month would afterwards be planned whole.
 - Times are shown on a 24-hour clock, and can be typed without am or pm. A Maghrib or Isha after midnight belongs to the day before.
 - A time that's more than 7 minutes from the day before's is pointed out, unless most of that day's times moved by an hour, as when the clocks change, or it's a return to the times before a slip. The 1st isn't compared with the month before. None of this stops an approval.

@@ -1,6 +1,6 @@
 # A mosque's congregation timetable
 
-Each prayer's earliest time drifts from day to day, but worshippers need gathering times that they can remember. Staff type or paste a month of the mosque's accepted times, and set each prayer's shortest and longest delay. The app finds the runs of days that can share one quarter hour, with the fewest changes, and charts them. A prayer can instead follow its start by so many minutes, as Maghrib often does, and can have periods with their own rule of either kind, as for Ramadan. Once the imam has approved the month, visitors see today's times, the next change, and a timetable to print. A correction in mid-month leaves the gatherings that have been held as they were, and plans only the rest.
+Each prayer's earliest time drifts from day to day, but worshippers need gathering times that they can remember. Staff type or paste a month of the mosque's accepted times, and set each prayer's shortest and longest delay. The app finds the runs of days that can share one quarter hour, with the fewest changes, and charts them. A prayer can instead follow its start by so many minutes, as Maghrib often does, and can have periods with their own rule of either kind, as for Ramadan. Each Friday can have a Jumu'ah time, which takes Dhuhr's place. Once the imam has approved the month, visitors see today's times, the next change, and a timetable to print. A correction in mid-month leaves the gatherings that have been held as they were, and plans only the rest.
 
 ## Trying it
 This needs Node 22.15 or later.
@@ -11,7 +11,8 @@ This needs Node 22.15 or later.
 2. Under **Mosque**, give its name and time zone.
 3. Under **People**, invite an imam. `stet run` prints the mail, which has his link.
 4. Under **Planning**, open a month of 31 days, choose Fajr's first cell, and paste samples/march.tsv. Those times are only for trying the app.
-5. Sign in as the imam, and approve the month.
+5. On the month's **Jumu'ah** tab, give its Fridays a time, if you like.
+6. Sign in as the imam, and approve the month.
 
 With no settings the server still starts, and shows visitors that nothing is published, but nobody can sign in. An admin can't approve, but does choose who the imam is, and can demote or disable any other admin. NOTES.md has the rules.
 
@@ -19,6 +20,7 @@ With no settings the server still starts, and shows visitors that nothing is pub
 - Held gatherings are kept only while their month stays published. A month that never was, or has been withdrawn, is planned whole from the typed figures, including the days that have passed.
 - Delays and the minutes to follow by are counted by the clock, even on a night when it changes. A gathering at a time that the clocks skip is pointed out, but can be approved.
 - A month can't be approved if a day that shares has no quarter hour in its window, or one that follows wouldn't gather before the next prayer.
+- A Friday has one Jumu'ah, from Dhuhr's earliest time to the minute before Asr's. Dhuhr is still planned behind it, so that day needs a Dhuhr that keeps its rule too.
 - A window closes before the next prayer begins, however long the delay.
 - A period is for one prayer in one month. A Ramadan that spans two months takes a period in each.
 - On a month's last night, that day's own Fajr stands in for the next. If Isha gathers within minutes of Fajr, that can cost a change or leave the night with no quarter hour. Until the next month is approved, it can also publish an Isha that's a few minutes after the real Fajr.
@@ -30,16 +32,19 @@ With no settings the server still starts, and shows visitors that nothing is pub
 `stet prove` shows these for every input, taking Stet's store, sign-in and calendar on trust. They're about the server's answers and the shared code, so they stop short of the screens. They say nothing of a request that crashes.
 
 **The timetable**
-- Every approved gathering keeps its day's rule, which is its period's or else the month's, by the figures that it was approved under. One that follows is exactly its minutes after the earliest time. Any other is on a quarter hour, within its day's delays to the minute. Either kind is before the next prayer. Fajr's is before sunrise, if that was typed in, and Isha's is before the next morning's Fajr. On a month's last night, that day's own Fajr stands in for the next. These compare what the clock shows, even on a night when it changes.
-- Approving a published month again never changes a held gathering's time, its kind or the minutes that it followed by, the earliest time beside it or its Fajr's sunrise, and never moves one into the past. A held gathering keeps its window through any number of corrections. Reading the mosque's clock for that is only tested.
-- No other choice of the gatherings still to come keeps those rules with fewer changes, counting a change from the last held one. A change is another quarter hour, other minutes to follow by, or a switch between the two kinds. The planner gives up only if no such times exist.
+- Every approved gathering but Jumu'ah keeps its day's rule, which is its period's or else the month's, by the figures that it was approved under. One that follows is exactly its minutes after the earliest time. Any other is on a quarter hour, within its day's delays to the minute. Either kind is before the next prayer. Fajr's is before sunrise, if that was typed in, and Isha's is before the next morning's Fajr. On a month's last night, that day's own Fajr stands in for the next. These compare what the clock shows, even on a night when it changes.
+- An approved Jumu'ah is on a Friday, no sooner than Dhuhr's earliest time and before Asr's, by the figures that it was approved under.
+- Approving a published month again never changes a held gathering's time, its kind or the minutes that it followed by, the earliest time beside it or its Fajr's sunrise, and never moves one into the past. Nor does it add, move or clear a Jumu'ah once that Friday's Jumu'ah or Dhuhr, whichever was published, has been held. A held gathering keeps its window through any number of corrections. Reading the mosque's clock for that is only tested.
+- No other choice of the gatherings still to come keeps those rules with fewer changes, counting a change from the last held one. A change is another quarter hour, other minutes to follow by, or a switch between the two kinds. Dhuhr is counted through every Friday. The planner gives up only if no such times exist, or a Friday's Jumu'ah breaks the rules above.
 - No approval leaves a month's last Isha at or after the next approved month's first Fajr, unless that gathering is already over. The planner doesn't see to this, so it's checked on every approval, which is refused. Reading the mosque's clock for that is only tested.
 - An approved prayer keeps its published gatherings if they're still the best, where a following one is kept if it follows by the same minutes. Otherwise its last held shared time lasts as long as it can. If none has been held, it begins on the shared time that the approved month before ended on, whenever that takes no extra change. The other ways of choosing between equally good plans are only tested.
 - A list of gatherings is split into exactly its runs of days. Charting those is only tested.
 
 **What visitors are told**
 - Today's times, sunrise and notice are the approved ones for that date, and there are none only if the month isn't approved. A gathering is marked as new just when it's a change from yesterday's, in the timetable as it's approved now. A month's page gets that month's approved timetable. Which date it is at the mosque is only tested.
-- Each prayer's next change is the first later day that's a change, across the ends of months too, as far as the approved months go without a gap. It comes with that day's clock time, and is never a following gathering's drift. The change that's announced is the soonest, and names every prayer that moves that day. So until then no shared time moves, and each following one keeps its minutes.
+- On a Friday with an approved Jumu'ah, today's times and the next gathering have that time, and not Dhuhr's gathering. It's never new, and no change to Dhuhr is announced for that day. Dhuhr's changes, above and below, pass over it, so Saturday is compared with Thursday. A month's page is sent the whole timetable, with Dhuhr as it's planned, so putting Jumu'ah in its place there is only tested.
+- On the other six days, the coming Friday's Jumu'ah is given just when it has an approved one.
+- Each prayer's next change is the first later day that's a change, across the ends of months too, as far as the approved months go without a gap. It comes with that day's clock time, and is never a following gathering's drift. The change that's announced is the soonest, and names every prayer that moves that day. So until then no shared time moves, and each following one keeps its minutes, apart from where Jumu'ah takes Dhuhr's place.
 - The next gathering is the first approved one, from yesterday's to tomorrow's, that isn't over. If today isn't approved, only last night's can be. Counting the minutes until it, which also decides whether it's over, is only tested.
 - Saving a month's figures or a remark makes no difference to the two queries that give visitors their times. Only the imam, staff and admins can open the figures that staff are working on, or his remarks.
 
@@ -54,13 +59,14 @@ With no settings the server still starts, and shows visitors that nothing is pub
 - However many months have been begun, Planning lists at most 42. Which ones it lists is only tested.
 
 ## What's only checked or tested
-The store checks on every save that only staff set someone else's name. It checks its proved rules again too, and a new release won't start on an approved timetable whose gatherings are outside their windows or have needless changes, or on figures or an approval under the wrong month. Whenever figures are made or read, their types check that each period runs forwards, is inside the month and overlaps no other.
+The store checks on every save that only staff set someone else's name. It checks its proved rules again too, and a new release won't start on an approved timetable whose gatherings are outside their windows or have needless changes, or whose Jumu'ah is out of its hours, or on figures or an approval under the wrong month. Whenever figures are made or read, their types check that each period runs forwards, is inside the month and overlaps no other.
 
 These are only tested:
 - Every screen, including the charts, the timetable's marks and the words for following, that a page sends what its user saw, and that it keeps what's typed until that's saved.
 - That good requests are accepted. Generated turns of typing, approving, sending back, withdrawing, letting time pass and restarting are compared with a plain record.
 - That no other route lets an outsider tell that a month has been begun or sent back.
-- Reading typed times, the warnings and suggestions, which times the clocks skip, where each month stands, that one waits for the imam just when he can approve it, and the rules that a new month starts with.
+- Reading typed times, the warnings and suggestions, which times the clocks skip, where each month stands, that one waits for the imam just when he can approve it, and the rules and Jumu'ah times that a new month starts with.
+- That giving Fridays a Jumu'ah leaves the same runs chosen.
 - That months which earlier releases saved load with the same times and changes.
 - What happens when people act at once, and after a lost reply, a crash or a restart.
 
@@ -70,7 +76,7 @@ Nothing checks that the typed times are the right ones. The app only points out 
     stet test --thorough --scripts    # Some scenes, and test/play.sh, use Chromium.
 
 ## The code
-- share/ has the rules that the server and the page both use. Start with gathering.stet, planner.stet, timetable.stet and past.stet.
+- share/ has the rules that the server and the page both use. Start with gathering.stet, planner.stet, timetable.stet, past.stet and jumuah.stet.
 - src/ is the server. state.stet has what's saved and the rules for every save, and access.stet says who may do what. After changing a saved type, run `stet accept`.
 - site/src/ is the page, which starts in app.stet.
 
@@ -86,6 +92,6 @@ For a hosting service, run `stet release --verify --target x86_64-linux-gnu` and
 - ADMIN_EMAIL and ADMIN_PASSWORD add an admin. Use an address that's yours, since its mail can reset the password. If no admin can sign in, a new address adds another.
 - SMTP is the mail relay's HOST:PORT, and SMTP_LOGIN is user:password@HOST if it needs a login. MAIL_FROM is the sender's address, and SITE_URL is where a mail's links lead.
 
-Months that earlier releases saved load with the same times and changes. This one saves figures and timetables in a new form, so going back to an earlier release takes a backup. Pages that are open during the upgrade need a reload.
+Months that earlier releases saved load with the same times and changes, and with no Jumu'ah times. This one saves figures and timetables in a new form, so going back to an earlier release takes a backup. Pages that are open during the upgrade need a reload.
 
 Earlier releases let Isha gather after the next morning's Fajr. If an approved month does, this one won't start, and its log names the rule and the row. Shorten Isha's delay and approve that month again before you upgrade. If it has ended, copy the log's `skip-invariants:` line into DATA/state.through, and the server starts with that month as it is (`stet doc STORE-RULES.invariants`).
