@@ -29,32 +29,52 @@ With no settings the server still starts, and shows visitors that nothing is pub
 - What has ended or been held goes by the time zone that's set at the time. For about a day, an admin who moves the zone west can reopen a month, or let a correction move a gathering that had been held.
 
 ## What's proved
-`stet prove` shows these for every input, taking Stet's store, sign-in and calendar on trust. They're about the server's answers and the shared code, so they stop short of the screens. They say nothing of a request that crashes.
+`stet prove` shows these for every input, taking Stet's store, sign-in and calendar on trust. They share four limits:
+- They're about the server's answers and the shared code, so they stop short of the screens. They say nothing of a request that crashes.
+- Reading the mosque's clock is only tested. That gives today's date, which gatherings have been held, and the minutes until the next.
+- Times are compared as the clock shows them, even on a night when it changes.
+- On a Friday with Jumu'ah, a Dhuhr is still planned, though nobody is called to it. Under "The timetable" and "Corrections" it counts as a gathering, and as held once its time has passed. From then on, its earliest time can't be corrected, even if Jumu'ah is still to come.
+
+A *change* is another quarter hour, other minutes to follow by, or a switch between sharing and following.
 
 **The timetable**
-- Every approved gathering but Jumu'ah keeps its day's rule, which is its period's or else the month's, by the figures that it was approved under. One that follows is exactly its minutes after the earliest time. Any other is on a quarter hour, within its day's delays to the minute. Either kind is before the next prayer. Fajr's is before sunrise, if that was typed in, and Isha's is before the next morning's Fajr. On a month's last night, that day's own Fajr stands in for the next. These compare what the clock shows, even on a night when it changes.
-- An approved Jumu'ah is on a Friday, no sooner than Dhuhr's earliest time and before Asr's, by the figures that it was approved under.
-- Approving a published month again never changes a held gathering's time, its kind or the minutes that it followed by, the earliest time beside it or its Fajr's sunrise, and never moves one into the past. Nor does it add, move or clear a Jumu'ah once that Friday's Jumu'ah or Dhuhr, whichever was published, has been held. A held gathering keeps its window through any number of corrections. Reading the mosque's clock for that is only tested.
-- No other choice of the gatherings still to come keeps those rules with fewer changes, counting a change from the last held one. A change is another quarter hour, other minutes to follow by, or a switch between the two kinds. Dhuhr is counted through every Friday. The planner gives up only if no such times exist, or a Friday's Jumu'ah breaks the rules above.
-- No approval leaves a month's last Isha at or after the next approved month's first Fajr, unless that gathering is already over. The planner doesn't see to this, so it's checked on every approval, which is refused. Reading the mosque's clock for that is only tested.
-- An approved prayer keeps its published gatherings if they're still the best, where a following one is kept if it follows by the same minutes. Otherwise its last held shared time lasts as long as it can. If none has been held, it begins on the shared time that the approved month before ended on, whenever that takes no extra change. The other ways of choosing between equally good plans are only tested.
-- A list of gatherings is split into exactly its runs of days. Charting those is only tested.
+- Every approved gathering but Jumu'ah keeps its day's rule, by the figures that it was approved under. That rule is its period's, or else the month's. One that follows is exactly its minutes after the earliest time. One that shares is on a quarter hour, within its day's delays to the minute.
+- Each is before the next prayer begins. Fajr's is before sunrise, if that was typed in, and Isha's is before the next morning's Fajr. On a month's last night, that day's own Fajr stands in for the next.
+- An approved Jumu'ah is on a Friday, no sooner than Dhuhr's earliest time and before Asr's, as those are published.
+- No other times that keep those rules have fewer changes in the month. That counts the Dhuhr behind Jumu'ah, so visitors can get a change that only it needs.
+- The planner gives up only if no such times exist, or a Jumu'ah breaks a rule here or under "Corrections".
+- A prayer begins the month on the shared time that the approved month before ended on, whenever that takes no extra change. A correction goes by its own rules first. Other ways of choosing between equally good plans are only tested.
+- No approval leaves a month's last Isha at or after the next approved month's first Fajr, unless that gathering is already over. The planner doesn't see to this, so it's checked on every approval, which is refused.
+- A prayer's gatherings are split into exactly their runs of days. Charting those is only tested.
 
-**What visitors are told**
-- Today's times, sunrise and notice are the approved ones for that date, and there are none only if the month isn't approved. A gathering is marked as new just when it's a change from yesterday's, in the timetable as it's approved now. A month's page gets that month's approved timetable. Which date it is at the mosque is only tested.
-- On a Friday with an approved Jumu'ah, today's times and the next gathering have that time, and not Dhuhr's gathering. It's never new, and no change to Dhuhr is announced for that day. Dhuhr's changes, above and below, pass over it, so Saturday is compared with Thursday. A month's page is sent the whole timetable, with Dhuhr as it's planned, so putting Jumu'ah in its place there is only tested.
-- On the other six days, the coming Friday's Jumu'ah is given just when it has an approved one.
-- Each prayer's next change is the first later day that's a change, across the ends of months too, as far as the approved months go without a gap. It comes with that day's clock time, and is never a following gathering's drift. The change that's announced is the soonest, and names every prayer that moves that day. So until then no shared time moves, and each following one keeps its minutes, apart from where Jumu'ah takes Dhuhr's place.
-- The next gathering is the first approved one, from yesterday's to tomorrow's, that isn't over. If today isn't approved, only last night's can be. Counting the minutes until it, which also decides whether it's over, is only tested.
-- Saving a month's figures or a remark makes no difference to the two queries that give visitors their times. Only the imam, staff and admins can open the figures that staff are working on, or his remarks.
+**Corrections,** which are approvals of a month that's still published
+- However many there are, a held gathering keeps its time, its window or the minutes that it followed by, and the earliest time beside it. A held Fajr keeps its sunrise.
+- No gathering is moved into the past.
+- Jumu'ah isn't added, moved or cleared once that Friday's Jumu'ah or Dhuhr, whichever was published, has been held.
+- The gatherings still to come have the fewest changes, counting a change from the last held one.
+- A prayer keeps its published gatherings if they're still the best. A following one counts as kept if it follows by the same minutes. Otherwise, its last held shared time lasts as long as it can.
 
-**Changes**
-- Only the imam's role can approve a month, send it back or withdraw it. Only staff and admins can change its figures, and only an admin the mosque's details or anyone's role.
-- An approval succeeds only for the current revision of the figures, and publishes those figures with the gatherings that his page sent. Where a held gathering keeps an earliest time or a sunrise that has been typed over, his page sent that too. Each change to the figures is a new revision. A withdrawal takes down only the approval that his page named, by its revision and the moment it was given, and neither touches another month's approval.
-- Sending a month back saves his remark, and succeeds only for the current revision of figures that aren't the ones he last approved.
-- A save by staff changes only the cells, the rule, the period or the notice that it names, in that month, and gives them what was typed. It replaces a value, or removes a period, only if the request says that this value was seen.
+**What visitors are told,** going by the timetable as it's approved at that moment
+- Today's times, sunrise and notice are the approved ones for that date. There are none only if the month isn't approved.
+- A gathering is marked as new today just when it's a change from yesterday's approved one.
+- The next gathering is the first approved one, from yesterday's to tomorrow's, that isn't over. If today isn't approved, only last night's can be.
+- Each prayer's next change is the first one after today, as far as the approved months go without a gap. It comes with that day's clock time, and is never a following gathering's drift.
+- The change that's announced is the soonest, and names every prayer that moves that day. So until then no shared time moves, and each following one keeps its minutes, apart from where Jumu'ah takes Dhuhr's place.
+- On a Friday with an approved Jumu'ah, today's times and the next gathering have that time, and not Dhuhr's. On the other six days, the coming Friday's Jumu'ah is given just when it has an approved one.
+- Jumu'ah is never new or a change. Dhuhr's changes pass over that Friday, so Saturday is compared with Thursday.
+- A month's page is sent that month's approved timetable. Marking its changes, and putting Jumu'ah in Dhuhr's place there, are only tested.
+- Saving a month's figures or a remark makes no difference to today's times or a month's timetable.
+
+**Who can change what**
+- Only the imam can approve a month, send it back or withdraw it. Only staff and admins can change its figures, and only an admin the mosque's details or anyone's role.
+- Only the imam, staff and admins can open the figures that staff are working on, or his remarks.
+- Each change to the figures is a new revision, and an approval succeeds only if his page names the current one. It publishes those figures, with just the gatherings that his page sent. Where staff have typed over a held gathering, his page also sent the times that are kept.
+- A withdrawal takes down only the approval that his page named. Approving or withdrawing a month never touches another's approval.
+- Sending a month back saves his remark, in place of any earlier one. It succeeds only for the current revision, and not if those are the figures that he last approved.
+- A save by staff changes only the cells, the rule, the period or the notice that it names, in that month, and gives them what was typed. Later months that nobody has begun still inherit from it.
+- A save replaces a value, or removes a period, only if the request names the value that's there. That the person was shown it is only tested, and REVIEWS.md has a case where they aren't.
 - The check on a period's dates refuses just those that leave the month, or share a day with another of that prayer's periods. A month that nobody has begun has no periods.
-- No route changes the figures, the approval or the remark of a month that has ended, by the time zone that's set then.
+- No request changes the figures, the approval or the remark of a month that has ended, by the time zone that's set then.
 - A month's figures and its approval are always saved under that same month.
 - However many months have been begun, Planning lists at most 42. Which ones it lists is only tested.
 
