@@ -1,0 +1,64 @@
+// Scenes in which the imam leaves a month and comes back to it.
+import test_tabs { BrowserTab, css }
+import server/scenarios { wait }
+import ../share/samples { at, sharing }
+import ./approval { march_ready, published }
+import ./main { play }
+import ./worksheets { change_delay }
+
+with scenarios, test_tabs
+
+const march_address = "/months/2027-03"
+const approve = "Approve March 2027"
+const send_back = "Send back to staff"
+const seen_them = "I've seen the changes"
+
+fn dhuhr_shown(tab: BrowserTab) -> Text { tab.texts(css("#prayer-dhuhr .runs strong")).join(" ") }
+
+test "a change to the figures that Back showed him is listed, and he has to see it" {
+  play(() => {
+    (maryam, imam) = march_ready()
+    tab = imam.open_tab(march_address)
+    tab.click("April")
+    if each(true, false) {
+      tab.set_network(:offline)
+      tab.back()
+      expect dhuhr_shown(tab) == "12:30"
+      change_delay(maryam, :dhuhr, 45, 60)
+      tab.set_network(:ok)
+    } else {
+      change_delay(maryam, :dhuhr, 45, 60)
+      wait(3s)
+      tab.set_network(:late_reply(1.5s), only: "months/one")
+      tab.back()
+      expect dhuhr_shown(tab) == "12:30"
+    }
+
+    wait(10s)
+    expect dhuhr_shown(tab) == "13:00"
+    expect tab.texts(css(".stale li"))
+      == ["Dhuhr's delay: 15–60 → 45–60 minutes", "Dhuhr, 1–31 March: 12:30 → 13:00"]
+    expect tab.is_disabled(approve) and tab.is_disabled(send_back)
+
+    tab.click(seen_them)
+    tab.click(approve)
+    tab.click("Approve and publish")
+    expect published(imam)?.dhuhr == sharing(31, at(13, 0))
+  })
+}
+
+test "after Back, he's warned of nothing if staff changed nothing" {
+  play(() => {
+    (_, imam) = march_ready()
+    tab = imam.open_tab(march_address)
+    tab.click("April")
+    tab.set_network(:offline)
+    tab.back()
+    tab.set_network(:ok)
+    wait(10s)
+    expect tab.count(css(".stale")) == 0
+    tab.click(approve)
+    tab.click("Approve and publish")
+    expect published(imam)?.dhuhr == sharing(31, at(12, 30))
+  })
+}
