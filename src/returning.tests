@@ -1,6 +1,7 @@
 // Scenes in which the imam leaves a month and comes back to it.
 import test_tabs { BrowserTab, css }
-import server/scenarios { wait }
+import server/scenarios { TestClient, wait }
+import ../share/clock
 import ../share/samples { at, sharing }
 import ./approval { march_ready, published }
 import ./main { play }
@@ -61,4 +62,70 @@ test "after Back, he's warned of nothing if staff changed nothing" {
     tab.click("Approve and publish")
     expect published(imam)?.dhuhr == sharing(31, at(12, 30))
   })
+}
+
+type Way = back | forward | link
+type Connection = good | slow | dropped
+
+// Staff may change the figures while he's away, and again just as he has come back.
+data Trip {
+  way: Way,
+  connection: Connection,
+  changes_while_away: Bool,
+  changes_on_return: Bool,
+  sees_changes: Bool,
+}
+
+type Trips = List<Trip> where 1 <= it.size <= 3
+
+test "however he comes back, he can decide just when he has seen every change" (trips: Trips) {
+  set_time_limit(3m)
+  play(() => {
+    (maryam, imam) = march_ready()
+    tab = imam.open_tab("/months")
+    tab.click(css(".month-cards strong", text: "March 2027"))
+
+    // Each change puts Dhuhr a quarter of an hour later.
+    var accepted = at(12, 30), saved = at(12, 30)
+    for trip in trips {
+      if trip.way is :forward { tab.back() } else { tab.click("April") }
+      if trip.changes_while_away { saved = put_dhuhr_off(maryam, saved) }
+      match trip.connection {
+        :good => {}
+        :slow => tab.set_network(:late_reply(1.5s), only: "months/one")
+        :dropped => tab.set_network(:offline)
+      }
+
+      match trip.way {
+        :back => tab.back()
+        :forward => tab.forward()
+        :link => tab.click("March")
+      }
+
+      if trip.changes_on_return { saved = put_dhuhr_off(maryam, saved) }
+      if trip.connection is :dropped { tab.set_network(:ok) }
+      wait(10s)
+
+      has_changed = saved != accepted
+      expect dhuhr_shown(tab) == clock.text(saved)
+      expect tab.is_disabled(approve) == has_changed and tab.is_disabled(send_back) == has_changed
+      expect (tab.texts(css(".stale li")).last() else "")
+        == if has_changed {
+          "Dhuhr, 1–31 March: {clock.text(accepted)} → {clock.text(saved)}"
+        } else {
+          ""
+        }
+
+      if has_changed and trip.sees_changes {
+        tab.click(seen_them)
+        accepted = saved
+      }
+    }
+  })
+}
+
+fn put_dhuhr_off(staff: TestClient, time: Int) -> Int {
+  delay = time + 15 - at(12, 10)
+  change_delay(staff, :dhuhr, delay, delay)
+  time + 15
 }
