@@ -59,6 +59,7 @@
 - A month's notice, of up to 300 characters, is one of its figures, so visitors see it only once it's approved.
 - A notice, a rule or a period that's typed but not saved stays on that device, for that account, until it's saved or discarded.
 - There's no step for submitting a month. It waits for the imam as soon as he could approve it, and until then staff are told what's in the way. A remark that he sends it back with stays until he approves it, and is hidden while the month counts as approved. If there are two imams, either can approve a month that the other has sent back.
+- The imam has opened a month from when his page first shows it until that page is reloaded or closed, even if he leaves for another screen and comes back. Any change since then is listed, and he can't approve or send back until he says that he has seen it.
 - A withdrawal or a sending back is refused if the month has been approved since his page showed it.
 - Approving or withdrawing the month before can move a month's proposed gatherings. His approval is then refused too, until he has seen them.
 - Planning lists the next 6 months, the nearest 24 after those that have been begun, and the latest 12 that have ended. Any other is reached by the arrows on a month's page.

@@ -69,17 +69,25 @@ type Connection = good | slow | dropped
 
 // Staff may change the figures while he's away, and again just as he has come back.
 data Trip {
-  way: Way,
-  connection: Connection,
-  changes_while_away: Bool,
-  changes_on_return: Bool,
-  sees_changes: Bool,
+  changes_while_away: Bool = false,
+  changes_on_return: Bool = false,
+  sees_changes: Bool = false,
 }
 
-type Trips = List<Trip> where 1 <= it.size <= 3
+// A change that he hasn't seen is still listed after the next trip, and one that he has isn't.
+const trips: List<Trip> = [
+  Trip {},
+  Trip { changes_while_away: true },
+  Trip { sees_changes: true },
+  Trip {},
+  Trip { changes_on_return: true },
+  Trip { changes_while_away: true, changes_on_return: true, sees_changes: true },
+  Trip { changes_on_return: true, sees_changes: true },
+]
 
-test "however he comes back, he can decide just when he has seen every change" (trips: Trips) {
+test "however he comes back, he can decide just when he has seen every change" {
   set_time_limit(3m)
+  (way, connection) = (each(Way.all), each(Connection.all))
   play(() => {
     (maryam, imam) = march_ready()
     tab = imam.open_tab("/months")
@@ -88,22 +96,22 @@ test "however he comes back, he can decide just when he has seen every change" (
     // Each change puts Dhuhr a quarter of an hour later.
     var accepted = at(12, 30), saved = at(12, 30)
     for trip in trips {
-      if trip.way is :forward { tab.back() } else { tab.click("April") }
+      if way is :forward { tab.back() } else { tab.click("April") }
       if trip.changes_while_away { saved = put_dhuhr_off(maryam, saved) }
-      match trip.connection {
+      match connection {
         :good => {}
         :slow => tab.set_network(:late_reply(1.5s), only: "months/one")
         :dropped => tab.set_network(:offline)
       }
 
-      match trip.way {
+      match way {
         :back => tab.back()
         :forward => tab.forward()
         :link => tab.click("March")
       }
 
       if trip.changes_on_return { saved = put_dhuhr_off(maryam, saved) }
-      if trip.connection is :dropped { tab.set_network(:ok) }
+      if connection is :dropped { tab.set_network(:ok) }
       wait(10s)
 
       has_changed = saved != accepted

@@ -1,5 +1,6 @@
 // The imam's buttons, which approve a month, send it back or withdraw it.
 import calls { Seen }
+import time { YearMonth }
 import widgets/dialog
 import widgets/toasts
 import ../../share/calendar
@@ -8,14 +9,20 @@ import ../../src/approval { Edition }
 import ../../src/months { Month }
 import ./findings { Points }
 
+// Each month as he first opened it, or as it was when he last said that he'd seen its changes. A
+// view's var won't do, since after Back the screen shows old figures and then starts over with new.
+var opened_months = Map<YearMonth, Month>()
+
 // The screen follows the staff's changes, but an approval is always of the month as he opened it.
 // To approve anything newer, he has to say that he has seen what changed.
 pub view Decisions(month: Month) {
-  var opened = month
   var is_sending_back = false
+  live opened = @opened_months.get(month.figures.month) else month
   live is_stale = @opened.proposal != month.proposal or @opened.revision != month.revision
   live withdrawal = calls.deciding_on(month.published?.edition else Edition {})
   live title = calendar.month_title(month.figures.month)
+
+  task remember_opened { @opened_months[month.figures.month] = @opened }
 
   action approve() {
     skip if running
@@ -54,21 +61,23 @@ pub view Decisions(month: Month) {
   if @is_sending_back {
     // The dialog has any changes, so that he needn't leave his remark to see them.
     <SendBack opened={@opened} on.close={@is_sending_back = false}>
-      if @is_stale { <Changes opened={edit @opened} month={month}/> }
+      if @is_stale { <Changes opened={@opened} month={month}/> }
     </SendBack>
   } else if @is_stale {
-    <Changes opened={edit @opened} month={month}/>
+    <Changes opened={@opened} month={month}/>
   }
   if month.published is not none {
     <button class="ghost" on.click={withdraw()}>"Withdraw from visitors"</button>
   }
 }
 
-view Changes(edit opened: Month, month: Month) {
+view Changes(opened: Month, month: Month) {
   <div class="alert warning stale" role="alert">
     <div class="stack">
-      <Points title="This changed after you opened it" points={changes_between(@opened, month)}/>
-      <button type="button" on.click={@opened = month}>"I've seen the changes"</button>
+      <Points title="This changed after you opened it" points={changes_between(opened, month)}/>
+      <button type="button" on.click={@opened_months[month.figures.month] = month}>
+        "I've seen the changes"
+      </button>
     </div>
   </div>
 }
