@@ -26,6 +26,13 @@ fn press_keys(tab: BrowserTab, keys: Str) {
   for key in keys.words() { tab.press(key) }
 }
 
+// The sample month, as a spreadsheet would copy it.
+fn six_columns() -> Text {
+  sample().days
+    .map(day => daily_marks.map(mark => clock.text(day.get(mark) else 0)).join("\t"))
+    .join("\n")
+}
+
 test "times are typed down a column and across a row, with no am or pm" {
   play(() => {
     maryam = staff_member()
@@ -57,12 +64,10 @@ test "a whole month is pasted from a spreadsheet, and saved once if the reply is
   play(() => {
     maryam = staff_member()
     tab = maryam.open_tab(grid_address)
-    lines =
-      sample().days.map(day => daily_marks.map(mark => clock.text(day.get(mark) else 0)).join("\t"))
     tab.click("Add sunrise, so that Fajr always gathers before it")
     tab.click(cell(1, :fajr))
     tab.set_network(:lost_reply(1))
-    tab.paste(css("[role=grid]"), lines.join("\n"))
+    tab.paste(css("[role=grid]"), six_columns())
     wait(40s)
     expect figures_of(maryam) == sample()
     expect maryam.send(Server.months.one(march)).revision == 1
@@ -78,6 +83,34 @@ test "five pasted columns go to the five prayers, and six aren't squeezed into t
     expect figures_of(maryam).days[0] == Day {}
     tab.paste(css("[role=grid]"), "5:00\t12:10\t3:20\t5:45\t7:10")
     expect figures_of(maryam).days[0] == Day { ..sample().days[0], sunrise: none }
+  })
+}
+
+fn date_cell(row: Int) -> Text {
+  css("[role=grid] tr[aria-rowindex='{row + 1}'] > :first-child")
+}
+
+const five_times = "5:00\t12:10\t3:20\t5:45\t7:10"
+
+test "times that are pasted at a date, without that date, aren't saved" {
+  play(() => {
+    maryam = staff_member()
+    tab = maryam.open_tab(grid_address)
+    tab.paste(css("[role=grid]"), each(six_columns(), "{five_times}", "2\t{five_times}"))
+    expect maryam.send(Server.months.one(march)).revision == 0
+    expect tab.has_text(css("body"), "To paste just the times, choose Fajr's first cell.")
+    expect tab.has_text(css(".hint"), "Add sunrise before you paste six columns.")
+  })
+}
+
+test "a row that begins with its own date can be pasted at that date" {
+  play(() => {
+    maryam = staff_member()
+    tab = maryam.open_tab(grid_address)
+    tab.click(date_cell(1))
+    tab.paste(css("[role=grid]"), "{each("1", "Mon 1")}\t{five_times}")
+    expect figures_of(maryam).days[0] == Day { ..sample().days[0], sunrise: none }
+    expect not tab.has_text(css("body"), "Nothing was pasted")
   })
 }
 
