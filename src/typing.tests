@@ -310,3 +310,55 @@ test "staff are told which Fridays have been held, and the imam can't type Jumu'
     expect tab.texts(css("tbody tr")) == ["Fri 5", "Fri 12", "Fri 19", "Fri 26"]
   })
 }
+
+// What a pasted row can have before its times. Only the first two are its own date.
+type Start = shown_date | number | next_number | next_date | wrong_weekday | blank | nothing
+
+test "in either grid, a paste at a date goes to its own days and columns, or nowhere" {
+  set_time_limit(3m)
+  play(() => {
+    maryam = staff_member()
+    marks: List<Mark> =
+      each(daily_marks, daily_marks.filter(mark => mark is not :sunrise), [:jumuah])
+    is_jumuah = marks.has(:jumuah)
+    if marks.has(:sunrise) { set_time(maryam, 31, :sunrise, at(5, 45)) }
+    tab = maryam.open_tab(if is_jumuah { jumuah_address } else { grid_address })
+    dates = if is_jumuah { march_fridays } else { [1, 2, 3, 4] }
+
+    // The block is chosen from its right, so the cursor has been in a time's cell too.
+    is_block = each(false, true)
+    var minute = 0
+    for (top, odd_row) in [(0, 0), (0, 2), (1, 1)] {
+      for start in Start.all {
+        minute += 1
+        before = figures_of(maryam)
+        var pasted = copy before, lines = List<Text>()
+        for i, date in dates[top..top + 3] {
+          times = marks.map(mark => at(mark.first_hour + 3, minute + i))
+          for j, mark in marks { pasted.days[date - 1].set(mark, times[j]) }
+          first_cell = text_for(if i == odd_row { start } else { :number }, date)
+          lines.push(first_cell + times.map(clock.text).join("\t"))
+        }
+
+        tab.click(date_cell(top + 1))
+        if is_block { press_keys(tab, "right shift+left") }
+        tab.paste(css("[role=grid]"), lines.join("\r\n") + "\r\n")
+        expect figures_of(maryam) == if start is :shown_date | :number { pasted } else { before }
+      }
+    }
+  })
+}
+
+fn text_for(start: Start, date: Int) -> Text {
+  weekdays = ["Sun", "Mon", "Tue", "Wed", "Thu", "Fri", "Sat"]
+  (weekday, next_weekday) = (weekdays[date % 7], weekdays[(date + 1) % 7])
+  match start {
+    :shown_date => "{weekday} {date}\t"
+    :number => "{date}\t"
+    :next_number => "{date + 1}\t"
+    :next_date => "{next_weekday} {date + 1}\t"
+    :wrong_weekday => "{next_weekday} {date}\t"
+    :blank => "\t"
+    :nothing => ""
+  }
+}
