@@ -46,7 +46,7 @@
 - Staff may type or paste over held gatherings, and the grid tells them that it changes nothing. It isn't shown to visitors, and is no obstacle. The month counts as approved for as long as the typed figures are those that it was last approved with.
 - If every quarter hour in a gathering's new window has passed, or the minute that it would follow at has, the month can't be approved until that gathering is held or the figures change. Staff and the imam are told why.
 - Jumu'ah is at any minute from Dhuhr's earliest time to the one before Asr's. Any other time blocks the approval, and each such Friday is named. So does a correction that gives Jumu'ah a time that has passed, or clears it once that day's Dhuhr has.
-- Jumu'ah's times are typed on a tab of their own, so a month that's pasted never goes over them. They aren't compared from week to week for slips.
+- Jumu'ah's times are typed on a tab of their own, so a month that's pasted never goes over them. A paste that starts in its Date column needs each row's date too. They aren't compared from week to week for slips.
 - Until Jumu'ah has been held it can be moved, even after the Dhuhr that's planned behind it. That Friday's earliest time for Dhuhr stays as it's published once either has passed.
 - Dhuhr's marks, "New today" and next change pass over a Friday that has Jumu'ah, so Saturday is compared with Thursday, across a month's end too. If that Thursday isn't approved, Saturday isn't a change. On the Friday, Jumu'ah's card gives Dhuhr's next change under Dhuhr's name.
 - From Saturday to Thursday, today's page gives the coming Friday's approved Jumu'ah, even if today's own month isn't approved.

@@ -20,6 +20,7 @@ With no settings the server still starts, and shows visitors that nothing is pub
 - Held gatherings are kept only while their month stays published. A month that never was, or has been withdrawn, is planned whole from the typed figures, including the days that have passed.
 - Delays and the minutes to follow by are counted by the clock, even on a night when it changes. A gathering at a time that the clocks skip is pointed out, but can be approved.
 - A month can't be approved if a day that shares has no quarter hour in its window, or one that follows wouldn't gather before the next prayer.
+- A paste that starts in the Date column is taken only if each row begins with that row's own date, either as the grid shows it ("Mon 1") or as its number alone ("1"). Any other saves nothing. Paste bare times at Fajr's first cell, and add sunrise first if there are six columns.
 - A Friday has one Jumu'ah, from Dhuhr's earliest time to the minute before Asr's. Dhuhr is still planned behind it, so that day needs a Dhuhr that keeps its rule too.
 - A window closes before the next prayer begins, however long the delay.
 - A period is for one prayer in one month. A Ramadan that spans two months takes a period in each.

@@ -103,6 +103,21 @@ test "times that are pasted at a date, without that date, aren't saved" {
   })
 }
 
+test "a paste is checked for someone who became staff while the grid was open" {
+  play(() => {
+    (yusuf, id) = invited("yusuf", :imam)
+    tab = yusuf.open_tab(grid_address)
+    tab.paste(css("[role=grid]"), six_columns())
+    expect not tab.has_text(css("body"), "choose Fajr's first cell")
+
+    signed_in("admin").send(Server.people.set_role(id, :staff))
+    wait(5s)
+    tab.paste(css("[role=grid]"), six_columns())
+    expect yusuf.send(Server.months.one(march)).revision == 0
+    expect tab.has_text(css("body"), "Nothing was pasted")
+  })
+}
+
 test "a row that begins with its own date can be pasted at that date" {
   play(() => {
     maryam = staff_member()

@@ -1,8 +1,11 @@
 // The month's earliest times and Jumu'ah's, in grids that are typed in or pasted into as a
 // spreadsheet is.
+import browser
 import fields
 import extra/data_table
+import extra/data_table/clipboard_text
 import extra/data_table/grid
+import widgets/toasts
 import ../../share/calendar
 import ../../share/checks
 import ../../share/clock
@@ -65,7 +68,7 @@ pub view TimesGrid(figures: Figures, past: Past, may_edit: Bool) {
 
   if may_edit {
     <p class="muted hint">
-      "Choose a cell and type 512 or 5:12, with no am or pm, or double-tap it on a phone. To paste a month from a spreadsheet, choose Fajr's first cell. Each time is saved as you go."
+      "Choose a cell and type 512 or 5:12, with no am or pm, or double-tap it on a phone. To paste a month from a spreadsheet, choose Fajr's first cell. Add sunrise before you paste six columns. Each time is saved as you go."
     </p>
     if past.has_any() {
       <p class="muted hint held-hint">
@@ -140,7 +143,29 @@ view Cells(
     on.edit: Server.worksheets.set_times(typed.month, value.flat_map(edits_in)),
   )
 
-  <grid.Grid table={@table} cursor={@cursor} label={label} class="times-grid pin-first">
+  // The grid drops whatever is pasted over the dates, and saves the rest.
+  fn check_paste(paste: ClipboardEvent) {
+    block = @cursor.block else return
+    if not may_edit or block.left > 0 { return }
+    pasted = clipboard_text.read(paste.clipboard_data?.get_data("text/plain") else "")
+    if begin_with_dates(pasted, rows[block.top..]) { return }
+
+    paste.stop_propagation()
+    toasts.show(
+      "Nothing was pasted, since not every row begins with its own date. To paste just the times, choose {marks[0].title}'s first cell.",
+      kind: :error,
+      duration: 15s,
+    )
+  }
+
+  // Only a listener that captures hears a paste before the grid does.
+  <grid.Grid
+    table={@table}
+    cursor={@cursor}
+    label={label}
+    class="times-grid pin-first"
+    on.mount={element.on_paste(paste => check_paste(paste), capture: true)}
+  >
     view cell(row, field) {
       doubt = @doubts.first_where(it => it.day == row.day and it.mark.name == field)
       is_held = Mark.from_name(field) is some(mark) and past.fixes(mark, row.day)
@@ -153,6 +178,17 @@ view Cells(
       </span>
     }
   </grid.Grid>
+}
+
+// Each date has to be as the grid shows it, or its number alone.
+fn begin_with_dates(pasted: [List<Text>], rows: [Row]) -> Bool {
+  for i, cells in pasted {
+    row = rows.get(i) else return false
+    date = (cells.first() else return false).trim()
+    if date != row.date and date != "{row.day + 1}" { return false }
+  }
+
+  true
 }
 
 fn column(field: Str, label: Str) -> data_table.Column {
