@@ -1,5 +1,5 @@
 // Scenes in which Fridays have Jumu'ah. samples.tests has the figures.
-import test_tabs { css, open_tab }
+import test_tabs { BrowserTab, css, open_tab }
 import time { YearMonth }
 import server/scenarios { TestClient, kill, start }
 import ../share/clock
@@ -147,15 +147,16 @@ test "on the other six days, today's page gives the coming Friday's Jumu'ah, if 
   })
 }
 
+fn drifted_april() -> Figures {
+  Figures { ..sample(april), days: List.filled_by(30, day => sample_day(31 + day)) }
+}
+
 test "next month's first Jumu'ah is given once that month is approved, even if this one isn't" {
   play(() => {
     (maryam, imam) = march_ready()
     set_jumuah(maryam, [26], at(13, 45))
     if each(true, false) { approve_as_it_is(imam) }
-    type_in(maryam, Figures {
-      ..sample(april),
-      days: List.filled_by(30, day => sample_day(31 + day)),
-    })
+    type_in(maryam, drifted_april())
 
     expect today_at(29, at(9, 0), ".coming-jumuah").is_empty()
     approve_as_it_is(meet_on(29, at(9, 1)).1, april)
@@ -246,6 +247,55 @@ test "clearing Jumu'ah is refused, with the reason, once Dhuhr's time has passed
     wait_until(12, at(12, 31))
     expect imam.send(Server.approval.approve(march, opened)) fails e
       and e.message.starts_with("On 12 March, Dhuhr would gather in Jumu'ah's place at 12:30")
+  })
+}
+
+// Presses Approve, and gives what the question that he's then asked says about Fridays.
+fn fridays_asked_about(tab: BrowserTab, title: Str) -> Text {
+  tab.click("Approve {title}")
+  tab.texts(css("dialog p")).join(" ").replace("Visitors will see its times at once.", "").trim()
+}
+
+const no_jumuah = "This month has no Jumu'ah, so each Friday has Dhuhr."
+
+test "asked to confirm, the imam is shown each Friday, even one whose Jumu'ah nobody typed" {
+  play(() => {
+    (maryam, imam) = march_ready()
+    set_jumuah(maryam, [26], at(13, 45))
+    expect fridays_asked_about(imam.open_tab("/months/2027-03"), "March 2027")
+      == [
+        "Friday 5 March: Dhuhr at 12:30",
+        "Friday 12 March: Dhuhr at 12:30",
+        "Friday 19 March: Dhuhr at 12:30",
+        "Friday 26 March: Jumu'ah at 13:45",
+      ].join(" ")
+
+    type_in(maryam, drifted_april())
+    expect fridays_asked_about(imam.open_tab("/months/2027-04"), "April 2027")
+      == [2, 9, 16, 23, 30].map(date => "Friday {date} April: Jumu'ah at 13:45").join(" ")
+  })
+}
+
+test "he's told of a month with no Jumu'ah, and of Fridays that were held without one" {
+  play(() => {
+    first = march_ready().1.open_tab("/months/2027-03")
+    expect fridays_asked_about(first, "March 2027") == no_jumuah
+    first.click("Approve and publish")
+    first.close()
+
+    (maryam, imam) = meet_on(12, at(12, 45))
+    set_jumuah(maryam, march_fridays, at(13, 20))
+    tab = imam.open_tab("/months/2027-03?tab=jumuah")
+    expect tab.has_text(css(".held-hint"), "The Fridays up to 12 March have been held.")
+    expect fridays_asked_about(tab, "March 2027")
+      == [
+        "Friday 5 March: Dhuhr at 12:30",
+        "Friday 12 March: Dhuhr at 12:30",
+        "Friday 19 March: Jumu'ah at 13:20",
+        "Friday 26 March: Jumu'ah at 13:20",
+      ].join(" ")
+    tab.click("Approve and publish")
+    expect published_jumuahs() == ["none", "none", "13:20", "13:20"]
   })
 }
 
