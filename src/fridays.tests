@@ -299,6 +299,34 @@ test "he's told of a month with no Jumu'ah, and of Fridays that were held withou
   })
 }
 
+test "whatever was published, held or typed, he's asked about the Fridays that visitors then get" {
+  set_time_limit(2m)
+  play(() => {
+    var (maryam, imam) = march_ready()
+    published: List<Int> = each([], [5, 19], march_fridays)
+    set_jumuah(maryam, published, at(13, 20))
+    approve_as_it_is(imam)
+
+    (date, minute) = each((12, at(12, 0)), (12, at(14, 0)), (27, at(9, 0)))
+    (maryam, imam) = meet_on(date, minute)
+    change_rule(maryam, :dhuhr, delays(45, 60))
+    set_jumuah(maryam, march_fridays, none)
+    if each(false, true) { set_jumuah(maryam, [12, 26], at(13, 45)) }
+    tab = imam.open_tab("/months/2027-03")
+    asked = fridays_asked_about(tab, "March 2027")
+    tab.click("Approve and publish")
+
+    column = open_tab("/timetable/2027-03").texts(css(dhuhr_column))
+    given = march_fridays.map(friday => {
+      words = column[friday - 1].words().list()
+      "Friday {friday} March: {words.get(2) else "Dhuhr"} at {words[1]}"
+    })
+
+    expect asked
+      == if given.any(line => line.contains("Jumu'ah")) { given.join(" ") } else { no_jumuah }
+  })
+}
+
 test "Jumu'ah is shown on a phone and on paper, and fits both" {
   set_time_limit(2m)
   play(() => {
