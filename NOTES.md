@@ -1,7 +1,7 @@
 # Notes
 
 ## Open questions about the spec
-- May Jumu'ah be before Dhuhr's earliest time, as some mosques hold it? Its ticket sets no limit, but rule 2 does. So for now such a time can be typed, and blocks the approval.
+None.
 
 ## Rules that must always hold
 1. Every gathering but Jumu'ah keeps the rule that it was approved under, which is its period's on that day, or else the month's. One that follows is exactly its minutes after the prayer's earliest time. One that shares is on a quarter hour inside its own day's window: no sooner than the earliest time plus the shortest delay, and no later than that time plus the longest. Both ends count, to the minute.
@@ -59,6 +59,7 @@
 - A month's notice, of up to 300 characters, is one of its figures, so visitors see it only once it's approved.
 - A notice, a rule or a period that's typed but not saved stays on that device, for that account, until it's saved or discarded.
 - There's no step for submitting a month. It waits for the imam as soon as he could approve it, and until then staff are told what's in the way. A remark that he sends it back with stays until he approves it, and is hidden while the month counts as approved. If there are two imams, either can approve a month that the other has sent back.
+- The question that confirms an approval lists each Friday with the Jumu'ah or the Dhuhr that visitors would get, which for a held one is what was published. If none has Jumu'ah, one line says so. The Jumu'ah tab tells both staff and the imam which Fridays have been held.
 - The imam has opened a month from when his page first shows it until that page is reloaded or closed, even if he leaves for another screen and comes back. Any change since then is listed, and he can't approve or send back until he says that he has seen it.
 - A withdrawal or a sending back is refused if the month has been approved since his page showed it.
 - Approving or withdrawing the month before can move a month's proposed gatherings. His approval is then refused too, until he has seen them.

@@ -113,7 +113,8 @@ fn in_jumuahs(was: Timetable, now: Timetable) -> List<Text> {
   lines
 }
 
-fn midday_text(month: Timetable, day: Int) -> Text {
+// "Jumu'ah at 13:20", or "Dhuhr at 12:30"
+pub fn midday_text(month: Timetable, day: Int) -> Text {
   title = Prayer.dhuhr.title_if(month.figures.days[day].jumuah is not none)
   "{title} at {time_text(month.called_at(:dhuhr, day))}"
 }

@@ -12,6 +12,7 @@
 fieldset[name=code] { display: contents }
 
 main > .alert { max-width: none }
+dialog.confirm p { white-space: pre-line }
 
 .times-grid { max-height: 72vh; font-variant-numeric: tabular-nums }
 .times-grid :is(th, td) { padding-inline: .6rem }

@@ -5,6 +5,7 @@ import widgets/dialog
 import widgets/toasts
 import ../../share/calendar
 import ../../share/differences
+import ../../share/timetable { Timetable }
 import ../../src/approval { Edition }
 import ../../src/months { Month }
 import ./findings { Points }
@@ -27,8 +28,8 @@ pub view Decisions(month: Month) {
   action approve() {
     skip if running
 
-    proposal = @opened.proposal else return
-    detail = "Visitors will see its times at once."
+    (some(proposal), some(planned)) = (@opened.proposal, @opened.proposed) else return
+    detail = "Visitors will see its times at once.\n\n{fridays_text(planned)}"
     if await dialog.confirm("Approve {@title}?", detail: detail, accept: "Approve and publish") {
       // allow(unchecked-edit): `opened` is held as he read it, and no refresh changes it.
       await Server.approval.approve(month.figures.month, Seen.of(proposal))
@@ -69,6 +70,22 @@ pub view Decisions(month: Month) {
   if month.published is not none {
     <button class="ghost" on.click={withdraw()}>"Withdraw from visitors"</button>
   }
+}
+
+// A new month inherits Jumu'ah's times, so he may be the first to look at them.
+fn fridays_text(planned: Timetable) -> Text {
+  figures = planned.figures
+  if figures.days.all(day => day.jumuah is none) {
+    return "This month has no Jumu'ah, so each Friday has Dhuhr."
+  }
+
+  var lines = List<Text>()
+  for day in 0..figures.days.size {
+    if not figures.is_friday(day) { continue }
+    lines.push("{calendar.long_day(figures.date_of(day))}: {differences.midday_text(planned, day)}")
+  }
+
+  lines.join("\n")
 }
 
 view Changes(opened: Month, month: Month) {

@@ -109,9 +109,14 @@ pub view JumuahGrid(figures: Figures, past: Past, may_edit: Bool) {
       " Choose a cell and type 120 or 1:20, or double-tap it on a phone. Empty it to clear the time. Each is saved as you go."
     }
   </p>
-  if may_edit and @last_held is some(row) {
+  if @last_held is some(row) {
     <p class="muted hint held-hint">
-      "The Fridays up to {calendar.day_and_month(figures.date_of(row.day))} have been held. You can type over their times, but that changes nothing for visitors."
+      "The Fridays up to {calendar.day_and_month(figures.date_of(row.day))} have been held. "
+      if may_edit {
+        "You can type over their times, but that changes nothing for visitors."
+      } else {
+        "Whatever is typed for them here, visitors see them as they were published."
+      }
     </p>
   }
   <div class="jumuah-grid">
