@@ -17,7 +17,7 @@ import ./worksheets { change_delay, change_rule, staff_member, type_in }
 
 with scenarios, test_tabs
 
-fn set_zone(zone: Str) {
+pub fn set_zone(zone: Str) {
   admin = signed_in("admin")
   was = admin.send(Server.mosque.details())
   _ = admin.send(Server.mosque.update(Edit.of(was, mosque.Details { ..was, zone })))
