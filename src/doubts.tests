@@ -1,13 +1,14 @@
 // Scenes in which times that may be wrong are pointed out. samples.tests has the figures.
 import test_tabs { BrowserTab, css }
-import server/scenarios { TestClient }
+import time { YearMonth }
+import server/scenarios { TestClient, wait }
 import ../share/figures { Figures }
 import ../share/prayers { daily_marks }
-import ../share/samples { sample }
+import ../share/samples { sample, steady }
 import ./approval { approve_as_it_is, the_imam }
 import ./main { play }
 import ./skipped { set_zone }
-import ./worksheets { staff_member, type_in }
+import ./worksheets { TimeEdit, figures_of, staff_member, type_in }
 
 with scenarios, test_tabs
 
@@ -73,4 +74,50 @@ test "a whole row that's an hour early is pointed out, and the next isn't" {
     "Maghrib on 10 March is 59 minutes earlier than the day before.",
     "Isha on 10 March is 59 minutes earlier than the day before.",
   ]))
+}
+
+test "in any zone, a day is pointed out just when it's over 7 minutes from where the clocks put it" {
+  set_time_limit(3m)
+
+  // Each has the first noon after a change in 2027, and how far the clocks moved.
+  (zone, month_number, date, minutes) = each(
+    ("Europe/London", 10, 31, -60),
+    ("America/New_York", 3, 14, 60),
+    ("America/Nuuk", 3, 28, 60),      // That's at 23:00 on the 27th.
+    ("Pacific/Auckland", 4, 4, -60),  // In UTC, that's on the 3rd.
+    ("Australia/Lord_Howe", 10, 3, 30),
+    ("Asia/Dhaka", 3, 28, 0),
+  )
+
+  play(() => {
+    set_zone(zone)
+    month = YearMonth { year: 2027, month: month_number }
+    last = month.last_day().day
+    right = moved(steady(month), date, last, minutes)
+    maryam = staff_member()
+    tab = maryam.open_tab("/months/{month}?tab=times")
+    for first_wrong in [1, 2, date] {
+      for error in [-60, -8, -7, 0, 7, 8, 60] {
+        retype(maryam, moved(right, first_wrong, last, error))
+        wait(3s)
+        count = if first_wrong > 1 and error.abs() > 7 { 5 } else { 0 }
+        doubts = doubts_in(tab)
+        expect doubts.size == count and doubts.all(line => line.contains(" on {first_wrong} "))
+        expect tab.count(css(".doubtful")) == count
+        expect tab.count(css("tr[aria-rowindex='{first_wrong + 1}'] .doubtful")) == count
+      }
+    }
+  })
+}
+
+fn retype(staff: TestClient, typed: Figures) {
+  saved = figures_of(staff, typed.month)
+  var edits = List<TimeEdit>()
+  for day, times in typed.days {
+    for mark in daily_marks {
+      edits.push(TimeEdit { day, mark, was: saved.days[day].get(mark), now: times.get(mark) })
+    }
+  }
+
+  staff.send(Server.worksheets.set_times(typed.month, edits))
 }
