@@ -55,7 +55,7 @@ None.
 - Today's page says how long after the start a following gathering is, and puts a change to or from following in words, with the new clock time. The timetable says which prayers follow, by how much and on which dates, going by the gatherings and so including held ones, but not the days that have Jumu'ah.
 - Once a gathering has been held, the Withdraw dialog warns that the month would afterwards be planned whole.
 - Times are shown on a 24-hour clock, and can be typed without am or pm. A Maghrib or Isha after midnight belongs to the day before.
-- A time that's more than 7 minutes from the day before's is pointed out, unless most of that day's times moved by an hour, as when the clocks change, or it's a return to the times before a slip. The 1st isn't compared with the month before. None of this stops an approval.
+- Each earliest time and sunrise is expected to move from the day before's by as much as the mosque's clocks moved between those two noons. One that's more than 7 minutes from that is pointed out to staff and the imam, unless it's a return to the times before a slip. The 1st isn't compared with the month before. None of this stops an approval.
 - A month's notice, of up to 300 characters, is one of its figures, so visitors see it only once it's approved.
 - A notice, a rule or a period that's typed but not saved stays on that device, for that account, until it's saved or discarded.
 - There's no step for submitting a month. It waits for the imam as soon as he could approve it, and until then staff are told what's in the way. A remark that he sends it back with stays until he approves it, and is hidden while the month counts as approved. If there are two imams, either can approve a month that the other has sent back.

@@ -26,6 +26,7 @@ With no settings the server still starts, and shows visitors that nothing is pub
 - A period is for one prayer in one month. A Ramadan that spans two months takes a period in each.
 - On a month's last night, that day's own Fajr stands in for the next. If Isha gathers within minutes of Fajr, that can cost a change or leave the night with no quarter hour. Until the next month is approved, it can also publish an Isha that's a few minutes after the real Fajr.
 - Changes are counted by the month, so a change on the 1st isn't counted, and a year may have more than it needs.
+- A time is pointed out if it's more than 7 minutes from the day before's, once any change of the mosque's clocks is allowed for. The 1st isn't compared with the month before, so a month that's an hour out from its 1st gets no warning, and nor does a change of the clocks between two months.
 - Each column takes twelve hours, so an Arctic winter isn't served: an Asr of 11:45 is read as 23:45, and a Maghrib of 12:40 as 00:40. Nor can a Fajr before midnight be typed.
 - What has ended or been held goes by the time zone that's set at the time. For about a day, an admin who moves the zone west can reopen a month, or let a correction move a gathering that had been held.
 
@@ -91,7 +92,7 @@ These are only tested:
 - That months which earlier releases saved load with the same times and changes.
 - What happens when people act at once, and after a lost reply, a crash or a restart.
 
-Nothing checks that the typed times are the right ones. The app only points out those that jump from the day before.
+Nothing checks that the typed times are the right ones. The app only points out those that jump from the day before, or don't move when the clocks do.
 
     stet prove --thorough
     stet test --thorough --scripts    # Some scenes, and test/play.sh, use Chromium.

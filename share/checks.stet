@@ -147,18 +147,22 @@ pub data Doubt { day: Int, mark: Mark, reason: Text }
 // Prayer times drift by a few minutes a day, even far from the equator.
 const usual_drift = 7
 
-pub fn doubts(figures: Figures) -> List<Doubt> {
+// Each time should move with the mosque's clocks. `offsets` has how many minutes those are ahead of
+// UTC at each day's noon.
+pub fn doubts(figures: Figures, offsets: [Int]) -> List<Doubt> {
+  require offsets.size == figures.days.size
+
   var found = List<Doubt>()
   for day in 1..figures.days.size {
     for mark in daily_marks {
       step = step_of(mark, figures.days[day - 1], figures.days[day]) else continue
-      if is_usual(figures, mark, day - 1, day) { continue }
+      if is_usual(figures, offsets, mark, day - 1, day) { continue }
 
       // After wrong times, the jump back to the right ones is no news.
       var trusted = day - 1
       while found.any(doubt => doubt.day == trusted and doubt.mark == mark) { trusted -= 1 }
-      if not is_usual(figures, mark, trusted, day) {
-        found.push(doubt_about(figures, day, mark, step))
+      if not is_usual(figures, offsets, mark, trusted, day) {
+        found.push(doubt_about(figures, day, mark, step, offsets[day] - offsets[day - 1]))
       }
     }
   }
@@ -170,26 +174,25 @@ fn step_of(mark: Mark, earlier: Day, later: Day) -> Int? {
   (try later.get(mark)) - (try earlier.get(mark))
 }
 
-// When the clocks change, all the times move by an hour together.
-fn is_usual(figures: Figures, mark: Mark, from: Int, to: Int) -> Bool {
-  (earlier, later, drift) = (figures.days[from], figures.days[to], usual_drift * (to - from))
-  step = step_of(mark, earlier, later) else panic("both days have this time")
-  steps = daily_marks.filter_map(other => step_of(other, earlier, later))
-  shift = [60, -60].first_where(hour => {
-    moved = steps.count(other => (other - hour).abs() <= drift)
-    moved >= 2 and moved * 2 > steps.size
-  })
-
-  (step - (shift else 0)).abs() <= drift
+fn is_usual(figures: Figures, offsets: [Int], mark: Mark, from: Int, to: Int) -> Bool {
+  step = step_of(mark, figures.days[from], figures.days[to]) else panic("both days have this time")
+  (step - (offsets[to] - offsets[from])).abs() <= usual_drift * (to - from)
 }
 
-fn doubt_about(figures: Figures, day: Int, mark: Mark, step: Int) -> Doubt {
+// The time moved by `step`, and the clocks by `shift`.
+fn doubt_about(figures: Figures, day: Int, mark: Mark, step: Int, shift: Int) -> Doubt {
   date = calendar.day_and_month(figures.date_of(day))
   direction = if step > 0 { "later" } else { "earlier" }
+  though: Text = if shift == 0 {
+    ""
+  } else {
+    ", though the clocks go {if shift > 0 { "forward" } else { "back" }} {shift.abs()} minutes"
+  }
+
   what: Text = if step.abs() <= usual_drift {
     "hasn't moved with the clocks"
   } else {
-    "is {step.abs()} minutes {direction} than the day before"
+    "is {step.abs()} minutes {direction} than the day before{though}"
   }
 
   Doubt { day, mark, reason: "{mark.title} on {date} {what}." }

@@ -83,11 +83,15 @@ test "in a correction too, there's a reason whenever there's no plan" (
     == (timetable.plan_prayer(typed, prayer, Precedent {}, past: past) is not none)
 }
 
+// The clocks at each noon in March.
+const utc = List.filled(31, 0)
+const london = List.filled(27, 0) + List.filled(4, 60)
+
 test "one mistyped time raises one doubt" {
   var typed = sample()
-  expect doubts(typed).is_empty()
+  expect doubts(typed, utc).is_empty()
   typed.days[8].fajr = at(5, 44)
-  expect doubts(typed) == [
+  expect doubts(typed, utc) == [
     Doubt {
       day: 8,
       mark: :fajr,
@@ -100,13 +104,13 @@ test "a slip on the day after another is pointed out too" {
   var typed = sample()
   typed.days[29].isha = at(19, 9)
   typed.days[30].isha = at(21, 40)
-  expect doubts(typed).map(doubt => doubt.day) == [29, 30]
+  expect doubts(typed, utc).map(doubt => doubt.day) == [29, 30]
 }
 
 test "Jumu'ah raises no doubt, though its time isn't last week's" {
   var typed = with_jumuah([5, 19], at(13, 20))
   typed.days[11].jumuah = at(14, 45)
-  expect doubts(typed).is_empty()
+  expect doubts(typed, utc).is_empty()
 }
 
 type SlipDay = Int where 1 <= it <= 26
@@ -127,7 +131,8 @@ test "of a few days in a row, just those with a slip are pointed out" (
     wrong_days.push(first + i)
   }
 
-  expect doubts(typed).map(doubt => (doubt.day, doubt.mark)) == wrong_days.map(day => (day, mark))
+  expect doubts(typed, utc).map(doubt => (doubt.day, doubt.mark))
+    == wrong_days.map(day => (day, mark))
 }
 
 test "a change of the clocks raises no doubt, unless a time was left behind" {
@@ -136,10 +141,25 @@ test "a change of the clocks raises no doubt, unless a time was left behind" {
     for mark in daily_marks { day.set(mark, (day.get(mark) else 0) + 60) }
   }
 
-  expect doubts(typed).is_empty()
+  expect doubts(typed, london).is_empty()
   typed.days[27].dhuhr = at(12, 10)
-  expect doubts(typed).map(doubt => doubt.reason)
+  expect doubts(typed, london).map(doubt => doubt.reason)
     == ["Dhuhr on 28 March hasn't moved with the clocks."]
+  typed.days[27].dhuhr = at(12, 40)
+  expect doubts(typed, london).map(doubt => doubt.reason) == [
+    "Dhuhr on 28 March is 30 minutes later than the day before, though the clocks go forward 60 minutes.",
+  ]
+}
+
+test "times that move a day before the clocks, or a day after, are pointed out on that day alone" {
+  (first_moved, wrong) = each((26, 26), (28, 27))
+  var typed = sample()
+  for edit day in typed.days[first_moved..] {
+    for mark in daily_marks { day.set(mark, (day.get(mark) else 0) + 60) }
+  }
+
+  expect doubts(typed, london).map(doubt => (doubt.day, doubt.mark))
+    == daily_marks.map(mark => (wrong, mark))
 }
 
 test "the least extra delay that saves a change is offered" {
@@ -219,5 +239,7 @@ test "any figures can be looked over, however they're mistyped or left blank" (
 ) {
   var typed = sample()
   for (day, mark, time) in slips { typed.days[day].set(mark, time) }
-  for doubt in doubts(typed) { expect typed.days[doubt.day].get(doubt.mark) is not none }
+  for doubt in doubts(typed, each(utc, london)) {
+    expect typed.days[doubt.day].get(doubt.mark) is not none
+  }
 }

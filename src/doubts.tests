@@ -21,7 +21,7 @@ fn moved(take figures: Figures, first: Int, last: Int, minutes: Int) -> Figures 
   figures
 }
 
-fn doubts_in(tab: BrowserTab) -> List<Text> {
+pub fn doubts_in(tab: BrowserTab) -> List<Text> {
   if tab.count(css(".doubts details:not([open])")) > 0 { tab.click(css(".doubts summary")) }
   tab.texts(css(".doubts li"))
 }

@@ -39,6 +39,7 @@ pub data Month {
   proposal: Proposal?,   // What an approval of that has to send.
   clash: Text?,          // Why that can't be approved, given the months on either side.
   skipped: List<Text>,   // The gatherings at a time that the clocks skip.
+  offsets: List<Int>,    // How many minutes the clocks are ahead of UTC at each day's noon.
   published: Published?,
   request: Request?,
   has_ended: Bool,
@@ -76,6 +77,7 @@ export query one(user: User, db: State, now: Now, month: YearMonth) -> Month {
     proposal: proposed.map(planned => approval.proposal_of(worksheet, planned)),
     clash,
     skipped: skipped_gatherings(db.mosque, in_force, past, precedents),
+    offsets: noon_offsets(db.mosque, in_force),
     published: db.approvals.get(month.first_day()).map(row => Published {
       timetable: row.timetable,
       edition: approval.edition_of(row),
@@ -113,6 +115,14 @@ fn skipped_gatherings(
   }
 
   lines
+}
+
+fn noon_offsets(mosque: Mosque, figures: Figures) -> List<Int> {
+  zone = mosque.time_zone()
+  List.filled_by(figures.days.size, day => {
+    noon = today.moment_of(zone, figures.date_of(day), 12 * 60)
+    zone.offset_at(noon).seconds / 60
+  })
 }
 
 pub data Summary {

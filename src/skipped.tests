@@ -1,6 +1,6 @@
 // Scenes on the night when the clocks go forward.
 import calls { Edit }
-import test_tabs { css }
+import test_tabs
 import time
 import tzdata
 import server/scenarios { TestClient }
@@ -10,6 +10,7 @@ import ../share/samples { at, delays, march, sharing, steady }
 import ../share/timetable { Precedent }
 import ./account { signed_in }
 import ./approval { approve_as_it_is, published, the_imam }
+import ./doubts { doubts_in }
 import ./main { play }
 import ./months
 import ./mosque
@@ -24,27 +25,26 @@ pub fn set_zone(zone: Str) {
 }
 
 fn warnings_for(viewer: TestClient) -> List<Text> {
-  viewer.open_tab("/months/2027-03?tab=runs").texts(css(".doubts li"))
+  doubts_in(viewer.open_tab("/months/2027-03?tab=runs"))
+}
+
+// These scenes type the same times all month, which is pointed out too when the clocks change.
+fn unmoved_on(date: Int) -> List<Text> {
+  Prayer.all.map(prayer => "{prayer.title} on {date} March hasn't moved with the clocks.")
 }
 
 test "a gathering that the clocks skip is pointed out, and doesn't stop an approval" {
   play(() => {
-    (zone, expected) = each(
-      (
-        "Europe/Helsinki",
-        some("Fajr on 28 March gathers at 03:15, which the mosque's clocks skip."),
-      ),
-      ("Europe/London", none),
-    )
+    skipped: List<Text> = ["Fajr on 28 March gathers at 03:15, which the mosque's clocks skip."]
+    (zone, expected) =
+      each(("Europe/Helsinki", skipped + unmoved_on(28)), ("Europe/London", unmoved_on(28)))
 
     set_zone(zone)
     var typed = steady()
     for edit day in typed.days { day.fajr = at(2, 50) }
     (maryam, imam) = (staff_member(), the_imam())
     type_in(maryam, typed)
-    for person in [maryam, copy imam] {
-      expect warnings_for(person).join("\n") == (expected else "")
-    }
+    for person in [maryam, copy imam] { expect warnings_for(person) == expected }
 
     approve_as_it_is(imam)
     expect published(imam)?.fajr == sharing(31, at(3, 15))
@@ -81,14 +81,15 @@ fn shown_in(zone_name: Str) -> Set<Int> {
 test "just the gatherings that no clock shows are pointed out, even while the month is unfinished" {
   set_time_limit(2m)
 
-  // Their clocks go forward at 23:00, 00:00, 01:00, 02:00 and 03:00, and Dhaka's never do.
-  zone = each(
-    "America/Nuuk",
-    "America/Havana",
-    "Europe/London",
-    "America/New_York",
-    "Europe/Helsinki",
-    "Asia/Dhaka",
+  // Their clocks go forward at 23:00, 00:00, 01:00, 02:00 and 03:00, and the last two's don't.
+  (zone, unmoved) = each(
+    ("America/Nuuk", unmoved_on(28)),
+    ("Asia/Beirut", unmoved_on(28)),
+    ("Europe/London", unmoved_on(28)),
+    ("America/New_York", unmoved_on(14)),
+    ("Europe/Helsinki", unmoved_on(28)),
+    ("America/Havana", List<Text>()),
+    ("Asia/Dhaka", List<Text>()),
   )
   hour = each(0..=4)
   play(() => {
@@ -117,6 +118,6 @@ test "just the gatherings that no clock shows are pointed out, even while the mo
     type_in(maryam, typed)
     change_delay(maryam, :fajr, 0, 0)
     change_delay(maryam, :isha, 15, 15)
-    expect warnings_for(maryam) == expected
+    expect warnings_for(maryam) == expected + unmoved
   })
 }

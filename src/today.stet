@@ -231,7 +231,7 @@ fn minutes_until(zone: Zone, now: Moment, date: Date, minute: Int) -> Int {
 }
 
 // The clocks may change overnight, so a wait can't be read off them.
-fn moment_of(zone: Zone, date: Date, minute: Int) -> Moment {
+pub fn moment_of(zone: Zone, date: Date, minute: Int) -> Moment {
   match when_shown(zone, date, minute) {
     :unique(at) | :ambiguous(at, _) | :skipped(_, at) => at
   }

@@ -69,6 +69,7 @@ view MonthScreen(month: YearMonth, edit tab: Tab? = none) at "/months/{month}" i
           :times => <TimesGrid
             figures={@shown.figures}
             past={@shown.past}
+            offsets={@shown.offsets}
             may_edit={@shown.may_edit}
           />
           :jumuah => <JumuahGrid

@@ -7,7 +7,7 @@ import extra/data_table/clipboard_text
 import extra/data_table/grid
 import widgets/toasts
 import ../../share/calendar
-import ../../share/checks
+import ../../share/checks { Doubt }
 import ../../share/clock
 import ../../share/figures { Figures }
 import ../../share/past { Past }
@@ -51,7 +51,7 @@ table Row.text(self, mark: Mark) -> Text {
 
 const held_tip: Text = "This gathering has been held, so visitors see it as it was published."
 
-pub view TimesGrid(figures: Figures, past: Past, may_edit: Bool) {
+pub view TimesGrid(figures: Figures, past: Past, offsets: List<Int>, may_edit: Bool) {
   live typed = as_typed(figures)
 
   // Without this choice, five pasted columns would put Dhuhr under Sunrise.
@@ -91,6 +91,7 @@ pub view TimesGrid(figures: Figures, past: Past, may_edit: Bool) {
     typed={@typed}
     rows={rows_of(@typed)}
     marks={@marks}
+    doubts={checks.doubts(@typed, offsets)}
     past={past}
     may_edit={may_edit}
   />
@@ -125,6 +126,7 @@ pub view JumuahGrid(figures: Figures, past: Past, may_edit: Bool) {
       typed={@typed}
       rows={@fridays}
       marks={[:jumuah]}
+      doubts={[]}
       past={past}
       may_edit={may_edit}
     />
@@ -136,10 +138,10 @@ view Cells(
   typed: Figures,
   rows: List<Row>,
   marks: List<Mark>,
+  doubts: List<Doubt>,
   past: Past,
   may_edit: Bool,
 ) {
-  live doubts = checks.doubts(typed)
   live columns = [column("date", "Date")] + marks.map(mark => column(mark.name, mark.title))
   live table = data_table.table(rows, row => "{row.day}", @columns, is_paged: false)
   live cursor = grid.cursor(
@@ -172,7 +174,7 @@ view Cells(
     on.mount={element.on_paste(paste => check_paste(paste), capture: true)}
   >
     view cell(row, field) {
-      doubt = @doubts.first_where(it => it.day == row.day and it.mark.name == field)
+      doubt = doubts.first_where(it => it.day == row.day and it.mark.name == field)
       is_held = Mark.from_name(field) is some(mark) and past.fixes(mark, row.day)
       <span
         class.doubtful={doubt is not none}
