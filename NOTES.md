@@ -58,6 +58,7 @@ None.
 - Each earliest time and sunrise is expected to move from the day before's by as much as the mosque's clocks moved between those two noons. One that's more than 7 minutes from that is pointed out to staff and the imam, unless it's a return to the times before a slip. The 1st isn't compared with the month before. None of this stops an approval.
 - A month's notice, of up to 300 characters, is one of its figures, so visitors see it only once it's approved.
 - A notice, a rule or a period that's typed but not saved stays on that device, for that account, until it's saved or discarded.
+- While a rule is typed but not saved, or a period is being altered, the saved one is given in words: its kind, its minutes and a period's dates. So a colleague's is on the screen before "Keep mine" can replace it.
 - There's no step for submitting a month. It waits for the imam as soon as he could approve it, and until then staff are told what's in the way. A remark that he sends it back with stays until he approves it, and is hidden while the month counts as approved. If there are two imams, either can approve a month that the other has sent back.
 - The question that confirms an approval lists each Friday with the Jumu'ah or the Dhuhr that visitors would get, which for a held one is what was published. If none has Jumu'ah, one line says so. The Jumu'ah tab tells both staff and the imam which Fridays have been held.
 - The imam has opened a month from when his page first shows it until that page is reloaded or closed, even if he leaves for another screen and comes back. Any change since then is listed, and he can't approve or send back until he says that he has seen it.

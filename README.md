@@ -74,7 +74,7 @@ A *change* is another quarter hour, other minutes to follow by, or a switch betw
 - A withdrawal takes down only the approval that his page named. Approving or withdrawing a month never touches another's approval.
 - Sending a month back saves his remark, in place of any earlier one. It succeeds only for the current revision, and not if those are the figures that he last approved.
 - A save by staff changes only the cells, the rule, the period or the notice that it names, in that month, and gives them what was typed. Later months that nobody has begun still inherit from it.
-- A save replaces a value, or removes a period, only if the request names the value that's there. That the person was shown it is only tested, and REVIEWS.md has a case where they aren't.
+- A save replaces a value, or removes a period, only if the request names the value that's there. That the person was shown it is only tested.
 - The check on a period's dates refuses just those that leave the month, or share a day with another of that prayer's periods. A month that nobody has begun has no periods.
 - No request changes the figures, the approval or the remark of a month that has ended, by the time zone that's set then.
 - A month's figures and its approval are always saved under that same month.

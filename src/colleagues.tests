@@ -62,7 +62,7 @@ test "a colleague's period is shown before it can be replaced" {
 type Form = rule | period
 
 // When the colleague saves.
-type Timing = while_typing | during_a_reload | during_the_save | twice
+type Timing = while_typing | while_away | during_the_save | twice
 
 test "whenever Keep mine is offered, the whole of what it would replace is on the screen" {
   set_time_limit(3m)
@@ -92,7 +92,7 @@ test "whenever Keep mine is offered, the whole of what it would replace is on th
       type_rule(tab, owner, mine)
       match timing {
         :while_typing => {}
-        :during_a_reload => tab.visit("/")
+        :while_away => tab.visit("/")
         :during_the_save => {
           tab.set_network(:late_request(1s))
           tab.click(save)
@@ -106,7 +106,7 @@ test "whenever Keep mine is offered, the whole of what it would replace is on th
       }
 
       save_as(colleague, form, theirs, 11)
-      if timing is :during_a_reload { tab.visit(runs_address) }
+      if timing is :while_away { tab.visit(runs_address) }
       wait(3s)
       if timing is not :during_the_save { tab.click(save) }
       expect saved_rule(maryam, form) == theirs and tab.is_visible("Keep mine")

@@ -55,6 +55,10 @@ pub view PrayerCard(
         <p class="end muted">"It {@saved.text()}{but}"</p>
       }
     </header>
+    // A colleague may have changed it, and the form can't quote another kind of rule.
+    if may_edit and @draft.value() != @saved {
+      <p class="muted">"The saved rule {@saved.text()}."</p>
+    }
     <Outcome figures={@tried} past={past} prayer={prayer} gatherings={@gatherings}/>
     for i, saving in @savings key i {
       when = if past.held_gatherings(prayer).is_empty() { "" } else { " from now on" }
