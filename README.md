@@ -17,6 +17,7 @@ This needs Node 22.15 or later.
 With no settings the server still starts, and shows visitors that nothing is published, but nobody can sign in. An admin can't approve, but does choose who the imam is, and can demote or disable any other admin. NOTES.md has the rules.
 
 ## Limits
+- The imam's page lists what has changed since it first showed him a month. Reloading it opens the month afresh.
 - Held gatherings are kept only while their month stays published. A month that never was, or has been withdrawn, is planned whole from the typed figures, including the days that have passed.
 - Delays and the minutes to follow by are counted by the clock, even on a night when it changes. A gathering at a time that the clocks skip is pointed out, but can be approved.
 - A month can't be approved if a day that shares has no quarter hour in its window, or one that follows wouldn't gather before the next prayer.
@@ -85,6 +86,8 @@ The store checks on every save that only staff set someone else's name. It check
 
 These are only tested:
 - Every screen, including the charts, the timetable's marks and the words for following, that a page sends what its user saw, and that it keeps what's typed until that's saved.
+- That the imam is told of every change since he opened a month, however he comes back to it, and is shown each Friday before he confirms.
+- That a paste at the dates is refused unless each row begins with its own.
 - That good requests are accepted. Generated turns of typing, approving, sending back, withdrawing, letting time pass and restarting are compared with a plain record.
 - That no other route lets an outsider tell that a month has been begun or sent back.
 - Reading typed times, the warnings and suggestions, which times the clocks skip, where each month stands, that one waits for the imam just when he can approve it, and the rules and Jumu'ah times that a new month starts with.

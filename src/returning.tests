@@ -48,6 +48,24 @@ test "a change to the figures that Back showed him is listed, and he has to see 
   })
 }
 
+test "if the change comes while he's being asked to confirm what Back showed, the question goes" {
+  play(() => {
+    (maryam, imam) = march_ready()
+    tab = imam.open_tab(march_address)
+    tab.click("April")
+    tab.set_network(:offline)
+    tab.back()
+    tab.click(approve)
+    expect tab.is_visible("Approve and publish")
+    change_delay(maryam, :dhuhr, 45, 60)
+    tab.set_network(:ok)
+    wait(10s)
+    expect not tab.is_visible("Approve and publish")
+    expect published(imam) is none and tab.is_disabled(approve)
+    expect tab.has_text(css(".stale"), "Dhuhr, 1–31 March: 12:30 → 13:00")
+  })
+}
+
 test "after Back, he's warned of nothing if staff changed nothing" {
   play(() => {
     (_, imam) = march_ready()
