@@ -10,7 +10,8 @@ pub view Findings(month: Month) {
     checks.all_obstacles(month.in_force, month.past)
   }
 
-  live doubts = month.skipped + checks.doubts(month.figures, month.offsets).map(doubt => doubt.reason)
+  live doubts =
+    month.skipped + checks.doubts(month.figures, month.offsets).map(doubt => doubt.reason)
 
   if not @obstacles.is_empty() {
     <div class="alert danger obstacles">

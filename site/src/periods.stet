@@ -163,7 +163,9 @@ view AlterForm(figures: Figures, prayer: Prayer, period: Period, edit trial: Tri
       trial={edit @trial}
     />
     // A colleague may have changed it, and the form can't quote another kind of rule.
-    <p class="muted saved-period">"The saved period on {figures.dates_of(period)} {period.rule.text()}."</p>
+    <p class="muted saved-period">
+      "The saved period on {figures.dates_of(period)} {period.rule.text()}."
+    </p>
     <footer>
       <button class="primary" aria-label="Save {prayer.title}'s period">"Save"</button>
       <button
