@@ -106,6 +106,35 @@ test "days with no quarter hour are marked, and a missing time is counted" {
   })
 }
 
+test "a day whose window is closed says so, and so do the month's page and Planning" {
+  play(() => {
+    (maryam, _) = march_ready()
+    set_time(maryam, 5, :asr, at(12, 20))
+    tab = maryam.open_tab(runs_address)
+    expect tab.attribute(css("#prayer-dhuhr g:nth-of-type(5)"), "data-tip")
+      == "Fri 5: begins 12:10, has no time to gather"
+    expect tab.texts(css(".standing .summary")) == ["Some days have no time to gather."]
+    tab.click("Timetable and notice")
+    expect tab.is_visible("The timetable will be here once every prayer has its runs.")
+    tab.click("Planning")
+    expect tab.texts(css(".month-cards li"))[0]
+      == "March 2027 In progress Some days have no time to gather"
+  })
+}
+
+test "the imam is told of a day that can't follow, and that a rule leaves out its periods" {
+  play(() => {
+    (maryam, imam) = march_ready()
+    change_rule(maryam, :maghrib, :follows(85))
+    put_period(maryam, :fajr, period(5, 9, :follows(10)))
+    tab = imam.open_tab(runs_address)
+    expect tab.attribute(css("#prayer-maghrib g:nth-of-type(1)"), "data-tip")
+      == "Mon 1: begins 17:45, can't gather 85 minutes later, at 19:10"
+    expect tab.texts(css("#prayer-fajr header p"))
+      == ["It shares quarter hours, 15 to 45 minutes after it begins, except in its periods"]
+  })
+}
+
 test "narrow days are named with the rule or the period that they're under" {
   play(() => {
     (maryam, _) = march_ready()

@@ -4,7 +4,7 @@ import time { YearMonth }
 import server/scenarios { TestClient, wait }
 import ../share/figures { Figures }
 import ../share/prayers { daily_marks }
-import ../share/samples { sample, steady }
+import ../share/samples { at, sample, steady }
 import ./approval { approve_as_it_is, the_imam }
 import ./main { play }
 import ./skipped { set_zone }
@@ -74,6 +74,21 @@ test "a whole row that's an hour early is pointed out, and the next isn't" {
     "Maghrib on 10 March is 59 minutes earlier than the day before.",
     "Isha on 10 March is 59 minutes earlier than the day before.",
   ]))
+}
+
+test "a time that moves by only half as much as the clocks go back is pointed out" {
+  play(() => {
+    set_zone("Europe/London")
+    var typed = moved(steady(YearMonth { year: 2027, month: 10 }), 31, 31, -60)
+    typed.days[30].dhuhr = at(11, 40)
+    maryam = staff_member()
+    type_in(maryam, typed)
+    tab = maryam.open_tab("/months/2027-10")
+    expect doubts_in(tab) == [
+      "Dhuhr on 31 October is 30 minutes earlier than the day before, though the clocks go back 60 minutes.",
+    ]
+    expect tab.texts(css(".standing .badge")) == ["Waiting for the imam"]
+  })
 }
 
 test "in any zone, a day is pointed out just when it's over 7 minutes from where the clocks put it" {

@@ -276,6 +276,29 @@ test "asked to confirm, the imam is shown each Friday, even one whose Jumu'ah no
   })
 }
 
+test "a Dhuhr that follows is given on every day but the Friday that has Jumu'ah" {
+  play(() => {
+    (maryam, imam) = march_ready()
+    change_rule(maryam, :dhuhr, :follows(25))
+    set_jumuah(maryam, [12], at(13, 20))
+    tab = imam.open_tab("/months/2027-03")
+    expect fridays_asked_about(tab, "March 2027")
+      == [
+        "Friday 5 March: Dhuhr at 12:35",
+        "Friday 12 March: Jumu'ah at 13:20",
+        "Friday 19 March: Dhuhr at 12:35",
+        "Friday 26 March: Dhuhr at 12:35",
+      ].join(" ")
+    tab.click("Approve and publish")
+    tab.close()
+
+    expect today_at(12, at(13, 20), ".upcoming, {midday_card}")
+      == ["Next gathering Jumu'ah 13:20 now", "Jumu'ah", "Gathering 13:20", "Begins 12:10"]
+    expect today_at(13, at(9, 0), midday_card)
+      == ["Dhuhr", "Gathering 12:35", "Begins 12:10", "Gathers 25 minutes after it begins"]
+  })
+}
+
 test "he's told of a month with no Jumu'ah, and of Fridays that were held without one" {
   play(() => {
     first = march_ready().1.open_tab("/months/2027-03")

@@ -54,6 +54,27 @@ test "a switch is marked and announced, though the clock time stays" {
   })
 }
 
+test "following by other minutes is announced, and is new on the day" {
+  play(() => {
+    (maryam, imam) = march_ready()
+    change_rule(maryam, :maghrib, :follows(5))
+    put_period(maryam, :maghrib, period(20, 31, :follows(10)))
+    approve_as_it_is(imam)
+
+    wait_until(19, at(9, 0))
+    tab = open_tab("/")
+    expect tab.texts(css(".next-change :is(h2, p)")) == [
+      "Next change: Saturday 20 March, tomorrow",
+      "Maghrib moves from 5 minutes after it begins to 10 minutes after it begins, which that day is 18:14",
+    ]
+    tab.close()
+
+    wait_until(20, at(9, 0))
+    expect open_tab("/").texts(css(".slots li:nth-child(4) :is(.gathering, .badge)"))
+      == ["Gathering 18:14", "New today, was 5 minutes after it begins"]
+  })
+}
+
 test "a period is refused, with the reason, if it overlaps one of that prayer's or leaves the month" {
   play(() => {
     (maryam, colleague) = (staff_member(), signed_in("admin"))

@@ -54,6 +54,24 @@ test "a change while he's reading is listed, and he can't approve until he has s
   })
 }
 
+test "a change that's undone while he's reading still has to be seen" {
+  play(() => {
+    (maryam, imam) = march_ready()
+    tab = imam.open_tab(march_address)
+    for shortest in [45, 15] {
+      change_delay(maryam, :dhuhr, shortest, 60)
+      wait(3s)
+    }
+
+    expect tab.texts(css(".stale li")) == ["The figures were changed, and then changed back."]
+    expect tab.is_disabled("Approve March 2027") and tab.is_disabled("Send back to staff")
+
+    tab.click("I've seen the changes")
+    approve_by_page(tab)
+    expect dhuhr_runs() == ["1–31 12:30"]
+  })
+}
+
 test "a change while he's being asked to confirm has his approval refused" {
   play(() => {
     (maryam, imam) = march_ready()

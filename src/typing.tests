@@ -229,6 +229,22 @@ test "a colleague's time that arrives while the cell is being typed in isn't ove
   })
 }
 
+test "a cell that a colleague clears while it's being typed in stays empty" {
+  play(() => {
+    (maryam, admin) = (staff_member(), signed_in("admin"))
+    fill(maryam)
+    tab = maryam.open_tab(grid_address)
+    tab.click(cell(2, :fajr))
+    press_keys(tab, "5 : 1 0")
+    set_time(admin, 2, :fajr, none)
+    wait(5s)
+    tab.press("enter")
+    message = "Someone else has just cleared Fajr on 2 March, so your change wasn't saved."
+    expect tab.has_text(css("body"), message)
+    expect tab.texts(cell(2, :fajr)) == [""] and figures_of(maryam).days[1].fajr is none
+  })
+}
+
 test "sunrises that are cleared and typed again don't go over Dhuhr" {
   play(() => {
     maryam = staff_member()
@@ -323,6 +339,25 @@ test "staff are told which Fridays have been held, and the imam can't type Jumu'
     tab.click(jumuah_cell(3))
     press_keys(tab, "1 2 0 enter")
     expect tab.texts(css("tbody tr")) == ["Fri 5", "Fri 12", "Fri 19", "Fri 26"]
+  })
+}
+
+test "Jumu'ah's times can be pasted at a date only if each row begins with its own" {
+  play(() => {
+    maryam = staff_member()
+    fill(maryam)
+    tab = maryam.open_tab(jumuah_address)
+    tab.click(date_cell(1))
+    for refused in ["1:20\n1:20\n1:20\n1:20", "05\t1:20"] {
+      tab.paste(css("[role=grid]"), refused)
+      expect figures_of(maryam) == sample()
+      expect tab.has_text(css("body"), "To paste just the times, choose Jumu'ah's first cell.")
+    }
+
+    tab.paste(css("[role=grid]"), "5\t1:20\nFri 12\t1:30")
+    var expected = with_jumuah([5], at(13, 20))
+    expected.days[11].jumuah = at(13, 30)
+    expect figures_of(maryam) == expected
   })
 }
 
