@@ -4,13 +4,16 @@ import server/scenarios { TestClient, anonymous }
 import server/two_worlds
 import ../share/prayers { Prayer }
 import ../share/samples { april, at, delays, march, period }
-import ./account { joined, signed_in }
-import ./approval { approve_as_it_is, march_ready, open_month, the_imam, withdraw_as_it_is }
+import ./approval
 import ./main { play }
-import ./people { invited }
-import ./worksheets { change_delay, figures_of, fill, put_period, set_time, staff_member }
-import ./visitors
 import ./months
+import ./people
+import ./scenes {
+  approve_as_it_is, change_delay, figures_of, fill, invited, joined, march_ready, open_month,
+  put_period, set_time, signed_in, staff_member, the_imam, withdraw_as_it_is,
+}
+import ./visitors
+import ./worksheets
 
 // This fails if a user can see or change what's another's, or use what's only for staff. It finds
 // each export by itself. What's meant for everyone is listed here.

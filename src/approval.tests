@@ -3,42 +3,15 @@ import tasks
 import test_tabs { css }
 import server/scenarios { TestClient, anonymous, wait }
 import ../share/samples { april, at, march, sharing, short_nights }
-import ./account { signed_in }
 import ./main { play }
 import ./months
-import ./people { invited }
-import ./worksheets { TimeEdit, change_delay, change_rule, fill, set_time, staff_member, type_in }
+import ./scenes {
+  approve_as_it_is, change_delay, change_rule, fill, invited, march_ready, open_month, published,
+  set_time, signed_in, staff_member, the_imam, type_in, withdraw_as_it_is, withdrawal,
+}
+import ./worksheets { TimeEdit }
 
 with scenarios
-
-pub fn the_imam() -> TestClient { invited("yusuf", :imam).0 }
-
-// A member of staff who has typed in the sample for March, and the imam.
-pub fn march_ready() -> (TestClient, TestClient) {
-  maryam = staff_member()
-  fill(maryam)
-  (maryam, the_imam())
-}
-
-pub fn open_month(viewer: TestClient, month: YearMonth = march) -> Seen<Proposal> {
-  Seen.of(viewer.send(Server.months.one(month)).proposal else panic("it isn't ready"))
-}
-
-pub fn published(viewer: TestClient, month: YearMonth = march) -> ByPrayer<List<Gathering>>? {
-  viewer.send(Server.months.one(month)).published?.timetable.gatherings
-}
-
-pub fn approve_as_it_is(imam: TestClient, month: YearMonth = march) {
-  imam.send(Server.approval.approve(month, open_month(imam, month)))
-}
-
-// The call that Withdraw would make from a page that's opened now.
-pub fn withdrawal(viewer: TestClient, month: YearMonth = march) -> ExportCall<()> {
-  edition = viewer.send(Server.months.one(month)).published?.edition else Edition {}
-  Server.approval.withdraw(month, Seen.of(edition))
-}
-
-pub fn withdraw_as_it_is(imam: TestClient) { imam.send(withdrawal(imam)) }
 
 test "what's published is what the imam opened, until he approves a change" {
   play(() => {

@@ -2,10 +2,11 @@
 import test_tabs { BrowserTab, css }
 import server/scenarios
 import ../share/samples { at, delays, period }
-import ./approval { approve_as_it_is, march_ready }
-import ./corrections { meet_on, publish_march }
 import ./main { play }
-import ./worksheets { change_delay, change_rule, figures_of, put_period, set_time, staff_member }
+import ./scenes {
+  approve_as_it_is, change_delay, change_rule, figures_of, march_ready, meet_on, publish_march,
+  put_period, set_time, staff_member,
+}
 
 with scenarios, test_tabs
 

@@ -5,10 +5,9 @@ import test_tabs { BrowserTab, css }
 import server/scenarios { TestClient, wait }
 import ../share/figures { Rule }
 import ../share/samples { delays, march, period }
-import ./account { signed_in }
-import ./approval { march_ready }
 import ./main { play }
-import ./worksheets { change_rule, figures_of, put_period }
+import ./scenes { change_rule, figures_of, march_ready, put_period, signed_in }
+import ./worksheets
 
 with scenarios, test_tabs
 

@@ -3,48 +3,19 @@ import calls { Edit }
 import test_tabs { css, open_tab }
 import server/scenarios { TestClient, anonymous, kill, start, wait }
 import ../share/figures { Figures }
-import ../share/prayers { Prayer }
-import ../share/runs
-import ../share/samples { at, march, steady }
+import ../share/samples { at, march }
 import ../share/timetable { Timetable }
-import ./account { signed_in }
-import ./approval { approve_as_it_is, open_month, the_imam, withdraw_as_it_is }
+import ./approval
 import ./main { play }
 import ./months
 import ./mosque
-import ./visitors
-import ./worksheets { change_delay, set_time, staff_member, type_in }
+import ./scenes {
+  approve_as_it_is, change_delay, meet_on, ninth_has_passed, open_month, publish_march,
+  published_runs, set_time, signed_in, visitors_march, wait_until, withdraw_as_it_is,
+}
+import ./worksheets
 
 with scenarios, test_tabs
-
-// Publishes a March whose days are all the same.
-pub fn publish_march(shortest_dhuhr_delay: Int = 15) {
-  maryam = staff_member()
-  type_in(maryam, steady())
-  change_delay(maryam, :dhuhr, shortest_dhuhr_delay, 60)
-  approve_as_it_is(the_imam())
-}
-
-pub fn wait_until(date: Int, minute: Int) {
-  wait(march.first_day().with_day(date).start_of_day() + 1m * minute - Clock.now())
-}
-
-// Waits until that time in March, when a member of staff and the imam sign in.
-pub fn meet_on(date: Int, minute: Int) -> (TestClient, TestClient) {
-  wait_until(date, minute)
-  (signed_in("maryam"), signed_in("yusuf"))
-}
-
-pub fn visitors_march() -> Timetable {
-  anonymous().send(Server.visitors.month(march)).timetable else panic("it isn't published")
-}
-
-pub fn published_runs(prayer: Prayer) -> List<Text> {
-  runs.of(visitors_march().gatherings.get(prayer))
-    .map(run => "{run.dates()} {run.gathering.text()}")
-}
-
-pub fn dhuhr_runs() -> List<Text> { published_runs(:dhuhr) }
 
 test "a correction in the morning starts that day, and visitors are told that it's new" {
   play(() => {
@@ -52,7 +23,7 @@ test "a correction in the morning starts that day, and visitors are told that it
     (maryam, imam) = meet_on(9, at(9, 0))
     change_delay(maryam, :dhuhr, 40, 60)
     approve_as_it_is(imam)
-    expect dhuhr_runs() == ["1–8 12:30", "9–31 13:00"]
+    expect published_runs(:dhuhr) == ["1–8 12:30", "9–31 13:00"]
     expect open_tab("/").texts(css(".outlook span")) == ["New today, was 12:30"]
   })
 }
@@ -63,7 +34,7 @@ test "a gathering isn't moved to a time that has passed" {
     (maryam, imam) = meet_on(9, at(12, 35))
     change_delay(maryam, :dhuhr, 15, 35)
     approve_as_it_is(imam)
-    expect dhuhr_runs() == ["1–8 13:00", "9–31 12:45"]
+    expect published_runs(:dhuhr) == ["1–8 13:00", "9–31 12:45"]
     expect open_tab("/").texts(css(".upcoming")) == ["Next gathering Dhuhr 12:45 in 10 min"]
   })
 }
@@ -74,7 +45,7 @@ test "a correction after the gathering starts tomorrow, and stays through the ne
     var (maryam, imam) = meet_on(9, at(14, 0))
     change_delay(maryam, :dhuhr, 40, 60)
     approve_as_it_is(imam)
-    expect dhuhr_runs() == ["1–9 12:30", "10–31 13:00"]
+    expect published_runs(:dhuhr) == ["1–9 12:30", "10–31 13:00"]
     tab = open_tab("/")
     expect tab.texts(css(".next-change"))
       == ["Next change: Wednesday 10 March, tomorrow Dhuhr moves from 12:30 to 13:00"]
@@ -86,7 +57,7 @@ test "a correction after the gathering starts tomorrow, and stays through the ne
     approve_as_it_is(imam)
     kill()
     start([])
-    expect dhuhr_runs() == ["1–9 12:30", "10–19 13:00", "20–31 12:30"]
+    expect published_runs(:dhuhr) == ["1–9 12:30", "10–19 13:00", "20–31 12:30"]
   })
 }
 
@@ -99,14 +70,14 @@ test "an approval is refused if a gathering that it would move has been held sin
     if each(true, false) {
       wait(119s)
       imam.send(Server.approval.approve(march, opened))
-      expect dhuhr_runs() == ["1–8 12:30", "9–31 13:00"]
+      expect published_runs(:dhuhr) == ["1–8 12:30", "9–31 13:00"]
     } else {
       wait_until(9, at(12, 31))
       expect imam.send(Server.approval.approve(march, opened)) fails e
         and e.code == "changed_elsewhere"
-      expect dhuhr_runs() == ["1–31 12:30"]
+      expect published_runs(:dhuhr) == ["1–31 12:30"]
       approve_as_it_is(imam)
-      expect dhuhr_runs() == ["1–9 12:30", "10–31 13:00"]
+      expect published_runs(:dhuhr) == ["1–9 12:30", "10–31 13:00"]
     }
   })
 }
@@ -148,11 +119,9 @@ test "the last held time lasts until the figures no longer allow it" {
     (maryam, imam) = meet_on(9, at(9, 0))
     for date in 20..=31 { set_time(maryam, date, :dhuhr, at(12, 20)) }
     approve_as_it_is(imam)
-    expect dhuhr_runs() == ["1–19 12:30", "20–31 12:45"]
+    expect published_runs(:dhuhr) == ["1–19 12:30", "20–31 12:45"]
   })
 }
-
-pub const too_late = "On 9 March, Dhuhr's window has no quarter hour that hasn't already passed. Change the figures, or wait until that gathering has been held as it's published."
 
 test "if a gathering has no quarter hour left, the month waits until it has been held" {
   play(() => {
@@ -162,11 +131,12 @@ test "if a gathering has no quarter hour left, the month waits until it has been
     opened = open_month(imam)
     wait_until(9, each(at(12, 35), at(13, 0)))
     expect imam.send(Server.months.one(march)).status is :unfinished
-    expect imam.send(Server.approval.approve(march, opened)) fails e and e.message == too_late
+    expect imam.send(Server.approval.approve(march, opened)) fails e
+      and e.message == ninth_has_passed
 
     wait_until(9, at(13, 1))
     approve_as_it_is(imam)
-    expect dhuhr_runs() == ["1–9 13:00", "10–31 12:30"]
+    expect published_runs(:dhuhr) == ["1–9 13:00", "10–31 12:30"]
   })
 }
 
@@ -177,7 +147,7 @@ test "a month that has been withdrawn is planned whole" {
     withdraw_as_it_is(imam)
     change_delay(maryam, :dhuhr, 40, 60)
     approve_as_it_is(imam)
-    expect dhuhr_runs() == ["1–31 13:00"]
+    expect published_runs(:dhuhr) == ["1–31 13:00"]
   })
 }
 
@@ -190,7 +160,7 @@ test "what has been held goes by the time zone that's set at the time" {
     _ = admin.send(Server.mosque.update(Edit.of(was, mosque.Details { ..was, zone: "Asia/Dhaka" })))
     change_delay(maryam, :dhuhr, 40, 60)
     approve_as_it_is(imam)
-    expect dhuhr_runs() == ["1–9 12:30", "10–31 13:00"]
+    expect published_runs(:dhuhr) == ["1–9 12:30", "10–31 13:00"]
   })
 }
 

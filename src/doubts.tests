@@ -5,10 +5,11 @@ import server/scenarios { TestClient, wait }
 import ../share/figures { Figures }
 import ../share/prayers { daily_marks }
 import ../share/samples { at, sample, steady }
-import ./approval { approve_as_it_is, the_imam }
 import ./main { play }
-import ./skipped { set_zone }
-import ./worksheets { TimeEdit, figures_of, staff_member, type_in }
+import ./scenes {
+  approve_as_it_is, doubts_in, figures_of, set_zone, staff_member, the_imam, type_in,
+}
+import ./worksheets { TimeEdit }
 
 with scenarios, test_tabs
 
@@ -19,11 +20,6 @@ fn moved(take figures: Figures, first: Int, last: Int, minutes: Int) -> Figures 
   }
 
   figures
-}
-
-pub fn doubts_in(tab: BrowserTab) -> List<Text> {
-  if tab.count(css(".doubts details:not([open])")) > 0 { tab.click(css(".doubts summary")) }
-  tab.texts(css(".doubts li"))
 }
 
 // Staff and the imam are told just this, and he can approve the month all the same.

@@ -1,37 +1,15 @@
 // Scenes in which a prayer follows its start for the whole month. samples.tests has the figures.
 import test_tabs { css, open_tab }
 import server/scenarios { kill, start }
-import ../share/clock
-import ../share/prayers { Prayer }
 import ../share/samples { april, at, march }
-import ./approval { approve_as_it_is, march_ready, open_month }
-import ./corrections { meet_on, publish_march, published_runs, visitors_march, wait_until }
+import ./approval
 import ./main { play }
-import ./worksheets { change_delay, change_rule, figures_of, set_time }
+import ./scenes {
+  approve_as_it_is, change_delay, change_rule, figures_of, following_key, march_ready, marked_days,
+  meet_on, open_month, publish_march, published_runs, published_times, set_time, wait_until,
+}
 
 with scenarios, test_tabs
-
-// What visitors' timetable gives on those dates in March.
-pub fn published_times(prayer: Prayer, dates: [Int]) -> List<Text> {
-  month = visitors_march()
-  dates.map(date => clock.text(month.time_of(prayer, date - 1) else panic("no such day")))
-}
-
-// The tab is closed, or it would keep refreshing through the days that a scene waits.
-fn on_timetable(target: Str) -> List<Text> {
-  tab = open_tab("/timetable/2027-03")
-  texts = tab.texts(target)
-  tab.close()
-  texts
-}
-
-// What the timetable's page says of the prayers that follow.
-pub fn following_key() -> List<Text> { on_timetable(css(".following-key span:not(.muted)")) }
-
-// The days on which the timetable's page marks that prayer.
-pub fn marked_days(prayer: Prayer) -> List<Text> {
-  on_timetable(css("tr:has(> :nth-last-child({6 - Int(prayer.start)}) mark) .date"))
-}
 
 test "staff make Maghrib follow by 5, which has no changes, and the next month inherits that" {
   play(() => {

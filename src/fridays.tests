@@ -5,12 +5,13 @@ import server/scenarios { TestClient, kill, start }
 import ../share/clock
 import ../share/figures { Figures }
 import ../share/samples { april, at, delays, march, march_fridays, period, sample, sample_day }
-import ./approval { approve_as_it_is, march_ready, open_month }
-import ./corrections { meet_on, visitors_march, wait_until }
-import ./following { following_key, marked_days }
+import ./approval
 import ./main { play }
-import ./worksheets { change_rule, fill, put_period, set_jumuah, type_in }
 import ./months
+import ./scenes {
+  approve_as_it_is, change_rule, fill, following_key, march_ready, marked_days, meet_on, open_month,
+  put_period, set_jumuah, type_in, visitors_march, wait_until,
+}
 
 with scenarios, test_tabs
 

@@ -2,11 +2,12 @@ import calls { Edit }
 import test_tabs { css, open_tab }
 import server/scenarios { wait }
 import ../share/samples { april, at, march }
-import ./account { sign_in_by_form, signed_in }
-import ./approval { approve_as_it_is, march_ready }
 import ./main { play }
-import ./people { invited }
-import ./worksheets { TimeEdit, change_delay, fill, staff_member }
+import ./scenes {
+  approve_as_it_is, change_delay, fill, invited, march_ready, sign_in_by_form, signed_in,
+  staff_member,
+}
+import ./worksheets { TimeEdit }
 
 with scenarios, test_tabs
 

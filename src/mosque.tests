@@ -1,9 +1,8 @@
 import test_tabs { css, open_tab }
 import server/scenarios
-import ./account { signed_in }
 import ./main { play }
-import ./people { invited }
 import ./roles { Role }
+import ./scenes { invited, signed_in }
 
 with scenarios
 

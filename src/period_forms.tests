@@ -3,10 +3,9 @@ import calls { Edit, Seen }
 import test_tabs { BrowserTab, css }
 import server/scenarios { wait }
 import ../share/samples { delays, march, period }
-import ./account { signed_in }
-import ./approval { approve_as_it_is, march_ready }
 import ./main { play }
-import ./worksheets { figures_of, put_period }
+import ./scenes { approve_as_it_is, figures_of, march_ready, put_period, signed_in }
+import ./worksheets
 
 with scenarios, test_tabs
 

@@ -3,14 +3,16 @@ import calls { Edit, Seen }
 import tasks
 import test_tabs { css, open_tab }
 import server/scenarios { kill, start }
-import ../share/figures { Figures, Period }
+import ../share/figures { Figures }
 import ../share/samples { april, at, delays, march, period, sample, sample_day }
-import ./account { signed_in }
-import ./approval { approve_as_it_is, march_ready, open_month, published }
-import ./corrections { meet_on, published_runs, wait_until }
-import ./following { following_key, marked_days, published_times }
+import ./approval
 import ./main { play }
-import ./worksheets { change_rule, figures_of, put_period, staff_member, type_in }
+import ./scenes {
+  approve_as_it_is, change_rule, figures_of, following_key, march_ready, marked_days, meet_on,
+  open_month, published, published_runs, published_times, put_period, signed_in, staff_member,
+  type_in, wait_until,
+}
+import ./worksheets
 
 with scenarios, test_tabs
 

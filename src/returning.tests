@@ -3,9 +3,8 @@ import test_tabs { BrowserTab, css }
 import server/scenarios { TestClient, wait }
 import ../share/clock
 import ../share/samples { at, sharing }
-import ./approval { march_ready, published }
 import ./main { play }
-import ./worksheets { change_delay }
+import ./scenes { change_delay, march_ready, published }
 
 with scenarios, test_tabs
 

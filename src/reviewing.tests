@@ -2,11 +2,11 @@
 import test_tabs { BrowserTab, css }
 import server/scenarios { becomes_true, wait }
 import ../share/samples { april, at, sharing }
-import ./account { signed_in }
-import ./approval { approve_as_it_is, march_ready, published }
-import ./corrections { dhuhr_runs, meet_on, publish_march, too_late, wait_until }
 import ./main { play }
-import ./worksheets { change_delay, figures_of, fill, set_time }
+import ./scenes {
+  approve_as_it_is, change_delay, figures_of, fill, march_ready, meet_on, ninth_has_passed,
+  publish_march, published, published_runs, set_time, signed_in, wait_until,
+}
 
 with scenarios, test_tabs
 
@@ -68,7 +68,7 @@ test "a change that's undone while he's reading still has to be seen" {
 
     tab.click("I've seen the changes")
     approve_by_page(tab)
-    expect dhuhr_runs() == ["1–31 12:30"]
+    expect published_runs(:dhuhr) == ["1–31 12:30"]
   })
 }
 
@@ -179,7 +179,7 @@ test "if a gathering is held while he's being asked to confirm, he has to look a
 
     tab.click("I've seen the changes")
     approve_by_page(tab)
-    expect dhuhr_runs() == ["1–9 12:30", "10–31 13:00"]
+    expect published_runs(:dhuhr) == ["1–9 12:30", "10–31 13:00"]
     expect tab.is_visible(
       "1 change in the month, the fewest that these delays and the gatherings already held allow."
     )
@@ -194,7 +194,8 @@ test "staff and the imam are told when a gathering has no quarter hour left, unt
     change_delay(maryam, :dhuhr, 15, 25)
     (office, study) = (maryam.open_tab(march_address), imam.open_tab(march_address))
     for tab in [copy office, copy study] {
-      expect status_in(tab) == "In progress" and tab.texts(css(".obstacles li")) == [too_late]
+      expect status_in(tab) == "In progress"
+        and tab.texts(css(".obstacles li")) == [ninth_has_passed]
       expect tab.count(css(".blocked")) == 1
     }
 

@@ -8,21 +8,14 @@ import ../share/clock
 import ../share/prayers { Prayer }
 import ../share/samples { at, delays, march, sharing, steady }
 import ../share/timetable { Precedent }
-import ./account { signed_in }
-import ./approval { approve_as_it_is, published, the_imam }
-import ./doubts { doubts_in }
 import ./main { play }
 import ./months
-import ./mosque
-import ./worksheets { change_delay, change_rule, staff_member, type_in }
+import ./scenes {
+  approve_as_it_is, change_delay, change_rule, doubts_in, published, set_zone, staff_member,
+  the_imam, type_in,
+}
 
 with scenarios, test_tabs
-
-pub fn set_zone(zone: Str) {
-  admin = signed_in("admin")
-  was = admin.send(Server.mosque.details())
-  _ = admin.send(Server.mosque.update(Edit.of(was, mosque.Details { ..was, zone })))
-}
 
 fn warnings_for(viewer: TestClient) -> List<Text> {
   doubts_in(viewer.open_tab("/months/2027-03?tab=runs"))

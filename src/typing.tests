@@ -5,12 +5,13 @@ import ../share/clock
 import ../share/figures { Day }
 import ../share/prayers { Mark, daily_marks }
 import ../share/samples { at, march, march_fridays, sample, with_jumuah }
-import ./account { signed_in }
-import ./corrections { meet_on, publish_march }
 import ./main { play }
 import ./months
-import ./people { invited }
-import ./worksheets { figures_of, fill, set_jumuah, set_time, staff_member, type_in }
+import ./people
+import ./scenes {
+  figures_of, fill, invited, meet_on, publish_march, set_jumuah, set_time, signed_in, staff_member,
+  type_in,
+}
 
 with scenarios, test_tabs
 

@@ -2,10 +2,8 @@
 import test_tabs { css }
 import server/scenarios { wait }
 import ../share/samples { at, delays }
-import ./account { signed_in }
-import ./approval { march_ready }
 import ./main { play }
-import ./worksheets { change_delay, figures_of, set_time }
+import ./scenes { change_delay, figures_of, march_ready, set_time, signed_in }
 
 with scenarios, test_tabs
 

@@ -3,9 +3,12 @@ import calls { Edit }
 import test_tabs { css, open_tab }
 import server/scenarios { becomes_true, kill, start, wait }
 import ../share/samples { april, at, march, sample }
-import ./approval { approve_as_it_is, march_ready, the_imam, withdraw_as_it_is }
 import ./main { play }
-import ./worksheets { change_delay, fill, staff_member, type_in }
+import ./scenes {
+  approve_as_it_is, change_delay, fill, march_ready, staff_member, the_imam, type_in,
+  withdraw_as_it_is,
+}
+import ./worksheets
 
 with scenarios, test_tabs
 

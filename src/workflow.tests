@@ -3,13 +3,14 @@ import calls { ExportCall, Seen }
 import server/scenarios { TestClient, anonymous, kill, start, wait }
 import ../share/figures { Figures }
 import ../share/samples { april, at, march, sample }
-import ./account { signed_in }
-import ./approval { Proposal, march_ready, open_month, withdrawal }
-import ./corrections { meet_on }
+import ./approval { Proposal }
 import ./main { play }
 import ./months
+import ./scenes {
+  figures_of, fill, march_ready, meet_on, open_month, signed_in, type_in, withdrawal,
+}
 import ./visitors
-import ./worksheets { TimeEdit, figures_of, fill }
+import ./worksheets { TimeEdit }
 
 with scenarios
 

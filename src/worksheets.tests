@@ -1,59 +1,14 @@
 import tasks
 import server/scenarios { TestClient, anonymous, kill, start, wait }
-import ../share/prayers { daily_marks }
 import ../share/samples { april, at, delays, march, period, sample }
-import ./account { signed_in }
 import ./main { play }
 import ./mosque
-import ./people { invited }
-import ./months
+import ./scenes {
+  change_delay, figures_of, fill, invited, put_period, set_jumuah, set_time, signed_in,
+  staff_member,
+}
 
 with scenarios
-
-pub fn staff_member(name: Str = "maryam") -> TestClient { invited(name, :staff).0 }
-
-pub fn figures_of(viewer: TestClient, month: YearMonth = march) -> Figures {
-  copy viewer.send(Server.months.one(month)).figures
-}
-
-// Types in the whole of the sample month.
-pub fn fill(staff: TestClient, month: YearMonth = march) { type_in(staff, sample(month)) }
-
-// Types the earliest times into a month that's blank.
-pub fn type_in(staff: TestClient, typed: Figures) {
-  var edits = List<TimeEdit>()
-  for day, times in typed.days {
-    for mark in daily_marks {
-      edits.push(TimeEdit { day, mark, was: none, now: times.get(mark) })
-    }
-  }
-
-  staff.send(Server.worksheets.set_times(typed.month, edits))
-}
-
-// Sets one time in March, whatever it was.
-pub fn set_time(staff: TestClient, date: Int, mark: Mark, now: Minute?) {
-  was = figures_of(staff).days[date - 1].get(mark)
-  staff.send(Server.worksheets.set_times(march, [TimeEdit { day: date - 1, mark, was, now }]))
-}
-
-// Gives those Fridays in March this Jumu'ah time, or clears theirs.
-pub fn set_jumuah(staff: TestClient, dates: [Int], time: Minute?) {
-  for date in dates { set_time(staff, date, :jumuah, time) }
-}
-
-pub fn change_delay(staff: TestClient, prayer: Prayer, shortest: Int, longest: Int) {
-  change_rule(staff, prayer, delays(shortest, longest))
-}
-
-pub fn change_rule(staff: TestClient, prayer: Prayer, rule: Rule) {
-  change = Edit.of(figures_of(staff).rules.get(prayer), rule)
-  _ = staff.send(Server.worksheets.set_rule(march, prayer, change))
-}
-
-pub fn put_period(staff: TestClient, prayer: Prayer, added: Period, month: YearMonth = march) {
-  staff.send(Server.worksheets.add_period(month, prayer, added))
-}
 
 fn first_fajr(now: Minute, day: Int = 0) -> TimeEdit {
   TimeEdit { day, mark: :fajr, was: none, now }
