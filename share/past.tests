@@ -1,6 +1,5 @@
 import ./prayers
-import ./runs
-import ./samples { at, delays, no_precedents, period, sample, short_nights, steady }
+import ./samples { at, delays, no_precedents, period, runs_in_words, sample, short_nights, steady }
 import ./timetable { Precedent, Timetable }
 
 // A timetable as it's published, and what was over when it was approved.
@@ -23,8 +22,7 @@ pub fn Approved.corrected(self, typed: Figures, date: Int, minute: Int) -> Appro
 }
 
 fn runs_of(month: Approved?, prayer: Prayer) -> List<Text> {
-  runs.of(month?.timetable.gatherings.get(prayer) else [])
-    .map(run => "{run.dates()} {run.gathering.text()}")
+  runs_in_words(month?.timetable.gatherings.get(prayer) else [])
 }
 
 pub fn with_dhuhr_delay(shortest: Int, longest: Int) -> Figures {

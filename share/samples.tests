@@ -4,6 +4,7 @@ import ./clock { Minute }
 import ./figures { Day, Delay, Figures, Period, Rule }
 import ./gathering { Gathering }
 import ./prayers
+import ./runs
 import ./timetable { Precedent }
 
 pub const march = YearMonth { year: 2027, month: 3 }
@@ -20,9 +21,16 @@ pub fn period(first: Int, last: Int, rule: Rule) -> Period {
   Period { first_day: first - 1, last_day: last - 1, rule }
 }
 
+pub const ramadan = period(1, 9, :follows(10))
+
 // So many days in a row that share this time.
 pub fn sharing(days: Int, time: Int) -> List<Gathering> {
   List.filled(days, Gathering.shared(time))
+}
+
+// As in ["1–16 05:15", "17–31 04:45"].
+pub fn runs_in_words(gatherings: [Gathering]) -> List<Text> {
+  runs.of(gatherings).map(run => "{run.dates()} {run.gathering.text()}")
 }
 
 // With the usual delays, the gatherings are as follows, by date.
@@ -46,6 +54,11 @@ pub fn sample_day(day: Int) -> Day {
 pub fn sample(month: YearMonth = march) -> Figures {
   empty = figures.blank(month, figures.usual_rules)
   Figures { ..empty, days: List.filled_by(empty.days.size, sample_day) }
+}
+
+// April, going on from where the sample for March ends.
+pub fn drifted_april() -> Figures {
+  Figures { ..sample(april), days: List.filled_by(30, day => sample_day(31 + day)) }
 }
 
 pub const march_fridays: List<Int> = [5, 12, 19, 26]

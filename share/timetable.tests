@@ -1,6 +1,5 @@
 import ./prayers
-import ./runs
-import ./samples { at, delays, no_precedents, period, sample, sharing, short_nights }
+import ./samples { at, delays, no_precedents, period, runs_in_words, sample, sharing, short_nights }
 
 fn repeated(parts: [(Int, Int)]) -> List<Gathering> {
   parts.flat_map(((days, time)) => sharing(days, time))
@@ -115,8 +114,7 @@ fn runs_with(
   added: figures.Period,
   precedent: Precedent = Precedent {},
 ) -> List<Text> {
-  chosen = plan_prayer(sample().with_period(prayer, added), prayer, precedent) else []
-  runs.of(chosen).map(run => "{run.dates()} {run.gathering.text()}")
+  runs_in_words(plan_prayer(sample().with_period(prayer, added), prayer, precedent) else [])
 }
 
 test "a period's edge is a change only if no quarter hour suits both sides" {

@@ -8,10 +8,9 @@ import ../share/timetable { Timetable }
 import ./approval
 import ./main { play }
 import ./months
-import ./mosque
 import ./scenes {
   approve_as_it_is, change_delay, meet_on, ninth_has_passed, open_month, publish_march,
-  published_runs, set_time, signed_in, visitors_march, wait_until, withdraw_as_it_is,
+  published_runs, set_time, set_zone, visitors_march, wait_until, withdraw_as_it_is,
 }
 import ./worksheets
 
@@ -155,9 +154,7 @@ test "what has been held goes by the time zone that's set at the time" {
   play(() => {
     publish_march()
     (maryam, imam) = meet_on(9, at(9, 0))
-    admin = signed_in("admin")
-    was = admin.send(Server.mosque.details())
-    _ = admin.send(Server.mosque.update(Edit.of(was, mosque.Details { ..was, zone: "Asia/Dhaka" })))
+    set_zone("Asia/Dhaka")
     change_delay(maryam, :dhuhr, 40, 60)
     approve_as_it_is(imam)
     expect published_runs(:dhuhr) == ["1–9 12:30", "10–31 13:00"]

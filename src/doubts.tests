@@ -9,7 +9,6 @@ import ./main { play }
 import ./scenes {
   approve_as_it_is, doubts_in, figures_of, set_zone, staff_member, the_imam, type_in,
 }
-import ./worksheets { TimeEdit }
 
 with scenarios, test_tabs
 
@@ -109,7 +108,7 @@ test "in any zone, a day is pointed out just when it's over 7 minutes from where
     tab = maryam.open_tab("/months/{month}?tab=times")
     for first_wrong in [1, 2, date] {
       for error in [-60, -8, -7, 0, 7, 8, 60] {
-        retype(maryam, moved(right, first_wrong, last, error))
+        type_in(maryam, moved(right, first_wrong, last, error), over: figures_of(maryam, month))
         wait(3s)
         count = if first_wrong > 1 and error.abs() > 7 { 5 } else { 0 }
         doubts = doubts_in(tab)
@@ -119,16 +118,4 @@ test "in any zone, a day is pointed out just when it's over 7 minutes from where
       }
     }
   })
-}
-
-fn retype(staff: TestClient, typed: Figures) {
-  saved = figures_of(staff, typed.month)
-  var edits = List<TimeEdit>()
-  for day, times in typed.days {
-    for mark in daily_marks {
-      edits.push(TimeEdit { day, mark, was: saved.days[day].get(mark), now: times.get(mark) })
-    }
-  }
-
-  staff.send(Server.worksheets.set_times(typed.month, edits))
 }

@@ -3,8 +3,7 @@ import test_tabs { BrowserTab, css, open_tab }
 import time { YearMonth }
 import server/scenarios { TestClient, kill, start }
 import ../share/clock
-import ../share/figures { Figures }
-import ../share/samples { april, at, delays, march, march_fridays, period, sample, sample_day }
+import ../share/samples { april, at, delays, drifted_april, march, march_fridays, period }
 import ./approval
 import ./main { play }
 import ./months
@@ -146,10 +145,6 @@ test "on the other six days, today's page gives the coming Friday's Jumu'ah, if 
     (twelfth, last) = ("Jumu'ah Friday 12 March at 13:20", "Jumu'ah Friday 26 March at 13:45")
     expect coming == [twelfth, twelfth, "", "", "", last]
   })
-}
-
-fn drifted_april() -> Figures {
-  Figures { ..sample(april), days: List.filled_by(30, day => sample_day(31 + day)) }
 }
 
 test "next month's first Jumu'ah is given once that month is approved, even if this one isn't" {

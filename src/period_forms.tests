@@ -2,7 +2,7 @@
 import calls { Edit, Seen }
 import test_tabs { BrowserTab, css }
 import server/scenarios { wait }
-import ../share/samples { delays, march, period }
+import ../share/samples { delays, march, period, ramadan }
 import ./main { play }
 import ./scenes { approve_as_it_is, figures_of, march_ready, put_period, signed_in }
 import ./worksheets
@@ -10,7 +10,6 @@ import ./worksheets
 with scenarios, test_tabs
 
 const runs_address = "/months/2027-03?tab=runs"
-const ramadan = period(1, 9, :follows(10))
 
 fn fajr_runs(tab: BrowserTab) -> List<Text> { tab.texts(css("#prayer-fajr .runs li")) }
 

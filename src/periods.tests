@@ -3,8 +3,7 @@ import calls { Edit, Seen }
 import tasks
 import test_tabs { css, open_tab }
 import server/scenarios { kill, start }
-import ../share/figures { Figures }
-import ../share/samples { april, at, delays, march, period, sample, sample_day }
+import ../share/samples { april, at, delays, drifted_april, march, period, ramadan, sample }
 import ./approval
 import ./main { play }
 import ./scenes {
@@ -15,8 +14,6 @@ import ./scenes {
 import ./worksheets
 
 with scenarios, test_tabs
-
-const ramadan = period(1, 9, :follows(10))
 
 test "Fajr follows through Ramadan, and visitors are told when it goes back to a fixed time" {
   play(() => {
@@ -203,11 +200,7 @@ test "a new month inherits the rules but no periods, and the next change looks i
     (maryam, imam) = march_ready()
     change_rule(maryam, :maghrib, :follows(5))
     put_period(maryam, :fajr, period(25, 31, :follows(10)))
-    type_in(maryam, Figures {
-      ..sample(april),
-      days: List.filled_by(30, day => sample_day(31 + day)),
-    })
-
+    type_in(maryam, drifted_april())
     begun = figures_of(maryam, april)
     expect begun.rules == figures_of(maryam).rules and begun.periods == sample(april).periods
 

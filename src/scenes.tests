@@ -16,8 +16,7 @@ import ../share/figures { Figures, Period, Rule }
 import ../share/gathering { Gathering }
 import ../share/joining { anyone_may_join }
 import ../share/prayers { ByPrayer, Mark, Prayer, daily_marks }
-import ../share/runs
-import ../share/samples { delays, march, sample, steady }
+import ../share/samples { delays, march, runs_in_words, sample, steady }
 import ../share/timetable { Timetable }
 import ./account
 import ./approval { Edition, Proposal }
@@ -118,12 +117,12 @@ pub fn figures_of(viewer: TestClient, month: YearMonth = march) -> Figures {
 // Types in the whole of the sample month.
 pub fn fill(staff: TestClient, month: YearMonth = march) { type_in(staff, sample(month)) }
 
-// Types the earliest times into a month that's blank.
-pub fn type_in(staff: TestClient, typed: Figures) {
+// Types a month's earliest times. If the month isn't blank, `over` has what it holds.
+pub fn type_in(staff: TestClient, typed: Figures, over: Figures? = none) {
   var edits = List<TimeEdit>()
   for day, times in typed.days {
     for mark in daily_marks {
-      edits.push(TimeEdit { day, mark, was: none, now: times.get(mark) })
+      edits.push(TimeEdit { day, mark, was: over?.days[day].get(mark), now: times.get(mark) })
     }
   }
 
@@ -186,8 +185,7 @@ pub fn visitors_march() -> Timetable {
 }
 
 pub fn published_runs(prayer: Prayer) -> List<Text> {
-  runs.of(visitors_march().gatherings.get(prayer))
-    .map(run => "{run.dates()} {run.gathering.text()}")
+  runs_in_words(visitors_march().gatherings.get(prayer))
 }
 
 // What visitors' timetable gives on those dates in March.

@@ -1,10 +1,9 @@
 import tasks
 import server/scenarios { TestClient, anonymous, kill, start, wait }
-import ../share/samples { april, at, delays, march, period, sample }
+import ../share/samples { april, at, delays, march, period, ramadan, sample }
 import ./main { play }
-import ./mosque
 import ./scenes {
-  change_delay, figures_of, fill, invited, put_period, set_jumuah, set_time, signed_in,
+  change_delay, figures_of, fill, invited, put_period, set_jumuah, set_time, set_zone, signed_in,
   staff_member,
 }
 
@@ -157,9 +156,7 @@ test "one bad cell stops the whole of a save" {
 
 test "a month ends at midnight by the mosque's clock" {
   play(() => {
-    admin = signed_in("admin")
-    was = admin.send(Server.mosque.details())
-    _ = admin.send(Server.mosque.update(Edit.of(was, mosque.Details { ..was, zone: "Asia/Dhaka" })))
+    set_zone("Asia/Dhaka")
 
     // It's 15:00 on 1 March in Dhaka, so this is two minutes before April.
     wait(24h * 30 + 8h + 58m)
@@ -175,7 +172,6 @@ test "nobody but staff can change the figures, and outsiders can't see them" {
   play(() => {
     (imam, member) = (invited("yusuf", :imam).0, invited("omar").0)
     delay = Edit.of(figures.usual_rules.asr, delays(0, 20))
-    ramadan = period(1, 9, :follows(10))
     put_period(staff_member(), :fajr, ramadan)
     for person in [imam, copy member, anonymous()] {
       replies = [
