@@ -1,4 +1,4 @@
-import calls { Edit, ExportCall }
+import calls { Edit }
 import tasks
 import test_tabs { css }
 import server/scenarios { TestClient, anonymous, wait }
@@ -6,8 +6,9 @@ import ../share/samples { april, at, march, sharing, short_nights }
 import ./main { play }
 import ./months
 import ./scenes {
-  approve_as_it_is, change_delay, change_rule, fill, invited, march_ready, open_month, published,
-  set_time, signed_in, staff_member, the_imam, type_in, withdraw_as_it_is, withdrawal,
+  approve_as_it_is, change_delay, change_rule, fill, invited, march_address, march_ready,
+  open_month, published, set_time, signed_in, staff_member, status_in, the_imam, type_in,
+  withdraw_as_it_is, withdrawal,
 }
 import ./worksheets { TimeEdit }
 
@@ -247,8 +248,8 @@ test "staff are told why a month clashes with its neighbour, and it doesn't wait
   play(() => {
     (maryam, imam) = meet_at(at(1, 15))
     approve_as_it_is(imam, april)
-    tab = maryam.open_tab("/months/2027-03")
-    expect tab.texts(css(".standing .badge")) == ["In progress"]
+    tab = maryam.open_tab(march_address)
+    expect status_in(tab) == "In progress"
     expect tab.has_text(css(".obstacles"), "Isha on 31 March would gather at 01:15")
   })
 }

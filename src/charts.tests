@@ -4,17 +4,11 @@ import server/scenarios
 import ../share/samples { at, delays, period }
 import ./main { play }
 import ./scenes {
-  approve_as_it_is, change_delay, change_rule, figures_of, march_ready, meet_on, publish_march,
-  put_period, set_time, staff_member,
+  approve_as_it_is, change_delay, change_rule, charted_runs, figures_of, march_address, march_ready,
+  meet_on, publish_march, put_period, runs_address, set_time, staff_member,
 }
 
 with scenarios, test_tabs
-
-const runs_address = "/months/2027-03?tab=runs"
-
-fn runs_of(tab: BrowserTab, prayer: Literal) -> List<Text> {
-  tab.texts(css("#prayer-{prayer} .runs li"))
-}
 
 fn number(tab: BrowserTab, target: Str, attribute: Str) -> F64 {
   text = tab.attribute(target, attribute) else panic("it has no {attribute}")
@@ -25,12 +19,12 @@ fn is_near(a: F64, b: F64) -> Bool { (a - b).abs() < 0.01 }
 
 test "each prayer lists its runs and counts its changes" {
   play(() => {
-    tab = march_ready().0.open_tab("/months/2027-03")
-    expect runs_of(tab, "fajr") == ["1–16 05:15", "17–31 04:45"]
-    expect runs_of(tab, "dhuhr") == ["1–31 12:30"]
-    expect runs_of(tab, "asr") == ["1–26 16:00", "27–31 16:30"]
-    expect runs_of(tab, "maghrib") == ["1–13 18:00", "14–28 18:15", "29–31 18:30"]
-    expect runs_of(tab, "isha") == ["1–31 20:00"]
+    tab = march_ready().0.open_tab(march_address)
+    expect charted_runs(tab, :fajr) == ["1–16 05:15", "17–31 04:45"]
+    expect charted_runs(tab, :dhuhr) == ["1–31 12:30"]
+    expect charted_runs(tab, :asr) == ["1–26 16:00", "27–31 16:30"]
+    expect charted_runs(tab, :maghrib) == ["1–13 18:00", "14–28 18:15", "29–31 18:30"]
+    expect charted_runs(tab, :isha) == ["1–31 20:00"]
     expect tab.texts(css(".prayer-card .badge"))
       == ["1 change", "No changes", "1 change", "2 changes", "No changes"]
   })
@@ -66,7 +60,7 @@ test "a suggested delay can be tried before it's saved" {
     expect tab.texts(css("#prayer-asr .saving"))
       == ["For the month's rule, a longest delay of 55 minutes would mean no changes."]
     tab.type("Asr's longest delay", "55")
-    expect runs_of(tab, "asr") == ["1–31 16:15"] and tab.is_visible("Not saved")
+    expect charted_runs(tab, :asr) == ["1–31 16:15"] and tab.is_visible("Not saved")
     expect figures_of(maryam).rules.asr == delays(15, 50)
 
     tab.click("Save Asr's rule")
@@ -103,7 +97,7 @@ test "days with no quarter hour are marked, and a missing time is counted" {
       "For the month's rule, a longest delay of 19 minutes would be enough.",
     )
     expect tab.has_text(css("#prayer-fajr"), "1 to go.")
-    expect runs_of(tab, "maghrib").is_empty() and runs_of(tab, "fajr").is_empty()
+    expect charted_runs(tab, :maghrib).is_empty() and charted_runs(tab, :fajr).is_empty()
   })
 }
 
@@ -183,7 +177,7 @@ test "held gatherings are charted apart, in the windows that they were approved 
     tab = maryam.open_tab(runs_address)
     tab.type("Dhuhr's shortest delay", "15")
     tab.type("Dhuhr's longest delay", "25")
-    expect runs_of(tab, "dhuhr") == ["1–9 12:30", "10–19 13:00", "20–31 12:30"]
+    expect charted_runs(tab, :dhuhr) == ["1–9 12:30", "10–19 13:00", "20–31 12:30"]
     expect [3, 19, 20].map(
       date => tab.attribute(css("#prayer-dhuhr g:nth-of-type({date})"), "data-tip") else ""
     )
@@ -206,7 +200,7 @@ test "held gatherings are charted apart, in the windows that they were approved 
       < on_21st
 
     tab.type("Dhuhr's longest delay", "16")
-    expect runs_of(tab, "dhuhr").is_empty() and tab.count(css("#prayer-dhuhr .blocked")) == 12
+    expect charted_runs(tab, :dhuhr).is_empty() and tab.count(css("#prayer-dhuhr .blocked")) == 12
     expect tab.texts(css("#prayer-dhuhr .run-label")) == ["12:30", "13:00"]
   })
 }
@@ -287,7 +281,7 @@ test "the page tells following by no minutes from sharing, as the server does" {
     change_delay(maryam, :dhuhr, 0, 30)
     put_period(maryam, :dhuhr, period(3, 4, :follows(0)))
     tab = maryam.open_tab(runs_address)
-    expect runs_of(tab, "dhuhr") == ["1–2 12:15", "3–4 0 minutes after it begins", "5–31 12:15"]
+    expect charted_runs(tab, :dhuhr) == ["1–2 12:15", "3–4 0 minutes after it begins", "5–31 12:15"]
     expect tab.count(css(".bead")) == 2
     expect tab.is_visible("6 changes in the month, the fewest that these delays allow.")
   })

@@ -6,12 +6,10 @@ import server/scenarios { TestClient, wait }
 import ../share/figures { Rule }
 import ../share/samples { delays, march, period }
 import ./main { play }
-import ./scenes { change_rule, figures_of, march_ready, put_period, signed_in }
+import ./scenes { change_rule, figures_of, march_ready, put_period, runs_address, signed_in }
 import ./worksheets
 
 with scenarios, test_tabs
-
-const runs_address = "/months/2027-03?tab=runs"
 
 test "a colleague's rule is shown before it can be replaced" {
   play(() => {

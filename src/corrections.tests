@@ -1,7 +1,7 @@
 // Scenes in which a published month is corrected after it has begun.
 import calls { Edit }
 import test_tabs { css, open_tab }
-import server/scenarios { TestClient, anonymous, kill, start, wait }
+import server/scenarios { kill, start, wait }
 import ../share/figures { Figures }
 import ../share/samples { at, march }
 import ../share/timetable { Timetable }

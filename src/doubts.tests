@@ -1,13 +1,14 @@
 // Scenes in which times that may be wrong are pointed out. samples.tests has the figures.
-import test_tabs { BrowserTab, css }
+import test_tabs { css }
 import time { YearMonth }
-import server/scenarios { TestClient, wait }
+import server/scenarios { wait }
 import ../share/figures { Figures }
 import ../share/prayers { daily_marks }
 import ../share/samples { at, sample, steady }
 import ./main { play }
 import ./scenes {
-  approve_as_it_is, doubts_in, figures_of, set_zone, staff_member, the_imam, type_in,
+  approve_as_it_is, doubts_in, figures_of, march_address, set_zone, staff_member, status_in,
+  the_imam, type_in,
 }
 
 with scenarios, test_tabs
@@ -25,9 +26,7 @@ fn moved(take figures: Figures, first: Int, last: Int, minutes: Int) -> Figures 
 fn expect_doubts(typed: Figures, expected: [Text]) {
   (maryam, imam) = (staff_member(), the_imam())
   type_in(maryam, typed)
-  for person in [maryam, copy imam] {
-    expect doubts_in(person.open_tab("/months/2027-03")) == expected
-  }
+  for person in [maryam, copy imam] { expect doubts_in(person.open_tab(march_address)) == expected }
 
   approve_as_it_is(imam)
 }
@@ -82,7 +81,7 @@ test "a time that moves by only half as much as the clocks go back is pointed ou
     expect doubts_in(tab) == [
       "Dhuhr on 31 October is 30 minutes earlier than the day before, though the clocks go back 60 minutes.",
     ]
-    expect tab.texts(css(".standing .badge")) == ["Waiting for the imam"]
+    expect status_in(tab) == "Waiting for the imam"
   })
 }
 

@@ -5,8 +5,9 @@ import ../share/samples { april, at, march }
 import ./approval
 import ./main { play }
 import ./scenes {
-  approve_as_it_is, change_delay, change_rule, figures_of, following_key, march_ready, marked_days,
-  meet_on, open_month, publish_march, published_runs, published_times, set_time, wait_until,
+  approve_as_it_is, change_delay, change_rule, charted_runs, figures_of, following_key,
+  march_address, march_ready, marked_days, meet_on, open_month, publish_march, published_runs,
+  published_times, set_time, status_in, today_at, wait_until,
 }
 
 with scenarios, test_tabs
@@ -14,14 +15,14 @@ with scenarios, test_tabs
 test "staff make Maghrib follow by 5, which has no changes, and the next month inherits that" {
   play(() => {
     (maryam, imam) = march_ready()
-    tab = maryam.open_tab("/months/2027-03")
+    tab = maryam.open_tab(march_address)
     tab.type("Maghrib's kind of rule", "follows")
     tab.type("Maghrib's minutes to follow by", "5")
     expect tab.texts(css("#prayer-maghrib .badge")) == ["No changes", "Not saved"]
-    expect tab.texts(css("#prayer-maghrib .runs li")) == ["1–31 5 minutes after it begins"]
+    expect charted_runs(tab, :maghrib) == ["1–31 5 minutes after it begins"]
     tab.click("Save Maghrib's rule")
     expect tab.is_visible("2 changes in the month, the fewest that these delays allow.")
-    expect imam.open_tab("/months/2027-03").is_visible("It follows its start by 5 minutes")
+    expect imam.open_tab(march_address).is_visible("It follows its start by 5 minutes")
 
     approve_as_it_is(imam)
     expect published_times(:maghrib, [1, 31]) == ["17:50", "18:20"]
@@ -64,8 +65,7 @@ test "a change to following is put in words, with the new clock time" {
     expect tab.is_visible("From 13 March, 2 minutes after it begins (17:59 that day)")
     tab.close()
 
-    wait_until(13, at(17, 0))
-    expect open_tab("/").texts(css(".slots [aria-current] :is(.gathering, .follows, .badge)"))
+    expect today_at(13, at(17, 0), ".slots [aria-current] :is(.gathering, .follows, .badge)")
       == ["Gathering 17:59", "Gathers 2 minutes after it begins", "New today, was fixed at 18:00"]
   })
 }
@@ -74,7 +74,7 @@ test "a prayer follows by 0 to 240 minutes" {
   play(() => {
     (maryam, _) = march_ready()
     (typed, is_saved) = each((-1, false), (0, true), (240, true), (241, false))
-    tab = maryam.open_tab("/months/2027-03")
+    tab = maryam.open_tab(march_address)
     tab.type("Isha's kind of rule", "follows")
     tab.type("Isha's minutes to follow by", "{typed}")
     tab.click("Save Isha's rule")
@@ -90,8 +90,8 @@ test "a correction can't follow into the past, and held gatherings keep the rule
     change_rule(maryam, :maghrib, :follows(2))
     for minute in [at(17, 59), at(18, 0)] {
       if minute > at(17, 59) { wait_until(12, minute) }
-      tab = imam.open_tab("/months/2027-03")
-      expect tab.texts(css(".standing .badge")) == ["In progress"]
+      tab = imam.open_tab(march_address)
+      expect status_in(tab) == "In progress"
       expect tab.texts(css(".obstacles li")) == [
         "On 12 March, Maghrib would gather at 17:58, which has already passed. Change the figures, or wait until that gathering has been held as it's published.",
       ]

@@ -8,8 +8,9 @@ import ./approval
 import ./main { play }
 import ./months
 import ./scenes {
-  approve_as_it_is, change_rule, fill, following_key, march_ready, marked_days, meet_on, open_month,
-  put_period, set_jumuah, type_in, visitors_march, wait_until,
+  approve_as_it_is, change_rule, charted_runs, fill, following_key, jumuah_address, march_address,
+  march_ready, marked_days, meet_on, open_month, preview_address, put_period, set_jumuah, status_in,
+  timetable_address, today_at, type_in, visitors_march, wait_until,
 }
 
 with scenarios, test_tabs
@@ -20,15 +21,6 @@ fn publish_fridays() -> (TestClient, TestClient) {
   set_jumuah(maryam, march_fridays, at(13, 20))
   approve_as_it_is(imam)
   (maryam, imam)
-}
-
-// What today's page has at that time in March. It's closed, or it would keep refreshing.
-fn today_at(date: Int, minute: Int, selector: Str) -> List<Text> {
-  wait_until(date, minute)
-  tab = open_tab("/")
-  texts = tab.texts(css(selector))
-  tab.close()
-  texts
 }
 
 const midday_card = ".slots li:nth-child(2) :is(h2, .gathering, .begins, .follows, .outlook span)"
@@ -58,8 +50,8 @@ test "a change that's planned for a Friday with Jumu'ah is announced for Saturda
     (maryam, imam) = march_ready()
     set_jumuah(maryam, march_fridays, at(13, 20))
     put_period(maryam, :dhuhr, period(12, 31, delays(65, 90)))
-    tab = maryam.open_tab("/months/2027-03")
-    expect tab.texts(css("#prayer-dhuhr .runs li")) == ["1–11 12:30", "12–31 13:15"]
+    tab = maryam.open_tab(march_address)
+    expect charted_runs(tab, :dhuhr) == ["1–11 12:30", "12–31 13:15"]
     expect tab.is_visible("5 changes in the month, the fewest that these delays allow.")
     tab.close()
     approve_as_it_is(imam)
@@ -90,7 +82,7 @@ const dhuhr_column = "tbody tr > :nth-last-child(4)"
 test "the timetable gives Jumu'ah in Dhuhr's column, and never marks it" {
   play(() => {
     publish_three_fridays()
-    column = open_tab("/timetable/2027-03").texts(css(dhuhr_column))
+    column = open_tab(timetable_address).texts(css(dhuhr_column))
     expect column == List<Text>.filled_by(31, day => match day + 1 {
       5 | 12 => "12:10 13:20 Jumu'ah"
       26 => "12:10 13:45 Jumu'ah"
@@ -165,7 +157,7 @@ test "times that staff change are listed, and visitors see them only once they'r
     (maryam, imam) = publish_fridays()
     set_jumuah(maryam, [12], at(13, 30))
     set_jumuah(maryam, [19], none)
-    tab = imam.open_tab("/months/2027-03")
+    tab = imam.open_tab(march_address)
     expect tab.texts(css(".since-approval li")) == [
       "Jumu'ah on 12 March: 13:20 → 13:30",
       "Jumu'ah on 19 March: 13:20 → blank",
@@ -190,8 +182,8 @@ test "a Jumu'ah before Dhuhr begins keeps the month from the imam, until it's me
   play(() => {
     (maryam, imam) = march_ready()
     set_jumuah(maryam, [12], at(12, 9))
-    tab = imam.open_tab("/months/2027-03?tab=preview")
-    expect tab.texts(css(".standing .badge")) == ["In progress"]
+    tab = imam.open_tab(preview_address)
+    expect status_in(tab) == "In progress"
     expect tab.texts(css(".obstacles li")) == [
       "On 12 March, Jumu'ah would gather at 12:09, before Dhuhr begins at 12:10. Check both times.",
     ]
@@ -258,7 +250,7 @@ test "asked to confirm, the imam is shown each Friday, even one whose Jumu'ah no
   play(() => {
     (maryam, imam) = march_ready()
     set_jumuah(maryam, [26], at(13, 45))
-    expect fridays_asked_about(imam.open_tab("/months/2027-03"), "March 2027")
+    expect fridays_asked_about(imam.open_tab(march_address), "March 2027")
       == [
         "Friday 5 March: Dhuhr at 12:30",
         "Friday 12 March: Dhuhr at 12:30",
@@ -277,7 +269,7 @@ test "a Dhuhr that follows is given on every day but the Friday that has Jumu'ah
     (maryam, imam) = march_ready()
     change_rule(maryam, :dhuhr, :follows(25))
     set_jumuah(maryam, [12], at(13, 20))
-    tab = imam.open_tab("/months/2027-03")
+    tab = imam.open_tab(march_address)
     expect fridays_asked_about(tab, "March 2027")
       == [
         "Friday 5 March: Dhuhr at 12:35",
@@ -297,14 +289,14 @@ test "a Dhuhr that follows is given on every day but the Friday that has Jumu'ah
 
 test "he's told of a month with no Jumu'ah, and of Fridays that were held without one" {
   play(() => {
-    first = march_ready().1.open_tab("/months/2027-03")
+    first = march_ready().1.open_tab(march_address)
     expect fridays_asked_about(first, "March 2027") == no_jumuah
     first.click("Approve and publish")
     first.close()
 
     (maryam, imam) = meet_on(12, at(12, 45))
     set_jumuah(maryam, march_fridays, at(13, 20))
-    tab = imam.open_tab("/months/2027-03?tab=jumuah")
+    tab = imam.open_tab(jumuah_address)
     expect tab.has_text(css(".held-hint"), "The Fridays up to 12 March have been held.")
     expect fridays_asked_about(tab, "March 2027")
       == [
@@ -331,11 +323,11 @@ test "whatever was published, held or typed, he's asked about the Fridays that v
     change_rule(maryam, :dhuhr, delays(45, 60))
     set_jumuah(maryam, march_fridays, none)
     if each(false, true) { set_jumuah(maryam, [12, 26], at(13, 45)) }
-    tab = imam.open_tab("/months/2027-03")
+    tab = imam.open_tab(march_address)
     asked = fridays_asked_about(tab, "March 2027")
     tab.click("Approve and publish")
 
-    column = open_tab("/timetable/2027-03").texts(css(dhuhr_column))
+    column = open_tab(timetable_address).texts(css(dhuhr_column))
     given = march_fridays.map(friday => {
       words = column[friday - 1].words().list()
       "Friday {friday} March: {words.get(2) else "Dhuhr"} at {words[1]}"
@@ -349,10 +341,10 @@ test "whatever was published, held or typed, he's asked about the Fridays that v
 test "Jumu'ah is shown on a phone and on paper, and fits both" {
   set_time_limit(2m)
   play(() => {
-    tab = publish_fridays().0.open_tab("/months/2027-03?tab=jumuah")
+    tab = publish_fridays().0.open_tab(jumuah_address)
     tab.resize(360, 800)
     expect tab.bounding_boxes(css("[role=tab]")).all(box => box.x + box.width <= 360.0)
-    for address in ["/months/2027-03?tab=jumuah", "/", "/timetable"] {
+    for address in [jumuah_address, "/", "/timetable"] {
       tab.visit(address)
       expect not tab.overflows_horizontally(css("html"))
     }

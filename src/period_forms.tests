@@ -4,14 +4,12 @@ import test_tabs { BrowserTab, css }
 import server/scenarios { wait }
 import ../share/samples { delays, march, period, ramadan }
 import ./main { play }
-import ./scenes { approve_as_it_is, figures_of, march_ready, put_period, signed_in }
+import ./scenes {
+  approve_as_it_is, charted_runs, figures_of, march_ready, put_period, runs_address, signed_in,
+}
 import ./worksheets
 
 with scenarios, test_tabs
-
-const runs_address = "/months/2027-03?tab=runs"
-
-fn fajr_runs(tab: BrowserTab) -> List<Text> { tab.texts(css("#prayer-fajr .runs li")) }
 
 // Types a period in which Fajr follows by 10, and doesn't save it.
 fn begin_period(tab: BrowserTab, first: Str, last: Str) {
@@ -27,7 +25,8 @@ test "a period is tried on the chart, saved once though the reply is lost, alter
     (maryam, _) = march_ready()
     tab = maryam.open_tab(runs_address)
     begin_period(tab, "Mon 1", "Tue 9")
-    expect fajr_runs(tab) == ["1–9 10 minutes after it begins", "10–23 05:00", "24–31 04:30"]
+    expect charted_runs(tab, :fajr)
+      == ["1–9 10 minutes after it begins", "10–23 05:00", "24–31 04:30"]
     expect tab.is_visible("Not saved") and figures_of(maryam).periods.fajr.is_empty()
     tab.set_network(:lost_reply(1))
     tab.click("Save Fajr's period")
@@ -41,7 +40,7 @@ test "a period is tried on the chart, saved once though the reply is lost, alter
     tab.type("Fajr period's kind of rule", "shares")
     tab.type("Fajr period's shortest delay", "0")
     tab.type("Fajr period's longest delay", "16")
-    expect fajr_runs(tab) == ["1 05:15", "2–23 05:00", "24–31 04:30"]
+    expect charted_runs(tab, :fajr) == ["1 05:15", "2–23 05:00", "24–31 04:30"]
     tab.click("Save Fajr's period")
     expect figures_of(maryam).periods.fajr == [period(2, 9, delays(0, 16))]
     expect not tab.is_visible("Not saved") and tab.count(css(".period-form")) == 0
@@ -49,7 +48,7 @@ test "a period is tried on the chart, saved once though the reply is lost, alter
     tab.click("Remove Fajr's period on 2–9 March")
     tab.click("Remove it")
     expect figures_of(maryam).periods.fajr.is_empty()
-    expect fajr_runs(tab) == ["1–16 05:15", "17–31 04:45"]
+    expect charted_runs(tab, :fajr) == ["1–16 05:15", "17–31 04:45"]
   })
 }
 
@@ -77,7 +76,7 @@ test "a period that's half typed is still there after a detour, until it's cance
     is_new = each(true, false)
     if not is_new { put_period(maryam, :fajr, period(1, 9, :follows(5))) }
     tab = maryam.open_tab(runs_address)
-    saved_runs = fajr_runs(tab)
+    saved_runs = charted_runs(tab, :fajr)
     if is_new {
       begin_period(tab, "Mon 1", "Tue 9")
     } else {
@@ -89,10 +88,10 @@ test "a period that's half typed is still there after a detour, until it's cance
     wait(3s)
     tab.click("Delays and runs")
     expect tab.value("Fajr period's minutes to follow by") == "10"
-    expect fajr_runs(tab)[0] == "1–9 10 minutes after it begins"
+    expect charted_runs(tab, :fajr)[0] == "1–9 10 minutes after it begins"
 
     tab.click("Cancel Fajr's period")
-    expect fajr_runs(tab) == saved_runs and not tab.is_visible("Not saved")
+    expect charted_runs(tab, :fajr) == saved_runs and not tab.is_visible("Not saved")
     tab.reload()
     expect tab.count(css(".period-form")) == 0
   })
@@ -113,7 +112,8 @@ test "a colleague's change to the period that's being altered isn't undone unsee
 
     admin.send(Server.worksheets.remove_period(march, :fajr, Seen.of(theirs)))
     wait(3s)
-    expect fajr_runs(tab) == ["1–16 05:15", "17–31 04:45"] and tab.count(css(".period-form")) == 0
+    expect charted_runs(tab, :fajr) == ["1–16 05:15", "17–31 04:45"]
+      and tab.count(css(".period-form")) == 0
   })
 }
 
@@ -128,7 +128,7 @@ test "a delay that's suggested for a period is tried and saved there" {
     tab.type("Asr period's longest delay", "55")
     expect tab.texts(css("#prayer-asr .badge")) == ["No changes", "Not saved"]
     tab.click("Save Asr's period")
-    expect tab.texts(css("#prayer-asr .runs li")) == ["1–31 16:15"]
+    expect charted_runs(tab, :asr) == ["1–31 16:15"]
     expect figures_of(maryam).periods.asr == [period(1, 9, delays(15, 55))]
   })
 }

@@ -7,9 +7,9 @@ import ../share/samples { april, at, delays, drifted_april, march, period, ramad
 import ./approval
 import ./main { play }
 import ./scenes {
-  approve_as_it_is, change_rule, figures_of, following_key, march_ready, marked_days, meet_on,
-  open_month, published, published_runs, published_times, put_period, signed_in, staff_member,
-  type_in, wait_until,
+  approve_as_it_is, change_rule, figures_of, following_key, march_address, march_ready, marked_days,
+  meet_on, open_month, published, published_runs, published_times, put_period, signed_in,
+  staff_member, today_at, type_in, wait_until,
 }
 import ./worksheets
 
@@ -35,8 +35,7 @@ test "Fajr follows through Ramadan, and visitors are told when it goes back to a
     expect tab.is_visible("Fixed at 05:00 from 10 March") and tab.count(css(".slots .badge")) == 0
     tab.close()
 
-    wait_until(10, at(4, 0))
-    expect open_tab("/").texts(css(".slots [aria-current] :is(.gathering, .follows, .badge)"))
+    expect today_at(10, at(4, 0), ".slots [aria-current] :is(.gathering, .follows, .badge)")
       == ["Gathering 05:00", "New today, was 10 minutes after it begins"]
   })
 }
@@ -60,16 +59,12 @@ test "following by other minutes is announced, and is new on the day" {
     put_period(maryam, :maghrib, period(20, 31, :follows(10)))
     approve_as_it_is(imam)
 
-    wait_until(19, at(9, 0))
-    tab = open_tab("/")
-    expect tab.texts(css(".next-change :is(h2, p)")) == [
+    expect today_at(19, at(9, 0), ".next-change :is(h2, p)") == [
       "Next change: Saturday 20 March, tomorrow",
       "Maghrib moves from 5 minutes after it begins to 10 minutes after it begins, which that day is 18:14",
     ]
-    tab.close()
 
-    wait_until(20, at(9, 0))
-    expect open_tab("/").texts(css(".slots li:nth-child(4) :is(.gathering, .badge)"))
+    expect today_at(20, at(9, 0), ".slots li:nth-child(4) :is(.gathering, .badge)")
       == ["Gathering 18:14", "New today, was 5 minutes after it begins"]
   })
 }
@@ -164,7 +159,7 @@ test "following up to the minute when the next prayer begins blocks the month, a
     (maryam, imam) = march_ready()
     (too_late, in_time) = (period(20, 21, :follows(85)), period(20, 21, :follows(84)))
     put_period(maryam, :maghrib, too_late)
-    tab = imam.open_tab("/months/2027-03")
+    tab = imam.open_tab(march_address)
     expect not tab.is_visible("Approve March 2027")
     expect tab.texts(css(".obstacles li")) == [
       "On 20 March, Maghrib would gather at 19:29, which isn't before Isha at 19:29. Check both times, or follow by fewer minutes.",
@@ -185,7 +180,7 @@ test "a period's held days stay when it's removed, and the imam is shown what wo
     approve_as_it_is(judge)
     (maryam, imam) = meet_on(5, at(9, 0))
     maryam.send(Server.worksheets.remove_period(march, :fajr, Seen.of(ramadan)))
-    expect imam.open_tab("/months/2027-03").texts(css(".since-approval li"))[..2] == [
+    expect imam.open_tab(march_address).texts(css(".since-approval li"))[..2] == [
       "Fajr's period on 1–9 March is removed",
       "Fajr, 6–9 March: 10 minutes after it begins → 05:15",
     ]

@@ -4,11 +4,10 @@ import server/scenarios { TestClient, wait }
 import ../share/clock
 import ../share/samples { at, sharing }
 import ./main { play }
-import ./scenes { change_delay, march_ready, published }
+import ./scenes { approve_by_page, change_delay, march_address, march_ready, published }
 
 with scenarios, test_tabs
 
-const march_address = "/months/2027-03"
 const approve = "Approve March 2027"
 const send_back = "Send back to staff"
 const seen_them = "I've seen the changes"
@@ -41,8 +40,7 @@ test "a change to the figures that Back showed him is listed, and he has to see 
     expect tab.is_disabled(approve) and tab.is_disabled(send_back)
 
     tab.click(seen_them)
-    tab.click(approve)
-    tab.click("Approve and publish")
+    approve_by_page(tab)
     expect published(imam)?.dhuhr == sharing(31, at(13, 0))
   })
 }
@@ -75,8 +73,7 @@ test "after Back, he's warned of nothing if staff changed nothing" {
     tab.set_network(:ok)
     wait(10s)
     expect tab.count(css(".stale")) == 0
-    tab.click(approve)
-    tab.click("Approve and publish")
+    approve_by_page(tab)
     expect published(imam)?.dhuhr == sharing(31, at(12, 30))
   })
 }

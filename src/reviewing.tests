@@ -1,23 +1,15 @@
 // Scenes in which the imam reviews a month through the page.
-import test_tabs { BrowserTab, css }
+import test_tabs { css }
 import server/scenarios { becomes_true, wait }
 import ../share/samples { april, at, sharing }
 import ./main { play }
 import ./scenes {
-  approve_as_it_is, change_delay, figures_of, fill, march_ready, meet_on, ninth_has_passed,
-  publish_march, published, published_runs, set_time, signed_in, wait_until,
+  approve_as_it_is, approve_by_page, change_delay, figures_of, fill, march_address, march_ready,
+  meet_on, ninth_has_passed, preview_address, publish_march, published, published_runs, set_time,
+  signed_in, status_in, wait_until,
 }
 
 with scenarios, test_tabs
-
-const march_address = "/months/2027-03"
-
-fn approve_by_page(tab: BrowserTab) {
-  tab.click("Approve March 2027")
-  tab.click("Approve and publish")
-}
-
-fn status_in(tab: BrowserTab) -> Text { tab.texts(css(".standing .badge")).join("") }
 
 test "the imam approves a month, though the reply is lost, and later withdraws it" {
   play(() => {
@@ -109,7 +101,7 @@ test "after a correction, he's shown what differs from the published month" {
 test "staff write a notice and preview the timetable, but aren't offered the approval" {
   play(() => {
     (maryam, imam) = march_ready()
-    tab = maryam.open_tab("{march_address}?tab=preview")
+    tab = maryam.open_tab(preview_address)
     tab.type("Notice for visitors", "Jumu'ah is at 13:00")
     tab.click("Save the notice")
     expect figures_of(maryam).notice == "Jumu'ah is at 13:00"

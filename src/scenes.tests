@@ -196,10 +196,28 @@ pub fn published_times(prayer: Prayer, dates: [Int]) -> List<Text> {
 
 // The pages of the imam and staff
 
+pub const march_address = "/months/2027-03"
+pub const times_address = "/months/2027-03?tab=times"
+pub const jumuah_address = "/months/2027-03?tab=jumuah"
+pub const runs_address = "/months/2027-03?tab=runs"
+pub const preview_address = "/months/2027-03?tab=preview"
+
 pub fn sign_in_by_form(tab: BrowserTab, name: Str, password: Str) {
   tab.type("Email", "{name}@example.com")
   tab.type("Password", password)
   tab.click("Sign in")
+}
+
+pub fn approve_by_page(tab: BrowserTab) {
+  tab.click("Approve March 2027")
+  tab.click("Approve and publish")
+}
+
+pub fn status_in(tab: BrowserTab) -> Text { tab.texts(css(".standing .badge")).join("") }
+
+// The runs that are listed under a prayer's chart.
+pub fn charted_runs(tab: BrowserTab, prayer: Prayer) -> List<Text> {
+  tab.texts(css("#prayer-{prayer.name} .runs li"))
 }
 
 pub fn doubts_in(tab: BrowserTab) -> List<Text> {
@@ -209,18 +227,28 @@ pub fn doubts_in(tab: BrowserTab) -> List<Text> {
 
 // Visitors' pages
 
+pub const timetable_address = "/timetable/2027-03"
+
 // The tab is closed, or it would keep refreshing through the days that a scene waits.
-fn on_timetable(target: Str) -> List<Text> {
-  tab = open_tab("/timetable/2027-03")
-  texts = tab.texts(target)
+fn visitor_reads(address: Str, selector: Str) -> List<Text> {
+  tab = open_tab(address)
+  texts = tab.texts(css(selector))
   tab.close()
   texts
 }
 
+// What today's page has at that time.
+pub fn today_at(date: Int, minute: Int, selector: Str) -> List<Text> {
+  wait_until(date, minute)
+  visitor_reads("/", selector)
+}
+
 // What the timetable's page says of the prayers that follow.
-pub fn following_key() -> List<Text> { on_timetable(css(".following-key span:not(.muted)")) }
+pub fn following_key() -> List<Text> {
+  visitor_reads(timetable_address, ".following-key span:not(.muted)")
+}
 
 // The days on which the timetable's page marks that prayer.
 pub fn marked_days(prayer: Prayer) -> List<Text> {
-  on_timetable(css("tr:has(> :nth-last-child({6 - Int(prayer.start)}) mark) .date"))
+  visitor_reads(timetable_address, "tr:has(> :nth-last-child({6 - Int(prayer.start)}) mark) .date")
 }

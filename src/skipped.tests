@@ -1,5 +1,5 @@
 // Scenes on the night when the clocks go forward.
-import calls { Edit }
+import calls
 import test_tabs
 import time
 import tzdata
@@ -11,15 +11,13 @@ import ../share/timetable { Precedent }
 import ./main { play }
 import ./months
 import ./scenes {
-  approve_as_it_is, change_delay, change_rule, doubts_in, published, set_zone, staff_member,
-  the_imam, type_in,
+  approve_as_it_is, change_delay, change_rule, doubts_in, published, runs_address, set_zone,
+  staff_member, the_imam, type_in,
 }
 
 with scenarios, test_tabs
 
-fn warnings_for(viewer: TestClient) -> List<Text> {
-  doubts_in(viewer.open_tab("/months/2027-03?tab=runs"))
-}
+fn warnings_for(viewer: TestClient) -> List<Text> { doubts_in(viewer.open_tab(runs_address)) }
 
 // These scenes type the same times all month, which is pointed out too when the clocks change.
 fn unmoved_on(date: Int) -> List<Text> {

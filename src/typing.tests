@@ -9,18 +9,25 @@ import ./main { play }
 import ./months
 import ./people
 import ./scenes {
-  figures_of, fill, invited, meet_on, publish_march, set_jumuah, set_time, signed_in, staff_member,
-  type_in,
+  figures_of, fill, invited, jumuah_address, meet_on, publish_march, set_jumuah, set_time,
+  signed_in, staff_member, status_in, times_address, type_in,
 }
 
 with scenarios, test_tabs
 
-const grid_address = "/months/2027-03?tab=times"
+const date_column: Mark? = none
 
-// Sunrise's column may not be there, so those after it are counted from the end.
-fn cell(date: Int, mark: Mark) -> Text {
-  column: Text = if mark is :fajr { "nth-child(2)" } else { "nth-last-child({6 - Int(mark)})" }
-  css("[role=grid] tr[aria-rowindex='{date + 1}'] > :{column}")
+// `row` counts from 1, so it's the date, or in Jumu'ah's grid the number of the Friday. Sunrise's
+// column may not be there, so those after it are counted from the end.
+fn cell(row: Int, column: Mark?) -> Text {
+  position: Text = match column {
+    none => "first-child"
+    some(:fajr) => "nth-child(2)"
+    some(:jumuah) => "last-child"
+    some(mark) => "nth-last-child({6 - Int(mark)})"
+  }
+
+  css("[role=grid] tr[aria-rowindex='{row + 1}'] > :{position}")
 }
 
 fn press_keys(tab: BrowserTab, keys: Str) {
@@ -37,7 +44,7 @@ fn six_columns() -> Text {
 test "times are typed down a column and across a row, with no am or pm" {
   play(() => {
     maryam = staff_member()
-    tab = maryam.open_tab(grid_address)
+    tab = maryam.open_tab(times_address)
     tab.click(cell(1, :asr))
     press_keys(tab, "3 2 0 enter 3 . 2 1 tab 5 4 6 enter")
     expect tab.texts(css("tbody tr"))[..3] == ["Mon 1 15:20", "Tue 2 15:21 17:46", "Wed 3"]
@@ -53,7 +60,7 @@ test "times are typed down a column and across a row, with no am or pm" {
 test "a time that can't be right is explained, and isn't saved" {
   play(() => {
     maryam = staff_member()
-    tab = maryam.open_tab(grid_address)
+    tab = maryam.open_tab(times_address)
     tab.click(cell(1, :fajr))
     press_keys(tab, "1 7 3 0 enter")
     expect tab.has_text(css("main"), "Enter a morning time, such as 5:12.")
@@ -64,7 +71,7 @@ test "a time that can't be right is explained, and isn't saved" {
 test "a whole month is pasted from a spreadsheet, and saved once if the reply is lost" {
   play(() => {
     maryam = staff_member()
-    tab = maryam.open_tab(grid_address)
+    tab = maryam.open_tab(times_address)
     tab.click("Add sunrise, so that Fajr always gathers before it")
     tab.click(cell(1, :fajr))
     tab.set_network(:lost_reply(1))
@@ -78,7 +85,7 @@ test "a whole month is pasted from a spreadsheet, and saved once if the reply is
 test "five pasted columns go to the five prayers, and six aren't squeezed into them" {
   play(() => {
     maryam = staff_member()
-    tab = maryam.open_tab(grid_address)
+    tab = maryam.open_tab(times_address)
     tab.click(cell(1, :fajr))
     tab.paste(css("[role=grid]"), "5:00\t6:45\t12:10\t3:20\t5:45\t7:10")
     expect figures_of(maryam).days[0] == Day {}
@@ -87,16 +94,12 @@ test "five pasted columns go to the five prayers, and six aren't squeezed into t
   })
 }
 
-fn date_cell(row: Int) -> Text {
-  css("[role=grid] tr[aria-rowindex='{row + 1}'] > :first-child")
-}
-
 const five_times = "5:00\t12:10\t3:20\t5:45\t7:10"
 
 test "times that are pasted at a date, without that date, aren't saved" {
   play(() => {
     maryam = staff_member()
-    tab = maryam.open_tab(grid_address)
+    tab = maryam.open_tab(times_address)
     tab.paste(css("[role=grid]"), each(six_columns(), "{five_times}", "2\t{five_times}"))
     expect maryam.send(Server.months.one(march)).revision == 0
     expect tab.has_text(css("body"), "To paste just the times, choose Fajr's first cell.")
@@ -107,7 +110,7 @@ test "times that are pasted at a date, without that date, aren't saved" {
 test "a paste is checked for someone who became staff while the grid was open" {
   play(() => {
     (yusuf, id) = invited("yusuf", :imam)
-    tab = yusuf.open_tab(grid_address)
+    tab = yusuf.open_tab(times_address)
     tab.paste(css("[role=grid]"), six_columns())
     expect not tab.has_text(css("body"), "choose Fajr's first cell")
 
@@ -122,8 +125,8 @@ test "a paste is checked for someone who became staff while the grid was open" {
 test "a row that begins with its own date can be pasted at that date" {
   play(() => {
     maryam = staff_member()
-    tab = maryam.open_tab(grid_address)
-    tab.click(date_cell(1))
+    tab = maryam.open_tab(times_address)
+    tab.click(cell(1, date_column))
     tab.paste(css("[role=grid]"), "{each("1", "Mon 1")}\t{five_times}")
     expect figures_of(maryam).days[0] == Day { ..sample().days[0], sunrise: none }
     expect not tab.has_text(css("body"), "Nothing was pasted")
@@ -133,7 +136,7 @@ test "a row that begins with its own date can be pasted at that date" {
 test "a cell that's corrected while it's still being saved ends up corrected" {
   play(() => {
     maryam = staff_member()
-    tab = maryam.open_tab(grid_address)
+    tab = maryam.open_tab(times_address)
     tab.click(cell(1, :fajr))
     tab.set_network(:late_request(5s))
     press_keys(tab, "5 1 0 enter up 5 0 1 enter")
@@ -145,7 +148,7 @@ test "a cell that's corrected while it's still being saved ends up corrected" {
 
 test "someone whose cell a colleague has just filled is told, and shown the colleague's time" {
   play(() => {
-    tab = staff_member().open_tab(grid_address)
+    tab = staff_member().open_tab(times_address)
     admin = signed_in("admin")
     tab.click(cell(2, :fajr))
     tab.set_network(:late_request(5s))
@@ -162,7 +165,7 @@ test "staff are told that typing over a held gathering changes nothing, and it's
   play(() => {
     publish_march()
     (maryam, _) = meet_on(2, at(12, 31))
-    tab = maryam.open_tab(grid_address)
+    tab = maryam.open_tab(times_address)
     expect tab.has_text(css(".held-hint"), "changes nothing for visitors")
     expect tab.texts(css("[role=grid] .held"))
       == ["06:00", "12:10", "15:00", "17:10", "19:00", "06:00", "12:10"]
@@ -172,7 +175,7 @@ test "staff are told that typing over a held gathering changes nothing, and it's
     tab.click(cell(1, :asr))
     tab.press("delete")
     expect figures_of(maryam).days[0].maghrib == at(18, 58)
-    expect tab.texts(css(".standing .badge")) == ["Waiting for the imam"]
+    expect status_in(tab) == "Waiting for the imam"
     expect tab.count(css(".obstacles")) == 0 and tab.is_visible("No gathering would move.")
     expect tab.texts(css(".since-approval li"))
       == ["Only the times of gatherings that have been held, which stay as they were published."]
@@ -182,7 +185,7 @@ test "staff are told that typing over a held gathering changes nothing, and it's
 test "the imam can read the times, but not type over them" {
   play(() => {
     fill(staff_member())
-    tab = invited("yusuf", :imam).0.open_tab(grid_address)
+    tab = invited("yusuf", :imam).0.open_tab(times_address)
     tab.click(cell(1, :fajr))
     press_keys(tab, "4 3 0 delete")
     expect tab.texts(css("tbody tr"))[0] == "Mon 1 05:00 06:45 12:10 15:20 17:45 19:10"
@@ -194,7 +197,7 @@ test "a likely slip is pointed out and marked, until it's mended" {
     maryam = staff_member()
     fill(maryam)
     set_time(maryam, 9, :isha, at(19, 48))
-    tab = maryam.open_tab(grid_address)
+    tab = maryam.open_tab(times_address)
     expect tab.texts(css(".doubts li"))
       == ["Isha on 9 March is 31 minutes later than the day before."]
     expect tab.texts(css(".doubtful")) == ["19:48"]
@@ -207,7 +210,7 @@ test "a likely slip is pointed out and marked, until it's mended" {
 test "a click in a grid that's partly out of sight changes the day that was clicked" {
   play(() => {
     maryam = staff_member()
-    tab = maryam.open_tab(grid_address)
+    tab = maryam.open_tab(times_address)
     tab.resize(1280, 550)
     tab.click(cell(3, :isha))
     press_keys(tab, "7 1 2 enter")
@@ -217,7 +220,7 @@ test "a click in a grid that's partly out of sight changes the day that was clic
 
 test "a colleague's time that arrives while the cell is being typed in isn't overwritten" {
   play(() => {
-    tab = staff_member().open_tab(grid_address)
+    tab = staff_member().open_tab(times_address)
     admin = signed_in("admin")
     tab.click(cell(2, :fajr))
     press_keys(tab, "5 1")
@@ -234,7 +237,7 @@ test "a cell that a colleague clears while it's being typed in stays empty" {
   play(() => {
     (maryam, admin) = (staff_member(), signed_in("admin"))
     fill(maryam)
-    tab = maryam.open_tab(grid_address)
+    tab = maryam.open_tab(times_address)
     tab.click(cell(2, :fajr))
     press_keys(tab, "5 : 1 0")
     set_time(admin, 2, :fajr, none)
@@ -251,7 +254,7 @@ test "sunrises that are cleared and typed again don't go over Dhuhr" {
     maryam = staff_member()
     set_time(maryam, 1, :sunrise, at(6, 40))
     set_time(maryam, 1, :dhuhr, at(12, 10))
-    tab = maryam.open_tab(grid_address)
+    tab = maryam.open_tab(times_address)
     tab.click(cell(1, :sunrise))
     press_keys(tab, "delete 6 4 5 enter")
     expect figures_of(maryam).days[0] == Day { sunrise: at(6, 45), dhuhr: at(12, 10) }
@@ -272,7 +275,7 @@ test "whatever happens meanwhile, a time goes into the cell that was chosen, and
     if interruption is not :sunrise_added { month.days[0].sunrise = at(6, 45) }
     type_in(maryam, month)
 
-    tab = maryam.open_tab(grid_address)
+    tab = maryam.open_tab(times_address)
     tab.click(cell(1, mark))
     match interruption {
       :cell_cleared => tab.press("delete")
@@ -288,24 +291,17 @@ test "whatever happens meanwhile, a time goes into the cell that was chosen, and
   })
 }
 
-const jumuah_address = "/months/2027-03?tab=jumuah"
-
-// `friday` counts the month's Fridays from 1.
-fn jumuah_cell(friday: Int) -> Text {
-  css("[role=grid] tr[aria-rowindex='{friday + 1}'] > :last-child")
-}
-
 test "each Friday's Jumu'ah is typed as Dhuhr's times are, and can be cleared" {
   play(() => {
     maryam = staff_member()
     fill(maryam)
-    tab = maryam.open_tab(grid_address)
+    tab = maryam.open_tab(times_address)
     tab.click("Jumu'ah")
-    tab.click(jumuah_cell(1))
+    tab.click(cell(1, :jumuah))
     press_keys(tab, "1 : 2 0 enter 1 2 0 enter 1 . 2 0 enter 1 3 2 0 enter")
     expect figures_of(maryam) == with_jumuah(march_fridays, at(13, 20))
 
-    tab.click(jumuah_cell(3))
+    tab.click(cell(3, :jumuah))
     tab.press("delete")
     expect tab.texts(css("tbody tr")) == ["Fri 5 13:20", "Fri 12 13:20", "Fri 19", "Fri 26 13:20"]
     press_keys(tab, "2 3 0 0 enter")
@@ -318,14 +314,14 @@ test "a Jumu'ah time shows while it's being saved, and doesn't go over a colleag
   play(() => {
     tab = staff_member().open_tab(jumuah_address)
     admin = signed_in("admin")
-    tab.click(jumuah_cell(2))
+    tab.click(cell(2, :jumuah))
     tab.set_network(:late_request(5s))
     press_keys(tab, "1 2 0 enter")
-    expect tab.texts(jumuah_cell(2)) == ["13:20"]
+    expect tab.texts(cell(2, :jumuah)) == ["13:20"]
     set_jumuah(admin, [12], at(13, 30))
     wait(6s)
     expect tab.has_text(css("body"), "Someone else has just set Jumu'ah on 12 March to 13:30")
-    expect tab.texts(jumuah_cell(2)) == ["13:30"]
+    expect tab.texts(cell(2, :jumuah)) == ["13:30"]
   })
 }
 
@@ -337,7 +333,7 @@ test "staff are told which Fridays have been held, and the imam can't type Jumu'
       .has_text(css(".held-hint"), "The Fridays up to 12 March have been held.")
 
     tab = imam.open_tab(jumuah_address)
-    tab.click(jumuah_cell(3))
+    tab.click(cell(3, :jumuah))
     press_keys(tab, "1 2 0 enter")
     expect tab.texts(css("tbody tr")) == ["Fri 5", "Fri 12", "Fri 19", "Fri 26"]
   })
@@ -348,7 +344,7 @@ test "Jumu'ah's times can be pasted at a date only if each row begins with its o
     maryam = staff_member()
     fill(maryam)
     tab = maryam.open_tab(jumuah_address)
-    tab.click(date_cell(1))
+    tab.click(cell(1, date_column))
     for refused in ["1:20\n1:20\n1:20\n1:20", "05\t1:20"] {
       tab.paste(css("[role=grid]"), refused)
       expect figures_of(maryam) == sample()
@@ -373,7 +369,7 @@ test "in either grid, a paste at a date goes to its own days and columns, or now
       each(daily_marks, daily_marks.filter(mark => mark is not :sunrise), [:jumuah])
     is_jumuah = marks.has(:jumuah)
     if marks.has(:sunrise) { set_time(maryam, 31, :sunrise, at(5, 45)) }
-    tab = maryam.open_tab(if is_jumuah { jumuah_address } else { grid_address })
+    tab = maryam.open_tab(if is_jumuah { jumuah_address } else { times_address })
     dates = if is_jumuah { march_fridays } else { [1, 2, 3, 4] }
 
     // The block is chosen from its right, so the cursor has been in a time's cell too.
@@ -391,7 +387,7 @@ test "in either grid, a paste at a date goes to its own days and columns, or now
           lines.push(first_cell + times.map(clock.text).join("\t"))
         }
 
-        tab.click(date_cell(top + 1))
+        tab.click(cell(top + 1, date_column))
         if is_block { press_keys(tab, "right shift+left") }
         tab.paste(css("[role=grid]"), lines.join("\r\n") + "\r\n")
         expect figures_of(maryam) == if start is :shown_date | :number { pasted } else { before }

@@ -3,13 +3,15 @@ import test_tabs { css }
 import server/scenarios { wait }
 import ../share/samples { at, delays }
 import ./main { play }
-import ./scenes { change_delay, figures_of, march_ready, set_time, signed_in }
+import ./scenes {
+  change_delay, figures_of, march_address, march_ready, preview_address, set_time, signed_in,
+}
 
 with scenarios, test_tabs
 
 test "a notice that's half written is still there after a look at the runs" {
   play(() => {
-    tab = march_ready().0.open_tab("/months/2027-03?tab=preview")
+    tab = march_ready().0.open_tab(preview_address)
     tab.type("Notice for visitors", "Jumu'ah is at")
     tab.click("Delays and runs")
     tab.click("Timetable and notice")
@@ -28,7 +30,7 @@ test "after any detour, what staff typed in a form is still there, and can be sa
     )
 
     (maryam, _) = march_ready()
-    tab = maryam.open_tab("/months/2027-03")
+    tab = maryam.open_tab(march_address)
     tab.click(part)
     tab.type(field, "55")
     match each(Detour.all) {
@@ -59,7 +61,7 @@ test "after any detour, what staff typed in a form is still there, and can be sa
 test "a delay that comes back after a detour doesn't replace a colleague's unseen" {
   play(() => {
     (maryam, _) = march_ready()
-    tab = maryam.open_tab("/months/2027-03")
+    tab = maryam.open_tab(march_address)
     tab.type("Asr's longest delay", "55")
     tab.click("Timetable and notice")
     change_delay(signed_in("admin"), :asr, 15, 70)
@@ -74,7 +76,7 @@ test "a delay that comes back after a detour doesn't replace a colleague's unsee
 test "a remark that's refused, since staff changed the figures, needn't be typed again" {
   play(() => {
     (maryam, imam) = march_ready()
-    tab = imam.open_tab("/months/2027-03")
+    tab = imam.open_tab(march_address)
     tab.click("Send back to staff")
     tab.type("What should they change?", "Asr is too early.")
     set_time(maryam, 9, :dhuhr, at(12, 11))

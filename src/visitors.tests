@@ -5,8 +5,8 @@ import server/scenarios { becomes_true, kill, start, wait }
 import ../share/samples { april, at, march, sample }
 import ./main { play }
 import ./scenes {
-  approve_as_it_is, change_delay, fill, march_ready, staff_member, the_imam, type_in,
-  withdraw_as_it_is,
+  approve_as_it_is, change_delay, fill, march_ready, staff_member, the_imam, timetable_address,
+  type_in, withdraw_as_it_is,
 }
 import ./worksheets
 
@@ -115,7 +115,7 @@ test "a month that isn't approved has no table, and visitors are pointed to the 
     (maryam, imam) = march_ready()
     fill(maryam, april)
     approve_as_it_is(imam, april)
-    tab = open_tab("/timetable/2027-03")
+    tab = open_tab(timetable_address)
     expect tab.is_visible("The timetable for March 2027 hasn't been published.")
     tab.click("Today")
     tab.click("See the timetable for April 2027")
