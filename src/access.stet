@@ -100,7 +100,7 @@ pub fn worksheet_to_judge(db: State, user: User, month: YearMonth, now: Moment) 
 }
 
 fn check_not_ended(db: State, month: YearMonth, now: Moment) {
-  if db.mosque.has_ended(month, now) {
+  if db.mosque.clock().has_ended(month, now) {
     fail calls.invalid("{calendar.month_title(month)} has ended, so it can't be changed.")
   }
 }

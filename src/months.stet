@@ -12,6 +12,7 @@ import ../share/timetable { Precedent, Timetable }
 import ./access
 import ./account
 import ./approval { Edition, Proposal }
+import ./mosque_clock { MosqueClock }
 import ./state { Mosque, Remark, Stamp, State, Worksheet }
 import ./today
 
@@ -49,8 +50,9 @@ pub data Month {
 
 export query one(user: User, db: State, now: Now, month: YearMonth) -> Month {
   worksheet = access.worksheet(db, user, month)
+  mosque_clock = db.mosque.clock()
   precedents = approval.precedents(db, month)
-  has_ended = db.mosque.has_ended(month, now)
+  has_ended = mosque_clock.has_ended(month, now)
   duties = access.duties(user)
   past = db.past_of(month, now)
   in_force = db.in_force(month, worksheet.figures, past)
@@ -76,8 +78,8 @@ export query one(user: User, db: State, now: Now, month: YearMonth) -> Month {
     proposed,
     proposal: proposed.map(planned => approval.proposal_of(worksheet, planned)),
     clash,
-    skipped: skipped_gatherings(db.mosque, in_force, past, precedents),
-    offsets: noon_offsets(db.mosque, in_force),
+    skipped: skipped_gatherings(mosque_clock, in_force, past, precedents),
+    offsets: mosque_clock.noon_offsets(month),
     published: db.approvals.get(month.first_day()).map(row => Published {
       timetable: row.timetable,
       edition: approval.edition_of(row),
@@ -92,12 +94,11 @@ export query one(user: User, db: State, now: Now, month: YearMonth) -> Month {
 
 // Each prayer is planned by itself, as on its chart, so this needn't wait for the others.
 fn skipped_gatherings(
-  mosque: Mosque,
+  mosque_clock: MosqueClock,
   figures: Figures,
   past: Past,
   precedents: ByPrayer<Precedent>,
 ) -> List<Text> {
-  zone = mosque.time_zone()
   var lines = List<Text>()
   for prayer in Prayer.all {
     planned =
@@ -107,7 +108,7 @@ fn skipped_gatherings(
       jumuah = figures.jumuah_for(prayer, day)
       minute =
         jumuah else figures.time_of(gathering, prayer, day) else panic("a planned day has its time")
-      if today.when_shown(zone, date, minute) is not :skipped(_, _) { continue }
+      if not mosque_clock.skips(date, minute) { continue }
       lines.push(
         "{prayer.title_if(jumuah is not none)} on {calendar.day_and_month(date)} gathers at {clock.text(minute)}, which the mosque's clocks skip."
       )
@@ -115,14 +116,6 @@ fn skipped_gatherings(
   }
 
   lines
-}
-
-fn noon_offsets(mosque: Mosque, figures: Figures) -> List<Int> {
-  zone = mosque.time_zone()
-  List.filled_by(figures.days.size, day => {
-    noon = today.moment_of(zone, figures.date_of(day), 12 * 60)
-    zone.offset_at(noon).seconds / 60
-  })
 }
 
 pub data Summary {
@@ -152,7 +145,7 @@ export query overview(user: User, db: State, now: Now) -> Overview {
   // Each month that's listed has to be planned, so no saved data may make the lists long.
   claim if succeeds { result.coming.size + result.ended.size <= 42 }
 
-  date = db.mosque.today(now)
+  date = db.mosque.clock().today(now)
   current = date.year_month()
   begun = access.months_begun(db, user)
   last_offered = current.plus_months(months_offered - 1) else current
@@ -166,7 +159,7 @@ export query overview(user: User, db: State, now: Now) -> Overview {
       month => summary(one(user, db, now, month))
     ),
     today: date,
-    covered_until: today.schedule(db.approvals, db.mosque.time_zone(), now)?.known_until,
+    covered_until: today.schedule(db.approvals, db.mosque.clock(), now)?.known_until,
     needs_set_up: db.mosque == Mosque {} and access.duties(user).has(:set_up),
   }
 }
@@ -196,6 +189,5 @@ fn status_of(
 }
 
 fn byline(db: State, stamp: Stamp) -> Byline {
-  when = db.mosque.time_zone().format("%-d %B at %H:%M", stamp.at)
-  Byline { name: account.name_of(db, stamp.user_id), when }
+  Byline { name: account.name_of(db, stamp.user_id), when: db.mosque.clock().text_of(stamp.at) }
 }

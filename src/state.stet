@@ -1,8 +1,6 @@
 // What the server saves, and the rules that it follows. Rows are held in memory, and each change is
 // synced to a log on disk before the reply is sent.
 import time { Date, YearMonth }
-import tzdata
-import zone { Zone }
 import server/members
 import server/private_rows { Private }
 import server/saved_state
@@ -15,6 +13,7 @@ import ../share/past { Past }
 import ../share/prayers { ByPrayer, Prayer }
 import ../share/timetable { Timetable }
 import ./access
+import ./mosque_clock { MosqueClock }
 import ./roles { Role }
 
 // A form shows the message that follows each `where`.
@@ -27,30 +26,7 @@ pub type MosqueName = Text
 // `zone` is a name from the tz database, such as Europe/London.
 pub data Mosque { name: MosqueName = "Our mosque", zone: Text = "UTC" }
 
-// A zone was tested when it was chosen, and the tz database never drops a name.
-pub fn Mosque.time_zone(self) -> Zone { tzdata.load(@zone) else panic("unknown time zone") }
-
-pub fn Mosque.today(self, now: Moment) -> Date { @time_zone().to_local(now).date }
-
-// How far the mosque's clock is past the midnight that began `date`. Before that, it's negative.
-fn Mosque.minutes_since(self, date: Date, now: Moment) -> Int {
-  local = @time_zone().to_local(now)
-  time.days_between(date, local.date) * minutes_a_day + local.time.hour * 60 + local.time.minute
-}
-
-// The first minute of `month` that the mosque's clock has yet to go past. When the clocks go back,
-// the hour that they repeat has been passed already.
-pub fn Mosque.minute_reached(self, month: YearMonth, now: Moment) -> Int {
-  shown = @minutes_since(month.first_day(), now)
-  change = @time_zone().previous_change(now + 1ms) else return shown
-  max(shown, @minutes_since(month.first_day(), change - 1ms) + 1)
-}
-
-pub fn Mosque.has_ended(self, month: YearMonth, now: Moment) -> Bool {
-  claim result == (month.last_day() < @today(now))
-
-  month < @today(now).year_month()
-}
+pub fn Mosque.clock(self) -> MosqueClock { MosqueClock(@zone) }
 
 // Who did something, and when.
 pub data Stamp { user_id: Text, at: Moment }
@@ -152,7 +128,7 @@ pub State is saved_state.Stored {
 
     is_past_left = approvals.all_changes(before.approvals, (first_day, old_row, new_row) => {
       (some(was), some(approval)) = (old_row, new_row) else return true
-      reached = before.mosque.minute_reached(first_day.year_month(), tx.now)
+      reached = before.mosque.clock().minute_reached(first_day.year_month(), tx.now)
       leaves_the_past(was.timetable, approval.timetable, reached)
     })
 
@@ -315,7 +291,7 @@ pub spec fn are_filed(approvals: Approvals) -> Bool {
 pub proof fn new_state_is_valid() { claim State {}.is_valid() }
 
 fn State.is_open(self, first_day: Date, now: Moment) -> Bool {
-  not @mosque.has_ended(first_day.year_month(), now)
+  not @mosque.clock().has_ended(first_day.year_month(), now)
 }
 
 pub fn State.published(self, month: YearMonth) -> Timetable? {
@@ -330,14 +306,14 @@ pub fn State.has_approved(self, month: YearMonth, typed: Figures) -> Bool {
 // What's over in `month`. If that isn't published, it's planned whole.
 pub fn State.past_of(self, month: YearMonth, now: Moment) -> Past {
   claim if @approvals.row(month.first_day()) is some(row) {
-    row.timetable.has_past(result, @mosque.minute_reached(month, now))
+    row.timetable.has_past(result, @mosque.clock().minute_reached(month, now))
       and row.timetable.keeps_windows(result, row.past)
   } else {
     result == Past {}
   }
 
   approval = @approvals.get(month.first_day()) else return Past {}
-  approval.timetable.past_at(@mosque.minute_reached(month, now), approval.past)
+  approval.timetable.past_at(@mosque.clock().minute_reached(month, now), approval.past)
 }
 
 // The figures that approving `typed` for `month` would publish.
@@ -402,7 +378,7 @@ spec fn State.calls_after_fajr(
   ending.time_of(:isha, ending.gatherings.isha.size - 1) is some(isha)
     and beginning.figures.days[0].fajr is some(fajr)
     and isha - 24 * 60 >= fajr
-    and isha - 24 * 60 >= @mosque.minutes_since(later.first_day(), now)
+    and isha - 24 * 60 >= @mosque.clock().minutes_since(later.first_day(), now)
 }
 
 // `beginning` is `month`'s timetable, and `ending` is that of the month before.
@@ -418,6 +394,6 @@ fn State.overrun_into(
   if isha < fajr + minutes_a_day { return none }
 
   // A gathering that's over can't be moved, and mustn't leave the new month with no times.
-  if isha < @mosque.minutes_since(month.first_day(), now) + minutes_a_day { return none }
+  if isha < @mosque.clock().minutes_since(month.first_day(), now) + minutes_a_day { return none }
   Overrun { month, isha, fajr }
 }

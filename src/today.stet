@@ -1,12 +1,12 @@
 // Works out what visitors are told about one day. It's given only the approved months.
 import time { Date, YearMonth }
-import zone { LocalResult, LocalTime, Zone }
 import ../share/calendar
 import ../share/clock { Minute }
 import ../share/figures { Day }
 import ../share/gathering { Gathering }
 import ../share/prayers { Prayer }
 import ../share/timetable { Timetable }
+import ./mosque_clock { MosqueClock }
 import ./state { Approvals, are_filed }
 
 // `time` is what the clock shows for the gathering on that date.
@@ -43,14 +43,14 @@ pub data Schedule {
 }
 
 // It's none if this month isn't approved.
-pub fn schedule(approvals: Approvals, zone: Zone, now: Moment) -> Schedule? {
-  spec today = zone.to_local(now).date
+pub fn schedule(approvals: Approvals, clock: MosqueClock, now: Moment) -> Schedule? {
+  spec today = clock.today(now)
   claim (result is none) == (approvals.row(today.year_month().first_day()) is none)
   claim if are_filed(approvals) and result is some(told) {
     told.has_approved_times(approvals, today) and told.has_first_changes(approvals, today)
   }
 
-  date = zone.to_local(now).date
+  date = clock.today(now)
   months = unbroken_from(approvals, date.year_month())
   current = try months.first()
   slots = Prayer.all.map(prayer => slot(approvals, months, date, prayer))
@@ -207,16 +207,16 @@ pub fn coming_jumuah(approvals: Approvals, today: Date) -> Jumuah? {
 }
 
 // A gathering stays the next one until its own minute is over.
-pub fn upcoming(approvals: Approvals, zone: Zone, now: Moment) -> Upcoming? {
-  claim if are_filed(approvals) { is_upcoming(result, approvals, zone, now) }
+pub fn upcoming(approvals: Approvals, clock: MosqueClock, now: Moment) -> Upcoming? {
+  claim if are_filed(approvals) { is_upcoming(result, approvals, clock, now) }
 
-  today = zone.to_local(now).date
+  today = clock.today(now)
   for offset in -1..=1 {
     if offset == 0 and not approvals.has(today.year_month().first_day()) { return none }
     date = today.plus_days(offset) else continue
     for prayer in Prayer.all {
       time = time_on(approvals, date, prayer) else continue
-      minutes_left = minutes_until(zone, now, date, time)
+      minutes_left = clock.minutes_until(date, time, now)
       if minutes_left < 0 { continue }
       is_jumuah = jumuah_on(approvals, date, prayer) is not none
       return Upcoming { prayer, date, time, minutes_left, is_jumuah }
@@ -224,23 +224,6 @@ pub fn upcoming(approvals: Approvals, zone: Zone, now: Moment) -> Upcoming? {
   }
 
   none
-}
-
-fn minutes_until(zone: Zone, now: Moment, date: Date, minute: Int) -> Int {
-  (moment_of(zone, date, minute) - now).ms().ceil_div(60_000)
-}
-
-// The clocks may change overnight, so a wait can't be read off them.
-pub fn moment_of(zone: Zone, date: Date, minute: Int) -> Moment {
-  match when_shown(zone, date, minute) {
-    :unique(at) | :ambiguous(at, _) | :skipped(_, at) => at
-  }
-}
-
-// When the clocks show that time, which may be after `date`'s midnight.
-pub fn when_shown(zone: Zone, date: Date, minute: Int) -> LocalResult {
-  wall = date.start_of_day() + 1m * minute
-  zone.to_moment(LocalTime { date: time.date(wall), time: time.time_of_day(wall) })
 }
 
 // The rest says what the claims above mean, in terms of dates and the saved approvals alone.
@@ -389,13 +372,18 @@ pub spec fn Schedule.has_first_changes(self, approvals: Approvals, date: Date) -
 
 // Of the approved gatherings from yesterday's to tomorrow's, `next` is the first that isn't over.
 // If today's aren't approved, they'd come before tomorrow's, so only yesterday's can be the next.
-pub spec fn is_upcoming(next: Upcoming?, approvals: Approvals, zone: Zone, now: Moment) -> Bool {
-  today = zone.to_local(now).date
+pub spec fn is_upcoming(
+  next: Upcoming?,
+  approvals: Approvals,
+  clock: MosqueClock,
+  now: Moment,
+) -> Bool {
+  today = clock.today(now)
   is_today_known = approved_month(approvals, today.year_month()) is not none
   is_to_come = if next is some(found) {
     approved_time(approvals, found.date, found.prayer) == found.time
       and found.is_jumuah == (approved_jumuah(approvals, found.date, found.prayer) is not none)
-      and found.minutes_left == minutes_until(zone, now, found.date, found.time)
+      and found.minutes_left == clock.minutes_until(found.date, found.time, now)
       and found.minutes_left >= 0
       and (is_today_known or found.date < today)
   } else {
@@ -407,7 +395,7 @@ pub spec fn is_upcoming(next: Upcoming?, approvals: Approvals, zone: Zone, now: 
       if (is_today_known or offset < 0)
           and today.plus_days(offset) is some(date)
           and approved_time(approvals, date, prayer) is some(time) {
-        minutes_until(zone, now, date, time) < 0
+        clock.minutes_until(date, time, now) < 0
           or (next is some(found)
             and (found.date < date or (found.date == date and Int(found.prayer) <= Int(prayer))))
       }
@@ -477,12 +465,12 @@ pub proof fn friday_is_given_its_own_time(
   told: Schedule,
   next: Upcoming,
   approvals: Approvals,
-  zone: Zone,
+  clock: MosqueClock,
   now: Moment,
 ) {
-  spec today = zone.to_local(now).date
+  spec today = clock.today(now)
 
-  require told.has_approved_times(approvals, today) and is_upcoming(next, approvals, zone, now)
+  require told.has_approved_times(approvals, today) and is_upcoming(next, approvals, clock, now)
 
   claim if approved_day(approvals, today)?.jumuah is some(time) {
     midday = told.slots[Int(Prayer.dhuhr)]

@@ -1,7 +1,8 @@
-import tzdata
 import ../share/figures { Figures }
 import ../share/samples { april, at, march, no_precedents, sample }
 import ./state { Approval, Stamp }
+
+const utc_clock = MosqueClock("UTC")
 
 fn approved(months: [Figures]) -> Approvals {
   var approvals = state.State {}.approvals
@@ -18,15 +19,14 @@ fn approved(months: [Figures]) -> Approvals {
   approvals
 }
 
-fn zone_named(name: Str) -> Zone { tzdata.load(name) else panic("no such zone") }
 fn moment(utc: Str) -> Moment { time.parse("2027-{utc}Z") else panic("not a time") }
 
 fn schedule_at(utc: Str, months: [Figures] = [sample()], zone_name: Str = "UTC") -> Schedule {
-  schedule(approved(months), zone_named(zone_name), moment(utc)) else panic("it isn't approved")
+  schedule(approved(months), MosqueClock(zone_name), moment(utc)) else panic("it isn't approved")
 }
 
 fn upcoming_at(utc: Str, months: [Figures] = [sample()], zone_name: Str = "UTC") -> Upcoming? {
-  upcoming(approved(months), zone_named(zone_name), moment(utc))
+  upcoming(approved(months), MosqueClock(zone_name), moment(utc))
 }
 
 fn on(month: Int, day: Int) -> Date { Date { year: 2027, month, day } }
@@ -93,7 +93,7 @@ test "the day is the mosque's, and a wait allows for the clocks going forward" {
   expect next_up(upcoming_at("03-27T23:00:00", zone_name: "Europe/London")) == (:fajr, 4 * 60 + 45)
 }
 
-expect schedule(approved([sample(april)]), Zone.new_utc(), march.last_day().start_of_day()) is none
+expect schedule(approved([sample(april)]), utc_clock, march.last_day().start_of_day()) is none
 
 // The model is a wall calendar with a line for each day, from December 2027 to March 2028. That
 // takes in a new year, a leap day and two months that end on a Friday. `gatherings` has Dhuhr as
@@ -213,9 +213,9 @@ test "on every day, visitors are told what a wall calendar would show" (
   for offset, line in lines {
     now = offset * 1440 + Int(minute) % 1440
     instant = calendar_start.start_of_day() + 1m * now
-    told = schedule(approvals, Zone.new_utc(), instant)
+    told = schedule(approvals, utc_clock, instant)
     expect (told is not none) == line.is_approved
-    expect upcoming(approvals, Zone.new_utc(), instant) == upcoming_read_off(lines, now)
+    expect upcoming(approvals, utc_clock, instant) == upcoming_read_off(lines, now)
     friday = lines[offset + 1..min(offset + 7, lines.size)].first_where(
       it => it.is_jumuah and it.is_approved
     )
@@ -283,5 +283,5 @@ test "the calendar's first and last days have no day beyond them" {
   )
 
   now = time.parse(utc) else panic("not a time")
-  expect schedule(approved([sample(month)]), Zone.new_utc(), now)?.known_until == month.last_day()
+  expect schedule(approved([sample(month)]), utc_clock, now)?.known_until == month.last_day()
 }

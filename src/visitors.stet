@@ -19,7 +19,7 @@ pub data Today {
 }
 
 export query this_day(db: State, now: Now) -> Today by anyone {
-  claim succeeds and result.date == db.mosque.today(now)
+  claim succeeds and result.date == db.mosque.clock().today(now)
   claim if succeeds and db.is_valid() {
     if result.schedule is some(told) {
       told.has_approved_times(db.approvals, result.date)
@@ -30,19 +30,19 @@ export query this_day(db: State, now: Now) -> Today by anyone {
   }
 
   claim if succeeds and db.is_valid() {
-    today.is_upcoming(result.upcoming, db.approvals, db.mosque.time_zone(), now)
+    today.is_upcoming(result.upcoming, db.approvals, db.mosque.clock(), now)
       and today.is_coming(result.coming_jumuah, db.approvals, result.date)
   }
 
-  zone = db.mosque.time_zone()
-  local = zone.to_local(now)
+  clock = db.mosque.clock()
+  date = clock.today(now)
   Today {
-    date: local.date,
-    minute: local.time.hour * 60 + local.time.minute,
-    schedule: today.schedule(db.approvals, zone, now),
-    upcoming: today.upcoming(db.approvals, zone, now),
-    coming_jumuah: today.coming_jumuah(db.approvals, local.date),
-    coming: approved_after(db.approvals, local.date.year_month()),
+    date,
+    minute: clock.minutes_since(date, now),
+    schedule: today.schedule(db.approvals, clock, now),
+    upcoming: today.upcoming(db.approvals, clock, now),
+    coming_jumuah: today.coming_jumuah(db.approvals, date),
+    coming: approved_after(db.approvals, date.year_month()),
   }
 }
 
@@ -58,12 +58,12 @@ pub data PublicMonth {
 
 // With no month, it gives the current one.
 export query month(db: State, now: Now, wanted: YearMonth?) -> PublicMonth by anyone {
-  claim succeeds and result.month == (wanted else db.mosque.today(now).year_month())
+  claim succeeds and result.month == (wanted else db.mosque.clock().today(now).year_month())
   claim if succeeds and db.is_valid() {
     result.timetable == today.approved_month(db.approvals, result.month)
   }
 
-  date = db.mosque.today(now)
+  date = db.mosque.clock().today(now)
   shown = wanted else date.year_month()
   PublicMonth {
     month: shown,
