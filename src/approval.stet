@@ -3,14 +3,13 @@ import calls { Seen }
 import time { Date, YearMonth }
 import server/backend { Now, User }
 import server/private_rows { Private }
-import ../share/calendar
 import ../share/checks
-import ../share/clock
 import ../share/figures { Day }
 import ../share/gathering { Gathering }
 import ../share/prayers { ByPrayer, Prayer }
 import ../share/timetable { Precedent, Timetable }
 import ./access
+import ./neighbours
 import ./state { Approval, Remark, RemarkText, Stamp, State, Worksheet }
 
 // A month as the imam opened it. The revision stands for the typed figures, and `kept_days` has any
@@ -36,12 +35,12 @@ pub fn edition_of(approval: Approval) -> Edition {
 
 pub fn precedents(db: State, month: YearMonth) -> ByPrayer<Precedent> {
   claim every prayer: Prayer {
-    result.get(prayer).carried == db.carried_into(month).get(prayer)
+    result.get(prayer).carried == neighbours.carried_into(db, month).get(prayer)
       and result.get(prayer).published
         == db.approvals.row(month.first_day())?.timetable.gatherings.get(prayer)
   }
 
-  (carried, current) = (db.carried_into(month), db.published(month))
+  (carried, current) = (neighbours.carried_into(db, month), db.published(month))
   prayers.for_each(prayer => Precedent {
     carried: carried.get(prayer),
     published: current.map(it => copy it.gatherings.get(prayer)),
@@ -104,7 +103,7 @@ export mutation approve(
     message: "The gatherings have moved since you opened this month, or one has been held, so nothing was saved. Please look at them again.",
   )
 
-  if clash(db, month, planned, now) is some(reason) { fail calls.invalid(reason) }
+  if neighbours.clash(db, month, planned, now) is some(reason) { fail calls.invalid(reason) }
 
   proof if db.approvals.row(month.first_day()) is some(row) {
     state.sound_corrections_leave_the_past(
@@ -124,18 +123,6 @@ export mutation approve(
     past,
     typed: if in_force == worksheet.figures { none } else { some(worksheet.figures) },
   })
-}
-
-// Why this timetable can't be published beside the approved months on either side, if it can't.
-pub fn clash(db: State, month: YearMonth, planned: Timetable, now: Moment) -> Text? {
-  claim (result is none) == (db.overrun_beside(month, planned, now) is none)
-
-  overrun = try db.overrun_beside(month, planned, now)
-  morning = overrun.month.first_day()
-  night = morning.plus_days(-1) else panic("the month before it is approved")
-  isha = "Isha on {calendar.day_and_month(night)} would gather at {clock.text(overrun.isha)}"
-  fajr = "Fajr on {calendar.day_and_month(morning)} begins at {clock.text(overrun.fajr)}"
-  "{isha}, but {fajr}. Check that Fajr, or shorten Isha's delay in {calendar.month_name(night.year_month())}."
 }
 
 // Asks staff for a change. Whatever is published stays so.

@@ -13,6 +13,7 @@ import ./access
 import ./account
 import ./approval { Edition, Proposal }
 import ./mosque_clock { MosqueClock }
+import ./neighbours
 import ./state { Mosque, Remark, Stamp, State, Worksheet }
 import ./today
 
@@ -57,7 +58,7 @@ export query one(user: User, db: State, now: Now, month: YearMonth) -> Month {
   past = db.past_of(month, now)
   in_force = db.in_force(month, worksheet.figures, past)
   proposed = timetable.plan(in_force, precedents, past: past)
-  clash = if proposed is some(planned) { approval.clash(db, month, planned, now) } else { none }
+  clash = if proposed is some(planned) { neighbours.clash(db, month, planned, now) } else { none }
   is_ready = proposed is not none and clash is none
   remark = access.remark(db, user, month)
   Month {
@@ -74,7 +75,7 @@ export query one(user: User, db: State, now: Now, month: YearMonth) -> Month {
     revision: worksheet.revision,
     changed: worksheet.changed.map(stamp => byline(db, stamp)),
     precedents,
-    last_told: db.last_told_before(month),
+    last_told: neighbours.last_told_before(db, month),
     proposed,
     proposal: proposed.map(planned => approval.proposal_of(worksheet, planned)),
     clash,

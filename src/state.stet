@@ -7,13 +7,13 @@ import server/saved_state
 import server/store
 import ../share/clock { minutes_a_day }
 import ../share/figures { Figures }
-import ../share/gathering { Gathering }
 import ../share/jumuah
 import ../share/past { Past }
-import ../share/prayers { ByPrayer, Prayer }
+import ../share/prayers { Prayer }
 import ../share/timetable { Timetable }
 import ./access
 import ./mosque_clock { MosqueClock }
+import ./neighbours
 import ./roles { Role }
 
 // A form shows the message that follows each `where`.
@@ -163,7 +163,7 @@ pub State is saved_state.Stored {
     // A timetable keeps Isha before Fajr on its own nights. These are the two that it shares.
     are_nights_clear = approvals.all_changes(before.approvals, (first_day, _, new_row) => {
       approval = new_row else return true
-      after.overrun_beside(first_day.year_month(), approval.timetable, tx.now) is none
+      neighbours.overrun_beside(after, first_day.year_month(), approval.timetable, tx.now) is none
     })
 
     kept_nights = tx.keeps_rule("Isha doesn't run into the next month's Fajr", are_nights_clear)
@@ -319,81 +319,4 @@ pub fn State.past_of(self, month: YearMonth, now: Moment) -> Past {
 // The figures that approving `typed` for `month` would publish.
 pub fn State.in_force(self, month: YearMonth, typed: Figures, past: Past) -> Figures {
   if @published(month) is some(current) { past.in_force(typed, current.figures) } else { typed }
-}
-
-// Each prayer's gathering on the day before `month` begins, if that's approved.
-pub fn State.carried_into(self, month: YearMonth) -> ByPrayer<Gathering?> {
-  claim every earlier: YearMonth, prayer: Prayer {
-    if earlier.months_until(month) == 1 {
-      result.get(prayer)
-        == @approvals.row(earlier.first_day())?.timetable.gatherings.get(prayer).last()
-    }
-  }
-
-  previous = if month.plus_months(-1) is some(earlier) { @published(earlier) } else { none }
-  prayers.for_each(prayer => previous?.gatherings.get(prayer).last())
-}
-
-// The last of each prayer's gatherings that visitors are told of before `month`. It's the one
-// that's carried, unless the month before ends with Jumu'ah.
-pub fn State.last_told_before(self, month: YearMonth) -> ByPrayer<Gathering?> {
-  previous = if month.plus_months(-1) is some(earlier) { @published(earlier) } else { none }
-  prayers.for_each(prayer => {
-    ending = try previous
-    ending.told_before(prayer, ending.figures.days.size)
-  })
-}
-
-// The last Isha before `month` gathers when that month's first Fajr has already begun.
-pub data Overrun { month: YearMonth, isha: Int, fajr: Int }
-
-// Looks at the night before `month` and at its last, where the month on the other side is approved.
-// `timetable` is `month`'s, and needn't have been approved.
-pub fn State.overrun_beside(self, month: YearMonth, timetable: Timetable, now: Moment) -> Overrun? {
-  claim (result is none) == every other: YearMonth {
-    if @approvals.row(other.first_day())?.timetable is some(beside) {
-      not (other.months_until(month) == 1 and @calls_after_fajr(beside, timetable, month, now))
-        and not (month.months_until(other) == 1
-          and @calls_after_fajr(timetable, beside, other, now))
-    }
-  }
-
-  if month.plus_months(-1) is some(earlier)
-      and @published(earlier) is some(ending)
-      and @overrun_into(month, ending, timetable, now) is some(overrun) {
-    return overrun
-  }
-
-  later = try month.plus_months(1)
-  @overrun_into(later, timetable, try @published(later), now)
-}
-
-spec fn State.calls_after_fajr(
-  self,
-  ending: Timetable,
-  beginning: Timetable,
-  later: YearMonth,
-  now: Moment,
-) -> Bool {
-  ending.time_of(:isha, ending.gatherings.isha.size - 1) is some(isha)
-    and beginning.figures.days[0].fajr is some(fajr)
-    and isha - 24 * 60 >= fajr
-    and isha - 24 * 60 >= @mosque.clock().minutes_since(later.first_day(), now)
-}
-
-// `beginning` is `month`'s timetable, and `ending` is that of the month before.
-fn State.overrun_into(
-  self,
-  month: YearMonth,
-  ending: Timetable,
-  beginning: Timetable,
-  now: Moment,
-) -> Overrun? {
-  isha = try ending.time_of(:isha, ending.gatherings.isha.size - 1)
-  fajr = try beginning.figures.days[0].fajr
-  if isha < fajr + minutes_a_day { return none }
-
-  // A gathering that's over can't be moved, and mustn't leave the new month with no times.
-  if isha < @mosque.clock().minutes_since(month.first_day(), now) + minutes_a_day { return none }
-  Overrun { month, isha, fajr }
 }

@@ -1,5 +1,6 @@
 import ../share/figures { Figures }
 import ../share/samples { april, at, march, no_precedents, sample }
+import ./neighbours
 import ./state { Approval, Stamp }
 
 const utc_clock = MosqueClock("UTC")
@@ -248,7 +249,7 @@ test "each month's timetable has the times and marks that a wall calendar would 
   db.approvals = approvals_of(lines)
   for offset, line in lines {
     shown = db.published(line.date.year_month()) else continue
-    last_told = db.last_told_before(line.date.year_month())
+    last_told = neighbours.last_told_before(db, line.date.year_month())
     for i, prayer in Prayer.all {
       expect shown.called_at(prayer, line.date.day - 1) == line.times[i]
       expect shown.is_marked(prayer, line.date.day - 1, last_told.get(prayer))

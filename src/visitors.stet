@@ -5,6 +5,7 @@ import server/private_rows { Private }
 import ../share/gathering { Gathering }
 import ../share/prayers { ByPrayer }
 import ../share/timetable { Timetable }
+import ./neighbours
 import ./state { Approvals, Remark, State, Worksheet }
 import ./today { Jumuah, Schedule, Upcoming }
 
@@ -68,7 +69,7 @@ export query month(db: State, now: Now, wanted: YearMonth?) -> PublicMonth by an
   PublicMonth {
     month: shown,
     timetable: db.published(shown),
-    last_told: db.last_told_before(shown),
+    last_told: neighbours.last_told_before(db, shown),
     today: date,
     earlier: approved_before(db.approvals, shown),
     later: approved_after(db.approvals, shown),
