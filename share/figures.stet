@@ -238,6 +238,17 @@ pub fn Figures.dates_of(self, period: Period) -> Text {
   "{calendar.dates(period.first_day, period.last_day)} {calendar.month_name(@month)}"
 }
 
+// What a delay can be suggested for. That's the month's rule, which is none here, and each period.
+pub fn Figures.scopes(self, prayer: Prayer) -> List<Period?> {
+  var all: List<Period?> = [none]
+  for period in @periods.get(prayer) { all.push(period) }
+  all
+}
+
+pub fn Figures.scope_name(self, scope: Period?) -> Text {
+  if scope is some(period) { "the period on {@dates_of(period)}" } else { "the month's rule" }
+}
+
 // Why this period can't be added to the prayer's, if it can't.
 pub fn Figures.refusal_of(self, prayer: Prayer, period: Period) -> Text? {
   claim (result is none)

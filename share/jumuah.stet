@@ -1,7 +1,4 @@
 // Which times Jumu'ah may have. Staff choose it, so it's only checked, and never planned.
-import ./calendar
-import ./checks { change_or_wait }
-import ./clock
 import ./figures { Figures }
 import ./past { Past }
 
@@ -22,14 +19,14 @@ pub spec fn are_allowed(figures: Figures, past: Past) -> Bool {
   every day in 0..figures.days.size { is_allowed(figures, past, day) }
 }
 
-type Fault =
+pub type Fault =
   | not_friday
   | too_soon(time: Int, begins: Int)
   | too_late(time: Int, ends: Int)
   | has_passed(time: Int)
   | dhuhr_has_passed(time: Int)
 
-fn fault_on(figures: Figures, past: Past, day: Int) -> Fault? {
+pub fn fault_on(figures: Figures, past: Past, day: Int) -> Fault? {
   times = figures.days[day]
   if times.jumuah is not none and not figures.is_friday(day) { return :not_friday }
   if past.has_held_midday(day) { return none }
@@ -50,26 +47,4 @@ pub fn are_sound(figures: Figures, past: Past) -> Bool {
   }
 
   true
-}
-
-// Names each day that stands in the way of an approval, and what would mend it.
-pub fn obstacles(figures: Figures, past: Past) -> List<Text> {
-  var reasons = List<Text>()
-  for day in 0..figures.days.size {
-    fault = fault_on(figures, past, day) else continue
-    reasons.push("On {calendar.day_and_month(figures.date_of(day))}, {fault.text()}")
-  }
-
-  reasons
-}
-
-fn Fault.text(self) -> Text {
-  match self {
-    :not_friday => "there's no Jumu'ah, since it isn't a Friday."
-    :too_soon(time, begins) => "Jumu'ah would gather at {clock.text(time)}, before Dhuhr begins at {clock.text(begins)}. Check both times."
-    :too_late(time, ends) => "Jumu'ah would gather at {clock.text(time)}, which isn't before Asr at {clock.text(ends)}. Check both times."
-    :has_passed(time) =>
-      "Jumu'ah would gather at {clock.text(time)}, which has already passed. {change_or_wait}"
-    :dhuhr_has_passed(time) => "Dhuhr would gather in Jumu'ah's place at {clock.text(time)}, which has already passed. {change_or_wait}"
-  }
 }

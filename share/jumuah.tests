@@ -1,3 +1,5 @@
+import ./clock
+import ./obstacles
 import ./past { Approved, approved }
 import ./samples { at, march_fridays, no_precedents, sample, with_jumuah }
 import ./timetable
@@ -12,18 +14,20 @@ test "Jumu'ah is at any minute from Dhuhr's start to the one before Asr's" {
 
 test "each Friday that's in the way is named" {
   var typed = with_jumuah(march_fridays, at(13, 20))
-  expect obstacles(typed, Past {}).is_empty()
+  expect obstacles.for_jumuah(typed, Past {}).is_empty()
   typed.days[11].jumuah = at(12, 9)
   typed.days[25].jumuah = at(15, 45)
-  expect obstacles(typed, Past {}) == [
+  expect obstacles.for_jumuah(typed, Past {}) == [
     "On 12 March, Jumu'ah would gather at 12:09, before Dhuhr begins at 12:10. Check both times.",
     "On 26 March, Jumu'ah would gather at 15:45, which isn't before Asr at 15:45. Check both times.",
   ]
 }
 
 test "Jumu'ah isn't an obstacle while the times around it have yet to be typed" {
-  expect obstacles(figures.blank_after(with_jumuah([26], at(13, 45)), samples.april), Past {})
-    .is_empty()
+  expect obstacles.for_jumuah(
+    figures.blank_after(with_jumuah([26], at(13, 45)), samples.april),
+    Past {},
+  ).is_empty()
 }
 
 test "Dhuhr is planned through the Fridays, so no run changes" {
@@ -49,11 +53,13 @@ fn on_fifth(time: clock.Minute?) -> Figures {
 }
 
 test "a correction that would call people to a time that has passed says so" {
+  change_or_wait =
+    "Change the figures, or wait until that gathering has been held as it's published."
   past = approved(on_fifth(at(13, 20))).past_on(5, at(12, 45))
-  expect obstacles(on_fifth(at(12, 45)), past).is_empty()
-  expect obstacles(on_fifth(at(12, 44)), past)
+  expect obstacles.for_jumuah(on_fifth(at(12, 45)), past).is_empty()
+  expect obstacles.for_jumuah(on_fifth(at(12, 44)), past)
     == ["On 5 March, Jumu'ah would gather at 12:44, which has already passed. {change_or_wait}"]
-  expect obstacles(on_fifth(none), past) == [
+  expect obstacles.for_jumuah(on_fifth(none), past) == [
     "On 5 March, Dhuhr would gather in Jumu'ah's place at 12:30, which has already passed. {change_or_wait}",
   ]
 }

@@ -3,9 +3,9 @@ import calls { Seen }
 import time { Date, YearMonth }
 import server/backend { Now, User }
 import server/private_rows { Private }
-import ../share/checks
 import ../share/figures { Day }
 import ../share/gathering { Gathering }
+import ../share/obstacles
 import ../share/prayers { ByPrayer, Prayer }
 import ../share/timetable { Precedent, Timetable }
 import ./access
@@ -96,7 +96,7 @@ export mutation approve(
   past = db.past_of(month, now)
   in_force = db.in_force(month, worksheet.figures, past)
   planned = timetable.plan(in_force, precedents(db, month), past: past)
-    else fail calls.invalid(checks.all_obstacles(in_force, past).first() else not_ready)
+    else fail calls.invalid(obstacles.for_month(in_force, past).first() else not_ready)
 
   opened.check_unchanged(
     proposal_of(worksheet, planned),

@@ -2,10 +2,10 @@
 import time { Date, YearMonth }
 import server/backend { Now, User }
 import ../share/calendar
-import ../share/checks
 import ../share/clock
 import ../share/figures { Figures }
 import ../share/gathering { Gathering }
+import ../share/obstacles
 import ../share/past { Past }
 import ../share/prayers { ByPrayer, Prayer }
 import ../share/timetable { Precedent, Timetable }
@@ -170,7 +170,7 @@ fn summary(month: Month) -> Summary {
     month: month.figures.month,
     status: month.status,
     is_published: month.published is not none,
-    missing_times: checks.missing_times(month.in_force),
+    missing_times: obstacles.missing_times(month.in_force),
     changes: month.proposed?.change_count(),
   }
 }

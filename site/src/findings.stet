@@ -1,25 +1,26 @@
 // What's wrong with a month's figures, and what may be.
-import ../../share/checks
+import ../../share/doubts
+import ../../share/obstacles
 import ../../src/months { Month }
 
 // There's only a clash with another month once the figures have no obstacles of their own.
 pub view Findings(month: Month) {
-  live obstacles = if month.clash is some(reason) {
+  live reasons = if month.clash is some(reason) {
     [reason]
   } else {
-    checks.all_obstacles(month.in_force, month.past)
+    obstacles.for_month(month.in_force, month.past)
   }
 
-  live doubts =
-    month.skipped + checks.doubts(month.figures, month.offsets).map(doubt => doubt.reason)
+  live warnings =
+    month.skipped + doubts.about(month.figures, month.offsets).map(doubt => doubt.reason)
 
-  if not @obstacles.is_empty() {
+  if not @reasons.is_empty() {
     <div class="alert danger obstacles">
-      <Points title="This month can't be approved yet" points={@obstacles}/>
+      <Points title="This month can't be approved yet" points={@reasons}/>
     </div>
   }
-  if not @doubts.is_empty() {
-    <div class="alert warning doubts"><Points title="Worth a second look" points={@doubts}/></div>
+  if not @warnings.is_empty() {
+    <div class="alert warning doubts"><Points title="Worth a second look" points={@warnings}/></div>
   }
 }
 

@@ -3,7 +3,7 @@ import drafts
 import time { YearMonth }
 import widgets/tabs
 import ../../share/calendar
-import ../../share/checks
+import ../../share/obstacles
 import ../../share/prayers { Prayer }
 import ../../src/months { Month }
 import ./chart { Legend }
@@ -26,7 +26,7 @@ view MonthScreen(month: YearMonth, edit tab: Tab? = none) at "/months/{month}" i
   live shown = await Server.months.one(month)
 
   // This is a var, so that the grid doesn't go away as its last time is typed.
-  var first_tab: Tab = if checks.missing_times(@shown.in_force) > 0 { :times } else { :runs }
+  var first_tab: Tab = if obstacles.missing_times(@shown.in_force) > 0 { :times } else { :runs }
   live selected = @tab else @first_tab
 
   <title>{calendar.month_title(month)}</title>

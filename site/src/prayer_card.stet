@@ -1,11 +1,12 @@
 // One prayer's rule and periods, and the runs of gatherings that they lead to.
 import drafts
 import editing { Draft }
-import ../../share/checks
 import ../../share/figures { Figures }
+import ../../share/obstacles
 import ../../share/past { Past }
 import ../../share/prayers { Prayer }
 import ../../share/runs { Run, changes_text }
+import ../../share/savings
 import ../../share/timetable { Precedent }
 import ../../src/worksheets
 import ./chart { Chart }
@@ -28,7 +29,7 @@ pub view PrayerCard(
   live rule = if may_edit { @draft.value() else @saved } else { @saved }
   live tried = with_trial(figures.with_rule(prayer, @rule), prayer, @trial)
   live gatherings = runs.of(timetable.plan_prayer(@tried, prayer, precedent, past: past) else [])
-  live savings = if may_edit { checks.savings(@tried, prayer, past: past) } else { [] }
+  live suggestions = if may_edit { savings.for_prayer(@tried, prayer, past: past) } else { [] }
 
   <article class="card stack prayer-card" id="prayer-{prayer.name}">
     <header class="row">
@@ -60,10 +61,10 @@ pub view PrayerCard(
       <p class="muted">"The saved rule {@saved.text()}."</p>
     }
     <Outcome figures={@tried} past={past} prayer={prayer} gatherings={@gatherings}/>
-    for i, saving in @savings key i {
+    for i, saving in @suggestions key i {
       when = if past.held_gatherings(prayer).is_empty() { "" } else { " from now on" }
       <p class="muted saving">
-        "For {checks.scope_name(@tried, saving.scope)}, a longest delay of {saving.longest} minutes would mean {changes_text(saving.changes).lower_ascii()}{when}."
+        "For {@tried.scope_name(saving.scope)}, a longest delay of {saving.longest} minutes would mean {changes_text(saving.changes).lower_ascii()}{when}."
       </p>
     }
     <Periods figures={figures} prayer={prayer} may_edit={may_edit} trial={edit @trial}/>
@@ -72,7 +73,7 @@ pub view PrayerCard(
 
 // The chart, and under it the runs, or else why there are none.
 view Outcome(figures: Figures, past: Past, prayer: Prayer, gatherings: List<Run>) {
-  live missing = checks.missing_days(figures, prayer)
+  live missing = obstacles.missing_days(figures, prayer)
 
   if @missing < figures.days.size {
     <Chart figures={figures} past={past} prayer={prayer} gatherings={gatherings}/>
@@ -80,7 +81,7 @@ view Outcome(figures: Figures, past: Past, prayer: Prayer, gatherings: List<Run>
   if @missing > 0 {
     <p class="muted">"The runs will be found once every day has a time. {@missing} to go."</p>
   }
-  if checks.obstacles(figures, prayer, past: past).first() is some(obstacle) {
+  if obstacles.for_prayer(figures, prayer, past: past).first() is some(obstacle) {
     <p class="danger">{obstacle}</p>
   }
   if not gatherings.is_empty() {

@@ -1,6 +1,6 @@
 // Where a month stands on its way to being published.
-import ../../share/checks
 import ../../share/differences
+import ../../share/obstacles
 import ../../share/runs { changes_text }
 import ../../src/months { Month, Status }
 import ./decisions { Decisions }
@@ -56,7 +56,7 @@ fn summary(month: Month) -> Text {
     return "{changes_text(planned.change_count())} in the month, the fewest that {limits} allow."
   }
 
-  missing = checks.missing_times(month.in_force)
+  missing = obstacles.missing_times(month.in_force)
   if missing == 0 { return "Some days have no time to gather." }
   "{missing.with_noun("time", "times")} still to be typed in."
 }

@@ -7,8 +7,8 @@ import extra/data_table/clipboard_text
 import extra/data_table/grid
 import widgets/toasts
 import ../../share/calendar
-import ../../share/checks { Doubt }
 import ../../share/clock
+import ../../share/doubts { Doubt }
 import ../../share/figures { Figures }
 import ../../share/past { Past }
 import ../../share/prayers { Mark, daily_marks }
@@ -91,7 +91,7 @@ pub view TimesGrid(figures: Figures, past: Past, offsets: List<Int>, may_edit: B
     typed={@typed}
     rows={rows_of(@typed)}
     marks={@marks}
-    doubts={checks.doubts(@typed, offsets)}
+    doubts={doubts.about(@typed, offsets)}
     past={past}
     may_edit={may_edit}
   />
