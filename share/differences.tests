@@ -1,4 +1,4 @@
-import ./samples { at, delays, no_precedents, period, sample, sharing, with_jumuah }
+import ./samples { at, delays, period, planned, sample, sharing, with_jumuah }
 
 test "each figure that differs gets a line" {
   var changed = sample().with_rule(:asr, delays(15, 55))
@@ -46,10 +46,6 @@ test "Jumu'ah times that are added, moved and cleared are listed" {
     "Jumu'ah on 12 March: 13:20 → 13:30",
     "Jumu'ah on 19 March: 13:20 → blank",
   ]
-}
-
-fn planned(typed: Figures) -> Timetable {
-  timetable.plan(typed, no_precedents) else panic("the sample is complete")
 }
 
 test "a gathering that begins to follow is listed, even at the same clock time" {

@@ -1,23 +1,24 @@
 import ./clock
 import ./obstacles
-import ./past { Approved, approved }
-import ./samples { at, march_fridays, no_precedents, sample, with_jumuah }
+import ./samples {
+  Approved, approved, at, march_fridays, no_past, no_precedents, planned, sample, with_jumuah,
+}
 import ./timetable
 
 test "Jumu'ah is at any minute from Dhuhr's start to the one before Asr's" {
   // On the 5th, those are 12:10 and 15:24.
   for time in at(9, 0)..at(21, 0) {
-    expect (timetable.plan(with_jumuah([5], time), no_precedents) is not none)
+    expect (timetable.plan(with_jumuah([5], time), no_precedents, no_past) is not none)
       == (at(12, 10) <= time <= at(15, 23))
   }
 }
 
 test "each Friday that's in the way is named" {
   var typed = with_jumuah(march_fridays, at(13, 20))
-  expect obstacles.for_jumuah(typed, Past {}).is_empty()
+  expect obstacles.for_jumuah(typed, no_past).is_empty()
   typed.days[11].jumuah = at(12, 9)
   typed.days[25].jumuah = at(15, 45)
-  expect obstacles.for_jumuah(typed, Past {}) == [
+  expect obstacles.for_jumuah(typed, no_past) == [
     "On 12 March, Jumu'ah would gather at 12:09, before Dhuhr begins at 12:10. Check both times.",
     "On 26 March, Jumu'ah would gather at 15:45, which isn't before Asr at 15:45. Check both times.",
   ]
@@ -31,18 +32,18 @@ test "Jumu'ah isn't an obstacle while the times around it have yet to be typed" 
 }
 
 test "Dhuhr is planned through the Fridays, so no run changes" {
-  expect timetable.plan(with_jumuah(march_fridays, at(13, 22)), no_precedents) is some(planned)
-    and planned.gatherings == timetable.plan(sample(), no_precedents)?.gatherings
-    and planned.change_count() == 4
+  expect timetable.plan(with_jumuah(march_fridays, at(13, 22)), no_precedents, no_past)
+      is some(month)
+    and month.gatherings == timetable.plan(sample(), no_precedents, no_past)?.gatherings
+    and month.change_count() == 4
 }
 
 test "a timetable isn't sound with a Jumu'ah that's out of its hours, or not on a Friday" {
-  var month =
-    timetable.plan(with_jumuah([5], at(13, 20)), no_precedents) else panic("the sample is complete")
-  expect month.is_sound()
+  var month = planned(with_jumuah([5], at(13, 20)))
+  expect month.is_sound(no_past)
   (day, time) = each((4, at(12, 9)), (4, at(15, 24)), (3, at(13, 20)), (5, at(13, 20)))
   month.figures.days[day].jumuah = time
-  expect not month.is_sound()
+  expect not month.is_sound(no_past)
 }
 
 // The 5th's Dhuhr is planned for 12:30.
@@ -71,7 +72,7 @@ test "a held Jumu'ah isn't judged by an Asr that's corrected afterwards" {
   expect published.corrected(typed, 5, at(15, 20)) is none
   expect published.corrected(typed, 5, at(15, 21)) is some(month)
     and month.timetable.called_at(:dhuhr, 4) == at(15, 20)
-    and month.timetable.is_sound(past: month.past)
+    and month.timetable.is_sound(month.past)
 }
 
 // These are so close together that they often tie. Dhuhr stays at 12:30 whenever it begins.
@@ -100,6 +101,6 @@ test "through any corrections, a Friday's gathering moves only while it's to com
     friday = published.timetable.figures.days[4]
     expect friday.jumuah == shown and friday.dhuhr == begins
     expect published.timetable.gatherings.dhuhr == samples.sharing(31, at(12, 30))
-    expect published.timetable.is_sound(past: published.past)
+    expect published.timetable.is_sound(published.past)
   }
 }

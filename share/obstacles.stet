@@ -20,12 +20,11 @@ pub fn missing_times(in_force: Figures) -> Int {
 
 // Each prayer's obstacles, and then Jumu'ah's.
 pub fn for_month(in_force: Figures, past: Past) -> List<Text> {
-  Prayer.all.flat_map(prayer => for_prayer(in_force, prayer, past: past))
-    + for_jumuah(in_force, past)
+  Prayer.all.flat_map(prayer => for_prayer(in_force, prayer, past)) + for_jumuah(in_force, past)
 }
 
 // Why some days' windows leave no time to gather, and what would mend that.
-pub fn for_prayer(in_force: Figures, prayer: Prayer, past: Past = Past {}) -> List<Text> {
+pub fn for_prayer(in_force: Figures, prayer: Prayer, past: Past) -> List<Text> {
   var reasons = List<Text>(), narrow_days = List<NarrowDay>()
   for i, day in in_force.days {
     window = in_force.window(prayer, i) else continue

@@ -1,25 +1,8 @@
 import ./prayers
-import ./samples { at, delays, no_precedents, period, runs_in_words, sample, short_nights, steady }
-import ./timetable { Precedent, Timetable }
-
-// A timetable as it's published, and what was over when it was approved.
-pub data Approved { timetable: Timetable, past: Past = Past {} }
-
-pub fn approved(typed: Figures) -> Approved {
-  Approved { timetable: timetable.plan(typed, no_precedents) else panic("the sample is complete") }
+import ./samples {
+  Approved, approved, at, delays, period, planned, runs_in_words, sample, short_nights, steady,
 }
-
-pub fn Approved.past_on(self, date: Int, minute: Int) -> Past {
-  @timetable.past_at((date - 1) * minutes_a_day + minute, @past)
-}
-
-pub fn Approved.corrected(self, typed: Figures, date: Int, minute: Int) -> Approved? {
-  past = @past_on(date, minute)
-  precedents =
-    prayers.for_each(prayer => Precedent { published: @timetable.gatherings.get(prayer) })
-  planned = try timetable.plan(past.in_force(typed, @timetable.figures), precedents, past: past)
-  Approved { timetable: planned, past }
-}
+import ./timetable { Timetable }
 
 fn runs_of(month: Approved?, prayer: Prayer) -> List<Text> {
   runs_in_words(month?.timetable.gatherings.get(prayer) else [])

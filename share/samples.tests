@@ -1,16 +1,19 @@
-// A month of figures that's simple enough to plan by hand, for the tests to share.
+// Months of figures that are simple enough to plan by hand, and their plans, for the tests to
+// share.
 import time { YearMonth }
-import ./clock { Minute }
+import ./clock { Minute, minutes_a_day }
 import ./figures { Day, Delay, Figures, Period, Rule }
 import ./gathering { Gathering }
+import ./past { Past }
 import ./prayers
 import ./runs
-import ./timetable { Precedent }
+import ./timetable { Precedent, Timetable }
 
 pub const march = YearMonth { year: 2027, month: 3 }
 pub const april = YearMonth { year: 2027, month: 4 }
 
 pub const no_precedents = prayers.for_each(_ => Precedent {})
+pub const no_past = Past {}
 
 pub fn at(hour: Int, minute: Int) -> Int { hour * 60 + minute }
 
@@ -93,4 +96,26 @@ pub fn steady(month: YearMonth = march) -> Figures {
   }
 
   Figures { ..empty, days: List.filled(empty.days.size, day) }
+}
+
+// The timetable for a month that has never been published.
+pub fn planned(typed: Figures) -> Timetable {
+  timetable.plan(typed, no_precedents, no_past) else panic("the sample is complete")
+}
+
+// A timetable as it's published, and what was over when it was approved.
+pub data Approved { timetable: Timetable, past: Past = no_past }
+
+pub fn approved(typed: Figures) -> Approved { Approved { timetable: planned(typed) } }
+
+pub fn Approved.past_on(self, date: Int, minute: Int) -> Past {
+  @timetable.past_at((date - 1) * minutes_a_day + minute, @past)
+}
+
+pub fn Approved.corrected(self, typed: Figures, date: Int, minute: Int) -> Approved? {
+  past = @past_on(date, minute)
+  precedents =
+    prayers.for_each(prayer => Precedent { published: @timetable.gatherings.get(prayer) })
+  replanned = try timetable.plan(past.in_force(typed, @timetable.figures), precedents, past)
+  Approved { timetable: replanned, past }
 }

@@ -12,7 +12,7 @@ pub data Saving { scope: Period? = none, longest: Int, changes: Int }
 const most_extra_minutes = 10
 
 // Each is worked out with the prayer's other delays left as they are.
-pub fn for_prayer(in_force: Figures, prayer: Prayer, past: Past = Past {}) -> List<Saving> {
+pub fn for_prayer(in_force: Figures, prayer: Prayer, past: Past) -> List<Saving> {
   changes_now = changes_to_come(in_force, past, prayer) else return []
   in_force.scopes(prayer).filter_map(scope => {
     :shares(delay) = (scope?.rule else in_force.rules.get(prayer)) else return none
@@ -33,6 +33,6 @@ fn with_delay(in_force: Figures, prayer: Prayer, scope: Period?, delay: Delay) -
 }
 
 fn changes_to_come(in_force: Figures, past: Past, prayer: Prayer) -> Int? {
-  planned = try timetable.plan_prayer(in_force, prayer, Precedent {}, past: past)
+  planned = try timetable.plan_prayer(in_force, prayer, Precedent {}, past)
   planner.changes(planned) - planner.changes(past.held_gatherings(prayer))
 }

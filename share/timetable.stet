@@ -179,7 +179,7 @@ pub fn plan_prayer(
   figures: Figures,
   prayer: Prayer,
   precedent: Precedent,
-  past: Past = Past {},
+  past: Past,
 ) -> List<Gathering>? {
   claim if result is some(chosen) {
     are_best(chosen, figures, past, prayer)
@@ -248,7 +248,7 @@ fn choices_on(figures: Figures, past: Past, prayer: Prayer, day: Int) -> Window?
   Window { ..held.window, earliest: held.time, latest: held.time }
 }
 
-pub fn plan(figures: Figures, precedents: ByPrayer<Precedent>, past: Past = Past {}) -> Timetable? {
+pub fn plan(figures: Figures, precedents: ByPrayer<Precedent>, past: Past) -> Timetable? {
   claim if result is some(planned) {
     planned.figures == figures and jumuah.are_allowed(figures, past) and every prayer: Prayer {
       are_best(planned.gatherings.get(prayer), figures, past, prayer)
@@ -267,11 +267,11 @@ pub fn plan(figures: Figures, precedents: ByPrayer<Precedent>, past: Past = Past
 
   if not jumuah.are_sound(figures, past) { return none }
   gatherings = ByPrayer {
-    fajr: try plan_prayer(figures, :fajr, precedents.fajr, past: past),
-    dhuhr: try plan_prayer(figures, :dhuhr, precedents.dhuhr, past: past),
-    asr: try plan_prayer(figures, :asr, precedents.asr, past: past),
-    maghrib: try plan_prayer(figures, :maghrib, precedents.maghrib, past: past),
-    isha: try plan_prayer(figures, :isha, precedents.isha, past: past),
+    fajr: try plan_prayer(figures, :fajr, precedents.fajr, past),
+    dhuhr: try plan_prayer(figures, :dhuhr, precedents.dhuhr, past),
+    asr: try plan_prayer(figures, :asr, precedents.asr, past),
+    maghrib: try plan_prayer(figures, :maghrib, precedents.maghrib, past),
+    isha: try plan_prayer(figures, :isha, precedents.isha, past),
   }
 
   Timetable { figures, gatherings }
@@ -319,7 +319,7 @@ pub spec fn Timetable.keeps_windows(self, past: Past, earlier: Past) -> Bool {
 }
 
 // Checks a timetable, however it was made. `past` is what was over when it was approved.
-pub fn Timetable.is_sound(self, past: Past = Past {}) -> Bool {
+pub fn Timetable.is_sound(self, past: Past) -> Bool {
   claim result
     == (jumuah.are_allowed(@figures, past)
       and every prayer: Prayer { are_best(@gatherings.get(prayer), @figures, past, prayer) })
@@ -335,7 +335,7 @@ pub proof fn clock_times_keep_their_rule(
   day: Int,
   prayer: Prayer,
 ) {
-  require timetable.is_sound(past: past) and 0 <= day < timetable.figures.days.size
+  require timetable.is_sound(past) and 0 <= day < timetable.figures.days.size
   require past.held_on(prayer, day) is none
   claim timetable.figures.days[day].get(prayer.start) is some(begins)
     and timetable.time_of(prayer, day) is some(time)
@@ -356,7 +356,7 @@ pub proof fn nobody_is_called_late(
   later_day: Int,
   later_prayer: Prayer,
 ) {
-  require timetable.is_sound(past: past) and 0 <= day <= later_day < timetable.figures.days.size
+  require timetable.is_sound(past) and 0 <= day <= later_day < timetable.figures.days.size
   require past.held_on(prayer, day) is none
   require day < later_day or Int(prayer) < Int(later_prayer)
   claim timetable.figures.days[later_day].get(later_prayer.start) is some(begins)
@@ -371,7 +371,7 @@ pub proof fn nobody_is_called_late(
 // The same harm for Jumu'ah, in a first approval or while `was` has that day's gathering to come.
 // It's also before Asr's gathering, so visitors are told of it in its turn.
 pub proof fn jumuah_is_in_its_hours(timetable: Timetable, past: Past, was: Timetable, day: Int) {
-  require timetable.is_sound(past: past) and 0 <= day < timetable.figures.days.size
+  require timetable.is_sound(past) and 0 <= day < timetable.figures.days.size
   require past == Past {}
     or (was.has_past(past, past.minute)
       and day < was.figures.days.size

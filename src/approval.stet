@@ -95,7 +95,7 @@ export mutation approve(
 
   past = db.past_of(month, now)
   in_force = db.in_force(month, worksheet.figures, past)
-  planned = timetable.plan(in_force, precedents(db, month), past: past)
+  planned = timetable.plan(in_force, precedents(db, month), past)
     else fail calls.invalid(obstacles.for_month(in_force, past).first() else not_ready)
 
   opened.check_unchanged(

@@ -57,7 +57,7 @@ export query one(user: User, db: State, now: Now, month: YearMonth) -> Month {
   duties = access.duties(user)
   past = db.past_of(month, now)
   in_force = db.in_force(month, worksheet.figures, past)
-  proposed = timetable.plan(in_force, precedents, past: past)
+  proposed = timetable.plan(in_force, precedents, past)
   clash = if proposed is some(planned) { neighbours.clash(db, month, planned, now) } else { none }
   is_ready = proposed is not none and clash is none
   remark = access.remark(db, user, month)
@@ -102,8 +102,7 @@ fn skipped_gatherings(
 ) -> List<Text> {
   var lines = List<Text>()
   for prayer in Prayer.all {
-    planned =
-      timetable.plan_prayer(figures, prayer, precedents.get(prayer), past: past) else continue
+    planned = timetable.plan_prayer(figures, prayer, precedents.get(prayer), past) else continue
     for day, gathering in planned {
       date = figures.date_of(day)
       jumuah = figures.jumuah_for(prayer, day)

@@ -104,7 +104,8 @@ test "a Jumu'ah that the clocks skip is pointed out in Dhuhr's place" {
   // Samoa left out Friday 30 December 2011.
   var typed = samples.sample(YearMonth { year: 2011, month: 12 })
   typed.days[29].jumuah = samples.at(13, 20)
-  lines = skipped_gatherings(MosqueClock("Pacific/Apia"), typed, Past {}, samples.no_precedents)
+  lines =
+    skipped_gatherings(MosqueClock("Pacific/Apia"), typed, samples.no_past, samples.no_precedents)
   expect lines.size == 5
     and lines[1] == "Jumu'ah on 30 December gathers at 13:20, which the mosque's clocks skip."
 }

@@ -6,7 +6,7 @@ import tzdata
 import server/scenarios { TestClient }
 import ../share/clock
 import ../share/prayers { Prayer }
-import ../share/samples { at, delays, march, sharing, steady }
+import ../share/samples { at, delays, march, no_past, planned, sharing, steady }
 import ../share/timetable { Precedent }
 import ./main { play }
 import ./months
@@ -96,7 +96,7 @@ test "just the gatherings that no clock shows are pointed out, even while the mo
     shown = shown_in(zone)
     var expected = List<Text>()
     for prayer in Prayer.all {
-      for day, gathering in timetable.plan_prayer(typed, prayer, Precedent {}) else [] {
+      for day, gathering in timetable.plan_prayer(typed, prayer, Precedent {}, no_past) else [] {
         minute = typed.time_of(gathering, prayer, day) else panic("it's planned")
         if shown.has(day * 1440 + minute) { continue }
         expected.push(

@@ -185,7 +185,7 @@ pub State is saved_state.Stored {
   fn invariants(before: State, after: State, edit checks: saved_state.Checks) {
     is_sound = after.approvals.all_changes(before.approvals, (_, _, new_row) => {
       approval = new_row else return true
-      approval.timetable.is_sound(past: approval.past)
+      approval.timetable.is_sound(approval.past)
     })
 
     kept_sound = checks.keeps_rule(

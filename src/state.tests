@@ -2,7 +2,7 @@
 // would notice if a rule were weakened or removed.
 import ../share/past { Held }
 import ../share/planner { Window }
-import ../share/samples { april, at, delays, march, no_precedents, sample }
+import ../share/samples { april, at, delays, march, planned, sample }
 
 const in_march = march.first_day().start_of_day()
 
@@ -15,9 +15,12 @@ fn put_worksheet(edit current: State, revision: Int) {
 }
 
 fn approve(edit current: State, figures: Figures, month: YearMonth = march) {
-  planned = timetable.plan(figures, no_precedents) else panic("the sample is complete")
   approved = Stamp { user_id: "ann", at: in_march }
-  current.approvals.put(month.first_day(), Approval { timetable: planned, revision: 3, approved })
+  current.approvals.put(month.first_day(), Approval {
+    timetable: planned(figures),
+    revision: 3,
+    approved,
+  })
 }
 
 fn remark() -> Private<Remark> {

@@ -1,5 +1,5 @@
 import ../share/figures { Figures }
-import ../share/samples { april, at, march, no_precedents, sample }
+import ../share/samples { april, at, march, planned, sample }
 import ./neighbours
 import ./state { Approval, Stamp }
 
@@ -8,10 +8,9 @@ const utc_clock = MosqueClock("UTC")
 fn approved(months: [Figures]) -> Approvals {
   var approvals = state.State {}.approvals
   for figures in months {
-    planned = timetable.plan(figures, no_precedents) else panic("the sample is complete")
     stamp = Stamp { user_id: "yusuf", at: Moment.epoch() }
     approvals.put(figures.month.first_day(), Approval {
-      timetable: planned,
+      timetable: planned(figures),
       revision: 1,
       approved: stamp,
     })

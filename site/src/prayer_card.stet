@@ -28,8 +28,8 @@ pub view PrayerCard(
   // The chart follows a rule or a period as it's typed, so that staff can try it before they save.
   live rule = if may_edit { @draft.value() else @saved } else { @saved }
   live tried = with_trial(figures.with_rule(prayer, @rule), prayer, @trial)
-  live gatherings = runs.of(timetable.plan_prayer(@tried, prayer, precedent, past: past) else [])
-  live suggestions = if may_edit { savings.for_prayer(@tried, prayer, past: past) } else { [] }
+  live gatherings = runs.of(timetable.plan_prayer(@tried, prayer, precedent, past) else [])
+  live suggestions = if may_edit { savings.for_prayer(@tried, prayer, past) } else { [] }
 
   <article class="card stack prayer-card" id="prayer-{prayer.name}">
     <header class="row">
@@ -81,7 +81,7 @@ view Outcome(figures: Figures, past: Past, prayer: Prayer, gatherings: List<Run>
   if @missing > 0 {
     <p class="muted">"The runs will be found once every day has a time. {@missing} to go."</p>
   }
-  if obstacles.for_prayer(figures, prayer, past: past).first() is some(obstacle) {
+  if obstacles.for_prayer(figures, prayer, past).first() is some(obstacle) {
     <p class="danger">{obstacle}</p>
   }
   if not gatherings.is_empty() {
