@@ -115,8 +115,8 @@ fn in_jumuahs(was: Timetable, now: Timetable) -> List<Text> {
 
 // "Jumu'ah at 13:20", or "Dhuhr at 12:30"
 pub fn midday_text(month: Timetable, day: Int) -> Text {
-  title = Prayer.dhuhr.title_if(month.figures.days[day].jumuah is not none)
-  "{title} at {time_text(month.called_at(:dhuhr, day))}"
+  call = month.call_on(:dhuhr, day) else panic("a planned day has its time")
+  "{Prayer.dhuhr.title_if(call.is_jumuah)} at {clock.text(call.time)}"
 }
 
 // A gathering that follows by the same minutes still moves if its earliest time is corrected.

@@ -3,7 +3,7 @@ import bytes { Bytes }
 import time { Date, YearMonth }
 import ./calendar
 import ./clock { Minute }
-import ./gathering { Gathering }
+import ./gathering { Call, Gathering }
 import ./planner { Window }
 import ./prayers { ByPrayer, Mark, Prayer }
 
@@ -226,6 +226,12 @@ pub fn Figures.time_of(self, gathering: Gathering, prayer: Prayer, day: Int) -> 
     :shared(time) => time
     :following(minutes) => (try (try @days.get(day)).get(prayer.start)) + minutes
   }
+}
+
+// `planned` has that prayer's gatherings, so this needn't wait for a whole timetable.
+pub fn Figures.call_on(self, planned: [Gathering], prayer: Prayer, day: Int) -> Call? {
+  if @jumuah_for(prayer, day) is some(time) { return Call { time, is_jumuah: true } }
+  Call { time: try @time_of(try planned.get(day), prayer, day), is_jumuah: false }
 }
 
 pub fn Figures.with_rule(take self, prayer: Prayer, rule: Rule) -> Figures {

@@ -18,4 +18,8 @@ pub fn Gathering.text(self) -> Text {
   }
 }
 
+// What people are called to for one prayer on one day. That's its gathering's clock time, unless
+// Jumu'ah takes Dhuhr's place. Whatever shows or names that time takes both parts from here.
+pub data Call { time: Int, is_jumuah: Bool }
+
 expect Gathering.following(1).text() == "1 minute after it begins"

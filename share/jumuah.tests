@@ -71,7 +71,7 @@ test "a held Jumu'ah isn't judged by an Asr that's corrected afterwards" {
   published = approved(on_fifth(at(15, 20)))
   expect published.corrected(typed, 5, at(15, 20)) is none
   expect published.corrected(typed, 5, at(15, 21)) is some(month)
-    and month.timetable.called_at(:dhuhr, 4) == at(15, 20)
+    and month.timetable.call_on(:dhuhr, 4)?.time == at(15, 20)
     and month.timetable.is_sound(month.past)
 }
 

@@ -33,12 +33,14 @@ pub table Mark.prayer(self) -> Prayer {
   :isha             => :isha
 }
 
-// On a Friday, Jumu'ah may take Dhuhr's place.
+// On a Friday, Jumu'ah may take Dhuhr's place. A `Call` says whether it does.
 pub fn Prayer.title_if(self, is_jumuah: Bool) -> Text {
   if is_jumuah { Mark.jumuah.title } else { @title }
 }
 
-pub const jumuah_arabic = "الجمعة"
+pub fn Prayer.arabic_if(self, is_jumuah: Bool) -> Text {
+  if is_jumuah { "الجمعة" } else { @arabic }
+}
 
 pub data ByPrayer<T> { fajr: T, dhuhr: T, asr: T, maghrib: T, isha: T }
 

@@ -2,7 +2,7 @@
 import bytes { Bytes }
 import ./clock { minutes_a_day }
 import ./figures { Figures, Rule }
-import ./gathering { Gathering }
+import ./gathering { Call, Gathering }
 import ./jumuah
 import ./past { Held, Past }
 import ./planner { Window, changes }
@@ -30,10 +30,8 @@ pub fn Timetable.time_of(self, prayer: Prayer, day: Int) -> Int? {
   @figures.time_of(try @gatherings.get(prayer).get(day), prayer, day)
 }
 
-// The time that people are called at, which is Jumu'ah's where that takes the prayer's place.
-pub fn Timetable.called_at(self, prayer: Prayer, day: Int) -> Int? {
-  if @figures.jumuah_for(prayer, day) is some(time) { return Int(time) }
-  @time_of(prayer, day)
+pub fn Timetable.call_on(self, prayer: Prayer, day: Int) -> Call? {
+  @figures.call_on(@gatherings.get(prayer), prayer, day)
 }
 
 // The gathering that visitors are told of. It's none where Jumu'ah takes its place.
@@ -375,7 +373,7 @@ pub proof fn jumuah_is_in_its_hours(timetable: Timetable, past: Past, was: Timet
   require past == Past {}
     or (was.has_past(past, past.minute)
       and day < was.figures.days.size
-      and was.called_at(:dhuhr, day) is some(time)
+      and was.call_on(:dhuhr, day)?.time is some(time)
       and day * 24 * 60 + time >= past.minute)
   claim if timetable.figures.days[day].jumuah is some(time) {
     timetable.figures.days[day].dhuhr is some(begins)

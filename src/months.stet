@@ -103,14 +103,12 @@ fn skipped_gatherings(
   var lines = List<Text>()
   for prayer in Prayer.all {
     planned = timetable.plan_prayer(figures, prayer, precedents.get(prayer), past) else continue
-    for day, gathering in planned {
+    for day in 0..planned.size {
       date = figures.date_of(day)
-      jumuah = figures.jumuah_for(prayer, day)
-      minute =
-        jumuah else figures.time_of(gathering, prayer, day) else panic("a planned day has its time")
-      if not mosque_clock.skips(date, minute) { continue }
+      call = figures.call_on(planned, prayer, day) else panic("a planned day has its time")
+      if not mosque_clock.skips(date, call.time) { continue }
       lines.push(
-        "{prayer.title_if(jumuah is not none)} on {calendar.day_and_month(date)} gathers at {clock.text(minute)}, which the mosque's clocks skip."
+        "{prayer.title_if(call.is_jumuah)} on {calendar.day_and_month(date)} gathers at {clock.text(call.time)}, which the mosque's clocks skip."
       )
     }
   }

@@ -249,7 +249,7 @@ fn is_left_alone(was: Timetable, now: Timetable, prayer: Prayer, day: Int, reach
 // The same, for whichever of Jumu'ah and Dhuhr people are called to.
 fn is_midday_left_alone(was: Timetable, now: Timetable, day: Int, reached: Int) -> Bool {
   (some(old_time), some(new_time)) =
-    (was.called_at(:dhuhr, day), now.called_at(:dhuhr, day)) else return true
+    (was.call_on(:dhuhr, day)?.time, now.call_on(:dhuhr, day)?.time) else return true
   (some(old_day), some(new_day)) =
     (was.figures.days.get(day), now.figures.days.get(day)) else return true
   if min(old_time, new_time) >= reached - day * minutes_a_day { return true }

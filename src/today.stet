@@ -3,7 +3,7 @@ import time { Date, YearMonth }
 import ../share/calendar
 import ../share/clock { Minute }
 import ../share/figures { Day }
-import ../share/gathering { Gathering }
+import ../share/gathering { Call, Gathering }
 import ../share/prayers { Prayer }
 import ../share/timetable { Timetable }
 import ./mosque_clock { MosqueClock }
@@ -12,18 +12,20 @@ import ./state { Approvals, are_filed }
 // `time` is what the clock shows for the gathering on that date.
 pub data Change { prayer: Prayer, date: Date, from: Gathering, to: Gathering, time: Int }
 
-// One of today's prayers. `gathering` is none when Jumu'ah takes Dhuhr's place, and `time` is then
-// Jumu'ah's. `yesterday` is none unless the gathering has just changed, and passes over a Jumu'ah.
+// One of today's prayers. `time` and `is_jumuah` are its `Call`, and Jumu'ah has no `gathering`.
+// `yesterday` is none unless the gathering has just changed, and passes over a Jumu'ah.
 pub data Slot {
   key prayer: Prayer,
   begins: Int,
   gathering: Gathering?,
   time: Int,
+  is_jumuah: Bool,
   yesterday: Gathering?,
   next_change: Change?,
 }
 
-// `date` is that of the timetable's row, which for an Isha after midnight is the day before.
+// `time` and `is_jumuah` are its `Call`. `date` is that of the timetable's row, which for an Isha
+// after midnight is the day before.
 pub data Upcoming {
   prayer: Prayer,
   date: Date,
@@ -98,14 +100,16 @@ fn slot(approvals: Approvals, months: [Timetable], date: Date, prayer: Prayer) -
 
   day = date.day - 1
   gathering = months[0].told_gathering(prayer, day)
+  call = months[0].call_on(prayer, day) else panic("an approved day has every time")
   yesterday = gathering_before(approvals, date, prayer)
   Slot {
     prayer,
     begins: months[0].figures.days[day].get(prayer.start)
       else panic("an approved day has every time"),
     gathering,
-    time: months[0].called_at(prayer, day) else panic("an approved day has every time"),
-    yesterday: if gathering is none or yesterday == gathering { none } else { yesterday },
+    time: call.time,
+    is_jumuah: call.is_jumuah,
+    yesterday: if call.is_jumuah or yesterday == gathering { none } else { yesterday },
     next_change: change_after(approvals, months, date, prayer),
   }
 }
@@ -185,11 +189,14 @@ fn jumuah_on(approvals: Approvals, date: Date, prayer: Prayer) -> Minute? {
   row.timetable.figures.jumuah_for(prayer, date.day - 1)
 }
 
-fn time_on(approvals: Approvals, date: Date, prayer: Prayer) -> Int? {
-  claim if are_filed(approvals) { result == approved_time(approvals, date, prayer) }
+fn call_on(approvals: Approvals, date: Date, prayer: Prayer) -> Call? {
+  claim if are_filed(approvals) { result?.time == approved_time(approvals, date, prayer) }
+  claim if are_filed(approvals) and result is some(call) {
+    call.is_jumuah == (approved_jumuah(approvals, date, prayer) is not none)
+  }
 
   row = try approvals.get(date.year_month().first_day())
-  row.timetable.called_at(prayer, date.day - 1)
+  row.timetable.call_on(prayer, date.day - 1)
 }
 
 // It's none on a Friday, whose own is among the day's gatherings.
@@ -215,10 +222,9 @@ pub fn upcoming(approvals: Approvals, clock: MosqueClock, now: Moment) -> Upcomi
     if offset == 0 and not approvals.has(today.year_month().first_day()) { return none }
     date = today.plus_days(offset) else continue
     for prayer in Prayer.all {
-      time = time_on(approvals, date, prayer) else continue
+      Call { time, is_jumuah } = call_on(approvals, date, prayer) else continue
       minutes_left = clock.minutes_until(date, time, now)
       if minutes_left < 0 { continue }
-      is_jumuah = jumuah_on(approvals, date, prayer) is not none
       return Upcoming { prayer, date, time, minutes_left, is_jumuah }
     }
   }
@@ -303,6 +309,7 @@ spec fn Slot.has_approved_times(self, approvals: Approvals, date: Date) -> Bool 
     and @yesterday == (if @gathering is none or before == @gathering { none } else { before })
     and approved_gathering(approvals, date, @prayer) == @gathering
     and approved_time(approvals, date, @prayer) == @time
+    and @is_jumuah == (approved_jumuah(approvals, date, @prayer) is not none)
 }
 
 // Every month from `first` to the one that ends on `last` is approved, and the next isn't.
@@ -474,7 +481,10 @@ pub proof fn friday_is_given_its_own_time(
 
   claim if approved_day(approvals, today)?.jumuah is some(time) {
     midday = told.slots[Int(Prayer.dhuhr)]
-    midday.time == time and midday.gathering is none and midday.yesterday is none
+    midday.time == time
+      and midday.is_jumuah
+      and midday.gathering is none
+      and midday.yesterday is none
   }
 
   claim if next.prayer is :dhuhr and approved_day(approvals, next.date)?.jumuah is some(time) {

@@ -227,6 +227,7 @@ test "on every day, visitors are told what a wall calendar would show" (
     known = rest[..(rest.find_where(later => not later.is_approved) else rest.size)]
     expect shown.slots.map(it => it.gathering) == line.all_written()
     expect shown.slots.map(it => it.time) == line.times
+    expect shown.slots.map(it => it.is_jumuah) == line.all_written().map(it => it is none)
     to_come = changes[offset + 1..offset + known.size].map(day => day.filter_map(it => it))
     expect shown.next_changes == (to_come.first_where(day => not day.is_empty()) else [])
     expect shown.known_until == known.last()?.date
@@ -250,7 +251,8 @@ test "each month's timetable has the times and marks that a wall calendar would 
     shown = db.published(line.date.year_month()) else continue
     last_told = neighbours.last_told_before(db, line.date.year_month())
     for i, prayer in Prayer.all {
-      expect shown.called_at(prayer, line.date.day - 1) == line.times[i]
+      expect shown.call_on(prayer, line.date.day - 1)
+        == Call { time: line.times[i], is_jumuah: line.written(i) is none }
       expect shown.is_marked(prayer, line.date.day - 1, last_told.get(prayer))
         == (change_read_off(lines, offset, i) is not none)
     }

@@ -81,8 +81,8 @@ fn following_text(timetable: Timetable, prayer: Prayer) -> Text? {
 
 // Nobody is told of Dhuhr's gathering on a day that has Jumu'ah.
 fn run_text(timetable: Timetable, prayer: Prayer, run: Run) -> Text? {
-  days = timetable.figures.days[run.first_day..run.last_day + 1]
-  jumuahs = if prayer is :dhuhr { days.count(day => day.jumuah is not none) } else { 0 }
+  days = List.filled_by(run.last_day + 1 - run.first_day, i => run.first_day + i)
+  jumuahs = days.count(day => timetable.call_on(prayer, day)?.is_jumuah == true)
   if jumuahs == days.size { return none }
 
   month = calendar.month_name(timetable.figures.month)
@@ -92,7 +92,8 @@ fn run_text(timetable: Timetable, prayer: Prayer, run: Run) -> Text? {
 
 view PrayerCell(timetable: Timetable, prayer: Prayer, day: Int, last_told: Gathering?) {
   live begins = timetable.figures.days[day].get(prayer.start)
-  live time = timetable.called_at(prayer, day).map(clock.text) else ""
+  live call = timetable.call_on(prayer, day)
+  live time = @call.map(it => clock.text(it.time)) else ""
 
   <span class="times">
     <span class="muted">"{@begins.map(clock.text) else ""} "</span>
@@ -101,7 +102,7 @@ view PrayerCell(timetable: Timetable, prayer: Prayer, day: Int, last_told: Gathe
     } else {
       <strong>{@time}</strong>
     }
-    if timetable.figures.jumuah_for(prayer, day) is not none {
+    if @call?.is_jumuah == true {
       <span class="jumuah">" Jumu'ah"</span>
     }
   </span>

@@ -3,7 +3,6 @@ import icons { Icon }
 import time { Date }
 import ../../share/calendar
 import ../../share/clock
-import ../../share/prayers { jumuah_arabic }
 import ../../src/today { Change, Jumuah, Schedule, Slot, Upcoming }
 import ../../src/visitors
 import ./layout { Shell }
@@ -101,19 +100,15 @@ view Gatherings(schedule: Schedule, upcoming: Upcoming?, jumuah: Jumuah?, today:
 }
 
 view SlotCard(slot: Slot, is_next: Bool) {
-  live is_jumuah = slot.gathering is none
-
   // On a phone, words about following, or about Dhuhr under Jumu'ah, need a row to themselves.
-  live is_wordy = @is_jumuah
+  live is_wordy = slot.is_jumuah
     or slot.gathering is some(:following(_))
     or slot.yesterday is some(:following(_))
     or slot.next_change?.to is some(:following(_))
 
   <li class="card" aria-current={if is_next { "time" }}>
-    <h2>{slot.prayer.title_if(@is_jumuah)}</h2>
-    <span class="arabic" lang="ar" aria-hidden="true">
-      {if @is_jumuah { jumuah_arabic } else { slot.prayer.arabic }}
-    </span>
+    <h2>{slot.prayer.title_if(slot.is_jumuah)}</h2>
+    <span class="arabic" lang="ar" aria-hidden="true">{slot.prayer.arabic_if(slot.is_jumuah)}</span>
     <strong class="gathering"><small>"Gathering "</small>{clock.text(slot.time)}</strong>
     <span class="begins">"Begins {clock.text(slot.begins)}"</span>
     if slot.gathering is some(gathering) and gathering is :following(_) {
@@ -130,7 +125,7 @@ view SlotCard(slot: Slot, is_next: Bool) {
       }
       if slot.next_change is some(change) {
         // Without Dhuhr's name, it would read as a change to Jumu'ah.
-        whose = if @is_jumuah { "Dhuhr: " } else { "" }
+        whose = if slot.is_jumuah { "Dhuhr: " } else { "" }
         <span>"{whose}{outlook_text(change)}"</span>
       }
     </div>
