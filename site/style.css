@@ -59,7 +59,7 @@ dialog.confirm p { white-space: pre-line }
 .periods li { display: flex; flex-wrap: wrap; align-items: center; gap: .25rem .75rem; margin: 0; padding-top: .5rem; border-top: 1px solid var(--border) }
 .period-form { width: 100%; padding: .6rem; border: 1px solid var(--border); border-radius: var(--radius) }
 .period-form footer { margin: 0; padding: 0; border: 0 }
-.period-form .saved-period { order: 1; width: 100% }
+.period-form .saved-rule { order: 1; width: 100% }
 .runs { display: flex; flex-wrap: wrap; gap: .4rem; margin: 0; padding: 0; list-style: none }
 .runs li { margin: 0; padding: .2rem .6rem; border-radius: var(--radius); background: var(--secondary); font-variant-numeric: tabular-nums }
 .runs span { margin-inline-end: .25rem; color: var(--muted-foreground) }

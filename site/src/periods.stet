@@ -8,7 +8,7 @@ import ../../share/calendar
 import ../../share/figures { Figures, Period }
 import ../../share/prayers { Prayer }
 import ../../src/worksheets
-import ./rule_fields { RuleFields }
+import ./rule_fields { RuleFields, SavedRule }
 
 // A period as it's being typed, and the saved one that it would replace.
 pub data Trial { saved: Period?, typed: Period }
@@ -107,6 +107,8 @@ view PeriodRow(figures: Figures, prayer: Prayer, period: Period, may_edit: Bool,
   }
 }
 
+// There are two forms because a view can declare its draft in only one way, which is blank or from
+// a saved period. All that they show is in `FormBody`.
 view AddForm(figures: Figures, prayer: Prayer, edit trial: Trial?, on.close) {
   var draft = Draft<Period>.blank().preset((edit new) => new.rule.set(figures.rules.get(prayer)))
 
@@ -119,26 +121,14 @@ view AddForm(figures: Figures, prayer: Prayer, edit trial: Trial?, on.close) {
       await on.close()
     }
   >
-    <PeriodFields
+    <FormBody
       figures={figures}
       prayer={prayer}
       saved={none}
       period={edit @draft}
       trial={edit @trial}
+      on.close={on.close()}
     />
-    <footer>
-      <button class="primary" aria-label="Save {prayer.title}'s period">"Save"</button>
-      <button
-        type="button"
-        aria-label="Cancel {prayer.title}'s period"
-        on.click={
-          form.reset()
-          on.close()
-        }
-      >
-        "Cancel"
-      </button>
-    </footer>
     <drafts.Autosave name={Form.adding.draft_name(prayer)}/>
   </form>
 }
@@ -155,40 +145,26 @@ view AlterForm(figures: Figures, prayer: Prayer, period: Period, edit trial: Tri
       await on.close()
     }
   >
-    <PeriodFields
+    <FormBody
       figures={figures}
       prayer={prayer}
       saved={period}
       period={edit @draft}
       trial={edit @trial}
+      on.close={on.close()}
     />
-    // A colleague may have changed it, and the form can't quote another kind of rule.
-    <p class="muted saved-period">
-      "The saved period on {figures.dates_of(period)} {period.rule.text()}."
-    </p>
-    <footer>
-      <button class="primary" aria-label="Save {prayer.title}'s period">"Save"</button>
-      <button
-        type="button"
-        aria-label="Cancel {prayer.title}'s period"
-        on.click={
-          form.reset()
-          on.close()
-        }
-      >
-        "Cancel"
-      </button>
-    </footer>
     <drafts.Autosave name={Form.altering(period.first_day).draft_name(prayer)}/>
   </form>
 }
 
-view PeriodFields(
+// `saved` is the period that's being altered, and is none for a new one.
+view FormBody(
   figures: Figures,
   prayer: Prayer,
   saved: Period?,
   edit period: Draft<Period>,
   edit trial: Trial?,
+  on.close,
 ) {
   live owner = "{prayer.title} period's"
   live typed = @period.value().map(it => Trial { saved, typed: it })
@@ -210,6 +186,22 @@ view PeriodFields(
     </select>
   </span>
   <RuleFields owner={@owner} rule={edit @period.rule}/>
+  if saved is some(it) {
+    <SavedRule subject="period on {figures.dates_of(it)}" rule={it.rule}/>
+  }
+  <footer>
+    <button class="primary" aria-label="Save {prayer.title}'s period">"Save"</button>
+    <button
+      type="button"
+      aria-label="Cancel {prayer.title}'s period"
+      on.click={
+        form.reset()
+        on.close()
+      }
+    >
+      "Cancel"
+    </button>
+  </footer>
 }
 
 view DayOptions(figures: Figures) {

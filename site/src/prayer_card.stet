@@ -11,7 +11,7 @@ import ../../share/timetable { Precedent }
 import ../../src/worksheets
 import ./chart { Chart }
 import ./periods { Periods, Trial, with_trial }
-import ./rule_fields { RuleFields }
+import ./rule_fields { RuleFields, SavedRule }
 
 // `figures` are those in force.
 pub view PrayerCard(
@@ -56,10 +56,7 @@ pub view PrayerCard(
         <p class="end muted">"It {@saved.text()}{but}"</p>
       }
     </header>
-    // A colleague may have changed it, and the form can't quote another kind of rule.
-    if may_edit and @draft.value() != @saved {
-      <p class="muted">"The saved rule {@saved.text()}."</p>
-    }
+    if may_edit and @draft.value() != @saved { <SavedRule subject="rule" rule={@saved}/> }
     <Outcome figures={@tried} past={past} prayer={prayer} gatherings={@gatherings}/>
     for i, saving in @suggestions key i {
       when = if past.held_gatherings(prayer).is_empty() { "" } else { " from now on" }

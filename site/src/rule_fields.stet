@@ -1,4 +1,4 @@
-// The fields in which a rule is typed.
+// The fields in which a rule is typed, and the saved rule that it would replace.
 import editing { Draft }
 import ../../share/figures { Rule }
 
@@ -35,4 +35,11 @@ pub view RuleFields(owner: Str, edit rule: Draft<Rule>) {
     }
     <span>"min"</span>
   </span>
+}
+
+// If a save clashes with a colleague's, Stet's form quotes their number beside its field. But a
+// rule of another kind has other fields, so it then says only that something changed. This puts the
+// whole of the saved rule on the screen, so that "Keep mine" never replaces it unseen.
+pub view SavedRule(subject: Str, rule: Rule) {
+  <p class="muted saved-rule">"The saved {subject} {rule.text()}."</p>
 }
