@@ -4,8 +4,8 @@ import ./gathering { Gathering }
 
 pub data Run { first_day: Int, last_day: Int, gathering: Gathering }
 
-// The first day after `day` whose gathering is different, if there is one.
-pub fn next_change(gatherings: [Gathering], day: Int) -> Int? {
+// The day on which the run after `day`'s begins, if there is one.
+fn start_of_next(gatherings: [Gathering], day: Int) -> Int? {
   require 0 <= day < gatherings.size
   claim if result is some(found) {
     day < found < gatherings.size and gatherings[found] != gatherings[day]
@@ -27,7 +27,7 @@ pub fn of(gatherings: [Gathering]) -> List<Run> {
 
   var runs = List<Run>(), first_day = 0
   while first_day < gatherings.size {
-    end = next_change(gatherings, first_day) else gatherings.size
+    end = start_of_next(gatherings, first_day) else gatherings.size
     runs.push(Run { first_day, last_day: end - 1, gathering: gatherings[first_day] })
     first_day = end
   }

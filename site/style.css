@@ -39,8 +39,8 @@ dialog.confirm p { white-space: pre-line }
 
 .workspace aside :is(p, ul) { margin-block: 0 }
 .workspace aside .card { --gap: .75rem }
-.request { margin: 0; border-inline-start: 4px solid var(--destructive) }
-.request blockquote { margin: 0; padding: 0; border: 0; color: inherit; font-size: 1.05rem }
+.remark { margin: 0; border-inline-start: 4px solid var(--destructive) }
+.remark blockquote { margin: 0; padding: 0; border: 0; color: inherit; font-size: 1.05rem }
 .summary { font-size: 1.1rem; font-weight: 600 }
 .points { display: grid; gap: .3rem; overflow-wrap: anywhere }
 .standing > button { width: 100% }

@@ -1,5 +1,6 @@
-// Who may see and do what. Queries and mutations ask these functions, and don't test the user
-// themselves.
+// Who may see and do what with the months and the mosque's details. Their queries and mutations ask
+// these functions, and don't test the user themselves. Accounts go by rank and not by duty, so
+// people.stet and `account.is_admin` have their own tests.
 import calls
 import time { YearMonth }
 import server/backend { User }

@@ -1,4 +1,5 @@
 // What the imam and staff see of each month.
+import json { Json }
 import time { Date, YearMonth }
 import server/backend { Now, User }
 import ../share/calendar
@@ -20,8 +21,8 @@ import ./today
 // Who did something, and when by the mosque's clock.
 pub data Byline { name: Text, when: Text }
 
-// What the imam asked for when he sent the month back.
-pub data Request { text: Text, written: Byline }
+// A saved `Remark`, as the page is given it.
+pub data ShownRemark { text: Text, written: Byline }
 
 pub data Published { timetable: Timetable, edition: Edition, approved: Byline }
 
@@ -43,11 +44,14 @@ pub data Month {
   skipped: List<Text>,   // The gatherings at a time that the clocks skip.
   offsets: List<Int>,    // How many minutes the clocks are ahead of UTC at each day's noon.
   published: Published?,
-  request: Request?,
+  remark: ShownRemark?,
   has_ended: Bool,
   may_edit: Bool,
   may_approve: Bool,
 }
+
+// A page that was open before an upgrade still looks for the remark under its first name.
+pub Month is Json { remark as "request" }
 
 export query one(user: User, db: State, now: Now, month: YearMonth) -> Month {
   worksheet = access.worksheet(db, user, month)
@@ -86,7 +90,7 @@ export query one(user: User, db: State, now: Now, month: YearMonth) -> Month {
       edition: approval.edition_of(row),
       approved: byline(db, row.approved),
     }),
-    request: remark.map(it => Request { text: it.text, written: byline(db, it.written) }),
+    remark: remark.map(it => ShownRemark { text: it.text, written: byline(db, it.written) }),
     has_ended,
     may_edit: duties.has(:edit_figures) and not has_ended,
     may_approve: duties.has(:approve) and not has_ended,

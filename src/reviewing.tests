@@ -137,7 +137,7 @@ test "a month that's sent back shows staff why, and waits for him again once the
     study.type("What should they change?", "Dhuhr at 13:00, please.")
     study.click("Send it back")
     expect becomes_true(3s, () => status_in(office) == "Sent back")
-    expect office.texts(css(".request"))
+    expect office.texts(css(".remark"))
       == ["Dhuhr at 13:00, please. Sent back by yusuf on 1 March at 09:00"]
 
     change_delay(maryam, :dhuhr, 45, 60)
@@ -146,7 +146,7 @@ test "a month that's sent back shows staff why, and waits for him again once the
     approve_as_it_is(imam)
     change_delay(maryam, :dhuhr, 45, 61)
     office.reload()
-    expect office.count(css(".request")) == 0
+    expect office.count(css(".remark")) == 0
   })
 }
 

@@ -87,6 +87,6 @@ test "a remark that's refused, since staff changed the figures, needn't be typed
     expect tab.texts(css("dialog .stale li")) == ["Dhuhr on 9 March: 12:10 → 12:11"]
     tab.click("I've seen the changes")
     tab.click("Send it back")
-    expect tab.has_text(css(".request"), "Asr is too early.")
+    expect tab.has_text(css(".remark"), "Asr is too early.")
   })
 }

@@ -42,10 +42,10 @@ fn scale_for(columns: [Column], days: Int) -> Scale {
 }
 
 // What has been held is drawn even while the rest has no runs.
-pub view Chart(figures: Figures, past: Past, prayer: Prayer, gatherings: List<Run>) {
+pub view Chart(figures: Figures, past: Past, prayer: Prayer, planned_runs: List<Run>) {
   live columns = columns_of(figures, past, prayer)
   live held = past.held_gatherings(prayer)
-  live to_come = gatherings.filter_map(run => run.from(@held.size))
+  live to_come = planned_runs.filter_map(run => run.from(@held.size))
   live scale = scale_for(@columns, figures.days.size)
 
   <div class="chart">

@@ -60,12 +60,12 @@ pub view Decisions(month: Month) {
     <button disabled={@is_stale} on.click={@is_sending_back = true}>"Send back to staff"</button>
   }
   if @is_sending_back {
-    // The dialog has any changes, so that he needn't leave his remark to see them.
+    // The dialog has any differences, so that he needn't leave his remark to see them.
     <SendBack opened={@opened} on.close={@is_sending_back = false}>
-      if @is_stale { <Changes opened={@opened} month={month}/> }
+      if @is_stale { <Differences opened={@opened} month={month}/> }
     </SendBack>
   } else if @is_stale {
-    <Changes opened={@opened} month={month}/>
+    <Differences opened={@opened} month={month}/>
   }
   if month.published is not none {
     <button class="ghost" on.click={withdraw()}>"Withdraw from visitors"</button>
@@ -88,10 +88,10 @@ fn fridays_text(planned: Timetable) -> Text {
   lines.join("\n")
 }
 
-view Changes(opened: Month, month: Month) {
+view Differences(opened: Month, month: Month) {
   <div class="alert warning stale" role="alert">
     <div class="stack">
-      <Points title="This changed after you opened it" points={changes_between(opened, month)}/>
+      <Points title="This changed after you opened it" points={differences_between(opened, month)}/>
       <button type="button" on.click={@opened_months[month.figures.month] = month}>
         "I've seen the changes"
       </button>
@@ -121,7 +121,7 @@ view SendBack(opened: Month, children: view(), on.close) {
   </dialog.Dialog>
 }
 
-fn changes_between(was: Month, now: Month) -> List<Text> {
+fn differences_between(was: Month, now: Month) -> List<Text> {
   var lines = differences.in_figures(was.in_force, now.in_force)
   if (was.proposed, now.proposed) is (some(old_plan), some(new_plan)) {
     lines += differences.in_gatherings(old_plan, new_plan)

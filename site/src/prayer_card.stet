@@ -28,14 +28,14 @@ pub view PrayerCard(
   // The chart follows a rule or a period as it's typed, so that staff can try it before they save.
   live rule = if may_edit { @draft.value() else @saved } else { @saved }
   live tried = with_trial(figures.with_rule(prayer, @rule), prayer, @trial)
-  live gatherings = runs.of(timetable.plan_prayer(@tried, prayer, precedent, past) else [])
+  live planned_runs = runs.of(timetable.plan_prayer(@tried, prayer, precedent, past) else [])
   live suggestions = if may_edit { savings.for_prayer(@tried, prayer, past) } else { [] }
 
   <article class="card stack prayer-card" id="prayer-{prayer.name}">
     <header class="row">
       <h2>{prayer.title}</h2>
-      if not @gatherings.is_empty() {
-        <span class="badge primary">{changes_text(@gatherings.size - 1)}</span>
+      if not @planned_runs.is_empty() {
+        <span class="badge primary">{changes_text(@planned_runs.size - 1)}</span>
       }
       if @tried != figures { <span class="badge warning">"Not saved"</span> }
       if may_edit {
@@ -57,7 +57,7 @@ pub view PrayerCard(
       }
     </header>
     if may_edit and @draft.value() != @saved { <SavedRule subject="rule" rule={@saved}/> }
-    <Outcome figures={@tried} past={past} prayer={prayer} gatherings={@gatherings}/>
+    <Outcome figures={@tried} past={past} prayer={prayer} planned_runs={@planned_runs}/>
     for i, saving in @suggestions key i {
       when = if past.held_gatherings(prayer).is_empty() { "" } else { " from now on" }
       <p class="muted saving">
@@ -69,11 +69,11 @@ pub view PrayerCard(
 }
 
 // The chart, and under it the runs, or else why there are none.
-view Outcome(figures: Figures, past: Past, prayer: Prayer, gatherings: List<Run>) {
+view Outcome(figures: Figures, past: Past, prayer: Prayer, planned_runs: List<Run>) {
   live missing = obstacles.missing_days(figures, prayer)
 
   if @missing < figures.days.size {
-    <Chart figures={figures} past={past} prayer={prayer} gatherings={gatherings}/>
+    <Chart figures={figures} past={past} prayer={prayer} planned_runs={planned_runs}/>
   }
   if @missing > 0 {
     <p class="muted">"The runs will be found once every day has a time. {@missing} to go."</p>
@@ -81,9 +81,9 @@ view Outcome(figures: Figures, past: Past, prayer: Prayer, gatherings: List<Run>
   if obstacles.for_prayer(figures, prayer, past).first() is some(obstacle) {
     <p class="danger">{obstacle}</p>
   }
-  if not gatherings.is_empty() {
+  if not planned_runs.is_empty() {
     <ol class="runs">
-      for run in gatherings key run.first_day {
+      for run in planned_runs key run.first_day {
         <li><span>"{run.dates()} "</span><strong>{run.gathering.text()}</strong></li>
       }
     </ol>

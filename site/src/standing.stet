@@ -20,11 +20,11 @@ pub view Standing(month: Month) {
     if month.has_ended { <p>"This month has ended, so it can't be changed."</p> }
     if month.may_approve { <Decisions month={month}/> }
   </div>
-  if month.request is some(request) and month.status is not :approved {
-    <figure class="card stack request">
-      <blockquote class="notice" dir="auto">{request.text}</blockquote>
+  if month.remark is some(remark) and month.status is not :approved {
+    <figure class="card stack remark">
+      <blockquote class="notice" dir="auto">{remark.text}</blockquote>
       <figcaption class="muted">
-        "Sent back by {request.written.name} on {request.written.when}"
+        "Sent back by {remark.written.name} on {remark.written.when}"
       </figcaption>
     </figure>
   }
