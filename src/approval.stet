@@ -108,7 +108,7 @@ export mutation approve(
   proof if db.approvals.row(month.first_day()) is some(row) {
     state.sound_corrections_leave_the_past(
       row.timetable,
-      db.mosque.clock().minute_reached(month, now),
+      db.mosque.minute_reached(month, now),
       past,
       planned,
     )

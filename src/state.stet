@@ -28,6 +28,11 @@ pub data Mosque { name: MosqueName = "Our mosque", zone: Text = "UTC" }
 
 pub fn Mosque.clock(self) -> MosqueClock { MosqueClock(@zone) }
 
+// The claim on `State.past_of` doesn't prove if it asks `clock()` itself.
+pub fn Mosque.minute_reached(self, month: YearMonth, now: Moment) -> Int {
+  @clock().minute_reached(month, now)
+}
+
 // Who did something, and when.
 pub data Stamp { user_id: Text, at: Moment }
 
@@ -128,7 +133,7 @@ pub State is saved_state.Stored {
 
     is_past_left = approvals.all_changes(before.approvals, (first_day, old_row, new_row) => {
       (some(was), some(approval)) = (old_row, new_row) else return true
-      reached = before.mosque.clock().minute_reached(first_day.year_month(), tx.now)
+      reached = before.mosque.minute_reached(first_day.year_month(), tx.now)
       leaves_the_past(was.timetable, approval.timetable, reached)
     })
 
@@ -306,14 +311,14 @@ pub fn State.has_approved(self, month: YearMonth, typed: Figures) -> Bool {
 // What's over in `month`. If that isn't published, it's planned whole.
 pub fn State.past_of(self, month: YearMonth, now: Moment) -> Past {
   claim if @approvals.row(month.first_day()) is some(row) {
-    row.timetable.has_past(result, @mosque.clock().minute_reached(month, now))
+    row.timetable.has_past(result, @mosque.minute_reached(month, now))
       and row.timetable.keeps_windows(result, row.past)
   } else {
     result == Past {}
   }
 
   approval = @approvals.get(month.first_day()) else return Past {}
-  approval.timetable.past_at(@mosque.clock().minute_reached(month, now), approval.past)
+  approval.timetable.past_at(@mosque.minute_reached(month, now), approval.past)
 }
 
 // The figures that approving `typed` for `month` would publish.

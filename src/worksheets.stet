@@ -263,6 +263,12 @@ fn save(edit db: State, user: User, now: Moment, take figures: Figures) {
       and changes_only(figures.month, old db, db)
   }
 
+  // Any change is the month's next revision.
+  claim if succeeds and not identical(db.worksheets, (old db).worksheets) {
+    db.worksheets.row(figures.month.first_day()) is some(row)
+      and access.revision_in(row) == access.worksheet(old db, user, figures.month).revision + 1
+  }
+
   month = figures.month
   previous = access.worksheet(db, user, month)
   if figures == previous.figures { return }
