@@ -52,6 +52,15 @@ test "a period is tried on the chart, saved once though the reply is lost, alter
   })
 }
 
+test "a new period starts with the month's rule" {
+  play(() => {
+    tab = march_ready().0.open_tab(runs_address)
+    tab.click("Add a period for Maghrib")
+    expect tab.value("Maghrib period's shortest delay") == "3"
+    expect tab.value("Maghrib period's longest delay") == "20"
+  })
+}
+
 test "a period that runs backwards is explained, and so is one that overlaps a colleague's unseen" {
   play(() => {
     (maryam, _) = march_ready()

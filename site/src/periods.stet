@@ -5,7 +5,7 @@ import editing { Draft }
 import icons { Icon }
 import widgets/dialog
 import ../../share/calendar
-import ../../share/figures { Figures, Period }
+import ../../share/figures { Figures, Period, Rule }
 import ../../share/prayers { Prayer }
 import ../../src/worksheets
 import ./rule_fields { RuleFields, SavedRule }
@@ -110,7 +110,8 @@ view PeriodRow(figures: Figures, prayer: Prayer, period: Period, may_edit: Bool,
 // There are two forms because a view can declare its draft in only one way, which is blank or from
 // a saved period. All that they show is in `FormBody`.
 view AddForm(figures: Figures, prayer: Prayer, edit trial: Trial?, on.close) {
-  var draft = Draft<Period>.blank().preset((edit new) => new.rule.set(figures.rules.get(prayer)))
+  var draft =
+    Draft<Period>.blank().preset((edit new) => give_rule(edit new, figures.rules.get(prayer)))
 
   <form
     class="rule-form period-form"
@@ -132,6 +133,9 @@ view AddForm(figures: Figures, prayer: Prayer, edit trial: Trial?, on.close) {
     <drafts.Autosave name={Form.adding.draft_name(prayer)}/>
   </form>
 }
+
+// With this line in the preset's own closure, `stet check --fresh` crashes about half the time.
+fn give_rule(edit period: Draft<Period>, rule: Rule) { period.rule.set(rule) }
 
 view AlterForm(figures: Figures, prayer: Prayer, period: Period, edit trial: Trial?, on.close) {
   var draft = Draft.of(period)
