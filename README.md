@@ -1,111 +1,95 @@
 # A mosque's congregation timetable
 
-Each prayer's earliest time drifts from day to day, but worshippers need gathering times that they can remember. Staff type or paste a month of the mosque's accepted times, and set each prayer's shortest and longest delay. The app finds the runs of days that can share one quarter hour, with the fewest changes, and charts them. A prayer can instead follow its start by so many minutes, as Maghrib often does, and can have periods with their own rule of either kind, as for Ramadan. Each Friday can have a Jumu'ah time, which takes Dhuhr's place. Once the imam has approved the month, visitors see today's times, the next change, and a timetable to print. A correction in mid-month leaves the gatherings that have been held as they were, and plans only the rest.
+This web app makes a mosque's monthly prayer timetable. Each prayer's earliest time drifts from day to day, but worshippers need gathering times that they can remember. Staff type in a month's earliest times, and the app finds the gathering times that change least often. Once the imam has approved the month, visitors see today's times, the next change and a timetable to print.
 
 ## Trying it
-This needs Node 22.15 or later.
+You need Stet, and Node 22.15 or later. Run this in the project's folder.
 
-    ADMIN_EMAIL=you@example.com ADMIN_PASSWORD=choose-a-password stet run --watch
+    ADMIN_EMAIL=you@example.com ADMIN_PASSWORD=choose-a-password stet run
 
-1. Open http://127.0.0.1:8081, press **Staff sign-in**, and use that address and password.
-2. Under **Mosque**, give its name and time zone.
-3. Under **People**, invite an imam. `stet run` prints the mail, which has his link.
-4. Under **Planning**, open a month of 31 days, choose Fajr's first cell, and paste samples/march.tsv. Those times are only for trying the app.
-5. On the month's **Jumu'ah** tab, give its Fridays a time, if you like.
-6. Sign in as the imam, and approve the month.
+1. Open http://127.0.0.1:8080, press **Staff sign-in**, and use that address and password. Leave the time zone as UTC for now, since the sample's times allow for no change of the clocks.
+2. Under **Planning**, open a month that has 31 days. Click Fajr's first cell, and paste the whole of samples/month.tsv. The month now says "Waiting for the imam" and "7 changes in the month", with no warnings.
+3. Open its **Delays and runs** tab. Fajr's chart has 05:45 on days 1–8, 05:15 on 9–21 and 04:45 on 22–31.
+4. Under **People**, invite someone at any other address, with the role of imam. The terminal prints his mail. Open its link, set a password, and sign in as him.
+5. Open the same month, press its **Approve** button, and confirm. **Timetable** now has that month, with its 7 changes marked. If it's a later month, follow the arrow to it, and **Today** will have times once it begins.
 
-With no settings the server still starts, and shows visitors that nothing is published, but nobody can sign in. An admin can't approve, but does choose who the imam is, and can demote or disable any other admin. NOTES.md has the rules.
+For real use, first give the mosque's name and time zone under **Mosque**.
 
-## Limits
-- The imam's page lists what has changed since it first showed him a month. Reloading it opens the month afresh.
-- Held gatherings are kept only while their month stays published. A month that never was, or has been withdrawn, is planned whole from the typed figures, including the days that have passed.
-- Delays and the minutes to follow by are counted by the clock, even on a night when it changes. A gathering at a time that the clocks skip is pointed out, but can be approved.
-- A month can't be approved if a day that shares has no quarter hour in its window, or one that follows wouldn't gather before the next prayer.
-- A paste that starts in the Date column is taken only if each row begins with that row's own date, either as the grid shows it ("Mon 1") or as its number alone ("1"). Any other saves nothing. Paste bare times at Fajr's first cell, and add sunrise first if there are six columns.
-- A Friday has one Jumu'ah, from Dhuhr's earliest time to the minute before Asr's. Dhuhr is still planned behind it, so that day needs a Dhuhr that keeps its rule too.
-- A window closes before the next prayer begins, however long the delay.
-- A period is for one prayer in one month. A Ramadan that spans two months takes a period in each.
-- On a month's last night, that day's own Fajr stands in for the next. If Isha gathers within minutes of Fajr, that can cost a change or leave the night with no quarter hour. Until the next month is approved, it can also publish an Isha that's a few minutes after the real Fajr.
-- Changes are counted by the month, so a change on the 1st isn't counted, and a year may have more than it needs.
-- A time is pointed out if it's more than 7 minutes from the day before's, once any change of the mosque's clocks is allowed for. The 1st isn't compared with the month before, so a month that's an hour out from its 1st gets no warning, and nor does a change of the clocks between two months.
-- Each column takes twelve hours, so an Arctic winter isn't served: an Asr of 11:45 is read as 23:45, and a Maghrib of 12:40 as 00:40. Nor can a Fajr before midnight be typed.
-- What has ended or been held goes by the time zone that's set at the time. For about a day, an admin who moves the zone west can reopen a month, or let a correction move a gathering that had been held.
+## The words it uses
+- A **gathering** is when people meet for one prayer on one day.
+- Each prayer has a **rule** for the month. It either **shares** a quarter hour with other days, within a shortest and a longest delay after its earliest time, or **follows** that time by so many minutes. A **period** gives it another rule for some days, as in Ramadan.
+- A day's **window** is the times that its rule allows. It always closes before the next prayer begins.
+- A **change** is another quarter hour than the day before, other minutes to follow by, or a switch between sharing and following. A **run** is days in a row with no change.
+- **Jumu'ah** is a Friday gathering at a time that staff choose. It takes Dhuhr's place, though a Dhuhr is still planned behind it.
+- A month's **figures** are all that staff type for it: its earliest times, sunrises, rules, periods, Jumu'ah times and notice.
+- A published gathering has been **held** once the mosque's clock is past its minute. A **correction** is a new approval of a month that's still published.
 
 ## What's proved
-`stet prove` shows these for every input, taking Stet's store, sign-in and calendar on trust. They share four limits:
-- They're about the server's answers and the shared code, so they stop short of the screens. They say nothing of a request that crashes.
-- Reading the mosque's clock is only tested. That gives today's date, which gatherings have been held, and the minutes until the next.
-- Times are compared as the clock shows them, even on a night when it changes.
-- On a Friday with Jumu'ah, a Dhuhr is still planned, though nobody is called to it. Under "The timetable" and "Corrections" it counts as a gathering, and as held once its time has passed. From then on, its earliest time can't be corrected, even if Jumu'ah is still to come.
-
-A *change* is another quarter hour, other minutes to follow by, or a switch between sharing and following.
+`stet prove --thorough` shows the following for every input, taking Stet's store, sign-in and calendar on trust. The proofs cover the server's answers and not the screens, and say nothing of a request that crashes. They compare times as the clock shows them, and are subject to the limits further down.
 
 **The timetable**
-- Every approved gathering but Jumu'ah keeps its day's rule, by the figures that it was approved under. That rule is its period's, or else the month's. One that follows is exactly its minutes after the earliest time. One that shares is on a quarter hour, within its day's delays to the minute.
-- Each is before the next prayer begins. Fajr's is before sunrise, if that was typed in, and Isha's is before the next morning's Fajr. On a month's last night, that day's own Fajr stands in for the next.
-- An approved Jumu'ah is on a Friday, no sooner than Dhuhr's earliest time and before Asr's, as those are published.
-- No other times that keep those rules have fewer changes in the month. That counts the Dhuhr behind Jumu'ah, so visitors can get a change that only it needs.
-- The planner gives up only if no such times exist, or a Jumu'ah breaks a rule here or under "Corrections".
-- A prayer begins the month on the shared time that the approved month before ended on, whenever that takes no extra change. A correction goes by its own rules first. Other ways of choosing between equally good plans are only tested.
-- No approval leaves a month's last Isha at or after the next approved month's first Fajr, unless that gathering is already over. The planner doesn't see to this, so it's checked on every approval, which is refused.
-- A prayer's gatherings are split into exactly their runs of days. Charting those is only tested.
+- Every approved gathering but Jumu'ah keeps its day's rule to the minute, by the figures that it was approved under. It's before the next prayer begins, and Fajr's is before any sunrise that was typed.
+- Jumu'ah is on a Friday, no sooner than Dhuhr's published earliest time and before Asr's.
+- No other times that keep those rules have fewer changes in the month. The planner gives up only if there are no such times, or a Jumu'ah breaks a rule.
+- A prayer begins the month on the shared time that the approved month before ended on, if that takes no extra change. A correction's own rules come first.
+- No approval leaves a month's last Isha at or after the next approved month's first Fajr, unless it's already over. The planner doesn't see to this, so it's checked on every approval.
 
-**Corrections,** which are approvals of a month that's still published
-- However many there are, a held gathering keeps its time, its window or the minutes that it followed by, and the earliest time beside it. A held Fajr keeps its sunrise.
-- No gathering is moved into the past.
-- Jumu'ah isn't added, moved or cleared once that Friday's Jumu'ah or Dhuhr, whichever was published, has been held.
-- The gatherings still to come have the fewest changes, counting a change from the last held one.
-- A prayer keeps its published gatherings if they're still the best. A following one counts as kept if it follows by the same minutes. Otherwise, its last held shared time lasts as long as it can.
+**Corrections**
+- A held gathering keeps its time, its window and its earliest time, and a held Fajr its sunrise. No gathering is moved into the past.
+- Jumu'ah isn't added, moved or cleared once that Friday's published Jumu'ah or Dhuhr has been held.
+- The gatherings still to come have the fewest changes, counting one from the last that was held. The published ones stay if they're still the best, and otherwise the last held shared time lasts as long as it can.
 
-**What visitors are told,** going by the timetable as it's approved at that moment
-- Today's times, sunrise and notice are the approved ones for that date. There are none only if the month isn't approved.
-- A gathering is marked as new today just when it's a change from yesterday's approved one.
-- The next gathering is the first approved one, from yesterday's to tomorrow's, that isn't over. If today isn't approved, only last night's can be.
-- Each prayer's next change is the first one after today, as far as the approved months go without a gap. It comes with that day's clock time, and is never a following gathering's drift.
-- The change that's announced is the soonest, and names every prayer that moves that day. So until then no shared time moves, and each following one keeps its minutes, apart from where Jumu'ah takes Dhuhr's place.
-- On a Friday with an approved Jumu'ah, today's times and the next gathering have that time, and not Dhuhr's. On the other six days, the coming Friday's Jumu'ah is given just when it has an approved one.
-- Jumu'ah is never new or a change. Dhuhr's changes pass over that Friday, so Saturday is compared with Thursday.
-- A month's page is sent that month's approved timetable. Marking its changes, and putting Jumu'ah in Dhuhr's place there, are only tested.
-- Saving a month's figures or a remark makes no difference to today's times or a month's timetable.
+**What visitors are told**
+- Today's times and a month's timetable are the approved ones, and are missing only if that month isn't approved. From Saturday to Thursday, the coming Friday's Jumu'ah is given just when it has an approved one. Saving figures or a remark alters none of that.
+- The next gathering is the first approved one, from yesterday's to tomorrow's, that isn't over. If today isn't approved, it can only be last night's.
+- A gathering is new today just when it's a change from yesterday's approved one. The next change is the first, as far as the approved months go without a gap, and names every prayer that moves that day.
+- On a Friday with Jumu'ah, today's times and the next gathering have its time and not Dhuhr's. Dhuhr's changes pass over that day.
 
 **Who can change what**
-- Only the imam can approve a month, send it back or withdraw it. Only staff and admins can change its figures, and only an admin the mosque's details or anyone's role.
-- Only the imam, staff and admins can open the figures that staff are working on, or his remarks.
-- Each change to the figures is a new revision, and an approval succeeds only if his page names the current one. It publishes those figures, with just the gatherings that his page sent. Where staff have typed over a held gathering, his page also sent the times that are kept.
-- A withdrawal takes down only the approval that his page named. Approving or withdrawing a month never touches another's approval.
-- Sending a month back saves his remark, in place of any earlier one. It succeeds only for the current revision, and not if those are the figures that he last approved.
-- A save by staff changes only the cells, the rule, the period or the notice that it names, in that month, and gives them what was typed. Later months that nobody has begun still inherit from it.
-- A save replaces a value, or removes a period, only if the request names the value that's there. That the person was shown it is only tested.
-- The check on a period's dates refuses just those that leave the month, or share a day with another of that prayer's periods. A month that nobody has begun has no periods.
-- No request changes the figures, the approval or the remark of a month that has ended, by the time zone that's set then.
-- A month's figures and its approval are always saved under that same month.
-- However many months have been begun, Planning lists at most 42. Which ones it lists is only tested.
+- Only the imam approves a month, sends it back with a remark or withdraws it. Only staff and admins change its figures, and only they and the imam can open those or his remarks. Only an admin changes the mosque's details or anyone's role.
+- Each edit to the figures is a new revision, and he can approve or send back only if his page names the current one. An approval publishes just the gatherings that his page sent, and a withdrawal takes down just the approval that it named.
+- A save by staff changes only what it names, and replaces a value only if it names the one that's there. A period is refused for its dates just when it leaves the month or overlaps another of that prayer's.
+- A month's figures and approval are saved under that month, and no request changes them once it has ended.
 
-## What's only checked or tested
-The store checks on every save that only staff set someone else's name. It checks its proved rules again too, and a new release won't start on an approved timetable whose gatherings are outside their windows or have needless changes, or whose Jumu'ah is out of its hours, or on figures or an approval under the wrong month. Whenever figures are made or read, their types check that each period runs forwards, is inside the month and overlaps no other.
+## What's only tested
+`stet test --thorough --scripts` runs the tests, some of them in Chromium. These things are tested, but not proved:
+- Reading the mosque's clock, which gives today's date, what has been held or has ended, and the wait until the next gathering.
+- Every screen, including the charts and the timetable's marks, and that a page sends what its user saw and keeps what they typed.
+- Reading typed and pasted times, the warnings and suggestions, where each month stands, and what a new month starts with.
+- The other ways of choosing between equally good plans.
+- That good requests are accepted, and that no route tells an outsider that a month has been begun or sent back.
+- What happens when people act at once, after a lost reply, a crash or a restart, and with months that earlier releases saved.
 
-These are only tested:
-- Every screen, including the charts, the timetable's marks and the words for following, that a page sends what its user saw, and that it keeps what's typed until that's saved.
-- That the imam is told of every change since he opened a month, however he comes back to it, and is shown each Friday before he confirms.
-- That a paste at the dates is refused unless each row begins with its own.
-- That good requests are accepted. Generated turns of typing, approving, sending back, withdrawing, letting time pass and restarting are compared with a plain record.
-- That no other route lets an outsider tell that a month has been begun or sent back.
-- Reading typed times, the warnings and suggestions, which times the clocks skip, where each month stands, that one waits for the imam just when he can approve it, and the rules and Jumu'ah times that a new month starts with.
-- That giving Fridays a Jumu'ah leaves the same runs chosen.
-- That months which earlier releases saved load with the same times and changes.
-- What happens when people act at once, and after a lost reply, a crash or a restart.
+The store also checks its rules on every save, including one that isn't proved: only staff set someone else's name.
 
-Nothing checks that the typed times are the right ones. The app only points out those that jump from the day before, or don't move when the clocks do.
+## Limits
+**Typing**
+- Nothing checks that the typed times are right. The app only points out one that's over 7 minutes from the day before's, allowing for a change of the clocks. The 1st isn't compared with the month before, so a month that's an hour out from its start gets no warning.
+- That check goes by what's typed, so typing over held days too can hide a jump that visitors will see.
+- Selecting the whole grid and pressing Delete clears the month's times, with no question and no undo.
+- Each column takes twelve hours, so an Arctic winter isn't served. An Asr of 11:45 is read as 23:45, a Maghrib of 12:40 as 00:40, and a Fajr before midnight can't be typed.
+- Saving a new month's rule as it stands saves nothing, so that month still inherits any later edit to the month before.
+- A period stays within one month, so a Ramadan that spans two needs a period in each.
 
-    stet prove --thorough
-    stet test --thorough --scripts    # Some scenes, and test/play.sh, use Chromium.
+**Planning**
+- Changes are counted by the month, so one on the 1st isn't counted, and a year may have more than it needs. A correction can add one on the next approved month's 1st, and the imam isn't told.
+- A Friday has one Jumu'ah. The Dhuhr behind it has to keep its rule and counts like any gathering, so it can cost visitors a change. Once its time has passed, Dhuhr's earliest time can't be corrected, even if Jumu'ah is still to come.
+- On a month's last night, that day's own Fajr stands in for the next. If Isha gathers within minutes of Fajr, that can cost a change or leave no quarter hour. Until the next month is approved, it can also publish an Isha a few minutes after the real Fajr.
+- Minutes are counted by the clock, even on a night when it changes. A gathering at a time that the clocks skip is pointed out, but can be approved.
+- Held gatherings are kept only while their month stays published. Any other month is planned whole, including the days that have passed.
+- What has ended or been held goes by the time zone that's set at the time. For about a day, moving the zone west can reopen a month or let a correction move a held gathering.
+
+**People and printing**
+- The imam's page lists what has changed since it first showed him a month, but a reload opens the month afresh.
+- A second remark on a month erases the first, even if another imam wrote it.
+- The imam can enable a member of staff whom an admin has disabled.
+- A disabled admin's invitations still work, even one that makes another admin, and People doesn't say who sent them.
+- A notice of as few as three lines can push the printed timetable onto a second sheet.
 
 ## The code
-- share/ has the rules that the server and the page both use. Start with gathering.stet, planner.stet, timetable.stet, past.stet and jumuah.stet.
-- src/ is the server. state.stet has what's saved and the rules for every save, and access.stet says who may do what. After changing a saved type, run `stet accept`.
-- site/src/ is the page, which starts in app.stet.
+share/ has the rules that both sides use, src/ is the server, and site/src/ is the page. AGENTS.md says where to start, and NOTES.md has the program's other rules.
 
-The page uses Stet's look, its data table and grid, dialogs, tabs, toasts, tooltips, combobox, drafts and icons. The charts are drawn by hand, since Stet has no part for them. Delays are typed as numbers and not set with widgets/range_slider, since they have to be exact to the minute over a range of four hours. A period's dates are chosen from the month's own days, and a prayer's few periods are a plain list, since each opens into a form.
+The page uses Stet's look and parts, with three exceptions. The charts are drawn by hand, since Stet has no part for them. Delays are typed and not set with widgets/range_slider, since they have to be exact to the minute over four hours. A prayer's few periods are a plain list and not a table, since each opens into a form.
 
 ## Putting it online
 Stet's pages are experimental.
@@ -114,9 +98,9 @@ For a hosting service, run `stet release --verify --target x86_64-linux-gnu` and
 - HOST=0.0.0.0 serves other machines, and PORT is 8080 by default. HOSTS lists the names that people call it by, separated by commas, such as notes.example.com or a router's nas.lan or nas.fritz.box. The server refuses any other, apart from an address or a local name such as localhost.
 - STET_BEHIND_PROXY=https says that a proxy in front of it handles TLS. With no proxy, as on a local network, set it to `none`. Passwords and cookies then travel unencrypted.
 - DATA is the folder that it saves in, which has to be on a disk that lasts. After the first start, set DATA_THERE=1, so that it won't start empty if that disk is missing. Back it up with `out/backup --from FOLDER --to NEW_FOLDER`, and never with cp.
-- ADMIN_EMAIL and ADMIN_PASSWORD add an admin. Use an address that's yours, since its mail can reset the password. If no admin can sign in, a new address adds another.
+- ADMIN_EMAIL and ADMIN_PASSWORD add an admin, without whom nobody can sign in. Use an address that's yours, since its mail can reset the password. If no admin can sign in, a new address adds another.
 - SMTP is the mail relay's HOST:PORT, and SMTP_LOGIN is user:password@HOST if it needs a login. MAIL_FROM is the sender's address, and SITE_URL is where a mail's links lead.
 
-Months that earlier releases saved load with the same times and changes, and with no Jumu'ah times. This one saves figures and timetables in a new form, so going back to an earlier release takes a backup. Pages that are open during the upgrade need a reload.
+Months that earlier releases saved still load, but going back to a release from before periods or Jumu'ah takes a backup. Pages that are open during an upgrade may need a reload.
 
-Earlier releases let Isha gather after the next morning's Fajr. If an approved month does, this one won't start, and its log names the rule and the row. Shorten Isha's delay and approve that month again before you upgrade. If it has ended, copy the log's `skip-invariants:` line into DATA/state.through, and the server starts with that month as it is (`stet doc STORE-RULES.invariants`).
+A release won't start on an approved timetable that breaks its rules, and its log names the rule and the row. The earliest ones let Isha gather after the next morning's Fajr, so shorten Isha's delay and approve such a month again before you upgrade. If it has ended, copy the log's `skip-invariants:` line into DATA/state.through, and the server starts with that month as it is (`stet doc STORE-RULES.invariants`).

@@ -25,7 +25,7 @@
 04:20	12:12	15:30	18:23	19:47
 04:18	12:12	15:31	18:25	19:49
 04:15	12:11	15:32	18:26	19:51
-05:13	13:11	16:33	19:28	20:53
-05:10	13:11	16:34	19:30	20:55
-05:07	13:11	16:34	19:31	20:57
-05:05	13:10	16:35	19:33	20:58
+04:13	12:11	15:33	18:28	19:53
+04:10	12:11	15:34	18:30	19:55
+04:07	12:11	15:34	18:31	19:57
+04:05	12:10	15:35	18:33	19:58
