@@ -12,7 +12,12 @@ pub fn MosqueClock.new(zone_name: Str) -> MosqueClock {
   MosqueClock { zone: tzdata.load(zone_name) else panic("unknown time zone") }
 }
 
-pub fn MosqueClock.today(self, now: Moment) -> Date { @zone.to_local(now).date }
+pub fn MosqueClock.today(self, now: Moment) -> Date {
+  // Its midnight was less than a day ago by the clock.
+  claim 0 <= @minutes_since(result, now) < minutes_a_day
+
+  @zone.to_local(now).date
+}
 
 pub fn MosqueClock.has_ended(self, month: YearMonth, now: Moment) -> Bool {
   claim result == (month.last_day() < @today(now))
